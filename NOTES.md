@@ -1,0 +1,17 @@
+# Notes
+
+## Open questions
+- SPEC.md doesn't say what a neighborhood is. Here it's an item and those within a given number of
+  places of it in the list. For any other kind, such as a graph's, the caller lists the positions.
+- SPEC.md doesn't say what a group is. Here it's all the items with one key, wherever they stand.
+- The items "whose absence changes the overall answer" are listed by position, since two items may
+  be equal. Groups are listed by key.
+
+## Rules that must always hold
+1. Each result is what I'd get by folding the remaining items in their original order.
+2. My items are only taken in another order if I've said that order doesn't matter.
+3. An item that's left out never influences its own result.
+4. Leaving out the only item, or all of them, gives my empty value.
+5. I get one result for each omission, under the right label.
+6. An omission is listed as influential exactly when its result differs from the overall answer.
+7. The work is shared, and doesn't start over for each omission.
