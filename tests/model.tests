@@ -1,0 +1,14 @@
+// The slow, obvious version, written from SPEC.md. It calls nothing in the package.
+
+// Items that can all be told apart, so that a joined text shows which were used and in what order.
+pub fn tokens(count: Size) -> List<Text> { List.filled_by(count, at => "<{at}>") }
+
+// Joins the items that aren't omitted, in their original order.
+pub fn text_without(items: [Text], is_omitted: fn(Int) -> Bool) -> Text {
+  var text = ""
+  for at, item in items {
+    if not is_omitted(at) { text.add(item) }
+  }
+
+  text
+}

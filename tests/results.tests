@@ -1,0 +1,26 @@
+import allbut
+
+test "only an item whose absence changes the answer is influential" {
+  expect allbut.each_item([3, 9, 4]).combine(0, max).influential() == [1]
+}
+
+test "neither of two items that tie is influential" {
+  expect allbut.each_item([9, 3, 9]).combine(0, max).influential() == []
+}
+
+test "every item of a sum is influential, apart from the zeros" (numbers: List<i8>) {
+  results = allbut.each_item(numbers).combine_by(Int, 0, (a, b) => a + b)
+  positions = List.filled_by(numbers.size, at => at)
+  expect results.influential() == positions.filter(at => numbers[at] != 0)
+}
+
+test "a tolerance keeps the rounding of floats from counting as influence" {
+  results = allbut.each_item([0.0, 0.1, 0.2, 0.3]).combine(0.0, (a, b) => a + b)
+  expect results.influential() == [0, 1, 2, 3]
+  expect results.influential_by((overall, without) => (overall - without).abs() > 1e-9) == [1, 2, 3]
+}
+
+test "the test for a change is given the overall answer first" {
+  results = allbut.each_item([5, -2, 0]).combine(0, (a, b) => a + b)
+  expect results.influential_by((overall, without) => without > overall) == [1]
+}
