@@ -13,7 +13,7 @@ import ./src/windows
 
 // Some items, and what to leave out of them in turn. Each omission has a label. It borrows the
 // items, and can be used for any number of computations.
-pub type Omissions<Item, Label: Copy + Owned> { items: [Item], labels: List<Label> }
+pub type Omissions<Item, Label: Copy + Owned> { items: [Item], labels: List<Label>, radius: Size }
 
 // `overall` is the answer with nothing left out, and `without[i]` is the answer for the omission
 // that `labels[i]` names.
@@ -24,8 +24,15 @@ pub data Results<Label: Copy + Owned, Answer: Copy + Owned> {
 } where labels.size == without.size
 
 // Leaves out one item at a time. The labels are the items' positions.
-pub fn each_item<Item>(items: [Item]) -> Omissions<Item, Int> {
-  Omissions { items, labels: positions(items.size) }
+pub fn each_item<Item>(items: [Item]) -> Omissions<Item, Int> { each_neighborhood(items, 0) }
+
+// Leaves out each item together with those within `radius` places of it, on both sides. A
+// neighborhood stops at the ends of the list. The labels are the positions of the centers.
+pub fn each_neighborhood<Item>(items: [Item], radius: Int) -> Omissions<Item, Int> {
+  require radius >= 0
+
+  // A radius of the list's size already covers all of it.
+  Omissions { items, labels: positions(items.size), radius: min(radius, items.size) }
 }
 
 fn positions(count: Size) -> List<Int> { List.filled_by(count, at => at) }
@@ -37,7 +44,7 @@ pub fn Omissions.combine<Item: Copy + Owned, Label: Copy + Owned, E>(
   empty: Item,
   join: fn(Item, Item) -> Item fails E,
 ) -> Results<Label, Item> fails E {
-  (overall, without) = windows.combine(@items, empty, join)
+  (overall, without) = windows.combine(@items, @radius, empty, join)
   Results { overall, labels: @labels, without }
 }
 
@@ -49,7 +56,7 @@ pub fn Omissions.combine_by<Item, Label: Copy + Owned, Value: Copy + Owned, E>(
   join: fn(Value, Value) -> Value fails E,
 ) -> Results<Label, Value> fails E {
   values = @items.map(value_of)
-  (overall, without) = windows.combine(values, empty, join)
+  (overall, without) = windows.combine(values, @radius, empty, join)
   Results { overall, labels: @labels, without }
 }
 

@@ -1,34 +1,39 @@
-// Omissions that slide along the list. What remains of each is a prefix and a suffix.
+// Omissions that slide along the list. There's one window for each position, which leaves out the
+// items within `radius` places of it. What remains is a prefix and a suffix.
 
-// Returns the join of all the values, and the join without each one.
+// Returns the join of all the values, and the join without each window.
 pub fn combine<Value: Copy + Owned, E>(
   values: [Value],
+  radius: Size,
   empty: Value,
   join: fn(Value, Value) -> Value fails E,
 ) -> (Value, List<Value>) fails E {
-  var prefix = copy empty, without = List<Value>()
+  // The first windows reach past the start of the list, so nothing comes before them.
+  var prefix = copy empty, without = List.filled(min(radius, values.size), empty)
   for value in values {
     next = join(prefix, value)
-    without.push(replace(edit prefix, next))
+    if without.size < values.size { without.push(prefix) }
+    prefix = next
   }
 
-  join_suffixes(edit without, values, join)
+  join_suffixes(edit without, values, radius, join)
   (prefix, without)
 }
 
-// Joins the values after each omission onto its prefix. A suffix starts from the last value and not
+// Joins the values after each window onto its prefix. A suffix starts from the last value and not
 // from the empty one, which is already in the prefix.
 fn join_suffixes<Value: Copy + Owned, E>(
   edit without: [Value],
   values: [Value],
+  radius: Size,
   join: fn(Value, Value) -> Value fails E,
 ) fails E {
   require without.size == values.size
 
-  if values.is_empty() { return }
+  if values.size <= radius + 1 { return }
   var suffix = copy values[values.size - 1]
-  for at in reverse 0..values.size - 1 {
-    without[at] = join(without[at], suffix)
-    if at > 0 { suffix = join(values[at], suffix) }
+  for center in reverse 0..values.size - radius - 1 {
+    without[center] = join(without[center], suffix)
+    if center > 0 { suffix = join(values[center + radius], suffix) }
   }
 }
