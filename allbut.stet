@@ -9,11 +9,14 @@
 
 pub module
 
+import ./src/sets
 import ./src/windows
 
 // Some items, and what to leave out of them in turn. Each omission has a label. It borrows the
 // items, and can be used for any number of computations.
-pub type Omissions<Item, Label: Copy + Owned> { items: [Item], labels: List<Label>, radius: Size }
+pub type Omissions<Item, Label: Copy + Owned> { items: [Item], labels: List<Label>, shape: Shape }
+
+type Shape = windows(radius: Size) | sets(List<List<Int>>)
 
 // `overall` is the answer with nothing left out, and `without[i]` is the answer for the omission
 // that `labels[i]` names.
@@ -22,6 +25,15 @@ pub data Results<Label: Copy + Owned, Answer: Copy + Owned> {
   labels: List<Label>,
   without: List<Answer>,
 } where labels.size == without.size
+
+// A set that was given to `each_set` has a position that's outside the list.
+pub data NoSuchItem { set: Int, position: Int }
+
+NoSuchItem is Shown {
+  fn text(self) -> LogLine {
+    "set {@set} leaves out item {@position}, which doesn't exist"
+  }
+}
 
 // Leaves out one item at a time. The labels are the items' positions.
 pub fn each_item<Item>(items: [Item]) -> Omissions<Item, Int> { each_neighborhood(items, 0) }
@@ -32,7 +44,22 @@ pub fn each_neighborhood<Item>(items: [Item], radius: Int) -> Omissions<Item, In
   require radius >= 0
 
   // A radius of the list's size already covers all of it.
-  Omissions { items, labels: positions(items.size), radius: min(radius, items.size) }
+  Omissions { items, labels: positions(items.size), shape: :windows(min(radius, items.size)) }
+}
+
+// Leaves out each of the given sets of positions, such as a node and its neighbors in a graph. Sets
+// may overlap or be empty, and the order and repeats within one don't matter. The labels are the
+// sets' own positions in `omitted`.
+pub fn each_set<Item>(items: [Item], omitted: [List<Int>]) -> Omissions<Item, Int>
+    fails NoSuchItem {
+  for set, members in omitted {
+    if members.first_where(at => not (0 <= at < items.size)) is some(position) {
+      fail NoSuchItem { set, position }
+    }
+  }
+
+  shape = Shape.sets(omitted.map(members => members.sorted()))
+  Omissions { items, labels: positions(omitted.size), shape }
 }
 
 fn positions(count: Size) -> List<Int> { List.filled_by(count, at => at) }
@@ -44,7 +71,7 @@ pub fn Omissions.combine<Item: Copy + Owned, Label: Copy + Owned, E>(
   empty: Item,
   join: fn(Item, Item) -> Item fails E,
 ) -> Results<Label, Item> fails E {
-  (overall, without) = windows.combine(@items, @radius, empty, join)
+  (overall, without) = @shape.combine(@items, empty, join)
   Results { overall, labels: @labels, without }
 }
 
@@ -56,8 +83,20 @@ pub fn Omissions.combine_by<Item, Label: Copy + Owned, Value: Copy + Owned, E>(
   join: fn(Value, Value) -> Value fails E,
 ) -> Results<Label, Value> fails E {
   values = @items.map(value_of)
-  (overall, without) = windows.combine(values, @radius, empty, join)
+  (overall, without) = @shape.combine(values, empty, join)
   Results { overall, labels: @labels, without }
+}
+
+fn Shape.combine<Value: Copy + Owned, E>(
+  self,
+  values: [Value],
+  empty: Value,
+  join: fn(Value, Value) -> Value fails E,
+) -> (Value, List<Value>) fails E {
+  match self {
+    :windows(radius) => windows.combine(values, radius, empty, join)
+    :sets(omitted) => sets.combine(values, omitted, empty, join)
+  }
 }
 
 // Returns the labels of the omissions that change the overall answer, in order.

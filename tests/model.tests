@@ -12,3 +12,8 @@ pub fn text_without(items: [Text], is_omitted: fn(Int) -> Bool) -> Text {
 
   text
 }
+
+// Turns generated numbers into sets of positions in a list that isn't empty.
+pub fn sets_within(size: Size, picks: [List<u8>]) -> List<List<Int>> {
+  picks.map(set => set.map(pick => Int(pick) % size))
+}
