@@ -47,6 +47,17 @@ pub fn each_neighborhood<Item>(items: [Item], radius: Int) -> Omissions<Item, In
   Omissions { items, labels: positions(items.size), shape: :windows(min(radius, items.size)) }
 }
 
+// Leaves out all the items that have the same key, wherever they stand. The labels are the keys, in
+// the order that they first appear.
+pub fn each_group<Item, Label: Key + Copy + Owned, E>(
+  items: [Item],
+  key_of: fn(Item) -> Label fails E,
+) -> Omissions<Item, Label> fails E {
+  var groups = Map<Label, List<Int>>()
+  for at, item in items { groups.get_or_insert(key_of(item), []).push(at) }
+  Omissions { items, labels: groups.keys(), shape: :sets(groups.values()) }
+}
+
 // Leaves out each of the given sets of positions, such as a node and its neighbors in a graph. Sets
 // may overlap or be empty, and the order and repeats within one don't matter. The labels are the
 // sets' own positions in `omitted`.
@@ -97,6 +108,15 @@ fn Shape.combine<Value: Copy + Owned, E>(
     :windows(radius) => windows.combine(values, radius, empty, join)
     :sets(omitted) => sets.combine(values, omitted, empty, join)
   }
+}
+
+// Returns a copy of the answers, in order, as a Map from each omission's label.
+pub fn Results.by_label<Label: Key + Copy + Owned, Answer: Copy + Owned>(
+  self,
+) -> Map<Label, Answer> {
+  var answers = Map<Label, Answer>()
+  for at, label in @labels { answers[label] = @without[at] }
+  answers
 }
 
 // Returns the labels of the omissions that change the overall answer, in order.

@@ -17,3 +17,6 @@ pub fn text_without(items: [Text], is_omitted: fn(Int) -> Bool) -> Text {
 pub fn sets_within(size: Size, picks: [List<u8>]) -> List<List<Int>> {
   picks.map(set => set.map(pick => Int(pick) % size))
 }
+
+// With so few keys, generated items often share one.
+pub type Color = red | green | blue | black | white
