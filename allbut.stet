@@ -9,6 +9,7 @@
 
 pub module
 
+import ./src/folding
 import ./src/sets
 import ./src/windows
 
@@ -109,6 +110,29 @@ fn Shape.combine<Value: Copy + Owned, E>(
     :sets(omitted) => sets.combine(values, omitted, empty, join)
   }
 }
+
+// Adds the remaining items of each omission to a copy of `empty`, in their original order, and
+// keeps what `answer_of` makes of that state. It's right for any `add`, but can only share the work
+// before each omission, so n omissions of n items take about n * n / 2 calls of `add`.
+pub fn Omissions.fold_in_order<Item, Label: Copy + Owned, State: Copy, Answer: Copy + Owned, E>(
+  self,
+  empty: State,
+  add: fn(edit State, Item) fails E,
+  answer_of: fn(take State) -> Answer fails E = whole_state,
+) -> Results<Label, Answer> fails E {
+  var state = copy empty
+  folding.add_all(edit state, @items, add)
+  overall = answer_of(state)
+  without = match @shape {
+    :windows(radius) => windows.fold_in_order(@items, radius, empty, add, answer_of)
+    :sets(omitted) => sets.fold_in_order(@items, omitted, empty, add, answer_of, overall)
+  }
+
+  Results { overall, labels: @labels, without }
+}
+
+// The default for a fold's `answer_of`, which makes the state itself the answer.
+pub fn whole_state<State>(take state: State) -> State { state }
 
 // Returns a copy of the answers, in order, as a Map from each omission's label.
 pub fn Results.by_label<Label: Key + Copy + Owned, Answer: Copy + Owned>(

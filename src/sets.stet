@@ -2,6 +2,7 @@
 // in order. Sets may overlap, and a set may repeat a position.
 
 import ./blocks
+import ./folding { add_all }
 
 // Returns the join of all the values, and the join without each set.
 pub fn combine<Value: Copy + Owned, E>(
@@ -26,4 +27,47 @@ pub fn combine<Value: Copy + Owned, E>(
   var overall = copy empty
   joined.join_run(edit overall, 0, values.size, join)
   (overall, without)
+}
+
+// Returns the answer without each set, adding the items in order. The sets are visited in the order
+// that they start, so that one growing prefix serves them all.
+pub fn fold_in_order<Item, State: Copy, Answer: Copy + Owned, E>(
+  items: [Item],
+  sets: [List<Int>],
+  empty: State,
+  add: fn(edit State, Item) fails E,
+  answer_of: fn(take State) -> Answer fails E,
+  overall: Answer,
+) -> List<Answer> fails E {
+  var starting_at = List.filled(items.size, List<Int>())
+  for number, set in sets {
+    if set.first() is some(start) { starting_at[start].push(number) }
+  }
+
+  // An empty set starts nowhere, so it keeps the overall answer.
+  var prefix = copy empty, without = List.filled(sets.size, overall)
+  for start, item in items {
+    for number in starting_at[start] {
+      var state = copy prefix
+      add_after_start(edit state, items, sets[number], add)
+      without[number] = answer_of(state)
+    }
+
+    add(edit prefix, item)
+  }
+
+  without
+}
+
+// Adds the items that come after the set's first position and aren't in the set.
+fn add_after_start<State: Copy, Item, E>(
+  edit state: State,
+  items: [Item],
+  set: [Int],
+  add: fn(edit State, Item) fails E,
+) fails E {
+  for at, omitted in set {
+    run_end = if at + 1 < set.size { set[at + 1] } else { items.size }
+    if omitted < run_end { add_all(edit state, items[omitted + 1..run_end], add) }
+  }
 }

@@ -1,6 +1,8 @@
 // Omissions that slide along the list. There's one window for each position, which leaves out the
 // items within `radius` places of it. What remains is a prefix and a suffix.
 
+import ./folding { add_all }
+
 // Returns the join of all the values, and the join without each window.
 pub fn combine<Value: Copy + Owned, E>(
   values: [Value],
@@ -37,3 +39,26 @@ fn join_suffixes<Value: Copy + Owned, E>(
     if center > 0 { suffix = join(values[center + radius], suffix) }
   }
 }
+
+// Returns the answer without each window, adding the items in order. Only prefixes are shared,
+// since from its window on, each omission has a state that no other has.
+pub fn fold_in_order<Item, State: Copy, Answer: Copy + Owned, E>(
+  items: [Item],
+  radius: Size,
+  empty: State,
+  add: fn(edit State, Item) fails E,
+  answer_of: fn(take State) -> Answer fails E,
+) -> List<Answer> fails E {
+  var prefix = copy empty, without = List<Answer>()
+  for center in 0..items.size {
+    var state = copy prefix
+    add_all(edit state, items[window_end(center, radius, items.size)..], add)
+    without.push(answer_of(state))
+    if center >= radius { add(edit prefix, items[center - radius]) }
+  }
+
+  without
+}
+
+// The position just after a window.
+fn window_end(center: Size, radius: Size, size: Size) -> Size { min(center + radius + 1, size) }
