@@ -131,6 +131,26 @@ pub fn Omissions.fold_in_order<Item, Label: Copy + Owned, State: Copy, Answer: C
   Results { overall, labels: @labels, without }
 }
 
+// Like `fold_in_order`, but by calling it you declare that the order of the items makes no
+// difference to the answer. Then n omissions of n items take about n * log2(n) calls of `add` and n
+// copies of the state, of which about log2(n) are alive at once, apart from those kept as answers.
+pub fn Omissions.fold_any_order<Item, Label: Copy + Owned, State: Copy, Answer: Copy + Owned, E>(
+  self,
+  empty: State,
+  add: fn(edit State, Item) fails E,
+  answer_of: fn(take State) -> Answer fails E = whole_state,
+) -> Results<Label, Answer> fails E {
+  var state = copy empty
+  folding.add_all(edit state, @items, add)
+  overall = answer_of(state)
+  without = match @shape {
+    :windows(radius) => windows.fold_any_order(@items, radius, empty, add, answer_of)
+    :sets(omitted) => sets.fold_any_order(@items, omitted, empty, add, answer_of)
+  }
+
+  Results { overall, labels: @labels, without }
+}
+
 // The default for a fold's `answer_of`, which makes the state itself the answer.
 pub fn whole_state<State>(take state: State) -> State { state }
 

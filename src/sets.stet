@@ -71,3 +71,58 @@ fn add_after_start<State: Copy, Item, E>(
     if omitted < run_end { add_all(edit state, items[omitted + 1..run_end], add) }
   }
 }
+
+// Returns the answer without each set, by repeated halving.
+pub fn fold_any_order<Item, State: Copy, Answer: Copy + Owned, E>(
+  items: [Item],
+  sets: [List<Int>],
+  empty: State,
+  add: fn(edit State, Item) fails E,
+  answer_of: fn(take State) -> Answer fails E,
+) -> List<Answer> fails E {
+  if sets.is_empty() { return [] }
+  var without = List<Answer>(), marks = List.filled(items.size, false)
+  everything = List.filled_by(items.size, at => at)
+  halve(edit without, edit marks, items, sets, everything, empty, add, answer_of)
+  without
+}
+
+// Appends the answers for `sets`. `state` has every item but the `missing` ones, which include all
+// that these sets leave out. It adds those that none of them leaves out, and then each half goes on
+// from its own copy.
+fn halve<Item, State: Copy, Answer: Copy + Owned, E>(
+  edit without: List<Answer>,
+  edit marks: [Bool],
+  items: [Item],
+  sets: [List<Int>],
+  missing: [Int],
+  take state: State,
+  add: fn(edit State, Item) fails E,
+  answer_of: fn(take State) -> Answer fails E,
+) fails E {
+  require sets.size > 0
+
+  mark_omitted(edit marks, sets, missing)
+  var still_missing = List<Int>()
+  for at in missing {
+    if marks[at] { still_missing.push(at) } else { add(edit state, items[at]) }
+  }
+
+  if sets.size == 1 {
+    without.push(answer_of(state))
+    return
+  }
+
+  middle = sets.size / 2
+  halve(edit without, edit marks, items, sets[..middle], still_missing, state, add, answer_of)
+  halve(edit without, edit marks, items, sets[middle..], still_missing, state, add, answer_of)
+}
+
+// Makes the mark of each of `positions` say whether some set leaves it out. Other marks may be
+// stale, since clearing them all for each half would take quadratic time.
+fn mark_omitted(edit marks: [Bool], sets: [List<Int>], positions: [Int]) {
+  for at in positions { marks[at] = false }
+  for set in sets {
+    for at in set { marks[at] = true }
+  }
+}

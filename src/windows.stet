@@ -60,5 +60,55 @@ pub fn fold_in_order<Item, State: Copy, Answer: Copy + Owned, E>(
   without
 }
 
+// Returns the answer without each window, by repeated halving.
+pub fn fold_any_order<Item, State: Copy, Answer: Copy + Owned, E>(
+  items: [Item],
+  radius: Size,
+  empty: State,
+  add: fn(edit State, Item) fails E,
+  answer_of: fn(take State) -> Answer fails E,
+) -> List<Answer> fails E {
+  var without = List<Answer>()
+  if not items.is_empty() {
+    halve(edit without, items, radius, 0, items.size, empty, add, answer_of)
+  }
+
+  without
+}
+
+// Appends the answers for the windows whose centers are `from..to`. `state` has just the items that
+// none of them covers. Each half gets its own copy, and adds the items that only the other covers.
+fn halve<Item, State: Copy, Answer: Copy + Owned, E>(
+  edit without: List<Answer>,
+  items: [Item],
+  radius: Size,
+  from: Size,
+  to: Size,
+  take state: State,
+  add: fn(edit State, Item) fails E,
+  answer_of: fn(take State) -> Answer fails E,
+) fails E {
+  require from < to <= items.size
+
+  if to - from == 1 {
+    without.push(answer_of(state))
+    return
+  }
+
+  middle = (from + to) / 2
+  only_right =
+    items[window_end(middle - 1, radius, items.size)..window_end(to - 1, radius, items.size)]
+  var left = copy state
+  add_all(edit left, only_right, add)
+  halve(edit without, items, radius, from, middle, left, add, answer_of)
+
+  only_left = items[window_start(from, radius)..window_start(middle, radius)]
+  var right = state
+  add_all(edit right, only_left, add)
+  halve(edit without, items, radius, middle, to, right, add, answer_of)
+}
+
+fn window_start(center: Size, radius: Size) -> Size { max(center - radius, 0) }
+
 // The position just after a window.
 fn window_end(center: Size, radius: Size, size: Size) -> Size { min(center + radius + 1, size) }

@@ -20,3 +20,8 @@ pub fn sets_within(size: Size, picks: [List<u8>]) -> List<List<Int>> {
 
 // With so few keys, generated items often share one.
 pub type Color = red | green | blue | black | white
+
+// The positions that aren't omitted, in order.
+pub fn positions_without(size: Size, is_omitted: fn(Int) -> Bool) -> List<Int> {
+  List.filled_by(size, at => at).filter(at => not is_omitted(at))
+}
