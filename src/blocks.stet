@@ -23,11 +23,13 @@ pub fn build<Value: Copy + Owned, E>(
 pub fn Blocks.join_run<Value: Copy + Owned, E>(
   self,
   edit total: Value,
-  from: Int,
-  to: Int,
+  from: Size,
+  to: Size,
   join: fn(Value, Value) -> Value fails E,
-  level: Int = 0,
+  level: Size = 0,
 ) fails E {
+  decreases to
+
   if from >= to { return }
   if from % 2 == 1 { total = join(total, @levels[level][from]) }
   @join_run(edit total, (from + 1) / 2, to / 2, join, level + 1)

@@ -1,4 +1,5 @@
-// Plain folding, which the other modules build on.
+// Plain folding: its definition, which the other modules' claims are written in, and the laws that
+// let them regroup it.
 
 pub fn add_all<State: Copy, Item, E>(
   edit state: State,
@@ -6,4 +7,75 @@ pub fn add_all<State: Copy, Item, E>(
   add: fn(edit State, Item) fails E,
 ) fails E {
   for item in items { add(edit state, item) }
+}
+
+// What `start` becomes after a step with each item, from the first to the last.
+pub spec fn folded<State: Copy, Item>(
+  start: State,
+  items: [Item],
+  step: fn(State, Item) -> State,
+) -> State {
+  if items.size == 0 { return start }
+  stepped(folded(start, items[..items.size - 1], step), items[items.size - 1], step)
+}
+
+// A spec needs a value for every input, and a caller's step may panic, as `a + b` does when it
+// overflows. A call that took such a step has no result, so the choice of `state` is arbitrary.
+pub spec fn stepped<State: Copy, Item>(
+  state: State,
+  item: Item,
+  step: fn(State, Item) -> State,
+) -> State {
+  if attempt(state, item, step) returns _ { attempt(state, item, step) } else { state }
+}
+
+// Gives the call a name, so that `stepped` can ask whether it returns.
+fn attempt<State: Copy, Item>(state: State, item: Item, step: fn(State, Item) -> State) -> State {
+  step(state, item)
+}
+
+pub spec fn is_associative<Value: Copy>(join: fn(Value, Value) -> Value) -> Bool {
+  opaque
+
+  every a: Value {
+    every b: Value {
+      every c: Value {
+        identical(stepped(stepped(a, b, join), c, join), stepped(a, stepped(b, c, join), join))
+      }
+    }
+  }
+}
+
+pub proof fn fold_in_parts<State: Copy, Item>(
+  start: State,
+  first: [Item],
+  second: [Item],
+  step: fn(State, Item) -> State,
+) {
+  claim identical(
+    folded(start, first + second, step),
+    folded(folded(start, first, step), second, step),
+  )
+
+  if second.size > 0 { fold_in_parts(start, first, second[..second.size - 1], step) }
+}
+
+// A run can be joined by itself first, and then onto whatever comes before it.
+pub proof fn regroup<Value: Copy>(before: Value, run: [Value], join: fn(Value, Value) -> Value) {
+  require run.size > 0
+  claim if is_associative(join) {
+    identical(stepped(before, folded(run[0], run[1..], join), join), folded(before, run, join))
+  }
+
+  last = run.size - 1
+  if last > 0 {
+    regroup(before, run[..last], join)
+    associate(before, folded(run[0], run[1..last], join), run[last], join)
+  }
+}
+
+proof fn associate<Value: Copy>(a: Value, b: Value, c: Value, join: fn(Value, Value) -> Value) {
+  claim if is_associative(join) {
+    identical(stepped(stepped(a, b, join), c, join), stepped(a, stepped(b, c, join), join))
+  }
 }

@@ -101,6 +101,7 @@ fn halve<Item, State: Copy, Answer: Copy + Owned, E>(
   answer_of: fn(take State) -> Answer fails E,
 ) fails E {
   require sets.size > 0
+  decreases sets.size
 
   mark_omitted(edit marks, sets, missing)
   var still_missing = List<Int>()

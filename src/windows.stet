@@ -1,7 +1,14 @@
 // Omissions that slide along the list. There's one window for each position, which leaves out the
 // items within `radius` places of it. What remains is a prefix and a suffix.
 
-import ./folding { add_all }
+import ./folding { add_all, folded, is_associative }
+
+// The items outside one window.
+pub spec fn remaining<Item>(items: [Item], center: Int, radius: Int) -> [Item] {
+  require 0 <= center < items.size, radius >= 0
+
+  items[..max(center - radius, 0)] + items[min(center + radius + 1, items.size)..]
+}
 
 // Returns the join of all the values, and the join without each window.
 pub fn combine<Value: Copy + Owned, E>(
@@ -10,15 +17,44 @@ pub fn combine<Value: Copy + Owned, E>(
   empty: Value,
   join: fn(Value, Value) -> Value fails E,
 ) -> (Value, List<Value>) fails E {
+  claim if succeeds {
+    identical(result.0, folded(empty, values, join)) and result.1.size == values.size
+  }
+
+  claim if succeeds and is_associative(join) {
+    every center, value in result.1 {
+      identical(value, folded(empty, remaining(values, center, radius), join))
+    }
+  }
+
   // The first windows reach past the start of the list, so nothing comes before them.
   var prefix = copy empty, without = List.filled(min(radius, values.size), empty)
-  for value in values {
+  for at, value in values {
+    invariant identical(prefix, folded(empty, values[..at], join))
+    invariant without.size == min(at + radius, values.size)
+    invariant every center, before in without {
+      identical(before, folded(empty, values[..max(center - radius, 0)], join))
+    }
+
     next = join(prefix, value)
     if without.size < values.size { without.push(prefix) }
     prefix = next
   }
 
   join_suffixes(edit without, values, radius, join)
+  prove every center, value in without {
+    if is_associative(join) {
+      identical(value, folded(empty, remaining(values, center, radius), join))
+    }
+  } by {
+    folding.fold_in_parts(
+      empty,
+      values[..max(center - radius, 0)],
+      values[min(center + radius + 1, values.size)..],
+      join,
+    )
+  }
+
   (prefix, without)
 }
 
@@ -31,10 +67,34 @@ fn join_suffixes<Value: Copy + Owned, E>(
   join: fn(Value, Value) -> Value fails E,
 ) fails E {
   require without.size == values.size
+  claim if succeeds and is_associative(join) {
+    every center, value in without {
+      identical(
+        value,
+        folded((old without)[center], values[min(center + radius + 1, values.size)..], join),
+      )
+    }
+  }
 
   if values.size <= radius + 1 { return }
   var suffix = copy values[values.size - 1]
   for center in reverse 0..values.size - radius - 1 {
+    invariant identical(without[..center], (old without)[..center])
+    invariant if is_associative(join) and center > 0 {
+      identical(suffix, folded(values[center + radius], values[center + radius + 1..], join))
+    }
+
+    invariant if is_associative(join) {
+      every done in center..values.size {
+        identical(
+          without[done],
+          folded((old without)[done], values[min(done + radius + 1, values.size)..], join),
+        )
+      }
+    }
+
+    proof folding.regroup(without[center], values[center + radius + 1..], join)
+    proof folding.regroup(values[center + radius], values[center + radius + 1..], join)
     without[center] = join(without[center], suffix)
     if center > 0 { suffix = join(values[center + radius], suffix) }
   }
@@ -89,6 +149,7 @@ fn halve<Item, State: Copy, Answer: Copy + Owned, E>(
   answer_of: fn(take State) -> Answer fails E,
 ) fails E {
   require from < to <= items.size
+  decreases to - from
 
   if to - from == 1 {
     without.push(answer_of(state))

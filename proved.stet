@@ -1,0 +1,15 @@
+// This file is only here for its proofs, and the package's users can't import it.
+//
+// A function that takes a closure is proved for the closures that it's given. The ones here call a
+// port that nothing provides, so a proof knows nothing about them, and has to hold for any
+// function.
+import ./allbut { Omissions, Results }
+
+pub port Unknown {
+  step(state: Int, item: Int) pure -> Int
+  convert(value: Int) pure -> Int
+}
+
+pub fn combine(omissions: Omissions<Int, Int>, empty: Int) -> Results<Int, Int> {
+  omissions.combine(empty, Unknown.step)
+}
