@@ -9,13 +9,18 @@
 
 pub module
 
-import ./src/folding
+import ./src/folding { folded, is_associative }
 import ./src/sets
 import ./src/windows
 
 // Some items, and what to leave out of them in turn. Each omission has a label. It borrows the
 // items, and can be used for any number of computations.
 pub type Omissions<Item, Label: Copy + Owned> { items: [Item], labels: List<Label>, shape: Shape }
+  claim match @shape {
+    :windows(_) => @labels.size == @items.size
+    :sets(omitted) => @labels.size == omitted.size
+      and every set in omitted { sets.is_valid(set, @items.size) }
+  }
 
 type Shape = windows(radius: Size) | sets(List<List<Int>>)
 
@@ -55,7 +60,12 @@ pub fn each_group<Item, Label: Key + Copy + Owned, E>(
   key_of: fn(Item) -> Label fails E,
 ) -> Omissions<Item, Label> fails E {
   var groups = Map<Label, List<Int>>()
-  for at, item in items { groups.get_or_insert(key_of(item), []).push(at) }
+  for at, item in items {
+    invariant every _, members in groups { sets.is_valid(members, at) }
+
+    groups.get_or_insert(key_of(item), []).push(at)
+  }
+
   Omissions { items, labels: groups.keys(), shape: :sets(groups.values()) }
 }
 
@@ -83,8 +93,9 @@ pub fn Omissions.combine<Item: Copy + Owned, Label: Copy + Owned, E>(
   empty: Item,
   join: fn(Item, Item) -> Item fails E,
 ) -> Results<Label, Item> fails E {
-  (overall, without) = @shape.combine(@items, empty, join)
-  Results { overall, labels: @labels, without }
+  claim if succeeds and is_associative(join) { @are_folds(result, @items, empty, join) }
+
+  @combine_values(@items, empty, join)
 }
 
 // Like `combine`, but joins a value that's made from each item. It calls `value_of` once for each.
@@ -94,21 +105,28 @@ pub fn Omissions.combine_by<Item, Label: Copy + Owned, Value: Copy + Owned, E>(
   empty: Value,
   join: fn(Value, Value) -> Value fails E,
 ) -> Results<Label, Value> fails E {
-  values = @items.map(value_of)
-  (overall, without) = @shape.combine(values, empty, join)
-  Results { overall, labels: @labels, without }
+  claim if succeeds and is_associative(join) {
+    @are_folds(result, @items.map(value_of), empty, join)
+  }
+
+  @combine_values(@items.map(value_of), empty, join)
 }
 
-fn Shape.combine<Value: Copy + Owned, E>(
+fn Omissions.combine_values<Item, Label: Copy + Owned, Value: Copy + Owned, E>(
   self,
   values: [Value],
   empty: Value,
   join: fn(Value, Value) -> Value fails E,
-) -> (Value, List<Value>) fails E {
-  match self {
+) -> Results<Label, Value> fails E {
+  require values.size == @items.size
+  claim if succeeds and is_associative(join) { @are_folds(result, values, empty, join) }
+
+  (overall, without) = match @shape {
     :windows(radius) => windows.combine(values, radius, empty, join)
     :sets(omitted) => sets.combine(values, omitted, empty, join)
   }
+
+  Results { overall, labels: @labels, without }
 }
 
 // Adds the remaining items of each omission to a copy of `empty`, in their original order, and
@@ -180,4 +198,37 @@ pub fn Results.influential_by<Label: Copy + Owned, Answer: Copy + Owned, E>(
   }
 
   found
+}
+
+// The claims above are written in terms of these definitions, which are never compiled.
+
+// What one omission keeps of a list that has a value for each item.
+pub spec fn Omissions.remaining<Item, Label: Copy + Owned, Value>(
+  self,
+  values: [Value],
+  omission: Int,
+) -> [Value] {
+  require values.size == @items.size, 0 <= omission < @labels.size
+
+  match @shape {
+    :windows(radius) => windows.remaining(values, omission, radius)
+    :sets(omitted) => sets.remaining(values, omitted[omission])
+  }
+}
+
+// Whether the results are what starting over for each omission would give.
+pub spec fn Omissions.are_folds<Item, Label: Copy + Owned, Value: Copy + Owned>(
+  self,
+  results: Results<Label, Value>,
+  values: [Value],
+  empty: Value,
+  step: fn(Value, Value) -> Value,
+) -> Bool {
+  require values.size == @items.size
+
+  identical(results.labels, @labels)
+    and identical(results.overall, folded(empty, values, step))
+    and every omission, answer in results.without {
+      identical(answer, folded(empty, @remaining(values, omission), step))
+    }
 }

@@ -13,3 +13,7 @@ pub port Unknown {
 pub fn combine(omissions: Omissions<Int, Int>, empty: Int) -> Results<Int, Int> {
   omissions.combine(empty, Unknown.step)
 }
+
+pub fn combine_by(omissions: Omissions<Int, Int>, empty: Int) -> Results<Int, Int> {
+  omissions.combine_by(Unknown.convert, empty, Unknown.step)
+}

@@ -74,7 +74,7 @@ pub proof fn regroup<Value: Copy>(before: Value, run: [Value], join: fn(Value, V
   }
 }
 
-proof fn associate<Value: Copy>(a: Value, b: Value, c: Value, join: fn(Value, Value) -> Value) {
+pub proof fn associate<Value: Copy>(a: Value, b: Value, c: Value, join: fn(Value, Value) -> Value) {
   claim if is_associative(join) {
     identical(stepped(stepped(a, b, join), c, join), stepped(a, stepped(b, c, join), join))
   }

@@ -2,7 +2,23 @@
 // in order. Sets may overlap, and a set may repeat a position.
 
 import ./blocks
-import ./folding { add_all }
+import ./folding { add_all, folded, is_associative }
+
+pub spec fn is_valid(set: [Int], size: Int) -> Bool {
+  (every at in set { 0 <= at < size }) and every later in 0..set.size {
+    every earlier in 0..later { set[earlier] <= set[later] }
+  }
+}
+
+// The items whose positions aren't in the set.
+pub spec fn remaining<Item>(items: [Item], set: [Int]) -> [Item] {
+  claim result.size <= items.size
+
+  if items.size == 0 { return [] }
+  last = items.size - 1
+  before = remaining(items[..last], set)
+  if set.has(last) { before } else { before + items[last..] }
+}
 
 // Returns the join of all the values, and the join without each set.
 pub fn combine<Value: Copy + Owned, E>(
@@ -11,15 +27,37 @@ pub fn combine<Value: Copy + Owned, E>(
   empty: Value,
   join: fn(Value, Value) -> Value fails E,
 ) -> (Value, List<Value>) fails E {
+  proved require every set in sets { is_valid(set, values.size) }
+  claim if succeeds { result.1.size == sets.size }
+  claim if succeeds and is_associative(join) {
+    identical(result.0, folded(empty, values, join)) and every number, value in result.1 {
+      identical(value, folded(empty, remaining(values, sets[number]), join))
+    }
+  }
+
   joined = blocks.build(values, join)
   var without = List<Value>()
-  for set in sets {
+  for number, set in sets {
+    invariant without.size == number
+    invariant if is_associative(join) {
+      every done, value in without {
+        identical(value, folded(empty, remaining(values, sets[done]), join))
+      }
+    }
+
     var total = copy empty, from = 0
-    for omitted in set {
+    for at, omitted in set {
+      invariant from == if at == 0 { 0 } else { set[at - 1] + 1 }
+      invariant if is_associative(join) {
+        identical(total, folded(empty, remaining(values[..from], set), join))
+      }
+
+      proof fold_gap(empty, values, set, at, join)
       joined.join_run(edit total, from, omitted, join)
       from = omitted + 1
     }
 
+    proof fold_gap(empty, values, set, set.size, join)
     joined.join_run(edit total, from, values.size, join)
     without.push(total)
   }
@@ -125,5 +163,38 @@ fn mark_omitted(edit marks: [Bool], sets: [List<Int>], positions: [Int]) {
   for at in positions { marks[at] = false }
   for set in sets {
     for at in set { marks[at] = true }
+  }
+}
+
+// A run that the set doesn't touch remains whole.
+proof fn run_remains<Item>(items: [Item], set: [Int], from: Int, to: Int) {
+  require 0 <= from <= to <= items.size, every at in set { at < from or to <= at }
+  claim identical(remaining(items[..to], set), remaining(items[..from], set) + items[from..to])
+
+  if from < to { run_remains(items, set, from, to - 1) }
+}
+
+// To get from one of a set's positions past the next, a fold takes just the run between them. Gap 0
+// comes before the first position, and the last gap runs to the end of the list.
+proof fn fold_gap<State: Copy, Item>(
+  empty: State,
+  items: [Item],
+  set: [Int],
+  gap: Int,
+  step: fn(State, Item) -> State,
+) {
+  require is_valid(set, items.size), 0 <= gap <= set.size
+
+  from = if gap == 0 { 0 } else { set[gap - 1] + 1 }
+  to = if gap == set.size { items.size } else { set[gap] }
+  claim identical(
+    folded(empty, remaining(items[..min(to + 1, items.size)], set), step),
+    folded(folded(empty, remaining(items[..from], set), step), items[min(from, to)..to], step),
+  )
+
+  if from <= to {
+    run_remains(items, set, from, to)
+    prove identical(remaining(items[..min(to + 1, items.size)], set), remaining(items[..to], set))
+    folding.fold_in_parts(empty, remaining(items[..from], set), items[from..to], step)
   }
 }
