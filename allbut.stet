@@ -42,12 +42,25 @@ NoSuchItem is Shown {
 }
 
 // Leaves out one item at a time. The labels are the items' positions.
-pub fn each_item<Item>(items: [Item]) -> Omissions<Item, Int> { each_neighborhood(items, 0) }
+pub fn each_item<Item>(items: [Item]) -> Omissions<Item, Int> {
+  claim identical(result.items, items) and result.labels == range_list(0, items.size)
+  claim every omitted in 0..items.size {
+    every at in 0..items.size { result.omits(omitted, at) == (at == omitted) }
+  }
+
+  each_neighborhood(items, 0)
+}
 
 // Leaves out each item together with those within `radius` places of it, on both sides. A
 // neighborhood stops at the ends of the list. The labels are the positions of the centers.
 pub fn each_neighborhood<Item>(items: [Item], radius: Int) -> Omissions<Item, Int> {
   require radius >= 0
+  claim identical(result.items, items) and result.labels == range_list(0, items.size)
+  claim every center in 0..items.size {
+    every at in 0..items.size {
+      result.omits(center, at) == (center - radius <= at <= center + radius)
+    }
+  }
 
   // A radius of the list's size already covers all of it.
   Omissions { items, labels: positions(items.size), shape: :windows(min(radius, items.size)) }
@@ -59,9 +72,31 @@ pub fn each_group<Item, Label: Key + Copy + Owned, E>(
   items: [Item],
   key_of: fn(Item) -> Label fails E,
 ) -> Omissions<Item, Label> fails E {
+  claim if succeeds { identical(result.items, items) }
+  claim if succeeds {
+    every item in items { result.labels.has(key_of(item)) }
+  }
+
+  claim if succeeds {
+    every group, key in result.labels {
+      not result.labels[..group].has(key) and any item in items { key_of(item) == key }
+    }
+  }
+
+  claim if succeeds {
+    every group, key in result.labels {
+      every at, item in items { result.omits(group, at) == (key_of(item) == key) }
+    }
+  }
+
   var groups = Map<Label, List<Int>>()
   for at, item in items {
     invariant every _, members in groups { sets.is_valid(members, at) }
+    invariant every key, members in groups { members.size > 0 and key_of(items[members[0]]) == key }
+    invariant every done in 0..at { groups.has(key_of(items[done])) }
+    invariant every key, members in groups {
+      every done in 0..at { members.has(done) == (key_of(items[done]) == key) }
+    }
 
     groups.get_or_insert(key_of(item), []).push(at)
   }
@@ -74,6 +109,20 @@ pub fn each_group<Item, Label: Key + Copy + Owned, E>(
 // sets' own positions in `omitted`.
 pub fn each_set<Item>(items: [Item], omitted: [List<Int>]) -> Omissions<Item, Int>
     fails NoSuchItem {
+  claim succeeds == every members in omitted {
+    every at in members { 0 <= at < items.size }
+  }
+
+  claim if succeeds {
+    identical(result.items, items) and result.labels == range_list(0, omitted.size)
+  }
+
+  claim if succeeds {
+    every set, members in omitted {
+      every at in 0..items.size { result.omits(set, at) == members.has(at) }
+    }
+  }
+
   for set, members in omitted {
     if members.first_where(at => not (0 <= at < items.size)) is some(position) {
       fail NoSuchItem { set, position }
@@ -121,6 +170,7 @@ fn Omissions.combine_values<Item, Label: Copy + Owned, Value: Copy + Owned, E>(
   require values.size == @items.size
   claim if succeeds and is_associative(join) { @are_folds(result, values, empty, join) }
 
+  proof remaining_by_shape(self, values)
   (overall, without) = match @shape {
     :windows(radius) => windows.combine(values, radius, empty, join)
     :sets(omitted) => sets.combine(values, omitted, empty, join)
@@ -202,18 +252,29 @@ pub fn Results.influential_by<Label: Copy + Owned, Answer: Copy + Owned, E>(
 
 // The claims above are written in terms of these definitions, which are never compiled.
 
-// What one omission keeps of a list that has a value for each item.
+// Whether an omission leaves out the item at a position.
+pub spec fn Omissions.omits(self, omission: Int, at: Int) -> Bool {
+  require 0 <= omission < @labels.size
+
+  match @shape {
+    :windows(radius) => omission - radius <= at <= omission + radius
+    :sets(omitted) => omitted[omission].has(at)
+  }
+}
+
+// What an omission keeps of a list that has a value for each item, in the original order.
 pub spec fn Omissions.remaining<Item, Label: Copy + Owned, Value>(
   self,
   values: [Value],
   omission: Int,
 ) -> [Value] {
-  require values.size == @items.size, 0 <= omission < @labels.size
+  require 0 <= omission < @labels.size
+  claim result.size <= values.size
 
-  match @shape {
-    :windows(radius) => windows.remaining(values, omission, radius)
-    :sets(omitted) => sets.remaining(values, omitted[omission])
-  }
+  if values.size == 0 { return [] }
+  last = values.size - 1
+  before = @remaining(values[..last], omission)
+  if @omits(omission, last) { before } else { before + values[last..] }
 }
 
 // Whether the results are what starting over for each omission would give.
@@ -231,4 +292,37 @@ pub spec fn Omissions.are_folds<Item, Label: Copy + Owned, Value: Copy + Owned>(
     and every omission, answer in results.without {
       identical(answer, folded(empty, @remaining(values, omission), step))
     }
+}
+
+// Ties `remaining` to the definitions that each shape's own module uses.
+proof fn remaining_by_shape<Item, Label: Copy + Owned, Value>(
+  omissions: Omissions<Item, Label>,
+  values: [Value],
+) {
+  require values.size == omissions.items.size
+  claim every omission in 0..omissions.labels.size {
+    identical(omissions.remaining(values, omission), match omissions.shape {
+      :windows(radius) => windows.remaining(values, omission, radius)
+      :sets(omitted) => sets.remaining(values, omitted[omission])
+    })
+  } by {
+    remaining_of_prefix(omissions, values, omission)
+  }
+}
+
+proof fn remaining_of_prefix<Item, Label: Copy + Owned, Value>(
+  omissions: Omissions<Item, Label>,
+  values: [Value],
+  omission: Int,
+) {
+  require 0 <= omission < omissions.labels.size
+  claim identical(omissions.remaining(values, omission), match omissions.shape {
+    :windows(radius) => values[..min(max(omission - radius, 0), values.size)]
+      + values[min(omission + radius + 1, values.size)..]
+    :sets(omitted) => sets.remaining(values, omitted[omission])
+  })
+
+  if values.size > 0 {
+    remaining_of_prefix(omissions, values[..values.size - 1], omission)
+  }
 }

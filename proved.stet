@@ -10,6 +10,8 @@ pub port Unknown {
   convert(value: Int) pure -> Int
 }
 
+pub fn each_group(items: [Int]) -> Omissions<Int, Int> { allbut.each_group(items, Unknown.convert) }
+
 pub fn combine(omissions: Omissions<Int, Int>, empty: Int) -> Results<Int, Int> {
   omissions.combine(empty, Unknown.step)
 }
