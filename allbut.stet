@@ -9,7 +9,7 @@
 
 pub module
 
-import ./src/folding { folded, is_associative }
+import ./src/folding { added, folded, is_answer, is_associative }
 import ./src/sets
 import ./src/windows
 
@@ -142,7 +142,9 @@ pub fn Omissions.combine<Item: Copy + Owned, Label: Copy + Owned, E>(
   empty: Item,
   join: fn(Item, Item) -> Item fails E,
 ) -> Results<Label, Item> fails E {
-  claim if succeeds and is_associative(join) { @are_folds(result, @items, empty, join) }
+  claim if succeeds and is_associative(join) {
+    @are_folds(result, @items, empty, join, whole_state)
+  }
 
   @combine_values(@items, empty, join)
 }
@@ -155,7 +157,7 @@ pub fn Omissions.combine_by<Item, Label: Copy + Owned, Value: Copy + Owned, E>(
   join: fn(Value, Value) -> Value fails E,
 ) -> Results<Label, Value> fails E {
   claim if succeeds and is_associative(join) {
-    @are_folds(result, @items.map(value_of), empty, join)
+    @are_folds(result, @items.map(value_of), empty, join, whole_state)
   }
 
   @combine_values(@items.map(value_of), empty, join)
@@ -168,7 +170,9 @@ fn Omissions.combine_values<Item, Label: Copy + Owned, Value: Copy + Owned, E>(
   join: fn(Value, Value) -> Value fails E,
 ) -> Results<Label, Value> fails E {
   require values.size == @items.size
-  claim if succeeds and is_associative(join) { @are_folds(result, values, empty, join) }
+  claim if succeeds and is_associative(join) {
+    @are_folds(result, values, empty, join, whole_state)
+  }
 
   proof remaining_by_shape(self, values)
   (overall, without) = match @shape {
@@ -188,6 +192,11 @@ pub fn Omissions.fold_in_order<Item, Label: Copy + Owned, State: Copy, Answer: C
   add: fn(edit State, Item) fails E,
   answer_of: fn(take State) -> Answer fails E = whole_state,
 ) -> Results<Label, Answer> fails E {
+  claim if succeeds {
+    @are_folds(result, @items, empty, (state, item) => added(state, item, add), answer_of)
+  }
+
+  proof remaining_by_shape(self, @items)
   var state = copy empty
   folding.add_all(edit state, @items, add)
   overall = answer_of(state)
@@ -278,19 +287,18 @@ pub spec fn Omissions.remaining<Item, Label: Copy + Owned, Value>(
 }
 
 // Whether the results are what starting over for each omission would give.
-pub spec fn Omissions.are_folds<Item, Label: Copy + Owned, Value: Copy + Owned>(
+pub spec fn Omissions.are_folds<Item, Label: Copy + Owned, Value, State: Copy, Answer: Copy + Owned>(
   self,
-  results: Results<Label, Value>,
+  results: Results<Label, Answer>,
   values: [Value],
-  empty: Value,
-  step: fn(Value, Value) -> Value,
+  empty: State,
+  step: fn(State, Value) -> State,
+  answer_of: fn(take State) -> Answer,
 ) -> Bool {
-  require values.size == @items.size
-
   identical(results.labels, @labels)
-    and identical(results.overall, folded(empty, values, step))
+    and is_answer(results.overall, folded(empty, values, step), answer_of)
     and every omission, answer in results.without {
-      identical(answer, folded(empty, @remaining(values, omission), step))
+      is_answer(answer, folded(empty, @remaining(values, omission), step), answer_of)
     }
 }
 

@@ -19,3 +19,9 @@ pub fn combine(omissions: Omissions<Int, Int>, empty: Int) -> Results<Int, Int> 
 pub fn combine_by(omissions: Omissions<Int, Int>, empty: Int) -> Results<Int, Int> {
   omissions.combine_by(Unknown.convert, empty, Unknown.step)
 }
+
+fn add(edit state: Int, item: Int) { state = Unknown.step(state, item) }
+
+pub fn fold_in_order(omissions: Omissions<Int, Int>, empty: Int) -> Results<Int, Int> {
+  omissions.fold_in_order(empty, add, state => Unknown.convert(state))
+}

@@ -6,7 +6,32 @@ pub fn add_all<State: Copy, Item, E>(
   items: [Item],
   add: fn(edit State, Item) fails E,
 ) fails E {
-  for item in items { add(edit state, item) }
+  claim if succeeds { identical(state, after_adding(old state, items, add)) }
+
+  for at, item in items {
+    invariant identical(state, after_adding(old state, items[..at], add))
+
+    add(edit state, item)
+  }
+}
+
+pub spec fn after_adding<State: Copy, Item>(
+  start: State,
+  items: [Item],
+  add: fn(edit State, Item),
+) -> State {
+  folded(start, items, (state, item) => added(state, item, add))
+}
+
+// `add` as a step that returns the next state, since a claim can't make a call that edits.
+pub fn added<State: Copy, Item, E>(
+  state: State,
+  item: Item,
+  add: fn(edit State, Item) fails E,
+) -> State fails E {
+  var next = copy state
+  add(edit next, item)
+  next
 }
 
 // What `start` becomes after a step with each item, from the first to the last.
@@ -32,6 +57,19 @@ pub spec fn stepped<State: Copy, Item>(
 // Gives the call a name, so that `stepped` can ask whether it returns.
 fn attempt<State: Copy, Item>(state: State, item: Item, step: fn(State, Item) -> State) -> State {
   step(state, item)
+}
+
+// Whether `answer_of` returns this answer for this state. It's false if that call would panic.
+pub spec fn is_answer<State: Copy, Answer>(
+  answer: Answer,
+  state: State,
+  answer_of: fn(take State) -> Answer,
+) -> Bool {
+  if ask(state, answer_of) returns _ { identical(answer, ask(state, answer_of)) } else { false }
+}
+
+fn ask<State: Copy, Answer>(state: State, answer_of: fn(take State) -> Answer) -> Answer {
+  answer_of(state)
 }
 
 pub spec fn is_associative<Value: Copy>(join: fn(Value, Value) -> Value) -> Bool {
@@ -72,6 +110,20 @@ pub proof fn regroup<Value: Copy>(before: Value, run: [Value], join: fn(Value, V
     regroup(before, run[..last], join)
     associate(before, folded(run[0], run[1..last], join), run[last], join)
   }
+}
+
+pub proof fn add_in_parts<State: Copy, Item>(
+  start: State,
+  first: [Item],
+  second: [Item],
+  add: fn(edit State, Item),
+) {
+  claim identical(
+    after_adding(start, first + second, add),
+    after_adding(after_adding(start, first, add), second, add),
+  )
+
+  fold_in_parts(start, first, second, (state, item) => added(state, item, add))
 }
 
 pub proof fn associate<Value: Copy>(a: Value, b: Value, c: Value, join: fn(Value, Value) -> Value) {

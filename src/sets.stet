@@ -2,7 +2,7 @@
 // in order. Sets may overlap, and a set may repeat a position.
 
 import ./blocks
-import ./folding { add_all, folded, is_associative }
+import ./folding { add_all, added, after_adding, folded, is_answer, is_associative }
 
 pub spec fn is_valid(set: [Int], size: Int) -> Bool {
   (every at in set { 0 <= at < size }) and every later in 0..set.size {
@@ -77,17 +77,36 @@ pub fn fold_in_order<Item, State: Copy, Answer: Copy + Owned, E>(
   answer_of: fn(take State) -> Answer fails E,
   overall: Answer,
 ) -> List<Answer> fails E {
-  var starting_at = List.filled(items.size, List<Int>())
-  for number, set in sets {
-    if set.first() is some(start) { starting_at[start].push(number) }
-  }
+  proved require every set in sets { is_valid(set, items.size) }
+  spec has_overall = is_answer(overall, after_adding(empty, items, add), answer_of)
+  claim if succeeds { result.size == sets.size }
+  claim if succeeds and has_overall { are_answers(result, items, sets, empty, add, answer_of) }
+
+  starting_at = by_start(sets, items.size)
 
   // An empty set starts nowhere, so it keeps the overall answer.
+  prove every set in sets {
+    if set.size == 0 { identical(remaining(items, set), items) }
+  } by {
+    run_remains(items, set, 0, items.size)
+  }
+
   var prefix = copy empty, without = List.filled(sets.size, overall)
   for start, item in items {
-    for number in starting_at[start] {
+    invariant identical(prefix, after_adding(empty, items[..start], add))
+    invariant if has_overall {
+      are_answers_up_to(start, [], without, items, sets, empty, add, answer_of)
+    }
+
+    numbers = starting_at[start]
+    for at, number in numbers {
+      invariant if has_overall {
+        are_answers_up_to(start, numbers[..at], without, items, sets, empty, add, answer_of)
+      }
+
       var state = copy prefix
-      add_after_start(edit state, items, sets[number], add)
+      proof run_remains(items, sets[number], 0, start)
+      add_after_start(edit state, items, sets[number], add, proof_only(empty))
       without[number] = answer_of(state)
     }
 
@@ -97,14 +116,58 @@ pub fn fold_in_order<Item, State: Copy, Answer: Copy + Owned, E>(
   without
 }
 
+// Lists, for each position, the numbers of the sets that start there.
+fn by_start(sets: [List<Int>], size: Size) -> List<List<Int>> {
+  claim result.size == size
+  claim every start, numbers in result {
+    every number in numbers { 0 <= number < sets.size and sets[number].first() == start }
+  }
+
+  claim every number, set in sets {
+    if set.size > 0 { 0 <= set[0] < size and result[set[0]].has(number) }
+  }
+
+  var starting_at = List.filled(size, List<Int>())
+  for number, set in sets {
+    invariant starting_at.size == size
+    invariant every start, numbers in starting_at {
+      every done in numbers { 0 <= done < sets.size and sets[done].first() == start }
+    }
+
+    invariant every done in 0..number {
+      if sets[done].size > 0 {
+        0 <= sets[done][0] < size and starting_at[sets[done][0]].has(done)
+      }
+    }
+
+    if set.first() is some(start) { starting_at[start].push(number) }
+  }
+
+  starting_at
+}
+
 // Adds the items that come after the set's first position and aren't in the set.
 fn add_after_start<State: Copy, Item, E>(
   edit state: State,
   items: [Item],
   set: [Int],
   add: fn(edit State, Item) fails E,
+  empty: ProofOnly<State>,
 ) fails E {
+  proved require set.size > 0, is_valid(set, items.size)
+  spec had_prefix = identical(old state, after_adding(empty, remaining(items[..set[0]], set), add))
+  claim if succeeds and had_prefix {
+    identical(state, after_adding(empty, remaining(items, set), add))
+  }
+
   for at, omitted in set {
+    spec done = if at < set.size { set[at] + 1 } else { items.size }
+
+    invariant if had_prefix {
+      identical(state, after_adding(empty, remaining(items[..done], set), add))
+    }
+
+    proof fold_gap(empty, items, set, at + 1, (before, item) => added(before, item, add))
     run_end = if at + 1 < set.size { set[at + 1] } else { items.size }
     if omitted < run_end { add_all(edit state, items[omitted + 1..run_end], add) }
   }
@@ -163,6 +226,38 @@ fn mark_omitted(edit marks: [Bool], sets: [List<Int>], positions: [Int]) {
   for at in positions { marks[at] = false }
   for set in sets {
     for at in set { marks[at] = true }
+  }
+}
+
+// Whether these are the right answers for the first sets.
+pub spec fn are_answers<Item, State: Copy, Answer>(
+  answers: [Answer],
+  items: [Item],
+  sets: [List<Int>],
+  empty: State,
+  add: fn(edit State, Item),
+  answer_of: fn(take State) -> Answer,
+) -> Bool {
+  answers.size <= sets.size and every number, answer in answers {
+    is_answer(answer, after_adding(empty, remaining(items, sets[number]), add), answer_of)
+  }
+}
+
+// Whether the answers are right for the sets that are empty, start before `start` or are `done`.
+spec fn are_answers_up_to<Item, State: Copy, Answer>(
+  start: Int,
+  done: [Int],
+  answers: [Answer],
+  items: [Item],
+  sets: [List<Int>],
+  empty: State,
+  add: fn(edit State, Item),
+  answer_of: fn(take State) -> Answer,
+) -> Bool {
+  answers.size == sets.size and every number, set in sets {
+    if set.size == 0 or set[0] < start or done.has(number) {
+      is_answer(answers[number], after_adding(empty, remaining(items, set), add), answer_of)
+    }
   }
 }
 

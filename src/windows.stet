@@ -1,7 +1,7 @@
 // Omissions that slide along the list. There's one window for each position, which leaves out the
 // items within `radius` places of it. What remains is a prefix and a suffix.
 
-import ./folding { add_all, folded, is_associative }
+import ./folding { add_all, added, after_adding, folded, is_answer, is_associative }
 
 // The items outside one window.
 pub spec fn remaining<Item>(items: [Item], center: Int, radius: Int) -> [Item] {
@@ -109,8 +109,20 @@ pub fn fold_in_order<Item, State: Copy, Answer: Copy + Owned, E>(
   add: fn(edit State, Item) fails E,
   answer_of: fn(take State) -> Answer fails E,
 ) -> List<Answer> fails E {
+  claim if succeeds { result.size == items.size }
+  claim if succeeds { are_answers(result, items, radius, empty, add, answer_of) }
+
   var prefix = copy empty, without = List<Answer>()
   for center in 0..items.size {
+    invariant identical(prefix, after_adding(empty, items[..max(center - radius, 0)], add))
+    invariant without.size == center and are_answers(without, items, radius, empty, add, answer_of)
+
+    proof folding.add_in_parts(
+      empty,
+      items[..max(center - radius, 0)],
+      items[window_end(center, radius, items.size)..],
+      add,
+    )
     var state = copy prefix
     add_all(edit state, items[window_end(center, radius, items.size)..], add)
     without.push(answer_of(state))
@@ -173,3 +185,17 @@ fn window_start(center: Size, radius: Size) -> Size { max(center - radius, 0) }
 
 // The position just after a window.
 fn window_end(center: Size, radius: Size, size: Size) -> Size { min(center + radius + 1, size) }
+
+// Whether these are the right answers for the first windows.
+pub spec fn are_answers<Item, State: Copy, Answer>(
+  answers: [Answer],
+  items: [Item],
+  radius: Size,
+  empty: State,
+  add: fn(edit State, Item),
+  answer_of: fn(take State) -> Answer,
+) -> Bool {
+  answers.size <= items.size and every center, answer in answers {
+    is_answer(answer, after_adding(empty, remaining(items, center, radius), add), answer_of)
+  }
+}
