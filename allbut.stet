@@ -9,7 +9,7 @@
 
 pub module
 
-import ./src/folding { added, folded, is_answer, is_associative }
+import ./src/folding { added, folded, ignores_order, is_answer, is_associative }
 import ./src/sets
 import ./src/windows
 
@@ -217,6 +217,11 @@ pub fn Omissions.fold_any_order<Item, Label: Copy + Owned, State: Copy, Answer: 
   add: fn(edit State, Item) fails E,
   answer_of: fn(take State) -> Answer fails E = whole_state,
 ) -> Results<Label, Answer> fails E {
+  claim if succeeds and ignores_order(add) {
+    @are_folds(result, @items, empty, (state, item) => added(state, item, add), answer_of)
+  }
+
+  proof remaining_by_shape(self, @items)
   var state = copy empty
   folding.add_all(edit state, @items, add)
   overall = answer_of(state)

@@ -23,5 +23,9 @@ pub fn combine_by(omissions: Omissions<Int, Int>, empty: Int) -> Results<Int, In
 fn add(edit state: Int, item: Int) { state = Unknown.step(state, item) }
 
 pub fn fold_in_order(omissions: Omissions<Int, Int>, empty: Int) -> Results<Int, Int> {
-  omissions.fold_in_order(empty, add, state => Unknown.convert(state))
+  omissions.fold_in_order(empty, add, Unknown.convert)
+}
+
+pub fn fold_any_order(omissions: Omissions<Int, Int>, empty: Int) -> Results<Int, Int> {
+  omissions.fold_any_order(empty, add, Unknown.convert)
 }

@@ -84,6 +84,26 @@ pub spec fn is_associative<Value: Copy>(join: fn(Value, Value) -> Value) -> Bool
   }
 }
 
+// Whether adding two items gives the same state in either order.
+pub spec fn ignores_order<State: Copy, Item>(add: fn(edit State, Item)) -> Bool {
+  commutes((state: State, item: Item) => added(state, item, add))
+}
+
+spec fn commutes<State: Copy, Item>(step: fn(State, Item) -> State) -> Bool {
+  opaque
+
+  every state: State {
+    every a: Item {
+      every b: Item {
+        identical(
+          stepped(stepped(state, a, step), b, step),
+          stepped(stepped(state, b, step), a, step),
+        )
+      }
+    }
+  }
+}
+
 pub proof fn fold_in_parts<State: Copy, Item>(
   start: State,
   first: [Item],
@@ -129,5 +149,77 @@ pub proof fn add_in_parts<State: Copy, Item>(
 pub proof fn associate<Value: Copy>(a: Value, b: Value, c: Value, join: fn(Value, Value) -> Value) {
   claim if is_associative(join) {
     identical(stepped(stepped(a, b, join), c, join), stepped(a, stepped(b, c, join), join))
+  }
+}
+
+// A run that was skipped can be added at the end.
+pub proof fn add_later<State: Copy, Item>(
+  start: State,
+  before: [Item],
+  run: [Item],
+  after: [Item],
+  add: fn(edit State, Item),
+) {
+  claim if ignores_order(add) {
+    identical(
+      after_adding(start, before + run + after, add),
+      after_adding(after_adding(start, before + after, add), run, add),
+    )
+  }
+
+  add_in_parts(start, before + run, after, add)
+  add_in_parts(start, before, run, add)
+  add_in_parts(start, before, after, add)
+  swap_runs(after_adding(start, before, add), run, after, (state, item) => added(state, item, add))
+}
+
+proof fn swap_runs<State: Copy, Item>(
+  start: State,
+  first: [Item],
+  second: [Item],
+  step: fn(State, Item) -> State,
+) {
+  claim if commutes(step) {
+    identical(
+      folded(folded(start, first, step), second, step),
+      folded(folded(start, second, step), first, step),
+    )
+  }
+
+  last = second.size - 1
+  if last >= 0 {
+    swap_runs(start, first, second[..last], step)
+    move_first(folded(start, second[..last], step), first, second[last], step)
+  }
+}
+
+proof fn move_first<State: Copy, Item>(
+  start: State,
+  run: [Item],
+  item: Item,
+  step: fn(State, Item) -> State,
+) {
+  claim if commutes(step) {
+    identical(
+      stepped(folded(start, run, step), item, step),
+      folded(stepped(start, item, step), run, step),
+    )
+  }
+
+  last = run.size - 1
+  if last >= 0 {
+    move_first(start, run[..last], item, step)
+    swap_items(folded(start, run[..last], step), run[last], item, step)
+  }
+}
+
+proof fn swap_items<State: Copy, Item>(
+  state: State,
+  a: Item,
+  b: Item,
+  step: fn(State, Item) -> State,
+) {
+  claim if commutes(step) {
+    identical(stepped(stepped(state, a, step), b, step), stepped(stepped(state, b, step), a, step))
   }
 }

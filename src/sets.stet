@@ -2,7 +2,7 @@
 // in order. Sets may overlap, and a set may repeat a position.
 
 import ./blocks
-import ./folding { add_all, added, after_adding, folded, is_answer, is_associative }
+import ./folding { add_all, added, after_adding, folded, ignores_order, is_answer, is_associative }
 
 pub spec fn is_valid(set: [Int], size: Int) -> Bool {
   (every at in set { 0 <= at < size }) and every later in 0..set.size {
@@ -181,10 +181,17 @@ pub fn fold_any_order<Item, State: Copy, Answer: Copy + Owned, E>(
   add: fn(edit State, Item) fails E,
   answer_of: fn(take State) -> Answer fails E,
 ) -> List<Answer> fails E {
+  proved require every set in sets { is_valid(set, items.size) }
+  claim if succeeds { result.size == sets.size }
+  claim if succeeds and ignores_order(add) {
+    are_answers(result, items, sets, empty, add, answer_of)
+  }
+
   if sets.is_empty() { return [] }
   var without = List<Answer>(), marks = List.filled(items.size, false)
   everything = List.filled_by(items.size, at => at)
-  halve(edit without, edit marks, items, sets, everything, empty, add, answer_of)
+  proof nothing_remains(items, everything)
+  halve(edit without, edit marks, items, sets, everything, empty, add, answer_of, proof_only(empty))
   without
 }
 
@@ -200,32 +207,121 @@ fn halve<Item, State: Copy, Answer: Copy + Owned, E>(
   take state: State,
   add: fn(edit State, Item) fails E,
   answer_of: fn(take State) -> Answer fails E,
+  empty: ProofOnly<State>,
 ) fails E {
   require sets.size > 0
+  proved require is_rising(missing), covers(missing, sets)
   decreases sets.size
-
-  mark_omitted(edit marks, sets, missing)
-  var still_missing = List<Int>()
-  for at in missing {
-    if marks[at] { still_missing.push(at) } else { add(edit state, items[at]) }
+  spec done = (old without).size
+  spec was_right =
+    ignores_order(add) and identical(old state, after_adding(empty, remaining(items, missing), add))
+  claim if succeeds {
+    without.size == done + sets.size and identical(without[..done], old without)
   }
 
+  claim if succeeds and was_right {
+    are_answers(without[done..], items, sets, empty, add, answer_of)
+  }
+
+  mark_omitted(edit marks, sets, missing)
+  omitted = add_unmarked(edit state, items, missing, marks, add, empty)
   if sets.size == 1 {
+    proof same_members(items, omitted, sets[0])
     without.push(answer_of(state))
     return
   }
 
   middle = sets.size / 2
-  halve(edit without, edit marks, items, sets[..middle], still_missing, state, add, answer_of)
-  halve(edit without, edit marks, items, sets[middle..], still_missing, state, add, answer_of)
+  halve(edit without, edit marks, items, sets[..middle], omitted, state, add, answer_of, empty)
+  halve(edit without, edit marks, items, sets[middle..], omitted, state, add, answer_of, empty)
 }
 
 // Makes the mark of each of `positions` say whether some set leaves it out. Other marks may be
 // stale, since clearing them all for each half would take quadratic time.
 fn mark_omitted(edit marks: [Bool], sets: [List<Int>], positions: [Int]) {
+  claim every at in positions {
+    0 <= at < marks.size and marks[at] == any set in sets { set.has(at) }
+  }
+
   for at in positions { marks[at] = false }
-  for set in sets {
-    for at in set { marks[at] = true }
+  for number, set in sets {
+    invariant every at in positions {
+      0 <= at < marks.size and marks[at] == any done in 0..number { sets[done].has(at) }
+    }
+
+    for member, omitted in set {
+      invariant every at in positions {
+        0 <= at < marks.size
+          and marks[at] == (set[..member].has(at) or any done in 0..number { sets[done].has(at) })
+      }
+
+      marks[omitted] = true
+    }
+  }
+}
+
+// Adds the missing items that aren't marked, and returns the positions of those that are.
+fn add_unmarked<State: Copy, Item, E>(
+  edit state: State,
+  items: [Item],
+  missing: [Int],
+  marks: [Bool],
+  add: fn(edit State, Item) fails E,
+  empty: ProofOnly<State>,
+) -> List<Int> fails E {
+  proved require is_rising(missing)
+  spec was_right =
+    ignores_order(add) and identical(old state, after_adding(empty, remaining(items, missing), add))
+  claim if succeeds { is_rising(result) }
+  claim if succeeds {
+    every at in result { missing.has(at) and marks.get(at) == true }
+  }
+
+  claim if succeeds {
+    every at in missing {
+      if marks.get(at) == true { result.has(at) }
+    }
+  }
+
+  claim if succeeds and was_right {
+    identical(state, after_adding(empty, remaining(items, result), add))
+  }
+
+  var marked = List<Int>()
+  for next, at in missing {
+    invariant is_rising(marked)
+    invariant every kept in marked { missing[..next].has(kept) and marks.get(kept) == true }
+    invariant every seen in missing[..next] {
+      if marks.get(seen) == true { marked.has(seen) }
+    }
+
+    invariant if was_right {
+      identical(state, after_adding(empty, remaining(items, marked + missing[next..]), add))
+    }
+
+    if marks[at] {
+      prove marked + [at] + missing[next + 1..] == marked + missing[next..]
+      marked.push(at)
+    } else {
+      prove not (marked + missing[next + 1..]).has(at)
+      prove marked + [at] + missing[next + 1..] == marked + missing[next..]
+      proof restore(empty, items, marked, at, missing[next + 1..], add)
+      add(edit state, items[at])
+    }
+  }
+
+  marked
+}
+
+spec fn is_rising(positions: [Int]) -> Bool {
+  every later in 0..positions.size {
+    every earlier in 0..later { positions[earlier] < positions[later] }
+  }
+}
+
+spec fn covers(positions: [Int], sets: [List<Int>]) -> Bool {
+  every set in sets {
+    every at in set { positions.has(at) }
   }
 }
 
@@ -291,5 +387,55 @@ proof fn fold_gap<State: Copy, Item>(
     run_remains(items, set, from, to)
     prove identical(remaining(items[..min(to + 1, items.size)], set), remaining(items[..to], set))
     folding.fold_in_parts(empty, remaining(items[..from], set), items[from..to], step)
+  }
+}
+
+proof fn nothing_remains<Item>(items: [Item], set: [Int]) {
+  require items.size <= set.size, every at in 0..items.size { set[at] == at }
+  claim remaining(items, set).size == 0
+
+  if items.size > 0 {
+    nothing_remains(items[..items.size - 1], set)
+    prove set[items.size - 1] == items.size - 1
+  }
+}
+
+proof fn same_members<Item>(items: [Item], set: [Int], other: [Int]) {
+  require every at in 0..items.size { set.has(at) == other.has(at) }
+  claim identical(remaining(items, set), remaining(items, other))
+
+  if items.size > 0 { same_members(items[..items.size - 1], set, other) }
+}
+
+// Taking a position out of the set is the same as adding its item at the end.
+proof fn restore<State: Copy, Item>(
+  empty: State,
+  items: [Item],
+  before: [Int],
+  at: Int,
+  after: [Int],
+  add: fn(edit State, Item),
+) {
+  smaller = before + after
+  larger = before + [at] + after
+  claim if ignores_order(add) and 0 <= at < items.size and not smaller.has(at) {
+    identical(
+      after_adding(empty, remaining(items, smaller), add),
+      after_adding(after_adding(empty, remaining(items, larger), add), items[at..at + 1], add),
+    )
+  }
+
+  last = items.size - 1
+  if at >= 0 and at == last {
+    same_members(items[..last], smaller, larger)
+    folding.add_in_parts(empty, remaining(items[..last], larger), items[last..], add)
+  } else if 0 <= at < last {
+    restore(empty, items[..last], before, at, after, add)
+    prove smaller.has(last) == larger.has(last)
+    kept = remaining(items[..last], larger)
+    folding.add_in_parts(empty, remaining(items[..last], smaller), items[last..], add)
+    folding.add_in_parts(empty, kept, items[at..at + 1], add)
+    folding.add_in_parts(empty, kept + items[at..at + 1], items[last..], add)
+    folding.add_later(empty, kept, items[at..at + 1], items[last..], add)
   }
 }

@@ -1,7 +1,7 @@
 // Omissions that slide along the list. There's one window for each position, which leaves out the
 // items within `radius` places of it. What remains is a prefix and a suffix.
 
-import ./folding { add_all, added, after_adding, folded, is_answer, is_associative }
+import ./folding { add_all, added, after_adding, folded, ignores_order, is_answer, is_associative }
 
 // The items outside one window.
 pub spec fn remaining<Item>(items: [Item], center: Int, radius: Int) -> [Item] {
@@ -140,9 +140,14 @@ pub fn fold_any_order<Item, State: Copy, Answer: Copy + Owned, E>(
   add: fn(edit State, Item) fails E,
   answer_of: fn(take State) -> Answer fails E,
 ) -> List<Answer> fails E {
+  claim if succeeds { result.size == items.size }
+  claim if succeeds and ignores_order(add) {
+    are_answers(result, items, radius, empty, add, answer_of)
+  }
+
   var without = List<Answer>()
   if not items.is_empty() {
-    halve(edit without, items, radius, 0, items.size, empty, add, answer_of)
+    halve(edit without, items, radius, 0, items.size, empty, add, answer_of, proof_only(empty))
   }
 
   without
@@ -159,9 +164,18 @@ fn halve<Item, State: Copy, Answer: Copy + Owned, E>(
   take state: State,
   add: fn(edit State, Item) fails E,
   answer_of: fn(take State) -> Answer fails E,
+  empty: ProofOnly<State>,
 ) fails E {
   require from < to <= items.size
   decreases to - from
+  spec uncovered =
+    items[..window_start(from, radius)] + items[window_end(to - 1, radius, items.size)..]
+  spec was_right = ignores_order(add)
+    and identical(old state, after_adding(empty, uncovered, add))
+    and (old without).size == from
+    and are_answers(old without, items, radius, empty, add, answer_of)
+  claim if succeeds { without.size == (old without).size + to - from }
+  claim if succeeds and was_right { are_answers(without, items, radius, empty, add, answer_of) }
 
   if to - from == 1 {
     without.push(answer_of(state))
@@ -169,16 +183,19 @@ fn halve<Item, State: Copy, Answer: Copy + Owned, E>(
   }
 
   middle = (from + to) / 2
-  only_right =
-    items[window_end(middle - 1, radius, items.size)..window_end(to - 1, radius, items.size)]
-  var left = copy state
-  add_all(edit left, only_right, add)
-  halve(edit without, items, radius, from, middle, left, add, answer_of)
+  (start, right_start) = (window_start(from, radius), window_start(middle, radius))
+  left_end = window_end(middle - 1, radius, items.size)
+  end = window_end(to - 1, radius, items.size)
 
-  only_left = items[window_start(from, radius)..window_start(middle, radius)]
+  proof folding.add_later(empty, items[..start], items[left_end..end], items[end..], add)
+  var left = copy state
+  add_all(edit left, items[left_end..end], add)
+  halve(edit without, items, radius, from, middle, left, add, answer_of, empty)
+
+  proof folding.add_later(empty, items[..start], items[start..right_start], items[end..], add)
   var right = state
-  add_all(edit right, only_left, add)
-  halve(edit without, items, radius, middle, to, right, add, answer_of)
+  add_all(edit right, items[start..right_start], add)
+  halve(edit without, items, radius, middle, to, right, add, answer_of, empty)
 }
 
 fn window_start(center: Size, radius: Size) -> Size { max(center - radius, 0) }
