@@ -15,7 +15,11 @@ import ./src/windows
 
 // Some items, and what to leave out of them in turn. Each omission has a label. It borrows the
 // items, and can be used for any number of computations.
-pub type Omissions<Item, Label: Copy + Owned> { items: [Item], labels: List<Label>, shape: Shape }
+pub type Omissions<Item, Label: Copy + Owned> {
+  pub readonly items: [Item],
+  pub readonly labels: List<Label>,
+  shape: Shape,
+}
   claim match @shape {
     :windows(_) => @labels.size == @items.size
     :sets(omitted) => @labels.size == omitted.size
@@ -247,6 +251,9 @@ pub fn Results.by_label<Label: Key + Copy + Owned, Answer: Copy + Owned>(
 
 // Returns the labels of the omissions that change the overall answer, in order.
 pub fn Results.influential<Label: Copy + Owned, Answer: Copy + Owned + Equal>(self) -> List<Label> {
+  spec changed = range_list(0, @labels.size).filter(at => @without[at] != @overall)
+  claim identical(result, changed.map(at => @labels[at]))
+
   @influential_by((overall, without) => overall != without)
 }
 
@@ -256,8 +263,18 @@ pub fn Results.influential_by<Label: Copy + Owned, Answer: Copy + Owned, E>(
   self,
   differs: fn(Answer, Answer) -> Bool fails E,
 ) -> List<Label> fails E {
+  spec changed = range_list(0, @labels.size).filter(at => differs(@overall, @without[at]))
+  claim if succeeds { identical(result, changed.map(at => @labels[at])) }
+
   var found = List<Label>()
   for at, answer in @without {
+    invariant identical(
+      found,
+      range_list(0, at)
+        .filter(done => differs(@overall, @without[done]))
+        .map(done => @labels[done]),
+    )
+
     if differs(@overall, answer) { found.push(@labels[at]) }
   }
 
