@@ -15,7 +15,7 @@ import ./src/windows
 
 // Some items, and what to leave out of them in turn. Each omission has a label. It borrows the
 // items, and can be used for any number of computations.
-pub type Omissions<Item, Label: Copy + Owned> {
+pub type Omissions<Item, Label: Copy> {
   pub readonly items: [Item],
   pub readonly labels: List<Label>,
   shape: Shape,
@@ -30,7 +30,7 @@ type Shape = windows(radius: Size) | sets(List<List<Int>>)
 
 // `overall` is the answer with nothing left out, and `without[i]` is the answer for the omission
 // that `labels[i]` names.
-pub data Results<Label: Copy + Owned, Answer: Copy + Owned> {
+pub data Results<Label: Copy, Answer: Copy + Owned> {
   overall: Answer,
   labels: List<Label>,
   without: List<Answer>,
@@ -72,7 +72,7 @@ pub fn each_neighborhood<Item>(items: [Item], radius: Int) -> Omissions<Item, In
 
 // Leaves out all the items that have the same key, wherever they stand. The labels are the keys, in
 // the order that they first appear.
-pub fn each_group<Item, Label: Key + Copy + Owned, E>(
+pub fn each_group<Item, Label: Key + Copy, E>(
   items: [Item],
   key_of: fn(Item) -> Label fails E,
 ) -> Omissions<Item, Label> fails E {
@@ -141,7 +141,7 @@ fn positions(count: Size) -> List<Int> { List.filled_by(count, at => at) }
 
 // Joins the remaining items of each omission, in their original order, starting from `empty`.
 // `join` has to be associative: join(join(a, b), c) equals join(a, join(b, c)).
-pub fn Omissions.combine<Item: Copy + Owned, Label: Copy + Owned, E>(
+pub fn Omissions.combine<Item: Copy + Owned, Label: Copy, E>(
   self,
   empty: Item,
   join: fn(Item, Item) -> Item fails E,
@@ -154,7 +154,7 @@ pub fn Omissions.combine<Item: Copy + Owned, Label: Copy + Owned, E>(
 }
 
 // Like `combine`, but joins a value that's made from each item. It calls `value_of` once for each.
-pub fn Omissions.combine_by<Item, Label: Copy + Owned, Value: Copy + Owned, E>(
+pub fn Omissions.combine_by<Item, Label: Copy, Value: Copy + Owned, E>(
   self,
   value_of: fn(Item) -> Value fails E,
   empty: Value,
@@ -167,7 +167,7 @@ pub fn Omissions.combine_by<Item, Label: Copy + Owned, Value: Copy + Owned, E>(
   @combine_values(@items.map(value_of), empty, join)
 }
 
-fn Omissions.combine_values<Item, Label: Copy + Owned, Value: Copy + Owned, E>(
+fn Omissions.combine_values<Item, Label: Copy, Value: Copy + Owned, E>(
   self,
   values: [Value],
   empty: Value,
@@ -190,7 +190,7 @@ fn Omissions.combine_values<Item, Label: Copy + Owned, Value: Copy + Owned, E>(
 // Adds the remaining items of each omission to a copy of `empty`, in their original order, and
 // keeps what `answer_of` makes of that state. It's right for any `add`, but can only share the work
 // before each omission, so n omissions of n items take about n * n / 2 calls of `add`.
-pub fn Omissions.fold_in_order<Item, Label: Copy + Owned, State: Copy, Answer: Copy + Owned, E>(
+pub fn Omissions.fold_in_order<Item, Label: Copy, State: Copy, Answer: Copy + Owned, E>(
   self,
   empty: State,
   add: fn(edit State, Item) fails E,
@@ -215,7 +215,7 @@ pub fn Omissions.fold_in_order<Item, Label: Copy + Owned, State: Copy, Answer: C
 // Like `fold_in_order`, but by calling it you declare that the order of the items makes no
 // difference to the answer. Then n omissions of n items take about n * log2(n) calls of `add` and n
 // copies of the state, of which about log2(n) are alive at once, apart from those kept as answers.
-pub fn Omissions.fold_any_order<Item, Label: Copy + Owned, State: Copy, Answer: Copy + Owned, E>(
+pub fn Omissions.fold_any_order<Item, Label: Copy, State: Copy, Answer: Copy + Owned, E>(
   self,
   empty: State,
   add: fn(edit State, Item) fails E,
@@ -241,16 +241,14 @@ pub fn Omissions.fold_any_order<Item, Label: Copy + Owned, State: Copy, Answer: 
 pub fn whole_state<State>(take state: State) -> State { state }
 
 // Returns a copy of the answers, in order, as a Map from each omission's label.
-pub fn Results.by_label<Label: Key + Copy + Owned, Answer: Copy + Owned>(
-  self,
-) -> Map<Label, Answer> {
+pub fn Results.by_label<Label: Key + Copy, Answer: Copy + Owned>(self) -> Map<Label, Answer> {
   var answers = Map<Label, Answer>()
   for at, label in @labels { answers[label] = @without[at] }
   answers
 }
 
 // Returns the labels of the omissions that change the overall answer, in order.
-pub fn Results.influential<Label: Copy + Owned, Answer: Copy + Owned + Equal>(self) -> List<Label> {
+pub fn Results.influential<Label: Copy, Answer: Copy + Owned + Equal>(self) -> List<Label> {
   spec changed = range_list(0, @labels.size).filter(at => @without[at] != @overall)
   claim identical(result, changed.map(at => @labels[at]))
 
@@ -259,7 +257,7 @@ pub fn Results.influential<Label: Copy + Owned, Answer: Copy + Owned + Equal>(se
 
 // Like `influential`, but `differs(overall, without)` decides what counts as a change. Use it for
 // floats, whose rounding depends on how they were grouped.
-pub fn Results.influential_by<Label: Copy + Owned, Answer: Copy + Owned, E>(
+pub fn Results.influential_by<Label: Copy, Answer: Copy + Owned, E>(
   self,
   differs: fn(Answer, Answer) -> Bool fails E,
 ) -> List<Label> fails E {
@@ -294,7 +292,7 @@ pub spec fn Omissions.omits(self, omission: Int, at: Int) -> Bool {
 }
 
 // What an omission keeps of a list that has a value for each item, in the original order.
-pub spec fn Omissions.remaining<Item, Label: Copy + Owned, Value>(
+pub spec fn Omissions.remaining<Item, Label: Copy, Value>(
   self,
   values: [Value],
   omission: Int,
@@ -309,7 +307,7 @@ pub spec fn Omissions.remaining<Item, Label: Copy + Owned, Value>(
 }
 
 // Whether the results are what starting over for each omission would give.
-pub spec fn Omissions.are_folds<Item, Label: Copy + Owned, Value, State: Copy, Answer: Copy + Owned>(
+pub spec fn Omissions.are_folds<Item, Label: Copy, Value, State: Copy, Answer: Copy + Owned>(
   self,
   results: Results<Label, Answer>,
   values: [Value],
@@ -325,7 +323,7 @@ pub spec fn Omissions.are_folds<Item, Label: Copy + Owned, Value, State: Copy, A
 }
 
 // Ties `remaining` to the definitions that each shape's own module uses.
-proof fn remaining_by_shape<Item, Label: Copy + Owned, Value>(
+proof fn remaining_by_shape<Item, Label: Copy, Value>(
   omissions: Omissions<Item, Label>,
   values: [Value],
 ) {
@@ -340,7 +338,7 @@ proof fn remaining_by_shape<Item, Label: Copy + Owned, Value>(
   }
 }
 
-proof fn remaining_of_prefix<Item, Label: Copy + Owned, Value>(
+proof fn remaining_of_prefix<Item, Label: Copy, Value>(
   omissions: Omissions<Item, Label>,
   values: [Value],
   omission: Int,

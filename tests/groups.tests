@@ -42,3 +42,9 @@ test "a failure to make a key reaches the caller" {
     word => word.to_int() else fail NotANumber {},
   ) fails NotANumber {}
 }
+
+test "a key may borrow from its item" {
+  lines = ["fruit:pear", "nut:pecan", "fruit:quince"]
+  longest = allbut.each_group(lines, line => line.cut(':').0).combine_by(line => line.size, 0, max)
+  expect longest.influential() == ["fruit"] and longest.by_label().get("fruit") == 9
+}
