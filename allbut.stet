@@ -113,6 +113,7 @@ pub fn each_group<Item, Label: Key + Copy, E>(
 // sets' own positions in `omitted`.
 pub fn each_set<Item>(items: [Item], omitted: [List<Int>]) -> Omissions<Item, Int>
     fails NoSuchItem {
+  from items
   claim succeeds == every members in omitted {
     every at in members { 0 <= at < items.size }
   }
