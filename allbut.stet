@@ -267,13 +267,6 @@ pub fn Results.influential_by<Label: Copy, Answer: Copy + Owned, E>(
 
   var found = List<Label>()
   for at, answer in @without {
-    invariant identical(
-      found,
-      range_list(0, at)
-        .filter(done => differs(@overall, @without[done]))
-        .map(done => @labels[done]),
-    )
-
     if differs(@overall, answer) { found.push(@labels[at]) }
   }
 

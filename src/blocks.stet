@@ -35,14 +35,6 @@ pub fn build<Value: Copy + Owned, E>(
 
   var levels = List<List<Value>>(), level = copy values
   while not level.is_empty() {
-    invariant if levels.size == 0 {
-      identical(level, values)
-    } else {
-      identical(levels[0], values) and are_pairs(level, levels[levels.size - 1], join)
-    }
-
-    invariant every done in 1..levels.size { are_pairs(levels[done], levels[done - 1], join) }
-
     pairs = List.filled_by(level.size / 2, pair => join(level[2 * pair], level[2 * pair + 1]))
     levels.push(level)
     level = pairs

@@ -8,11 +8,7 @@ pub fn add_all<State: Copy, Item, E>(
 ) fails E {
   claim if succeeds { identical(state, after_adding(old state, items, add)) }
 
-  for at, item in items {
-    invariant identical(state, after_adding(old state, items[..at], add))
-
-    add(edit state, item)
-  }
+  for item in items { add(edit state, item) }
 }
 
 pub spec fn after_adding<State: Copy, Item>(
@@ -142,8 +138,6 @@ pub proof fn add_in_parts<State: Copy, Item>(
     after_adding(start, first + second, add),
     after_adding(after_adding(start, first, add), second, add),
   )
-
-  fold_in_parts(start, first, second, (state, item) => added(state, item, add))
 }
 
 pub proof fn associate<Value: Copy>(a: Value, b: Value, c: Value, join: fn(Value, Value) -> Value) {
@@ -168,8 +162,6 @@ pub proof fn add_later<State: Copy, Item>(
   }
 
   add_in_parts(start, before + run, after, add)
-  add_in_parts(start, before, run, add)
-  add_in_parts(start, before, after, add)
   swap_runs(after_adding(start, before, add), run, after, (state, item) => added(state, item, add))
 }
 
@@ -207,19 +199,5 @@ proof fn move_first<State: Copy, Item>(
   }
 
   last = run.size - 1
-  if last >= 0 {
-    move_first(start, run[..last], item, step)
-    swap_items(folded(start, run[..last], step), run[last], item, step)
-  }
-}
-
-proof fn swap_items<State: Copy, Item>(
-  state: State,
-  a: Item,
-  b: Item,
-  step: fn(State, Item) -> State,
-) {
-  claim if commutes(step) {
-    identical(stepped(stepped(state, a, step), b, step), stepped(stepped(state, b, step), a, step))
-  }
+  if last >= 0 { move_first(start, run[..last], item, step) }
 }

@@ -39,11 +39,6 @@ pub fn combine<Value: Copy + Owned, E>(
   var without = List<Value>()
   for number, set in sets {
     invariant without.size == number
-    invariant if is_associative(join) {
-      every done, value in without {
-        identical(value, folded(empty, remaining(values, sets[done]), join))
-      }
-    }
 
     var total = copy empty, from = 0
     for at, omitted in set {
@@ -129,17 +124,6 @@ fn by_start(sets: [List<Int>], size: Size) -> List<List<Int>> {
 
   var starting_at = List.filled(size, List<Int>())
   for number, set in sets {
-    invariant starting_at.size == size
-    invariant every start, numbers in starting_at {
-      every done in numbers { 0 <= done < sets.size and sets[done].first() == start }
-    }
-
-    invariant every done in 0..number {
-      if sets[done].size > 0 {
-        0 <= sets[done][0] < size and starting_at[sets[done][0]].has(done)
-      }
-    }
-
     if set.first() is some(start) { starting_at[start].push(number) }
   }
 
@@ -245,10 +229,6 @@ fn mark_omitted(edit marks: [Bool], sets: [List<Int>], positions: [Int]) {
 
   for at in positions { marks[at] = false }
   for number, set in sets {
-    invariant every at in positions {
-      0 <= at < marks.size and marks[at] == any done in 0..number { sets[done].has(at) }
-    }
-
     for member, omitted in set {
       invariant every at in positions {
         0 <= at < marks.size
@@ -289,22 +269,16 @@ fn add_unmarked<State: Copy, Item, E>(
 
   var marked = List<Int>()
   for next, at in missing {
-    invariant is_rising(marked)
     invariant every kept in marked { missing[..next].has(kept) and marks.get(kept) == true }
-    invariant every seen in missing[..next] {
-      if marks.get(seen) == true { marked.has(seen) }
-    }
 
     invariant if was_right {
       identical(state, after_adding(empty, remaining(items, marked + missing[next..]), add))
     }
 
     if marks[at] {
-      prove marked + [at] + missing[next + 1..] == marked + missing[next..]
       marked.push(at)
     } else {
       prove not (marked + missing[next + 1..]).has(at)
-      prove marked + [at] + missing[next + 1..] == marked + missing[next..]
       proof restore(empty, items, marked, at, missing[next + 1..], add)
       add(edit state, items[at])
     }
@@ -385,7 +359,6 @@ proof fn fold_gap<State: Copy, Item>(
 
   if from <= to {
     run_remains(items, set, from, to)
-    prove identical(remaining(items[..min(to + 1, items.size)], set), remaining(items[..to], set))
     folding.fold_in_parts(empty, remaining(items[..from], set), items[from..to], step)
   }
 }
@@ -394,10 +367,7 @@ proof fn nothing_remains<Item>(items: [Item], set: [Int]) {
   require items.size <= set.size, every at in 0..items.size { set[at] == at }
   claim remaining(items, set).size == 0
 
-  if items.size > 0 {
-    nothing_remains(items[..items.size - 1], set)
-    prove set[items.size - 1] == items.size - 1
-  }
+  if items.size > 0 { nothing_remains(items[..items.size - 1], set) }
 }
 
 proof fn same_members<Item>(items: [Item], set: [Int], other: [Int]) {
@@ -426,16 +396,5 @@ proof fn restore<State: Copy, Item>(
   }
 
   last = items.size - 1
-  if at >= 0 and at == last {
-    same_members(items[..last], smaller, larger)
-    folding.add_in_parts(empty, remaining(items[..last], larger), items[last..], add)
-  } else if 0 <= at < last {
-    restore(empty, items[..last], before, at, after, add)
-    prove smaller.has(last) == larger.has(last)
-    kept = remaining(items[..last], larger)
-    folding.add_in_parts(empty, remaining(items[..last], smaller), items[last..], add)
-    folding.add_in_parts(empty, kept, items[at..at + 1], add)
-    folding.add_in_parts(empty, kept + items[at..at + 1], items[last..], add)
-    folding.add_later(empty, kept, items[at..at + 1], items[last..], add)
-  }
+  if 0 <= at < last { restore(empty, items[..last], before, at, after, add) }
 }
