@@ -1,6 +1,8 @@
 // Plain folding: its definition, which the other modules' claims are written in, and the laws that
 // let them regroup it.
 
+part proofs/folding
+
 pub fn add_all<State: Copy, Item, E>(
   edit state: State,
   items: [Item],
@@ -11,6 +13,7 @@ pub fn add_all<State: Copy, Item, E>(
   for item in items { add(edit state, item) }
 }
 
+// `folded`, for a step that edits its state.
 pub spec fn after_adding<State: Copy, Item>(
   start: State,
   items: [Item],
@@ -98,106 +101,4 @@ spec fn commutes<State: Copy, Item>(step: fn(State, Item) -> State) -> Bool {
       }
     }
   }
-}
-
-pub proof fn fold_in_parts<State: Copy, Item>(
-  start: State,
-  first: [Item],
-  second: [Item],
-  step: fn(State, Item) -> State,
-) {
-  claim identical(
-    folded(start, first + second, step),
-    folded(folded(start, first, step), second, step),
-  )
-
-  if second.size > 0 { fold_in_parts(start, first, second[..second.size - 1], step) }
-}
-
-// A run can be joined by itself first, and then onto whatever comes before it.
-pub proof fn regroup<Value: Copy>(before: Value, run: [Value], join: fn(Value, Value) -> Value) {
-  require run.size > 0
-  claim if is_associative(join) {
-    identical(stepped(before, folded(run[0], run[1..], join), join), folded(before, run, join))
-  }
-
-  last = run.size - 1
-  if last > 0 {
-    regroup(before, run[..last], join)
-    associate(before, folded(run[0], run[1..last], join), run[last], join)
-  }
-}
-
-pub proof fn add_in_parts<State: Copy, Item>(
-  start: State,
-  first: [Item],
-  second: [Item],
-  add: fn(edit State, Item),
-) {
-  claim identical(
-    after_adding(start, first + second, add),
-    after_adding(after_adding(start, first, add), second, add),
-  )
-}
-
-pub proof fn associate<Value: Copy>(a: Value, b: Value, c: Value, join: fn(Value, Value) -> Value) {
-  claim if is_associative(join) {
-    identical(stepped(stepped(a, b, join), c, join), stepped(a, stepped(b, c, join), join))
-  }
-}
-
-// A run that was skipped can be added at the end.
-pub proof fn add_later<State: Copy, Item>(
-  start: State,
-  before: [Item],
-  run: [Item],
-  after: [Item],
-  add: fn(edit State, Item),
-) {
-  claim if ignores_order(add) {
-    identical(
-      after_adding(start, before + run + after, add),
-      after_adding(after_adding(start, before + after, add), run, add),
-    )
-  }
-
-  add_in_parts(start, before + run, after, add)
-  swap_runs(after_adding(start, before, add), run, after, (state, item) => added(state, item, add))
-}
-
-proof fn swap_runs<State: Copy, Item>(
-  start: State,
-  first: [Item],
-  second: [Item],
-  step: fn(State, Item) -> State,
-) {
-  claim if commutes(step) {
-    identical(
-      folded(folded(start, first, step), second, step),
-      folded(folded(start, second, step), first, step),
-    )
-  }
-
-  last = second.size - 1
-  if last >= 0 {
-    swap_runs(start, first, second[..last], step)
-    move_first(folded(start, second[..last], step), first, second[last], step)
-  }
-}
-
-proof fn move_first<State: Copy, Item>(
-  start: State,
-  run: [Item],
-  item: Item,
-  step: fn(State, Item) -> State,
-) {
-  claim if commutes(step) {
-    identical(
-      stepped(folded(start, run, step), item, step),
-      folded(stepped(start, item, step), run, step),
-    )
-  }
-
-  last = run.size - 1
-  if last >= 0 { move_first(start, run[..last], item, step) }
 }

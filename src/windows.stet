@@ -155,6 +155,7 @@ pub fn fold_any_order<Item, State: Copy, Answer: Copy + Owned, E>(
 
 // Appends the answers for the windows whose centers are `from..to`. `state` has just the items that
 // none of them covers. Each half gets its own copy, and adds the items that only the other covers.
+// `empty` is only for the proof.
 fn halve<Item, State: Copy, Answer: Copy + Owned, E>(
   edit without: List<Answer>,
   items: [Item],
@@ -203,7 +204,8 @@ fn window_start(center: Size, radius: Size) -> Size { max(center - radius, 0) }
 // The position just after a window.
 fn window_end(center: Size, radius: Size, size: Size) -> Size { min(center + radius + 1, size) }
 
-// Whether these are the right answers for the first windows.
+// Whether these are the right answers for the first windows. The prover can't yet follow an `every`
+// that uses `add` if it's written in the claim itself.
 pub spec fn are_answers<Item, State: Copy, Answer>(
   answers: [Answer],
   items: [Item],
