@@ -15,3 +15,14 @@
 5. I get one result for each omission, under the right label.
 6. An omission is listed as influential exactly when its result differs from the overall answer.
 7. The work is shared, and doesn't start over for each omission.
+
+## Other rules
+- The empty value starts each fold and is counted once, so it needn't be neutral.
+- With no items there are no omissions, and the overall answer is the empty value's.
+- A neighborhood doesn't wrap around the ends of the list. A negative radius is the caller's
+  mistake, and panics.
+- Sets may overlap or be empty, and the order and repeats within one don't matter.
+- If one of the caller's functions fails for any omission, the whole call fails with that failure.
+- Shared work joins or adds runs of items that a plain fold wouldn't, so a sum near the limits of
+  its type may overflow where the plain fold would just fit.
+- `influential` compares with `==`, so if the overall answer is NaN, it lists every omission.
