@@ -63,7 +63,7 @@ Nothing checks what you declare. If it's untrue, the results may differ from a p
 
 Neighborhoods cost no more than single items. For groups and sets, `combine` and `fold_any_order`
 make on the order of n + k log n calls, where k is the sets' total size. With a million numbers to
-add up, either takes 10 to 30 ms for items or neighborhoods, and 60 to 220 ms for groups or pairs
+add up, either takes 10 to 40 ms for items or neighborhoods, and 60 to 400 ms for groups or pairs
 (test/million.stet).
 
 ## 3. Read the results
