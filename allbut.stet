@@ -9,10 +9,9 @@
 
 pub module
 
-part proofs/allbut
-
 import ./src/folding { added, folded, ignores_order, is_answer, is_associative }
-import ./src/sets
+import ./src/scattered
+import ./src/sets { Sets }
 import ./src/windows
 
 // Some items, and what to leave out of them in turn. Each omission has a label. It borrows the
@@ -24,11 +23,11 @@ pub type Omissions<Item, Label: Copy> {
 }
   claim match @shape {
     :windows(_) => @labels.size == @items.size
-    :sets(omitted) => @labels.size == omitted.size
-      and every set in omitted { sets.is_valid(set, @items.size) }
+    :sets(omitted) => @labels.size == omitted.count()
   }
+  tested claim if @shape is :sets(omitted) { omitted.are_valid(@items.size) }
 
-type Shape = windows(radius: Size) | sets(List<List<Int>>)
+type Shape = windows(radius: Size) | sets(Sets)
 
 // `overall` is the answer with nothing left out, and `without[i]` is the answer for the omission
 // that `labels[i]` names.
@@ -89,25 +88,17 @@ pub fn each_group<Item, Label: Key + Copy, E>(
     }
   }
 
-  claim if succeeds {
+  tested claim if succeeds {
     every group, key in result.labels {
       every at, item in items { result.omits(group, at) == (key_of(item) == key) }
     }
   }
 
   var groups = Map<Label, List<Int>>()
-  for at, item in items {
-    invariant every _, members in groups { sets.is_valid(members, at) }
-    invariant every key, members in groups { members.size > 0 and key_of(items[members[0]]) == key }
-    invariant every done in 0..at { groups.has(key_of(items[done])) }
-    invariant every key, members in groups {
-      every done in 0..at { members.has(done) == (key_of(items[done]) == key) }
-    }
+  for at, item in items { groups.get_or_insert(key_of(item), []).push(at) }
 
-    groups.get_or_insert(key_of(item), []).push(at)
-  }
-
-  Omissions { items, labels: groups.keys(), shape: :sets(groups.values()) }
+  members = sets.of_lists(groups.values(), items.size) catch _ { panic("each member is an item") }
+  Omissions { items, labels: groups.keys(), shape: :sets(members) }
 }
 
 // Leaves out each of the given sets of positions, such as a node and its neighbors in a graph. Sets
@@ -116,7 +107,7 @@ pub fn each_group<Item, Label: Key + Copy, E>(
 pub fn each_set<Item>(items: [Item], omitted: [List<Int>]) -> Omissions<Item, Int>
     fails NoSuchItem {
   from items
-  claim succeeds == every members in omitted {
+  tested claim succeeds == every members in omitted {
     every at in members { 0 <= at < items.size }
   }
 
@@ -124,20 +115,17 @@ pub fn each_set<Item>(items: [Item], omitted: [List<Int>]) -> Omissions<Item, In
     identical(result.items, items) and result.labels == range_list(0, omitted.size)
   }
 
-  claim if succeeds {
+  tested claim if succeeds {
     every set, members in omitted {
       every at in 0..items.size { result.omits(set, at) == members.has(at) }
     }
   }
 
-  for set, members in omitted {
-    if members.first_where(at => not (0 <= at < items.size)) is some(position) {
-      fail NoSuchItem { set, position }
-    }
+  sorted = sets.of_lists(omitted, items.size) catch stray {
+    fail NoSuchItem { set: stray.set, position: stray.position }
   }
 
-  shape = Shape.sets(omitted.map(members => members.sorted()))
-  Omissions { items, labels: positions(omitted.size), shape }
+  Omissions { items, labels: positions(omitted.size), shape: :sets(sorted) }
 }
 
 fn positions(count: Size) -> List<Int> { List.filled_by(count, at => at) }
@@ -149,7 +137,7 @@ pub fn Omissions.combine<Item: Copy + Owned, Label: Copy, E>(
   empty: Item,
   join: fn(Item, Item) -> Item fails E,
 ) -> Results<Label, Item> fails E {
-  claim if succeeds and is_associative(join) {
+  tested claim if succeeds and is_associative(join) {
     @are_folds(result, @items, empty, join, whole_state)
   }
 
@@ -163,7 +151,7 @@ pub fn Omissions.combine_by<Item, Label: Copy, Value: Copy + Owned, E>(
   empty: Value,
   join: fn(Value, Value) -> Value fails E,
 ) -> Results<Label, Value> fails E {
-  claim if succeeds and is_associative(join) {
+  tested claim if succeeds and is_associative(join) {
     @are_folds(result, @items.map(value_of), empty, join, whole_state)
   }
 
@@ -177,14 +165,13 @@ fn Omissions.combine_values<Item, Label: Copy, Value: Copy + Owned, E>(
   join: fn(Value, Value) -> Value fails E,
 ) -> Results<Label, Value> fails E {
   require values.size == @items.size
-  claim if succeeds and is_associative(join) {
+  tested claim if succeeds and is_associative(join) {
     @are_folds(result, values, empty, join, whole_state)
   }
 
-  proof remaining_by_shape(self, values)
   (overall, without) = match @shape {
     :windows(radius) => windows.combine(values, radius, empty, join)
-    :sets(omitted) => sets.combine(values, omitted, empty, join)
+    :sets(omitted) => scattered.combine(values, omitted, empty, join)
   }
 
   Results { overall, labels: @labels, without }
@@ -199,17 +186,16 @@ pub fn Omissions.fold_in_order<Item, Label: Copy, State: Copy, Answer: Copy + Ow
   add: fn(edit State, Item) fails E,
   answer_of: fn(take State) -> Answer fails E = whole_state,
 ) -> Results<Label, Answer> fails E {
-  claim if succeeds {
+  tested claim if succeeds {
     @are_folds(result, @items, empty, (state, item) => added(state, item, add), answer_of)
   }
 
-  proof remaining_by_shape(self, @items)
   var state = copy empty
   folding.add_all(edit state, @items, add)
   overall = answer_of(state)
   without = match @shape {
     :windows(radius) => windows.fold_in_order(@items, radius, empty, add, answer_of)
-    :sets(omitted) => sets.fold_in_order(@items, omitted, empty, add, answer_of, overall)
+    :sets(omitted) => scattered.fold_in_order(@items, omitted, empty, add, answer_of, overall)
   }
 
   Results { overall, labels: @labels, without }
@@ -224,17 +210,16 @@ pub fn Omissions.fold_any_order<Item, Label: Copy, State: Copy, Answer: Copy + O
   add: fn(edit State, Item) fails E,
   answer_of: fn(take State) -> Answer fails E = whole_state,
 ) -> Results<Label, Answer> fails E {
-  claim if succeeds and ignores_order(add) {
+  tested claim if succeeds and ignores_order(add) {
     @are_folds(result, @items, empty, (state, item) => added(state, item, add), answer_of)
   }
 
-  proof remaining_by_shape(self, @items)
   var state = copy empty
   folding.add_all(edit state, @items, add)
   overall = answer_of(state)
   without = match @shape {
     :windows(radius) => windows.fold_any_order(@items, radius, empty, add, answer_of)
-    :sets(omitted) => sets.fold_any_order(@items, omitted, empty, add, answer_of)
+    :sets(omitted) => scattered.fold_any_order(@items, omitted, empty, add, answer_of)
   }
 
   Results { overall, labels: @labels, without }
@@ -283,7 +268,7 @@ pub spec fn Omissions.omits(self, omission: Int, at: Int) -> Bool {
 
   match @shape {
     :windows(radius) => omission - radius <= at <= omission + radius
-    :sets(omitted) => omitted[omission].has(at)
+    :sets(omitted) => omitted.has(omission, at)
   }
 }
 

@@ -55,7 +55,7 @@ fn answers(omissions: Omissions<Int, Int>, empty: Int, method: Method) -> List<I
 }
 
 pub fn omitting_the_only_item_gives_empty(item: Int, empty: Int, method: Method) -> Bool {
-  claim if is_lawful(method) { result }
+  tested claim if is_lawful(method) { result }
 
   answers(allbut.each_item([item]), empty, method) == [empty]
 }
@@ -69,7 +69,7 @@ pub fn an_item_never_influences_its_own_result(
   method: Method,
 ) -> Bool {
   require at < items.size
-  claim if is_lawful(method) { result }
+  tested claim if is_lawful(method) { result }
 
   var changed = copy items
   changed[at] = other

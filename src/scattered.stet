@@ -1,0 +1,132 @@
+// Puts together the items that each of some sets leaves.
+
+import ./blocks
+import ./folding { add_all }
+import ./sets { Sets }
+
+// Returns the join of all the values, and the join without each set.
+pub fn combine<Value: Copy + Owned, E>(
+  values: [Value],
+  omitted: Sets,
+  empty: Value,
+  join: fn(Value, Value) -> Value fails E,
+) -> (Value, List<Value>) fails E {
+  joined = blocks.build(values, join)
+  var without = List<Value>()
+  for number in 0..omitted.count() {
+    var total = copy empty, from = 0
+    omitted.each_member(omitted.starts[number], omitted.starts[number + 1], at => {
+      joined.join_run(edit total, from, at, join)
+      from = at + 1
+    })
+
+    joined.join_run(edit total, from, values.size, join)
+    without.push(total)
+  }
+
+  var overall = copy empty
+  joined.join_run(edit overall, 0, values.size, join)
+  (overall, without)
+}
+
+// Returns the answer without each set, adding the items in order. The sets are visited in the order
+// that they start, so that one growing prefix serves them all.
+pub fn fold_in_order<Item, State: Copy, Answer: Copy + Owned, E>(
+  items: [Item],
+  omitted: Sets,
+  empty: State,
+  add: fn(edit State, Item) fails E,
+  answer_of: fn(take State) -> Answer fails E,
+  overall: Answer,
+) -> List<Answer> fails E {
+  // An empty set starts nowhere, so it keeps the overall answer.
+  var prefix = copy empty, prefix_end = 0, without = List.filled(omitted.count(), overall)
+  for (start, number) in by_start(omitted) {
+    add_all(edit prefix, items[prefix_end..start], add)
+    prefix_end = start
+
+    var state = copy prefix, from = start
+    for slot in omitted.starts[number]..omitted.starts[number + 1] {
+      at = omitted.member(slot)
+      if from < at { add_all(edit state, items[from..at], add) }
+      from = at + 1
+    }
+
+    add_all(edit state, items[from..], add)
+    without[number] = answer_of(state)
+  }
+
+  without
+}
+
+// Lists the first position and the number of each set that isn't empty, in order of position.
+fn by_start(omitted: Sets) -> List<(Int, Int)> {
+  var firsts = List<(Int, Int)>()
+  for number in 0..omitted.count() {
+    slot = omitted.starts[number]
+    if slot < omitted.starts[number + 1] { firsts.push((omitted.member(slot), number)) }
+  }
+
+  firsts.sorted()
+}
+
+// Returns the answer without each set, by repeated halving.
+pub fn fold_any_order<Item, State: Copy, Answer: Copy + Owned, E>(
+  items: [Item],
+  omitted: Sets,
+  empty: State,
+  add: fn(edit State, Item) fails E,
+  answer_of: fn(take State) -> Answer fails E,
+) -> List<Answer> fails E {
+  if omitted.count() == 0 { return [] }
+  var without = List<Answer>(), marks = List.filled(items.size, false)
+  everything = List.filled_by(items.size, at => at)
+  halve(
+    edit without,
+    edit marks,
+    items,
+    omitted,
+    omitted.count(),
+    everything,
+    empty,
+    add,
+    answer_of,
+  )
+  without
+}
+
+// Appends the answers for the next `count` sets. `state` has every item but the `missing` ones,
+// which include all that these sets leave out. It adds those that none of them leaves out, and then
+// each half goes on from its own copy.
+fn halve<Item, State: Copy, Answer: Copy + Owned, E>(
+  edit without: List<Answer>,
+  edit marks: [Bool],
+  items: [Item],
+  omitted: Sets,
+  count: Size,
+  missing: [Int],
+  take state: State,
+  add: fn(edit State, Item) fails E,
+  answer_of: fn(take State) -> Answer fails E,
+) fails E {
+  require count > 0
+  decreases count
+
+  // Other marks may be stale, since clearing them all for each half would take quadratic time.
+  for at in missing { marks[at] = false }
+  (from, to) = (omitted.starts[without.size], omitted.starts[without.size + count])
+  omitted.each_member(from, to, at => marks[at] = true)
+
+  var marked = List<Int>()
+  for at in missing {
+    if marks[at] { marked.push(at) } else { add(edit state, items[at]) }
+  }
+
+  if count == 1 {
+    without.push(answer_of(state))
+    return
+  }
+
+  halve(edit without, edit marks, items, omitted, count / 2, marked, state, add, answer_of)
+  halve(edit without, edit marks, items, omitted, count - count / 2, marked, state, add, answer_of)
+}
