@@ -141,7 +141,12 @@ pub fn Omissions.combine<Item: Copy + Owned, Label: Copy, E>(
     @are_folds(result, @items, empty, join, whole_state)
   }
 
-  @combine_values(@items, empty, join)
+  (overall, without) = match @shape {
+    :windows(radius) => windows.combine(@items, radius, empty, join)
+    :sets(omitted) => scattered.combine(@items, omitted, empty, join)
+  }
+
+  Results { overall, labels: @labels, without }
 }
 
 // Like `combine`, but joins a value that's made from each item. It calls `value_of` once for each.
@@ -155,23 +160,9 @@ pub fn Omissions.combine_by<Item, Label: Copy, Value: Copy + Owned, E>(
     @are_folds(result, @items.map(value_of), empty, join, whole_state)
   }
 
-  @combine_values(@items.map(value_of), empty, join)
-}
-
-fn Omissions.combine_values<Item, Label: Copy, Value: Copy + Owned, E>(
-  self,
-  values: [Value],
-  empty: Value,
-  join: fn(Value, Value) -> Value fails E,
-) -> Results<Label, Value> fails E {
-  require values.size == @items.size
-  tested claim if succeeds and is_associative(join) {
-    @are_folds(result, values, empty, join, whole_state)
-  }
-
   (overall, without) = match @shape {
-    :windows(radius) => windows.combine(values, radius, empty, join)
-    :sets(omitted) => scattered.combine(values, omitted, empty, join)
+    :windows(radius) => windows.combine(@items.map(value_of), radius, empty, join)
+    :sets(omitted) => scattered.combine_by(@items, omitted, value_of, empty, join)
   }
 
   Results { overall, labels: @labels, without }

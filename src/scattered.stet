@@ -1,7 +1,7 @@
 // Puts together the items that each of some sets leaves.
 
-import ./blocks
 import ./folding { add_all }
+import ./runs { Runs }
 import ./sets { Sets }
 
 // Returns the join of all the values, and the join without each set.
@@ -11,22 +11,75 @@ pub fn combine<Value: Copy + Owned, E>(
   empty: Value,
   join: fn(Value, Value) -> Value fails E,
 ) -> (Value, List<Value>) fails E {
-  joined = blocks.build(values, join)
-  var without = List<Value>()
-  for number in 0..omitted.count() {
-    var total = copy empty, from = 0
-    omitted.each_member(omitted.starts[number], omitted.starts[number + 1], at => {
-      joined.join_run(edit total, from, at, join)
-      from = at + 1
-    })
+  var sweep = Sweep.new(omitted.count(), empty)
+  for chunk in values.chunks(chunk_size(omitted)) { sweep.join_chunk(chunk, omitted, join) }
+  (sweep.overall, sweep.without)
+}
 
-    joined.join_run(edit total, from, values.size, join)
-    without.push(total)
+// Like `combine`, but only one chunk's values are made at a time.
+pub fn combine_by<Item, Value: Copy + Owned, E>(
+  items: [Item],
+  omitted: Sets,
+  value_of: fn(Item) -> Value fails E,
+  empty: Value,
+  join: fn(Value, Value) -> Value fails E,
+) -> (Value, List<Value>) fails E {
+  var sweep = Sweep.new(omitted.count(), empty)
+  for chunk in items.chunks(chunk_size(omitted)) {
+    sweep.join_chunk(chunk.map(value_of), omitted, join)
   }
 
-  var overall = copy empty
-  joined.join_run(edit overall, 0, values.size, join)
-  (overall, without)
+  (sweep.overall, sweep.without)
+}
+
+// Each chunk costs an extra run for each set, so it has many items for each. But it doesn't grow
+// with the list, or the tables of values such as Texts could be far larger than the results.
+fn chunk_size(omitted: Sets) -> Int { max(16 * omitted.count(), 1024) }
+
+// The results for the first `done` items.
+type Sweep<Value: Copy + Owned> {
+  done: Size,
+  overall: Value,
+  without: List<Value>,
+  tables: Runs<Value>,
+}
+
+fn Sweep.new(count: Size, empty: Value) -> Sweep<Value> {
+  Sweep { done: 0, overall: empty, without: List.filled(count, empty), tables: Runs.new() }
+}
+
+fn Sweep.join_chunk<Value: Copy + Owned, E>(
+  edit self,
+  values: [Value],
+  omitted: Sets,
+  join: fn(Value, Value) -> Value fails E,
+) fails E {
+  @tables.rebuild(values, join)
+  @tables.join_onto(edit @overall, values, 0, values.size, join)
+  join_gaps(edit @without, omitted, @done, values, @tables, join)
+  @done += values.size
+}
+
+// Joins onto each set's total the runs that it leaves of one chunk, which begins at `start`.
+simd fn join_gaps<Value: Copy + Owned, E>(
+  edit without: [Value],
+  omitted: Sets,
+  start: Size,
+  values: [Value],
+  tables: Runs<Value>,
+  join: fn(Value, Value) -> Value fails E,
+) fails E {
+  for number, edit total in without {
+    var from: Size = 0
+    (first, end) =
+      (omitted.slot_from(number, start), omitted.slot_from(number, start + values.size))
+    omitted.each_member(first, end, at => {
+      tables.join_onto(edit total, values, from, at - start, join)
+      from = at - start + 1
+    })
+
+    tables.join_onto(edit total, values, from, values.size, join)
+  }
 }
 
 // Returns the answer without each set, adding the items in order. The sets are visited in the order

@@ -22,6 +22,17 @@ pub inline fn Sets.member(self, slot: Int) -> Int {
   }
 }
 
+// The first of a set's slots whose position is at least `at`, or the end of its slots.
+pub inline fn Sets.slot_from(self, number: Int, at: Int) -> Int {
+  (from, to) = (@starts[number], @starts[number + 1])
+  if from == to or @member(from) >= at { return from }
+  if @member(to - 1) < at { return to }
+  from + match @members {
+    :narrow(members) => members[from..to].partition_point(member => Int(member) < at)
+    :wide(members) => members[from..to].partition_point(member => member < at)
+  }
+}
+
 // Visits the positions in the slots `from..to`.
 pub inline fn Sets.each_member<E>(self, from: Int, to: Int, visit: fn(Int) fails E) fails E {
   match @members {

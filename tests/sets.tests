@@ -42,6 +42,15 @@ test "the long runs between omitted items aren't joined again for each set" {
     a + b
   })
 
-  // Each set leaves three runs, and a run takes at most two blocks from each of ten levels.
-  expect joins <= 1024 + 512 * 3 * 2 * 10
+  // The tables take under three joins an item. Each set leaves three runs, of at most four joins.
+  expect joins <= 3 * 1024 + 512 * 3 * 4
+}
+
+test "a few sets of a long list are joined across its chunks" {
+  items = model.tokens(each(2048, 2049, 2100))
+  sets: List<List<Int>> = [[], [1023], [1024, 1024], [2047, 1023, 1024, 0], [items.size - 1]]
+  omissions = allbut.each_set(items, sets)
+  results = omissions.combine("^", (a, b) => a + b)
+  expect results.without == sets.map(set => "^" + model.text_without(items, at => set.has(at)))
+  expect omissions.combine_by(item => item, "^", (a, b) => a + b) == results
 }
