@@ -10,6 +10,7 @@
 pub module
 
 import ./src/folding { added, folded, ignores_order, is_answer, is_associative }
+import ./src/groups
 import ./src/scattered
 import ./src/sets { Sets }
 import ./src/windows
@@ -78,11 +79,11 @@ pub fn each_group<Item, Label: Key + Copy, E>(
   key_of: fn(Item) -> Label fails E,
 ) -> Omissions<Item, Label> fails E {
   claim if succeeds { identical(result.items, items) }
-  claim if succeeds {
+  tested claim if succeeds {
     every item in items { result.labels.has(key_of(item)) }
   }
 
-  claim if succeeds {
+  tested claim if succeeds {
     every group, key in result.labels {
       not result.labels[..group].has(key) and any item in items { key_of(item) == key }
     }
@@ -94,11 +95,8 @@ pub fn each_group<Item, Label: Key + Copy, E>(
     }
   }
 
-  var groups = Map<Label, List<Int>>()
-  for at, item in items { groups.get_or_insert(key_of(item), []).push(at) }
-
-  members = sets.of_lists(groups.values(), items.size) catch _ { panic("each member is an item") }
-  Omissions { items, labels: groups.keys(), shape: :sets(members) }
+  (labels, grouped) = groups.by_key(items, key_of)
+  Omissions { items, labels, shape: :sets(grouped.members) }
 }
 
 // Leaves out each of the given sets of positions, such as a node and its neighbors in a graph. Sets

@@ -32,15 +32,18 @@ fn finish<Label: Copy + Shown, Answer: Copy + Owned + Equal + Shown>(
 ) -> Int {
   influential = results.influential()
   if shows {
-    var digest = 0
-    for byte in "{results.overall} {results.labels} {results.without} {influential}".bytes {
-      digest = (digest * 257 + byte) % prime
-    }
-
+    var digest = mix(0, "{results.overall}")
+    for at, label in results.labels { digest = mix(digest, "{label} {results.without[at]}") }
+    for label in influential { digest = mix(digest, "{label}") }
     Console.print("{influential.size} of {results.labels.size} are influential, digest {digest}")
   }
 
   influential.size
+}
+
+fn mix(take digest: Int, text: Str) -> Int {
+  for byte in text.bytes { digest = (digest * 257 + byte) % prime }
+  digest
 }
 
 data Batch { supplier: Text, score: Int }
@@ -52,16 +55,16 @@ fn time_suppliers(edit rng: random.Rng) {
   names = List.filled_by(5000, n => "{towns[n % 5]} {trades[n / 5 % 4]} {n / 20}")
 
   // Each supplier has a batch, and the nth has about 1 / n as many as the first.
-  var batches = List.filled_by(2_000_000, at => {
-    rank = if at < names.size { at } else { 5001.0.pow(rng.float()).to_int_clamped(1, 5000) - 1 }
-    Batch { supplier: names[rank], score: rng.below(100_000_000) }
+  var ranks = List.filled_by(2_000_000, at => {
+    u16(if at < names.size { at } else { 5001.0.pow(rng.float()).to_int_clamped(1, 5000) - 1 })
   })
 
-  rng.shuffle(edit batches)
+  rng.shuffle(edit ranks)
+  var batches = ranks.map(rank => Batch { supplier: names[rank], score: rng.below(100_000_000) })
+  time("suppliers", shows => rate_suppliers(batches, shows))
 
-  // A copy has its names laid out in the batches' order, as if they had been read from a file.
-  read_in = copy batches
-  time("suppliers", shows => rate_suppliers(read_in, shows))
+  // Now reading each name misses the cache.
+  rng.shuffle(edit batches)
   time("suppliers, names scattered in memory", shows => rate_suppliers(batches, shows))
 }
 

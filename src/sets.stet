@@ -45,6 +45,37 @@ pub inline fn Sets.each_member<E>(self, from: Int, to: Int, visit: fn(Int) fails
   }
 }
 
+// Puts each position in the set that `numbers` gives for it. There are `count` sets.
+pub fn of_numbers<Number>(numbers: [Number], widen: fn(Number) -> Int, count: Size) -> Sets {
+  var starts = List.filled(count + 1, 0)
+  for number in numbers { starts[widen(number) + 1] += 1 }
+  for number in 0..count { starts[number + 1] += starts[number] }
+  members: Members = if is_narrow(numbers.size) {
+    :narrow(deal(numbers, widen, starts, u32))
+  } else {
+    :wide(deal(numbers, widen, starts, at => at))
+  }
+
+  Sets { starts, members }
+}
+
+fn deal<Number, Member: Plain>(
+  numbers: [Number],
+  widen: fn(Number) -> Int,
+  take next_slots: List<Int>,
+  member_of: fn(Int) -> Member,
+) -> List<Member> {
+  var members = List.filled(numbers.size, member_of(0))
+  for at, number in numbers {
+    edit slot = next_slots[widen(number)]
+    members[slot] = member_of(at)
+    slot += 1
+    members.prefetch(slot + 16)
+  }
+
+  members
+}
+
 // Sorts each list of positions into a set. Fails with the first position that isn't in `0..size`.
 pub fn of_lists(lists: [List<Int>], size: Size) -> Sets fails Stray {
   var starts = List.filled(lists.size + 1, 0), total = 0

@@ -32,7 +32,7 @@ fn main() {
     })
   }
 
-  for count in [1000, size] {
+  for count in [1000, 62_500, 100_000, size] {
     members = size / count
     check("{count} groups", allbut.each_group(items, n => n % count), key => {
       key * members + count * sum_between(0, members)
