@@ -10,7 +10,8 @@
 pub module
 
 import ./src/folding { added, folded, ignores_order, is_answer, is_associative }
-import ./src/groups
+import ./src/grouped
+import ./src/groups { Groups }
 import ./src/scattered
 import ./src/sets { Sets }
 import ./src/windows
@@ -24,11 +25,15 @@ pub type Omissions<Item, Label: Copy> {
 }
   claim match @shape {
     :windows(_) => @labels.size == @items.size
-    :sets(omitted) => @labels.size == omitted.count()
+    :groups(omitted, _) | :sets(omitted) => @labels.size == omitted.count()
   }
-  tested claim if @shape is :sets(omitted) { omitted.are_valid(@items.size) }
+  tested claim match @shape {
+    :windows(_) => true
+    :groups(members, numbers) => groups.are_valid(members, numbers, @items.size)
+    :sets(omitted) => omitted.are_valid(@items.size)
+  }
 
-type Shape = windows(radius: Size) | sets(Sets)
+type Shape = windows(radius: Size) | groups(members: Sets, numbers: List<u16>?) | sets(Sets)
 
 // `overall` is the answer with nothing left out, and `without[i]` is the answer for the omission
 // that `labels[i]` names.
@@ -95,8 +100,8 @@ pub fn each_group<Item, Label: Key + Copy, E>(
     }
   }
 
-  (labels, grouped) = groups.by_key(items, key_of)
-  Omissions { items, labels, shape: :sets(grouped.members) }
+  Groups { keys, members, numbers } = groups.by_key(items, key_of)
+  Omissions { items, labels: keys, shape: :groups(members, numbers) }
 }
 
 // Leaves out each of the given sets of positions, such as a node and its neighbors in a graph. Sets
@@ -141,7 +146,10 @@ pub fn Omissions.combine<Item: Copy + Owned, Label: Copy, E>(
 
   (overall, without) = match @shape {
     :windows(radius) => windows.combine(@items, radius, empty, join)
-    :sets(omitted) => scattered.combine(@items, omitted, empty, join)
+    :groups(_, some(numbers)) => {
+      grouped.combine(@items, numbers, @labels.size, item => item, empty, join)
+    }
+    :groups(omitted, _) | :sets(omitted) => scattered.combine(@items, omitted, empty, join)
   }
 
   Results { overall, labels: @labels, without }
@@ -160,7 +168,11 @@ pub fn Omissions.combine_by<Item, Label: Copy, Value: Copy + Owned, E>(
 
   (overall, without) = match @shape {
     :windows(radius) => windows.combine(@items.map(value_of), radius, empty, join)
-    :sets(omitted) => scattered.combine_by(@items, omitted, value_of, empty, join)
+    :groups(_, some(numbers)) => {
+      grouped.combine(@items, numbers, @labels.size, value_of, empty, join)
+    }
+    :groups(omitted, _) | :sets(omitted) =>
+      scattered.combine_by(@items, omitted, value_of, empty, join)
   }
 
   Results { overall, labels: @labels, without }
@@ -184,7 +196,8 @@ pub fn Omissions.fold_in_order<Item, Label: Copy, State: Copy, Answer: Copy + Ow
   overall = answer_of(state)
   without = match @shape {
     :windows(radius) => windows.fold_in_order(@items, radius, empty, add, answer_of)
-    :sets(omitted) => scattered.fold_in_order(@items, omitted, empty, add, answer_of, overall)
+    :groups(omitted, _) | :sets(omitted) =>
+      scattered.fold_in_order(@items, omitted, empty, add, answer_of, overall)
   }
 
   Results { overall, labels: @labels, without }
@@ -208,7 +221,8 @@ pub fn Omissions.fold_any_order<Item, Label: Copy, State: Copy, Answer: Copy + O
   overall = answer_of(state)
   without = match @shape {
     :windows(radius) => windows.fold_any_order(@items, radius, empty, add, answer_of)
-    :sets(omitted) => scattered.fold_any_order(@items, omitted, empty, add, answer_of)
+    :groups(omitted, _) | :sets(omitted) =>
+      scattered.fold_any_order(@items, omitted, empty, add, answer_of)
   }
 
   Results { overall, labels: @labels, without }
@@ -257,7 +271,7 @@ pub spec fn Omissions.omits(self, omission: Int, at: Int) -> Bool {
 
   match @shape {
     :windows(radius) => omission - radius <= at <= omission + radius
-    :sets(omitted) => omitted.has(omission, at)
+    :groups(omitted, _) | :sets(omitted) => omitted.has(omission, at)
   }
 }
 

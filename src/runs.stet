@@ -16,19 +16,19 @@ type Edges<Value: Copy + Owned> { head: Value, tail: Value }
 
 pub fn Runs.new() -> Runs<Value> { Runs { blocks: 0, edges: [], spans: [] } }
 
-// Makes these the tables of `values`, in the memory that they already have.
+// Makes these the tables of `values`, in the memory that they already have. New entries start
+// as `filler`, which is never joined.
 pub fn Runs.rebuild<Value: Copy + Owned, E>(
   edit self,
   values: [Value],
+  filler: Value,
   join: fn(Value, Value) -> Value fails E,
 ) fails E {
-  require values.size > 0
-
   blocks = values.size.ceil_div(block_size)
   levels = u64(blocks).bit_width()
   @blocks = blocks
-  @edges.grow_to(values.size, Edges { head: values[0], tail: values[0] })
-  @spans.grow_to(blocks * levels, values[0])
+  @edges.grow_to(values.size, Edges { head: filler, tail: filler })
+  @spans.grow_to(blocks * levels, filler)
   for block in 0..blocks {
     (from, to) = (block * block_size, min((block + 1) * block_size, values.size))
     join_edges(edit @edges[from..to], values[from..to], join)

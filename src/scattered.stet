@@ -12,7 +12,7 @@ pub fn combine<Value: Copy + Owned, E>(
   join: fn(Value, Value) -> Value fails E,
 ) -> (Value, List<Value>) fails E {
   var sweep = Sweep.new(omitted.count(), empty)
-  for chunk in values.chunks(chunk_size(omitted)) { sweep.join_chunk(chunk, omitted, join) }
+  for chunk in values.chunks(chunk_size(omitted)) { sweep.join_chunk(chunk, omitted, empty, join) }
   (sweep.overall, sweep.without)
 }
 
@@ -26,7 +26,7 @@ pub fn combine_by<Item, Value: Copy + Owned, E>(
 ) -> (Value, List<Value>) fails E {
   var sweep = Sweep.new(omitted.count(), empty)
   for chunk in items.chunks(chunk_size(omitted)) {
-    sweep.join_chunk(chunk.map(value_of), omitted, join)
+    sweep.join_chunk(chunk.map(value_of), omitted, empty, join)
   }
 
   (sweep.overall, sweep.without)
@@ -52,9 +52,10 @@ fn Sweep.join_chunk<Value: Copy + Owned, E>(
   edit self,
   values: [Value],
   omitted: Sets,
+  empty: Value,
   join: fn(Value, Value) -> Value fails E,
 ) fails E {
-  @tables.rebuild(values, join)
+  @tables.rebuild(values, empty, join)
   @tables.join_onto(edit @overall, values, 0, values.size, join)
   join_gaps(edit @without, omitted, @done, values, @tables, join)
   @done += values.size

@@ -48,3 +48,38 @@ test "a key may borrow from its item" {
   longest = allbut.each_group(lines, line => line.cut(':').0).combine_by(line => line.size, 0, max)
   expect longest.influential() == ["fruit"] and longest.by_label().get("fruit") == 9
 }
+
+test "groups are joined in order wherever the list ends among the blocks and chunks" {
+  size = each(32, 64, 256, 288) + each(-2..=2)
+  count = each(1, 2, 31, 32, 33)
+  items = model.tokens(size)
+  positions = List.filled_by(size, at => at)
+  results =
+    allbut.each_group(positions, at => at % count).combine_by(at => items[at], "^", (a, b) => a + b)
+  expect results.overall == "^" + items.join("")
+  expect results.without
+    == results.labels.map(key => "^" + model.text_without(items, at => at % count == key))
+}
+
+test "scattered groups take a few joins an item, and each key and value is made once" {
+  items = List.filled_by(5000, at => at)
+  var keys = 0, values = 0, joins = 0
+  groups = allbut.each_group(items, n => {
+    keys += 1
+    n * n % 1009
+  })
+
+  _ = groups.combine_by(
+    n => {
+      values += 1
+      n
+    },
+    0,
+    (a, b) => {
+      joins += 1
+      a + b
+    },
+  )
+
+  expect keys == items.size and values == items.size and joins <= 8 * items.size
+}
