@@ -221,8 +221,8 @@ pub fn Omissions.fold_any_order<Item, Label: Copy, State: Copy, Answer: Copy + O
   overall = answer_of(state)
   without = match @shape {
     :windows(radius) => windows.fold_any_order(@items, radius, empty, add, answer_of)
-    :groups(omitted, _) | :sets(omitted) =>
-      scattered.fold_any_order(@items, omitted, empty, add, answer_of)
+    :groups(members, _) => grouped.fold_any_order(@items, members, empty, add, answer_of)
+    :sets(omitted) => scattered.fold_any_order(@items, omitted, empty, add, answer_of)
   }
 
   Results { overall, labels: @labels, without }

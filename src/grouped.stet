@@ -1,6 +1,8 @@
 // Puts together the items that each group leaves. Each item is in just one group, which makes this
 // cheaper than it is for sets.
 
+import ./sets { Sets }
+
 const block_size = 32
 const max_chunk_size = 512 * block_size
 
@@ -134,4 +136,94 @@ inline fn Sweep.join_block<Value: Copy + Owned, E>(
   }
 
   head
+}
+
+// Returns the answer without each group, by repeated halving. Each half goes on from its own copy
+// of the state, which gets the other half's items.
+//
+// Fetching an item often costs more than adding it. So a right half's state waits while the left
+// half is worked through, and gets that half's items as they're fetched for it.
+pub fn fold_any_order<Item, State: Copy, Answer: Copy + Owned, E>(
+  items: [Item],
+  members: Sets,
+  empty: State,
+  add: fn(edit State, Item) fails E,
+  answer_of: fn(take State) -> Answer fails E,
+) -> List<Answer> fails E {
+  if members.count() == 0 { return [] }
+
+  // The last state is for the groups from the next unanswered one to the last end, the one before
+  // it is for those from there to the end before that, and so on.
+  var states: List<State> = [empty], ends: List<Int> = [members.count()], without = List<Answer>()
+  without.reserve_exact(members.count())
+  while ends.pop() is some(last_end) {
+    (first, oldest) = (without.size, states.size - 1)
+    var end = last_end
+    while end - first > 1 {
+      middle = cut(members.starts, first, end)
+      right = copy states[states.size - 1]
+      add_to_each(edit states[oldest..], items, members, middle, end, add)
+      states.insert(states.size - 1, right)
+      ends.push(end)
+      end = middle
+    }
+
+    without.push(answer_of(states.remove(states.size - 1)))
+    add_to_each(edit states[oldest..], items, members, first, end, add)
+  }
+
+  without
+}
+
+// About this many scattered items stay in the processor's cache.
+const cached_items = 8192
+
+// Where to cut the groups `from..to`. It goes by their items, so that a large group is added fewer
+// times than a small one. The right side's items get fetched again, so unless they'll still be in
+// the cache, that side gets only a quarter of them.
+fn cut(starts: [Int], from: Int, to: Int) -> Int {
+  size = starts[to] - starts[from]
+  ideal = starts[to] - if size > cached_items { size / 4 } else { size / 2 }
+  above = from + 1 + starts[from + 1..to - 1].partition_point(start => start < ideal)
+  is_below_nearer = above > from + 1 and ideal - starts[above - 1] < starts[above] - ideal
+  if is_below_nearer { above - 1 } else { above }
+}
+
+const batch_size = 64
+
+// Adds the items of the groups `from..to` to each state. It takes three states at a time, so that
+// small ones stay in registers and their steps overlap.
+simd fn add_to_each<Item, State: Copy, E>(
+  edit states: [State],
+  items: [Item],
+  members: Sets,
+  from: Int,
+  to: Int,
+  add: fn(edit State, Item) fails E,
+) fails E {
+  end = members.starts[to]
+  for slot in members.starts[from]..end by batch_size {
+    next = min(slot + batch_size, end)
+    for k in 0..states.size by 3 {
+      match states.size - k {
+        1 => {
+          edit a = states[k]
+          members.each_item(items, slot, next, item => add(edit a, item))
+        }
+        2 => states.edit_two(k, k + 1, (edit a, edit b) => {
+          members.each_item(items, slot, next, item => {
+            add(edit a, item)
+            add(edit b, item)
+          })
+        })
+        else => states.edit_three(k, k + 1, k + 2, (edit a, edit b, edit c) => {
+          members.each_item(items, slot, next, item => {
+            add(edit a, item)
+            add(edit b, item)
+            add(edit c, item)
+          })
+        })
+      }
+    }
+  }
 }

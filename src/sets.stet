@@ -45,6 +45,29 @@ pub inline fn Sets.each_member<E>(self, from: Int, to: Int, visit: fn(Int) fails
   }
 }
 
+// Visits the items whose positions are in the slots `from..to`. They're likely to be far apart, so
+// it has the processor fetch each one ahead of time.
+pub inline fn Sets.each_item<Item, E>(
+  self,
+  items: [Item],
+  from: Int,
+  to: Int,
+  visit: fn(Item) fails E,
+) fails E {
+  match @members {
+    :narrow(members) if to <= members.size - lookahead => {
+      later = members[from + lookahead..to + lookahead]
+      for k, at in members[from..to] {
+        items.prefetch(later[k])
+        visit(items[at])
+      }
+    }
+    else => @each_member(from, to, at => visit(items[at]))
+  }
+}
+
+const lookahead = 128
+
 // Puts each position in the set that `numbers` gives for it. There are `count` sets.
 pub fn of_numbers<Number>(numbers: [Number], widen: fn(Number) -> Int, count: Size) -> Sets {
   var starts = List.filled(count + 1, 0)

@@ -57,6 +57,19 @@ test "each item is added once for the overall answer, and once for each halving"
   expect count_adds(allbut.each_neighborhood(items, each(1, 30, 400))) <= 1024 * (1 + 10)
 }
 
+test "a large group isn't added again for each halving of the small ones" {
+  items = List.filled_by(1024, at => at)
+  expect count_adds(allbut.each_group(items, n => min(n, 64))) == 1024 * (1 + 1) + 64 * 6
+}
+
+test "groups with too many items for the cache get the same answers, for a few more adds" {
+  items = List.filled_by(10_000, at => at)
+  groups = allbut.each_group(items, n => n % 16)
+  expect groups.fold_any_order(0, (edit sum, n) => sum += n).without
+    == groups.labels.map(key => items.sum(n => if n % 16 == key { 0 } else { n }))
+  expect count_adds(groups) <= 10_000 * (1 + 5)
+}
+
 data NoItems {}
 
 test "a failure to make an answer reaches the caller" {
