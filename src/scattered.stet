@@ -1,6 +1,8 @@
 // Puts together the items that each of some sets leaves.
 
+import arrays
 import ./folding { add_all }
+import ./rows
 import ./runs { Runs }
 import ./sets { Sets }
 
@@ -94,12 +96,31 @@ pub fn fold_in_order<Item, State: Copy, Answer: Copy + Owned, E>(
   overall: Answer,
 ) -> List<Answer> fails E {
   // An empty set starts nowhere, so it keeps the overall answer.
-  var prefix = copy empty, prefix_end = 0, without = List.filled(omitted.count(), overall)
-  for (start, number) in by_start(omitted) {
-    add_all(edit prefix, items[prefix_end..start], add)
-    prefix_end = start
-
-    var state = copy prefix, from = start
+  var without = List.filled(omitted.count(), overall), prefix = Prefix { state: empty, size: 0 }
+  order = by_start(omitted)
+  wide_end = order.size - order.size % rows.wide
+  narrow_end = order.size - order.size % rows.narrow
+  fold_rows<rows.wide, Item, State, Answer, E>(
+    edit without,
+    edit prefix,
+    items,
+    omitted,
+    order[..wide_end],
+    add,
+    answer_of,
+  )
+  fold_rows<rows.narrow, Item, State, Answer, E>(
+    edit without,
+    edit prefix,
+    items,
+    omitted,
+    order[wide_end..narrow_end],
+    add,
+    answer_of,
+  )
+  for (start, number) in order[narrow_end..] {
+    prefix.extend_to(start, items, add)
+    var state = copy prefix.state, from = start
     for slot in omitted.starts[number]..omitted.starts[number + 1] {
       at = omitted.member(slot)
       if from < at { add_all(edit state, items[from..at], add) }
@@ -111,6 +132,56 @@ pub fn fold_in_order<Item, State: Copy, Answer: Copy + Owned, E>(
   }
 
   without
+}
+
+// A state that has the first `size` items.
+type Prefix<State: Copy> { state: State, size: Int }
+
+fn Prefix.extend_to<State: Copy, Item, E>(
+  edit self,
+  size: Int,
+  items: [Item],
+  add: fn(edit State, Item) fails E,
+) fails E {
+  add_all(edit @state, items[@size..size], add)
+  @size = size
+}
+
+// Fills in the answers for the sets in `order`, a row at a time.
+fn fold_rows<lanes, Item, State: Copy, Answer: Copy + Owned, E>(
+  edit without: [Answer],
+  edit prefix: Prefix<State>,
+  items: [Item],
+  omitted: Sets,
+  order: [(Int, Int)],
+  add: fn(edit State, Item) fails E,
+  answer_of: fn(take State) -> Answer fails E,
+) fails E {
+  require 0 < lanes <= rows.wide, order.size % lanes == 0
+
+  for chosen in order.chunks(lanes) {
+    start = chosen[0].0
+    prefixes: [State; lanes] = arrays.filled_by(lane => {
+      prefix.extend_to(chosen[lane].0, items, add)
+      prefix.state
+    })
+
+    // A lane skips the items that its prefix already has, and those in its set.
+    var skips = List.filled(items.size - start, u32(0))
+    for lane in 1..lanes {
+      skips[chosen[lane - 1].0 - start..chosen[lane].0 - start].fill(
+        u32((1 << lanes) - (1 << lane))
+      )
+    }
+
+    for lane, (_, number) in chosen {
+      (from, to) = (omitted.starts[number], omitted.starts[number + 1])
+      omitted.each_member(from, to, at => skips[at - start] |= u32(1) << lane)
+    }
+
+    row = rows.add_unskipped(prefixes, items[start..], skips, add)
+    for lane, state in take row { without[chosen[lane].1] = answer_of(state) }
+  }
 }
 
 // Lists the first position and the number of each set that isn't empty, in order of position.

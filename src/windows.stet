@@ -1,7 +1,9 @@
 // Omissions that slide along the list. There's one window for each position, which leaves out the
 // items within `radius` places of it. What remains is a prefix and a suffix.
 
+import arrays
 import ./folding { add_all, added, after_adding, folded, ignores_order, is_answer, is_associative }
+import ./rows
 
 // The items outside one window.
 pub spec fn remaining<Item>(items: [Item], center: Int, radius: Int) -> [Item] {
@@ -109,27 +111,56 @@ pub fn fold_in_order<Item, State: Copy, Answer: Copy + Owned, E>(
   add: fn(edit State, Item) fails E,
   answer_of: fn(take State) -> Answer fails E,
 ) -> List<Answer> fails E {
-  claim if succeeds { result.size == items.size }
-  claim if succeeds { are_answers(result, items, radius, empty, add, answer_of) }
+  tested claim if succeeds { result.size == items.size }
+  tested claim if succeeds { are_answers(result, items, radius, empty, add, answer_of) }
 
   var prefix = copy empty, without = List<Answer>()
-  for center in 0..items.size {
-    invariant identical(prefix, after_adding(empty, items[..max(center - radius, 0)], add))
-    invariant without.size == center and are_answers(without, items, radius, empty, add, answer_of)
-
-    proof folding.add_in_parts(
-      empty,
-      items[..max(center - radius, 0)],
-      items[window_end(center, radius, items.size)..],
-      add,
-    )
-    var state = copy prefix
-    add_all(edit state, items[window_end(center, radius, items.size)..], add)
-    without.push(answer_of(state))
-    if center >= radius { add(edit prefix, items[center - radius]) }
-  }
-
+  without.reserve_exact(items.size)
+  fold_rows<rows.wide, Item, State, Answer, E>(
+    edit without,
+    edit prefix,
+    items,
+    radius,
+    add,
+    answer_of,
+  )
+  fold_rows<rows.narrow, Item, State, Answer, E>(
+    edit without,
+    edit prefix,
+    items,
+    radius,
+    add,
+    answer_of,
+  )
+  fold_rows<1, Item, State, Answer, E>(edit without, edit prefix, items, radius, add, answer_of)
   without
+}
+
+// Appends the next answers, for as long as there are enough windows left to fill a row. `prefix`
+// has the items before the next window.
+fn fold_rows<lanes, Item, State: Copy, Answer: Copy + Owned, E>(
+  edit without: List<Answer>,
+  edit prefix: State,
+  items: [Item],
+  radius: Size,
+  add: fn(edit State, Item) fails E,
+  answer_of: fn(take State) -> Answer fails E,
+) fails E {
+  require lanes > 0
+
+  for first in without.size..=items.size - lanes by lanes {
+    // Each state is brought to the end of the row's last window, and then they go on together.
+    together = window_end(first + lanes - 1, radius, items.size)
+    row: [State; lanes] = arrays.filled_by(lane => {
+      center = first + lane
+      var state = copy prefix
+      add_all(edit state, items[window_end(center, radius, items.size)..together], add)
+      if center >= radius { add(edit prefix, items[center - radius]) }
+      state
+    })
+
+    for state in take rows.add_all(row, items[together..], add) { without.push(answer_of(state)) }
+  }
 }
 
 // Returns the answer without each window, by repeated halving.

@@ -37,6 +37,14 @@ test "the items outside each set are added in their original order" (
   expect results.without == sets.map(set => "^" + model.text_without(items, at => set.has(at)))
 }
 
+test "states that are added to side by side don't get each other's items" {
+  items = model.tokens(each(31, 32, 33, 39, 71))
+  positions = List.filled_by(items.size, at => at)
+  expected = positions.map(omitted => "^" + model.text_without(items, at => at == omitted))
+  expect allbut.each_item(items).fold_in_order("^", append).without == expected
+  expect allbut.each_group(items, item => item).fold_in_order("^", append).without == expected
+}
+
 test "prefixes are shared, whatever order the omissions come in" {
   items = List.filled(100, 1)
   last_to_first = List.filled_by(100, at => [99 - at].list())
@@ -62,4 +70,8 @@ fn post(edit balance: Int, amount: Int) {
 
 test "a failure in one omission fails the whole call" {
   expect allbut.each_item([10, -4]).fold_in_order(0, post) fails Overdrawn {}
+
+  var amounts = List.filled(70, 0)
+  (amounts[5], amounts[69]) = (10, -4)
+  expect allbut.each_item(amounts).fold_in_order(0, post) fails Overdrawn {}
 }
