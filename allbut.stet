@@ -9,7 +9,7 @@
 
 pub module
 
-import ./src/folding { added, folded, ignores_order, is_answer, is_associative }
+import ./src/folding { added, fold, folded, ignores_order, is_answer, is_associative }
 import ./src/grouped
 import ./src/groups { Groups }
 import ./src/scattered
@@ -191,9 +191,7 @@ pub fn Omissions.fold_in_order<Item, Label: Copy, State: Copy, Answer: Copy + Ow
     @are_folds(result, @items, empty, (state, item) => added(state, item, add), answer_of)
   }
 
-  var state = copy empty
-  folding.add_all(edit state, @items, add)
-  overall = answer_of(state)
+  overall = answer_of(fold(@items, empty, add))
   without = match @shape {
     :windows(radius) => windows.fold_in_order(@items, radius, empty, add, answer_of)
     :groups(omitted, _) | :sets(omitted) =>
@@ -216,13 +214,16 @@ pub fn Omissions.fold_any_order<Item, Label: Copy, State: Copy, Answer: Copy + O
     @are_folds(result, @items, empty, (state, item) => added(state, item, add), answer_of)
   }
 
-  var state = copy empty
-  folding.add_all(edit state, @items, add)
-  overall = answer_of(state)
-  without = match @shape {
+  (overall, without) = match @shape {
     :windows(radius) => windows.fold_any_order(@items, radius, empty, add, answer_of)
-    :groups(members, _) => grouped.fold_any_order(@items, members, empty, add, answer_of)
-    :sets(omitted) => scattered.fold_any_order(@items, omitted, empty, add, answer_of)
+    :groups(members, _) => (
+      answer_of(fold(@items, empty, add)),
+      grouped.fold_any_order(@items, members, empty, add, answer_of),
+    )
+    :sets(omitted) => (
+      answer_of(fold(@items, empty, add)),
+      scattered.fold_any_order(@items, omitted, empty, add, answer_of),
+    )
   }
 
   Results { overall, labels: @labels, without }

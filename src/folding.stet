@@ -3,14 +3,30 @@
 
 part proofs/folding
 
-pub fn add_all<State: Copy, Item, E>(
+import cpu/simd512
+
+// A caller's `add` is inlined here, so a loop in it, as over a table, gets the widest vectors.
+pub simd fn add_all<State: Copy, Item, E>(
   edit state: State,
   items: [Item],
   add: fn(edit State, Item) fails E,
 ) fails E {
   claim if succeeds { identical(state, after_adding(old state, items, add)) }
 
+  simd512.enable()
   for item in items { add(edit state, item) }
+}
+
+pub fn fold<State: Copy, Item, E>(
+  items: [Item],
+  empty: State,
+  add: fn(edit State, Item) fails E,
+) -> State fails E {
+  claim if succeeds { identical(result, after_adding(empty, items, add)) }
+
+  var state = copy empty
+  add_all(edit state, items, add)
+  state
 }
 
 // `folded`, for a step that edits its state.

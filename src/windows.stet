@@ -163,25 +163,36 @@ fn fold_rows<lanes, Item, State: Copy, Answer: Copy + Owned, E>(
   }
 }
 
-// Returns the answer without each window, by repeated halving.
+// Returns the overall answer, and the answer without each window, by repeated halving.
 pub fn fold_any_order<Item, State: Copy, Answer: Copy + Owned, E>(
   items: [Item],
   radius: Size,
   empty: State,
   add: fn(edit State, Item) fails E,
   answer_of: fn(take State) -> Answer fails E,
-) -> List<Answer> fails E {
-  claim if succeeds { result.size == items.size }
-  claim if succeeds and ignores_order(add) {
-    are_answers(result, items, radius, empty, add, answer_of)
+) -> (Answer, List<Answer>) fails E {
+  tested claim if succeeds {
+    is_answer(result.0, after_adding(empty, items, add), answer_of) and result.1.size == items.size
   }
 
-  var without = List<Answer>()
-  if not items.is_empty() {
-    halve(edit without, items, radius, 0, items.size, empty, add, answer_of, proof_only(empty))
+  tested claim if succeeds and ignores_order(add) {
+    are_answers(result.1, items, radius, empty, add, answer_of)
   }
 
-  without
+  // The rightmost half's state has just a prefix, so in the end it gives the overall answer too.
+  var prefix = copy empty, without = List<Answer>(), from: Size = 0
+  without.reserve_exact(items.size)
+  while from < items.size {
+    middle = max((from + items.size) / 2, from + 1)
+    var left = copy prefix
+    add_all(edit left, items[window_end(middle - 1, radius, items.size)..], add)
+    halve(edit without, items, radius, from, middle, left, add, answer_of, proof_only(empty))
+    add_all(edit prefix, items[window_start(from, radius)..window_start(middle, radius)], add)
+    from = middle
+  }
+
+  add_all(edit prefix, items[window_start(from, radius)..], add)
+  (answer_of(prefix), without)
 }
 
 // Appends the answers for the windows whose centers are `from..to`. `state` has just the items that

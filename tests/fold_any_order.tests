@@ -50,9 +50,9 @@ test "just the other groups' items are added, once each" (keys: List<model.Color
   }
 }
 
-test "each item is added once for the overall answer, and once for each halving" {
+test "each item is added once for each halving, and at most once more for the overall answer" {
   items = List.filled_by(1024, at => at)
-  expect count_adds(allbut.each_item(items)) == 1024 * (1 + 10)
+  expect count_adds(allbut.each_item(items)) == 1024 * 10 + 1
   expect count_adds(allbut.each_group(items, n => n % 16)) == 1024 * (1 + 4)
   expect count_adds(allbut.each_neighborhood(items, each(1, 30, 400))) <= 1024 * (1 + 10)
 }
