@@ -17,7 +17,8 @@ import ./src/sets { Sets }
 import ./src/windows
 
 // Some items, and what to leave out of them in turn. Each omission has a label. It borrows the
-// items, and can be used for any number of computations.
+// items, and can be used for any number of computations. Those take it, so that the last one can
+// move the labels into its results. An earlier one copies the labels, and shares the shape.
 pub type Omissions<Item, Label: Copy> {
   pub readonly items: [Item],
   pub readonly labels: List<Label>,
@@ -33,7 +34,11 @@ pub type Omissions<Item, Label: Copy> {
     :sets(omitted) => omitted.are_valid(@items.size)
   }
 
-type Shape = windows(radius: Size) | groups(members: Sets, numbers: List<u16>?) | sets(Sets)
+// Groups are sets that divide the items among them. `numbers` is described in src/groups.stet.
+type Shape =
+  | windows(radius: Size)
+  | groups(members: Frozen<Sets>, numbers: Frozen<List<u16>>?)
+  | sets(Frozen<Sets>)
 
 // `overall` is the answer with nothing left out, and `without[i]` is the answer for the omission
 // that `labels[i]` names.
@@ -101,7 +106,7 @@ pub fn each_group<Item, Label: Key + Copy, E>(
   }
 
   Groups { keys, members, numbers } = groups.by_key(items, key_of)
-  Omissions { items, labels: keys, shape: :groups(members, numbers) }
+  Omissions { items, labels: keys, shape: :groups(Frozen.of(members), numbers) }
 }
 
 // Leaves out each of the given sets of positions, such as a node and its neighbors in a graph. Sets
@@ -128,7 +133,7 @@ pub fn each_set<Item>(items: [Item], omitted: [List<Int>]) -> Omissions<Item, In
     fail NoSuchItem { set: stray.set, position: stray.position }
   }
 
-  Omissions { items, labels: positions(omitted.size), shape: :sets(sorted) }
+  Omissions { items, labels: positions(omitted.size), shape: :sets(Frozen.of(sorted)) }
 }
 
 fn positions(count: Size) -> List<Int> { List.filled_by(count, at => at) }
@@ -136,7 +141,7 @@ fn positions(count: Size) -> List<Int> { List.filled_by(count, at => at) }
 // Joins the remaining items of each omission, in their original order, starting from `empty`.
 // `join` has to be associative: join(join(a, b), c) equals join(a, join(b, c)).
 pub fn Omissions.combine<Item: Copy + Owned, Label: Copy, E>(
-  self,
+  take self,
   empty: Item,
   join: fn(Item, Item) -> Item fails E,
 ) -> Results<Label, Item> fails E {
@@ -157,7 +162,7 @@ pub fn Omissions.combine<Item: Copy + Owned, Label: Copy, E>(
 
 // Like `combine`, but joins a value that's made from each item. It calls `value_of` once for each.
 pub fn Omissions.combine_by<Item, Label: Copy, Value: Copy + Owned, E>(
-  self,
+  take self,
   value_of: fn(Item) -> Value fails E,
   empty: Value,
   join: fn(Value, Value) -> Value fails E,
@@ -182,7 +187,7 @@ pub fn Omissions.combine_by<Item, Label: Copy, Value: Copy + Owned, E>(
 // keeps what `answer_of` makes of that state. It's right for any `add`, but can only share the work
 // before each omission, so n omissions of n items take about n * n / 2 calls of `add`.
 pub fn Omissions.fold_in_order<Item, Label: Copy, State: Copy, Answer: Copy + Owned, E>(
-  self,
+  take self,
   empty: State,
   add: fn(edit State, Item) fails E,
   answer_of: fn(take State) -> Answer fails E = whole_state,
@@ -205,7 +210,7 @@ pub fn Omissions.fold_in_order<Item, Label: Copy, State: Copy, Answer: Copy + Ow
 // difference to the answer. Then n omissions of n items take about n * log2(n) calls of `add` and n
 // copies of the state, of which about log2(n) are alive at once, apart from those kept as answers.
 pub fn Omissions.fold_any_order<Item, Label: Copy, State: Copy, Answer: Copy + Owned, E>(
-  self,
+  take self,
   empty: State,
   add: fn(edit State, Item) fails E,
   answer_of: fn(take State) -> Answer fails E = whole_state,

@@ -3,7 +3,7 @@
 import ./sets { Sets }
 
 // `numbers` has the number of each item's group, unless there are too many groups for a u16.
-pub data Groups<Label> { keys: List<Label>, members: Sets, numbers: List<u16>? }
+pub data Groups<Label> { keys: List<Label>, members: Sets, numbers: Frozen<List<u16>>? }
 
 // Returns the keys, in the order that they first appear, and their groups.
 pub fn by_key<Item, Label: Key + Copy, E>(
@@ -15,7 +15,7 @@ pub fn by_key<Item, Label: Key + Copy, E>(
   number_items(edit numbers, edit keys, items, key_of, 1 << 16, u16)
   if numbers.size == items.size {
     members = sets.of_numbers(numbers, Int, keys.size)
-    return Groups { keys: keys.keys(), members, numbers }
+    return Groups { keys: keys.keys(), members, numbers: Frozen.of(numbers) }
   }
 
   var wide = numbers.map(Int)
@@ -53,7 +53,7 @@ inline fn number_items<Item, Label: Key + Copy, Number: Plain, E>(
 }
 
 // Whether each of `size` items is in just one group, which is the one that `numbers` gives for it.
-pub spec fn are_valid(members: Sets, numbers: List<u16>?, size: Int) -> Bool {
+pub spec fn are_valid(members: Sets, numbers: Frozen<List<u16>>?, size: Int) -> Bool {
   count = members.count()
   members.are_valid(size) and members.starts[count] == size and match numbers {
     some(given) => given.size == size
