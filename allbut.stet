@@ -9,6 +9,7 @@
 
 pub module
 
+import ./src/changes
 import ./src/folding { added, fold, folded, ignores_order, is_answer, is_associative }
 import ./src/grouped
 import ./src/groups { Groups }
@@ -247,9 +248,9 @@ pub fn Results.by_label<Label: Key + Copy, Answer: Copy + Owned>(self) -> Map<La
 // Returns the labels of the omissions that change the overall answer, in order.
 pub fn Results.influential<Label: Copy, Answer: Copy + Owned + Equal>(self) -> List<Label> {
   spec changed = range_list(0, @labels.size).filter(at => @without[at] != @overall)
-  claim identical(result, changed.map(at => @labels[at]))
+  tested claim identical(result, changed.map(at => @labels[at]))
 
-  @influential_by((overall, without) => overall != without)
+  changes.labels_of(@labels, @without, @overall)
 }
 
 // Like `influential`, but `differs(overall, without)` decides what counts as a change. Use it for

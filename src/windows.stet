@@ -30,8 +30,11 @@ pub fn combine<Value: Copy + Owned, E>(
   }
 
   // The first windows reach past the start of the list, so nothing comes before them.
-  var prefix = copy empty, without = List.filled(min(radius, values.size), empty)
-  for at, value in values {
+  var prefix = copy empty, without = List<Value>()
+  without.reserve_exact(values.size)
+  without.grow_by(min(radius, values.size), empty)
+  others = values.size - without.size
+  for at, value in values[..others] {
     invariant identical(prefix, folded(empty, values[..at], join))
     invariant without.size == min(at + radius, values.size)
     invariant every center, before in without {
@@ -39,8 +42,14 @@ pub fn combine<Value: Copy + Owned, E>(
     }
 
     next = join(prefix, value)
-    if without.size < values.size { without.push(prefix) }
+    without.push(prefix)
     prefix = next
+  }
+
+  for at in others..values.size {
+    invariant identical(prefix, folded(empty, values[..at], join))
+
+    prefix = join(prefix, values[at])
   }
 
   join_suffixes(edit without, values, radius, join)

@@ -24,3 +24,11 @@ test "the test for a change is given the overall answer first" {
   results = allbut.each_item([5, -2, 0]).combine(0, (a, b) => a + b)
   expect results.influential_by((overall, without) => without > overall) == [1]
 }
+
+test "a long list's influential items are found, whether they're few, many or in stretches" {
+  size = each(255, 256, 257, 1024, 1030)
+  (from, to, step) = (each(0, 200, 256), each(512, 900, size), each(1, 300))
+  numbers = List.filled_by(size, at => Int(from <= at < to and at % step == 0))
+  expect allbut.each_item(numbers).combine(0, (a, b) => a + b).influential()
+    == List.filled_by(size, at => at).filter(at => numbers[at] != 0)
+}
