@@ -20,8 +20,8 @@ pub fn combine<Item, Value: Copy + Owned, E>(
   require numbers.size == items.size, count <= 1 << 16
 
   // A chunk of b blocks costs b * b / 2 joins for its middles, and two for each group at its end.
-  // This size balances the two.
-  chunk_size = (4 * max(count, 16)).isqrt() * block_size
+  // This size balances the two. It has a floor, since joining onto a long Text is slow.
+  chunk_size = (4 * max(count, 256)).isqrt() * block_size
 
   // The overall answer is that of an extra group with no items.
   var sweep = Sweep {

@@ -50,7 +50,7 @@ test "a key may borrow from its item" {
 }
 
 test "groups are joined in order wherever the list ends among the blocks and chunks" {
-  size = each(32, 64, 256, 288) + each(-2..=2)
+  size = each(32, 64, 256, 288, 1024) + each(-2..=2)
   count = each(1, 2, 31, 32, 33)
   items = model.tokens(size)
   positions = List.filled_by(size, at => at)
