@@ -10,6 +10,8 @@ pub fn by_key<Item, Label: Key + Copy, E>(
   items: [Item],
   key_of: fn(Item) -> Label fails E,
 ) -> Groups<Label> fails E {
+  claim if succeeds { result.keys.size == result.members.count() }
+
   var keys = Map<Label, ()>(), numbers = List<u16>()
   numbers.reserve_exact(items.size)
   number_items(edit numbers, edit keys, items, key_of, 1 << 16, u16)

@@ -70,6 +70,8 @@ const lookahead = 128
 
 // Puts each position in the set that `numbers` gives for it. There are `count` sets.
 pub fn of_numbers<Number>(numbers: [Number], widen: fn(Number) -> Int, count: Size) -> Sets {
+  claim result.count() == count
+
   var starts = List.filled(count + 1, 0)
   for number in numbers { starts[widen(number) + 1] += 1 }
   for number in 0..count { starts[number + 1] += starts[number] }
@@ -101,6 +103,8 @@ fn deal<Number, Member: Plain>(
 
 // Sorts each list of positions into a set. Fails with the first position that isn't in `0..size`.
 pub fn of_lists(lists: [List<Int>], size: Size) -> Sets fails Stray {
+  claim if succeeds { result.count() == lists.size }
+
   var starts = List.filled(lists.size + 1, 0), total = 0
   for number, list in lists {
     total += list.size

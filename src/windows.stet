@@ -120,7 +120,7 @@ pub fn fold_in_order<Item, State: Copy, Answer: Copy + Owned, E>(
   add: fn(edit State, Item) fails E,
   answer_of: fn(take State) -> Answer fails E,
 ) -> List<Answer> fails E {
-  tested claim if succeeds { result.size == items.size }
+  claim if succeeds { result.size == items.size }
   tested claim if succeeds { are_answers(result, items, radius, empty, add, answer_of) }
 
   var prefix = copy empty, without = List<Answer>()
@@ -155,9 +155,12 @@ fn fold_rows<lanes, Item, State: Copy, Answer: Copy + Owned, E>(
   add: fn(edit State, Item) fails E,
   answer_of: fn(take State) -> Answer fails E,
 ) fails E {
-  require lanes > 0
+  require lanes > 0, without.size <= items.size
+  claim if succeeds { items.size - lanes < without.size <= items.size }
 
-  for first in without.size..=items.size - lanes by lanes {
+  while without.size + lanes <= items.size {
+    first = without.size
+
     // Each state is brought to the end of the row's last window, and then they go on together.
     together = window_end(first + lanes - 1, radius, items.size)
     row: [State; lanes] = arrays.filled_by(lane => {
@@ -180,11 +183,11 @@ pub fn fold_any_order<Item, State: Copy, Answer: Copy + Owned, E>(
   add: fn(edit State, Item) fails E,
   answer_of: fn(take State) -> Answer fails E,
 ) -> (Answer, List<Answer>) fails E {
-  tested claim if succeeds {
+  claim if succeeds {
     is_answer(result.0, after_adding(empty, items, add), answer_of) and result.1.size == items.size
   }
 
-  tested claim if succeeds and ignores_order(add) {
+  claim if succeeds and ignores_order(add) {
     are_answers(result.1, items, radius, empty, add, answer_of)
   }
 
@@ -192,10 +195,14 @@ pub fn fold_any_order<Item, State: Copy, Answer: Copy + Owned, E>(
   var prefix = copy empty, without = List<Answer>(), from: Size = 0
   without.reserve_exact(items.size)
   while from < items.size {
+    invariant without.size == from and from <= items.size
+    invariant identical(prefix, after_adding(empty, items[..window_start(from, radius)], add))
+    invariant if ignores_order(add) { are_answers(without, items, radius, empty, add, answer_of) }
+
     middle = max((from + items.size) / 2, from + 1)
     var left = copy prefix
     add_all(edit left, items[window_end(middle - 1, radius, items.size)..], add)
-    halve(edit without, items, radius, from, middle, left, add, answer_of, proof_only(empty))
+    halve(edit without, items, radius, from, middle, left, add, answer_of, empty)
     add_all(edit prefix, items[window_start(from, radius)..window_start(middle, radius)], add)
     from = middle
   }
@@ -206,7 +213,7 @@ pub fn fold_any_order<Item, State: Copy, Answer: Copy + Owned, E>(
 
 // Appends the answers for the windows whose centers are `from..to`. `state` has just the items that
 // none of them covers. Each half gets its own copy, and adds the items that only the other covers.
-// `empty` is only for the proof.
+// `empty` is only for the proof. As a ProofOnly, it would break that proof for a List as the state.
 fn halve<Item, State: Copy, Answer: Copy + Owned, E>(
   edit without: List<Answer>,
   items: [Item],
@@ -216,7 +223,7 @@ fn halve<Item, State: Copy, Answer: Copy + Owned, E>(
   take state: State,
   add: fn(edit State, Item) fails E,
   answer_of: fn(take State) -> Answer fails E,
-  empty: ProofOnly<State>,
+  empty: State,
 ) fails E {
   require from < to <= items.size
   decreases to - from
