@@ -74,6 +74,8 @@ pub fn an_item_never_influences_its_own_result(
   var changed = copy items
   changed[at] = other
   (before, after) = (allbut.each_item(items), allbut.each_item(changed))
+
+  // This is why the claim holds: both lists leave the same items to be folded.
   proof same_remains(before, after, items, changed, at)
   answers(before, empty, method)[at] == answers(after, empty, method)[at]
 }
