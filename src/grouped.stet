@@ -150,15 +150,13 @@ pub fn fold_any_order<Item, State: Copy, Answer: Copy + Owned, E>(
   add: fn(edit State, Item) fails E,
   answer_of: fn(take State) -> Answer fails E,
 ) -> List<Answer> fails E {
-  if members.count() == 0 { return [] }
-
   // The last state is for the groups from the next unanswered one to the last end, the one before
   // it is for those from there to the end before that, and so on.
   var states: List<State> = [empty], ends: List<Int> = [members.count()], without = List<Answer>()
   without.reserve_exact(members.count())
-  while ends.pop() is some(last_end) {
+  while without.size < members.count() {
     (first, oldest) = (without.size, states.size - 1)
-    var end = last_end
+    var end = ends.remove(ends.size - 1)
     while end - first > 1 {
       middle = cut(members.starts, first, end)
       right = copy states[states.size - 1]
@@ -182,6 +180,9 @@ const cached_items = 8192
 // times than a small one. The right side's items get fetched again, so unless they'll still be in
 // the cache, that side gets only a quarter of them.
 fn cut(starts: [Int], from: Int, to: Int) -> Int {
+  require to - from > 1
+  claim from < result < to
+
   size = starts[to] - starts[from]
   ideal = starts[to] - if size > cached_items { size / 4 } else { size / 2 }
   above = from + 1 + starts[from + 1..to - 1].partition_point(start => start < ideal)

@@ -56,6 +56,14 @@ fn main() {
     }
   }
 
+  // Groups are numbered in 16 bits until those run out, which may be at the very last item.
+  for count in 65_535..=65_537 {
+    for size in [count, 100_000] {
+      groups = allbut.each_group(items[..size], item => Int(item.shift) % count)
+      check("{count} groups of {size} items", groups, (key, at) => at % count == key)
+    }
+  }
+
   for count in [3, 3000, 100_000] {
     for reach in [30, 3000, items.size] {
       sets = List.filled_by(count, _ => {
