@@ -1,6 +1,5 @@
 // Puts together the items that each of some sets leaves.
 
-import arrays
 import ./folding { add_all }
 import ./rows
 import ./runs { Runs }
@@ -161,10 +160,12 @@ fn fold_rows<lanes, Item, State: Copy, Answer: Copy + Owned, E>(
 
   for chosen in order.chunks(lanes) {
     start = chosen[0].0
-    prefixes: [State; lanes] = arrays.filled_by(lane => {
+    prefix.extend_to(start, items, add)
+    var prefixes = [prefix.state; lanes]
+    for lane in 1..lanes {
       prefix.extend_to(chosen[lane].0, items, add)
-      prefix.state
-    })
+      prefixes[lane] = prefix.state
+    }
 
     // A lane skips the items that its prefix already has, and those in its set.
     var skips = List.filled(items.size - start, u32(0))

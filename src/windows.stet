@@ -1,7 +1,6 @@
 // Omissions that slide along the list. There's one window for each position, which leaves out the
 // items within `radius` places of it. What remains is a prefix and a suffix.
 
-import arrays
 import ./folding { add_all, added, after_adding, folded, ignores_order, is_answer, is_associative }
 import ./rows
 
@@ -163,13 +162,13 @@ fn fold_rows<lanes, Item, State: Copy, Answer: Copy + Owned, E>(
 
     // Each state is brought to the end of the row's last window, and then they go on together.
     together = window_end(first + lanes - 1, radius, items.size)
-    row: [State; lanes] = arrays.filled_by(lane => {
+    var row = [prefix; lanes]
+    for lane in 0..lanes {
       center = first + lane
-      var state = copy prefix
-      add_all(edit state, items[window_end(center, radius, items.size)..together], add)
+      if lane > 0 { row[lane] = prefix }
+      add_all(edit row[lane], items[window_end(center, radius, items.size)..together], add)
       if center >= radius { add(edit prefix, items[center - radius]) }
-      state
-    })
+    }
 
     for state in take rows.add_all(row, items[together..], add) { without.push(answer_of(state)) }
   }
