@@ -23,6 +23,8 @@
   mistake, and panics.
 - Sets may overlap or be empty, and the order and repeats within one don't matter.
 - If one of the caller's functions fails for any omission, the whole call fails with that failure.
+  If several calls would fail, it may be any one of them.
+- The caller's functions are called one at a time, but different omissions' calls may be mixed.
 - Shared work joins or adds runs of items that a plain fold wouldn't, so a sum near the limits of
   its type may overflow where the plain fold would just fit.
 - `influential` compares with `==`, so if the overall answer is NaN, it lists every omission.

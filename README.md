@@ -61,10 +61,10 @@ turns each finished state into its answer, so that large states needn't all be k
 
 Nothing checks what you declare. If it's untrue, the results may differ from a plain fold's.
 
-Neighborhoods cost no more than single items. For groups and sets, `combine` and `fold_any_order`
-make on the order of n + k log n calls, where k is the sets' total size. With a million numbers to
-add up, either takes 10 to 40 ms for items or neighborhoods, and 60 to 400 ms for groups or pairs
-(test/million.stet).
+Neighborhoods cost no more than single items. For groups and sets, `combine` usually makes about three
+calls for each item and four for each position that's left out, and `fold_any_order` on the order of
+n + k log n, where k is the sets' total size. `fold_in_order` works on up to 32 omissions side by
+side, so it needs room for that many copies of the state.
 
 ## 3. Read the results
 | | |
@@ -78,23 +78,45 @@ add up, either takes 10 to 40 ms for items or neighborhoods, and 60 to 400 ms fo
 Sums of floats round differently when they're regrouped, so give `influential_by` a tolerance for
 those.
 
+## Speed
+bench/load.stet times these jobs, from choosing the omissions to listing the influential ones. The
+times are from a shared x86-64 machine with AVX-512. Your functions are called one at a time, and
+only `each_set` uses other cores, to sort its sets.
+
+| Job | Time |
+|-|-|
+| Two million batches in 5,000 uneven groups, combined twice and folded in any order twice | 170 ms |
+| A million ranges, intersected without each one | 5 ms |
+| The highest of a million readings outside each neighborhood | 3 ms |
+| The highest value outside each of 200,000 nodes and its ten or so neighbors | 22 ms |
+| 200,000 small matrices multiplied without each one, or without each of 500 groups | 4 or 10 ms |
+| 2,000 goods added in any order to a table of 10,000 cells, without each one | 26 ms |
+| 20,000 flows added in order to a tank, without each one, or without each of 500 groups | 16 or 1 ms |
+
 ## What's proved
 These hold for every list of Ints, with Ints as keys, states and answers, and for any functions of
 yours that always return and have no effects. The same code runs for other types.
-- Each way of choosing leaves out just the items that the first table says, with one omission for
-  each label. `each_set` fails exactly when a position is outside the items.
-- There's one result for each omission. It equals folding the remaining items in their original
-  order, and `overall` equals folding them all. For `combine` and `combine_by`, that's if `join` is
-  associative. For `fold_any_order`, it's if adding two items in either order gives the very same
-  state.
-- On the same conditions, replacing an item doesn't change its own result from `each_item`, and
-  omitting the only item gives the empty value.
-- `influential` and `influential_by` list just the omissions that change the answer, in order.
+- `each_item` and `each_neighborhood` leave out just the items that the first table says. Every way
+  of choosing makes one omission for each label.
+- For single items and neighborhoods, the routines behind `combine`, `combine_by` and
+  `fold_any_order` give one result for each omission. It equals folding the remaining items in their
+  original order, and the overall answer equals folding them all. For `combine` and `combine_by`,
+  that's if `join` is associative. For `fold_any_order`, it's if adding two items in either order
+  gives the very same state. That the methods pass those results on is only tested.
+- `influential_by` lists just the omissions that change the answer, in order.
 
 The proofs are about calls that return. That the package's own indexes stay in range is partly
 proved, and otherwise checked at run time.
 
 ## What's only tested
+The first four are stated in the code as `tested` claims.
+- What `each_group` and `each_set` leave out, the groups' labels, and that `each_set` fails exactly
+  when a position is outside the items.
+- Every result for groups and sets, and every result of `fold_in_order`. The tests compare them with
+  starting over for each omission.
+- That replacing an item doesn't change its own result, and that omitting the only item gives the
+  empty value.
+- That `influential` lists just the omissions that change the answer, in order.
 - The number of calls that your functions get, and that their failures reach you.
 - `fold_any_order` with states that depend on the order while the answers don't, such as a Set.
 - That an omitted item stays out of its own result when the laws hold only roughly, as for floats.
