@@ -249,7 +249,7 @@ pub fn Results.by_label<Label: Key + Copy, Answer: Copy + Owned>(self) -> Map<La
 // Returns the labels of the omissions that change the overall answer, in order.
 pub fn Results.influential<Label: Copy, Answer: Copy + Owned + Equal>(self) -> List<Label> {
   spec changed = range_list(0, @labels.size).filter(at => @without[at] != @overall)
-  tested claim identical(result, changed.map(at => @labels[at]))
+  claim identical(result, changed.map(at => @labels[at]))
 
   changes.labels_of(@labels, @without, @overall)
 }

@@ -31,6 +31,8 @@ pub fn fold_any_order(omissions: Omissions<Int, Int>, empty: Int) -> Results<Int
   omissions.fold_any_order(empty, add, Unknown.convert)
 }
 
+pub fn influential(results: Results<Int, Int>) -> List<Int> { results.influential() }
+
 pub fn influential_by(results: Results<Int, Int>) -> List<Int> {
   results.influential_by((overall, without) => Unknown.step(overall, without) > 0)
 }
