@@ -2,6 +2,7 @@
 // next, but a row's steps overlap, and become vector instructions if the states are numbers.
 
 import cpu/simd512
+import ./folding { after_adding }
 
 // Omissions are taken in wide rows, what's left of them in narrow ones, and the last few singly.
 pub const wide = 32
@@ -13,10 +14,15 @@ pub simd fn add_all<lanes, State: Copy, Item, E>(
   items: [Item],
   add: fn(edit State, Item) fails E,
 ) -> [State; lanes] fails E {
+  claim if succeeds { have_added(result, states, items, add) }
+
   simd512.enable()
+  spec before = states
   var row = states
-  for item in items {
-    for lane in 0..lanes { add(edit row[lane], item) }
+  for at, item in items {
+    invariant have_added(row, before, items[..at], add)
+
+    add_to_row(edit row, item, add)
   }
 
   row
@@ -45,4 +51,30 @@ pub simd fn add_unskipped<lanes, State: Copy, Item, E>(
   }
 
   row
+}
+
+inline fn add_to_row<lanes, State: Copy, Item, E>(
+  edit row: [State; lanes],
+  item: Item,
+  add: fn(edit State, Item) fails E,
+) fails E {
+  claim if succeeds { have_added(row, old row, [item], add) }
+
+  for lane in 0..lanes {
+    invariant have_added(row[..lane], (old row)[..lane], [item], add)
+    invariant identical(row[lane..], (old row)[lane..])
+
+    add(edit row[lane], item)
+  }
+}
+
+// Whether each state of a row is what the one `before` it becomes after the items are added.
+pub spec fn have_added<State: Copy, Item>(
+  row: [State],
+  before: [State],
+  items: [Item],
+  add: fn(edit State, Item),
+) -> Bool {
+  row.size == before.size
+    and every lane, state in row { identical(state, after_adding(before[lane], items, add)) }
 }

@@ -1,6 +1,8 @@
 // Omissions that slide along the list. There's one window for each position, which leaves out the
 // items within `radius` places of it. What remains is a prefix and a suffix.
 
+part proofs/windows
+
 import ./folding { add_all, added, after_adding, folded, ignores_order, is_answer, is_associative }
 import ./rows
 
@@ -120,7 +122,7 @@ pub fn fold_in_order<Item, State: Copy, Answer: Copy + Owned, E>(
   answer_of: fn(take State) -> Answer fails E,
 ) -> List<Answer> fails E {
   claim if succeeds { result.size == items.size }
-  tested claim if succeeds { are_answers(result, items, radius, empty, add, answer_of) }
+  claim if succeeds { are_answers(result, items, radius, empty, add, answer_of) }
 
   var prefix = copy empty, without = List<Answer>()
   without.reserve_exact(items.size)
@@ -131,6 +133,7 @@ pub fn fold_in_order<Item, State: Copy, Answer: Copy + Owned, E>(
     radius,
     add,
     answer_of,
+    empty,
   )
   fold_rows<rows.narrow, Item, State, Answer, E>(
     edit without,
@@ -139,13 +142,22 @@ pub fn fold_in_order<Item, State: Copy, Answer: Copy + Owned, E>(
     radius,
     add,
     answer_of,
+    empty,
   )
-  fold_rows<1, Item, State, Answer, E>(edit without, edit prefix, items, radius, add, answer_of)
+  fold_rows<1, Item, State, Answer, E>(
+    edit without,
+    edit prefix,
+    items,
+    radius,
+    add,
+    answer_of,
+    empty,
+  )
   without
 }
 
 // Appends the next answers, for as long as there are enough windows left to fill a row. `prefix`
-// has the items before the next window.
+// has the items before the next window. `empty` is only for the proof.
 fn fold_rows<lanes, Item, State: Copy, Answer: Copy + Owned, E>(
   edit without: List<Answer>,
   edit prefix: State,
@@ -153,24 +165,56 @@ fn fold_rows<lanes, Item, State: Copy, Answer: Copy + Owned, E>(
   radius: Size,
   add: fn(edit State, Item) fails E,
   answer_of: fn(take State) -> Answer fails E,
+  empty: State,
 ) fails E {
   require lanes > 0, without.size <= items.size
+  spec was_right = is_partway(old without, old prefix, items, radius, empty, add, answer_of)
   claim if succeeds { items.size - lanes < without.size <= items.size }
+  claim if succeeds and was_right {
+    is_partway(without, prefix, items, radius, empty, add, answer_of)
+  }
 
   while without.size + lanes <= items.size {
+    invariant if was_right {
+      is_partway(without, prefix, items, radius, empty, add, answer_of)
+    }
+
     first = without.size
 
     // Each state is brought to the end of the row's last window, and then they go on together.
     together = window_end(first + lanes - 1, radius, items.size)
     var row = [prefix; lanes]
     for lane in 0..lanes {
+      invariant if was_right {
+        identical(prefix, after_adding(empty, items[..max(first + lane - radius, 0)], add))
+      }
+
+      invariant if lane == 0 { identical(row[0], prefix) }
+      invariant if was_right {
+        are_states(row[..lane], first, items[..together], radius, empty, add)
+      }
+
       center = first + lane
+      proof folding.add_in_parts(
+        empty,
+        items[..max(center - radius, 0)],
+        items[window_end(center, radius, items.size)..together],
+        add,
+      )
       if lane > 0 { row[lane] = prefix }
       add_all(edit row[lane], items[window_end(center, radius, items.size)..together], add)
       if center >= radius { add(edit prefix, items[center - radius]) }
     }
 
-    for state in take rows.add_all(row, items[together..], add) { without.push(answer_of(state)) }
+    spec started = row
+    finished = rows.add_all(row, items[together..], add)
+    proof finish_row(started, finished, first, items, together, radius, empty, add)
+    for lane, state in take finished {
+      invariant without.size == first + lane
+      invariant if was_right { are_answers(without, items, radius, empty, add, answer_of) }
+
+      without.push(answer_of(state))
+    }
   }
 }
 

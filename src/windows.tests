@@ -1,6 +1,4 @@
-// These calls let `stet test` check the claims that are marked `tested`.
-
-test "the claims of fold_in_order hold in rows of each width" {
+test "fold_in_order answers for each window, in rows of each width" {
   items = List.filled_by(each(0, 1, 5, 37), at => at)
   mix = fold_in_order(items, each(0, 2), 1, (edit hash, n) => hash = (hash * 31 + n) % 1009, n => n)
   expect mix.size == items.size
