@@ -116,7 +116,7 @@ pub fn each_group<Item, Label: Key + Copy, E>(
 pub fn each_set<Item>(items: [Item], omitted: [List<Int>]) -> Omissions<Item, Int>
     fails NoSuchItem {
   from items
-  tested claim succeeds == every members in omitted {
+  claim succeeds == every members in omitted {
     every at in members { 0 <= at < items.size }
   }
 
@@ -124,7 +124,7 @@ pub fn each_set<Item>(items: [Item], omitted: [List<Int>]) -> Omissions<Item, In
     identical(result.items, items) and result.labels == range_list(0, omitted.size)
   }
 
-  tested claim if succeeds {
+  claim if succeeds {
     every set, members in omitted {
       every at in 0..items.size { result.omits(set, at) == members.has(at) }
     }
@@ -279,7 +279,7 @@ pub spec fn Omissions.omits(self, omission: Int, at: Int) -> Bool {
 
   match @shape {
     :windows(radius) => omission - radius <= at <= omission + radius
-    :groups(omitted, _) | :sets(omitted) => omitted.has(omission, at)
+    :groups(omitted, _) | :sets(omitted) => omitted.set(omission).has(at)
   }
 }
 

@@ -60,9 +60,9 @@ pub spec fn are_valid(members: Sets, numbers: Frozen<List<u16>>?, size: Int) -> 
   members.are_valid(size) and members.starts[count] == size and match numbers {
     some(given) => given.size == size
       and count <= 1 << 16
-      and every at, number in given { number < count and members.has(number, at) }
+      and every at, number in given { number < count and members.set(number).has(at) }
     none => every at in 0..size {
-      any number in 0..count { members.has(number, at) }
+      any number in 0..count { members.set(number).has(at) }
     }
   }
 }

@@ -1,7 +1,10 @@
 // Omissions that are scattered through the list. Each set lists the positions that it leaves out,
 // in order. Sets may overlap, and a set may repeat a position.
 
+part proofs/sets
+
 import parallel
+import ./positions { are_within, is_ascending, is_sorting }
 
 // The sets' members lie end to end in one list, each in a slot. A set has the slots from its own
 // start to the next one's, and there's one more start after the last set.
@@ -103,110 +106,194 @@ fn deal<Number, Member: Plain>(
 
 // Sorts each list of positions into a set. Fails with the first position that isn't in `0..size`.
 pub fn of_lists(lists: [List<Int>], size: Size) -> Sets fails Stray {
-  claim if succeeds { result.count() == lists.size }
+  claim succeeds == every list in lists { are_within(list, size) }
+  claim if succeeds { result.count() == lists.size and result.are_valid(size) }
+  claim if succeeds {
+    every number, list in lists { is_sorting(result.set(number), list) }
+  }
+
+  // This isn't left to the sort, since a proof can't follow parallel passes that may fail.
+  check_within(lists, size)
+  starts = starts_of(lists)
+  members: Members = if is_narrow(size) {
+    :narrow(sort_narrow(lists, starts))
+  } else {
+    :wide(sort_wide(lists))
+  }
+
+  sets = Sets { starts, members }
+  proof sorted_sets_are_valid(sets, lists, size)
+  sets
+}
+
+fn check_within(lists: [List<Int>], size: Size) fails Stray {
+  claim succeeds == every list in lists { are_within(list, size) }
+
+  set = parallel.find_where(lists, list => list.any(at => not 0 <= at < size)) else return
+  for position in lists[set] {
+    if not 0 <= position < size { fail Stray { set, position } }
+  }
+}
+
+fn starts_of(lists: [List<Int>]) -> List<Int> {
+  claim are_starts(result, lists)
 
   var starts = List.filled(lists.size + 1, 0), total = 0
   for number, list in lists {
+    invariant total == starts[number] and are_starts(starts[..number + 1], lists[..number])
+
     total += list.size
     starts[number + 1] = total
   }
 
-  if not is_narrow(size) {
-    var members = List<Int>()
-    for number, list in lists {
-      members.append(list.map(at => checked(at, number, size)).sorted())
-    }
+  starts
+}
 
-    return Sets { starts, members: :wide(members) }
+fn sort_wide(lists: [List<Int>]) -> List<Int> {
+  claim are_sortings(result, lists)
+
+  var members = List<Int>()
+  for number, list in lists {
+    invariant are_sortings(members, lists[..number])
+
+    members.append(list.sorted())
   }
 
-  // Each core sorts a batch of lists at a time.
-  var members = List.filled(total, u32(0))
+  members
+}
+
+// Each core sorts a batch of lists at a time.
+fn sort_narrow(lists: [List<Int>], starts: [Int]) -> List<u32> {
+  proved require are_starts(starts, lists)
+  proved require every list in lists { are_within(list, 1 << 32) }
+  claim are_sortings(result, lists)
+
+  var members = List.filled(starts[lists.size], u32(0))
   batches = lists.size.ceil_div(batch_size)
   bounds = List.filled_by(batches + 1, batch => starts[min(batch * batch_size, lists.size)])
   parallel.parts(edit members, bounds, (batch, edit sorted) => {
-    sort_batch(edit sorted, lists.chunk_up_to(batch, batch_size), batch * batch_size, size)
+    spec done = min(batch * batch_size, lists.size)
+
+    invariant are_sortings(members[..starts[done]], lists[..done])
+
+    spec earlier = members[..starts[done]]
+    sort_batch(edit sorted, lists.chunk_up_to(batch, batch_size))
+    proof append_sortings(
+      earlier + sorted,
+      earlier.size,
+      lists[..min(done + batch_size, lists.size)],
+      done,
+    )
   })
 
-  Sets { starts, members: :narrow(members) }
+  members
 }
 
 const batch_size = 1024
 
 fn is_narrow(size: Size) -> Bool { size <= u32.max_value() }
 
-inline fn checked(position: Int, set: Int, size: Size) -> Int fails Stray {
-  if not (0 <= position < size) { fail Stray { set, position } }
-  position
-}
-
 // Sorts each list into its own slots of `sorted`. `first` is the number of the first list.
-simd fn sort_batch(edit sorted: [u32], lists: [List<Int>], first: Int, size: Size) fails Stray {
+simd fn sort_batch(edit sorted: [u32], lists: [List<Int>]) {
+  proved require sorted.size == total_size(lists)
+  proved require every list in lists { are_within(list, 1 << 32) }
+  claim are_sortings(sorted, lists)
+
   var start = 0
   for number, list in lists {
+    invariant start == total_size(lists[..number]) and start <= sorted.size
+    invariant are_sortings(sorted[..start], lists[..number])
+
     if lists.get(number + 8) is some(later) {
       later.prefetch(0)
       later.prefetch(later.size - 1)
     }
 
     if list.size <= 16 and start + 16 <= sorted.size {
-      sort_short<16>(edit sorted[start..], list, first + number, size)
+      sort_short<16>(edit sorted[start..], list)
     } else if list.size <= 32 and start + 32 <= sorted.size {
-      sort_short<32>(edit sorted[start..], list, first + number, size)
+      sort_short<32>(edit sorted[start..], list)
     } else {
-      for slot, position in list {
-        sorted[start + slot] = u32(checked(position, first + number, size))
-      }
-
-      sorted[start..start + list.size].sort()
+      sort_long(edit sorted[start..start + list.size], list)
     }
 
     start += list.size
   }
 }
 
+inline fn sort_long(edit sorted: [u32], list: [Int]) {
+  require list.size == sorted.size
+  proved require are_within(list, 1 << 32)
+  claim is_sorting(sorted, list)
+
+  for slot, position in list {
+    invariant every k in 0..slot { sorted[k] == list[k] }
+
+    sorted[slot] = u32(position)
+  }
+
+  sorted.sort()
+}
+
 // An insertion sort with no branch to mispredict, since each lane of a vector works out by itself
 // whether it keeps its position, takes the new one or takes its neighbor's. It writes all the
 // lanes, so the lists after this one have to be sorted later.
-inline fn sort_short<lanes>(edit sorted: [u32], list: [Int], set: Int, size: Size) fails Stray {
+inline fn sort_short<lanes>(edit sorted: [u32], list: [Int]) {
   require list.size <= lanes <= sorted.size
+  proved require are_within(list, 1 << 32)
+  claim is_sorting(sorted[..list.size], list)
 
   var row = [u32.max_value(); lanes]
-  for position in list {
-    new = u32(checked(position, set, size))
-    var below = [u32(0); lanes]
-    for k in 0..lanes {
-      below[k] = if k == 0 { 0 } else { row[k - 1] }
-    }
+  for count, position in list {
+    invariant is_sorting(row[..count], list[..count])
+    invariant every k in count..lanes { row[k] == u32.max_value() }
 
-    for k in 0..lanes { row[k] = min(row[k], max(below[k], new)) }
+    new = u32(position)
+    spec before = row
+    insert(edit row, new)
+    proof lanes_insert(before, row, list[..count + 1], new)
   }
 
   for k in 0..lanes { sorted[k] = row[k] }
+  prove sorted[..list.size] == row[..list.size]
+}
+
+inline fn insert<lanes>(edit row: [u32; lanes], new: u32) {
+  claim every k in 0..lanes {
+    row[k] == min((old row)[k], if k == 0 { new } else { max((old row)[k - 1], new) })
+  }
+
+  var below = [u32(0); lanes]
+  for k in 0..lanes {
+    below[k] = if k == 0 { 0 } else { row[k - 1] }
+  }
+
+  for k in 0..lanes { row[k] = min(row[k], max(below[k], new)) }
 }
 
 // The claims are written in terms of these definitions, which are never compiled.
 
 // Whether each set has its own slots, which hold positions in `0..size`, in order.
 pub spec fn Sets.are_valid(self, size: Int) -> Bool {
-  @starts[0] == 0 and every number in 0..@count() {
-    @starts[number] <= @starts[number + 1] and every slot in @starts[number]..@starts[number + 1] {
-      @in_slot(slot) is some(at)
-        and 0 <= at < size
-        and (slot == @starts[number] or (@in_slot(slot - 1) is some(before) and before <= at))
-    }
-  }
+  @starts[0] == 0
+    and is_ascending(@starts)
+    and @starts[@starts.size - 1] == @slots().size
+    and are_within(@slots(), size)
+    and every number in 0..@starts.size - 1 { is_ascending(@set(number)) }
 }
 
-pub spec fn Sets.has(self, number: Int, at: Int) -> Bool {
-  require 0 <= number < @count()
+// The positions that a set leaves out.
+pub spec fn Sets.set(self, number: Int) -> [Int] {
+  require 0 <= number < @starts.size - 1
 
-  any slot in @starts[number]..@starts[number + 1] { @in_slot(slot) == at }
+  (from, to) = (@starts[number], @starts[number + 1])
+  if 0 <= from <= to <= @slots().size { @slots()[from..to] } else { [] }
 }
 
-spec fn Sets.in_slot(self, slot: Int) -> Int? {
+// The position in each slot.
+pub spec fn Sets.slots(self) -> [Int] {
   match @members {
-    :narrow(members) => members.get(slot).map(Int)
-    :wide(members) => members.get(slot)
+    :narrow(members) => members
+    :wide(members) => members
   }
 }

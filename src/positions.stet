@@ -1,0 +1,20 @@
+// Lists of positions to leave out: the definitions that the claims about groups and sets are
+// written in. None of this is compiled.
+
+pub spec fn are_within(positions: [Int], size: Int) -> Bool {
+  every at in positions { 0 <= at < size }
+}
+
+pub spec fn is_ascending(numbers: [Int]) -> Bool {
+  every later in 0..numbers.size {
+    every earlier in 0..later { numbers[earlier] <= numbers[later] }
+  }
+}
+
+// Whether `set` has just the positions of `list`, in order.
+pub spec fn is_sorting(set: [Int], list: [Int]) -> Bool {
+  set.size == list.size
+    and is_ascending(set)
+    and (every at in set { list.has(at) })
+    and every at in list { set.has(at) }
+}
