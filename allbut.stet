@@ -29,7 +29,7 @@ pub type Omissions<Item, Label: Copy> {
     :windows(_) => @labels.size == @items.size
     :groups(omitted, _) | :sets(omitted) => @labels.size == omitted.count()
   }
-  tested claim match @shape {
+  claim match @shape {
     :windows(_) => true
     :groups(members, numbers) => groups.are_valid(members, numbers, @items.size)
     :sets(omitted) => omitted.are_valid(@items.size)
@@ -90,17 +90,18 @@ pub fn each_group<Item, Label: Key + Copy, E>(
   key_of: fn(Item) -> Label fails E,
 ) -> Omissions<Item, Label> fails E {
   claim if succeeds { identical(result.items, items) }
-  tested claim if succeeds {
+  claim if succeeds { result.labels == groups.distinct(items.map(key_of)) }
+  claim if succeeds {
     every item in items { result.labels.has(key_of(item)) }
   }
 
-  tested claim if succeeds {
+  claim if succeeds {
     every group, key in result.labels {
       not result.labels[..group].has(key) and any item in items { key_of(item) == key }
     }
   }
 
-  tested claim if succeeds {
+  claim if succeeds {
     every group, key in result.labels {
       every at, item in items { result.omits(group, at) == (key_of(item) == key) }
     }

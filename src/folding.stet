@@ -87,6 +87,18 @@ fn ask<State: Copy, Answer>(state: State, answer_of: fn(take State) -> Answer) -
   answer_of(state)
 }
 
+// Whether a function returns this value for this item. It's false if that call would panic.
+pub spec fn gives<Item, Value>(value_of: fn(Item) -> Value, item: Item, value: Value) -> Bool {
+  if apply(value_of, item) returns _ { identical(value, apply(value_of, item)) } else { false }
+}
+
+// Whether a function returns for each of the items, so that a proof can map them by it.
+pub spec fn always_returns<Item, Value>(value_of: fn(Item) -> Value, items: [Item]) -> Bool {
+  every item in items { apply(value_of, item) returns _ }
+}
+
+fn apply<Item, Value>(value_of: fn(Item) -> Value, item: Item) -> Value { value_of(item) }
+
 pub spec fn is_associative<Value: Copy>(join: fn(Value, Value) -> Value) -> Bool {
   opaque
 

@@ -18,3 +18,8 @@ pub spec fn is_sorting(set: [Int], list: [Int]) -> Bool {
     and (every at in set { list.has(at) })
     and every at in list { set.has(at) }
 }
+
+// Whether the list has each position of `0..size` just once, and no other.
+pub spec fn has_each_once(positions: [Int], size: Int) -> Bool {
+  are_within(positions, size) and every at in 0..size { positions.count_of(at) == 1 }
+}

@@ -4,7 +4,7 @@
 part proofs/sets
 
 import parallel
-import ./positions { are_within, is_ascending, is_sorting }
+import ./positions { are_within, has_each_once, is_ascending, is_sorting }
 
 // The sets' members lie end to end in one list, each in a slot. A set has the slots from its own
 // start to the next one's, and there's one more start after the last set.
@@ -73,28 +73,90 @@ const lookahead = 128
 
 // Puts each position in the set that `numbers` gives for it. There are `count` sets.
 pub fn of_numbers<Number>(numbers: [Number], widen: fn(Number) -> Int, count: Size) -> Sets {
+  spec wide = numbers.map(widen)
+  proved require are_within(wide, count), count <= numbers.size
   claim result.count() == count
+  claim result.divide(numbers.size) and result.go_by(wide)
 
-  var starts = List.filled(count + 1, 0)
-  for number in numbers { starts[widen(number) + 1] += 1 }
-  for number in 0..count { starts[number + 1] += starts[number] }
+  starts = starts_by_counting(numbers, widen, count)
   members: Members = if is_narrow(numbers.size) {
     :narrow(deal(numbers, widen, starts, u32))
   } else {
     :wide(deal(numbers, widen, starts, at => at))
   }
 
-  Sets { starts, members }
+  sets = Sets { starts, members }
+  prove every number in 0..count { sets.set(number) == positions_with(wide, number) }
+  proof dealt_sets_divide(sets, wide)
+  sets
+}
+
+fn starts_by_counting<Number>(
+  numbers: [Number],
+  widen: fn(Number) -> Int,
+  count: Size,
+) -> List<Int> {
+  spec wide = numbers.map(widen)
+  proved require are_within(wide, count), count <= numbers.size
+  claim result.size == count + 1
+  claim have_room(result, wide)
+
+  var starts = List.filled(count + 1, 0)
+  for at, number in numbers {
+    invariant starts[0] == 0
+    invariant every next in 1..count + 1 {
+      starts[next] == positions_with(wide[..at], next - 1).size
+    }
+
+    starts[widen(number) + 1] += 1
+  }
+
+  proof count_none_and_all(wide, count)
+  for number in 0..count {
+    invariant starts[0] == 0
+      and starts[number] == count_below(wide, number)
+      and is_ascending(starts[..number + 1])
+    invariant every next in 1..count + 1 {
+      starts[next]
+        == positions_with(wide, next - 1).size + if next <= number { starts[next - 1] } else { 0 }
+    }
+
+    proof count_one_more(wide, number)
+    starts[number + 1] += starts[number]
+  }
+
+  starts
 }
 
 fn deal<Number, Member: Plain>(
   numbers: [Number],
   widen: fn(Number) -> Int,
-  take next_slots: List<Int>,
+  starts: [Int],
   member_of: fn(Int) -> Member,
 ) -> List<Member> {
-  var members = List.filled(numbers.size, member_of(0))
+  spec wide = numbers.map(widen)
+  proved require have_room(starts, wide), are_within(wide, starts.size - 1)
+  claim result.size == numbers.size
+  claim every set in 0..starts.size - 1 {
+    every slot in starts[set]..starts[set + 1] {
+      identical(result[slot], member_of(positions_with(wide, set)[slot - starts[set]]))
+    }
+  }
+
+  var members = List.filled(numbers.size, member_of(0)), next_slots = copy starts
   for at, number in numbers {
+    invariant every set in 0..starts.size - 1 {
+      next_slots[set] == starts[set] + positions_with(wide[..at], set).size
+        and next_slots[set] <= starts[set + 1]
+    }
+
+    invariant every set in 0..starts.size - 1 {
+      every full in starts[set]..next_slots[set] {
+        identical(members[full], member_of(positions_with(wide[..at], set)[full - starts[set]]))
+      }
+    }
+
+    proof room_is_left(wide, at)
     edit slot = next_slots[widen(number)]
     members[slot] = member_of(at)
     slot += 1
@@ -280,6 +342,18 @@ pub spec fn Sets.are_valid(self, size: Int) -> Bool {
     and @starts[@starts.size - 1] == @slots().size
     and are_within(@slots(), size)
     and every number in 0..@starts.size - 1 { is_ascending(@set(number)) }
+}
+
+// Whether each position of `0..size` is in just one set, and just once.
+pub spec fn Sets.divide(self, size: Int) -> Bool {
+  @are_valid(size) and has_each_once(@slots(), size)
+}
+
+// Whether each position is in the set that `numbers` gives for it, and in no other.
+pub spec fn Sets.go_by(self, numbers: [Int]) -> Bool {
+  are_within(numbers, @starts.size - 1) and every number in 0..@starts.size - 1 {
+    every at in 0..numbers.size { @set(number).has(at) == (numbers[at] == number) }
+  }
 }
 
 // The positions that a set leaves out.

@@ -102,3 +102,102 @@ proof fn lanes_insert(before: [u32], after: [u32], list: [Int], new: u32) {
   prove every k in place..count { after[k + 1] == before[k] and before[k] >= new }
   prove after[..list.size] == before[..place] + [new] + before[place..count]
 }
+
+// The positions that have one number, in order.
+spec fn positions_with(numbers: [Int], number: Int) -> [Int] {
+  claim are_within(result, numbers.size) and is_ascending(result)
+
+  if numbers.size == 0 { return [] }
+  last = numbers.size - 1
+  before = positions_with(numbers[..last], number)
+  if numbers[last] == number { before + [last] } else { before }
+}
+
+spec fn count_below(numbers: [Int], number: Int) -> Int {
+  claim 0 <= result <= numbers.size
+
+  if numbers.size == 0 { return 0 }
+  count_below(numbers[..numbers.size - 1], number) + Int(numbers[numbers.size - 1] < number)
+}
+
+// Whether each set has room for just the positions with its number.
+spec fn have_room(starts: [Int], numbers: [Int]) -> Bool {
+  starts.size > 0
+    and starts[0] == 0
+    and starts[starts.size - 1] == numbers.size
+    and is_ascending(starts)
+    and every number in 0..starts.size - 1 {
+      starts[number + 1] - starts[number] == positions_with(numbers, number).size
+    }
+}
+
+proof fn count_one_more(numbers: [Int], number: Int) {
+  claim count_below(numbers, number + 1)
+    == count_below(numbers, number) + positions_with(numbers, number).size
+
+  if numbers.size > 0 { count_one_more(numbers[..numbers.size - 1], number) }
+}
+
+proof fn count_none_and_all(numbers: [Int], count: Int) {
+  require are_within(numbers, count)
+  claim count_below(numbers, 0) == 0 and count_below(numbers, count) == numbers.size
+
+  if numbers.size > 0 { count_none_and_all(numbers[..numbers.size - 1], count) }
+}
+
+// A set isn't full until all its positions have been dealt.
+proof fn room_is_left(numbers: [Int], at: Int) {
+  require 0 <= at < numbers.size
+  claim positions_with(numbers[..at], numbers[at]).size < positions_with(numbers, numbers[at]).size
+
+  if at < numbers.size - 1 { room_is_left(numbers[..numbers.size - 1], at) }
+}
+
+proof fn dealt_sets_divide(sets: Sets, numbers: [Int]) {
+  require have_room(sets.starts, numbers), sets.slots().size == numbers.size
+  require are_within(numbers, sets.starts.size - 1)
+  require every number in 0..sets.starts.size - 1 {
+    sets.set(number) == positions_with(numbers, number)
+  }
+
+  claim sets.divide(numbers.size) and sets.go_by(numbers)
+
+  count = sets.starts.size - 1
+  prove every at in 0..numbers.size { sets.slots().count_of(at) == 1 } by {
+    count_in_first_sets(sets, numbers, count, at)
+  }
+
+  prove every at in sets.slots() { 0 <= at < numbers.size } by {
+    count_in_first_sets(sets, numbers, count, at)
+  }
+
+  prove every number in 0..count {
+    every at in 0..numbers.size { sets.set(number).has(at) == (numbers[at] == number) }
+  } by {
+    count_in_set(numbers, number, at)
+  }
+}
+
+proof fn count_in_first_sets(sets: Sets, numbers: [Int], count: Int, at: Int) {
+  require have_room(sets.starts, numbers),
+    sets.slots().size == numbers.size,
+    0 <= count < sets.starts.size
+  require every number in 0..count { sets.set(number) == positions_with(numbers, number) }
+  decreases count
+  claim sets.slots()[..sets.starts[count]].count_of(at)
+    == Int(0 <= at < numbers.size and 0 <= numbers[at] < count)
+
+  if count > 0 {
+    count_in_first_sets(sets, numbers, count - 1, at)
+    count_in_set(numbers, count - 1, at)
+    prove sets.slots()[..sets.starts[count]]
+      == sets.slots()[..sets.starts[count - 1]] + sets.set(count - 1)
+  }
+}
+
+proof fn count_in_set(numbers: [Int], number: Int, at: Int) {
+  claim positions_with(numbers, number).count_of(at)
+    == Int(0 <= at < numbers.size and numbers[at] == number)
+
+  if numbers.size > 0 { count_in_set(numbers[..numbers.size - 1], number, at) }
+}
