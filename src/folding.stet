@@ -111,6 +111,16 @@ pub spec fn is_associative<Value: Copy>(join: fn(Value, Value) -> Value) -> Bool
   }
 }
 
+// Whether `value` is the join of a run, which can't be empty. How it was grouped is only sure not
+// to matter if `join` is associative, so otherwise any value will do.
+pub spec fn is_join<Value: Copy>(
+  value: Value,
+  run: [Value],
+  join: fn(Value, Value) -> Value,
+) -> Bool {
+  run.size > 0 and (not is_associative(join) or identical(value, folded(run[0], run[1..], join)))
+}
+
 // Whether adding two items gives the same state in either order.
 pub spec fn ignores_order<State: Copy, Item>(add: fn(edit State, Item)) -> Bool {
   commutes((state: State, item: Item) => added(state, item, add))

@@ -1,5 +1,9 @@
 // Tables that give the join of any long run of some values in four steps.
 
+part proofs/runs
+
+import ./folding { folded, is_associative, is_join, join_runs, stepped }
+
 const block_bits = 5
 const block_size = 1 << block_bits
 
@@ -24,20 +28,30 @@ pub fn Runs.rebuild<Value: Copy + Owned, E>(
   filler: Value,
   join: fn(Value, Value) -> Value fails E,
 ) fails E {
+  claim if succeeds { @fit(values.size) }
+  claim if succeeds { @are_of(values, join) }
+
   blocks = values.size.ceil_div(block_size)
   levels = u64(blocks).bit_width()
   @blocks = blocks
   @edges.grow_to(values.size, Edges { head: filler, tail: filler })
   @spans.grow_to(blocks * levels, filler)
   for block in 0..blocks {
+    invariant are_edges(@edges, values[..min(block * block_size, values.size)], join)
+    invariant are_totals(@spans[..block], values, join)
+
     (from, to) = (block * block_size, min((block + 1) * block_size, values.size))
     join_edges(edit @edges[from..to], values[from..to], join)
     @spans[block] = @edges[from].tail
   }
 
+  proof totals_are_row_zero(@spans[..blocks], values, join)
   for level in 1..levels {
+    invariant are_totals(@spans[..blocks], values, join)
+    invariant are_rows(@spans, blocks, level, values, join)
+
     @spans.edit_split(level * blocks, (edit below, edit rest) => {
-      join_spans(edit rest[..blocks], below[..blocks], 1 << level, join)
+      join_spans(edit rest[..blocks], below[..blocks], level, join, values)
     })
   }
 }
@@ -48,10 +62,30 @@ inline fn join_edges<Value: Copy + Owned, E>(
   join: fn(Value, Value) -> Value fails E,
 ) fails E {
   require edges.size == block.size, block.size > 0
+  claim if succeeds {
+    every at, own in edges {
+      is_join(own.head, block[..at + 1], join) and is_join(own.tail, block[at..], join)
+    }
+  }
 
   last = block.size - 1
   var head = copy block[0], tail = copy block[last]
   for step in 0..last {
+    invariant is_join(head, block[..step + 1], join) and is_join(tail, block[last - step..], join)
+    invariant every at in 0..step { is_join(edges[at].head, block[..at + 1], join) }
+    invariant every at in block.size - step..block.size {
+      is_join(edges[at].tail, block[at..], join)
+    }
+
+    proof join_runs(
+      block[last - step - 1],
+      tail,
+      block,
+      last - step - 1,
+      last - step,
+      block.size,
+      join,
+    )
     edges[step].head = replace(edit head, join(head, block[step + 1]))
     edges[last - step].tail = replace(edit tail, join(block[last - step - 1], tail))
   }
@@ -61,31 +95,102 @@ inline fn join_edges<Value: Copy + Owned, E>(
 }
 
 // Fills in a row of spans. A last stretch with no partner is skipped, as no run needs its entries.
+// Here and in its helpers, `values` is only for the proof.
 fn join_spans<Value: Copy + Owned, E>(
   edit row: [Value],
   totals: [Value],
-  stretch: Size,
+  level: Int,
   join: fn(Value, Value) -> Value fails E,
+  values: [Value],
 ) fails E {
-  require row.size == totals.size, stretch > 0
+  require row.size == totals.size, 0 <= level < 58
+  spec has_totals = are_totals(totals, values, join) and values.size <= totals.size * block_size
+  claim if succeeds and has_totals { is_row(row, level, values, join) }
 
+  stretch = 1 << level
   var middle = stretch
+  proof first_middle(level)
   while middle < totals.size {
-    var left = copy totals[middle - 1]
-    for block in reverse middle - stretch..middle - 1 {
-      row[block + 1] = replace(edit left, join(totals[block], left))
+    invariant stretch <= middle and middle_of(middle, level) == middle
+    invariant if has_totals {
+      is_row(row[..min(middle - stretch, row.size)], level, values, join)
     }
 
-    row[middle - stretch] = left
-    end = min(middle + stretch, totals.size)
-    var right = copy totals[middle]
-    for block in middle + 1..end {
-      row[block - 1] = replace(edit right, join(right, totals[block]))
-    }
-
-    row[end - 1] = right
+    (start, end) = (middle - stretch, min(middle + stretch, totals.size))
+    join_leftward(edit row[start..middle], totals, start, join, values)
+    join_rightward(edit row[middle..end], totals, middle, join, values)
+    proof next_middle(middle, level)
     middle += 2 * stretch
   }
+
+  proof next_middle(middle, level)
+}
+
+// Joins each block of the stretch that begins at `start` with those after it.
+inline fn join_leftward<Value: Copy + Owned, E>(
+  edit stretch: [Value],
+  totals: [Value],
+  start: Size,
+  join: fn(Value, Value) -> Value fails E,
+  values: [Value],
+) fails E {
+  require 0 < stretch.size <= totals.size - start
+  spec end = start + (old stretch).size
+  claim if succeeds and are_totals(totals, values, join) {
+    every k, span in stretch { is_span(span, values, start + k, end, join) }
+  }
+
+  var left = copy totals[start + stretch.size - 1]
+  for k in reverse 0..stretch.size - 1 {
+    invariant if are_totals(totals, values, join) {
+      is_span(left, values, start + k, end, join) and every done in k + 1..stretch.size {
+        is_span(stretch[done], values, start + done, end, join)
+      }
+    }
+
+    proof join_two_spans(totals[start + k], left, values, start + k, start + k + 1, end, join)
+    stretch[k + 1] = replace(edit left, join(totals[start + k], left))
+  }
+
+  stretch[0] = left
+}
+
+// Joins each block of the stretch that begins at `start` with those before it.
+inline fn join_rightward<Value: Copy + Owned, E>(
+  edit stretch: [Value],
+  totals: [Value],
+  start: Size,
+  join: fn(Value, Value) -> Value fails E,
+  values: [Value],
+) fails E {
+  require 0 < stretch.size <= totals.size - start
+  claim if succeeds and are_totals(totals, values, join) {
+    every k, span in stretch { is_span(span, values, start, start + k + 1, join) }
+  }
+
+  var right = copy totals[start]
+  for k in 1..stretch.size {
+    invariant if are_totals(totals, values, join) {
+      is_span(right, values, start, start + k, join) and every done in 0..k - 1 {
+        is_span(stretch[done], values, start, start + done + 1, join)
+      }
+    }
+
+    proof join_two_spans(right, totals[start + k], values, start, start + k, start + k + 1, join)
+    stretch[k - 1] = replace(edit right, join(right, totals[start + k]))
+  }
+
+  stretch[stretch.size - 1] = right
+}
+
+// The level at which two blocks are in one pair of stretches, on either side of its middle.
+inline fn level_between(first: Size, last: Size) -> Int {
+  require first < last
+  claim 0 <= result < 58 and 1 << result <= last
+  claim first < middle_of(first, result) <= last
+    and middle_of(first, result) == middle_of(last, result)
+
+  u64(first ^ last).bit_width() - 1
 }
 
 // Joins `values[from..to]` onto `total`, where `values` are those that the tables were built from.
@@ -98,17 +203,34 @@ pub inline fn Runs.join_onto<Value: Copy + Owned, E>(
   to: Size,
   join: fn(Value, Value) -> Value fails E,
 ) fails E {
+  spec was_right =
+    @fit(values.size) and to <= values.size and is_associative(join) and @are_of(values, join)
+  claim if succeeds and was_right {
+    identical(total, folded(old total, values[min(from, to)..to], join))
+  }
+
   // These are the blocks strictly between those that hold the run's two ends.
   (first, last) = ((from >> block_bits) + 1, ((to - 1) >> block_bits) - 1)
   if first < last {
-    row = (u64(first ^ last).bit_width() - 1) * @blocks
+    level = level_between(first, last)
+    proof if was_right { level_has_row(level, @blocks) }
+    proof if was_right { four_parts(self, total, values, from, to, level, join) }
+    row = level * @blocks
     before = join(@edges[from].tail, @spans[row + first])
     total = join(total, join(before, join(@spans[row + last], @edges[to - 1].head)))
   } else if first == last {
+    proof if was_right { three_parts(self, total, values, from, to, join) }
     total = join(join(total, @edges[from].tail), join(@spans[first], @edges[to - 1].head))
   } else if first == last + 1 {
+    proof if was_right { two_parts(self, total, values, from, to, join) }
     total = join(total, join(@edges[from].tail, @edges[to - 1].head))
   } else {
-    for at in from..to { total = join(total, values[at]) }
+    for at in from..to {
+      invariant if was_right {
+        identical(total, folded(old total, values[min(from, to)..min(at, to)], join))
+      }
+
+      total = join(total, values[at])
+    }
   }
 }

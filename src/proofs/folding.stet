@@ -30,6 +30,62 @@ pub proof fn regroup<Value: Copy>(before: Value, run: [Value], join: fn(Value, V
   }
 }
 
+// Joining the runs `from..middle` and `middle..to` gives the run `from..to`.
+pub proof fn join_runs<Value: Copy>(
+  left: Value,
+  right: Value,
+  values: [Value],
+  from: Int,
+  middle: Int,
+  to: Int,
+  join: fn(Value, Value) -> Value,
+) {
+  are_runs = 0 <= from < middle < to <= values.size
+  claim if are_runs
+      and is_join(left, values[from..middle], join)
+      and is_join(right, values[middle..to], join) {
+    is_join(stepped(left, right, join), values[from..to], join)
+  }
+
+  if are_runs {
+    regroup(left, values[middle..to], join)
+    fold_in_parts(values[from], values[from + 1..middle], values[middle..to], join)
+  }
+}
+
+// Three runs can be joined onto a total two at a time.
+pub proof fn join_three<Value: Copy>(
+  total: Value,
+  tail: Value,
+  middle: Value,
+  head: Value,
+  values: [Value],
+  from: Int,
+  middle_from: Int,
+  head_from: Int,
+  to: Int,
+  join: fn(Value, Value) -> Value,
+) {
+  are_runs = 0 <= from < middle_from < head_from < to <= values.size
+  claim if are_runs
+      and is_associative(join)
+      and is_join(tail, values[from..middle_from], join)
+      and is_join(middle, values[middle_from..head_from], join)
+      and is_join(head, values[head_from..to], join) {
+    identical(
+      stepped(stepped(total, tail, join), stepped(middle, head, join), join),
+      folded(total, values[from..to], join),
+    )
+  }
+
+  if are_runs {
+    join_runs(middle, head, values, middle_from, head_from, to, join)
+    regroup(total, values[from..middle_from], join)
+    regroup(stepped(total, tail, join), values[middle_from..to], join)
+    fold_in_parts(total, values[from..middle_from], values[middle_from..to], join)
+  }
+}
+
 pub proof fn add_in_parts<State: Copy, Item>(
   start: State,
   first: [Item],
