@@ -1,6 +1,23 @@
 // Lists of positions to leave out: the definitions that the claims about groups and sets are
 // written in. None of this is compiled.
 
+part proofs/positions
+
+import ./folding { folded }
+
+// The items whose positions aren't in the set.
+pub spec fn remaining<Item>(items: [Item], set: [Int]) -> [Item] { remaining_from(items, set, 0) }
+
+// The same, for a part of a list, whose first item has the position `start`.
+pub spec fn remaining_from<Item>(items: [Item], set: [Int], start: Int) -> [Item] {
+  claim result.size <= items.size
+
+  if items.size == 0 { return [] }
+  last = items.size - 1
+  before = remaining_from(items[..last], set, start)
+  if set.has(start + last) { before } else { before + items[last..] }
+}
+
 pub spec fn are_within(positions: [Int], size: Int) -> Bool {
   every at in positions { 0 <= at < size }
 }

@@ -203,8 +203,8 @@ pub inline fn Runs.join_onto<Value: Copy + Owned, E>(
   to: Size,
   join: fn(Value, Value) -> Value fails E,
 ) fails E {
-  spec was_right =
-    @fit(values.size) and to <= values.size and is_associative(join) and @are_of(values, join)
+  proved require @fit(values.size), to <= values.size
+  spec was_right = is_associative(join) and @are_of(values, join)
   claim if succeeds and was_right {
     identical(total, folded(old total, values[min(from, to)..to], join))
   }
@@ -213,16 +213,16 @@ pub inline fn Runs.join_onto<Value: Copy + Owned, E>(
   (first, last) = ((from >> block_bits) + 1, ((to - 1) >> block_bits) - 1)
   if first < last {
     level = level_between(first, last)
-    proof if was_right { level_has_row(level, @blocks) }
-    proof if was_right { four_parts(self, total, values, from, to, level, join) }
+    proof level_has_row(level, @blocks)
+    proof four_parts(self, total, values, from, to, level, join)
     row = level * @blocks
     before = join(@edges[from].tail, @spans[row + first])
     total = join(total, join(before, join(@spans[row + last], @edges[to - 1].head)))
   } else if first == last {
-    proof if was_right { three_parts(self, total, values, from, to, join) }
+    proof three_parts(self, total, values, from, to, join)
     total = join(join(total, @edges[from].tail), join(@spans[first], @edges[to - 1].head))
   } else if first == last + 1 {
-    proof if was_right { two_parts(self, total, values, from, to, join) }
+    proof two_parts(self, total, values, from, to, join)
     total = join(total, join(@edges[from].tail, @edges[to - 1].head))
   } else {
     for at in from..to {

@@ -1,6 +1,9 @@
 // Puts together the items that each of some sets leaves.
 
-import ./folding { add_all }
+part proofs/scattered
+
+import ./folding { add_all, always_returns, folded, is_associative }
+import ./positions { remaining, remaining_from }
 import ./rows
 import ./runs { Runs }
 import ./sets { Sets }
@@ -12,8 +15,26 @@ pub fn combine<Value: Copy + Owned, E>(
   empty: Value,
   join: fn(Value, Value) -> Value fails E,
 ) -> (Value, List<Value>) fails E {
+  proved require omitted.are_valid(values.size)
+  claim if succeeds { result.1.size == omitted.count() }
+  claim if succeeds and is_associative(join) {
+    are_joins(result.0, result.1, values, omitted, empty, join)
+  }
+
   var sweep = Sweep.new(omitted.count(), empty)
-  for chunk in values.chunks(chunk_size(omitted)) { sweep.join_chunk(chunk, omitted, empty, join) }
+  while sweep.done < values.size {
+    invariant sweep.done <= values.size and sweep.without.size == omitted.count()
+    invariant if is_associative(join) {
+      are_joins(sweep.overall, sweep.without, values[..sweep.done], omitted, empty, join)
+    }
+
+    decreases values.size - sweep.done
+
+    chunk = values[sweep.done..].first_items(chunk_size(omitted))
+    proof fold_by_chunks(empty, values[..sweep.done], chunk, omitted, join)
+    sweep.join_chunk(chunk, omitted, empty, join)
+  }
+
   (sweep.overall, sweep.without)
 }
 
@@ -25,9 +46,33 @@ pub fn combine_by<Item, Value: Copy + Owned, E>(
   empty: Value,
   join: fn(Value, Value) -> Value fails E,
 ) -> (Value, List<Value>) fails E {
+  proved require omitted.are_valid(items.size)
+  claim if succeeds { result.1.size == omitted.count() }
+  claim if succeeds and is_associative(join) {
+    always_returns(value_of, items)
+      and are_joins(result.0, result.1, items.map(value_of), omitted, empty, join)
+  }
+
   var sweep = Sweep.new(omitted.count(), empty)
-  for chunk in items.chunks(chunk_size(omitted)) {
-    sweep.join_chunk(chunk.map(value_of), omitted, empty, join)
+  while sweep.done < items.size {
+    invariant sweep.done <= items.size and sweep.without.size == omitted.count()
+    invariant always_returns(value_of, items[..sweep.done])
+    invariant if is_associative(join) {
+      are_joins(
+        sweep.overall,
+        sweep.without,
+        items[..sweep.done].map(value_of),
+        omitted,
+        empty,
+        join,
+      )
+    }
+
+    decreases items.size - sweep.done
+
+    chunk = items[sweep.done..].first_items(chunk_size(omitted)).map(value_of)
+    proof fold_by_chunks(empty, items[..sweep.done].map(value_of), chunk, omitted, join)
+    sweep.join_chunk(chunk, omitted, empty, join)
   }
 
   (sweep.overall, sweep.without)
@@ -56,6 +101,18 @@ fn Sweep.join_chunk<Value: Copy + Owned, E>(
   empty: Value,
   join: fn(Value, Value) -> Value fails E,
 ) fails E {
+  proved require omitted.are_in_order(),
+    @without.size == omitted.count(),
+    @done + values.size <= 1 << 56
+  claim if succeeds {
+    @done == old @done + values.size and @without.size == omitted.count()
+  }
+
+  claim if succeeds and is_associative(join) {
+    identical(@overall, folded(old @overall, values, join))
+      and have_chunk(@without, old @without, values, old @done, omitted, join)
+  }
+
   @tables.rebuild(values, empty, join)
   @tables.join_onto(edit @overall, values, 0, values.size, join)
   join_gaps(edit @without, omitted, @done, values, @tables, join)
@@ -71,17 +128,74 @@ simd fn join_gaps<Value: Copy + Owned, E>(
   tables: Runs<Value>,
   join: fn(Value, Value) -> Value fails E,
 ) fails E {
-  for number, edit total in without {
-    var from: Size = 0
-    (first, end) =
-      (omitted.slot_from(number, start), omitted.slot_from(number, start + values.size))
-    omitted.each_member(first, end, at => {
-      tables.join_onto(edit total, values, from, at - start, join)
-      from = at - start + 1
-    })
-
-    tables.join_onto(edit total, values, from, values.size, join)
+  proved require omitted.are_in_order(), without.size == omitted.count(), tables.fit(values.size)
+  spec was_right = is_associative(join) and tables.are_of(values, join)
+  claim if succeeds and was_right {
+    have_chunk(without, old without, values, start, omitted, join)
   }
+
+  for number in 0..without.size {
+    invariant identical(without[number..], (old without)[number..])
+    invariant if was_right {
+      have_chunk(without[..number], (old without)[..number], values, start, omitted, join)
+    }
+
+    join_gaps_of(edit without[number], omitted, number, start, values, tables, join)
+  }
+}
+
+inline fn join_gaps_of<Value: Copy + Owned, E>(
+  edit total: Value,
+  omitted: Sets,
+  number: Size,
+  start: Size,
+  values: [Value],
+  tables: Runs<Value>,
+  join: fn(Value, Value) -> Value fails E,
+) fails E {
+  proved require omitted.are_in_order(), number < omitted.count(), tables.fit(values.size)
+  spec was_right = is_associative(join) and tables.are_of(values, join)
+  spec set = omitted.set(number)
+  claim if succeeds and was_right {
+    identical(total, folded(old total, remaining_from(values, set, start), join))
+  }
+
+  var from: Size = 0
+  (first, end) = (omitted.slot_from(number, start), omitted.slot_from(number, start + values.size))
+  spec before = total
+  omitted.each_member(first, end, (_slot, at) => {
+    invariant first <= _slot <= end
+      and from == if _slot == first { 0 } else { omitted.slots()[_slot - 1] - start + 1 }
+    invariant from <= values.size
+    invariant if was_right {
+      identical(total, folded(before, remaining_from(values[..from], set, start), join))
+    }
+
+    proof positions.fold_gap(
+      before,
+      values,
+      set,
+      start,
+      _slot - omitted.starts[number],
+      from,
+      at - start,
+      join,
+    )
+    tables.join_onto(edit total, values, from, at - start, join)
+    from = at - start + 1
+  })
+
+  proof positions.fold_gap(
+    before,
+    values,
+    set,
+    start,
+    end - omitted.starts[number],
+    from,
+    values.size,
+    join,
+  )
+  tables.join_onto(edit total, values, from, values.size, join)
 }
 
 // Returns the answer without each set, adding the items in order. The sets are visited in the order
@@ -177,7 +291,7 @@ fn fold_rows<lanes, Item, State: Copy, Answer: Copy + Owned, E>(
 
     for lane, (_, number) in chosen {
       (from, to) = (omitted.starts[number], omitted.starts[number + 1])
-      omitted.each_member(from, to, at => skips[at - start] |= u32(1) << lane)
+      omitted.each_member(from, to, (_, at) => skips[at - start] |= u32(1) << lane)
     }
 
     row = rows.add_unskipped(prefixes, items[start..], skips, add)
@@ -241,7 +355,7 @@ fn halve<Item, State: Copy, Answer: Copy + Owned, E>(
   // Other marks may be stale, since clearing them all for each half would take quadratic time.
   for at in missing { marks[at] = false }
   (from, to) = (omitted.starts[without.size], omitted.starts[without.size + count])
-  omitted.each_member(from, to, at => marks[at] = true)
+  omitted.each_member(from, to, (_, at) => marks[at] = true)
 
   var marked = List<Int>()
   for at in missing {
@@ -255,4 +369,20 @@ fn halve<Item, State: Copy, Answer: Copy + Owned, E>(
 
   halve(edit without, edit marks, items, omitted, count / 2, marked, state, add, answer_of)
   halve(edit without, edit marks, items, omitted, count - count / 2, marked, state, add, answer_of)
+}
+
+// Whether these are the join of all the values, and the join without each set.
+pub spec fn are_joins<Value: Copy>(
+  overall: Value,
+  without: [Value],
+  values: [Value],
+  omitted: Sets,
+  empty: Value,
+  join: fn(Value, Value) -> Value,
+) -> Bool {
+  identical(overall, folded(empty, values, join))
+    and without.size == omitted.count()
+    and every number, value in without {
+      identical(value, folded(empty, remaining(values, omitted.set(number)), join))
+    }
 }

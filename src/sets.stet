@@ -27,6 +27,14 @@ pub inline fn Sets.member(self, slot: Int) -> Int {
 
 // The first of a set's slots whose position is at least `at`, or the end of its slots.
 pub inline fn Sets.slot_from(self, number: Int, at: Int) -> Int {
+  proved require 0 <= number < @count(),
+    0 <= @starts[number] <= @starts[number + 1] <= @slots().size
+  proved require is_ascending(@set(number))
+  claim @starts[number] <= result <= @starts[number + 1]
+  claim every slot in @starts[number]..@starts[number + 1] {
+    (@slots()[slot] < at) == (slot < result)
+  }
+
   (from, to) = (@starts[number], @starts[number + 1])
   if from == to or @member(from) >= at { return from }
   if @member(to - 1) < at { return to }
@@ -36,14 +44,15 @@ pub inline fn Sets.slot_from(self, number: Int, at: Int) -> Int {
   }
 }
 
-// Visits the positions in the slots `from..to`.
-pub inline fn Sets.each_member<E>(self, from: Int, to: Int, visit: fn(Int) fails E) fails E {
+// Visits the slots `from..to`, each with its position.
+pub inline fn Sets.each_member<E>(self, from: Int, to: Int, visit: fn(slot: Int, at: Int) fails E)
+    fails E {
   match @members {
     :narrow(members) => {
-      for at in members[from..to] { visit(at) }
+      for k, at in members[from..to] { visit(from + k, at) }
     }
     :wide(members) => {
-      for at in members[from..to] { visit(at) }
+      for k, at in members[from..to] { visit(from + k, at) }
     }
   }
 }
@@ -65,7 +74,7 @@ pub inline fn Sets.each_item<Item, E>(
         visit(items[at])
       }
     }
-    else => @each_member(from, to, at => visit(items[at]))
+    else => @each_member(from, to, (_, at) => visit(items[at]))
   }
 }
 
@@ -335,12 +344,15 @@ inline fn insert<lanes>(edit row: [u32; lanes], new: u32) {
 
 // The claims are written in terms of these definitions, which are never compiled.
 
-// Whether each set has its own slots, which hold positions in `0..size`, in order.
 pub spec fn Sets.are_valid(self, size: Int) -> Bool {
+  @are_in_order() and are_within(@slots(), size)
+}
+
+// Whether each set has its own slots, which hold its positions in order.
+pub spec fn Sets.are_in_order(self) -> Bool {
   @starts[0] == 0
     and is_ascending(@starts)
     and @starts[@starts.size - 1] == @slots().size
-    and are_within(@slots(), size)
     and every number in 0..@starts.size - 1 { is_ascending(@set(number)) }
 }
 

@@ -1,7 +1,7 @@
 fn Sets.lists(self) -> List<List<Int>> {
   List.filled_by(@count(), number => {
     var list = List<Int>()
-    @each_member(@starts[number], @starts[number + 1], at => list.push(at))
+    @each_member(@starts[number], @starts[number + 1], (_, at) => list.push(at))
     expect list == List.filled_by(list.size, k => @member(@starts[number] + k))
     list
   })

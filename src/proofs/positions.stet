@@ -1,0 +1,72 @@
+// Lemmas about the items that a set of positions leaves.
+
+part of positions
+
+// A run that the set doesn't touch remains whole.
+pub proof fn run_remains<Item>(items: [Item], set: [Int], start: Int, from: Int, to: Int) {
+  require 0 <= from <= to <= items.size, every at in set { at < start + from or start + to <= at }
+  claim identical(
+    remaining_from(items[..to], set, start),
+    remaining_from(items[..from], set, start) + items[from..to],
+  )
+
+  if from < to { run_remains(items, set, start, from, to - 1) }
+}
+
+pub proof fn fold_run<State: Copy, Item>(
+  empty: State,
+  items: [Item],
+  set: [Int],
+  start: Int,
+  from: Int,
+  to: Int,
+  step: fn(State, Item) -> State,
+) {
+  require 0 <= from <= to <= items.size, every at in set { at < start + from or start + to <= at }
+  claim identical(
+    folded(empty, remaining_from(items[..to], set, start), step),
+    folded(folded(empty, remaining_from(items[..from], set, start), step), items[from..to], step),
+  )
+
+  run_remains(items, set, start, from, to)
+  folding.fold_in_parts(empty, remaining_from(items[..from], set, start), items[from..to], step)
+}
+
+// To get from one of a set's positions past the next, which is `set[gap]`, a fold takes just the
+// run `from..to` between them. If the position is repeated, `to` is just before `from`.
+pub proof fn fold_gap<State: Copy, Item>(
+  empty: State,
+  items: [Item],
+  set: [Int],
+  start: Int,
+  gap: Int,
+  from: Int,
+  to: Int,
+  step: fn(State, Item) -> State,
+) {
+  require is_ascending(set),
+    0 <= gap <= set.size,
+    0 <= from <= items.size,
+    max(from - 1, 0) <= to <= items.size
+  require gap == 0 or set[gap - 1] < start + from, gap == set.size or start + to <= set[gap]
+  require to == items.size or (gap < set.size and set[gap] == start + to)
+  claim identical(
+    folded(empty, remaining_from(items[..min(to + 1, items.size)], set, start), step),
+    folded(
+      folded(empty, remaining_from(items[..from], set, start), step),
+      items[min(from, to)..to],
+      step,
+    ),
+  )
+
+  if from <= to { fold_run(empty, items, set, start, from, to, step) }
+}
+
+pub proof fn remains_in_parts<Item>(first: [Item], second: [Item], set: [Int]) {
+  claim identical(
+    remaining(first + second, set),
+    remaining(first, set) + remaining_from(second, set, first.size),
+  )
+
+  if second.size > 0 { remains_in_parts(first, second[..second.size - 1], set) }
+}
