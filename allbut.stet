@@ -153,8 +153,8 @@ pub fn Omissions.combine<Item: Copy + Owned, Label: Copy, E>(
 
   (overall, without) = match @shape {
     :windows(radius) => windows.combine(@items, radius, empty, join)
-    :groups(_, some(numbers)) => {
-      grouped.combine(@items, numbers, @labels.size, item => item, empty, join)
+    :groups(members, some(numbers)) => {
+      grouped.combine(@items, members, numbers, item => item, empty, join)
     }
     :groups(omitted, _) | :sets(omitted) => scattered.combine(@items, omitted, empty, join)
   }
@@ -175,8 +175,8 @@ pub fn Omissions.combine_by<Item, Label: Copy, Value: Copy + Owned, E>(
 
   (overall, without) = match @shape {
     :windows(radius) => windows.combine(@items.map(value_of), radius, empty, join)
-    :groups(_, some(numbers)) => {
-      grouped.combine(@items, numbers, @labels.size, value_of, empty, join)
+    :groups(members, some(numbers)) => {
+      grouped.combine(@items, members, numbers, value_of, empty, join)
     }
     :groups(omitted, _) | :sets(omitted) =>
       scattered.combine_by(@items, omitted, value_of, empty, join)

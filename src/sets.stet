@@ -368,10 +368,9 @@ pub spec fn Sets.go_by(self, numbers: [Int]) -> Bool {
   }
 }
 
-// The positions that a set leaves out.
+// The positions that a set leaves out, or none if there's no such set.
 pub spec fn Sets.set(self, number: Int) -> [Int] {
-  require 0 <= number < @starts.size - 1
-
+  if not 0 <= number < @starts.size - 1 { return [] }
   (from, to) = (@starts[number], @starts[number + 1])
   if 0 <= from <= to <= @slots().size { @slots()[from..to] } else { [] }
 }

@@ -3,7 +3,7 @@
 part of scattered
 
 // Whether each set's total has gone on with what it leaves of a chunk that begins at `start`.
-spec fn have_chunk<Value: Copy>(
+pub spec fn have_chunk<Value: Copy>(
   totals: [Value],
   before: [Value],
   chunk: [Value],
@@ -11,7 +11,7 @@ spec fn have_chunk<Value: Copy>(
   omitted: Sets,
   join: fn(Value, Value) -> Value,
 ) -> Bool {
-  totals.size == before.size and totals.size <= omitted.count() and every number, total in totals {
+  totals.size == before.size and every number, total in totals {
     identical(
       total,
       folded(before[number], remaining_from(chunk, omitted.set(number), start), join),
@@ -19,7 +19,7 @@ spec fn have_chunk<Value: Copy>(
   }
 }
 
-proof fn fold_by_chunks<Value: Copy>(
+pub proof fn fold_by_chunks<Value: Copy>(
   empty: Value,
   done: [Value],
   chunk: [Value],
@@ -27,7 +27,7 @@ proof fn fold_by_chunks<Value: Copy>(
   join: fn(Value, Value) -> Value,
 ) {
   claim identical(folded(empty, done + chunk, join), folded(folded(empty, done, join), chunk, join))
-  claim every number in 0..omitted.count() {
+  claim every number in 0..omitted.count() + 1 {
     set = omitted.set(number)
     identical(
       folded(empty, remaining(done + chunk, set), join),
