@@ -36,15 +36,24 @@ pub simd fn add_unskipped<lanes, State: Copy, Item, E>(
   add: fn(edit State, Item) fails E,
 ) -> [State; lanes] fails E {
   require skips.size == items.size, lanes <= wide
+  claim if succeeds { have_added_unskipped(result, states, items, skips, add) }
 
   simd512.enable()
+  spec before = states
   var row = states
   for at, item in items {
+    invariant have_added_unskipped(row, before, items[..at], skips, add)
+
     skip = skips[at]
     if skip == 0 {
-      for lane in 0..lanes { add(edit row[lane], item) }
+      proof zero_has_no_bits()
+      add_to_row(edit row, item, add)
     } else {
+      spec earlier = row
       for lane in 0..lanes {
+        invariant have_added_unskipped(row[..lane], before[..lane], items[..at + 1], skips, add)
+        invariant identical(row[lane..], earlier[lane..])
+
         if (skip >> lane) & 1 == 0 { add(edit row[lane], item) }
       }
     }
@@ -77,4 +86,30 @@ pub spec fn have_added<State: Copy, Item>(
 ) -> Bool {
   row.size == before.size
     and every lane, state in row { identical(state, after_adding(before[lane], items, add)) }
+}
+
+pub spec fn have_added_unskipped<State: Copy, Item>(
+  row: [State],
+  before: [State],
+  items: [Item],
+  skips: [u32],
+  add: fn(edit State, Item),
+) -> Bool {
+  row.size == before.size
+    and row.size <= wide
+    and items.size <= skips.size
+    and every lane, state in row {
+      identical(state, after_adding(before[lane], unskipped(items, skips, lane), add))
+    }
+}
+
+// The items that one lane gets.
+pub spec fn unskipped<Item>(items: [Item], skips: [u32], lane: Int) -> [Item] {
+  require items.size <= skips.size, 0 <= lane < wide
+  claim result.size <= items.size
+
+  if items.size == 0 { return [] }
+  last = items.size - 1
+  before = unskipped(items[..last], skips, lane)
+  if has_bit32(skips[last], lane) { before } else { before + items[last..] }
 }

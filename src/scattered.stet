@@ -2,7 +2,7 @@
 
 part proofs/scattered
 
-import ./folding { add_all, always_returns, folded, is_associative }
+import ./folding { add_all, added, after_adding, always_returns, folded, is_answer, is_associative }
 import ./positions { remaining, remaining_from }
 import ./rows
 import ./runs { Runs }
@@ -208,7 +208,13 @@ pub fn fold_in_order<Item, State: Copy, Answer: Copy + Owned, E>(
   answer_of: fn(take State) -> Answer fails E,
   overall: Answer,
 ) -> List<Answer> fails E {
+  proved require omitted.are_valid(items.size)
+  spec has_overall = is_answer(overall, after_adding(empty, items, add), answer_of)
+  claim if succeeds { result.size == omitted.count() }
+  claim if succeeds and has_overall { are_answers(result, items, omitted, empty, add, answer_of) }
+
   // An empty set starts nowhere, so it keeps the overall answer.
+  proof positions.run_remains(items, [], 0, 0, items.size)
   var without = List.filled(omitted.count(), overall), prefix = Prefix { state: empty, size: 0 }
   order = by_start(omitted)
   wide_end = order.size - order.size % rows.wide
@@ -218,29 +224,31 @@ pub fn fold_in_order<Item, State: Copy, Answer: Copy + Owned, E>(
     edit prefix,
     items,
     omitted,
-    order[..wide_end],
+    order,
     add,
     answer_of,
+    empty,
   )
   fold_rows<rows.narrow, Item, State, Answer, E>(
     edit without,
     edit prefix,
     items,
     omitted,
-    order[wide_end..narrow_end],
+    order[wide_end..],
     add,
     answer_of,
+    empty,
   )
-  for (start, number) in order[narrow_end..] {
-    prefix.extend_to(start, items, add)
-    var state = copy prefix.state, from = start
-    for slot in omitted.starts[number]..omitted.starts[number + 1] {
-      at = omitted.member(slot)
-      if from < at { add_all(edit state, items[from..at], add) }
-      from = at + 1
+  for next in narrow_end..order.size {
+    invariant prefix.precedes(order[next..])
+    invariant if has_overall {
+      is_partway(without, prefix, order[next..], items, omitted, empty, add, answer_of)
     }
 
-    add_all(edit state, items[from..], add)
+    (start, number) = order[next]
+    prefix.extend_to(start, items, add, empty)
+    var state = copy prefix.state
+    add_from_start(edit state, items, omitted, number, add, empty)
     without[number] = answer_of(state)
   }
 
@@ -248,19 +256,80 @@ pub fn fold_in_order<Item, State: Copy, Answer: Copy + Owned, E>(
 }
 
 // A state that has the first `size` items.
-type Prefix<State: Copy> { state: State, size: Int }
+type Prefix<State: Copy> { state: State, size: Size }
 
+// Here and in the other helpers of the folds, an `empty` at the end is only for the proof.
 fn Prefix.extend_to<State: Copy, Item, E>(
   edit self,
   size: Int,
   items: [Item],
   add: fn(edit State, Item) fails E,
+  empty: State,
 ) fails E {
+  require @size <= size <= items.size
+  claim if succeeds { @size == size }
+  claim if succeeds and (old self).is_of(items, empty, add) { @is_of(items, empty, add) }
+
+  proof folding.add_in_parts(empty, items[..@size], items[@size..size], add)
   add_all(edit @state, items[@size..size], add)
   @size = size
 }
 
-// Fills in the answers for the sets in `order`, a row at a time.
+// Adds what a set leaves to a state that has the items before the set starts.
+fn add_from_start<Item, State: Copy, E>(
+  edit state: State,
+  items: [Item],
+  omitted: Sets,
+  number: Int,
+  add: fn(edit State, Item) fails E,
+  empty: State,
+) fails E {
+  spec set = omitted.set(number)
+  proved require omitted.are_valid(items.size), set.size > 0
+  spec had_prefix = identical(old state, after_adding(empty, items[..set[0]], add))
+  claim if succeeds and had_prefix {
+    identical(state, after_adding(empty, remaining(items, set), add))
+  }
+
+  first = omitted.starts[number]
+  var from = omitted.member(first)
+  proof positions.run_remains(items, set, 0, 0, from)
+  for slot in first..omitted.starts[number + 1] {
+    invariant from == if slot == first { set[0] } else { set[slot - first - 1] + 1 }
+    invariant 0 <= from <= items.size
+    invariant if had_prefix {
+      identical(state, after_adding(empty, remaining(items[..from], set), add))
+    }
+
+    at = omitted.member(slot)
+    proof positions.fold_gap(
+      empty,
+      items,
+      set,
+      0,
+      slot - first,
+      from,
+      at,
+      (before, item) => added(before, item, add),
+    )
+    if from < at { add_all(edit state, items[from..at], add) }
+    from = at + 1
+  }
+
+  proof positions.fold_gap(
+    empty,
+    items,
+    set,
+    0,
+    set.size,
+    from,
+    items.size,
+    (before, item) => added(before, item, add),
+  )
+  add_all(edit state, items[from..], add)
+}
+
+// Fills in the answers for the sets in `order`, for as long as there are enough left to fill a row.
 fn fold_rows<lanes, Item, State: Copy, Answer: Copy + Owned, E>(
   edit without: [Answer],
   edit prefix: Prefix<State>,
@@ -269,40 +338,161 @@ fn fold_rows<lanes, Item, State: Copy, Answer: Copy + Owned, E>(
   order: [(Int, Int)],
   add: fn(edit State, Item) fails E,
   answer_of: fn(take State) -> Answer fails E,
+  empty: State,
 ) fails E {
-  require 0 < lanes <= rows.wide, order.size % lanes == 0
-
-  for chosen in order.chunks(lanes) {
-    start = chosen[0].0
-    prefix.extend_to(start, items, add)
-    var prefixes = [prefix.state; lanes]
-    for lane in 1..lanes {
-      prefix.extend_to(chosen[lane].0, items, add)
-      prefixes[lane] = prefix.state
-    }
-
-    // A lane skips the items that its prefix already has, and those in its set.
-    var skips = List.filled(items.size - start, u32(0))
-    for lane in 1..lanes {
-      skips[chosen[lane - 1].0 - start..chosen[lane].0 - start].fill(
-        u32((1 << lanes) - (1 << lane))
-      )
-    }
-
-    for lane, (_, number) in chosen {
-      (from, to) = (omitted.starts[number], omitted.starts[number + 1])
-      omitted.each_member(from, to, (_, at) => skips[at - start] |= u32(1) << lane)
-    }
-
-    row = rows.add_unskipped(prefixes, items[start..], skips, add)
-    for lane, state in take row { without[chosen[lane].1] = answer_of(state) }
+  require 0 < lanes <= rows.wide
+  proved require omitted.are_valid(items.size), without.size == omitted.count()
+  proved require is_by_start(order, omitted), prefix.precedes(order)
+  spec left = order[order.size - order.size % lanes..]
+  spec was_right = is_partway(old without, old prefix, order, items, omitted, empty, add, answer_of)
+  claim if succeeds { prefix.precedes(left) }
+  claim if succeeds and was_right {
+    is_partway(without, prefix, left, items, omitted, empty, add, answer_of)
   }
+
+  for number in 0..order.size / lanes {
+    spec first = number * lanes
+
+    invariant prefix.precedes(order[first..])
+    invariant if was_right {
+      is_partway(without, prefix, order[first..], items, omitted, empty, add, answer_of)
+    }
+
+    fold_row<lanes, Item, State, Answer, E>(
+      edit without,
+      edit prefix,
+      items,
+      omitted,
+      order[number * lanes..],
+      add,
+      answer_of,
+      empty,
+    )
+  }
+}
+
+// Fills in the answers for one row of sets from the front of `order`.
+inline fn fold_row<lanes, Item, State: Copy, Answer: Copy + Owned, E>(
+  edit without: [Answer],
+  edit prefix: Prefix<State>,
+  items: [Item],
+  omitted: Sets,
+  order: [(Int, Int)],
+  add: fn(edit State, Item) fails E,
+  answer_of: fn(take State) -> Answer fails E,
+  empty: State,
+) fails E {
+  require 0 < lanes <= rows.wide, lanes <= order.size
+  proved require omitted.are_valid(items.size), without.size == omitted.count()
+  proved require is_by_start(order, omitted), prefix.precedes(order)
+  spec was_right = is_partway(old without, old prefix, order, items, omitted, empty, add, answer_of)
+  claim if succeeds { prefix.precedes(order[lanes..]) }
+  claim if succeeds and was_right {
+    is_partway(without, prefix, order[lanes..], items, omitted, empty, add, answer_of)
+  }
+
+  chosen = order[..lanes]
+  start = chosen[0].0
+  prefix.extend_to(start, items, add, empty)
+  var prefixes = [prefix.state; lanes]
+  for lane in 1..lanes {
+    invariant prefix.size == chosen[lane - 1].0
+    invariant if was_right {
+      prefix.is_of(items, empty, add) and are_prefixes(prefixes[..lane], chosen, items, empty, add)
+    }
+
+    prefix.extend_to(chosen[lane].0, items, add, empty)
+    prefixes[lane] = prefix.state
+  }
+
+  skips = skips_of(chosen, omitted, items.size)
+  spec started = prefixes
+  finished = rows.add_unskipped(prefixes, items[start..], skips, add)
+  proof finish_row(started, finished, chosen, skips, items, omitted, empty, add)
+  for lane, state in take finished {
+    invariant if was_right {
+      is_partway(without, prefix, order[lane..], items, omitted, empty, add, answer_of)
+    }
+
+    without[chosen[lane].1] = answer_of(state)
+  }
+}
+
+// Returns a mask for each item from the first set's start on. A lane skips the items that its
+// prefix already has, and those in its set.
+fn skips_of(chosen: [(Int, Int)], omitted: Sets, size: Size) -> List<u32> {
+  require 0 < chosen.size <= rows.wide
+  proved require omitted.are_valid(size), is_by_start(chosen, omitted)
+  claim result.size == size - chosen[0].0
+  claim are_skips(result, chosen, omitted, chosen.size)
+
+  start = chosen[0].0
+  var skips = List.filled(size - start, u32(0))
+  for lane in 1..chosen.size {
+    invariant every at, skip in skips {
+      every other in 0..chosen.size {
+        has_bit32(skip, other) == (start + at < chosen[min(other, lane - 1)].0)
+      }
+    }
+
+    skips[chosen[lane - 1].0 - start..chosen[lane].0 - start].fill(lanes_from(lane))
+  }
+
+  for lane, (_, number) in chosen {
+    invariant are_skips(skips, chosen, omitted, lane)
+
+    skip_set(edit skips, lane, omitted, number, start)
+  }
+
+  skips
+}
+
+inline fn lanes_from(first: Int) -> u32 {
+  require 0 <= first < rows.wide
+  claim every lane in 0..32 { has_bit32(result, lane) == (lane >= first) }
+
+  u32.max_value() <<% first
+}
+
+inline fn skip_set(edit skips: [u32], lane: Int, omitted: Sets, number: Int, start: Size) {
+  require 0 <= lane < rows.wide
+  spec set = omitted.set(number)
+  proved require omitted.are_valid(start + skips.size), set.size > 0, start <= set[0]
+  claim every k, skip in skips {
+    every other in 0..rows.wide {
+      has_bit32(skip, other)
+        == (has_bit32((old skips)[k], other) or (other == lane and set.has(start + k)))
+    }
+  }
+
+  (from, to) = (omitted.starts[number], omitted.starts[number + 1])
+  spec before = skips
+  omitted.each_member(from, to, (_slot, at) => {
+    invariant every k, skip in skips {
+      every other in 0..rows.wide {
+        has_bit32(skip, other)
+          == (has_bit32(before[k], other) or (other == lane and set[.._slot - from].has(start + k)))
+      }
+    }
+
+    proof set_bit_if32(skips[at - start], lane, true)
+    skips[at - start] |= u32(1) <<% lane
+  })
 }
 
 // Lists the first position and the number of each set that isn't empty, in order of position.
 fn by_start(omitted: Sets) -> List<(Int, Int)> {
+  proved require omitted.are_in_order()
+  claim is_by_start(result, omitted)
+  claim every number in 0..omitted.count() {
+    omitted.set(number).size == 0 or is_listed(number, result)
+  }
+
   var firsts = List<(Int, Int)>()
   for number in 0..omitted.count() {
+    invariant every first in firsts { omitted.set(first.1).first() == first.0 }
+    invariant every done in 0..number { omitted.set(done).size == 0 or is_listed(done, firsts) }
+
     slot = omitted.starts[number]
     if slot < omitted.starts[number + 1] { firsts.push((omitted.member(slot), number)) }
   }
@@ -385,4 +575,18 @@ pub spec fn are_joins<Value: Copy>(
     and every number, value in without {
       identical(value, folded(empty, remaining(values, omitted.set(number)), join))
     }
+}
+
+// Whether these are the right answers for the first sets.
+pub spec fn are_answers<Item, State: Copy, Answer>(
+  answers: [Answer],
+  items: [Item],
+  omitted: Sets,
+  empty: State,
+  add: fn(edit State, Item),
+  answer_of: fn(take State) -> Answer,
+) -> Bool {
+  every number, answer in answers {
+    is_answer(answer, after_adding(empty, remaining(items, omitted.set(number)), add), answer_of)
+  }
 }
