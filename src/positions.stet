@@ -3,7 +3,7 @@
 
 part proofs/positions
 
-import ./folding { folded }
+import ./folding { after_adding, folded, ignores_order }
 
 // The items whose positions aren't in the set.
 pub spec fn remaining<Item>(items: [Item], set: [Int]) -> [Item] { remaining_from(items, set, 0) }
@@ -16,6 +16,22 @@ pub spec fn remaining_from<Item>(items: [Item], set: [Int], start: Int) -> [Item
   last = items.size - 1
   before = remaining_from(items[..last], set, start)
   if set.has(start + last) { before } else { before + items[last..] }
+}
+
+// What `empty` becomes after the items outside a set are added, in their original order.
+pub spec fn state_without<State: Copy, Item>(
+  set: [Int],
+  items: [Item],
+  empty: State,
+  add: fn(edit State, Item),
+) -> State {
+  after_adding(empty, remaining(items, set), add)
+}
+
+pub spec fn is_rising(numbers: [Int]) -> Bool {
+  every later in 0..numbers.size {
+    every earlier in 0..later { numbers[earlier] < numbers[later] }
+  }
 }
 
 pub spec fn are_within(positions: [Int], size: Int) -> Bool {

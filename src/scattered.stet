@@ -2,8 +2,10 @@
 
 part proofs/scattered
 
-import ./folding { add_all, added, after_adding, always_returns, folded, is_answer, is_associative }
-import ./positions { remaining, remaining_from }
+import ./folding {
+  add_all, added, after_adding, always_returns, folded, ignores_order, is_answer, is_associative,
+}
+import ./positions { are_within, is_rising, remaining, remaining_from, state_without }
 import ./rows
 import ./runs { Runs }
 import ./sets { Sets }
@@ -508,9 +510,17 @@ pub fn fold_any_order<Item, State: Copy, Answer: Copy + Owned, E>(
   add: fn(edit State, Item) fails E,
   answer_of: fn(take State) -> Answer fails E,
 ) -> List<Answer> fails E {
+  proved require omitted.are_valid(items.size)
+  claim if succeeds { result.size == omitted.count() }
+  claim if succeeds and ignores_order(add) {
+    are_answers(result, items, omitted, empty, add, answer_of)
+  }
+
   if omitted.count() == 0 { return [] }
   var without = List<Answer>(), marks = List.filled(items.size, false)
   everything = List.filled_by(items.size, at => at)
+  prove every at in 0..items.size { everything[at] == at and everything.has(at) }
+  proof positions.nothing_remains(items, everything)
   halve(
     edit without,
     edit marks,
@@ -521,6 +531,7 @@ pub fn fold_any_order<Item, State: Copy, Answer: Copy + Owned, E>(
     empty,
     add,
     answer_of,
+    empty,
   )
   without
 }
@@ -538,27 +549,91 @@ fn halve<Item, State: Copy, Answer: Copy + Owned, E>(
   take state: State,
   add: fn(edit State, Item) fails E,
   answer_of: fn(take State) -> Answer fails E,
+  empty: State,
 ) fails E {
   require count > 0
+  spec done = (old without).size
+  proved require omitted.are_valid(items.size),
+    done + count <= omitted.count(),
+    marks.size == items.size
+  proved require is_rising(missing), are_within(missing, items.size)
+  proved require every at in omitted.between(done, done + count) { missing.has(at) }
   decreases count
+  spec was_right = ignores_order(add)
+    and identical(old state, state_without(missing, items, empty, add))
+    and are_answers(old without, items, omitted, empty, add, answer_of)
+  claim if succeeds { without.size == done + count }
+  claim if succeeds and was_right { are_answers(without, items, omitted, empty, add, answer_of) }
 
-  // Other marks may be stale, since clearing them all for each half would take quadratic time.
-  for at in missing { marks[at] = false }
-  (from, to) = (omitted.starts[without.size], omitted.starts[without.size + count])
-  omitted.each_member(from, to, (_, at) => marks[at] = true)
-
-  var marked = List<Int>()
-  for at in missing {
-    if marks[at] { marked.push(at) } else { add(edit state, items[at]) }
-  }
-
+  mark_omitted(edit marks, missing, omitted, without.size, without.size + count)
+  marked = add_unmarked(edit state, items, missing, marks, add, empty)
   if count == 1 {
+    proof positions.same_members(items, marked, omitted.set(without.size))
     without.push(answer_of(state))
     return
   }
 
-  halve(edit without, edit marks, items, omitted, count / 2, marked, state, add, answer_of)
-  halve(edit without, edit marks, items, omitted, count - count / 2, marked, state, add, answer_of)
+  half = count / 2
+  halve(edit without, edit marks, items, omitted, half, marked, state, add, answer_of, empty)
+  rest = count - half
+  halve(edit without, edit marks, items, omitted, rest, marked, state, add, answer_of, empty)
+}
+
+// Makes the mark of each missing item say whether one of the sets `from..to` leaves it out. Other
+// marks may be stale, since clearing them all for each half would take quadratic time.
+inline fn mark_omitted(edit marks: [Bool], missing: [Int], omitted: Sets, from: Int, to: Int) {
+  proved require omitted.are_valid(marks.size),
+    are_within(missing, marks.size),
+    0 <= from <= to <= omitted.count()
+  claim every at in missing { marks[at] == omitted.between(from, to).has(at) }
+
+  for at in missing { marks[at] = false }
+  first = omitted.starts[from]
+  omitted.each_member(first, omitted.starts[to], (_slot, member) => {
+    invariant every at in missing { marks[at] == omitted.slots()[first.._slot].has(at) }
+
+    marks[member] = true
+  })
+}
+
+// Adds the missing items that aren't marked, and returns the positions of those that are.
+inline fn add_unmarked<State: Copy, Item, E>(
+  edit state: State,
+  items: [Item],
+  missing: [Int],
+  marks: [Bool],
+  add: fn(edit State, Item) fails E,
+  empty: State,
+) -> List<Int> fails E {
+  proved require is_rising(missing), are_within(missing, items.size), marks.size == items.size
+  spec was_right =
+    ignores_order(add) and identical(old state, state_without(missing, items, empty, add))
+  claim if succeeds { are_marked(result, missing, marks) }
+  claim if succeeds and was_right { identical(state, state_without(result, items, empty, add)) }
+
+  var marked = List<Int>()
+  for next, at in missing {
+    invariant are_marked(marked, missing[..next], marks)
+    invariant if was_right {
+      identical(state, state_without(marked + missing[next..], items, empty, add))
+    }
+
+    if marks[at] {
+      marked.push(at)
+    } else {
+      proof positions.restore(
+        marked + missing[next..],
+        marked + missing[next + 1..],
+        at,
+        items,
+        empty,
+        add,
+      )
+      add(edit state, items[at])
+    }
+  }
+
+  marked
 }
 
 // Whether these are the join of all the values, and the join without each set.

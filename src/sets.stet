@@ -375,6 +375,16 @@ pub spec fn Sets.set(self, number: Int) -> [Int] {
   if 0 <= from <= to <= @slots().size { @slots()[from..to] } else { [] }
 }
 
+// The positions that the sets `from..to` leave out.
+pub spec fn Sets.between(self, from: Int, to: Int) -> [Int] {
+  if not 0 <= from <= to < @starts.size { return [] }
+  if 0 <= @starts[from] <= @starts[to] <= @slots().size {
+    @slots()[@starts[from]..@starts[to]]
+  } else {
+    []
+  }
+}
+
 // The position in each slot.
 pub spec fn Sets.slots(self) -> [Int] {
   match @members {

@@ -70,3 +70,50 @@ pub proof fn remains_in_parts<Item>(first: [Item], second: [Item], set: [Int]) {
 
   if second.size > 0 { remains_in_parts(first, second[..second.size - 1], set) }
 }
+
+pub proof fn nothing_remains<Item>(items: [Item], set: [Int]) {
+  require every at in 0..items.size { set.has(at) }
+  claim remaining(items, set).size == 0
+
+  if items.size > 0 { nothing_remains(items[..items.size - 1], set) }
+}
+
+pub proof fn same_members<Item>(items: [Item], set: [Int], other: [Int]) {
+  require every at in 0..items.size { set.has(at) == other.has(at) }
+  claim identical(remaining(items, set), remaining(items, other))
+
+  if items.size > 0 { same_members(items[..items.size - 1], set, other) }
+}
+
+// Taking a position out of a set is the same as adding its item at the end.
+pub proof fn restore<State: Copy, Item>(
+  larger: [Int],
+  smaller: [Int],
+  at: Int,
+  items: [Item],
+  empty: State,
+  add: fn(edit State, Item),
+) {
+  require 0 <= at < items.size, not smaller.has(at)
+  require every other in 0..items.size { larger.has(other) == (other == at or smaller.has(other)) }
+  claim if ignores_order(add) {
+    identical(
+      state_without(smaller, items, empty, add),
+      after_adding(state_without(larger, items, empty, add), items[at..at + 1], add),
+    )
+  }
+
+  last = items.size - 1
+  if at < last {
+    restore(larger, smaller, at, items[..last], empty, add)
+    folding.add_later(
+      state_without(larger, items[..last], empty, add),
+      [],
+      items[at..at + 1],
+      items[last..],
+      add,
+    )
+  } else {
+    same_members(items[..last], larger, smaller)
+  }
+}

@@ -192,3 +192,12 @@ proof fn lane_gets_the_rest<Item>(items: [Item], set: [Int], skips: [u32], start
 
   if items.size <= set[0] { positions.run_remains(items, set, 0, 0, items.size) }
 }
+
+// Whether `kept` has just those of the positions that are marked, still in order.
+spec fn are_marked(kept: [Int], given: [Int], marks: [Bool]) -> Bool {
+  is_rising(kept)
+    and (every at in kept { given.has(at) and marks.get(at) == true })
+    and every at in given {
+      if marks.get(at) == true { kept.has(at) }
+    }
+}
