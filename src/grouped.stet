@@ -3,9 +3,12 @@
 
 part proofs/grouped
 
-import ./folding { always_returns, folded, gives, is_associative, is_join, stepped }
-import ./positions { remaining, remaining_from }
-import ./scattered { are_joins, have_chunk }
+import ./folding {
+  after_adding, always_returns, folded, gives, ignores_order, is_associative, is_join, stepped,
+}
+import ./positions { picked, remaining, remaining_from, state_without }
+import ./rows { have_added }
+import ./scattered { are_answers, are_joins, have_chunk }
 import ./sets { Sets }
 
 const block_size = 32
@@ -420,18 +423,52 @@ pub fn fold_any_order<Item, State: Copy, Answer: Copy + Owned, E>(
   add: fn(edit State, Item) fails E,
   answer_of: fn(take State) -> Answer fails E,
 ) -> List<Answer> fails E {
+  proved require members.divide(items.size)
+  claim if succeeds { result.size == members.count() }
+  claim if succeeds and ignores_order(add) {
+    are_answers(result, items, members, empty, add, answer_of)
+  }
+
+  if members.count() == 0 { return [] }
+  proof positions.nothing_remains(items, members.between(0, members.count()))
+
   // The last state is for the groups from the next unanswered one to the last end, the one before
   // it is for those from there to the end before that, and so on.
   var states: List<State> = [empty], ends: List<Int> = [members.count()], without = List<Answer>()
   without.reserve_exact(members.count())
   while without.size < members.count() {
+    invariant states.size == ends.size and are_ends(ends, without.size, members.count())
+    invariant if ignores_order(add) {
+      are_answers(without, items, members, empty, add, answer_of)
+        and are_waiting(states, ends, without.size, ends.size, [], items, members, empty, add)
+    }
+
     (first, oldest) = (without.size, states.size - 1)
     var end = ends.remove(ends.size - 1)
     while end - first > 1 {
+      spec own = members.between(first, end)
+
+      invariant states.size == ends.size + 1 and oldest <= ends.size
+      invariant first < end <= members.count() and are_ends(ends, end, members.count())
+      invariant if ignores_order(add) {
+        identical(states[ends.size], state_without(own, items, empty, add))
+          and are_waiting(states, ends, end, oldest, picked(items, own), items, members, empty, add)
+      }
+
       middle = cut(members.starts, first, end)
+      spec before = states
       right = copy states[states.size - 1]
       add_to_each(edit states[oldest..], items, members, middle, end, add)
       states.insert(states.size - 1, right)
+      proof if ignores_order(add) {
+        cut_in_two(first, middle, end, items, members, empty, add)
+        prove identical(
+          states[ends.size + 1],
+          state_without(members.between(first, middle), items, empty, add),
+        )
+        keep_waiting(before, states, ends, oldest, first, middle, end, items, members, empty, add)
+      }
+
       ends.push(end)
       end = middle
     }
@@ -462,8 +499,7 @@ fn cut(starts: [Int], from: Int, to: Int) -> Int {
 
 const batch_size = 64
 
-// Adds the items of the groups `from..to` to each state. It takes three states at a time, so that
-// small ones stay in registers and their steps overlap.
+// Adds the items of the groups `from..to` to each state.
 simd fn add_to_each<Item, State: Copy, E>(
   edit states: [State],
   items: [Item],
@@ -472,29 +508,81 @@ simd fn add_to_each<Item, State: Copy, E>(
   to: Int,
   add: fn(edit State, Item) fails E,
 ) fails E {
+  proved require members.are_valid(items.size), 0 <= from <= to <= members.count()
+  claim if succeeds {
+    have_added(states, old states, picked(items, members.between(from, to)), add)
+  }
+
+  spec first = members.starts[from]
+  var slot = members.starts[from]
   end = members.starts[to]
-  for slot in members.starts[from]..end by batch_size {
+  while slot < end {
+    invariant first <= slot <= end
+    invariant have_added(states, old states, picked(items, members.slots()[first..slot]), add)
+
     next = min(slot + batch_size, end)
-    for k in 0..states.size by 3 {
-      match states.size - k {
-        1 => {
-          edit a = states[k]
-          members.each_item(items, slot, next, item => add(edit a, item))
-        }
-        2 => states.edit_two(k, k + 1, (edit a, edit b) => {
-          members.each_item(items, slot, next, item => {
-            add(edit a, item)
-            add(edit b, item)
-          })
-        })
-        else => states.edit_three(k, k + 1, k + 2, (edit a, edit b, edit c) => {
-          members.each_item(items, slot, next, item => {
-            add(edit a, item)
-            add(edit b, item)
-            add(edit c, item)
-          })
+    spec before = states
+    add_batch(edit states, items, members, slot, next, add)
+    proof add_twice(
+      old states,
+      before,
+      states,
+      picked(items, members.slots()[first..next]),
+      slot - first,
+      add,
+    )
+    slot = next
+  }
+}
+
+// Adds the items in the slots `from..to` to each state. It takes three states at a time, so that
+// small ones stay in registers and their steps overlap.
+inline fn add_batch<Item, State: Copy, E>(
+  edit states: [State],
+  items: [Item],
+  members: Sets,
+  from: Int,
+  to: Int,
+  add: fn(edit State, Item) fails E,
+) fails E {
+  proved require members.are_valid(items.size), 0 <= from <= to <= members.slots().size
+  spec batch = picked(items, members.slots()[from..to])
+  claim if succeeds { have_added(states, old states, batch, add) }
+
+  spec before = states
+  var k: Size = 0
+  while k < states.size {
+    invariant k <= states.size and identical(states[k..], before[k..])
+    invariant have_added(states[..k], before[..k], batch, add)
+
+    match states.size - k {
+      1 => {
+        edit a = states[k]
+        members.each_item(items, from, to, (_slot, item) => {
+          invariant have_added([a], before[k..k + 1], batch[.._slot - from], add)
+
+          add(edit a, item)
         })
       }
+      2 => states.edit_two(k, k + 1, (edit a, edit b) => {
+        members.each_item(items, from, to, (_slot, item) => {
+          invariant have_added([a, b], before[k..k + 2], batch[.._slot - from], add)
+
+          add(edit a, item)
+          add(edit b, item)
+        })
+      })
+      else => states.edit_three(k, k + 1, k + 2, (edit a, edit b, edit c) => {
+        members.each_item(items, from, to, (_slot, item) => {
+          invariant have_added([a, b, c], before[k..k + 3], batch[.._slot - from], add)
+
+          add(edit a, item)
+          add(edit b, item)
+          add(edit c, item)
+        })
+      })
     }
+
+    k = min(k + 3, states.size)
   }
 }

@@ -28,6 +28,22 @@ pub spec fn state_without<State: Copy, Item>(
   after_adding(empty, remaining(items, set), add)
 }
 
+// The items at some positions.
+pub spec fn picked<Item>(items: [Item], positions: [Int]) -> [Item] {
+  require are_within(positions, items.size)
+  claim result.size == positions.size
+  claim every k, at in positions { identical(result[k], items[at]) }
+
+  at = positions.last() else return []
+  picked(items, positions[..positions.size - 1]) + items[at..at + 1]
+}
+
+pub spec fn has_no_repeats(positions: [Int]) -> Bool {
+  every later in 0..positions.size {
+    every earlier in 0..later { positions[earlier] != positions[later] }
+  }
+}
+
 pub spec fn is_rising(numbers: [Int]) -> Bool {
   every later in 0..numbers.size {
     every earlier in 0..later { numbers[earlier] < numbers[later] }

@@ -64,17 +64,17 @@ pub inline fn Sets.each_item<Item, E>(
   items: [Item],
   from: Int,
   to: Int,
-  visit: fn(Item) fails E,
+  visit: fn(slot: Int, item: Item) fails E,
 ) fails E {
   match @members {
     :narrow(members) if to <= members.size - lookahead => {
       later = members[from + lookahead..to + lookahead]
       for k, at in members[from..to] {
         items.prefetch(later[k])
-        visit(items[at])
+        visit(from + k, items[at])
       }
     }
-    else => @each_member(from, to, (_, at) => visit(items[at]))
+    else => @each_member(from, to, (slot, at) => visit(slot, items[at]))
   }
 }
 

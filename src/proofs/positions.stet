@@ -117,3 +117,36 @@ pub proof fn restore<State: Copy, Item>(
     same_members(items[..last], larger, smaller)
   }
 }
+
+// The same, for a run of positions from the middle of a set.
+pub proof fn restore_all<State: Copy, Item>(
+  set: [Int],
+  from: Int,
+  to: Int,
+  items: [Item],
+  empty: State,
+  add: fn(edit State, Item),
+) {
+  require 0 <= from <= to <= set.size, are_within(set, items.size), has_no_repeats(set)
+  decreases to
+  claim if ignores_order(add) {
+    identical(
+      state_without(set[..from] + set[to..], items, empty, add),
+      after_adding(state_without(set, items, empty, add), picked(items, set[from..to]), add),
+    )
+  }
+
+  if from < to {
+    restore_all(set, from, to - 1, items, empty, add)
+    restore(set[..from] + set[to - 1..], set[..from] + set[to..], set[to - 1], items, empty, add)
+  }
+}
+
+pub proof fn once_means_no_repeats(positions: [Int], size: Int) {
+  require has_each_once(positions, size)
+  claim has_no_repeats(positions)
+
+  prove every later in 0..positions.size { not positions[..later].has(positions[later]) } by {
+    count_of_concat(positions[..later], positions[later..], positions[later])
+  }
+}
