@@ -9,10 +9,13 @@
 
 pub module
 
+part src/proofs/allbut
+
 import ./src/changes
 import ./src/folding { added, fold, folded, ignores_order, is_answer, is_associative }
 import ./src/grouped
 import ./src/groups { Groups }
+import ./src/positions
 import ./src/scattered
 import ./src/sets { Sets }
 import ./src/windows
@@ -80,7 +83,7 @@ pub fn each_neighborhood<Item>(items: [Item], radius: Int) -> Omissions<Item, In
   }
 
   // A radius of the list's size already covers all of it.
-  Omissions { items, labels: positions(items.size), shape: :windows(min(radius, items.size)) }
+  Omissions { items, labels: counting_to(items.size), shape: :windows(min(radius, items.size)) }
 }
 
 // Leaves out all the items that have the same key, wherever they stand. The labels are the keys, in
@@ -135,10 +138,10 @@ pub fn each_set<Item>(items: [Item], omitted: [List<Int>]) -> Omissions<Item, In
     fail NoSuchItem { set: stray.set, position: stray.position }
   }
 
-  Omissions { items, labels: positions(omitted.size), shape: :sets(Frozen.of(sorted)) }
+  Omissions { items, labels: counting_to(omitted.size), shape: :sets(Frozen.of(sorted)) }
 }
 
-fn positions(count: Size) -> List<Int> { List.filled_by(count, at => at) }
+fn counting_to(count: Size) -> List<Int> { List.filled_by(count, at => at) }
 
 // Joins the remaining items of each omission, in their original order, starting from `empty`.
 // `join` has to be associative: join(join(a, b), c) equals join(a, join(b, c)).
@@ -147,10 +150,11 @@ pub fn Omissions.combine<Item: Copy + Owned, Label: Copy, E>(
   empty: Item,
   join: fn(Item, Item) -> Item fails E,
 ) -> Results<Label, Item> fails E {
-  tested claim if succeeds and is_associative(join) {
+  claim if succeeds and is_associative(join) {
     @are_folds(result, @items, empty, join, whole_state)
   }
 
+  proof remaining_by_shape(self, @items)
   (overall, without) = match @shape {
     :windows(radius) => windows.combine(@items, radius, empty, join)
     :groups(members, some(numbers)) => {
@@ -169,10 +173,11 @@ pub fn Omissions.combine_by<Item, Label: Copy, Value: Copy + Owned, E>(
   empty: Value,
   join: fn(Value, Value) -> Value fails E,
 ) -> Results<Label, Value> fails E {
-  tested claim if succeeds and is_associative(join) {
+  claim if succeeds and is_associative(join) {
     @are_folds(result, @items.map(value_of), empty, join, whole_state)
   }
 
+  proof remaining_by_shape(self, @items.map(value_of))
   (overall, without) = match @shape {
     :windows(radius) => windows.combine(@items.map(value_of), radius, empty, join)
     :groups(members, some(numbers)) => {
@@ -195,10 +200,11 @@ pub fn Omissions.fold_in_order<Item, Label: Copy, State: Copy, Answer: Copy + Ow
   add: fn(edit State, Item) fails E,
   answer_of: fn(take State) -> Answer fails E = whole_state,
 ) -> Results<Label, Answer> fails E {
-  tested claim if succeeds {
+  claim if succeeds {
     @are_folds(result, @items, empty, (state, item) => added(state, item, add), answer_of)
   }
 
+  proof remaining_by_shape(self, @items)
   overall = answer_of(fold(@items, empty, add))
   without = match @shape {
     :windows(radius) => windows.fold_in_order(@items, radius, empty, add, answer_of)
@@ -218,10 +224,11 @@ pub fn Omissions.fold_any_order<Item, Label: Copy, State: Copy, Answer: Copy + O
   add: fn(edit State, Item) fails E,
   answer_of: fn(take State) -> Answer fails E = whole_state,
 ) -> Results<Label, Answer> fails E {
-  tested claim if succeeds and ignores_order(add) {
+  claim if succeeds and ignores_order(add) {
     @are_folds(result, @items, empty, (state, item) => added(state, item, add), answer_of)
   }
 
+  proof remaining_by_shape(self, @items)
   (overall, without) = match @shape {
     :windows(radius) => windows.fold_any_order(@items, radius, empty, add, answer_of)
     :groups(members, _) => (

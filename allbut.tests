@@ -1,5 +1,4 @@
-// These calls let `stet test` check the claims that are marked `tested`. Their types are tiny,
-// because a claim tries a caller's law on every value. The other tests are in tests/.
+// The other tests are in tests/.
 
 // What's done to a light switch. Doing one thing after another is associative, and order matters.
 type Touch = leave | flip | turn_on | turn_off
@@ -25,7 +24,7 @@ fn use_each_method<Label: Copy + Equal>(omissions: Omissions<Touch, Label>) {
   ) == omissions.combine_by(touch => touch is :flip, false, (a, b) => a != b)
 }
 
-test "the claims hold for each kind of omission" (
+test "the methods agree with each other, for each kind of omission" (
   touches: [Touch; 9],
   picks: [[u8; 3]; 5],
   radius: u8,

@@ -556,33 +556,86 @@ inline fn add_batch<Item, State: Copy, E>(
     invariant have_added(states[..k], before[..k], batch, add)
 
     match states.size - k {
-      1 => {
-        edit a = states[k]
-        members.each_item(items, from, to, (_slot, item) => {
-          invariant have_added([a], before[k..k + 1], batch[.._slot - from], add)
-
-          add(edit a, item)
-        })
-      }
-      2 => states.edit_two(k, k + 1, (edit a, edit b) => {
-        members.each_item(items, from, to, (_slot, item) => {
-          invariant have_added([a, b], before[k..k + 2], batch[.._slot - from], add)
-
-          add(edit a, item)
-          add(edit b, item)
-        })
-      })
-      else => states.edit_three(k, k + 1, k + 2, (edit a, edit b, edit c) => {
-        members.each_item(items, from, to, (_slot, item) => {
-          invariant have_added([a, b, c], before[k..k + 3], batch[.._slot - from], add)
-
-          add(edit a, item)
-          add(edit b, item)
-          add(edit c, item)
-        })
-      })
+      1 => add_to_one(edit states[k], items, members, from, to, add)
+      2 => add_to_two(edit states[k], edit states[k + 1], items, members, from, to, add)
+      else => add_to_three(
+        edit states[k],
+        edit states[k + 1],
+        edit states[k + 2],
+        items,
+        members,
+        from,
+        to,
+        add,
+      )
     }
 
     k = min(k + 3, states.size)
+  }
+}
+
+inline fn add_to_one<Item, State: Copy, E>(
+  edit a: State,
+  items: [Item],
+  members: Sets,
+  from: Int,
+  to: Int,
+  add: fn(edit State, Item) fails E,
+) fails E {
+  proved require members.are_valid(items.size), 0 <= from <= to <= members.slots().size
+  spec batch = picked(items, members.slots()[from..to])
+  claim if succeeds { have_added([a], [old a], batch, add) }
+
+  for slot in from..to {
+    invariant have_added([a], [old a], batch[..slot - from], add)
+
+    item = items[members.fetch(items, slot)]
+    add(edit a, item)
+  }
+}
+
+inline fn add_to_two<Item, State: Copy, E>(
+  edit a: State,
+  edit b: State,
+  items: [Item],
+  members: Sets,
+  from: Int,
+  to: Int,
+  add: fn(edit State, Item) fails E,
+) fails E {
+  proved require members.are_valid(items.size), 0 <= from <= to <= members.slots().size
+  spec batch = picked(items, members.slots()[from..to])
+  claim if succeeds { have_added([a, b], [old a, old b], batch, add) }
+
+  for slot in from..to {
+    invariant have_added([a, b], [old a, old b], batch[..slot - from], add)
+
+    item = items[members.fetch(items, slot)]
+    add(edit a, item)
+    add(edit b, item)
+  }
+}
+
+inline fn add_to_three<Item, State: Copy, E>(
+  edit a: State,
+  edit b: State,
+  edit c: State,
+  items: [Item],
+  members: Sets,
+  from: Int,
+  to: Int,
+  add: fn(edit State, Item) fails E,
+) fails E {
+  proved require members.are_valid(items.size), 0 <= from <= to <= members.slots().size
+  spec batch = picked(items, members.slots()[from..to])
+  claim if succeeds { have_added([a, b, c], [old a, old b, old c], batch, add) }
+
+  for slot in from..to {
+    invariant have_added([a, b, c], [old a, old b, old c], batch[..slot - from], add)
+
+    item = items[members.fetch(items, slot)]
+    add(edit a, item)
+    add(edit b, item)
+    add(edit c, item)
   }
 }

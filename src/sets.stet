@@ -57,24 +57,15 @@ pub inline fn Sets.each_member<E>(self, from: Int, to: Int, visit: fn(slot: Int,
   }
 }
 
-// Visits the items whose positions are in the slots `from..to`. They're likely to be far apart, so
-// it has the processor fetch each one ahead of time.
-pub inline fn Sets.each_item<Item, E>(
-  self,
-  items: [Item],
-  from: Int,
-  to: Int,
-  visit: fn(slot: Int, item: Item) fails E,
-) fails E {
+// `member`, for a loop that reads each slot's item. They're likely to be far apart, so it has the
+// processor fetch a later one ahead of time.
+pub inline fn Sets.fetch<Item>(self, items: [Item], slot: Int) -> Int {
   match @members {
-    :narrow(members) if to <= members.size - lookahead => {
-      later = members[from + lookahead..to + lookahead]
-      for k, at in members[from..to] {
-        items.prefetch(later[k])
-        visit(from + k, items[at])
-      }
+    :narrow(members) => {
+      if members.get(slot + lookahead) is some(later) { items.prefetch(later) }
+      members[slot]
     }
-    else => @each_member(from, to, (slot, at) => visit(slot, items[at]))
+    :wide(members) => members[slot]
   }
 }
 
