@@ -3,15 +3,16 @@
 // A function that takes a closure is proved for the closures that it's given. The ones here call a
 // port that nothing provides, so a proof knows nothing about them, and has to hold for any
 // function.
-import ./allbut { Omissions, Results }
+import ./allbut { NoSuchItem, Omissions, Results }
 import ./src/folding { ignores_order, is_associative }
 
 pub port Unknown {
   step(state: Int, item: Int) pure -> Int
   convert(value: Int) pure -> Int
+  key_of(item: Int) pure -> Int
 }
 
-pub fn each_group(items: [Int]) -> Omissions<Int, Int> { allbut.each_group(items, Unknown.convert) }
+pub fn each_group(items: [Int]) -> Omissions<Int, Int> { allbut.each_group(items, Unknown.key_of) }
 
 pub fn combine(omissions: Omissions<Int, Int>, empty: Int) -> Results<Int, Int> {
   omissions.combine(empty, Unknown.step)
@@ -37,12 +38,12 @@ pub fn influential_by(results: Results<Int, Int>) -> List<Int> {
   results.influential_by((overall, without) => Unknown.step(overall, without) > 0)
 }
 
-pub type Method = combine | fold_in_order | fold_any_order
+pub type Method = combine | combine_by | fold_in_order | fold_any_order
 
 // Whether the unknown step obeys the law that a method asks of it.
 spec fn is_lawful(method: Method) -> Bool {
   match method {
-    :combine => is_associative<Int>(Unknown.step)
+    :combine | :combine_by => is_associative<Int>(Unknown.step)
     :fold_in_order => true
     :fold_any_order => ignores_order(add)
   }
@@ -51,15 +52,32 @@ spec fn is_lawful(method: Method) -> Bool {
 fn answers(omissions: Omissions<Int, Int>, empty: Int, method: Method) -> List<Int> {
   match method {
     :combine => combine(omissions, empty).without
+    :combine_by => combine_by(omissions, empty).without
     :fold_in_order => omissions.fold_in_order(empty, add).without
     :fold_any_order => omissions.fold_any_order(empty, add).without
   }
 }
 
 pub fn omitting_the_only_item_gives_empty(item: Int, empty: Int, method: Method) -> Bool {
-  tested claim if is_lawful(method) { result }
+  claim if is_lawful(method) { result }
 
   answers(allbut.each_item([item]), empty, method) == [empty]
+}
+
+// So does any group, neighborhood or set that has all the items.
+pub fn omitting_every_item_gives_empty(
+  omissions: Omissions<Int, Int>,
+  omission: Size,
+  empty: Int,
+  method: Method,
+) -> Bool {
+  require omission < omissions.labels.size
+  spec omits_all = every at in 0..omissions.items.size { omissions.omits(omission, at) }
+  claim if is_lawful(method) and omits_all { result }
+
+  proof nothing_remains(omissions, omissions.items, omission)
+  proof nothing_remains(omissions, omissions.items.map(Unknown.convert), omission)
+  answers(omissions, empty, method)[omission] == empty
 }
 
 // Replacing an item with any other leaves the result of omitting it as it was.
@@ -71,15 +89,115 @@ pub fn an_item_never_influences_its_own_result(
   method: Method,
 ) -> Bool {
   require at < items.size
-  tested claim if is_lawful(method) { result }
+  claim if is_lawful(method) { result }
 
   var changed = copy items
   changed[at] = other
-  (before, after) = (allbut.each_item(items), allbut.each_item(changed))
+  agree(allbut.each_item(items), allbut.each_item(changed), at, empty, method)
+}
+
+// Two lists that only differ within a neighborhood have the same result without it.
+pub fn a_neighborhood_never_influences_its_own_result(
+  items: [Int],
+  changed: [Int],
+  center: Size,
+  radius: Int,
+  empty: Int,
+  method: Method,
+) -> Bool {
+  require changed.size == items.size, center < items.size, radius >= 0
+  spec is_same_outside = every at, item in items {
+    center - radius <= at <= center + radius or changed[at] == item
+  }
+
+  claim if is_lawful(method) and is_same_outside { result }
+
+  before = allbut.each_neighborhood(items, radius)
+  agree(before, allbut.each_neighborhood(changed, radius), center, empty, method)
+}
+
+// Replacing any of a group's items with others that have its key leaves its result as it was.
+pub fn a_group_never_influences_its_own_result(
+  items: [Int],
+  changed: [Int],
+  key: Int,
+  empty: Int,
+  method: Method,
+) -> Bool {
+  require changed.size == items.size
+  spec is_a_group = any item in items { Unknown.key_of(item) == key }
+  spec is_same_outside = every at, item in items {
+    if Unknown.key_of(item) == key {
+      Unknown.key_of(changed[at]) == key
+    } else {
+      changed[at] == item
+    }
+  }
+
+  claim if is_lawful(method) and is_a_group and is_same_outside { result }
+
+  (before, after) = (each_group(items), each_group(changed))
+  prove if is_same_outside { items.map(Unknown.key_of) == changed.map(Unknown.key_of) }
+  group = before.labels.find(key) else return false
+  after.labels.get(group) == key and agree(before, after, group, empty, method)
+}
+
+// Two lists that only differ at a set's positions have the same result without it.
+pub fn a_set_never_influences_its_own_result(
+  items: [Int],
+  changed: [Int],
+  sets: [List<Int>],
+  set: Size,
+  empty: Int,
+  method: Method,
+) -> Bool fails NoSuchItem {
+  require changed.size == items.size, set < sets.size
+  spec is_same_outside = every at, item in items { sets[set].has(at) or changed[at] == item }
+  claim if succeeds and is_lawful(method) and is_same_outside { result }
+
+  agree(allbut.each_set(items, sets), allbut.each_set(changed, sets), set, empty, method)
+}
+
+// Whether an omission has the same answer for two lists.
+fn agree(
+  before: Omissions<Int, Int>,
+  after: Omissions<Int, Int>,
+  omission: Size,
+  empty: Int,
+  method: Method,
+) -> Bool {
+  require omission < min(before.labels.size, after.labels.size)
+  spec keep_the_same = before.items.size == after.items.size and every at, item in before.items {
+    before.omits(omission, at) == after.omits(omission, at)
+      and (before.omits(omission, at) or after.items[at] == item)
+  }
+
+  claim if is_lawful(method) and keep_the_same { result }
 
   // This is why the claim holds: both lists leave the same items to be folded.
-  proof same_remains(before, after, items, changed, at)
-  answers(before, empty, method)[at] == answers(after, empty, method)[at]
+  proof if keep_the_same {
+    same_remains(before, after, before.items, after.items, omission)
+    same_remains(
+      before,
+      after,
+      before.items.map(Unknown.convert),
+      after.items.map(Unknown.convert),
+      omission,
+    )
+  }
+
+  answers(before, empty, method)[omission] == answers(after, empty, method)[omission]
+}
+
+proof fn nothing_remains(omissions: Omissions<Int, Int>, items: [Int], omission: Int) {
+  require 0 <= omission < omissions.labels.size
+  claim if every at in 0..items.size { omissions.omits(omission, at) } {
+    omissions.remaining(items, omission).size == 0
+  }
+
+  if items.size > 0 {
+    nothing_remains(omissions, items[..items.size - 1], omission)
+  }
 }
 
 proof fn same_remains(
