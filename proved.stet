@@ -3,8 +3,12 @@
 // A function that takes a closure is proved for the closures that it's given. The ones here call a
 // port that nothing provides, so a proof knows nothing about them, and has to hold for any
 // function.
+
+must be proved
+
 import ./allbut { NoSuchItem, Omissions, Results }
 import ./src/folding { ignores_order, is_associative }
+import ./src/sets
 
 pub port Unknown {
   step(state: Int, item: Int) pure -> Int
@@ -12,29 +16,81 @@ pub port Unknown {
   key_of(item: Int) pure -> Int
 }
 
-pub fn each_group(items: [Int]) -> Omissions<Int, Int> { allbut.each_group(items, Unknown.key_of) }
+// These claims cover the guards that remain in the package's code. Halving recurses, but at most 57
+// deep.
+
+pub fn each_item(items: [Int]) -> Omissions<Int, Int> {
+  claim never panics
+  claim terminates
+
+  allbut.each_item(items)
+}
+
+pub fn each_neighborhood(items: [Int], radius: Int) -> Omissions<Int, Int> {
+  require radius >= 0
+  claim never panics
+  claim terminates
+
+  allbut.each_neighborhood(items, radius)
+}
+
+// `starts_of` panics if the sets have more than 2^56 positions in all, which no memory could hold.
+pub fn each_set(items: [Int], lists: [List<Int>]) -> Omissions<Int, Int> fails NoSuchItem {
+  from items
+  claim never panics except [sets.starts_of]
+  claim terminates
+
+  allbut.each_set(items, lists)
+}
+
+pub fn each_group(items: [Int]) -> Omissions<Int, Int> {
+  claim never panics
+  claim terminates
+
+  allbut.each_group(items, Unknown.key_of)
+}
 
 pub fn combine(omissions: Omissions<Int, Int>, empty: Int) -> Results<Int, Int> {
+  claim never panics
+  claim terminates
+
   omissions.combine(empty, Unknown.step)
 }
 
 pub fn combine_by(omissions: Omissions<Int, Int>, empty: Int) -> Results<Int, Int> {
+  claim never panics
+  claim terminates
+
   omissions.combine_by(Unknown.convert, empty, Unknown.step)
 }
 
 fn add(edit state: Int, item: Int) { state = Unknown.step(state, item) }
 
 pub fn fold_in_order(omissions: Omissions<Int, Int>, empty: Int) -> Results<Int, Int> {
+  claim never panics
+  claim terminates
+
   omissions.fold_in_order(empty, add, Unknown.convert)
 }
 
 pub fn fold_any_order(omissions: Omissions<Int, Int>, empty: Int) -> Results<Int, Int> {
+  claim never panics except ["deep recursion"]
+  claim terminates
+
   omissions.fold_any_order(empty, add, Unknown.convert)
 }
 
-pub fn influential(results: Results<Int, Int>) -> List<Int> { results.influential() }
+pub fn influential(results: Results<Int, Int>) -> List<Int> {
+  claim never panics
+  claim terminates
+
+  results.influential()
+}
 
 pub fn influential_by(results: Results<Int, Int>) -> List<Int> {
+  claim never panics
+  claim terminates
+
   results.influential_by((overall, without) => Unknown.step(overall, without) > 0)
 }
 
@@ -146,16 +202,16 @@ pub fn a_group_never_influences_its_own_result(
 pub fn a_set_never_influences_its_own_result(
   items: [Int],
   changed: [Int],
-  sets: [List<Int>],
+  lists: [List<Int>],
   set: Size,
   empty: Int,
   method: Method,
 ) -> Bool fails NoSuchItem {
-  require changed.size == items.size, set < sets.size
-  spec is_same_outside = every at, item in items { sets[set].has(at) or changed[at] == item }
+  require changed.size == items.size, set < lists.size
+  spec is_same_outside = every at, item in items { lists[set].has(at) or changed[at] == item }
   claim if succeeds and is_lawful(method) and is_same_outside { result }
 
-  agree(allbut.each_set(items, sets), allbut.each_set(changed, sets), set, empty, method)
+  agree(allbut.each_set(items, lists), allbut.each_set(changed, lists), set, empty, method)
 }
 
 // Whether an omission has the same answer for two lists.

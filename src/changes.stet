@@ -2,6 +2,8 @@
 
 const block_size = 256
 
+type Count = Int where 0 <= it <= block_size
+
 // Returns the labels of those answers, in order. Usually nearly all differ or nearly none, so it
 // counts them in each block first, which takes no branches.
 pub simd fn labels_of<Label: Copy, Answer: Equal>(
@@ -12,12 +14,19 @@ pub simd fn labels_of<Label: Copy, Answer: Equal>(
   require labels.size == answers.size
   claim identical(result, changed(labels, answers, overall, labels.size))
 
-  counts = List.filled_by(answers.size / block_size, block => {
+  counts = List<Count>.filled_by(answers.size / block_size, block => {
     answers.chunk(block, block_size).count(answer => overall != answer)
   })
 
+  var most = answers.size % block_size
+  for block, count in counts {
+    invariant most <= (block + 1) * block_size
+
+    most += count
+  }
+
   var found = List<Label>()
-  found.reserve_exact(counts.sum() + answers.size % block_size)
+  found.reserve_exact(most)
   for block in 0..counts.size + 1 {
     spec start = min(block * block_size, labels.size)
 

@@ -486,8 +486,8 @@ const cached_items = 8192
 // Where to cut the groups `from..to`. It goes by their items, so that a large group is added fewer
 // times than a small one. The right side's items get fetched again, so unless they'll still be in
 // the cache, that side gets only a quarter of them.
-fn cut(starts: [Int], from: Int, to: Int) -> Int {
-  require to - from > 1
+fn cut(starts: [Size], from: Size, to: Size) -> Size {
+  require from + 1 < to < starts.size
   claim from < result < to
 
   size = starts[to] - starts[from]

@@ -8,7 +8,7 @@ import ./positions { are_within, has_each_once, is_ascending, is_sorting }
 
 // The sets' members lie end to end in one list, each in a slot. A set has the slots from its own
 // start to the next one's, and there's one more start after the last set.
-pub type Sets { pub readonly starts: List<Int>, members: Members } where starts.size > 0
+pub type Sets { pub readonly starts: List<Size>, members: Members } where starts.size > 0
 
 // Positions take half the room, except in a list of more than four billion items.
 type Members = narrow(List<u32>) | wide(List<Int>)
@@ -95,13 +95,13 @@ fn starts_by_counting<Number>(
   numbers: [Number],
   widen: fn(Number) -> Int,
   count: Size,
-) -> List<Int> {
+) -> List<Size> {
   spec wide = numbers.map(widen)
   proved require are_within(wide, count), count <= numbers.size
   claim result.size == count + 1
   claim have_room(result, wide)
 
-  var starts = List.filled(count + 1, 0)
+  var starts = List<Size>.filled(count + 1, 0)
   for at, number in numbers {
     invariant starts[0] == 0
     invariant every next in 1..count + 1 {
@@ -197,10 +197,10 @@ fn check_within(lists: [List<Int>], size: Size) fails Stray {
   }
 }
 
-fn starts_of(lists: [List<Int>]) -> List<Int> {
+fn starts_of(lists: [List<Int>]) -> List<Size> {
   claim are_starts(result, lists)
 
-  var starts = List.filled(lists.size + 1, 0), total = 0
+  var starts = List<Size>.filled(lists.size + 1, 0), total: Size = 0
   for number, list in lists {
     invariant total == starts[number] and are_starts(starts[..number + 1], lists[..number])
 
