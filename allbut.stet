@@ -27,11 +27,7 @@ pub type Omissions<Item, Label: Copy> {
   pub readonly items: [Item],
   pub readonly labels: List<Label>,
   shape: Shape,
-}
-  claim match @shape {
-    :windows(_) => @labels.size == @items.size
-    :groups(omitted, _) | :sets(omitted) => @labels.size == omitted.count()
-  }
+} where shape.fits(items.size, labels.size)
   claim match @shape {
     :windows(_) => true
     :groups(members, numbers) => groups.are_valid(members, numbers, @items.size)
@@ -43,6 +39,15 @@ type Shape =
   | windows(radius: Size)
   | groups(members: Frozen<Sets>, numbers: Frozen<List<u16>>?)
   | sets(Frozen<Sets>)
+
+// Whether a shape makes `count` omissions of `size` items.
+fn Shape.fits(self, size: Size, count: Size) -> Bool {
+  match self {
+    :windows(_) => count == size
+    :groups(members, some(numbers)) => count == members.count() and numbers.size == size
+    :groups(omitted, _) | :sets(omitted) => count == omitted.count()
+  }
+}
 
 // `overall` is the answer with nothing left out, and `without[i]` is the answer for the omission
 // that `labels[i]` names.
@@ -141,7 +146,11 @@ pub fn each_set<Item>(items: [Item], omitted: [List<Int>]) -> Omissions<Item, In
   Omissions { items, labels: counting_to(omitted.size), shape: :sets(Frozen.of(sorted)) }
 }
 
-fn counting_to(count: Size) -> List<Int> { List.filled_by(count, at => at) }
+fn counting_to(count: Size) -> List<Int> {
+  claim result.size == count
+
+  List.filled_by(count, at => at)
+}
 
 // Joins the remaining items of each omission, in their original order, starting from `empty`.
 // `join` has to be associative: join(join(a, b), c) equals join(a, join(b, c)).

@@ -25,8 +25,8 @@ pub fn combine<Item, Value: Copy + Owned, E>(
   empty: Value,
   join: fn(Value, Value) -> Value fails E,
 ) -> (Value, List<Value>) fails E {
-  require numbers.size == items.size, members.count() <= 1 << 16
-  proved require members.go_by(numbers)
+  require numbers.size == items.size
+  proved require members.count() <= 1 << 16, members.go_by(numbers)
   claim if succeeds { result.1.size == members.count() }
   claim if succeeds and is_associative(join) {
     always_returns(value_of, items)
@@ -79,8 +79,9 @@ pub fn combine<Item, Value: Copy + Owned, E>(
   }
 
   proof positions.run_remains(items.map(value_of), [], 0, 0, items.size)
-  overall = sweep.totals.remove(count)
-  (overall, sweep.totals)
+  var without = take sweep.totals
+  overall = without.remove(count)
+  (overall, without)
 }
 
 // A chunk is cut into blocks, and a block's last value is its pivot. A run that began in an earlier
@@ -92,7 +93,7 @@ type Sweep<Value: Copy + Owned> {
   nexts: List<u16>,
   tails: List<Value>,    // One for each position.
   middles: List<Value>,  // One for each earlier block.
-}
+} where nexts.size == totals.size
 
 // `items` goes on past the chunk, so that those after it can be fetched ahead of time. `members`
 // and the chunk's `offset` in the whole list are only for the proof.
@@ -106,8 +107,10 @@ simd fn Sweep.join_chunk<Value: Copy + Owned, Item, E>(
   members: Sets,
   offset: Size,
 ) fails E {
-  require 0 < numbers.size <= min(items.size, max_chunk_size)
-  proved require @fits(numbers), @middles.is_empty()
+  require 0 < numbers.size <= min(items.size, max_chunk_size),
+    numbers.size <= @tails.size,
+    @middles.is_empty()
+  require numbers.all(number => number < @totals.size)
   spec unread = Chunk<Value> { start: offset, values: [], totals: old @totals, members }
   spec was_right = unread.is_lawful(numbers, join) and every next in old @nexts { next == 0 }
   claim if succeeds { @has_sizes_of(old self) and @middles.is_empty() }
@@ -437,7 +440,14 @@ pub fn fold_any_order<Item, State: Copy, Answer: Copy + Owned, E>(
   var states: List<State> = [empty], ends: List<Int> = [members.count()], without = List<Answer>()
   without.reserve_exact(members.count())
   while without.size < members.count() {
-    invariant states.size == ends.size and are_ends(ends, without.size, members.count())
+    invariant states.size == ends.size and ends.all(end => 0 < end <= members.count())
+    invariant if ends.size > 0 {
+      ends[0] == members.count()
+    } else {
+      without.size == members.count()
+    }
+
+    invariant are_ends(ends, without.size, members.count())
     invariant if ignores_order(add) {
       are_answers(without, items, members, empty, add, answer_of)
         and are_waiting(states, ends, without.size, ends.size, [], items, members, empty, add)
@@ -449,7 +459,9 @@ pub fn fold_any_order<Item, State: Copy, Answer: Copy + Owned, E>(
       spec own = members.between(first, end)
 
       invariant states.size == ends.size + 1 and oldest <= ends.size
-      invariant first < end <= members.count() and are_ends(ends, end, members.count())
+      invariant first < end <= members.count() and ends.all(other => 0 < other <= members.count())
+      invariant if ends.size > 0 { ends[0] == members.count() } else { end == members.count() }
+      invariant are_ends(ends, end, members.count())
       invariant if ignores_order(add) {
         identical(states[ends.size], state_without(own, items, empty, add))
           and are_waiting(states, ends, end, oldest, picked(items, own), items, members, empty, add)
@@ -474,7 +486,7 @@ pub fn fold_any_order<Item, State: Copy, Answer: Copy + Owned, E>(
     }
 
     without.push(answer_of(states.remove(states.size - 1)))
-    add_to_each(edit states[oldest..], items, members, first, end, add)
+    add_to_each(edit states[oldest..], items, members, first, first + 1, add)
   }
 
   without
@@ -508,7 +520,8 @@ simd fn add_to_each<Item, State: Copy, E>(
   to: Int,
   add: fn(edit State, Item) fails E,
 ) fails E {
-  proved require members.are_valid(items.size), 0 <= from <= to <= members.count()
+  require 0 <= from <= to <= members.count()
+  proved require members.are_valid(items.size)
   claim if succeeds {
     have_added(states, old states, picked(items, members.between(from, to)), add)
   }

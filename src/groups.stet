@@ -12,6 +12,7 @@ pub fn by_key<Item, Label: Key + Copy, E>(
   key_of: fn(Item) -> Label fails E,
 ) -> Groups<Label> fails E {
   claim if succeeds { result.keys.size == result.members.count() }
+  claim if succeeds and result.numbers is some(numbers) { numbers.size == items.size }
   claim if succeeds { are_valid(result.members, result.numbers, items.size) }
   claim if succeeds {
     always_returns(key_of, items) and result.keys == distinct(items.map(key_of))
@@ -27,11 +28,11 @@ pub fn by_key<Item, Label: Key + Copy, E>(
   numbers.reserve_exact(items.size)
   number_items(edit numbers, edit keys, items, key_of, 1 << 16, u16, Int)
   if numbers.size == items.size {
-    members = sets.of_numbers(numbers, Int, keys.size)
+    members = sets.of_numbers(numbers, n => n, keys.size)
     return Groups { keys: keys.keys(), members, numbers: Frozen.of(numbers) }
   }
 
-  var wide = numbers.map(Int)
+  var wide = numbers.map(n => Size(n))
   wide.reserve_exact(items.size - wide.size)
   number_items(edit wide, edit keys, items, key_of, Int.max_value(), n => n, n => n)
   Groups { keys: keys.keys(), members: sets.of_numbers(wide, n => n, keys.size), numbers: none }

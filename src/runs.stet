@@ -20,6 +20,32 @@ type Edges<Value: Copy + Owned> { head: Value, tail: Value }
 
 pub fn Runs.new() -> Runs<Value> { Runs { blocks: 0, edges: [], spans: [] } }
 
+// Whether the tables have room for this many values.
+pub fn Runs.fit(self, size: Size) -> Bool {
+  @blocks == size.ceil_div(block_size)
+    and @blocks <= @spans.size
+    and size <= @edges.size
+    and @blocks * u64(@blocks).bit_width() <= @spans.size
+}
+
+// There's a row for each bit of the number of blocks.
+fn spans_size(blocks: Size) -> Int {
+  claim result >= blocks
+  claim result == blocks * u64(blocks).bit_width()
+
+  blocks * u64(blocks).bit_width()
+}
+
+// Where a level's row is in `spans`. The one guard here stands in for those on its entries.
+inline fn Runs.row_start(self, level: Int) -> Size {
+  proved require level >= 0, (level + 1) * @blocks <= @spans.size
+  claim result + @blocks <= @spans.size
+  claim result == level * @blocks
+
+  start = level * @blocks
+  if 0 <= start and start + @blocks <= @spans.size { start } else { never }
+}
+
 // Makes these the tables of `values`, in the memory that they already have. New entries start
 // as `filler`, which is never joined.
 pub fn Runs.rebuild<Value: Copy + Owned, E>(
@@ -35,7 +61,7 @@ pub fn Runs.rebuild<Value: Copy + Owned, E>(
   levels = u64(blocks).bit_width()
   @blocks = blocks
   @edges.grow_to(values.size, Edges { head: filler, tail: filler })
-  @spans.grow_to(blocks * levels, filler)
+  @spans.grow_to(spans_size(blocks), filler)
   for block in 0..blocks {
     invariant are_edges(@edges, values[..min(block * block_size, values.size)], join)
     invariant are_totals(@spans[..block], values, join)
@@ -50,7 +76,7 @@ pub fn Runs.rebuild<Value: Copy + Owned, E>(
     invariant are_totals(@spans[..blocks], values, join)
     invariant are_rows(@spans, blocks, level, values, join)
 
-    @spans.edit_split(level * blocks, (edit below, edit rest) => {
+    @spans.edit_split(@row_start(level), (edit below, edit rest) => {
       join_spans(edit rest[..blocks], below[..blocks], level, join, values)
     })
   }
@@ -186,7 +212,8 @@ inline fn join_rightward<Value: Copy + Owned, E>(
 // The level at which two blocks are in one pair of stretches, on either side of its middle.
 inline fn level_between(first: Size, last: Size) -> Int {
   require first < last
-  claim 0 <= result < 58 and 1 << result <= last
+  claim 0 <= result < 58
+  claim 1 << result <= last
   claim first < middle_of(first, result) <= last
     and middle_of(first, result) == middle_of(last, result)
 
@@ -203,7 +230,7 @@ pub inline fn Runs.join_onto<Value: Copy + Owned, E>(
   to: Size,
   join: fn(Value, Value) -> Value fails E,
 ) fails E {
-  proved require @fit(values.size), to <= values.size
+  require @fit(values.size), to <= values.size
   spec was_right = is_associative(join) and @are_of(values, join)
   claim if succeeds and was_right {
     identical(total, folded(old total, values[min(from, to)..to], join))
@@ -215,7 +242,7 @@ pub inline fn Runs.join_onto<Value: Copy + Owned, E>(
     level = level_between(first, last)
     proof level_has_row(level, @blocks)
     proof four_parts(self, total, values, from, to, level, join)
-    row = level * @blocks
+    row = @row_start(level)
     before = join(@edges[from].tail, @spans[row + first])
     total = join(total, join(before, join(@spans[row + last], @edges[to - 1].head)))
   } else if first == last {

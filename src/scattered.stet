@@ -82,7 +82,7 @@ pub fn combine_by<Item, Value: Copy + Owned, E>(
 
 // Each chunk costs an extra run for each set, so it has many items for each. But it doesn't grow
 // with the list, or the tables of values such as Texts could be far larger than the results.
-fn chunk_size(omitted: Sets) -> Int { max(16 * omitted.count(), 1024) }
+inline fn chunk_size(omitted: Sets) -> Int { max(16 * omitted.count(), 1024) }
 
 // The results for the first `done` items.
 type Sweep<Value: Copy + Owned> {
@@ -103,9 +103,8 @@ fn Sweep.join_chunk<Value: Copy + Owned, E>(
   empty: Value,
   join: fn(Value, Value) -> Value fails E,
 ) fails E {
-  proved require omitted.are_in_order(),
-    @without.size == omitted.count(),
-    @done + values.size <= 1 << 56
+  require @without.size == omitted.count(), @done + values.size <= 1 << 56
+  proved require omitted.are_in_order()
   claim if succeeds {
     @done == old @done + values.size and @without.size == omitted.count()
   }
@@ -130,7 +129,8 @@ simd fn join_gaps<Value: Copy + Owned, E>(
   tables: Runs<Value>,
   join: fn(Value, Value) -> Value fails E,
 ) fails E {
-  proved require omitted.are_in_order(), without.size == omitted.count(), tables.fit(values.size)
+  require without.size == omitted.count(), tables.fit(values.size), start + values.size <= 1 << 56
+  proved require omitted.are_in_order()
   spec was_right = is_associative(join) and tables.are_of(values, join)
   claim if succeeds and was_right {
     have_chunk(without, old without, values, start, omitted, join)
@@ -155,7 +155,8 @@ inline fn join_gaps_of<Value: Copy + Owned, E>(
   tables: Runs<Value>,
   join: fn(Value, Value) -> Value fails E,
 ) fails E {
-  proved require omitted.are_in_order(), number < omitted.count(), tables.fit(values.size)
+  require number < omitted.count(), tables.fit(values.size), start + values.size <= 1 << 56
+  proved require omitted.are_in_order()
   spec was_right = is_associative(join) and tables.are_of(values, join)
   spec set = omitted.set(number)
   claim if succeeds and was_right {
@@ -165,27 +166,28 @@ inline fn join_gaps_of<Value: Copy + Owned, E>(
   var from: Size = 0
   (first, end) = (omitted.slot_from(number, start), omitted.slot_from(number, start + values.size))
   spec before = total
-  omitted.each_member(first, end, (_slot, at) => {
-    invariant first <= _slot <= end
-      and from == if _slot == first { 0 } else { omitted.slots()[_slot - 1] - start + 1 }
+  for slot in first..end {
+    invariant first <= slot <= end
+      and from == if slot == first { 0 } else { omitted.slots()[slot - 1] - start + 1 }
     invariant from <= values.size
     invariant if was_right {
       identical(total, folded(before, remaining_from(values[..from], set, start), join))
     }
 
+    at = omitted.member_in(slot, start, start + values.size)
     proof positions.fold_gap(
       before,
       values,
       set,
       start,
-      _slot - omitted.starts[number],
+      slot - omitted.starts[number],
       from,
       at - start,
       join,
     )
     tables.join_onto(edit total, values, from, at - start, join)
     from = at - start + 1
-  })
+  }
 
   proof positions.fold_gap(
     before,
@@ -218,7 +220,7 @@ pub fn fold_in_order<Item, State: Copy, Answer: Copy + Owned, E>(
   // An empty set starts nowhere, so it keeps the overall answer.
   proof positions.run_remains(items, [], 0, 0, items.size)
   var without = List.filled(omitted.count(), overall), prefix = Prefix { state: empty, size: 0 }
-  order = by_start(omitted)
+  order = by_start(omitted, items.size)
   wide_end = order.size - order.size % rows.wide
   narrow_end = order.size - order.size % rows.narrow
   fold_rows<rows.wide, Item, State, Answer, E>(
@@ -263,12 +265,12 @@ type Prefix<State: Copy> { state: State, size: Size }
 // Here and in the other helpers of the folds, an `empty` at the end is only for the proof.
 fn Prefix.extend_to<State: Copy, Item, E>(
   edit self,
-  size: Int,
+  size: Size,
   items: [Item],
   add: fn(edit State, Item) fails E,
   empty: State,
 ) fails E {
-  require @size <= size <= items.size
+  proved require @size <= size <= items.size
   claim if succeeds { @size == size }
   claim if succeeds and (old self).is_of(items, empty, add) { @is_of(items, empty, add) }
 
@@ -282,10 +284,11 @@ fn add_from_start<Item, State: Copy, E>(
   edit state: State,
   items: [Item],
   omitted: Sets,
-  number: Int,
+  number: Size,
   add: fn(edit State, Item) fails E,
   empty: State,
 ) fails E {
+  require number < omitted.count()
   spec set = omitted.set(number)
   proved require omitted.are_valid(items.size), set.size > 0
   spec had_prefix = identical(old state, after_adding(empty, items[..set[0]], add))
@@ -294,7 +297,7 @@ fn add_from_start<Item, State: Copy, E>(
   }
 
   first = omitted.starts[number]
-  var from = omitted.member(first)
+  var from = omitted.member_in(first, 0, items.size)
   proof positions.run_remains(items, set, 0, 0, from)
   for slot in first..omitted.starts[number + 1] {
     invariant from == if slot == first { set[0] } else { set[slot - first - 1] + 1 }
@@ -303,7 +306,7 @@ fn add_from_start<Item, State: Copy, E>(
       identical(state, after_adding(empty, remaining(items[..from], set), add))
     }
 
-    at = omitted.member(slot)
+    at = omitted.member_in(slot, 0, items.size)
     proof positions.fold_gap(
       empty,
       items,
@@ -337,14 +340,15 @@ fn fold_rows<lanes, Item, State: Copy, Answer: Copy + Owned, E>(
   edit prefix: Prefix<State>,
   items: [Item],
   omitted: Sets,
-  order: [(Int, Int)],
+  order: [(Size, Size)],
   add: fn(edit State, Item) fails E,
   answer_of: fn(take State) -> Answer fails E,
   empty: State,
 ) fails E {
   require 0 < lanes <= rows.wide
-  proved require omitted.are_valid(items.size), without.size == omitted.count()
-  proved require is_by_start(order, omitted), prefix.precedes(order)
+  require without.size == omitted.count()
+  require order.all(entry => entry.0 < items.size and entry.1 < omitted.count())
+  proved require omitted.are_valid(items.size), is_by_start(order, omitted), prefix.precedes(order)
   spec left = order[order.size - order.size % lanes..]
   spec was_right = is_partway(old without, old prefix, order, items, omitted, empty, add, answer_of)
   claim if succeeds { prefix.precedes(left) }
@@ -379,14 +383,15 @@ inline fn fold_row<lanes, Item, State: Copy, Answer: Copy + Owned, E>(
   edit prefix: Prefix<State>,
   items: [Item],
   omitted: Sets,
-  order: [(Int, Int)],
+  order: [(Size, Size)],
   add: fn(edit State, Item) fails E,
   answer_of: fn(take State) -> Answer fails E,
   empty: State,
 ) fails E {
   require 0 < lanes <= rows.wide, lanes <= order.size
-  proved require omitted.are_valid(items.size), without.size == omitted.count()
-  proved require is_by_start(order, omitted), prefix.precedes(order)
+  require without.size == omitted.count()
+  require order.all(entry => entry.0 < items.size and entry.1 < omitted.count())
+  proved require omitted.are_valid(items.size), is_by_start(order, omitted), prefix.precedes(order)
   spec was_right = is_partway(old without, old prefix, order, items, omitted, empty, add, answer_of)
   claim if succeeds { prefix.precedes(order[lanes..]) }
   claim if succeeds and was_right {
@@ -422,7 +427,7 @@ inline fn fold_row<lanes, Item, State: Copy, Answer: Copy + Owned, E>(
 
 // Returns a mask for each item from the first set's start on. A lane skips the items that its
 // prefix already has, and those in its set.
-fn skips_of(chosen: [(Int, Int)], omitted: Sets, size: Size) -> List<u32> {
+inline fn skips_of(chosen: [(Size, Size)], omitted: Sets, size: Size) -> List<u32> {
   require 0 < chosen.size <= rows.wide
   proved require omitted.are_valid(size), is_by_start(chosen, omitted)
   claim result.size == size - chosen[0].0
@@ -456,8 +461,8 @@ inline fn lanes_from(first: Int) -> u32 {
   u32.max_value() <<% first
 }
 
-inline fn skip_set(edit skips: [u32], lane: Int, omitted: Sets, number: Int, start: Size) {
-  require 0 <= lane < rows.wide
+inline fn skip_set(edit skips: [u32], lane: Int, omitted: Sets, number: Size, start: Size) {
+  require 0 <= lane < rows.wide, number < omitted.count()
   spec set = omitted.set(number)
   proved require omitted.are_valid(start + skips.size), set.size > 0, start <= set[0]
   claim every k, skip in skips {
@@ -469,34 +474,36 @@ inline fn skip_set(edit skips: [u32], lane: Int, omitted: Sets, number: Int, sta
 
   (from, to) = (omitted.starts[number], omitted.starts[number + 1])
   spec before = skips
-  omitted.each_member(from, to, (_slot, at) => {
+  for slot in from..to {
     invariant every k, skip in skips {
       every other in 0..rows.wide {
         has_bit32(skip, other)
-          == (has_bit32(before[k], other) or (other == lane and set[.._slot - from].has(start + k)))
+          == (has_bit32(before[k], other) or (other == lane and set[..slot - from].has(start + k)))
       }
     }
 
+    at = omitted.member_in(slot, start, start + skips.size)
     proof set_bit_if32(skips[at - start], lane, true)
     skips[at - start] |= u32(1) <<% lane
-  })
+  }
 }
 
 // Lists the first position and the number of each set that isn't empty, in order of position.
-fn by_start(omitted: Sets) -> List<(Int, Int)> {
-  proved require omitted.are_in_order()
+fn by_start(omitted: Sets, size: Size) -> List<(Size, Size)> {
+  proved require omitted.are_valid(size)
+  claim result.all(entry => entry.0 < size and entry.1 < omitted.count())
   claim is_by_start(result, omitted)
   claim every number in 0..omitted.count() {
     omitted.set(number).size == 0 or is_listed(number, result)
   }
 
-  var firsts = List<(Int, Int)>()
+  var firsts = List<(Size, Size)>()
   for number in 0..omitted.count() {
     invariant every first in firsts { omitted.set(first.1).first() == first.0 }
     invariant every done in 0..number { omitted.set(done).size == 0 or is_listed(done, firsts) }
 
     slot = omitted.starts[number]
-    if slot < omitted.starts[number + 1] { firsts.push((omitted.member(slot), number)) }
+    if slot < omitted.starts[number + 1] { firsts.push((omitted.member_in(slot, 0, size), number)) }
   }
 
   firsts.sorted()
@@ -551,18 +558,16 @@ fn halve<Item, State: Copy, Answer: Copy + Owned, E>(
   answer_of: fn(take State) -> Answer fails E,
   empty: State,
 ) fails E {
-  require count > 0
+  require count > 0, without.size + count <= omitted.count(), marks.size == items.size
+  require missing.all(at => 0 <= at < items.size)
   spec done = (old without).size
-  proved require omitted.are_valid(items.size),
-    done + count <= omitted.count(),
-    marks.size == items.size
-  proved require is_rising(missing), are_within(missing, items.size)
+  proved require omitted.are_valid(items.size), is_rising(missing)
   proved require every at in omitted.between(done, done + count) { missing.has(at) }
   decreases count
   spec was_right = ignores_order(add)
     and identical(old state, state_without(missing, items, empty, add))
     and are_answers(old without, items, omitted, empty, add, answer_of)
-  claim if succeeds { without.size == done + count }
+  claim if succeeds { without.size == old without.size + count }
   claim if succeeds and was_right { are_answers(without, items, omitted, empty, add, answer_of) }
 
   mark_omitted(edit marks, missing, omitted, without.size, without.size + count)
@@ -589,11 +594,11 @@ inline fn mark_omitted(edit marks: [Bool], missing: [Int], omitted: Sets, from: 
 
   for at in missing { marks[at] = false }
   first = omitted.starts[from]
-  omitted.each_member(first, omitted.starts[to], (_slot, member) => {
-    invariant every at in missing { marks[at] == omitted.slots()[first.._slot].has(at) }
+  for slot in first..omitted.starts[to] {
+    invariant every at in missing { marks[at] == omitted.slots()[first..slot].has(at) }
 
-    marks[member] = true
-  })
+    marks[omitted.member_in(slot, 0, marks.size)] = true
+  }
 }
 
 // Adds the missing items that aren't marked, and returns the positions of those that are.

@@ -17,62 +17,61 @@ pub data Stray { set: Int, position: Int }
 
 pub fn Sets.count(self) -> Size { @starts.size - 1 }
 
-// The position that's in a slot.
-pub inline fn Sets.member(self, slot: Int) -> Int {
-  match @members {
-    :narrow(members) => members[slot]
-    :wide(members) => members[slot]
+// The position that's in a slot, which the caller has proved to be in `from..to`. The one guard
+// here stands in for those on everything that the position is used for.
+pub inline fn Sets.member_in(self, slot: Int, from: Size, to: Size) -> Size {
+  proved require 0 <= slot < @slots().size, from <= @slots()[slot] < to
+  claim from <= result < to
+  claim result == @slots()[slot]
+
+  member = match @members {
+    :narrow(members) => members.get(slot).map(Int)
+    :wide(members) => members.get(slot)
   }
+
+  if member is some(at) and from <= at < to { at } else { never }
 }
 
+const any_size = 1 << 56
+
 // The first of a set's slots whose position is at least `at`, or the end of its slots.
-pub inline fn Sets.slot_from(self, number: Int, at: Int) -> Int {
-  proved require 0 <= number < @count(),
-    0 <= @starts[number] <= @starts[number + 1] <= @slots().size
-  proved require is_ascending(@set(number))
+pub inline fn Sets.slot_from(self, number: Size, at: Int) -> Size {
+  require number < @count()
+  proved require @are_in_order()
   claim @starts[number] <= result <= @starts[number + 1]
   claim every slot in @starts[number]..@starts[number + 1] {
     (@slots()[slot] < at) == (slot < result)
   }
 
-  (from, to) = (@starts[number], @starts[number + 1])
-  if from == to or @member(from) >= at { return from }
-  if @member(to - 1) < at { return to }
-  from + match @members {
-    :narrow(members) => members[from..to].partition_point(member => Int(member) < at)
-    :wide(members) => members[from..to].partition_point(member => member < at)
+  var from: Size = @starts[number], to: Size = @starts[number + 1]
+  if from == to or @member_in(from, 0, any_size) >= at { return from }
+  if @member_in(to - 1, 0, any_size) < at { return to }
+  while from < to {
+    invariant @starts[number] <= from <= to <= @starts[number + 1]
+    invariant every slot in @starts[number]..from { @slots()[slot] < at }
+    invariant every slot in to..@starts[number + 1] { @slots()[slot] >= at }
+
+    middle = (from + to) / 2
+    if @member_in(middle, 0, any_size) < at { from = middle + 1 } else { to = middle }
   }
+
+  from
 }
 
-// Visits the slots `from..to`, each with its position.
-pub inline fn Sets.each_member<E>(self, from: Int, to: Int, visit: fn(slot: Int, at: Int) fails E)
-    fails E {
-  match @members {
-    :narrow(members) => {
-      for k, at in members[from..to] { visit(from + k, at) }
-    }
-    :wide(members) => {
-      for k, at in members[from..to] { visit(from + k, at) }
-    }
+// A slot's position, for a loop that reads each slot's item. They're likely to be far apart, so it
+// has the processor fetch a later one ahead of time.
+pub inline fn Sets.fetch<Item>(self, items: [Item], slot: Int) -> Size {
+  if @members is :narrow(members) and members.get(slot + lookahead) is some(later) {
+    items.prefetch(later)
   }
-}
 
-// `member`, for a loop that reads each slot's item. They're likely to be far apart, so it has the
-// processor fetch a later one ahead of time.
-pub inline fn Sets.fetch<Item>(self, items: [Item], slot: Int) -> Int {
-  match @members {
-    :narrow(members) => {
-      if members.get(slot + lookahead) is some(later) { items.prefetch(later) }
-      members[slot]
-    }
-    :wide(members) => members[slot]
-  }
+  @member_in(slot, 0, items.size)
 }
 
 const lookahead = 128
 
 // Puts each position in the set that `numbers` gives for it. There are `count` sets.
-pub fn of_numbers<Number>(numbers: [Number], widen: fn(Number) -> Int, count: Size) -> Sets {
+pub fn of_numbers<Number>(numbers: [Number], widen: fn(Number) -> Size, count: Size) -> Sets {
   spec wide = numbers.map(widen)
   proved require are_within(wide, count), count <= numbers.size
   claim result.count() == count
@@ -80,7 +79,7 @@ pub fn of_numbers<Number>(numbers: [Number], widen: fn(Number) -> Int, count: Si
 
   starts = starts_by_counting(numbers, widen, count)
   members: Members = if is_narrow(numbers.size) {
-    :narrow(deal(numbers, widen, starts, u32))
+    :narrow(deal(numbers, widen, starts, narrowed))
   } else {
     :wide(deal(numbers, widen, starts, at => at))
   }
@@ -93,7 +92,7 @@ pub fn of_numbers<Number>(numbers: [Number], widen: fn(Number) -> Int, count: Si
 
 fn starts_by_counting<Number>(
   numbers: [Number],
-  widen: fn(Number) -> Int,
+  widen: fn(Number) -> Size,
   count: Size,
 ) -> List<Size> {
   spec wide = numbers.map(widen)
@@ -128,9 +127,9 @@ fn starts_by_counting<Number>(
   starts
 }
 
-fn deal<Number, Member: Plain>(
+inline fn deal<Number, Member: Plain>(
   numbers: [Number],
-  widen: fn(Number) -> Int,
+  widen: fn(Number) -> Size,
   starts: [Int],
   member_of: fn(Int) -> Member,
 ) -> List<Member> {
@@ -169,7 +168,8 @@ fn deal<Number, Member: Plain>(
 // Sorts each list of positions into a set. Fails with the first position that isn't in `0..size`.
 pub fn of_lists(lists: [List<Int>], size: Size) -> Sets fails Stray {
   claim succeeds == every list in lists { are_within(list, size) }
-  claim if succeeds { result.count() == lists.size and result.are_valid(size) }
+  claim if succeeds { result.count() == lists.size }
+  claim if succeeds { result.are_valid(size) }
   claim if succeeds {
     every number, list in lists { is_sorting(result.set(number), list) }
   }
@@ -198,6 +198,7 @@ fn check_within(lists: [List<Int>], size: Size) fails Stray {
 }
 
 fn starts_of(lists: [List<Int>]) -> List<Size> {
+  claim result.size == lists.size + 1
   claim are_starts(result, lists)
 
   var starts = List<Size>.filled(lists.size + 1, 0), total: Size = 0
@@ -225,7 +226,8 @@ fn sort_wide(lists: [List<Int>]) -> List<Int> {
 }
 
 // Each core sorts a batch of lists at a time.
-fn sort_narrow(lists: [List<Int>], starts: [Int]) -> List<u32> {
+fn sort_narrow(lists: [List<Int>], starts: [Size]) -> List<u32> {
+  require starts.size == lists.size + 1
   proved require are_starts(starts, lists)
   proved require every list in lists { are_within(list, 1 << 32) }
   claim are_sortings(result, lists)
@@ -255,7 +257,9 @@ const batch_size = 1024
 
 fn is_narrow(size: Size) -> Bool { size <= u32.max_value() }
 
-// Sorts each list into its own slots of `sorted`. `first` is the number of the first list.
+inline fn narrowed(position: Int) -> u32 { u32(position) }
+
+// Sorts each list into its own slots of `sorted`.
 simd fn sort_batch(edit sorted: [u32], lists: [List<Int>]) {
   proved require sorted.size == total_size(lists)
   proved require every list in lists { are_within(list, 1 << 32) }
@@ -291,7 +295,7 @@ inline fn sort_long(edit sorted: [u32], list: [Int]) {
   for slot, position in list {
     invariant every k in 0..slot { sorted[k] == list[k] }
 
-    sorted[slot] = u32(position)
+    sorted[slot] = narrowed(position)
   }
 
   sorted.sort()
@@ -310,7 +314,7 @@ inline fn sort_short<lanes>(edit sorted: [u32], list: [Int]) {
     invariant is_sorting(row[..count], list[..count])
     invariant every k in count..lanes { row[k] == u32.max_value() }
 
-    new = u32(position)
+    new = narrowed(position)
     spec before = row
     insert(edit row, new)
     proof lanes_insert(before, row, list[..count + 1], new)
@@ -343,6 +347,7 @@ pub spec fn Sets.are_valid(self, size: Int) -> Bool {
 pub spec fn Sets.are_in_order(self) -> Bool {
   @starts[0] == 0
     and is_ascending(@starts)
+    and are_within(@slots(), any_size)
     and @starts[@starts.size - 1] == @slots().size
     and every number in 0..@starts.size - 1 { is_ascending(@set(number)) }
 }

@@ -1,8 +1,13 @@
 fn Sets.lists(self) -> List<List<Int>> {
   List.filled_by(@count(), number => {
-    var list = List<Int>()
-    @each_member(@starts[number], @starts[number + 1], (_, at) => list.push(at))
-    expect list == List.filled_by(list.size, k => @member(@starts[number] + k))
+    list = List.filled_by(
+      @starts[number + 1] - @starts[number],
+      k => @member_in(@starts[number] + k, 0, any_size),
+    )
+    for at in list {
+      expect @slot_from(number, at) - @starts[number] == list.find(at)
+    }
+
     list
   })
 }

@@ -20,10 +20,8 @@ pub fn combine<Value: Copy + Owned, E>(
   empty: Value,
   join: fn(Value, Value) -> Value fails E,
 ) -> (Value, List<Value>) fails E {
-  claim if succeeds {
-    identical(result.0, folded(empty, values, join)) and result.1.size == values.size
-  }
-
+  claim if succeeds { result.1.size == values.size }
+  claim if succeeds { identical(result.0, folded(empty, values, join)) }
   claim if succeeds and is_associative(join) {
     every center, value in result.1 {
       identical(value, folded(empty, remaining(values, center, radius), join))
@@ -226,8 +224,9 @@ pub fn fold_any_order<Item, State: Copy, Answer: Copy + Owned, E>(
   add: fn(edit State, Item) fails E,
   answer_of: fn(take State) -> Answer fails E,
 ) -> (Answer, List<Answer>) fails E {
+  claim if succeeds { result.1.size == items.size }
   claim if succeeds {
-    is_answer(result.0, after_adding(empty, items, add), answer_of) and result.1.size == items.size
+    is_answer(result.0, after_adding(empty, items, add), answer_of)
   }
 
   claim if succeeds and ignores_order(add) {

@@ -2,13 +2,6 @@
 
 part of runs
 
-// Whether the tables have room for this many values.
-pub spec fn Runs.fit(self, size: Size) -> Bool {
-  @blocks == size.ceil_div(block_size)
-    and size <= @edges.size
-    and @blocks * u64(@blocks).bit_width() <= @spans.size
-}
-
 // Whether these are the tables of `values`.
 pub spec fn Runs.are_of(self, values: [Value], join: fn(Value, Value) -> Value) -> Bool {
   are_edges(@edges, values, join)

@@ -51,18 +51,18 @@ pub proof fn fold_by_chunks<Value: Copy>(
 }
 
 // Whether each entry is a set's first position and its number, in order of position.
-spec fn is_by_start(order: [(Int, Int)], omitted: Sets) -> Bool {
+spec fn is_by_start(order: [(Size, Size)], omitted: Sets) -> Bool {
   (every entry in order { omitted.set(entry.1).first() == entry.0 })
     and every later in 0..order.size {
       every earlier in 0..later { order[earlier].0 <= order[later].0 }
     }
 }
 
-spec fn is_listed(number: Int, order: [(Int, Int)]) -> Bool {
+spec fn is_listed(number: Int, order: [(Size, Size)]) -> Bool {
   any entry in order { entry.1 == number }
 }
 
-spec fn Prefix.precedes(self, order: [(Int, Int)]) -> Bool {
+spec fn Prefix.precedes(self, order: [(Size, Size)]) -> Bool {
   order.size == 0 or @size <= order[0].0
 }
 
@@ -79,7 +79,7 @@ spec fn Prefix.is_of<State: Copy, Item>(
 spec fn is_partway<Item, State: Copy, Answer>(
   answers: [Answer],
   prefix: Prefix<State>,
-  left: [(Int, Int)],
+  left: [(Size, Size)],
   items: [Item],
   omitted: Sets,
   empty: State,
@@ -99,7 +99,7 @@ spec fn is_partway<Item, State: Copy, Answer>(
 // Whether each state of a row has the items before its set starts.
 spec fn are_prefixes<Item, State: Copy>(
   row: [State],
-  chosen: [(Int, Int)],
+  chosen: [(Size, Size)],
   items: [Item],
   empty: State,
   add: fn(edit State, Item),
@@ -113,7 +113,7 @@ spec fn are_prefixes<Item, State: Copy>(
 // Whether each state of a row has all that its set leaves.
 spec fn are_states<Item, State: Copy>(
   row: [State],
-  chosen: [(Int, Int)],
+  chosen: [(Size, Size)],
   items: [Item],
   omitted: Sets,
   empty: State,
@@ -126,7 +126,7 @@ spec fn are_states<Item, State: Copy>(
 
 // Whether each lane skips the items before its set starts, and the first `done` skip their sets
 // too.
-spec fn are_skips(skips: [u32], chosen: [(Int, Int)], omitted: Sets, done: Int) -> Bool {
+spec fn are_skips(skips: [u32], chosen: [(Size, Size)], omitted: Sets, done: Int) -> Bool {
   0 < chosen.size <= rows.wide and every k, skip in skips {
     every lane, entry in chosen {
       at = chosen[0].0 + k
@@ -138,7 +138,7 @@ spec fn are_skips(skips: [u32], chosen: [(Int, Int)], omitted: Sets, done: Int) 
 proof fn finish_row<Item, State: Copy>(
   started: [State],
   finished: [State],
-  chosen: [(Int, Int)],
+  chosen: [(Size, Size)],
   skips: [u32],
   items: [Item],
   omitted: Sets,

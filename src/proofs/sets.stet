@@ -59,7 +59,7 @@ proof fn find_sorting(slots: [Int], lists: [List<Int>], number: Int) {
   }
 }
 
-proof fn sorted_sets_are_valid(sets: Sets, lists: [List<Int>], size: Int) {
+proof fn sorted_sets_are_valid(sets: Sets, lists: [List<Int>], size: Size) {
   require are_starts(sets.starts, lists), are_sortings(sets.slots(), lists)
   require every list in lists { are_within(list, size) }
   claim every number, list in lists { is_sorting(sets.set(number), list) } by {
