@@ -79,7 +79,7 @@ pub fn of_numbers<Number>(numbers: [Number], widen: fn(Number) -> Size, count: S
 
   starts = starts_by_counting(numbers, widen, count)
   members: Members = if is_narrow(numbers.size) {
-    :narrow(deal(numbers, widen, starts, narrowed))
+    :narrow(deal(numbers, widen, starts, u32))
   } else {
     :wide(deal(numbers, widen, starts, at => at))
   }
@@ -174,12 +174,11 @@ pub fn of_lists(lists: [List<Int>], size: Size) -> Sets fails Stray {
     every number, list in lists { is_sorting(result.set(number), list) }
   }
 
-  // This isn't left to the sort, since a proof can't follow parallel passes that may fail.
-  check_within(lists, size)
   starts = starts_of(lists)
   members: Members = if is_narrow(size) {
-    :narrow(sort_narrow(lists, starts))
+    :narrow(sort_narrow(lists, starts, size))
   } else {
+    check_within(lists, size)
     :wide(sort_wide(lists))
   }
 
@@ -191,9 +190,8 @@ pub fn of_lists(lists: [List<Int>], size: Size) -> Sets fails Stray {
 fn check_within(lists: [List<Int>], size: Size) fails Stray {
   claim succeeds == every list in lists { are_within(list, size) }
 
-  set = parallel.find_where(lists, list => list.any(at => not 0 <= at < size)) else return
-  for position in lists[set] {
-    if not 0 <= position < size { fail Stray { set, position } }
+  for set, list in lists {
+    if list.first_where(at => not 0 <= at < size) is some(position) { fail Stray { set, position } }
   }
 }
 
@@ -226,49 +224,69 @@ fn sort_wide(lists: [List<Int>]) -> List<Int> {
 }
 
 // Each core sorts a batch of lists at a time.
-fn sort_narrow(lists: [List<Int>], starts: [Size]) -> List<u32> {
-  require starts.size == lists.size + 1
+fn sort_narrow(lists: [List<Int>], starts: [Size], size: Size) -> List<u32> fails Stray {
+  require starts.size == lists.size + 1, is_narrow(size)
   proved require are_starts(starts, lists)
-  proved require every list in lists { are_within(list, 1 << 32) }
-  claim are_sortings(result, lists)
+  claim succeeds == every list in lists { are_within(list, size) }
+  claim if succeeds { are_sortings(result, lists) }
 
   var members = List.filled(starts[lists.size], u32(0))
   batches = lists.size.ceil_div(batch_size)
   bounds = List.filled_by(batches + 1, batch => starts[min(batch * batch_size, lists.size)])
+  limit = u32(size)
   parallel.parts(edit members, bounds, (batch, edit sorted) => {
     spec done = min(batch * batch_size, lists.size)
 
-    invariant are_sortings(members[..starts[done]], lists[..done])
+    invariant is_any_spoiled(members[..starts[done]], bounds)
+      or every list in lists[..done] { are_within(list, size) }
+    invariant if every list in lists[..done] { are_within(list, size) } {
+      are_sortings(members[..starts[done]], lists[..done])
+    }
 
     spec earlier = members[..starts[done]]
-    sort_batch(edit sorted, lists.chunk_up_to(batch, batch_size))
-    proof append_sortings(
-      earlier + sorted,
-      earlier.size,
-      lists[..min(done + batch_size, lists.size)],
-      done,
-    )
+    sort_batch(edit sorted, lists.chunk_up_to(batch, batch_size), limit) catch _ {
+      sorted.fill(spoiled)
+      return
+    }
+
+    proof if are_sortings(earlier, lists[..done]) {
+      append_sortings(
+        earlier + sorted,
+        earlier.size,
+        lists[..min(done + batch_size, lists.size)],
+        done,
+      )
+    }
   })
 
+  if bounds.any(start => members.get(start) == spoiled) { check_within(lists, size) }
   members
 }
 
 const batch_size = 1024
 
+// A proof can't follow parallel passes that may fail, so a batch with a stray is filled with this.
+const spoiled = u32.max_value()
+
 fn is_narrow(size: Size) -> Bool { size <= u32.max_value() }
 
-inline fn narrowed(position: Int) -> u32 { u32(position) }
+data Outside {}
+
+inline fn narrowed(position: Int, size: u32) -> u32 fails Outside {
+  if 0 <= position < size { u32(position) } else { fail Outside {} }
+}
 
 // Sorts each list into its own slots of `sorted`.
-simd fn sort_batch(edit sorted: [u32], lists: [List<Int>]) {
+simd fn sort_batch(edit sorted: [u32], lists: [List<Int>], size: u32) fails Outside {
   proved require sorted.size == total_size(lists)
-  proved require every list in lists { are_within(list, 1 << 32) }
-  claim are_sortings(sorted, lists)
+  claim succeeds == every list in lists { are_within(list, size) }
+  claim if succeeds { are_sortings(sorted, lists) } else { sorted.size > 0 }
 
   var start = 0
   for number, list in lists {
     invariant start == total_size(lists[..number]) and start <= sorted.size
     invariant are_sortings(sorted[..start], lists[..number])
+    invariant every done in 0..number { are_within(lists[done], size) }
 
     if lists.get(number + 8) is some(later) {
       later.prefetch(0)
@@ -276,26 +294,26 @@ simd fn sort_batch(edit sorted: [u32], lists: [List<Int>]) {
     }
 
     if list.size <= 16 and start + 16 <= sorted.size {
-      sort_short<16>(edit sorted[start..], list)
+      sort_short<16>(edit sorted[start..], list, size)
     } else if list.size <= 32 and start + 32 <= sorted.size {
-      sort_short<32>(edit sorted[start..], list)
+      sort_short<32>(edit sorted[start..], list, size)
     } else {
-      sort_long(edit sorted[start..start + list.size], list)
+      sort_long(edit sorted[start..start + list.size], list, size)
     }
 
     start += list.size
   }
 }
 
-inline fn sort_long(edit sorted: [u32], list: [Int]) {
+inline fn sort_long(edit sorted: [u32], list: [Int], size: u32) fails Outside {
   require list.size == sorted.size
-  proved require are_within(list, 1 << 32)
-  claim is_sorting(sorted, list)
+  claim succeeds == are_within(list, size)
+  claim if succeeds { is_sorting(sorted, list) }
 
   for slot, position in list {
-    invariant every k in 0..slot { sorted[k] == list[k] }
+    invariant every k in 0..slot { sorted[k] == list[k] and list[k] < size }
 
-    sorted[slot] = narrowed(position)
+    sorted[slot] = narrowed(position, size)
   }
 
   sorted.sort()
@@ -304,17 +322,17 @@ inline fn sort_long(edit sorted: [u32], list: [Int]) {
 // An insertion sort with no branch to mispredict, since each lane of a vector works out by itself
 // whether it keeps its position, takes the new one or takes its neighbor's. It writes all the
 // lanes, so the lists after this one have to be sorted later.
-inline fn sort_short<lanes>(edit sorted: [u32], list: [Int]) {
+inline fn sort_short<lanes>(edit sorted: [u32], list: [Int], size: u32) fails Outside {
   require list.size <= lanes <= sorted.size
-  proved require are_within(list, 1 << 32)
-  claim is_sorting(sorted[..list.size], list)
+  claim succeeds == are_within(list, size)
+  claim if succeeds { is_sorting(sorted[..list.size], list) }
 
   var row = [u32.max_value(); lanes]
   for count, position in list {
-    invariant is_sorting(row[..count], list[..count])
+    invariant are_within(list[..count], size) and is_sorting(row[..count], list[..count])
     invariant every k in count..lanes { row[k] == u32.max_value() }
 
-    new = narrowed(position)
+    new = narrowed(position, size)
     spec before = row
     insert(edit row, new)
     proof lanes_insert(before, row, list[..count + 1], new)

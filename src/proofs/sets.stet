@@ -31,6 +31,10 @@ spec fn are_sortings(slots: [Int], lists: [List<Int>]) -> Bool {
     and are_sortings(slots[..start], lists[..last])
 }
 
+spec fn is_any_spoiled(members: [u32], bounds: [Int]) -> Bool {
+  any start in bounds { members.get(start) == spoiled }
+}
+
 proof fn append_sortings(slots: [Int], start: Int, lists: [List<Int>], first: Int) {
   require 0 <= start <= slots.size, 0 <= first <= lists.size
   require are_sortings(slots[..start], lists[..first]), are_sortings(slots[start..], lists[first..])
