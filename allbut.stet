@@ -9,16 +9,16 @@
 
 pub module
 
-part src/proofs/allbut
+part proofs/allbut
 
-import ./src/changes
-import ./src/folding { added, fold, folded, ignores_order, is_answer, is_associative }
-import ./src/grouped
-import ./src/groups { Groups }
-import ./src/positions
-import ./src/scattered
-import ./src/sets { Sets }
-import ./src/windows
+import ./changes
+import ./folding { added, fold, folded, ignores_order, is_answer, is_associative }
+import ./grouped
+import ./groups { Groups }
+import ./positions
+import ./scattered
+import ./sets { Sets }
+import ./windows
 
 // Some items, and what to leave out of them in turn. Each omission has a label. It borrows the
 // items, and can be used for any number of computations. Those take it, so that the last one can
@@ -34,7 +34,7 @@ pub type Omissions<Item, Label: Copy> {
     :sets(omitted) => omitted.are_valid(@items.size)
   }
 
-// Groups are sets that divide the items among them. `numbers` is described in src/groups.stet.
+// Groups are sets that divide the items among them. `numbers` is described in groups.stet.
 type Shape =
   | windows(radius: Size)
   | groups(members: Frozen<Sets>, numbers: Frozen<List<u16>>?)

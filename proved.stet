@@ -7,8 +7,8 @@
 must be proved
 
 import ./allbut { NoSuchItem, Omissions, Results }
-import ./src/folding { ignores_order, is_associative }
-import ./src/sets
+import ./folding { ignores_order, is_associative }
+import ./sets
 
 pub port Unknown {
   step(state: Int, item: Int) pure -> Int

@@ -18,10 +18,10 @@ pub type Runs<Value: Copy + Owned> { blocks: Size, edges: List<Edges<Value>>, sp
 // The join from the start of a block through some value, and from that value to the block's end.
 type Edges<Value: Copy + Owned> { head: Value, tail: Value }
 
-pub fn Runs.new() -> Runs<Value> { Runs { blocks: 0, edges: [], spans: [] } }
+internal fn Runs.new() -> Runs<Value> { Runs { blocks: 0, edges: [], spans: [] } }
 
 // Whether the tables have room for this many values.
-pub fn Runs.fit(self, size: Size) -> Bool {
+internal fn Runs.fit(self, size: Size) -> Bool {
   @blocks == size.ceil_div(block_size)
     and @blocks <= @spans.size
     and size <= @edges.size
@@ -48,7 +48,7 @@ inline fn Runs.row_start(self, level: Int) -> Size {
 
 // Makes these the tables of `values`, in the memory that they already have. New entries start
 // as `filler`, which is never joined.
-pub fn Runs.rebuild<Value: Copy + Owned, E>(
+internal fn Runs.rebuild<Value: Copy + Owned, E>(
   edit self,
   values: [Value],
   filler: Value,
@@ -222,7 +222,7 @@ inline fn level_between(first: Size, last: Size) -> Int {
 
 // Joins `values[from..to]` onto `total`, where `values` are those that the tables were built from.
 // It only uses joins that lie wholly inside that run, so no value outside it has any influence.
-pub inline fn Runs.join_onto<Value: Copy + Owned, E>(
+internal inline fn Runs.join_onto<Value: Copy + Owned, E>(
   self,
   edit total: Value,
   values: [Value],

@@ -9,7 +9,7 @@ pub const wide = 32
 pub const narrow = 4
 
 // Adds the items, in order, to each state.
-pub simd fn add_all<lanes, State: Copy, Item, E>(
+internal simd fn add_all<lanes, State: Copy, Item, E>(
   take states: [State; lanes],
   items: [Item],
   add: fn(edit State, Item) fails E,
@@ -29,7 +29,7 @@ pub simd fn add_all<lanes, State: Copy, Item, E>(
 }
 
 // The same, but each item has a mask in `skips`, with a bit for each lane that doesn't get it.
-pub simd fn add_unskipped<lanes, State: Copy, Item, E>(
+internal simd fn add_unskipped<lanes, State: Copy, Item, E>(
   take states: [State; lanes],
   items: [Item],
   skips: [u32],

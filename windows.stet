@@ -14,7 +14,7 @@ pub spec fn remaining<Item>(items: [Item], center: Int, radius: Int) -> [Item] {
 }
 
 // Returns the join of all the values, and the join without each window.
-pub fn combine<Value: Copy + Owned, E>(
+internal fn combine<Value: Copy + Owned, E>(
   values: [Value],
   radius: Size,
   empty: Value,
@@ -112,7 +112,7 @@ fn join_suffixes<Value: Copy + Owned, E>(
 
 // Returns the answer without each window, adding the items in order. Only prefixes are shared,
 // since from its window on, each omission has a state that no other has.
-pub fn fold_in_order<Item, State: Copy, Answer: Copy + Owned, E>(
+internal fn fold_in_order<Item, State: Copy, Answer: Copy + Owned, E>(
   items: [Item],
   radius: Size,
   empty: State,
@@ -217,7 +217,7 @@ fn fold_rows<lanes, Item, State: Copy, Answer: Copy + Owned, E>(
 }
 
 // Returns the overall answer, and the answer without each window, by repeated halving.
-pub fn fold_any_order<Item, State: Copy, Answer: Copy + Owned, E>(
+internal fn fold_any_order<Item, State: Copy, Answer: Copy + Owned, E>(
   items: [Item],
   radius: Size,
   empty: State,

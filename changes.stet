@@ -6,7 +6,7 @@ type Count = Int where 0 <= it <= block_size
 
 // Returns the labels of those answers, in order. Usually nearly all differ or nearly none, so it
 // counts them in each block first, which takes no branches.
-pub simd fn labels_of<Label: Copy, Answer: Equal>(
+internal simd fn labels_of<Label: Copy, Answer: Equal>(
   labels: [Label],
   answers: [Answer],
   overall: Answer,

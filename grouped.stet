@@ -17,7 +17,7 @@ const max_chunk_size = 512 * block_size
 // Returns the join of all the items' values, and the join without each group. `numbers` has each
 // item's group. It goes through the items once, and at each one it brings just that item's group up
 // to date, by joining on the run of values since the group's last item.
-pub fn combine<Item, Value: Copy + Owned, E>(
+internal fn combine<Item, Value: Copy + Owned, E>(
   items: [Item],
   members: Sets,
   numbers: [u16],
@@ -419,7 +419,7 @@ inline fn Sweep.finish_chunk<Value: Copy + Owned, E>(
 //
 // Fetching an item often costs more than adding it. So a right half's state waits while the left
 // half is worked through, and gets that half's items as they're fetched for it.
-pub fn fold_any_order<Item, State: Copy, Answer: Copy + Owned, E>(
+internal fn fold_any_order<Item, State: Copy, Answer: Copy + Owned, E>(
   items: [Item],
   members: Sets,
   empty: State,

@@ -15,11 +15,11 @@ type Members = narrow(List<u32>) | wide(List<Int>)
 
 pub data Stray { set: Int, position: Int }
 
-pub fn Sets.count(self) -> Size { @starts.size - 1 }
+internal fn Sets.count(self) -> Size { @starts.size - 1 }
 
 // The position that's in a slot, which the caller has proved to be in `from..to`. The one guard
 // here stands in for those on everything that the position is used for.
-pub inline fn Sets.member_in(self, slot: Int, from: Size, to: Size) -> Size {
+internal inline fn Sets.member_in(self, slot: Int, from: Size, to: Size) -> Size {
   proved require 0 <= slot < @slots().size, from <= @slots()[slot] < to
   claim from <= result < to
   claim result == @slots()[slot]
@@ -35,7 +35,7 @@ pub inline fn Sets.member_in(self, slot: Int, from: Size, to: Size) -> Size {
 const any_size = 1 << 56
 
 // The first of a set's slots whose position is at least `at`, or the end of its slots.
-pub inline fn Sets.slot_from(self, number: Size, at: Int) -> Size {
+internal inline fn Sets.slot_from(self, number: Size, at: Int) -> Size {
   require number < @count()
   proved require @are_in_order()
   claim @starts[number] <= result <= @starts[number + 1]
@@ -60,7 +60,7 @@ pub inline fn Sets.slot_from(self, number: Size, at: Int) -> Size {
 
 // A slot's position, for a loop that reads each slot's item. They're likely to be far apart, so it
 // has the processor fetch a later one ahead of time.
-pub inline fn Sets.fetch<Item>(self, items: [Item], slot: Int) -> Size {
+internal inline fn Sets.fetch<Item>(self, items: [Item], slot: Int) -> Size {
   if @members is :narrow(members) and members.get(slot + lookahead) is some(later) {
     items.prefetch(later)
   }
@@ -71,7 +71,7 @@ pub inline fn Sets.fetch<Item>(self, items: [Item], slot: Int) -> Size {
 const lookahead = 128
 
 // Puts each position in the set that `numbers` gives for it. There are `count` sets.
-pub fn of_numbers<Number>(numbers: [Number], widen: fn(Number) -> Size, count: Size) -> Sets {
+internal fn of_numbers<Number>(numbers: [Number], widen: fn(Number) -> Size, count: Size) -> Sets {
   spec wide = numbers.map(widen)
   proved require are_within(wide, count), count <= numbers.size
   claim result.count() == count
@@ -166,7 +166,7 @@ inline fn deal<Number, Member: Plain>(
 }
 
 // Sorts each list of positions into a set. Fails with the first position that isn't in `0..size`.
-pub fn of_lists(lists: [List<Int>], size: Size) -> Sets fails Stray {
+internal fn of_lists(lists: [List<Int>], size: Size) -> Sets fails Stray {
   claim succeeds == every list in lists { are_within(list, size) }
   claim if succeeds { result.count() == lists.size }
   claim if succeeds { result.are_valid(size) }

@@ -7,7 +7,7 @@ import ./sets { Sets }
 pub data Groups<Label> { keys: List<Label>, members: Sets, numbers: Frozen<List<u16>>? }
 
 // Returns the keys, in the order that they first appear, and their groups.
-pub fn by_key<Item, Label: Key + Copy, E>(
+internal fn by_key<Item, Label: Key + Copy, E>(
   items: [Item],
   key_of: fn(Item) -> Label fails E,
 ) -> Groups<Label> fails E {

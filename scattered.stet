@@ -11,7 +11,7 @@ import ./runs { Runs }
 import ./sets { Sets }
 
 // Returns the join of all the values, and the join without each set.
-pub fn combine<Value: Copy + Owned, E>(
+internal fn combine<Value: Copy + Owned, E>(
   values: [Value],
   omitted: Sets,
   empty: Value,
@@ -41,7 +41,7 @@ pub fn combine<Value: Copy + Owned, E>(
 }
 
 // Like `combine`, but only one chunk's values are made at a time.
-pub fn combine_by<Item, Value: Copy + Owned, E>(
+internal fn combine_by<Item, Value: Copy + Owned, E>(
   items: [Item],
   omitted: Sets,
   value_of: fn(Item) -> Value fails E,
@@ -204,7 +204,7 @@ inline fn join_gaps_of<Value: Copy + Owned, E>(
 
 // Returns the answer without each set, adding the items in order. The sets are visited in the order
 // that they start, so that one growing prefix serves them all.
-pub fn fold_in_order<Item, State: Copy, Answer: Copy + Owned, E>(
+internal fn fold_in_order<Item, State: Copy, Answer: Copy + Owned, E>(
   items: [Item],
   omitted: Sets,
   empty: State,
@@ -510,7 +510,7 @@ fn by_start(omitted: Sets, size: Size) -> List<(Size, Size)> {
 }
 
 // Returns the answer without each set, by repeated halving.
-pub fn fold_any_order<Item, State: Copy, Answer: Copy + Owned, E>(
+internal fn fold_any_order<Item, State: Copy, Answer: Copy + Owned, E>(
   items: [Item],
   omitted: Sets,
   empty: State,
