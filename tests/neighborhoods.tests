@@ -1,4 +1,6 @@
 import allbut
+import sim
+import tasks
 import ./model
 
 test "a peak is hidden from its neighbors too" {
@@ -31,4 +33,11 @@ test "a wide neighborhood takes no more joins than a single item" {
   })
 
   expect joins <= 3000
+}
+
+test "a negative radius panics, even with no items" {
+  sim.allow_panics(1)
+  (items, radius) = (List.filled(each(0, 3), 1), each(-1, -2, Int.min_value()))
+  expect tasks.isolated(() => allbut.each_neighborhood(items, radius).labels) fails report
+    and report.reason == :panic
 }
