@@ -1,0 +1,120 @@
+// Counts the calls of a caller's functions, and holds them to the bounds in README.md. The inputs
+// include the worst that are known for each bound.
+import allbut { Omissions }
+import random
+
+data TooManyCalls { name: Text, calls: Int, bound: Int }
+
+fn check(name: Str, calls: Int, bound: Int) {
+  Console.print("{name}: {calls} of at most {bound}")
+  if calls > bound { fail TooManyCalls { name, calls, bound } }
+}
+
+// Returns the joins that `combine` or `combine_by` makes, whichever makes more.
+fn count_joins(omissions: Omissions<Int, Int>) -> Int {
+  var plain = 0, by_value = 0
+  _ = omissions.combine(0, (a, _) => {
+    plain += 1
+    a
+  })
+
+  _ = omissions.combine_by(n => n, 0, (a, _) => {
+    by_value += 1
+    a
+  })
+
+  max(plain, by_value)
+}
+
+fn count_adds(omissions: Omissions<Int, Int>) -> Int {
+  var adds = 0
+  _ = omissions.fold_any_order(0, (edit _, _) => adds += 1)
+  adds
+}
+
+// log2, rounded up.
+fn halvings(count: Size) -> Int { u64(max(count - 1, 0)).bit_width() }
+
+fn check_groups(name: Str, keys: [Int]) {
+  groups = allbut.each_group(keys, key => key)
+  (n, m) = (keys.size, groups.labels.size)
+  bound = if m < 65_536 { 14 * n + m.isqrt() * n / 16 + 2 * m + 200 } else { 4 * n + 32 * (n + m) }
+  check("joins, {n} items, {m} groups {name}", count_joins(groups), bound)
+  check("adds, {n} items, {m} groups {name}", count_adds(groups), n * (2 + 2 * halvings(m)))
+}
+
+fn check_sets(name: Str, n: Size, sets: [List<Int>]) {
+  items = List.filled(n, 0)
+  omissions = allbut.each_set(items, sets)
+  (m, k, joins) = (sets.size, sets.sum(set => set.size), count_joins(omissions))
+  check("joins, {n} items, {m} sets {name}", joins, 4 * n + 32 * (k + m))
+  check(
+    "joins by runs, {n} items, {m} sets {name}",
+    joins,
+    8 * n + sets.sum(set => cost_of_runs(set, n)),
+  )
+  check("adds, {n} items, {m} sets {name}", count_adds(omissions), 2 * n + k * halvings(m))
+}
+
+// Each run that a set leaves may take a join for each item if it's short, and otherwise four.
+fn cost_of_runs(set: [Int], size: Size) -> Int {
+  var cost = 0, from = 0
+  for to in set.sorted() + [size] {
+    cost += if to - from <= 32 { max(to - from, 0) } else { 4 }
+    from = to + 1
+  }
+
+  cost
+}
+
+fn try_groups(size: Size, count: Size, edit rng: random.Rng) {
+  check_groups("in turn", List.filled_by(size, at => at % count))
+  check_groups("in runs", List.filled_by(size, at => at * count / size))
+  check_groups("at random", List.filled_by(size, _ => rng.below(count)))
+  check_groups("of uneven sizes", List.filled_by(size, _ => count / (1 + rng.below(count))))
+
+  // Many groups make each chunk costly, and so do a few that each come twice in a block.
+  check_groups("once each, then 17 in turn", List.filled_by(size, at => if at < count {
+    at
+  } else {
+    at % 17
+  }))
+}
+
+fn try_sets(size: Size, count: Size, length: Size, edit rng: random.Rng) {
+  for gap in [0, 1, 16, 32, 33, 1000] {
+    check_sets(
+      "of {length}, {gap} apart",
+      size,
+      List.filled_by(count, set => List.filled_by(length, k => (set + k * gap) % size)),
+    )
+  }
+
+  // Each run then fills a block, so the tables don't help.
+  check_sets(
+    "of {length}, at the blocks' starts",
+    size,
+    List.filled(count, List.filled_by(length, k => k * 32 % size)),
+  )
+  check_sets(
+    "of {length}, at random",
+    size,
+    List.filled_by(count, _ => List.filled_by(length, _ => rng.below(size))),
+  )
+}
+
+fn main() {
+  var rng = random.new(1)
+  for size in List.filled_by(100, at => at + 1) + [1023, 1024, 1025, 1056, 5000] {
+    for count in [1, 2, 3, 16, 17, 18, 33, 256, size] {
+      try_groups(size, count, edit rng)
+      for length in [0, 1, 2, 40] { try_sets(size, count, length, edit rng) }
+    }
+  }
+
+  for count in [2, 3, 16, 17, 500, 5000, 65_535, 65_536, 200_000] {
+    try_groups(200_000, count, edit rng)
+  }
+
+  for count in [1, 64, 5000, 200_000] { try_sets(200_000, count, 10, edit rng) }
+}
