@@ -1,0 +1,77 @@
+// Holds the folds to README.md's bounds on copies of the state. The state here is so large that the
+// memory which a fold uses counts them.
+import allbut { Omissions }
+import sim
+import tasks
+
+const state_bytes = 1 << 18
+type Kind = item | neighborhood | group | set
+type Method = in_order | any_order
+
+fn omissions_of(items: [Int], kind: Kind) -> Omissions<Int, Int> {
+  match kind {
+    :item => allbut.each_item(items)
+    :neighborhood => allbut.each_neighborhood(items, 3)
+    :group => allbut.each_group(items, n => n)
+    :set => allbut.each_set(items, items.map(n => [n, n / 2].list()))
+  }
+}
+
+fn fold(omissions: Omissions<Int, Int>, method: Method, empty: List<u8>) {
+  _ = match method {
+    :in_order => omissions.fold_in_order(empty, (edit table, n) => table[n] = 1, table => table[0])
+    :any_order =>
+      omissions.fold_any_order(empty, (edit table, n) => table[n] = 1, table => table[0])
+  }
+}
+
+// Whether the fold can run with room for this many copies.
+fn fits(copies: Int, omissions: Omissions<Int, Int>, method: Method) -> Bool {
+  empty = List.filled(state_bytes, u8(1))
+  limits = tasks.Limits { memory: copies * state_bytes + state_bytes / 2 }
+  tasks.isolated(
+    limits,
+    () => fold(omissions, method, empty),
+  ) catch tasks.StopReport { reason: :memory, .. } {
+    return false
+  }
+
+  true
+}
+
+// log2, rounded up.
+fn halvings(count: Size) -> Int { u64(max(count - 1, 0)).bit_width() }
+
+test "a fold makes two copies for each omission in order, and one in any order" {
+  (count, method) = (each(0, 1, 7, 64, 103), each(Method.all))
+  items = List.filled_by(count, at => at)
+  (omissions, empty) = (omissions_of(items, each(Kind.all)), List.filled(state_bytes, u8(1)))
+  copies = sim.bytes_allocated(() => fold(omissions, method, empty)) / state_bytes
+  expect count < copies <= (count + 1) * if method is :in_order { 2 } else { 1 }
+}
+
+test "a fold holds 34 copies at once in order, and one for each halving in any order" {
+  items = List.filled_by(each(1, 7, 64, 103), at => at)
+  omissions = omissions_of(items, each(Kind.all))
+  expect fits(min(items.size, 32) + 2, omissions, :in_order)
+  expect fits(halvings(items.size) + 2, omissions, :any_order)
+}
+
+test "groups that keep growing are held to a bound on their items" {
+  var keys = List<Int>(), size = 1, next = 1
+  for key in 0..16 {
+    keys.grow_by(size, key)
+    (size, next) = (next, size + next)
+  }
+
+  expect fits(
+    2 * halvings(keys.size),
+    allbut.each_group(keys + List.filled_by(200, n => 16 + n), key => key),
+    :any_order,
+  )
+}
+
+test "too little room is noticed" {
+  sim.allow_panics(1)
+  expect not fits(3, allbut.each_item(List.filled(64, 0)), each(Method.all))
+}
