@@ -258,6 +258,12 @@ pub fn whole_state<State>(take state: State) -> State { state }
 
 // Returns a copy of the answers, in order, as a Map from each omission's label.
 pub fn Results.by_label<Label: Key + Copy, Answer: Copy + Owned>(self) -> Map<Label, Answer> {
+  claim every label, _ in result { @labels.has(label) }
+  claim every at, label in @labels {
+    @labels[at + 1..].has(label)
+      or (result.get(label) is some(answer) and identical(answer, @without[at]))
+  }
+
   var answers = Map<Label, Answer>()
   for at, label in @labels { answers[label] = @without[at] }
   answers

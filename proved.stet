@@ -80,6 +80,9 @@ pub fn fold_any_order(omissions: Omissions<Int, Int>, empty: Int) -> Results<Int
   omissions.fold_any_order(empty, add, Unknown.convert)
 }
 
+// This one can panic, since a Map holds fewer than 2^32 entries.
+pub fn by_label(results: Results<Int, Int>) -> Map<Int, Int> { results.by_label() }
+
 pub fn influential(results: Results<Int, Int>) -> List<Int> {
   claim never panics
   claim terminates
