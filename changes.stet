@@ -19,11 +19,7 @@ internal simd fn labels_of<Label: Copy, Answer: Equal>(
   })
 
   var most = answers.size % block_size
-  for block, count in counts {
-    invariant most <= (block + 1) * block_size
-
-    most += count
-  }
+  for count in counts { most += count }
 
   var found = List<Label>()
   found.reserve_exact(most)

@@ -130,25 +130,17 @@ simd fn Sweep.join_chunk<Value: Copy + Owned, Item, E>(
   for number in 0..size.ceil_div(block_size) {
     spec done = min(number * block_size, size)
 
-    invariant @has_sizes_of(old self) and @middles.size == number
-    invariant always_returns(value_of, items[..done])
     invariant identical(chunk.values, items[..done].map(value_of))
-    invariant chunk.start == offset
-      and identical(chunk.totals, old @totals)
-      and identical(chunk.members, members)
     invariant if was_right { @has_blocks(done, numbers, chunk, join) }
 
     start = number * block_size
     end = min(start + block_size, size)
     edit block = values[..end - start]
     for k, item in items[start..end] {
-      invariant every made in start..start + k { gives(value_of, items[made], block[made - start]) }
-
       items.prefetch(start + k + 2 * block_size)
       block[k] = value_of(item)
     }
 
-    proof if was_right { read_on(self, chunk, block, numbers, join) }
     spec chunk = Chunk { ..chunk, values: chunk.values + block }
     @join_block(block, u16(start), numbers, join, proof_only(chunk))
   }
@@ -179,7 +171,6 @@ inline fn Sweep.join_block<Value: Copy + Owned, E>(
 
   pivot = block.size - 1
   join_tails(edit @tails[start..start + pivot], block[..pivot], join)
-  prove if was_right { are_tails(@tails, chunk.values[..start], join) }
   prove if was_right { are_tails(@tails, chunk.values, join) }
   whole = @join_ending_runs(block, start, numbers, join, chunk)
   extend_middles(edit @middles, whole, block[pivot], join, proof_only(chunk.values))
@@ -303,7 +294,6 @@ inline fn extend_middles<Value: Copy + Owned, E>(
   claim if succeeds and was_right { are_middles(middles, values, join) }
 
   for block in 0..middles.size {
-    invariant identical(middles[block..], (old middles)[block..])
     invariant if was_right {
       every done in 0..block {
         is_join(middles[done], values[(done + 1) * block_size - 1..], join)
@@ -383,8 +373,6 @@ inline fn Sweep.finish_chunk<Value: Copy + Owned, E>(
 
   size = numbers.size
   for number in 0..@totals.size {
-    invariant identical(@totals[number..], (old @totals)[number..])
-      and @nexts[number..] == (old @nexts)[number..]
     invariant every done in 0..number { @nexts[done] == 0 }
     invariant if was_right {
       have_chunk(
@@ -441,6 +429,8 @@ internal fn fold_any_order<Item, State: Copy, Answer: Copy + Owned, E>(
   without.reserve_exact(members.count())
   while without.size < members.count() {
     invariant states.size == ends.size and ends.all(end => 0 < end <= members.count())
+
+    // `are_ends` says this too, but a caller's check can't use that to remove a guard.
     invariant if ends.size > 0 {
       ends[0] == members.count()
     } else {
@@ -459,8 +449,10 @@ internal fn fold_any_order<Item, State: Copy, Answer: Copy + Owned, E>(
       spec own = members.between(first, end)
 
       invariant states.size == ends.size + 1 and oldest <= ends.size
-      invariant first < end <= members.count() and ends.all(other => 0 < other <= members.count())
       invariant if ends.size > 0 { ends[0] == members.count() } else { end == members.count() }
+
+      // This is for a caller's check too.
+      invariant first < end <= members.count() and ends.all(other => 0 < other <= members.count())
       invariant are_ends(ends, end, members.count())
       invariant if ignores_order(add) {
         identical(states[ends.size], state_without(own, items, empty, add))
@@ -474,10 +466,6 @@ internal fn fold_any_order<Item, State: Copy, Answer: Copy + Owned, E>(
       states.insert(states.size - 1, right)
       proof if ignores_order(add) {
         cut_in_two(first, middle, end, items, members, empty, add)
-        prove identical(
-          states[ends.size + 1],
-          state_without(members.between(first, middle), items, empty, add),
-        )
         keep_waiting(before, states, ends, oldest, first, middle, end, items, members, empty, add)
       }
 
@@ -530,9 +518,6 @@ simd fn add_to_each<Item, State: Copy, E>(
   var slot = members.starts[from]
   end = members.starts[to]
   while slot < end {
-    invariant first <= slot <= end
-    invariant have_added(states, old states, picked(items, members.slots()[first..slot]), add)
-
     next = min(slot + batch_size, end)
     spec before = states
     add_batch(edit states, items, members, slot, next, add)

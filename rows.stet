@@ -17,13 +17,8 @@ internal simd fn add_all<lanes, State: Copy, Item, E>(
   claim if succeeds { have_added(result, states, items, add) }
 
   simd512.enable()
-  spec before = states
   var row = states
-  for at, item in items {
-    invariant have_added(row, before, items[..at], add)
-
-    add_to_row(edit row, item, add)
-  }
+  for item in items { add_to_row(edit row, item, add) }
 
   row
 }
@@ -46,13 +41,10 @@ internal simd fn add_unskipped<lanes, State: Copy, Item, E>(
 
     skip = skips[at]
     if skip == 0 {
-      proof zero_has_no_bits()
       add_to_row(edit row, item, add)
     } else {
-      spec earlier = row
       for lane in 0..lanes {
         invariant have_added_unskipped(row[..lane], before[..lane], items[..at + 1], skips, add)
-        invariant identical(row[lane..], earlier[lane..])
 
         if (skip >> lane) & 1 == 0 { add(edit row[lane], item) }
       }
@@ -69,12 +61,7 @@ inline fn add_to_row<lanes, State: Copy, Item, E>(
 ) fails E {
   claim if succeeds { have_added(row, old row, [item], add) }
 
-  for lane in 0..lanes {
-    invariant have_added(row[..lane], (old row)[..lane], [item], add)
-    invariant identical(row[lane..], (old row)[lane..])
-
-    add(edit row[lane], item)
-  }
+  for lane in 0..lanes { add(edit row[lane], item) }
 }
 
 // Whether each state of a row is what the one `before` it becomes after the items are added.

@@ -135,7 +135,6 @@ fn join_spans<Value: Copy + Owned, E>(
 
   stretch = 1 << level
   var middle = stretch
-  proof first_middle(level)
   while middle < totals.size {
     invariant stretch <= middle and middle_of(middle, level) == middle
     invariant if has_totals {
@@ -240,7 +239,6 @@ internal inline fn Runs.join_onto<Value: Copy + Owned, E>(
   (first, last) = ((from >> block_bits) + 1, ((to - 1) >> block_bits) - 1)
   if first < last {
     level = level_between(first, last)
-    proof level_has_row(level, @blocks)
     proof four_parts(self, total, values, from, to, level, join)
     row = @row_start(level)
     before = join(@edges[from].tail, @spans[row + first])

@@ -137,11 +137,6 @@ simd fn join_gaps<Value: Copy + Owned, E>(
   }
 
   for number in 0..without.size {
-    invariant identical(without[number..], (old without)[number..])
-    invariant if was_right {
-      have_chunk(without[..number], (old without)[..number], values, start, omitted, join)
-    }
-
     join_gaps_of(edit without[number], omitted, number, start, values, tables, join)
   }
 }
@@ -169,7 +164,6 @@ inline fn join_gaps_of<Value: Copy + Owned, E>(
   for slot in first..end {
     invariant first <= slot <= end
       and from == if slot == first { 0 } else { omitted.slots()[slot - 1] - start + 1 }
-    invariant from <= values.size
     invariant if was_right {
       identical(total, folded(before, remaining_from(values[..from], set, start), join))
     }
@@ -244,7 +238,6 @@ internal fn fold_in_order<Item, State: Copy, Answer: Copy + Owned, E>(
     empty,
   )
   for next in narrow_end..order.size {
-    invariant prefix.precedes(order[next..])
     invariant if has_overall {
       is_partway(without, prefix, order[next..], items, omitted, empty, add, answer_of)
     }
@@ -274,7 +267,6 @@ fn Prefix.extend_to<State: Copy, Item, E>(
   claim if succeeds { @size == size }
   claim if succeeds and (old self).is_of(items, empty, add) { @is_of(items, empty, add) }
 
-  proof folding.add_in_parts(empty, items[..@size], items[@size..size], add)
   add_all(edit @state, items[@size..size], add)
   @size = size
 }
@@ -301,7 +293,6 @@ fn add_from_start<Item, State: Copy, E>(
   proof positions.run_remains(items, set, 0, 0, from)
   for slot in first..omitted.starts[number + 1] {
     invariant from == if slot == first { set[0] } else { set[slot - first - 1] + 1 }
-    invariant 0 <= from <= items.size
     invariant if had_prefix {
       identical(state, after_adding(empty, remaining(items[..from], set), add))
     }
@@ -359,7 +350,6 @@ fn fold_rows<lanes, Item, State: Copy, Answer: Copy + Owned, E>(
   for number in 0..order.size / lanes {
     spec first = number * lanes
 
-    invariant prefix.precedes(order[first..])
     invariant if was_right {
       is_partway(without, prefix, order[first..], items, omitted, empty, add, answer_of)
     }
@@ -403,7 +393,6 @@ inline fn fold_row<lanes, Item, State: Copy, Answer: Copy + Owned, E>(
   prefix.extend_to(start, items, add, empty)
   var prefixes = [prefix.state; lanes]
   for lane in 1..lanes {
-    invariant prefix.size == chosen[lane - 1].0
     invariant if was_right {
       prefix.is_of(items, empty, add) and are_prefixes(prefixes[..lane], chosen, items, empty, add)
     }
@@ -483,7 +472,6 @@ inline fn skip_set(edit skips: [u32], lane: Int, omitted: Sets, number: Size, st
     }
 
     at = omitted.member_in(slot, start, start + skips.size)
-    proof set_bit_if32(skips[at - start], lane, true)
     skips[at - start] |= u32(1) <<% lane
   }
 }
@@ -499,7 +487,6 @@ fn by_start(omitted: Sets, size: Size) -> List<(Size, Size)> {
 
   var firsts = List<(Size, Size)>()
   for number in 0..omitted.count() {
-    invariant every first in firsts { omitted.set(first.1).first() == first.0 }
     invariant every done in 0..number { omitted.set(done).size == 0 or is_listed(done, firsts) }
 
     slot = omitted.starts[number]
@@ -526,7 +513,6 @@ internal fn fold_any_order<Item, State: Copy, Answer: Copy + Owned, E>(
   if omitted.count() == 0 { return [] }
   var without = List<Answer>(), marks = List.filled(items.size, false)
   everything = List.filled_by(items.size, at => at)
-  prove every at in 0..items.size { everything[at] == at and everything.has(at) }
   proof positions.nothing_remains(items, everything)
   halve(
     edit without,

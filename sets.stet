@@ -49,7 +49,6 @@ internal inline fn Sets.slot_from(self, number: Size, at: Int) -> Size {
   while from < to {
     invariant @starts[number] <= from <= to <= @starts[number + 1]
     invariant every slot in @starts[number]..from { @slots()[slot] < at }
-    invariant every slot in to..@starts[number + 1] { @slots()[slot] >= at }
 
     middle = (from + to) / 2
     if @member_in(middle, 0, any_size) < at { from = middle + 1 } else { to = middle }
@@ -85,7 +84,6 @@ internal fn of_numbers<Number>(numbers: [Number], widen: fn(Number) -> Size, cou
   }
 
   sets = Sets { starts, members }
-  prove every number in 0..count { sets.set(number) == positions_with(wide, number) }
   proof dealt_sets_divide(sets, wide)
   sets
 }
@@ -102,7 +100,6 @@ fn starts_by_counting<Number>(
 
   var starts = List<Size>.filled(count + 1, 0)
   for at, number in numbers {
-    invariant starts[0] == 0
     invariant every next in 1..count + 1 {
       starts[next] == positions_with(wide[..at], next - 1).size
     }
@@ -110,7 +107,6 @@ fn starts_by_counting<Number>(
     starts[widen(number) + 1] += 1
   }
 
-  proof count_none_and_all(wide, count)
   for number in 0..count {
     invariant starts[0] == 0
       and starts[number] == count_below(wide, number)
@@ -201,8 +197,6 @@ fn starts_of(lists: [List<Int>]) -> List<Size> {
 
   var starts = List<Size>.filled(lists.size + 1, 0), total: Size = 0
   for number, list in lists {
-    invariant total == starts[number] and are_starts(starts[..number + 1], lists[..number])
-
     total += list.size
     starts[number + 1] = total
   }
@@ -214,11 +208,7 @@ fn sort_wide(lists: [List<Int>]) -> List<Int> {
   claim are_sortings(result, lists)
 
   var members = List<Int>()
-  for number, list in lists {
-    invariant are_sortings(members, lists[..number])
-
-    members.append(list.sorted())
-  }
+  for list in lists { members.append(list.sorted()) }
 
   members
 }
@@ -284,9 +274,7 @@ simd fn sort_batch(edit sorted: [u32], lists: [List<Int>], size: u32) fails Outs
 
   var start = 0
   for number, list in lists {
-    invariant start == total_size(lists[..number]) and start <= sorted.size
     invariant are_sortings(sorted[..start], lists[..number])
-    invariant every done in 0..number { are_within(lists[done], size) }
 
     if lists.get(number + 8) is some(later) {
       later.prefetch(0)
@@ -310,11 +298,7 @@ inline fn sort_long(edit sorted: [u32], list: [Int], size: u32) fails Outside {
   claim succeeds == are_within(list, size)
   claim if succeeds { is_sorting(sorted, list) }
 
-  for slot, position in list {
-    invariant every k in 0..slot { sorted[k] == list[k] and list[k] < size }
-
-    sorted[slot] = narrowed(position, size)
-  }
+  for slot, position in list { sorted[slot] = narrowed(position, size) }
 
   sorted.sort()
 }
@@ -329,8 +313,10 @@ inline fn sort_short<lanes>(edit sorted: [u32], list: [Int], size: u32) fails Ou
 
   var row = [u32.max_value(); lanes]
   for count, position in list {
-    invariant are_within(list[..count], size) and is_sorting(row[..count], list[..count])
-    invariant every k in count..lanes { row[k] == u32.max_value() }
+    // The first lanes have the positions so far, and the others have a value that's above them all.
+    invariant are_within(list[..count], size)
+      and is_sorting(row[..count], list[..count])
+      and every k in count..lanes { row[k] == u32.max_value() }
 
     new = narrowed(position, size)
     spec before = row
@@ -339,7 +325,6 @@ inline fn sort_short<lanes>(edit sorted: [u32], list: [Int], size: u32) fails Ou
   }
 
   for k in 0..lanes { sorted[k] = row[k] }
-  prove sorted[..list.size] == row[..list.size]
 }
 
 inline fn insert<lanes>(edit row: [u32; lanes], new: u32) {

@@ -173,10 +173,6 @@ fn fold_rows<lanes, Item, State: Copy, Answer: Copy + Owned, E>(
   }
 
   while without.size + lanes <= items.size {
-    invariant if was_right {
-      is_partway(without, prefix, items, radius, empty, add, answer_of)
-    }
-
     first = without.size
 
     // Each state is brought to the end of the row's last window, and then they go on together.

@@ -169,21 +169,6 @@ proof fn last_run<Value: Copy>(
   folding.fold_in_parts(total, values[from..pivot], values[pivot..], join)
 }
 
-// What's known of the blocks so far stays true when the next block's values are made.
-proof fn read_on<Value: Copy + Owned>(
-  sweep: Sweep<Value>,
-  chunk: Chunk<Value>,
-  block: [Value],
-  numbers: [u16],
-  join: fn(Value, Value) -> Value,
-) {
-  done = chunk.values.size
-
-  require chunk.is_lawful(numbers, join), sweep.has_blocks(done, numbers, chunk, join)
-
-  claim sweep.has_blocks(done, numbers, Chunk { ..chunk, values: chunk.values + block }, join)
-}
-
 // Whether each waiting state has just the items outside its groups, once those from `oldest` on get
 // the `owed` ones. Its groups go from the next end to its own, and the last one's go from `first`.
 spec fn are_waiting<Item, State: Copy>(
@@ -257,7 +242,6 @@ proof fn keep_waiting<Item, State: Copy>(
   prove every k in oldest..last {
     identical(after_adding(after[k], left, add), after_adding(before[k], left + right, add))
   } by {
-    prove identical(after[oldest..last][k - oldest], after_adding(before[k], right, add))
     folding.add_later(before[k], [], left, right, add)
   }
 }
@@ -312,7 +296,5 @@ proof fn add_twice<Item, State: Copy>(
       after_adding(state, items, add),
       after_adding(after_adding(state, items[..split], add), items[split..], add),
     )
-  } by {
-    folding.add_in_parts(state, items[..split], items[split..], add)
   }
 }

@@ -104,18 +104,7 @@ pub proof fn restore<State: Copy, Item>(
   }
 
   last = items.size - 1
-  if at < last {
-    restore(larger, smaller, at, items[..last], empty, add)
-    folding.add_later(
-      state_without(larger, items[..last], empty, add),
-      [],
-      items[at..at + 1],
-      items[last..],
-      add,
-    )
-  } else {
-    same_members(items[..last], larger, smaller)
-  }
+  if at < last { restore(larger, smaller, at, items[..last], empty, add) }
 }
 
 // The same, for a run of positions from the middle of a set.

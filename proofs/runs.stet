@@ -106,18 +106,9 @@ proof fn totals_are_row_zero<Value: Copy>(
 ) {
   require totals.size <= 1 << 56
   claim if are_totals(totals, values, join) { is_row(totals, 0, values, join) }
-
-  prove every block in 0..totals.size { block <= middle_of(block, 0) <= block + 1 } by {
-    middle_of_two(block)
-  }
 }
 
 proof fn middle_of_two(block: Size) { claim block <= middle_of(block, 0) <= block + 1 }
-
-proof fn first_middle(level: Int) {
-  require 0 <= level < 58
-  claim middle_of(1 << level, level) == 1 << level
-}
 
 proof fn next_middle(middle: Int, level: Int) {
   require 0 <= level < 58, 0 <= middle <= 1 << 59, middle_of(middle, level) == middle
@@ -162,11 +153,6 @@ proof fn join_two_spans<Value: Copy>(
     min(to * block_size, values.size),
     join,
   )
-}
-
-proof fn level_has_row(level: Int, blocks: Size) {
-  require 0 <= level < 58, 1 << level <= blocks
-  claim level < u64(blocks).bit_width()
 }
 
 // A run across several whole blocks is a tail, two spans and a head.

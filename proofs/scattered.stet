@@ -46,8 +46,6 @@ pub proof fn fold_by_chunks<Value: Copy>(
       join,
     )
   }
-
-  folding.fold_in_parts(empty, done, chunk, join)
 }
 
 // Whether each entry is a set's first position and its number, in order of position.

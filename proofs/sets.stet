@@ -101,10 +101,7 @@ proof fn lanes_insert(before: [u32], after: [u32], list: [Int], new: u32) {
   claim is_sorting(after[..list.size], list)
 
   place = before[..count].find_where(position => position >= new) else count
-  prove every k in 0..place { after[k] == before[k] and before[k] < new }
-  prove after[place] == new
   prove every k in place..count { after[k + 1] == before[k] and before[k] >= new }
-  prove after[..list.size] == before[..place] + [new] + before[place..count]
 }
 
 // The positions that have one number, in order.
@@ -140,13 +137,6 @@ proof fn count_one_more(numbers: [Int], number: Int) {
     == count_below(numbers, number) + positions_with(numbers, number).size
 
   if numbers.size > 0 { count_one_more(numbers[..numbers.size - 1], number) }
-}
-
-proof fn count_none_and_all(numbers: [Int], count: Int) {
-  require are_within(numbers, count)
-  claim count_below(numbers, 0) == 0 and count_below(numbers, count) == numbers.size
-
-  if numbers.size > 0 { count_none_and_all(numbers[..numbers.size - 1], count) }
 }
 
 // A set isn't full until all its positions have been dealt.
@@ -194,8 +184,6 @@ proof fn count_in_first_sets(sets: Sets, numbers: [Int], count: Int, at: Int) {
   if count > 0 {
     count_in_first_sets(sets, numbers, count - 1, at)
     count_in_set(numbers, count - 1, at)
-    prove sets.slots()[..sets.starts[count]]
-      == sets.slots()[..sets.starts[count - 1]] + sets.set(count - 1)
   }
 }
 
