@@ -14,7 +14,8 @@
 4. Leaving out the only item, or all of them, gives my empty value.
 5. I get one result for each omission, under the right label.
 6. An omission is listed as influential exactly when its result differs from the overall answer.
-7. The work is shared, and doesn't start over for each omission.
+7. The work is shared, and doesn't start over for each omission. Calls of my functions and copies of
+   my state stay within README.md's bounds.
 
 ## Other rules
 - The empty value starts each fold and is counted once, so it needn't be neutral.

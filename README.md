@@ -61,10 +61,10 @@ turns each finished state into its answer, so that large states needn't all be k
 
 Nothing checks what you declare. If it's untrue, the results may differ from a plain fold's.
 
-Neighborhoods cost no more than single items. For groups and sets, `combine` usually makes about three
-calls for each item and four for each position that's left out, and `fold_any_order` on the order of
-n + k log n, where k is the sets' total size. `fold_in_order` works on up to 32 omissions side by
-side, so it needs room for that many copies of the state.
+**A state that grows makes a fold take about quadratic time.** Both folds copy the state for each
+omission, and a copy takes longer as it grows. With the example's Set, `fold_any_order` takes 0.4 s
+on 20,000 different scores left out singly, and 7 s on 80,000. So use such a state only with few
+omissions or few different values. The same goes for a result that grows, such as a joined Text.
 
 ## 3. Read the results
 | | |
@@ -77,6 +77,29 @@ side, so it needs room for that many copies of the state.
 
 Sums of floats round differently when they're regrouped, so give `influential_by` a tolerance for
 those.
+
+## Costs
+Here there are n items and m omissions, the sets have k positions in all, and log2 is rounded up.
+Neighborhoods take no more calls than single items. For groups and sets, your function gets at most:
+
+| | `combine` and `combine_by` | `fold_any_order` |
+|-|-|-|
+| Fewer than 65,536 groups | (14 + √m / 16) n + 2m + 200 | 2n + 2n log2 m |
+| More groups | 36n + 32m | The same |
+| Sets | 4n + 32 (k + m) | 2n + k log2 m |
+
+Sets only come near that many joins if their positions are about 32 apart. The joins are also at
+most 8n, and then four for each run of items that a set leaves, or the run's length if that's 32 or
+less. On 200,000 items, 16 groups taken in turn need 2.5 million joins, 500 need 1.3 million and
+65,535 need 4.3 million. 200,000 sets of ten need 9.3 million if their positions are random, and
+18.8 million if they're 16 apart.
+
+The folds need at most this many copies of the state. Those that you keep as answers stay held too.
+
+| | Made | Held at once |
+|-|-|-|
+| `fold_in_order` | 2m + 2 | 34 |
+| `fold_any_order` | m + 1 | log2 m + 2, or 4 log2 n + 2 for groups, which are halved by their sizes |
 
 ## Speed
 bench/load.stet times these jobs, from choosing the omissions to listing the influential ones. The
@@ -95,29 +118,30 @@ only `each_set` uses other cores, to sort its sets.
 
 ## What's proved
 These hold for every list of Ints, with Ints as keys, states and answers, and for any functions of
-yours that always return and have no effects. The same code runs for other types.
-- `each_item` and `each_neighborhood` leave out just the items that the first table says. Every way
-  of choosing makes one omission for each label.
-- For single items and neighborhoods, the routines behind `combine`, `combine_by` and
-  `fold_any_order` give one result for each omission. It equals folding the remaining items in their
-  original order, and the overall answer equals folding them all. For `combine` and `combine_by`,
-  that's if `join` is associative. For `fold_any_order`, it's if adding two items in either order
-  gives the very same state. That the methods pass those results on is only tested.
-- `influential_by` lists just the omissions that change the answer, in order.
-
-The proofs are about calls that return. That the package's own indexes stay in range is partly
-proved, and otherwise checked at run time.
+yours that always return and have no effects. The same code runs for other types. The claims are in
+allbut.stet and proved.stet.
+- Each of the four ways of choosing leaves out just the items that the first table says, with one
+  omission for each of the labels that it gives. `each_set` fails exactly when a position is outside
+  the items.
+- Each of the four methods gives one result for each omission, under its label. It equals folding
+  the remaining items in their original order, and the overall answer equals folding them all. For
+  `combine` and `combine_by`, that's if `join` is associative. For `fold_any_order`, it's if adding
+  two items in either order gives the very same state. `fold_in_order` needs nothing.
+- On the same conditions, replacing an item, or any items of a neighborhood or a set, doesn't change
+  the result without it. Nor does replacing a group's items with others that have its key.
+- On the same conditions, leaving out the only item, or all the items, gives the empty value.
+- `influential` and `influential_by` list just the omissions that change the answer, in order, and
+  `by_label` gives each label its own answer.
+- The 15 guards that `stet add` reports can't fail, apart from one that needs sets with more than
+  2^56 positions in all. Every call that chooses omissions, computes results or lists influential
+  ones ends, and can't otherwise panic, unless its radius is negative or memory or stack runs out.
 
 ## What's only tested
-The first four are stated in the code as `tested` claims.
-- What `each_group` and `each_set` leave out, the groups' labels, and that `each_set` fails exactly
-  when a position is outside the items.
-- Every result for groups and sets, and every result of `fold_in_order`. The tests compare them with
-  starting over for each omission.
-- That replacing an item doesn't change its own result, and that omitting the only item gives the
-  empty value.
-- That `influential` lists just the omissions that change the answer, in order.
-- The number of calls that your functions get, and that their failures reach you.
+- Other types, and functions of yours that fail or have effects. The tests compare the results with
+  starting over for each omission, and see that a failure reaches you.
+- The bounds on calls (test/calls.stet and tests/) and on copies of the state (tests/copies.tests).
 - `fold_any_order` with states that depend on the order while the answers don't, such as a Set.
 - That an omitted item stays out of its own result when the laws hold only roughly, as for floats.
-- The order of the groups' labels, and `by_label`.
+- Which set and position a `NoSuchItem` names, and that a negative radius panics.
+- The number of guards that `stet add` reports, and that your own `stet prove` doesn't have to
+  repeat the package's proofs (test/caller.sh).

@@ -16,8 +16,8 @@ pub port Unknown {
   key_of(item: Int) pure -> Int
 }
 
-// These claims cover the guards that remain in the package's code. Halving recurses, but at most 57
-// deep.
+// The claims that a call never panics cover the guards that remain in the package's code. Halving
+// recurses, but at most 57 deep.
 
 pub fn each_item(items: [Int]) -> Omissions<Int, Int> {
   claim never panics
