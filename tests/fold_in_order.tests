@@ -75,3 +75,11 @@ test "a failure in one omission fails the whole call" {
   (amounts[5], amounts[69]) = (10, -4)
   expect allbut.each_item(amounts).fold_in_order(0, post) fails Overdrawn {}
 }
+
+test "the state may be an array of two megabytes" {
+  items = List.filled_by(100, at => at)
+  results = allbut
+    .each_group(items, n => n % 50)
+    .fold_in_order([0; 250_000], (edit counts, n) => counts[n] += 1, counts => counts[..100].sum())
+  expect results.overall == 100 and results.without == List.filled(50, 98)
+}
