@@ -17,26 +17,28 @@ fn omissions_of(items: [Int], kind: Kind) -> Omissions<Int, Int> {
   }
 }
 
-fn fold(omissions: Omissions<Int, Int>, method: Method, empty: List<u8>) {
+// The bulk is a List or an array.
+data State<Bulk> { bulk: Bulk, sum: Int = 0 }
+
+fn add<Bulk>(edit state: State<Bulk>, item: Int) { state.sum += item }
+
+fn fold<Bulk: Copy>(omissions: Omissions<Int, Int>, method: Method, empty: State<Bulk>) {
   _ = match method {
-    :in_order => omissions.fold_in_order(empty, (edit table, n) => table[n] = 1, table => table[0])
-    :any_order =>
-      omissions.fold_any_order(empty, (edit table, n) => table[n] = 1, table => table[0])
+    :in_order => omissions.fold_in_order(empty, add, state => state.sum)
+    :any_order => omissions.fold_any_order(empty, add, state => state.sum)
   }
 }
 
-// Whether the fold can run with room for this many copies.
-fn fits(copies: Int, omissions: Omissions<Int, Int>, method: Method) -> Bool {
-  empty = List.filled(state_bytes, u8(1))
+// Whether some work can run with room for this many copies, on the heap and the stack together.
+fn runs_in(copies: Int, work: concurrent fn()) -> Bool {
   limits = tasks.Limits { memory: copies * state_bytes + state_bytes / 2 }
-  tasks.isolated(
-    limits,
-    () => fold(omissions, method, empty),
-  ) catch tasks.StopReport { reason: :memory, .. } {
-    return false
-  }
-
+  tasks.isolated(limits, work) catch tasks.StopReport { reason: :memory, .. } { return false }
   true
+}
+
+fn fits(copies: Int, omissions: Omissions<Int, Int>, method: Method) -> Bool {
+  empty = State { bulk: List.filled(state_bytes, u8(1)) }
+  runs_in(copies, () => fold(omissions, method, empty))
 }
 
 // log2, rounded up.
@@ -45,7 +47,8 @@ fn halvings(count: Size) -> Int { u64(max(count - 1, 0)).bit_width() }
 test "a fold makes two copies for each omission in order, and one in any order" {
   (count, method) = (each(0, 1, 7, 64, 103), each(Method.all))
   items = List.filled_by(count, at => at)
-  (omissions, empty) = (omissions_of(items, each(Kind.all)), List.filled(state_bytes, u8(1)))
+  (omissions, empty) =
+    (omissions_of(items, each(Kind.all)), State { bulk: List.filled(state_bytes, u8(1)) })
   copies = sim.bytes_allocated(() => fold(omissions, method, empty)) / state_bytes
   expect count < copies <= (count + 1) * if method is :in_order { 2 } else { 1 }
 }
@@ -55,6 +58,14 @@ test "a fold holds 34 copies at once in order, and one for each halving in any o
   omissions = omissions_of(items, each(Kind.all))
   expect fits(min(items.size, 32) + 2, omissions, :in_order)
   expect fits(halvings(items.size) + 2, omissions, :any_order)
+}
+
+test "an array takes the same room, apart from a few copies that are passed on the stack" {
+  items = List.filled_by(each(1, 7, 64, 103), at => at)
+  (omissions, empty) = (omissions_of(items, each(Kind.all)), State { bulk: [u8(1); state_bytes] })
+  method = each(Method.all)
+  held = if method is :in_order { 34 } else { 3 * halvings(items.size) + 2 }
+  expect runs_in(held + 10, () => fold(omissions, method, empty))
 }
 
 test "groups that keep growing are held to a bound on their items" {
