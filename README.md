@@ -101,6 +101,9 @@ The folds need at most this many copies of the state. Those that you keep as ans
 | `fold_in_order` | 2m + 2 | 34 |
 | `fold_any_order` | m + 1 | log2 m + 2, or 4 log2 n + 2 for groups, which are halved by their sizes |
 
+An array in the state is also copied whenever the state is moved. So leave room on the stack for ten
+such states, and in `fold_any_order` for three more at each halving. A List needs no such room.
+
 ## Speed
 bench/load.stet times these jobs, from choosing the omissions to listing the influential ones. The
 times are from a shared x86-64 machine with AVX-512. Your functions are called one at a time, and

@@ -1,5 +1,8 @@
 // Adds items to several states side by side. A single fold has to wait for each step before the
 // next, but a row's steps overlap, and become vector instructions if the states are numbers.
+//
+// A row is kept in a List, and edited there. A state may be a large array, so an array of states
+// could overflow the stack.
 
 import cpu/simd512
 import ./folding { after_adding }
@@ -10,38 +13,35 @@ pub const narrow = 4
 
 // Adds the items, in order, to each state.
 internal simd fn add_all<lanes, State: Copy, Item, E>(
-  take states: [State; lanes],
+  edit row: [State],
   items: [Item],
   add: fn(edit State, Item) fails E,
-) -> [State; lanes] fails E {
-  claim if succeeds { have_added(result, states, items, add) }
+) fails E {
+  require row.size == lanes
+  claim if succeeds { have_added(row, old row, items, add) }
 
   simd512.enable()
-  var row = states
-  for item in items { add_to_row(edit row, item, add) }
-
-  row
+  for item in items { add_to_row<lanes, State, Item, E>(edit row, item, add) }
 }
 
 // The same, but each item has a mask in `skips`, with a bit for each lane that doesn't get it.
 internal simd fn add_unskipped<lanes, State: Copy, Item, E>(
-  take states: [State; lanes],
+  edit row: [State],
   items: [Item],
   skips: [u32],
   add: fn(edit State, Item) fails E,
-) -> [State; lanes] fails E {
-  require skips.size == items.size, lanes <= wide
-  claim if succeeds { have_added_unskipped(result, states, items, skips, add) }
+) fails E {
+  require skips.size == items.size, row.size == lanes, lanes <= wide
+  claim if succeeds { have_added_unskipped(row, old row, items, skips, add) }
 
   simd512.enable()
-  spec before = states
-  var row = states
+  spec before = row
   for at, item in items {
     invariant have_added_unskipped(row, before, items[..at], skips, add)
 
     skip = skips[at]
     if skip == 0 {
-      add_to_row(edit row, item, add)
+      add_to_row<lanes, State, Item, E>(edit row, item, add)
     } else {
       for lane in 0..lanes {
         invariant have_added_unskipped(row[..lane], before[..lane], items[..at + 1], skips, add)
@@ -50,15 +50,14 @@ internal simd fn add_unskipped<lanes, State: Copy, Item, E>(
       }
     }
   }
-
-  row
 }
 
 inline fn add_to_row<lanes, State: Copy, Item, E>(
-  edit row: [State; lanes],
+  edit row: [State],
   item: Item,
   add: fn(edit State, Item) fails E,
 ) fails E {
+  require row.size == lanes
   claim if succeeds { have_added(row, old row, [item], add) }
 
   for lane in 0..lanes { add(edit row[lane], item) }

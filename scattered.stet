@@ -391,21 +391,21 @@ inline fn fold_row<lanes, Item, State: Copy, Answer: Copy + Owned, E>(
   chosen = order[..lanes]
   start = chosen[0].0
   prefix.extend_to(start, items, add, empty)
-  var prefixes = [prefix.state; lanes]
+  var row = List.filled(lanes, prefix.state)
   for lane in 1..lanes {
     invariant if was_right {
-      prefix.is_of(items, empty, add) and are_prefixes(prefixes[..lane], chosen, items, empty, add)
+      prefix.is_of(items, empty, add) and are_prefixes(row[..lane], chosen, items, empty, add)
     }
 
     prefix.extend_to(chosen[lane].0, items, add, empty)
-    prefixes[lane] = prefix.state
+    row[lane] = prefix.state
   }
 
   skips = skips_of(chosen, omitted, items.size)
-  spec started = prefixes
-  finished = rows.add_unskipped(prefixes, items[start..], skips, add)
-  proof finish_row(started, finished, chosen, skips, items, omitted, empty, add)
-  for lane, state in take finished {
+  spec started = row
+  rows.add_unskipped<lanes, State, Item, E>(edit row, items[start..], skips, add)
+  proof finish_row(started, row, chosen, skips, items, omitted, empty, add)
+  for lane, state in take row {
     invariant if was_right {
       is_partway(without, prefix, order[lane..], items, omitted, empty, add, answer_of)
     }

@@ -177,7 +177,7 @@ fn fold_rows<lanes, Item, State: Copy, Answer: Copy + Owned, E>(
 
     // Each state is brought to the end of the row's last window, and then they go on together.
     together = window_end(first + lanes - 1, radius, items.size)
-    var row = [prefix; lanes]
+    var row = List.filled(lanes, prefix)
     for lane in 0..lanes {
       invariant if was_right {
         identical(prefix, after_adding(empty, items[..max(first + lane - radius, 0)], add))
@@ -201,9 +201,9 @@ fn fold_rows<lanes, Item, State: Copy, Answer: Copy + Owned, E>(
     }
 
     spec started = row
-    finished = rows.add_all(row, items[together..], add)
-    proof finish_row(started, finished, first, items, together, radius, empty, add)
-    for lane, state in take finished {
+    rows.add_all<lanes, State, Item, E>(edit row, items[together..], add)
+    proof finish_row(started, row, first, items, together, radius, empty, add)
+    for lane, state in take row {
       invariant without.size == first + lane
       invariant if was_right { are_answers(without, items, radius, empty, add, answer_of) }
 
