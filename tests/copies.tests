@@ -53,6 +53,13 @@ test "a fold makes two copies for each omission in order, and one in any order" 
   expect count < copies <= (count + 1) * if method is :in_order { 2 } else { 1 }
 }
 
+test "keeping the groups' states as their answers takes no more copies than the bound" {
+  items = List.filled_by(64, at => at)
+  (groups, empty) = (omissions_of(items, :group), State { bulk: List.filled(state_bytes, u8(1)) })
+  bytes = sim.bytes_allocated(() => { _ = groups.fold_in_order(empty, add) })
+  expect bytes / state_bytes <= 2 * 64 + 2
+}
+
 test "a fold holds 34 copies at once in order, and one for each halving in any order" {
   items = List.filled_by(each(1, 7, 64, 103), at => at)
   omissions = omissions_of(items, each(Kind.all))
