@@ -29,6 +29,13 @@ fn fold<Bulk: Copy>(omissions: Omissions<Int, Int>, method: Method, empty: State
   }
 }
 
+fn fold_keeping_states(omissions: Omissions<Int, Int>, method: Method, empty: State<List<u8>>) {
+  _ = match method {
+    :in_order => omissions.fold_in_order(empty, add)
+    :any_order => omissions.fold_any_order(empty, add)
+  }
+}
+
 // Whether some work can run with room for this many copies, on the heap and the stack together.
 fn runs_in(copies: Int, work: concurrent fn()) -> Bool {
   limits = tasks.Limits { memory: copies * state_bytes + state_bytes / 2 }
@@ -65,6 +72,21 @@ test "a fold holds 34 copies at once in order, and one for each halving in any o
   omissions = omissions_of(items, each(Kind.all))
   expect fits(min(items.size, 32) + 2, omissions, :in_order)
   expect fits(halvings(items.size) + 2, omissions, :any_order)
+}
+
+test "states that are kept as answers stay held, and take nothing more" {
+  (count, method) = (each(0, 1, 7, 64, 103), each(Method.all))
+  items = List.filled_by(count, at => at)
+  omissions = omissions_of(items, each(Kind.all))
+  empty = State { bulk: List.filled(state_bytes, u8(1)) }
+  (made, held) = match method {
+    :in_order => (2 * count + 2, 34)
+    :any_order => (count + 1, halvings(count) + 2)
+  }
+
+  copies = sim.bytes_allocated(() => fold_keeping_states(omissions, method, empty)) / state_bytes
+  expect count < copies <= made
+  expect runs_in(held + count + 1, () => fold_keeping_states(omissions, method, empty))
 }
 
 test "an array takes the same room, apart from a few copies that are passed on the stack" {
