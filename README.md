@@ -98,7 +98,7 @@ The folds need at most this many copies of the state. Those that you keep as ans
 
 | | Made | Held at once |
 |-|-|-|
-| `fold_in_order` | 2m + 2 | 34 |
+| `fold_in_order` | m + 2, or 2m + 2 if the states are the answers | 34 |
 | `fold_any_order` | m + 1 | log2 m + 2, or 4 log2 n + 2 for groups, which are halved by their sizes |
 
 An array in the state is also copied whenever the state is moved. So leave room on the stack for ten

@@ -202,7 +202,7 @@ pub fn Omissions.combine_by<Item, Label: Copy, Value: Copy + Owned, E>(
 // Adds the remaining items of each omission to a copy of `empty`, in their original order, and
 // keeps what `answer_of` makes of that state. It's right for any `add`, but can only share the work
 // before each omission, so n omissions of n items take about n * n / 2 calls of `add`. It works on
-// up to 32 omissions side by side, so it holds up to 34 copies of the state, of about 2n in all.
+// up to 32 omissions side by side, so it holds up to 34 copies of the state, of about n in all.
 pub fn Omissions.fold_in_order<Item, Label: Copy, State: Copy, Answer: Copy + Owned, E>(
   take self,
   empty: State,

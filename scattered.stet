@@ -389,21 +389,21 @@ inline fn fold_row<lanes, Item, State: Copy, Answer: Copy + Owned, E>(
   }
 
   chosen = order[..lanes]
-  start = chosen[0].0
-  prefix.extend_to(start, items, add, empty)
-  var row = List.filled(lanes, prefix.state)
-  for lane in 1..lanes {
+  var row = List<State>()
+  row.reserve_exact(lanes)
+  for lane in 0..lanes {
+    invariant row.size == lane and prefix.precedes(order[lane..])
     invariant if was_right {
-      prefix.is_of(items, empty, add) and are_prefixes(row[..lane], chosen, items, empty, add)
+      prefix.is_of(items, empty, add) and are_prefixes(row, chosen, items, empty, add)
     }
 
     prefix.extend_to(chosen[lane].0, items, add, empty)
-    row[lane] = prefix.state
+    row.push(prefix.state)
   }
 
   skips = skips_of(chosen, omitted, items.size)
   spec started = row
-  rows.add_unskipped<lanes, State, Item, E>(edit row, items[start..], skips, add)
+  rows.add_unskipped<lanes, State, Item, E>(edit row, items[chosen[0].0..], skips, add)
   proof finish_row(started, row, chosen, skips, items, omitted, empty, add)
   for lane, state in take row {
     invariant if was_right {

@@ -177,15 +177,16 @@ fn fold_rows<lanes, Item, State: Copy, Answer: Copy + Owned, E>(
 
     // Each state is brought to the end of the row's last window, and then they go on together.
     together = window_end(first + lanes - 1, radius, items.size)
-    var row = List.filled(lanes, prefix)
+    var row = List<State>()
+    row.reserve_exact(lanes)
     for lane in 0..lanes {
+      invariant row.size == lane
       invariant if was_right {
         identical(prefix, after_adding(empty, items[..max(first + lane - radius, 0)], add))
       }
 
-      invariant if lane == 0 { identical(row[0], prefix) }
       invariant if was_right {
-        are_states(row[..lane], first, items[..together], radius, empty, add)
+        are_states(row, first, items[..together], radius, empty, add)
       }
 
       center = first + lane
@@ -195,7 +196,7 @@ fn fold_rows<lanes, Item, State: Copy, Answer: Copy + Owned, E>(
         items[window_end(center, radius, items.size)..together],
         add,
       )
-      if lane > 0 { row[lane] = prefix }
+      row.push(prefix)
       add_all(edit row[lane], items[window_end(center, radius, items.size)..together], add)
       if center >= radius { add(edit prefix, items[center - radius]) }
     }

@@ -51,13 +51,13 @@ fn fits(copies: Int, omissions: Omissions<Int, Int>, method: Method) -> Bool {
 // log2, rounded up.
 fn halvings(count: Size) -> Int { u64(max(count - 1, 0)).bit_width() }
 
-test "a fold makes two copies for each omission in order, and one in any order" {
+test "a fold makes one copy for each omission" {
   (count, method) = (each(0, 1, 7, 64, 103), each(Method.all))
   items = List.filled_by(count, at => at)
   (omissions, empty) =
     (omissions_of(items, each(Kind.all)), State { bulk: List.filled(state_bytes, u8(1)) })
   copies = sim.bytes_allocated(() => fold(omissions, method, empty)) / state_bytes
-  expect count < copies <= (count + 1) * if method is :in_order { 2 } else { 1 }
+  expect count < copies <= count + if method is :in_order { 2 } else { 1 }
 }
 
 test "keeping the groups' states as their answers takes no more copies than the bound" {
