@@ -20,6 +20,14 @@ fn check(name: Str, omissions: Omissions<Int, Int>, omitted_sum: fn(Int) -> Int)
   }
 }
 
+// This is for omissions that leave few items after they start, since those can't be shared.
+fn check_in_order(name: Str, omissions: Omissions<Int, Int>) {
+  start = Clock.monotonic()
+  folded = omissions.fold_in_order(0, (edit sum, n) => sum += n)
+  Console.print("{name}: fold_in_order {Clock.monotonic() - start}")
+  if folded != omissions.combine(0, (a, b) => a + b) { fail WrongAnswers { name } }
+}
+
 // The sum of the numbers `from..to`.
 fn sum_between(from: Int, to: Int) -> Int { (from + to - 1) * (to - from) / 2 }
 
@@ -41,4 +49,6 @@ fn main() {
 
   mirrored = List.filled_by(size, at => [at, size - 1 - at].list())
   check("pairs", allbut.each_set(items, mirrored), _ => size - 1)
+
+  check_in_order("late sets", allbut.each_set(items, List.filled(2 * size, [size - 1].list())))
 }
