@@ -50,5 +50,8 @@ fn main() {
   mirrored = List.filled_by(size, at => [at, size - 1 - at].list())
   check("pairs", allbut.each_set(items, mirrored), _ => size - 1)
 
+  check_in_order("wide neighborhoods", allbut.each_neighborhood(items, size - 1000))
+  check_in_order("late groups", allbut.each_group(items, n => max(n, size - 1000)))
+  check_in_order("empty sets", allbut.each_set(items, List.filled(2 * size, List<Int>())))
   check_in_order("late sets", allbut.each_set(items, List.filled(2 * size, [size - 1].list())))
 }
