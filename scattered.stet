@@ -380,7 +380,7 @@ inline fn fold_row<lanes, Item, State: Copy, Answer: Copy + Owned, E>(
 ) fails E {
   require 0 < lanes <= rows.wide, lanes <= order.size
   require without.size == omitted.count()
-  require order.all(entry => entry.0 < items.size and entry.1 < omitted.count())
+  require order[..lanes].all(entry => entry.0 < items.size and entry.1 < omitted.count())
   proved require omitted.are_valid(items.size), is_by_start(order, omitted), prefix.precedes(order)
   spec was_right = is_partway(old without, old prefix, order, items, omitted, empty, add, answer_of)
   claim if succeeds { prefix.precedes(order[lanes..]) }
