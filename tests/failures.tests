@@ -1,4 +1,5 @@
 import allbut { Omissions }
+import sim
 
 type Kind = item | neighborhood | group | set
 type Method = combine | combine_by | fold_in_order | fold_any_order
@@ -39,4 +40,49 @@ test "a failure reaches the caller early or late, from any method, for any kind 
     call = 1 + (calls - 1) * part / 50
     expect run(omissions, method, call) fails refusal and refusal == Refused { call }
   }
+}
+
+// A balance can't be overdrawn, so whether a fold fails depends on the items and their order.
+data Overdrawn {}
+
+fn post(edit balance: Int, amount: Int) {
+  if balance + amount < 0 { fail Overdrawn {} }
+  balance += amount
+}
+
+// The least that a plain fold has to start with.
+fn needed(amounts: [Int], is_omitted: fn(Int) -> Bool) -> Int {
+  var balance = 0, lowest = 0
+  for at, amount in amounts {
+    if not is_omitted(at) { balance += amount }
+    lowest = min(lowest, balance)
+  }
+
+  -lowest
+}
+
+fn needs_no_more(omissions: Omissions<Int, Int>, omits: fn(label: Int, at: Int) -> Bool) {
+  var enough = needed(omissions.items, _ => false)
+  for label in omissions.labels {
+    enough = max(enough, needed(omissions.items, at => omits(label, at)))
+  }
+
+  expect omissions.fold_in_order(enough, post).overall == enough + omissions.items.sum()
+  if enough > 0 {
+    expect omissions.fold_in_order(enough - 1, post) fails Overdrawn {}
+  }
+}
+
+// The claims only cover calls that succeed, so they'd allow an extra `add` that fails.
+test "fold_in_order fails just when starting over for each omission would" (last: u8) {
+  amounts = List.filled_by(Int(last) + 1, _ => Sim.below(81) - 40)
+  radius = Sim.below(4)
+  sets =
+    List.filled_by(Sim.below(45), _ => List.filled_by(Sim.below(9), _ => Sim.below(amounts.size)))
+  needs_no_more(
+    allbut.each_neighborhood(amounts, radius),
+    (center, at) => (at - center).abs() <= radius,
+  )
+  needs_no_more(allbut.each_group(amounts, n => n), (key, at) => amounts[at] == key)
+  needs_no_more(allbut.each_set(amounts, sets), (number, at) => sets[number].has(at))
 }
