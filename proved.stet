@@ -108,6 +108,30 @@ spec fn is_lawful(method: Method) -> Bool {
   }
 }
 
+// Most claims only apply if a law holds. If its definition asked for more than README.md does, they
+// would still be proved, though they might cover no real function.
+pub proof fn the_laws_ask_for_nothing_more() {
+  spec regroups = every a: Int {
+    every b: Int {
+      every c: Int {
+        Unknown.step(Unknown.step(a, b), c) == Unknown.step(a, Unknown.step(b, c))
+      }
+    }
+  }
+
+  spec reorders = every state: Int {
+    every a: Int {
+      every b: Int {
+        Unknown.step(Unknown.step(state, a), b) == Unknown.step(Unknown.step(state, b), a)
+      }
+    }
+  }
+
+  claim if regroups { is_lawful(:combine) and is_lawful(:combine_by) }
+  claim if reorders { is_lawful(:fold_any_order) }
+  claim is_lawful(:fold_in_order)
+}
+
 fn answers(omissions: Omissions<Int, Int>, empty: Int, method: Method) -> List<Int> {
   match method {
     :combine => combine(omissions, empty).without
