@@ -88,9 +88,12 @@ Neighborhoods take no more calls than single items. For groups and sets, your fu
 | More groups | 36n + 32m | The same |
 | Sets | 4n + 32 (k + m) | 2n + k log2 m |
 
-Sets only come near that many joins if their positions are about 32 apart. The joins are also at
-most 8n, and then four for each run of items that a set leaves, or the run's length if that's 32 or
-less. On 200,000 items, 16 groups taken in turn need 2.5 million joins, 500 need 1.3 million and
+`fold_in_order` adds up to (m + 2) n times, which is no better than starting over if each omission
+begins early in the list.
+
+Sets only come near their bound on joins if their positions are about 32 apart. The joins are also
+at most 8n, and then four for each run of items that a set leaves, or the run's length if that's 32
+or less. On 200,000 items, 16 groups taken in turn need 2.5 million joins, 500 need 1.3 million and
 65,535 need 4.3 million. 200,000 sets of ten need 9.3 million if their positions are random, and
 18.8 million if they're 16 apart.
 

@@ -32,8 +32,33 @@ fn count_adds(omissions: Omissions<Int, Int>) -> Int {
   adds
 }
 
+fn count_adds_in_order(omissions: Omissions<Int, Int>) -> Int {
+  var adds = 0
+  _ = omissions.fold_in_order(0, (edit _, _) => adds += 1)
+  adds
+}
+
 // log2, rounded up.
 fn halvings(count: Size) -> Int { u64(max(count - 1, 0)).bit_width() }
+
+fn check_neighborhoods(n: Size, radius: Size) {
+  items = List.filled(n, 0)
+  (singly, wider) = (allbut.each_item(items), allbut.each_neighborhood(items, radius))
+  name = "{n} items, radius {radius}"
+  check("joins, {name}", count_joins(wider), min(count_joins(singly), 3 * n))
+  check("adds, {name}", count_adds(wider), min(count_adds(singly), n * halvings(n) + 1))
+  in_order = min(count_adds_in_order(singly), n * (n + 3) / 2)
+  check("adds in order, {name}", count_adds_in_order(wider), in_order)
+}
+
+fn check_in_order(name: Str, omissions: Omissions<Int, Int>) {
+  bound = (omissions.labels.size + 2) * omissions.items.size
+
+  // The largest cases would take minutes.
+  if bound < 10_000_000 {
+    check("adds in order, {name}", count_adds_in_order(omissions), bound)
+  }
+}
 
 fn check_groups(name: Str, keys: [Int]) {
   groups = allbut.each_group(keys, key => key)
@@ -41,6 +66,7 @@ fn check_groups(name: Str, keys: [Int]) {
   bound = if m < 65_536 { 14 * n + m.isqrt() * n / 16 + 2 * m + 200 } else { 4 * n + 32 * (n + m) }
   check("joins, {n} items, {m} groups {name}", count_joins(groups), bound)
   check("adds, {n} items, {m} groups {name}", count_adds(groups), n * (2 + 2 * halvings(m)))
+  check_in_order("{n} items, {m} groups {name}", groups)
 }
 
 fn check_sets(name: Str, n: Size, sets: [List<Int>]) {
@@ -54,6 +80,7 @@ fn check_sets(name: Str, n: Size, sets: [List<Int>]) {
     8 * n + sets.sum(set => cost_of_runs(set, n)),
   )
   check("adds, {n} items, {m} sets {name}", count_adds(omissions), 2 * n + k * halvings(m))
+  check_in_order("{n} items, {m} sets {name}", omissions)
 }
 
 // Each run that a set leaves may take a join for each item if it's short, and otherwise four.
@@ -106,6 +133,7 @@ fn try_sets(size: Size, count: Size, length: Size, edit rng: random.Rng) {
 fn main() {
   var rng = random.new(1)
   for size in List.filled_by(100, at => at + 1) + [1023, 1024, 1025, 1056, 5000] {
+    for radius in [0, 1, 2, 16, size / 2, size] { check_neighborhoods(size, radius) }
     for count in [1, 2, 3, 16, 17, 18, 33, 256, size] {
       try_groups(size, count, edit rng)
       for length in [0, 1, 2, 40] { try_sets(size, count, length, edit rng) }
