@@ -61,6 +61,11 @@ turns each finished state into its answer, so that large states needn't all be k
 
 Nothing checks what you declare. If it's untrue, the results may differ from a plain fold's.
 
+**`combine`, `combine_by` and `fold_any_order` can overflow or fail where a plain fold wouldn't,**
+since they put together runs of items without what comes before them. The product of two zeros and
+then thirty tens is 0 without any one of them, but the tens alone overflow. If each result fits, the
+wrapping `+%` and `*%` give the exact answers. `fold_in_order` only fails if a plain fold would.
+
 **A state that grows makes a fold take about quadratic time.** Both folds copy the state for each
 omission, and a copy takes longer as it grows. With the example's Set, `fold_any_order` takes 0.4 s
 on 20,000 different scores left out singly, and 7 s on 80,000. So use such a state only with few
@@ -76,7 +81,12 @@ omissions or few different values. The same goes for a result that grows, such a
 | `influential_by(differs)` | The same, by your own `differs(overall, without)` |
 
 Sums of floats round differently when they're regrouped, so give `influential_by` a tolerance for
-those.
+those. A NaN equals nothing, so if `overall` is or holds one, `influential` lists every omission,
+while a plain tolerance lists none. This allows for rounding, and finds the item that causes a NaN:
+
+```stet fragment
+results.influential_by((a, b) => a.is_nan() != b.is_nan() or (a - b).abs() > 1e-9)
+```
 
 ## Costs
 Here there are n items and m omissions, the sets have k positions in all, and log2 is rounded up.
@@ -143,11 +153,17 @@ allbut.stet and proved.stet.
   ones ends, and can't otherwise panic, unless its radius is negative or memory or stack runs out.
 
 ## What's only tested
-- Other types, and functions of yours that fail or have effects. The tests compare the results with
-  starting over for each omission, and see that a failure reaches you.
+- Other types, and functions of yours that can fail, can panic or have effects. That includes `+`
+  and `*`, which can overflow. The tests compare the results with starting over for each omission,
+  and see that a failure reaches you, and that `fold_in_order` fails just when a plain fold would.
 - The bounds on calls (test/calls.stet and tests/) and on copies of the state (tests/copies.tests).
 - `fold_any_order` with states that depend on the order while the answers don't, such as a Set.
 - That an omitted item stays out of its own result when the laws hold only roughly, as for floats.
 - Which set and position a `NoSuchItem` names, and that a negative radius panics.
 - The number of guards that `stet add` reports, and that your own `stet prove` doesn't have to
-  repeat the package's proofs (test/caller.sh).
+  repeat the package's proofs if you claim nothing about its results (test/caller.sh).
+
+## Your own proofs
+If a claim of yours relies on the package, your first `stet prove` repeats some of its proofs, which
+takes up to a minute. Code under `must only panic explicitly` can call it. Code under
+`must not panic` can't be released if it does, since that check doesn't prove all of the 15 guards.

@@ -40,3 +40,16 @@ test "the items needn't be copyable" {
   expect omissions.combine_by(voucher => voucher.cents, 0, max).without == [20, 5]
   expect omissions.fold_any_order(0, (edit sum, voucher) => sum += voucher.cents).without == [20, 5]
 }
+
+data TooLarge {}
+
+fn multiply(a: Int, b: Int) -> Int { a.checked_mul(b) else fail TooLarge {} }
+
+test "zeros keep a plain product from overflowing, but not the runs that are shared" {
+  factors = [0, 0].list() + List.filled(30, 10)
+  omissions = allbut.each_item(factors)
+  expect omissions.fold_in_order(1, (edit product, n) => product = multiply(product, n)).without
+    == List.filled(32, 0)
+  expect omissions.combine(1, multiply) fails TooLarge {}
+  expect omissions.combine(1, (a, b) => a *% b).without == List.filled(32, 0)
+}

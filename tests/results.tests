@@ -20,6 +20,12 @@ test "a tolerance keeps the rounding of floats from counting as influence" {
   expect results.influential_by((overall, without) => (overall - without).abs() > 1e-9) == [1, 2, 3]
 }
 
+test "an overall NaN equals no answer, and README.md's test finds the item that causes it" {
+  results = allbut.each_item([1.0, 0.0 / 0.0, 2.0]).combine(0.0, (a, b) => a + b)
+  expect results.influential() == [0, 1, 2]
+  expect results.influential_by((a, b) => a.is_nan() != b.is_nan() or (a - b).abs() > 1e-9) == [1]
+}
+
 test "the test for a change is given the overall answer first" {
   results = allbut.each_item([5, -2, 0]).combine(0, (a, b) => a + b)
   expect results.influential_by((overall, without) => without > overall) == [1]
