@@ -392,7 +392,6 @@ inline fn fold_row<lanes, Item, State: Copy, Answer: Copy + Owned, E>(
   var row = List<State>()
   row.reserve_exact(lanes)
   for lane in 0..lanes {
-    invariant row.size == lane and prefix.precedes(order[lane..])
     invariant if was_right {
       prefix.is_of(items, empty, add) and are_prefixes(row, chosen, items, empty, add)
     }

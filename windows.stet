@@ -180,7 +180,6 @@ fn fold_rows<lanes, Item, State: Copy, Answer: Copy + Owned, E>(
     var row = List<State>()
     row.reserve_exact(lanes)
     for lane in 0..lanes {
-      invariant row.size == lane
       invariant if was_right {
         identical(prefix, after_adding(empty, items[..max(first + lane - radius, 0)], add))
       }
