@@ -130,7 +130,7 @@ only `each_set` uses other cores, to sort its sets.
 | The highest value outside each of 200,000 nodes and its ten or so neighbors | 22 ms |
 | 200,000 small matrices multiplied without each one, or without each of 500 groups | 4 or 10 ms |
 | 2,000 goods added in any order to a table of 10,000 cells, without each one | 26 ms |
-| 20,000 flows added in order to a tank, without each one, or without each of 500 groups | 16 or 1 ms |
+| 20,000 flows added in order to a tank, without each one, or without each of 500 groups | 19 or 1 ms |
 
 ## What's proved
 These hold for every list of Ints, with Ints as keys, states and answers, and for any functions of
