@@ -17,7 +17,8 @@ import ./grouped
 import ./groups { Groups }
 import ./positions
 import ./scattered
-import ./sets { Sets }
+import ./sets
+import ./shapes { Shape }
 import ./windows
 
 // Some items, and what to leave out of them in turn. Each omission has a label. It borrows the
@@ -28,26 +29,7 @@ pub type Omissions<Item, Label: Copy> {
   pub readonly labels: List<Label>,
   shape: Shape,
 } where shape.fits(items.size, labels.size)
-  claim match @shape {
-    :windows(_) => true
-    :groups(members, numbers) => groups.are_valid(members, numbers, @items.size)
-    :sets(omitted) => omitted.are_valid(@items.size)
-  }
-
-// Groups are sets that divide the items among them. `numbers` is described in groups.stet.
-type Shape =
-  | windows(radius: Size)
-  | groups(members: Frozen<Sets>, numbers: Frozen<List<u16>>?)
-  | sets(Frozen<Sets>)
-
-// Whether a shape makes `count` omissions of `size` items.
-fn Shape.fits(self, size: Size, count: Size) -> Bool {
-  match self {
-    :windows(_) => count == size
-    :groups(members, some(numbers)) => count == members.count() and numbers.size == size
-    :groups(omitted, _) | :sets(omitted) => count == omitted.count()
-  }
-}
+  claim @shape.is_valid(@items.size)
 
 // `overall` is the answer with nothing left out, and `without[i]` is the answer for the omission
 // that `labels[i]` names.
@@ -301,10 +283,7 @@ pub fn Results.influential_by<Label: Copy, Answer: Copy + Owned, E>(
 pub spec fn Omissions.omits(self, omission: Int, at: Int) -> Bool {
   require 0 <= omission < @labels.size
 
-  match @shape {
-    :windows(radius) => omission - radius <= at <= omission + radius
-    :groups(omitted, _) | :sets(omitted) => omitted.set(omission).has(at)
-  }
+  @shape.omits(omission, at)
 }
 
 // What an omission keeps of a list that has a value for each item, in the original order.
