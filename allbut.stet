@@ -17,6 +17,7 @@ import ./grouped
 import ./groups { Groups }
 import ./positions
 import ./scattered
+import ./search { Named }
 import ./sets
 import ./shapes { Shape }
 import ./windows
@@ -38,6 +39,15 @@ pub data Results<Label: Copy, Answer: Copy + Owned> {
   labels: List<Label>,
   without: List<Answer>,
 } where labels.size == without.size
+
+// What a search found. `without` is the answer with all the omissions that `labels` names left out
+// together, and `put_back[i]` is the answer with just `labels[i]` put back.
+pub data Found<Label: Copy, Answer: Copy + Owned> {
+  overall: Answer,
+  labels: List<Label>,
+  without: Answer,
+  put_back: List<Answer>,
+}
 
 // A set that was given to `each_set` has a position that's outside the list.
 pub data NoSuchItem { set: Int, position: Int }
@@ -234,6 +244,34 @@ pub fn Omissions.fold_any_order<Item, Label: Copy, State: Copy, Answer: Copy + O
   }
 
   Results { overall, labels: @labels, without }
+}
+
+// Searches for omissions that meet `goal(overall, candidate)` when they're left out together, and
+// that don't with any one of them put back. README.md gives the steps. The result has no labels if
+// the overall answer meets the goal, and is none if the search found nothing.
+//
+// The answers are made as in `fold_in_order`, but each try starts over.
+pub fn Omissions.search_fold_in_order<Item, Label: Copy, State: Copy, Answer: Copy + Owned, E>(
+  self,
+  empty: State,
+  add: fn(edit State, Item) fails E,
+  goal: fn(Answer, Answer) -> Bool fails E,
+  answer_of: fn(take State) -> Answer fails E = whole_state,
+) -> Found<Label, Answer>? fails E {
+  overall = answer_of(fold(@items, empty, add))
+  if goal(overall, overall) { return @found(overall, search.no_omission(overall)) }
+  named =
+    try search.fold_in_order(@items, @shape, @labels.size, empty, add, answer_of, goal, overall)
+  @found(overall, named)
+}
+
+fn Omissions.found<Item, Label: Copy, Answer: Copy + Owned>(
+  self,
+  take overall: Answer,
+  take named: Named<Answer>,
+) -> Found<Label, Answer> {
+  Named { out, without, put_back } = take named
+  Found { overall, labels: out.map(omission => @labels[omission]), without, put_back }
 }
 
 // The default for a fold's `answer_of`, which makes the state itself the answer.

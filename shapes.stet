@@ -18,6 +18,52 @@ internal fn Shape.fits(self, size: Size, count: Size) -> Bool {
   }
 }
 
+// The positions that an omission leaves out of `size` items, in order and without repeats.
+internal fn Shape.positions(self, omission: Size, size: Size) -> List<Size> {
+  claim result.all(at => at < size)
+
+  match self {
+    :windows(radius) => run_of(max(omission - radius, 0), min(omission + radius + 1, size))
+    :groups(omitted, _) | :sets(omitted) => members_of(omitted, omission, size)
+  }
+}
+
+// The positions `from..to`.
+internal fn run_of(from: Size, to: Size) -> List<Size> {
+  claim result.all(at => at < to)
+
+  List<Size>.filled_by(max(to - from, 0), k => from + k)
+}
+
+fn members_of(omitted: Sets, number: Size, size: Size) -> List<Size> {
+  require number < omitted.count()
+  claim result.all(at => at < size)
+
+  var members = List<Size>()
+  for slot in omitted.starts[number]..omitted.starts[number + 1] {
+    at = omitted.member_in(slot, 0, size)
+    if members.last() != at { members.push(at) }
+  }
+
+  members
+}
+
+// Says for each item whether it's present while every omission is out.
+internal fn Shape.uncovered(self, size: Size) -> List<Bool> {
+  claim result.size == size
+
+  :sets(omitted) = self else return List.filled(size, false)
+  var present = List.filled(size, true)
+  for number in 0..omitted.count() { mark(edit present, members_of(omitted, number, size), false) }
+  present
+}
+
+internal fn mark(edit present: [Bool], changed: [Size], is_present: Bool) {
+  require changed.all(at => at < present.size)
+
+  for at in changed { present[at] = is_present }
+}
+
 // The claims are written in terms of these definitions, which are never compiled.
 
 pub spec fn Shape.is_valid(self, size: Int) -> Bool {

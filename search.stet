@@ -1,0 +1,103 @@
+// Searches for omissions that meet a goal when they're left out together, by README.md's steps.
+
+import ./passes { Passes }
+import ./shapes { Shape, mark }
+
+// The numbers of the omissions that a search names, the answer without them all, and the answer
+// with each one put back.
+pub data Named<Answer: Copy + Owned> { out: List<Size>, without: Answer, put_back: List<Answer> }
+
+// What step 1 names.
+internal fn no_omission<Answer: Copy + Owned>(overall: Answer) -> Named<Answer> {
+  Named { out: [], without: overall, put_back: [] }
+}
+
+// What step 2 names.
+fn one_omission<Answer: Copy + Owned>(
+  omission: Size,
+  take without: Answer,
+  overall: Answer,
+) -> Named<Answer> {
+  Named { out: [omission], without, put_back: [overall] }
+}
+
+// Step 3, partway through. `met` is the latest answer that met the goal, and `missed` has those
+// that didn't in this pass. So once a pass puts nothing back, they're the search's results.
+type Search<Answer: Copy + Owned> { passes: Passes, met: Answer? = none, missed: List<Answer> = [] }
+
+// Records the answer with the next omission put back, and moves on.
+fn Search.record(edit self, take answer: Answer, is_met: Bool) {
+  require not @passes.are_over()
+
+  if is_met { @met = answer } else { @missed.push(answer) }
+  @passes.advance(is_met)
+  if @passes.next == 0 { @missed.clear() }
+}
+
+// Step 4. `all_out` is the state with every omission out. Its answer is only made if nothing was
+// put back, since it may have none, as with a mean of no items.
+fn Search.finish<Answer: Copy + Owned, State: Copy, E>(
+  take self,
+  all_out: fn() -> State fails E,
+  answer_of: fn(take State) -> Answer fails E,
+  goal: fn(Answer, Answer) -> Bool fails E,
+  overall: Answer,
+) -> Named<Answer>? fails E {
+  if @met is some(without) {
+    return Named { out: @passes.out, without, put_back: @missed }
+  }
+
+  without = answer_of(all_out())
+  if not goal(overall, without) { return none }
+  Named { out: @passes.out, without, put_back: @missed }
+}
+
+// Steps 2 to 4. Each try starts over, so this makes no fold that the steps don't ask for.
+internal fn fold_in_order<Item, State: Copy, Answer: Copy + Owned, E>(
+  items: [Item],
+  shape: Shape,
+  count: Size,
+  empty: State,
+  add: fn(edit State, Item) fails E,
+  answer_of: fn(take State) -> Answer fails E,
+  goal: fn(Answer, Answer) -> Bool fails E,
+  overall: Answer,
+) -> Named<Answer>? fails E {
+  var present = List.filled(items.size, true)
+  for omission in 0..count {
+    omitted = shape.positions(omission, items.size)
+    mark(edit present, omitted, false)
+    answer = answer_of(fold_present(items, present, empty, add))
+    if goal(overall, answer) { return one_omission(omission, answer, overall) }
+    mark(edit present, omitted, true)
+  }
+
+  present = shape.uncovered(items.size)
+  var search = Search<Answer> { passes: Passes.new(shape, items.size, count) }
+  while not search.passes.are_over() {
+    returning = search.passes.returning()
+    mark(edit present, returning, true)
+    answer = answer_of(fold_present(items, present, empty, add))
+    is_met = goal(overall, answer)
+    if not is_met { mark(edit present, returning, false) }
+    search.record(answer, is_met)
+  }
+
+  search.finish(() => fold_present(items, present, empty, add), answer_of, goal, overall)
+}
+
+fn fold_present<Item, State: Copy, E>(
+  items: [Item],
+  present: [Bool],
+  empty: State,
+  add: fn(edit State, Item) fails E,
+) -> State fails E {
+  require present.size == items.size
+
+  var state = copy empty
+  for at, item in items {
+    if present[at] { add(edit state, item) }
+  }
+
+  state
+}

@@ -1,0 +1,29 @@
+// The search's four steps, as README.md words them. It starts over for each answer, and calls
+// nothing in the package.
+
+// Returns the omissions that are named, or none if the search finds nothing. `meets` says whether
+// leaving out some omissions together meets the goal.
+pub fn named(count: Size, meets: fn([Int]) -> Bool) -> List<Int>? {
+  if meets([]) { return List<Int>() }
+  for omission in 0..count {
+    if meets([omission]) { return [omission].list() }
+  }
+
+  var out = List.filled_by(count, omission => omission), is_met = false
+  loop {
+    before = copy out
+    for omission in before {
+      others = out.filter(other => other != omission)
+      if meets(others) { (out, is_met) = (others, true) }
+    }
+
+    if out == before { break }
+  }
+
+  if is_met or meets(out) { out } else { none }
+}
+
+// The positions of the items that are present while some omissions are out.
+pub fn present(size: Size, out: [Int], omits: fn(omission: Int, at: Int) -> Bool) -> List<Int> {
+  List.filled_by(size, at => at).filter(at => not out.any(omission => omits(omission, at)))
+}

@@ -1,0 +1,94 @@
+// Compares each search with the model. The items are their own positions, and an answer lists
+// those that were used, after the empty value's -1.
+import allbut { Found, Omissions }
+import sim
+import ./search_model
+
+type Method = fold_in_order
+
+const empty: List<Int> = [-1]
+
+fn search(
+  omissions: Omissions<Int, Int>,
+  method: Method,
+  goal: fn(List<Int>, List<Int>) -> Bool,
+) -> Found<Int, List<Int>>? {
+  match method {
+    :fold_in_order => omissions.search_fold_in_order(empty, (edit used, at) => used.push(at), goal)
+  }
+}
+
+// It asks for enough items to be absent, and then for a lucky hash, so that putting an omission
+// back can help as well as harm.
+data Goal { absent: Int, odds: Int, salt: Int }
+
+fn Goal.is_met(self, overall: [Int], answer: [Int]) -> Bool {
+  var hash = @salt
+  for at in answer { hash = (hash * 31 + at + 2) % 1009 }
+  overall.size - answer.size >= @absent and hash % @odds == 0
+}
+
+fn compare(omissions: Omissions<Int, Int>, omits: fn(label: Int, at: Int) -> Bool) {
+  (size, labels) = (omissions.items.size, omissions.labels)
+  goal = Goal { absent: Sim.below(size + 1), odds: 1 + Sim.below(4), salt: Sim.below(1009) }
+  overall = answer_without(omissions, [], omits)
+  var tried = List<List<Int>>()
+  named = search_model.named(labels.size, out => {
+    answer = answer_without(omissions, out, omits)
+    tried.push(answer)
+    goal.is_met(overall, answer)
+  })
+
+  expected = named.map(out => Found {
+    overall,
+    labels: out.map(omission => labels[omission]),
+    without: answer_without(omissions, out, omits),
+    put_back: out.map(back => answer_without(omissions, out.filter(other => other != back), omits)),
+  })
+
+  for method in Method.all {
+    var shown = List<List<Int>>()
+    found = search(omissions, method, (first, answer) => {
+      expect first == overall
+      shown.push(answer)
+      goal.is_met(first, answer)
+    })
+
+    expect found == expected
+    expect shown == tried
+  }
+}
+
+fn answer_without(
+  omissions: Omissions<Int, Int>,
+  out: [Int],
+  omits: fn(label: Int, at: Int) -> Bool,
+) -> List<Int> {
+  empty + search_model.present(omissions.items.size, out, (omission, at) => {
+    omits(omissions.labels[omission], at)
+  })
+}
+
+type Count = Int where 0 <= it <= 40
+
+test "a search of single items follows the steps" (size: Count) {
+  compare(allbut.each_item(List.filled_by(size, at => at)), (label, at) => at == label)
+}
+
+test "a search of neighborhoods follows the steps" (size: Count) {
+  (items, radius) = (List.filled_by(size, at => at), each(1, 2, 7, Int.max_value()))
+  compare(allbut.each_neighborhood(items, radius), (center, at) => (at - center).abs() <= radius)
+}
+
+test "a search of groups follows the steps" (size: Count, count: Count) {
+  items = List.filled_by(size, at => at)
+  keys = items.map(_ => 100 + Sim.below(count + 1))
+  compare(allbut.each_group(items, at => keys[at]), (key, at) => keys[at] == key)
+}
+
+test "a search of sets follows the steps" (size: Count, count: Count) {
+  items = List.filled_by(size, at => at)
+  sets =
+    List.filled_by(count, _ => List.filled_by(Sim.below(min(size, 6) + 1), _ => Sim.below(size)))
+  compare(allbut.each_set(items, sets), (number, at) => sets[number].has(at))
+}
