@@ -265,6 +265,27 @@ pub fn Omissions.search_fold_in_order<Item, Label: Copy, State: Copy, Answer: Co
   @found(overall, named)
 }
 
+// The same search, with answers that are made as in `fold_any_order`. A pass adds each item at most
+// once, and makes up to two copies of the state for each omission that it tries.
+pub fn Omissions.search_fold_any_order<Item, Label: Copy, State: Copy, Answer: Copy + Owned, E>(
+  self,
+  empty: State,
+  add: fn(edit State, Item) fails E,
+  goal: fn(Answer, Answer) -> Bool fails E,
+  answer_of: fn(take State) -> Answer fails E = whole_state,
+) -> Found<Label, Answer>? fails E {
+  overall = answer_of(fold(@items, empty, add))
+  if goal(overall, overall) { return @found(overall, search.no_omission(overall)) }
+  if search.first_alone(@fold_any_order(empty, add, answer_of).without, goal, overall)
+      is some(named) {
+    return @found(overall, named)
+  }
+
+  named =
+    try search.fold_any_order(@items, @shape, @labels.size, empty, add, answer_of, goal, overall)
+  @found(overall, named)
+}
+
 fn Omissions.found<Item, Label: Copy, Answer: Copy + Owned>(
   self,
   take overall: Answer,

@@ -21,6 +21,19 @@ fn one_omission<Answer: Copy + Owned>(
   Named { out: [omission], without, put_back: [overall] }
 }
 
+// Step 2, given the answer without each single omission.
+internal fn first_alone<Answer: Copy + Owned, E>(
+  without: [Answer],
+  goal: fn(Answer, Answer) -> Bool fails E,
+  overall: Answer,
+) -> Named<Answer>? fails E {
+  for omission, answer in without {
+    if goal(overall, answer) { return one_omission(omission, answer, overall) }
+  }
+
+  none
+}
+
 // Step 3, partway through. `met` is the latest answer that met the goal, and `missed` has those
 // that didn't in this pass. So once a pass puts nothing back, they're the search's results.
 type Search<Answer: Copy + Owned> { passes: Passes, met: Answer? = none, missed: List<Answer> = [] }
@@ -84,6 +97,31 @@ internal fn fold_in_order<Item, State: Copy, Answer: Copy + Owned, E>(
   }
 
   search.finish(() => fold_present(items, present, empty, add), answer_of, goal, overall)
+}
+
+// Steps 3 and 4. A try adds the items that come back to a copy of the state.
+internal fn fold_any_order<Item, State: Copy, Answer: Copy + Owned, E>(
+  items: [Item],
+  shape: Shape,
+  count: Size,
+  empty: State,
+  add: fn(edit State, Item) fails E,
+  answer_of: fn(take State) -> Answer fails E,
+  goal: fn(Answer, Answer) -> Bool fails E,
+  overall: Answer,
+) -> Named<Answer>? fails E {
+  var state = fold_present(items, shape.uncovered(items.size), empty, add)
+  var search = Search<Answer> { passes: Passes.new(shape, items.size, count) }
+  while not search.passes.are_over() {
+    var candidate = copy state
+    for at in search.passes.returning() { add(edit candidate, items[at]) }
+    answer = answer_of(candidate)
+    is_met = goal(overall, answer)
+    if is_met { state = candidate }
+    search.record(answer, is_met)
+  }
+
+  search.finish(() => state, answer_of, goal, overall)
 }
 
 fn fold_present<Item, State: Copy, E>(

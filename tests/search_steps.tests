@@ -4,7 +4,7 @@ import allbut { Found, Omissions }
 import sim
 import ./search_model
 
-type Method = fold_in_order
+type Method = fold_in_order | fold_any_order
 
 const empty: List<Int> = [-1]
 
@@ -15,6 +15,12 @@ fn search(
 ) -> Found<Int, List<Int>>? {
   match method {
     :fold_in_order => omissions.search_fold_in_order(empty, (edit used, at) => used.push(at), goal)
+    :fold_any_order => omissions.search_fold_any_order(
+      empty,
+      (edit used, at) => used.push(at),
+      goal,
+      used => used.sorted(),
+    )
   }
 }
 
