@@ -250,7 +250,35 @@ pub fn Omissions.fold_any_order<Item, Label: Copy, State: Copy, Answer: Copy + O
 // that don't with any one of them put back. README.md gives the steps. The result has no labels if
 // the overall answer meets the goal, and is none if the search found nothing.
 //
-// The answers are made as in `fold_in_order`, but each try starts over.
+// The answers are made as in `combine`. For n items, a pass takes up to about 2 * n * log2(n)
+// joins.
+pub fn Omissions.search_combine<Item: Copy + Owned, Label: Copy, E>(
+  self,
+  empty: Item,
+  join: fn(Item, Item) -> Item fails E,
+  goal: fn(Item, Item) -> Bool fails E,
+) -> Found<Label, Item>? fails E {
+  singly = @combine(empty, join)
+  named = try search.combine(@items, @shape, singly.without, empty, join, goal, singly.overall)
+  @found(singly.overall, named)
+}
+
+// The same search, with answers that are made as in `combine_by`. It calls `value_of` once for each
+// item, and keeps the values until it ends.
+pub fn Omissions.search_combine_by<Item, Label: Copy, Value: Copy + Owned, E>(
+  self,
+  value_of: fn(Item) -> Value fails E,
+  empty: Value,
+  join: fn(Value, Value) -> Value fails E,
+  goal: fn(Value, Value) -> Bool fails E,
+) -> Found<Label, Value>? fails E {
+  values = @items.map(value_of)
+  singly = Omissions { items: values, labels: @labels, shape: @shape }.combine(empty, join)
+  named = try search.combine(values, @shape, singly.without, empty, join, goal, singly.overall)
+  @found(singly.overall, named)
+}
+
+// The same search, with answers that are made as in `fold_in_order`. Each try starts over.
 pub fn Omissions.search_fold_in_order<Item, Label: Copy, State: Copy, Answer: Copy + Owned, E>(
   self,
   empty: State,

@@ -1,5 +1,6 @@
 // Searches for omissions that meet a goal when they're left out together, by README.md's steps.
 
+import ./join_tree { JoinTree }
 import ./passes { Passes }
 import ./shapes { Shape, mark }
 
@@ -47,12 +48,11 @@ fn Search.record(edit self, take answer: Answer, is_met: Bool) {
   if @passes.next == 0 { @missed.clear() }
 }
 
-// Step 4. `all_out` is the state with every omission out. Its answer is only made if nothing was
-// put back, since it may have none, as with a mean of no items.
-fn Search.finish<Answer: Copy + Owned, State: Copy, E>(
+// Step 4. `all_out` makes the answer with every omission out. It's only called if nothing was put
+// back, since there may be no such answer, as with a mean of no items.
+fn Search.finish<Answer: Copy + Owned, E>(
   take self,
-  all_out: fn() -> State fails E,
-  answer_of: fn(take State) -> Answer fails E,
+  all_out: fn() -> Answer fails E,
   goal: fn(Answer, Answer) -> Bool fails E,
   overall: Answer,
 ) -> Named<Answer>? fails E {
@@ -60,9 +60,38 @@ fn Search.finish<Answer: Copy + Owned, State: Copy, E>(
     return Named { out: @passes.out, without, put_back: @missed }
   }
 
-  without = answer_of(all_out())
+  without = all_out()
   if not goal(overall, without) { return none }
   Named { out: @passes.out, without, put_back: @missed }
+}
+
+// All four steps, given the answer without each single omission. A try puts the values that come
+// back into a tree, and takes them out again if it misses the goal.
+internal fn combine<Value: Copy + Owned, E>(
+  values: [Value],
+  shape: Shape,
+  singly: [Value],
+  empty: Value,
+  join: fn(Value, Value) -> Value fails E,
+  goal: fn(Value, Value) -> Bool fails E,
+  overall: Value,
+) -> Named<Value>? fails E {
+  if goal(overall, overall) { return no_omission(overall) }
+  if first_alone(singly, goal, overall) is some(named) { return named }
+
+  var tree = JoinTree<Value>.new(values.size)
+  tree.set(shape.uncovered(values.size), at => values[at], join)
+  var search = Search<Value> { passes: Passes.new(shape, values.size, singly.size) }
+  while not search.passes.are_over() {
+    returning = search.passes.returning()
+    tree.set(returning, at => values[at], join)
+    answer = tree.total(empty, join)
+    is_met = goal(overall, answer)
+    if not is_met { tree.set(returning, _ => none, join) }
+    search.record(answer, is_met)
+  }
+
+  search.finish(() => tree.total(empty, join), goal, overall)
 }
 
 // Steps 2 to 4. Each try starts over, so this makes no fold that the steps don't ask for.
@@ -85,7 +114,8 @@ internal fn fold_in_order<Item, State: Copy, Answer: Copy + Owned, E>(
     mark(edit present, omitted, true)
   }
 
-  present = shape.uncovered(items.size)
+  present.fill(false)
+  mark(edit present, shape.uncovered(items.size), true)
   var search = Search<Answer> { passes: Passes.new(shape, items.size, count) }
   while not search.passes.are_over() {
     returning = search.passes.returning()
@@ -96,7 +126,7 @@ internal fn fold_in_order<Item, State: Copy, Answer: Copy + Owned, E>(
     search.record(answer, is_met)
   }
 
-  search.finish(() => fold_present(items, present, empty, add), answer_of, goal, overall)
+  search.finish(() => answer_of(fold_present(items, present, empty, add)), goal, overall)
 }
 
 // Steps 3 and 4. A try adds the items that come back to a copy of the state.
@@ -110,18 +140,19 @@ internal fn fold_any_order<Item, State: Copy, Answer: Copy + Owned, E>(
   goal: fn(Answer, Answer) -> Bool fails E,
   overall: Answer,
 ) -> Named<Answer>? fails E {
-  var state = fold_present(items, shape.uncovered(items.size), empty, add)
+  var state = copy empty
+  add_picked(edit state, items, shape.uncovered(items.size), add)
   var search = Search<Answer> { passes: Passes.new(shape, items.size, count) }
   while not search.passes.are_over() {
     var candidate = copy state
-    for at in search.passes.returning() { add(edit candidate, items[at]) }
+    add_picked(edit candidate, items, search.passes.returning(), add)
     answer = answer_of(candidate)
     is_met = goal(overall, answer)
     if is_met { state = candidate }
     search.record(answer, is_met)
   }
 
-  search.finish(() => state, answer_of, goal, overall)
+  search.finish(() => answer_of(state), goal, overall)
 }
 
 fn fold_present<Item, State: Copy, E>(
@@ -138,4 +169,15 @@ fn fold_present<Item, State: Copy, E>(
   }
 
   state
+}
+
+fn add_picked<Item, State: Copy, E>(
+  edit state: State,
+  items: [Item],
+  positions: [Size],
+  add: fn(edit State, Item) fails E,
+) fails E {
+  require positions.all(at => at < items.size)
+
+  for at in positions { add(edit state, items[at]) }
 }

@@ -48,14 +48,14 @@ fn members_of(omitted: Sets, number: Size, size: Size) -> List<Size> {
   members
 }
 
-// Says for each item whether it's present while every omission is out.
-internal fn Shape.uncovered(self, size: Size) -> List<Bool> {
-  claim result.size == size
+// The positions that no omission leaves out, in order.
+internal fn Shape.uncovered(self, size: Size) -> List<Size> {
+  claim result.all(at => at < size)
 
-  :sets(omitted) = self else return List.filled(size, false)
+  :sets(omitted) = self else return []
   var present = List.filled(size, true)
   for number in 0..omitted.count() { mark(edit present, members_of(omitted, number, size), false) }
-  present
+  run_of(0, size).filter(at => present[at])
 }
 
 internal fn mark(edit present: [Bool], changed: [Size], is_present: Bool) {

@@ -64,3 +64,84 @@ test "the mean of no scores isn't asked for, if the steps don't need it" {
   expect search_means([75], is_in_order)
     == Found<Int, Int> { overall: 75, labels: [], without: 75, put_back: [] }
 }
+
+data Batch { supplier: Text, score: Int }
+
+test "two suppliers that tie are named together, though neither is influential" {
+  batches = [("Birch", 90), ("Alder", 40), ("Cedar", 75), ("Alder", 55), ("Dale", 40)].map(
+    ((supplier, score)) => Batch { supplier, score }
+  )
+  suppliers = allbut.each_group(batches, batch => batch.supplier)
+  expect suppliers.combine_by(batch => batch.score, 100, min).influential().is_empty()
+  expect suppliers.search_combine_by(
+    batch => batch.score,
+    100,
+    min,
+    (overall, worst) => worst != overall,
+  ) == Found<Text, Int> { overall: 40, labels: ["Alder", "Dale"], without: 75, put_back: [40, 40] }
+}
+
+type Hours = (Int, Int)
+
+fn find_time(guests: [Hours], length: Int) -> Found<Int, Hours>? {
+  allbut.each_item(guests).search_combine(
+    (0, 24),
+    (a, b) => (max(a.0, b.0), min(a.1, b.1)),
+    (_, free) => free.1 - free.0 >= length,
+  )
+}
+
+const four_guests = [(9, 17), (13, 17), (13, 18), (8, 14)]
+
+test "nobody is named if the overall answer meets the goal" {
+  expect find_time(four_guests, 1)
+    == Found<Int, Hours> { overall: (13, 14), labels: [], without: (13, 14), put_back: [] }
+}
+
+test "two guests have to go for a long meeting" {
+  expect find_time(four_guests, 5)
+    == Found { overall: (13, 14), labels: [1, 2], without: (9, 14), put_back: [(13, 14), (13, 14)] }
+}
+
+test "the first omission that meets the goal alone is named alone" {
+  expect find_time([(20, 23), (9, 17), (10, 16)], 2)
+    == Found { overall: (20, 16), labels: [0], without: (10, 16), put_back: [(20, 16)] }
+}
+
+test "a reading is absent while any neighborhood that's out covers it" {
+  readings = allbut.each_neighborhood([3, 4, 30, 41, 28, 5, 2, 50, 6], 1)
+  expect readings.search_combine(0, max, (_, highest) => highest <= 10)
+    == Found { overall: 50, labels: [3, 8], without: 5, put_back: [41, 50] }
+}
+
+test "an item that no set covers is always present" {
+  sets = allbut.each_set([1, 9, 2, 8, 4], [[0, 1], [1, 2], [], [3, 3]])
+  expect sets.search_combine(0, max, (_, highest) => highest <= 5)
+    == Found { overall: 9, labels: [1, 3], without: 4, put_back: [9, 8] }
+  expect sets.search_combine(0, max, (_, highest) => highest <= 3) is none
+}
+
+test "groups that are mixed together are joined in their items' order" {
+  letters = "abcdABCDbd".char_list().map(letter => "{letter}")
+  groups = allbut.each_group(letters, letter => letter.lower_ascii())
+  expect groups.search_combine("^", (a, b) => a + b, (_, text) => text.size <= 5)
+    == Found<Text, Text> {
+      overall: "^abcdABCDbd",
+      labels: ["b", "d"],
+      without: "^acAC",
+      put_back: ["^abcABCb", "^acdACDd"],
+    }
+}
+
+test "every omission may have to go" {
+  expect allbut.each_item([40, 40]).search_combine(100, min, (_, worst) => worst >= 60)
+    == Found { overall: 40, labels: [0, 1], without: 100, put_back: [40, 40] }
+}
+
+test "with no items, naming none differs from finding nothing" {
+  no_items = List<Int>()
+  omissions = allbut.each_item(no_items)
+  expect omissions.search_combine(100, min, (_, worst) => worst >= 60)
+    == Found<Int, Int> { overall: 100, labels: [], without: 100, put_back: [] }
+  expect omissions.search_combine(100, min, (overall, worst) => worst != overall) is none
+}

@@ -4,7 +4,8 @@ import allbut { Found, Omissions }
 import sim
 import ./search_model
 
-type Method = fold_in_order | fold_any_order
+// `search_combine_by` passes its values to `search_combine`, so it stands for both.
+type Method = combine_by | fold_in_order | fold_any_order
 
 const empty: List<Int> = [-1]
 
@@ -14,6 +15,7 @@ fn search(
   goal: fn(List<Int>, List<Int>) -> Bool,
 ) -> Found<Int, List<Int>>? {
   match method {
+    :combine_by => omissions.search_combine_by(at => [at].list(), empty, (a, b) => a + b, goal)
     :fold_in_order => omissions.search_fold_in_order(empty, (edit used, at) => used.push(at), goal)
     :fold_any_order => omissions.search_fold_any_order(
       empty,
