@@ -41,6 +41,50 @@ fn count_adds_in_order(omissions: Omissions<Int, Int>) -> Int {
 // log2, rounded up.
 fn halvings(count: Size) -> Int { u64(max(count - 1, 0)).bit_width() }
 
+// A goal that ignores the answers. It misses in steps 1 and 2, then in each pass is met by every
+// `period`th try, and counts the passes.
+data Schedule { period: Int, early: Int, left: Int, tried: Int = 0, kept: Int = 0, passes: Int = 1 }
+
+fn Schedule.new(count: Size, period: Int) -> Schedule {
+  Schedule { period, early: count + 1, left: count }
+}
+
+fn Schedule.is_met(edit self) -> Bool {
+  @early -= 1
+  if @early >= 0 { return false }
+  if @left == 0 {
+    if @kept == @tried { return false }
+    (@left, @tried, @kept, @passes) = (@kept, 0, 0, @passes + 1)
+  }
+
+  (@left, @tried) = (@left - 1, @tried + 1)
+  if @tried % @period != 0 { @kept += 1 }
+  @tried % @period == 0
+}
+
+fn check_search(name: Str, omissions: Omissions<Int, Int>) {
+  (n, m) = (omissions.items.size, omissions.labels.size)
+  (joins_before, adds_before) = (count_joins(omissions) + n, count_adds(omissions) + 2 * n)
+
+  // These put back nothing, just the last omission, or half of those that are out.
+  for period in [m + 1, m, 2] {
+    var calls = 0, goal = Schedule(m, period)
+    _ = omissions.search_combine(
+      0,
+      (a, _) => {
+        calls += 1
+        a
+      },
+      (_, _) => goal.is_met(),
+    )
+    check("search's joins, {name}", calls, joins_before + goal.passes * (2 * n * halvings(n) + m))
+
+    (calls, goal) = (0, Schedule(m, period))
+    _ = omissions.search_fold_any_order(0, (edit _, _) => calls += 1, (_, _) => goal.is_met())
+    check("search's adds, {name}", calls, adds_before + goal.passes * n)
+  }
+}
+
 fn check_neighborhoods(n: Size, radius: Size) {
   items = List.filled(n, 0)
   (singly, wider) = (allbut.each_item(items), allbut.each_neighborhood(items, radius))
@@ -49,6 +93,7 @@ fn check_neighborhoods(n: Size, radius: Size) {
   check("adds, {name}", count_adds(wider), min(count_adds(singly), n * halvings(n) + 1))
   in_order = min(count_adds_in_order(singly), n * (n + 3) / 2)
   check("adds in order, {name}", count_adds_in_order(wider), in_order)
+  check_search(name, wider)
 }
 
 fn check_in_order(name: Str, omissions: Omissions<Int, Int>) {
@@ -67,6 +112,7 @@ fn check_groups(name: Str, keys: [Int]) {
   check("joins, {n} items, {m} groups {name}", count_joins(groups), bound)
   check("adds, {n} items, {m} groups {name}", count_adds(groups), n * (2 + 2 * halvings(m)))
   check_in_order("{n} items, {m} groups {name}", groups)
+  check_search("{n} items, {m} groups {name}", groups)
 }
 
 fn check_sets(name: Str, n: Size, sets: [List<Int>]) {
@@ -81,6 +127,7 @@ fn check_sets(name: Str, n: Size, sets: [List<Int>]) {
   )
   check("adds, {n} items, {m} sets {name}", count_adds(omissions), 2 * n + k * halvings(m))
   check_in_order("{n} items, {m} sets {name}", omissions)
+  check_search("{n} items, {m} sets {name}", omissions)
 }
 
 // Each run that a set leaves may take a join for each item if it's short, and otherwise four.

@@ -56,7 +56,7 @@ fn try_items(gap: Size, edit rng: random.Rng) {
   // every item ties, each set that stays out covers for the one after it.
   pairs = List.filled_by(batches.size, at => [at, min(at + 1, batches.size - 1)].list())
   outside_pairs = lowest(batches, at => at % gap == gap - 1 or (at > 0 and at % gap == 0))
-  named = if gap == 1 { tied.filter(at => at % 2 == 0) } else { tied }
+  named = tied.filter(at => gap > 1 or at % 2 == 0)
   check("{tied.size} items tie, in pairs", allbut.each_set(batches, pairs), named, outside_pairs)
 }
 

@@ -53,3 +53,34 @@ test "zeros keep a plain product from overflowing, but not the runs that are sha
   expect omissions.combine(1, multiply) fails TooLarge {}
   expect omissions.combine(1, (a, b) => a *% b).without == List.filled(32, 0)
 }
+
+test "a search takes items that can't be copied, and a state that borrows" {
+  vouchers = [Voucher { cents: 5 }, Voucher { cents: 20 }, Voucher { cents: 21 }]
+  omissions = allbut.each_item(vouchers)
+  expect omissions.search_combine_by(
+    voucher => voucher.cents,
+    0,
+    max,
+    (_, most) => most < 9,
+  )?.labels == [1, 2].list()
+  found = omissions.search_fold_any_order(
+    ("cents", 0),
+    (edit state, voucher) => state.1 += voucher.cents,
+    (_, sum) => sum < 9,
+    state => state.1,
+  )
+
+  expect found?.labels == [1, 2].list()
+}
+
+test "an omitted NaN never reaches a search's answer" {
+  nan = 0.0 / 0.0
+  omissions = allbut.each_item([1.0, nan, 2.0, nan, 4.0])
+  for outcome in [
+    omissions.search_combine(0.0, (a, b) => a + b, (_, sum) => sum.is_finite()),
+    omissions.search_fold_in_order(0.0, (edit sum, x) => sum += x, (_, sum) => sum.is_finite()),
+    omissions.search_fold_any_order(0.0, (edit sum, x) => sum += x, (_, sum) => sum.is_finite()),
+  ] {
+    expect outcome is some(found) and found.labels == [1, 3] and found.without == 7.0
+  }
+}

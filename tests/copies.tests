@@ -115,3 +115,94 @@ test "too little room is noticed" {
   sim.allow_panics(1)
   expect not fits(3, allbut.each_item(List.filled(64, 0)), each(Method.all))
 }
+
+// Returns the number of answers that the goal was shown.
+fn search<Bulk: Copy + Owned>(
+  omissions: Omissions<Int, Int>,
+  method: Method,
+  empty: State<Bulk>,
+  most: Int,
+) -> Int {
+  var shown = 0
+  _ = match method {
+    :in_order => omissions.search_fold_in_order(
+      empty,
+      add,
+      (_, sum) => is_low(edit shown, sum, most),
+      state => state.sum,
+    )
+    :any_order => omissions.search_fold_any_order(
+      empty,
+      add,
+      (_, sum) => is_low(edit shown, sum, most),
+      state => state.sum,
+    )
+  }
+
+  shown
+}
+
+fn search_keeping_states(
+  omissions: Omissions<Int, Int>,
+  method: Method,
+  empty: State<List<u8>>,
+  most: Int,
+) -> Int {
+  var shown = 0
+  _ = match method {
+    :in_order =>
+      omissions.search_fold_in_order(empty, add, (_, state) => is_low(edit shown, state.sum, most))
+    :any_order =>
+      omissions.search_fold_any_order(empty, add, (_, state) => is_low(edit shown, state.sum, most))
+  }
+
+  shown
+}
+
+fn is_low(edit shown: Int, sum: Int, most: Int) -> Bool {
+  shown += 1
+  sum <= most
+}
+
+// Goals for the sum of `0..count` that end at step 1, at step 2, or at step 4 in each of its ways.
+fn each_goal(count: Size) -> Int {
+  total = count * (count - 1) / 2
+  each(total, total - 1, total / 2, 0, -1)
+}
+
+test "a search makes one copy for each try in order, and two in any order" {
+  (count, method, keeps_states) = (each(0, 1, 7, 20), each(Method.all), each(false, true))
+  (items, most) = (List.filled_by(count, at => at), each_goal(count))
+  omissions = omissions_of(items, each(Kind.all))
+  empty = State { bulk: List.filled(state_bytes, u8(1)) }
+  var tries = 0
+  bytes = sim.bytes_allocated(() => {
+    tries = if keeps_states {
+      search_keeping_states(omissions, method, empty, most)
+    } else {
+      search(omissions, method, empty, most)
+    }
+  })
+
+  expect bytes / state_bytes <= if method is :in_order { tries + 2 } else { 2 * tries + count + 2 }
+}
+
+test "a search holds few copies at once, apart from those that are its answers" {
+  (count, method) = (each(1, 7, 20), each(Method.all))
+  (items, most) = (List.filled_by(count, at => at), each_goal(count))
+  omissions = omissions_of(items, each(Kind.all))
+  empty = State { bulk: List.filled(state_bytes, u8(1)) }
+  held = if method is :in_order { 1 } else { halvings(count) + 3 }
+  expect runs_in(held, () => { _ = search(omissions, method, empty, most) })
+  expect runs_in(held + count + 3, () => {
+    _ = search_keeping_states(omissions, method, empty, most)
+  })
+}
+
+test "a search needs no more room for an array than a fold does" {
+  (count, method) = (each(1, 20), each(Method.all))
+  items = List.filled_by(count, at => at)
+  (omissions, empty) = (omissions_of(items, each(Kind.all)), State { bulk: [u8(1); state_bytes] })
+  held = if method is :in_order { 1 } else { 3 * halvings(count) + 3 }
+  expect runs_in(held + 10, () => { _ = search(omissions, method, empty, count - 2) })
+}

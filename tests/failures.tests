@@ -1,5 +1,6 @@
 import allbut { Omissions }
 import sim
+import ./search_model
 
 type Kind = item | neighborhood | group | set
 type Method = combine | combine_by | fold_in_order | fold_any_order
@@ -25,15 +26,18 @@ fn count(edit calls: Int, failing: Int?) -> Int {
   0
 }
 
-test "a failure reaches the caller early or late, from any method, for any kind of omission" {
-  items = List.filled_by(103, at => at)
-  omissions = match each(Kind.all) {
+fn omissions_of(items: [Int], kind: Kind) -> Omissions<Int, Int> {
+  match kind {
     :item => allbut.each_item(items)
     :neighborhood => allbut.each_neighborhood(items, 2)
     :group => allbut.each_group(items, n => n % 39)
     :set => allbut.each_set(items, items[..39].map(n => [n, n / 2].list()))
   }
+}
 
+test "a failure reaches the caller early or late, from any method, for any kind of omission" {
+  items = List.filled_by(103, at => at)
+  omissions = omissions_of(items, each(Kind.all))
   method = each(Method.all)
   calls = run(omissions, method, none)
   for part in 0..=50 {
@@ -85,4 +89,93 @@ test "fold_in_order fails just when starting over for each omission would" (last
   )
   needs_no_more(allbut.each_group(amounts, n => n), (key, at) => amounts[at] == key)
   needs_no_more(allbut.each_set(amounts, sets), (number, at) => sets[number].has(at))
+}
+
+// The numbers of calls of a search's `join` or `add`, its `value_of` or `answer_of`, and its goal.
+type Calls = [Int; 3]
+
+// Like `run`, but for a search, in which each function has its own call to fail at, or 0.
+fn run_search(omissions: Omissions<Int, Int>, method: Method, most: Int, failing: Calls) -> Calls {
+  var steps = 0, conversions = 0, goals = 0
+  _ = match method {
+    :combine => omissions.search_combine(
+      0,
+      (a, b) => max(a, b) + count(edit steps, failing[0]),
+      (_, n) => n + count(edit goals, failing[2]) <= most,
+    )
+    :combine_by => omissions.search_combine_by(
+      n => n + count(edit conversions, failing[1]),
+      0,
+      (a, b) => max(a, b) + count(edit steps, failing[0]),
+      (_, n) => n + count(edit goals, failing[2]) <= most,
+    )
+    :fold_in_order => omissions.search_fold_in_order(
+      0,
+      (edit a, b) => a = max(a, b) + count(edit steps, failing[0]),
+      (_, n) => n + count(edit goals, failing[2]) <= most,
+      n => n + count(edit conversions, failing[1]),
+    )
+    :fold_any_order => omissions.search_fold_any_order(
+      0,
+      (edit a, b) => a = max(a, b) + count(edit steps, failing[0]),
+      (_, n) => n + count(edit goals, failing[2]) <= most,
+      n => n + count(edit conversions, failing[1]),
+    )
+  }
+
+  [steps, conversions, goals]
+}
+
+test "a failure of any function, in any step of a search, reaches the caller" {
+  items = List.filled_by(41, at => at)
+  (omissions, method, most) = (omissions_of(items, each(Kind.all)), each(Method.all), each(-1, 30))
+  for function, calls in run_search(omissions, method, most, [0; 3]) {
+    if calls == 0 { continue }
+    for part in 0..=20 {
+      call = 1 + (calls - 1) * part / 20
+      var failing = [0; 3]
+      failing[function] = call
+      expect run_search(omissions, method, most, failing) fails refusal
+        and refusal == Refused { call }
+    }
+  }
+}
+
+test "a search in order fails just when following its steps by plain folds would" (
+  picks: [u8; 7],
+  most: u8,
+) {
+  amounts = picks.map(pick => Int(pick % 13) - 4)
+  var has_failed = false
+  expected = search_model.named(amounts.size, out => {
+    var balance = 3
+    for at, amount in amounts {
+      if not out.has(at) { post(edit balance, amount) }
+    }
+
+    balance <= most % 16
+  }) catch Overdrawn {} {
+    has_failed = true
+    none
+  }
+
+  omissions = allbut.each_item(amounts)
+  if has_failed {
+    expect omissions.search_fold_in_order(3, post, (_, n) => n <= most % 16) fails Overdrawn {}
+  } else {
+    expect omissions.search_fold_in_order(3, post, (_, n) => n <= most % 16)?.labels == expected
+  }
+}
+
+test "the goal can fail with a type of its own" {
+  amounts = allbut.each_item([5, 5, 2])
+  expect amounts.search_fold_in_order(0, post, (_, _) => fail Refused { call: 1 }) fails Refused {
+    ..,
+  }
+
+  expect amounts.search_combine(0, max, (_, n) => if n < 5 {
+    fail Overdrawn {}
+  } else {
+    false
+  }) fails Overdrawn {}
 }

@@ -3,7 +3,7 @@
 
 // Returns the omissions that are named, or none if the search finds nothing. `meets` says whether
 // leaving out some omissions together meets the goal.
-pub fn named(count: Size, meets: fn([Int]) -> Bool) -> List<Int>? {
+pub fn named<E>(count: Size, meets: fn([Int]) -> Bool fails E) -> List<Int>? fails E {
   if meets([]) { return List<Int>() }
   for omission in 0..count {
     if meets([omission]) { return [omission].list() }
