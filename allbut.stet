@@ -151,6 +151,7 @@ pub fn Omissions.combine<Item: Copy + Owned, Label: Copy, E>(
   empty: Item,
   join: fn(Item, Item) -> Item fails E,
 ) -> Results<Label, Item> fails E {
+  claim if succeeds { result.without.size == @labels.size }
   claim if succeeds and is_associative(join) {
     @are_folds(result, @items, empty, join, whole_state)
   }
@@ -226,6 +227,7 @@ pub fn Omissions.fold_any_order<Item, Label: Copy, State: Copy, Answer: Copy + O
   add: fn(edit State, Item) fails E,
   answer_of: fn(take State) -> Answer fails E = whole_state,
 ) -> Results<Label, Answer> fails E {
+  claim if succeeds { result.without.size == @labels.size }
   claim if succeeds and ignores_order(add) {
     @are_folds(result, @items, empty, (state, item) => added(state, item, add), answer_of)
   }
@@ -288,8 +290,7 @@ pub fn Omissions.search_fold_in_order<Item, Label: Copy, State: Copy, Answer: Co
 ) -> Found<Label, Answer>? fails E {
   overall = answer_of(fold(@items, empty, add))
   if goal(overall, overall) { return @found(overall, search.no_omission(overall)) }
-  named =
-    try search.fold_in_order(@items, @shape, @labels.size, empty, add, answer_of, goal, overall)
+  named = try search.fold_in_order(@items, @shape, empty, add, answer_of, goal, overall)
   @found(overall, named)
 }
 
@@ -309,8 +310,7 @@ pub fn Omissions.search_fold_any_order<Item, Label: Copy, State: Copy, Answer: C
     return @found(overall, named)
   }
 
-  named =
-    try search.fold_any_order(@items, @shape, @labels.size, empty, add, answer_of, goal, overall)
+  named = try search.fold_any_order(@items, @shape, empty, add, answer_of, goal, overall)
   @found(overall, named)
 }
 
@@ -319,6 +319,8 @@ fn Omissions.found<Item, Label: Copy, Answer: Copy + Owned>(
   take overall: Answer,
   take named: Named<Answer>,
 ) -> Found<Label, Answer> {
+  require named.out.all(omission => omission < @labels.size)
+
   Named { out, without, put_back } = take named
   Found { overall, labels: out.map(omission => @labels[omission]), without, put_back }
 }

@@ -14,28 +14,40 @@ import ./shapes { Shape, run_of }
 pub type Passes {
   shape: Shape,
   pub readonly size: Size,
+  pub readonly count: Size,
   pub readonly out: List<Size>,
   pub readonly next: Size,
   pub readonly kept: List<Size>,
   holders: List<Size>,
-} where kept.size <= next <= out.size and (shape is not :sets(_) or holders.size == size)
+}
+  where count == shape.count(size)
+    and out.all(omission => omission < count)
+    and kept.all(omission => omission < count)
+    and kept.size <= next <= out.size
+    and (shape is not :sets(_) or holders.size == size)
 
-// Starts with all `count` omissions out.
-internal fn Passes.new(shape: Shape, size: Size, count: Size) -> Passes {
-  claim result.size == size
+// Starts with every omission out.
+internal fn Passes.new(shape: Shape, size: Size) -> Passes {
+  claim result.size == size and result.count == shape.count(size)
 
+  count = shape.count(size)
   holders = List<Size>.filled(if shape is :sets(_) { size } else { 0 }, 0)
-  var passes = Passes { shape, size, out: [], next: 0, kept: [], holders }
+  var passes = Passes { shape, size, count, out: [], next: 0, kept: [], holders }
   passes.begin(run_of(0, count))
   passes
 }
 
 fn Passes.begin(edit self, take out: List<Size>) {
+  require out.all(omission => omission < @count)
+  claim @out.size == (old out).size and @next == 0
+
   for omission in out { @hold(omission) }
   (@out, @next, @kept) = (out, 0, [])
 }
 
 fn Passes.hold(edit self, omission: Size) {
+  require omission < @count
+
   if @shape is not :sets(_) { return }
   for at in @shape.positions(omission, @size) { @holders[at] = omission }
 }
@@ -64,6 +76,7 @@ internal fn Passes.returning(self) -> List<Size> {
 // Puts the next omission back for good, or keeps it out, and moves on.
 internal fn Passes.advance(edit self, is_put_back: Bool) {
   require not @are_over()
+  claim @out.size < old @out.size or (@out.size == old @out.size and @next > old @next)
 
   omission = @out[@next]
   @next += 1

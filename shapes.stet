@@ -18,8 +18,17 @@ internal fn Shape.fits(self, size: Size, count: Size) -> Bool {
   }
 }
 
+// The number of omissions that a shape makes of `size` items.
+internal fn Shape.count(self, size: Size) -> Size {
+  match self {
+    :windows(_) => size
+    :groups(omitted, _) | :sets(omitted) => omitted.count()
+  }
+}
+
 // The positions that an omission leaves out of `size` items, in order and without repeats.
 internal fn Shape.positions(self, omission: Size, size: Size) -> List<Size> {
+  require omission < @count(size)
   claim result.all(at => at < size)
 
   match self {
