@@ -4,7 +4,10 @@
 // An item can only come back with the last omission that covers it, so a pass tries it at most
 // once, however many omissions overlap there.
 
-import ./shapes { Shape, run_of }
+part proofs/passes
+
+import ./positions { is_rising }
+import ./shapes { Shape, mark, run_of }
 
 // `out` has the omissions that were out when this pass began. Those before `next` have been tried,
 // and `kept` has the ones among them that stay out.
@@ -12,7 +15,7 @@ import ./shapes { Shape, run_of }
 // Only sets need `holders`. For each item, it has a set in `kept` that covers it, or else the last
 // one in `out` that does.
 pub type Passes {
-  shape: Shape,
+  pub readonly shape: Shape,
   pub readonly size: Size,
   pub readonly count: Size,
   pub readonly out: List<Size>,
@@ -25,31 +28,41 @@ pub type Passes {
     and kept.all(omission => omission < count)
     and kept.size <= next <= out.size
     and (shape is not :sets(_) or holders.size == size)
+  claim @shape.is_valid(@size) and is_rising(@kept + @out[@next..])
+  claim @kept.size < @next or @kept == @out[..@next]
+  claim @next < @out.size or @kept.size == @next
+  claim are_holders(@holders, @shape, @kept, @out[@next..])
 
 // Starts with every omission out.
 internal fn Passes.new(shape: Shape, size: Size) -> Passes {
+  proved require shape.is_valid(size)
   claim result.size == size and result.count == shape.count(size)
+  claim identical(result.shape, shape)
+    and result.out == range_list(0, result.count)
+    and result.next == 0
 
   count = shape.count(size)
-  holders = List<Size>.filled(if shape is :sets(_) { size } else { 0 }, 0)
-  var passes = Passes { shape, size, count, out: [], next: 0, kept: [], holders }
-  passes.begin(run_of(0, count))
-  passes
+  out = run_of(0, count)
+  var holders = List<Size>()
+  if shape is :sets(_) {
+    holders.grow_to(size, 0)
+    hold(edit holders, shape, out)
+  }
+
+  Passes { shape, size, count, out, next: 0, kept: [], holders }
 }
 
-fn Passes.begin(edit self, take out: List<Size>) {
-  require out.all(omission => omission < @count)
-  claim @out.size == (old out).size and @next == 0
+// Makes the last of these omissions that covers an item its holder.
+fn hold(edit holders: [Size], shape: Shape, omissions: [Size]) {
+  require omissions.all(omission => omission < shape.count(holders.size))
+  proved require shape.is_valid(holders.size), is_rising(omissions)
+  claim have_held(holders, old holders, shape, omissions)
 
-  for omission in out { @hold(omission) }
-  (@out, @next, @kept) = (out, 0, [])
-}
+  for done, omission in omissions {
+    invariant have_held(holders, old holders, shape, omissions[..done])
 
-fn Passes.hold(edit self, omission: Size) {
-  require omission < @count
-
-  if @shape is not :sets(_) { return }
-  for at in @shape.positions(omission, @size) { @holders[at] = omission }
+    mark(edit holders, shape.positions(omission, holders.size), omission)
+  }
 }
 
 // Whether a whole pass has put nothing back.
@@ -59,31 +72,87 @@ internal fn Passes.are_over(self) -> Bool { @next == @out.size }
 internal fn Passes.returning(self) -> List<Size> {
   require not @are_over()
   claim result.all(at => at < @size)
+  claim @shape.are_returning(result, @current(), @candidate(), @size)
 
   omission = @out[@next]
-  match @shape {
-    :windows(radius) => {
-      var from = max(omission - radius, 0), to = min(omission + radius + 1, @size)
-      if @kept.last() is some(before) { from = max(from, min(before + radius + 1, @size)) }
-      if @out.get(@next + 1) is some(after) { to = min(to, max(after - radius, 0)) }
-      run_of(from, to)
-    }
+  returning = match @shape {
+    :windows(radius) => window_between(@kept, omission, @out[@next + 1..], radius, @size)
     :groups(_, _) => @shape.positions(omission, @size)
-    :sets(_) => @shape.positions(omission, @size).filter(at => @holders[at] == omission)
+    :sets(_) => held_by(omission, @shape.positions(omission, @size), @holders)
   }
+
+  proof only_its_own_return(self, returning)
+  returning
+}
+
+// The part of a window that the nearest ones on either side of it don't cover.
+fn window_between(
+  earlier: [Size],
+  center: Size,
+  later: [Size],
+  radius: Size,
+  size: Size,
+) -> List<Size> {
+  proved require is_rising(earlier + [center] + later)
+  claim result.all(at => at < size)
+  claim is_rising(result)
+  claim every at in 0..size {
+    result.has(at)
+      == (center - radius <= at <= center + radius
+        and (every other in earlier { other + radius < at })
+        and every other in later { at < other - radius })
+  }
+
+  var from = max(center - radius, 0), to = min(center + radius + 1, size)
+  if earlier.last() is some(before) { from = max(from, min(before + radius + 1, size)) }
+  if later.first() is some(after) { to = min(to, max(after - radius, 0)) }
+  run_of(from, to)
+}
+
+fn held_by(omission: Size, members: [Size], holders: [Size]) -> List<Size> {
+  require members.all(at => at < holders.size)
+  proved require is_rising(members)
+  claim result.all(at => at < holders.size)
+  claim is_rising(result)
+  claim every at, holder in holders { result.has(at) == (members.has(at) and holder == omission) }
+
+  members.filter(at => holders[at] == omission)
 }
 
 // Puts the next omission back for good, or keeps it out, and moves on.
 internal fn Passes.advance(edit self, is_put_back: Bool) {
   require not @are_over()
   claim @out.size < old @out.size or (@out.size == old @out.size and @next > old @next)
+  claim @follow(old self, is_put_back)
 
   omission = @out[@next]
   @next += 1
   if not is_put_back {
     @kept.push(omission)
-    @hold(omission)
+    if @shape is :sets(_) { hold(edit @holders, @shape, [omission]) }
   }
 
-  if @next == @out.size and @kept.size < @out.size { @begin(@kept) }
+  if @next == @out.size and @kept.size < @out.size {
+    (@out, @next, @kept) = (@kept, 0, [])
+    if @shape is :sets(_) { hold(edit @holders, @shape, @out) }
+  }
+}
+
+// The claims are written in terms of these definitions, which are never compiled.
+
+// The omissions that are out now.
+pub spec fn Passes.current(self) -> [Int] { @kept + @out[@next..] }
+
+// The same, with the next one put back.
+pub spec fn Passes.candidate(self) -> [Int] { @kept + @out[min(@next + 1, @out.size)..] }
+
+// Whether these are the passes one try after `before`.
+pub spec fn Passes.follow(self, before: Passes, is_put_back: Bool) -> Bool {
+  if before.next == before.out.size { return false }
+  kept = if is_put_back { before.kept } else { before.kept + [before.out[before.next]] }
+  if before.next + 1 == before.out.size and kept.size < before.out.size {
+    @out == kept and @next == 0
+  } else {
+    @out == before.out and @next == before.next + 1 and @kept == kept
+  }
 }

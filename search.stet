@@ -85,6 +85,7 @@ internal fn combine<Value: Copy + Owned, E>(
   overall: Value,
 ) -> Named<Value>? fails E {
   require singly.size == shape.count(values.size)
+  proved require shape.is_valid(values.size)
   claim if succeeds and result is some(named) { named.out.all(omission => omission < singly.size) }
 
   if goal(overall, overall) { return no_omission(overall) }
@@ -121,6 +122,7 @@ internal fn fold_in_order<Item, State: Copy, Answer: Copy + Owned, E>(
   goal: fn(Answer, Answer) -> Bool fails E,
   overall: Answer,
 ) -> Named<Answer>? fails E {
+  proved require shape.is_valid(items.size)
   claim if succeeds and result is some(named) {
     named.out.all(omission => omission < shape.count(items.size))
   }
@@ -165,6 +167,7 @@ internal fn fold_any_order<Item, State: Copy, Answer: Copy + Owned, E>(
   goal: fn(Answer, Answer) -> Bool fails E,
   overall: Answer,
 ) -> Named<Answer>? fails E {
+  proved require shape.is_valid(items.size)
   claim if succeeds and result is some(named) {
     named.out.all(omission => omission < shape.count(items.size))
   }

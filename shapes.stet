@@ -1,6 +1,10 @@
 // Which positions each omission leaves out. Omissions are numbered in the order of their labels.
 
+part proofs/shapes
+
+import ./folding { after_adding, ignores_order }
 import ./groups
+import ./positions { is_rising, picked }
 import ./sets { Sets }
 
 // Groups are sets that divide the items among them. `numbers` is described in groups.stet.
@@ -29,7 +33,10 @@ internal fn Shape.count(self, size: Size) -> Size {
 // The positions that an omission leaves out of `size` items, in order and without repeats.
 internal fn Shape.positions(self, omission: Size, size: Size) -> List<Size> {
   require omission < @count(size)
+  proved require @is_valid(size)
   claim result.all(at => at < size)
+  claim is_rising(result)
+  claim every at in 0..size { result.has(at) == @omits(omission, at) }
 
   match self {
     :windows(radius) => run_of(max(omission - radius, 0), min(omission + radius + 1, size))
@@ -40,16 +47,25 @@ internal fn Shape.positions(self, omission: Size, size: Size) -> List<Size> {
 // The positions `from..to`.
 internal fn run_of(from: Size, to: Size) -> List<Size> {
   claim result.all(at => at < to)
+  claim result == range_list(from, max(from, to))
 
   List<Size>.filled_by(max(to - from, 0), k => from + k)
 }
 
 fn members_of(omitted: Sets, number: Size, size: Size) -> List<Size> {
   require number < omitted.count()
+  proved require omitted.are_valid(size)
   claim result.all(at => at < size)
+  claim is_rising(result)
+  claim every at in 0..size { result.has(at) == omitted.set(number).has(at) }
 
   var members = List<Size>()
   for slot in omitted.starts[number]..omitted.starts[number + 1] {
+    spec seen = omitted.set(number)[..slot - omitted.starts[number]]
+
+    invariant is_rising(members) and members.last() == seen.last()
+    invariant every other in 0..size { members.has(other) == seen.has(other) }
+
     at = omitted.member_in(slot, 0, size)
     if members.last() != at { members.push(at) }
   }
@@ -59,18 +75,31 @@ fn members_of(omitted: Sets, number: Size, size: Size) -> List<Size> {
 
 // The positions that no omission leaves out, in order.
 internal fn Shape.uncovered(self, size: Size) -> List<Size> {
+  proved require @is_valid(size)
   claim result.all(at => at < size)
+  claim is_rising(result)
+  claim every at in 0..size { result.has(at) != @covers(range_list(0, @count(size)), at) }
 
+  proof only_sets_leave_items_uncovered(self, size)
   :sets(omitted) = self else return []
   var present = List.filled(size, true)
-  for number in 0..omitted.count() { mark(edit present, members_of(omitted, number, size), false) }
+  for number in 0..omitted.count() {
+    invariant every at in 0..size { present[at] != @covers(range_list(0, number), at) }
+
+    mark(edit present, members_of(omitted, number, size), false)
+  }
+
   run_of(0, size).filter(at => present[at])
 }
 
-internal fn mark(edit present: [Bool], changed: [Size], is_present: Bool) {
-  require changed.all(at => at < present.size)
+// Gives some positions the same mark.
+internal fn mark<Mark: Plain>(edit marks: [Mark], changed: [Size], new: Mark) {
+  require changed.all(at => at < marks.size)
+  claim every at, now in marks {
+    identical(now, if changed.has(at) { new } else { (old marks)[at] })
+  }
 
-  for at in changed { present[at] = is_present }
+  for at in changed { marks[at] = new }
 }
 
 // The claims are written in terms of these definitions, which are never compiled.
@@ -87,5 +116,38 @@ pub spec fn Shape.omits(self, omission: Int, at: Int) -> Bool {
   match self {
     :windows(radius) => omission - radius <= at <= omission + radius
     :groups(omitted, _) | :sets(omitted) => omitted.set(omission).has(at)
+  }
+}
+
+// Whether an item is absent while some omissions are out.
+pub spec fn Shape.covers(self, out: [Int], at: Int) -> Bool {
+  any omission in out { @omits(omission, at) }
+}
+
+// The items that are present while some omissions are out, in their original order.
+pub spec fn Shape.remaining<Item>(self, items: [Item], out: [Int]) -> [Item] {
+  claim result.size <= items.size
+
+  if items.size == 0 { return [] }
+  last = items.size - 1
+  before = @remaining(items[..last], out)
+  if @covers(out, last) { before } else { before + items[last..] }
+}
+
+// Whether these are the positions, in order, that `before` covers and `after` doesn't, and `after`
+// covers nothing new.
+pub spec fn Shape.are_returning(
+  self,
+  returning: [Int],
+  before: [Int],
+  after: [Int],
+  size: Int,
+) -> Bool {
+  is_rising(returning) and positions.are_within(returning, size) and every at in 0..size {
+    if returning.has(at) {
+      @covers(before, at) and not @covers(after, at)
+    } else {
+      @covers(before, at) == @covers(after, at)
+    }
   }
 }

@@ -1,0 +1,82 @@
+// What the holders in passes.stet mean, and the lemmas about which items come back.
+
+part of passes
+
+spec fn are_holders(holders: [Int], shape: Shape, kept: [Int], waiting: [Int]) -> Bool {
+  shape is not :sets(_) or every at, holder in holders {
+    if shape.covers(kept, at) { kept.has(holder) } else { is_last(holder, shape, waiting, at) }
+  }
+}
+
+// Whether `holder` is the last of the omissions that covers a position, if any of them does.
+spec fn is_last(holder: Int, shape: Shape, omissions: [Int], at: Int) -> Bool {
+  every omission in omissions {
+    if shape.omits(omission, at) {
+      omission <= holder and omissions.has(holder) and shape.omits(holder, at)
+    }
+  }
+}
+
+spec fn have_held(holders: [Int], before: [Int], shape: Shape, omissions: [Int]) -> Bool {
+  holders.size == before.size and every at, holder in holders {
+    is_last(holder, shape, omissions, at) and (shape.covers(omissions, at) or holder == before[at])
+  }
+}
+
+// Each shape's way of finding what returns gives the items that only the next omission covers.
+proof fn only_its_own_return(passes: Passes, returning: [Int]) {
+  require passes.next < passes.out.size
+
+  shape = passes.shape
+  omission = passes.out[passes.next]
+  later = passes.out[passes.next + 1..]
+
+  require is_rising(returning), positions.are_within(returning, passes.size)
+  require every at in 0..passes.size {
+    returning.has(at)
+      == (shape.omits(omission, at) and match shape {
+        :windows(radius) => (every other in passes.kept { other + radius < at })
+          and every other in later { at < other - radius }
+        :groups(_, _) => true
+        :sets(_) => passes.holders[at] == omission
+      })
+  }
+
+  claim shape.are_returning(returning, passes.current(), passes.candidate(), passes.size)
+
+  prove passes.current() == passes.kept + [omission] + later
+  prove every other in passes.kept { other < omission }
+  prove every other in later { omission < other }
+  prove every at in 0..passes.size {
+    returning.has(at)
+      == (shape.omits(omission, at)
+        and not shape.covers(passes.kept, at)
+        and not shape.covers(later, at))
+  } by {
+    prove every other in passes.kept {
+      shape is not :groups(_, _) or not (shape.omits(other, at) and shape.omits(omission, at))
+    } by {
+      groups_are_apart(shape, passes.size, other, omission, at)
+    }
+
+    prove every other in later {
+      shape is not :groups(_, _) or not (shape.omits(other, at) and shape.omits(omission, at))
+    } by {
+      groups_are_apart(shape, passes.size, omission, other, at)
+    }
+  }
+
+  prove every at in 0..passes.size {
+    shape.covers(passes.candidate(), at)
+        == (shape.covers(passes.kept, at) or shape.covers(later, at))
+      and shape.covers(passes.current(), at)
+        == (shape.omits(omission, at) or shape.covers(passes.candidate(), at))
+  }
+}
+
+proof fn groups_are_apart(shape: Shape, size: Size, first: Int, second: Int, at: Int) {
+  require shape.is_valid(size), first < second
+  claim if shape is :groups(_, _) { not (shape.omits(first, at) and shape.omits(second, at)) }
+
+  if shape is :groups(members, _) { positions.once_means_no_repeats(members.slots(), size) }
+}
