@@ -6,7 +6,7 @@
 
 must be proved
 
-import ./allbut { NoSuchItem, Omissions, Results }
+import ./allbut { Found, NoSuchItem, Omissions, Results }
 import ./folding { ignores_order, is_associative }
 import ./sets
 
@@ -14,6 +14,7 @@ pub port Unknown {
   step(state: Int, item: Int) pure -> Int
   convert(value: Int) pure -> Int
   key_of(item: Int) pure -> Int
+  goal(overall: Int, candidate: Int) pure -> Bool
 }
 
 // The claims that a call never panics cover the guards that remain in the package's code. Halving
@@ -78,6 +79,34 @@ pub fn fold_any_order(omissions: Omissions<Int, Int>, empty: Int) -> Results<Int
   claim terminates
 
   omissions.fold_any_order(empty, add, Unknown.convert)
+}
+
+pub fn search_combine(omissions: Omissions<Int, Int>, empty: Int) -> Found<Int, Int>? {
+  claim never panics
+  claim terminates
+
+  omissions.search_combine(empty, Unknown.step, Unknown.goal)
+}
+
+pub fn search_combine_by(omissions: Omissions<Int, Int>, empty: Int) -> Found<Int, Int>? {
+  claim never panics
+  claim terminates
+
+  omissions.search_combine_by(Unknown.convert, empty, Unknown.step, Unknown.goal)
+}
+
+pub fn search_fold_in_order(omissions: Omissions<Int, Int>, empty: Int) -> Found<Int, Int>? {
+  claim never panics
+  claim terminates
+
+  omissions.search_fold_in_order(empty, add, Unknown.goal, Unknown.convert)
+}
+
+pub fn search_fold_any_order(omissions: Omissions<Int, Int>, empty: Int) -> Found<Int, Int>? {
+  claim never panics except ["deep recursion"]
+  claim terminates
+
+  omissions.search_fold_any_order(empty, add, Unknown.goal, Unknown.convert)
 }
 
 // This one can panic, since a Map holds fewer than 2^32 entries.
