@@ -20,6 +20,7 @@ import ./scattered
 import ./search { Named }
 import ./sets
 import ./shapes { Shape }
+import ./steps
 import ./windows
 
 // Some items, and what to leave out of them in turn. Each omission has a label. It borrows the
@@ -260,9 +261,14 @@ pub fn Omissions.search_combine<Item: Copy + Owned, Label: Copy, E>(
   join: fn(Item, Item) -> Item fails E,
   goal: fn(Item, Item) -> Bool fails E,
 ) -> Found<Label, Item>? fails E {
-  singly = @combine(empty, join)
-  named = try search.combine(@items, @shape, singly.without, empty, join, goal, singly.overall)
-  @found(singly.overall, named)
+  claim if succeeds and is_associative(join) {
+    @is_outcome(result, @items, empty, join, whole_state, goal)
+  }
+
+  proof remaining_singly(self, @items)
+  Results { overall, without, .. } = @combine(empty, join)
+  named = try search.combine(@items, @shape, without, empty, join, goal, overall)
+  @found(overall, named)
 }
 
 // The same search, with answers that are made as in `combine_by`. It calls `value_of` once for each
@@ -274,10 +280,16 @@ pub fn Omissions.search_combine_by<Item, Label: Copy, Value: Copy + Owned, E>(
   join: fn(Value, Value) -> Value fails E,
   goal: fn(Value, Value) -> Bool fails E,
 ) -> Found<Label, Value>? fails E {
+  claim if succeeds and is_associative(join) {
+    @is_outcome(result, @items.map(value_of), empty, join, whole_state, goal)
+  }
+
   values = @items.map(value_of)
-  singly = Omissions { items: values, labels: @labels, shape: @shape }.combine(empty, join)
-  named = try search.combine(values, @shape, singly.without, empty, join, goal, singly.overall)
-  @found(singly.overall, named)
+  of_values = Omissions { items: values, labels: @labels, shape: @shape }
+  proof remaining_singly(of_values, values)
+  Results { overall, without, .. } = of_values.combine(empty, join)
+  named = try search.combine(values, @shape, without, empty, join, goal, overall)
+  @found(overall, named)
 }
 
 // The same search, with answers that are made as in `fold_in_order`. Each try starts over.
@@ -288,6 +300,11 @@ pub fn Omissions.search_fold_in_order<Item, Label: Copy, State: Copy, Answer: Co
   goal: fn(Answer, Answer) -> Bool fails E,
   answer_of: fn(take State) -> Answer fails E = whole_state,
 ) -> Found<Label, Answer>? fails E {
+  claim if succeeds {
+    @is_outcome(result, @items, empty, (state, item) => added(state, item, add), answer_of, goal)
+  }
+
+  proof search.end_early(@shape, @items, empty, (a, b) => added(a, b, add), answer_of, goal)
   overall = answer_of(fold(@items, empty, add))
   if goal(overall, overall) { return @found(overall, search.no_omission(overall)) }
   named = try search.fold_in_order(@items, @shape, empty, add, answer_of, goal, overall)
@@ -303,14 +320,16 @@ pub fn Omissions.search_fold_any_order<Item, Label: Copy, State: Copy, Answer: C
   goal: fn(Answer, Answer) -> Bool fails E,
   answer_of: fn(take State) -> Answer fails E = whole_state,
 ) -> Found<Label, Answer>? fails E {
-  overall = answer_of(fold(@items, empty, add))
-  if goal(overall, overall) { return @found(overall, search.no_omission(overall)) }
-  if search.first_alone(@fold_any_order(empty, add, answer_of).without, goal, overall)
-      is some(named) {
-    return @found(overall, named)
+  claim if succeeds and ignores_order(add) {
+    @is_outcome(result, @items, empty, (state, item) => added(state, item, add), answer_of, goal)
   }
 
-  named = try search.fold_any_order(@items, @shape, empty, add, answer_of, goal, overall)
+  proof remaining_singly(self, @items)
+  proof search.end_early(@shape, @items, empty, (a, b) => added(a, b, add), answer_of, goal)
+  overall = answer_of(fold(@items, empty, add))
+  if goal(overall, overall) { return @found(overall, search.no_omission(overall)) }
+  singly = @fold_any_order(empty, add, answer_of).without
+  named = try search.fold_any_order(@items, @shape, singly, empty, add, answer_of, goal, overall)
   @found(overall, named)
 }
 
@@ -404,4 +423,25 @@ pub spec fn Omissions.are_folds<Item, Label: Copy, Value, State: Copy, Answer: C
     and every omission, answer in results.without {
       is_answer(answer, folded(empty, @remaining(values, omission), step), answer_of)
     }
+}
+
+// Whether a search gave what following README.md's steps would, starting over for each answer.
+pub spec fn Omissions.is_outcome<Item, Label: Copy, Value, State: Copy, Answer: Copy + Owned>(
+  self,
+  outcome: Found<Label, Answer>?,
+  values: [Value],
+  empty: State,
+  step: fn(State, Value) -> State,
+  answer_of: fn(take State) -> Answer,
+  goal: fn(Answer, Answer) -> Bool,
+) -> Bool {
+  expected = steps.named(@labels.size, @shape, values, empty, step, answer_of, goal)
+  found = outcome else return expected is none
+  expected is some(out)
+    and positions.are_within(out, @labels.size)
+    and identical(found.labels, positions.picked(@labels, out))
+    and is_answer(found.overall, folded(empty, values, step), answer_of)
+    and steps.are_answers(
+      found.without, found.put_back, out, @shape, values, empty, step, answer_of,
+    )
 }

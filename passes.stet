@@ -124,6 +124,7 @@ internal fn Passes.advance(edit self, is_put_back: Bool) {
   require not @are_over()
   claim @out.size < old @out.size or (@out.size == old @out.size and @next > old @next)
   claim @follow(old self, is_put_back)
+  claim @current() == if is_put_back { (old self).candidate() } else { (old self).current() }
 
   omission = @out[@next]
   @next += 1
@@ -148,7 +149,7 @@ pub spec fn Passes.candidate(self) -> [Int] { @kept + @out[min(@next + 1, @out.s
 
 // Whether these are the passes one try after `before`.
 pub spec fn Passes.follow(self, before: Passes, is_put_back: Bool) -> Bool {
-  if before.next == before.out.size { return false }
+  if before.next == before.out.size or @count != before.count { return false }
   kept = if is_put_back { before.kept } else { before.kept + [before.out[before.next]] }
   if before.next + 1 == before.out.size and kept.size < before.out.size {
     @out == kept and @next == 0

@@ -270,6 +270,27 @@ pub fn a_set_never_influences_its_own_result(
   agree(allbut.each_set(items, lists), allbut.each_set(changed, lists), set, empty, method)
 }
 
+// The answer without the omissions that a search names meets the goal, and none of those with one
+// put back does. The searches' own claims say that these answers are the plain folds'.
+pub fn just_what_has_to_go_is_named(
+  omissions: Omissions<Int, Int>,
+  empty: Int,
+  method: Method,
+) -> Found<Int, Int>? {
+  claim if is_lawful(method) and result is some(found) {
+    Unknown.goal(found.overall, found.without)
+      and found.put_back.size == found.labels.size
+      and every answer in found.put_back { not Unknown.goal(found.overall, answer) }
+  }
+
+  match method {
+    :combine => search_combine(omissions, empty)
+    :combine_by => search_combine_by(omissions, empty)
+    :fold_in_order => search_fold_in_order(omissions, empty)
+    :fold_any_order => search_fold_any_order(omissions, empty)
+  }
+}
+
 // Whether an omission has the same answer for two lists.
 fn agree(
   before: Omissions<Int, Int>,

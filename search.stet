@@ -1,8 +1,14 @@
 // Searches for omissions that meet a goal when they're left out together, by README.md's steps.
 
+part proofs/search
+
+import ./allbut { whole_state }
+import ./folding { added, after_adding, folded, ignores_order, is_answer, is_associative }
 import ./join_tree { JoinTree }
 import ./passes { Passes }
+import ./positions { picked }
 import ./shapes { Shape, mark }
+import ./steps { is_met, is_met_alone }
 
 // The numbers of the omissions that a search names, the answer without them all, and the answer
 // with each one put back.
@@ -24,15 +30,20 @@ fn one_omission<Answer: Copy + Owned>(
   Named { out: [omission], without, put_back: [overall] }
 }
 
-// Step 2, given the answer without each single omission.
-internal fn first_alone<Answer: Copy + Owned, E>(
-  without: [Answer],
+// Step 2, given the answer without each single omission. It takes them, so that they aren't held
+// during the passes.
+fn first_alone<Answer: Copy + Owned, E>(
+  take singly: List<Answer>,
   goal: fn(Answer, Answer) -> Bool fails E,
   overall: Answer,
 ) -> Named<Answer>? fails E {
-  claim if succeeds and result is some(named) { named.out.all(omission => omission < without.size) }
+  claim if succeeds and result is some(named) {
+    named.out.all(omission => omission < (old singly).size)
+  }
 
-  for omission, answer in without {
+  claim if succeeds { is_first_alone(result, old singly, goal, overall) }
+
+  for omission, answer in singly {
     if goal(overall, answer) { return one_omission(omission, answer, overall) }
   }
 
@@ -44,13 +55,14 @@ internal fn first_alone<Answer: Copy + Owned, E>(
 type Search<Answer: Copy + Owned> { passes: Passes, met: Answer? = none, missed: List<Answer> = [] }
 
 // Records the answer with the next omission put back, and moves on.
-fn Search.record(edit self, take answer: Answer, is_met: Bool) {
+fn Search.record(edit self, take answer: Answer, is_put_back: Bool) {
   require not @passes.are_over()
   claim @passes.out.size < old @passes.out.size
     or (@passes.out.size == old @passes.out.size and @passes.next > old @passes.next)
+  claim @follows(old self, old answer, is_put_back)
 
-  if is_met { @met = answer } else { @missed.push(answer) }
-  @passes.advance(is_met)
+  if is_put_back { @met = answer } else { @missed.push(answer) }
+  @passes.advance(is_put_back)
   if @passes.next == 0 { @missed.clear() }
 }
 
@@ -78,7 +90,7 @@ fn Search.finish(take self) -> Named<Answer>? {
 internal fn combine<Value: Copy + Owned, E>(
   values: [Value],
   shape: Shape,
-  singly: [Value],
+  take singly: List<Value>,
   empty: Value,
   join: fn(Value, Value) -> Value fails E,
   goal: fn(Value, Value) -> Bool fails E,
@@ -86,25 +98,50 @@ internal fn combine<Value: Copy + Owned, E>(
 ) -> Named<Value>? fails E {
   require singly.size == shape.count(values.size)
   proved require shape.is_valid(values.size)
-  claim if succeeds and result is some(named) { named.out.all(omission => omission < singly.size) }
+  claim if succeeds and result is some(named) {
+    named.out.all(omission => omission < shape.count(values.size))
+  }
 
+  spec was_right = is_associative(join)
+    and identical(overall, folded(empty, values, join))
+    and are_singles(old singly, shape, values, empty, join, whole_state)
+  claim if succeeds and was_right {
+    is_outcome(result, shape, values, empty, join, whole_state, goal)
+  }
+
+  proof end_early(shape, values, empty, join, whole_state, goal)
   if goal(overall, overall) { return no_omission(overall) }
-  if first_alone(singly, goal, overall) is some(named) { return named }
+  alone = first_alone(singly, goal, overall)
+  proof end_of_singles(alone, old singly, overall, shape, values, empty, join, whole_state, goal)
+  if alone is not none { return alone }
 
   var tree = JoinTree<Value>.new(values.size)
   tree.put(values, shape.uncovered(values.size), join)
   var search = Search<Value> { passes: Passes.new(shape, values.size) }
   while not search.passes.are_over() {
+    invariant identical(search.passes.shape, shape) and search.passes.size == values.size
+    invariant tree.is_joined(join)
+      and are_leaves(tree.leaves(), values, shape, search.passes.current())
+    invariant if was_right {
+      search.is_partway(shape, values, empty, join, whole_state, goal)
+    }
+
     decreases (search.passes.out.size, search.passes.out.size - search.passes.next)
 
+    spec before = search
     returning = search.passes.returning()
     tree.put(values, returning, join)
+    proof leaves_are_remaining(tree.leaves(), values, shape, search.passes.candidate())
     answer = tree.total(empty, join)
-    is_met = goal(overall, answer)
-    if not is_met { tree.remove(returning, join) }
-    search.record(answer, is_met)
+    is_put_back = goal(overall, answer)
+    if not is_put_back { tree.remove(returning, join) }
+    spec shown = answer
+    search.record(answer, is_put_back)
+    proof take_step(before, search, shown, shape, values, empty, join, whole_state, goal)
   }
 
+  proof end_of_passes(search, shape, values, empty, join, whole_state, goal)
+  proof leaves_are_remaining(tree.leaves(), values, shape, search.passes.current())
   if search.met is none {
     search.record_all_out(tree.total(empty, join), goal, overall)
   }
@@ -127,10 +164,23 @@ internal fn fold_in_order<Item, State: Copy, Answer: Copy + Owned, E>(
     named.out.all(omission => omission < shape.count(items.size))
   }
 
+  spec was_right = is_answer(overall, after_adding(empty, items, add), answer_of)
+    and not is_met([], shape, items, empty, (a, b) => added(a, b, add), answer_of, goal)
+  claim if succeeds and was_right {
+    is_outcome(result, shape, items, empty, (a, b) => added(a, b, add), answer_of, goal)
+  }
+
+  proof end_early(shape, items, empty, (a, b) => added(a, b, add), answer_of, goal)
   var present = List.filled(items.size, true)
   for omission in 0..shape.count(items.size) {
+    invariant every is_present in present { is_present }
+    invariant if was_right {
+      have_missed(omission, shape, items, empty, (a, b) => added(a, b, add), answer_of, goal)
+    }
+
     omitted = shape.positions(omission, items.size)
     mark(edit present, omitted, false)
+    proof marked_are_remaining(items, present, shape, [omission])
     answer = answer_of(fold_present(items, present, empty, add))
     if goal(overall, answer) { return one_omission(omission, answer, overall) }
     mark(edit present, omitted, true)
@@ -140,16 +190,38 @@ internal fn fold_in_order<Item, State: Copy, Answer: Copy + Owned, E>(
   mark(edit present, shape.uncovered(items.size), true)
   var search = Search<Answer> { passes: Passes.new(shape, items.size) }
   while not search.passes.are_over() {
+    invariant identical(search.passes.shape, shape) and search.passes.size == items.size
+    invariant are_marks(present, shape, search.passes.current())
+    invariant if was_right {
+      search.is_partway(shape, items, empty, (a, b) => added(a, b, add), answer_of, goal)
+    }
+
     decreases (search.passes.out.size, search.passes.out.size - search.passes.next)
 
+    spec before = search
     returning = search.passes.returning()
     mark(edit present, returning, true)
+    proof marked_are_remaining(items, present, shape, search.passes.candidate())
     answer = answer_of(fold_present(items, present, empty, add))
-    is_met = goal(overall, answer)
-    if not is_met { mark(edit present, returning, false) }
-    search.record(answer, is_met)
+    is_put_back = goal(overall, answer)
+    if not is_put_back { mark(edit present, returning, false) }
+    spec shown = answer
+    search.record(answer, is_put_back)
+    proof take_step(
+      before,
+      search,
+      shown,
+      shape,
+      items,
+      empty,
+      (a, b) => added(a, b, add),
+      answer_of,
+      goal,
+    )
   }
 
+  proof end_of_passes(search, shape, items, empty, (a, b) => added(a, b, add), answer_of, goal)
+  proof marked_are_remaining(items, present, shape, search.passes.current())
   if search.met is none {
     search.record_all_out(answer_of(fold_present(items, present, empty, add)), goal, overall)
   }
@@ -157,35 +229,99 @@ internal fn fold_in_order<Item, State: Copy, Answer: Copy + Owned, E>(
   search.finish()
 }
 
-// Steps 3 and 4. A try adds the items that come back to a copy of the state.
+// Steps 2 to 4. A try adds the items that come back to a copy of the state.
 internal fn fold_any_order<Item, State: Copy, Answer: Copy + Owned, E>(
   items: [Item],
   shape: Shape,
+  take singly: List<Answer>,
   empty: State,
   add: fn(edit State, Item) fails E,
   answer_of: fn(take State) -> Answer fails E,
   goal: fn(Answer, Answer) -> Bool fails E,
   overall: Answer,
 ) -> Named<Answer>? fails E {
+  require singly.size == shape.count(items.size)
   proved require shape.is_valid(items.size)
   claim if succeeds and result is some(named) {
     named.out.all(omission => omission < shape.count(items.size))
   }
 
-  var state = copy empty
-  add_picked(edit state, items, shape.uncovered(items.size), add)
-  var search = Search<Answer> { passes: Passes.new(shape, items.size) }
-  while not search.passes.are_over() {
-    decreases (search.passes.out.size, search.passes.out.size - search.passes.next)
-
-    var candidate = copy state
-    add_picked(edit candidate, items, search.passes.returning(), add)
-    answer = answer_of(candidate)
-    is_met = goal(overall, answer)
-    if is_met { state = candidate }
-    search.record(answer, is_met)
+  spec was_right = ignores_order(add)
+    and is_answer(overall, after_adding(empty, items, add), answer_of)
+    and are_singles(old singly, shape, items, empty, (a, b) => added(a, b, add), answer_of)
+    and not is_met([], shape, items, empty, (a, b) => added(a, b, add), answer_of, goal)
+  claim if succeeds and was_right {
+    is_outcome(result, shape, items, empty, (a, b) => added(a, b, add), answer_of, goal)
   }
 
+  alone = first_alone(singly, goal, overall)
+  proof end_of_singles(
+    alone,
+    old singly,
+    overall,
+    shape,
+    items,
+    empty,
+    (a, b) => added(a, b, add),
+    answer_of,
+    goal,
+  )
+  if alone is not none { return alone }
+
+  uncovered = shape.uncovered(items.size)
+  proof shapes.remaining_by_positions(
+    shape,
+    items,
+    range_list(0, shape.count(items.size)),
+    uncovered,
+  )
+  var state = copy empty
+  add_picked(edit state, items, uncovered, add)
+  var search = Search<Answer> { passes: Passes.new(shape, items.size) }
+  while not search.passes.are_over() {
+    invariant identical(search.passes.shape, shape) and search.passes.size == items.size
+    invariant if was_right {
+      identical(state, after_adding(empty, shape.remaining(items, search.passes.current()), add))
+    }
+
+    invariant if was_right {
+      search.is_partway(shape, items, empty, (a, b) => added(a, b, add), answer_of, goal)
+    }
+
+    decreases (search.passes.out.size, search.passes.out.size - search.passes.next)
+
+    spec before = search
+    returning = search.passes.returning()
+    proof shapes.add_returning(
+      shape,
+      returning,
+      search.passes.current(),
+      search.passes.candidate(),
+      items,
+      empty,
+      add,
+    )
+    var candidate = copy state
+    add_picked(edit candidate, items, returning, add)
+    answer = answer_of(candidate)
+    is_put_back = goal(overall, answer)
+    if is_put_back { state = candidate }
+    spec shown = answer
+    search.record(answer, is_put_back)
+    proof take_step(
+      before,
+      search,
+      shown,
+      shape,
+      items,
+      empty,
+      (a, b) => added(a, b, add),
+      answer_of,
+      goal,
+    )
+  }
+
+  proof end_of_passes(search, shape, items, empty, (a, b) => added(a, b, add), answer_of, goal)
   if search.met is none { search.record_all_out(answer_of(state), goal, overall) }
   search.finish()
 }
@@ -197,9 +333,14 @@ fn fold_present<Item, State: Copy, E>(
   add: fn(edit State, Item) fails E,
 ) -> State fails E {
   require present.size == items.size
+  claim if succeeds {
+    identical(result, after_adding(empty, marked(items, present), add))
+  }
 
   var state = copy empty
   for at, item in items {
+    invariant identical(state, after_adding(empty, marked(items[..at], present), add))
+
     if present[at] { add(edit state, item) }
   }
 
@@ -209,10 +350,52 @@ fn fold_present<Item, State: Copy, E>(
 fn add_picked<Item, State: Copy, E>(
   edit state: State,
   items: [Item],
-  positions: [Size],
+  chosen: [Size],
   add: fn(edit State, Item) fails E,
 ) fails E {
-  require positions.all(at => at < items.size)
+  require chosen.all(at => at < items.size)
+  claim if succeeds {
+    identical(state, after_adding(old state, picked(items, chosen), add))
+  }
 
-  for at in positions { add(edit state, items[at]) }
+  for done, at in chosen {
+    invariant identical(state, after_adding(old state, picked(items, chosen)[..done], add))
+
+    add(edit state, items[at])
+  }
+}
+
+// The claims are written in terms of these definitions, which are never compiled.
+
+// Whether a search gave just what the steps name, with the answers that plain folds would.
+pub spec fn is_outcome<Item, State: Copy, Answer: Copy + Owned>(
+  outcome: Named<Answer>?,
+  shape: Shape,
+  items: [Item],
+  empty: State,
+  step: fn(State, Item) -> State,
+  answer_of: fn(take State) -> Answer,
+  goal: fn(Answer, Answer) -> Bool,
+) -> Bool {
+  require items.size <= 1 << 56
+
+  expected = steps.named(shape.count(items.size), shape, items, empty, step, answer_of, goal)
+  named = outcome else return expected is none
+  expected is some(out)
+    and named.out == out
+    and steps.are_answers(named.without, named.put_back, out, shape, items, empty, step, answer_of)
+}
+
+// Whether these are the answers without each single omission.
+pub spec fn are_singles<Item, State: Copy, Answer>(
+  answers: [Answer],
+  shape: Shape,
+  items: [Item],
+  empty: State,
+  step: fn(State, Item) -> State,
+  answer_of: fn(take State) -> Answer,
+) -> Bool {
+  every omission, answer in answers {
+    is_answer(answer, folded(empty, shape.remaining(items, [omission]), step), answer_of)
+  }
 }

@@ -34,3 +34,15 @@ proof fn remaining_of_prefix<Item, Label: Copy, Value>(
     remaining_of_prefix(omissions, values[..values.size - 1], omission)
   }
 }
+
+// Ties `remaining` to the definition for several omissions, which the search uses.
+proof fn remaining_singly<Item, Label: Copy, Value>(
+  omissions: Omissions<Item, Label>,
+  values: [Value],
+) {
+  claim every omission in 0..omissions.labels.size {
+    identical(omissions.remaining(values, omission), omissions.shape.remaining(values, [omission]))
+  }
+
+  if values.size > 0 { remaining_singly(omissions, values[..values.size - 1]) }
+}

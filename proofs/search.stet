@@ -1,0 +1,303 @@
+// What holds between a search's tries, and lemmas about the items that are present.
+
+part of search
+
+// Whether a search is on its way to what the steps name, with the right answers so far.
+spec fn Search.is_partway<Answer: Copy + Owned, Item, State: Copy>(
+  self,
+  shape: Shape,
+  items: [Item],
+  empty: State,
+  step: fn(State, Item) -> State,
+  answer_of: fn(take State) -> Answer,
+  goal: fn(Answer, Answer) -> Bool,
+) -> Bool {
+  current = @passes.current()
+  steps.settled(@passes.out, @passes.next, @passes.kept, shape, items, empty, step, answer_of, goal)
+      == steps.settled(
+        range_list(0, @passes.count),
+        0,
+        [],
+        shape,
+        items,
+        empty,
+        step,
+        answer_of,
+        goal,
+      )
+    and (if @met is some(answer) {
+      is_met(current, shape, items, empty, step, answer_of, goal)
+        and is_answer(answer, folded(empty, shape.remaining(items, current), step), answer_of)
+    } else {
+      true
+    })
+    and @missed.size == @passes.kept.size
+    and (@missed.size < @passes.next or every k, answer in @missed {
+      is_answer(
+        answer,
+        folded(empty, shape.remaining(items, @passes.out.without(k)), step),
+        answer_of,
+      )
+    })
+}
+
+// Whether this is the search after a try that gave `answer`.
+spec fn Search.follows(self, before: Search<Answer>, answer: Answer, is_put_back: Bool) -> Bool {
+  @passes.follow(before.passes, is_put_back)
+    and (if is_put_back {
+      @met is some(met) and identical(met, answer)
+    } else {
+      identical(@met, before.met)
+    })
+    and if @passes.next == 0 {
+      @missed.size == 0
+    } else if is_put_back {
+      identical(@missed, before.missed)
+    } else {
+      identical(@missed, before.missed + [answer])
+    }
+}
+
+proof fn take_step<Answer: Copy + Owned, Item, State: Copy>(
+  before: Search<Answer>,
+  after: Search<Answer>,
+  answer: Answer,
+  shape: Shape,
+  items: [Item],
+  empty: State,
+  step: fn(State, Item) -> State,
+  answer_of: fn(take State) -> Answer,
+  goal: fn(Answer, Answer) -> Bool,
+) {
+  candidate = before.passes.candidate()
+  is_put_back = is_met(candidate, shape, items, empty, step, answer_of, goal)
+  follows = after.follows(before, answer, is_put_back)
+  claim if follows
+      and before.is_partway(shape, items, empty, step, answer_of, goal)
+      and is_answer(answer, folded(empty, shape.remaining(items, candidate), step), answer_of) {
+    after.is_partway(shape, items, empty, step, answer_of, goal)
+  }
+
+  if follows {
+    prove steps.settled(
+      before.passes.out, before.passes.next, before.passes.kept, shape, items, empty, step,
+      answer_of, goal,
+    )
+        == steps.settled(
+          after.passes.out, after.passes.next, after.passes.kept, shape, items, empty, step,
+          answer_of, goal,
+        ) by {
+      unfold steps.settled(
+        before.passes.out, before.passes.next, before.passes.kept, shape, items, empty, step,
+        answer_of, goal,
+      ) 2
+    }
+
+    prove after.passes.current() == if is_put_back { candidate } else { before.passes.current() }
+    prove before.passes.kept.size < before.passes.next
+      or candidate == before.passes.out.without(before.passes.next)
+  }
+}
+
+// Whether the goal is missed in step 1, and by the first `count` omissions in step 2.
+spec fn have_missed<Item, State: Copy, Answer>(
+  count: Int,
+  shape: Shape,
+  items: [Item],
+  empty: State,
+  step: fn(State, Item) -> State,
+  answer_of: fn(take State) -> Answer,
+  goal: fn(Answer, Answer) -> Bool,
+) -> Bool {
+  not is_met([], shape, items, empty, step, answer_of, goal)
+    and steps.miss_alone(count, shape, items, empty, step, answer_of, goal)
+}
+
+// What the steps name if they end at step 1 or 2.
+pub proof fn end_early<Item, State: Copy, Answer>(
+  shape: Shape,
+  items: [Item],
+  empty: State,
+  step: fn(State, Item) -> State,
+  answer_of: fn(take State) -> Answer,
+  goal: fn(Answer, Answer) -> Bool,
+) {
+  require items.size <= 1 << 56
+
+  expected = steps.named(shape.count(items.size), shape, items, empty, step, answer_of, goal)
+  claim identical(shape.remaining(items, []), items)
+  claim if is_met([], shape, items, empty, step, answer_of, goal) {
+    expected is some(out) and out.size == 0
+  }
+
+  claim names_first_alone(shape, items, empty, step, answer_of, goal)
+
+  shapes.everything_remains(shape, items)
+}
+
+// The prover can't yet follow an `every` that uses these functions if it's written in a claim.
+pub spec fn names_first_alone<Item, State: Copy, Answer>(
+  shape: Shape,
+  items: [Item],
+  empty: State,
+  step: fn(State, Item) -> State,
+  answer_of: fn(take State) -> Answer,
+  goal: fn(Answer, Answer) -> Bool,
+) -> Bool {
+  require items.size <= 1 << 56
+
+  expected = steps.named(shape.count(items.size), shape, items, empty, step, answer_of, goal)
+  every omission in 0..shape.count(items.size) {
+    if have_missed(omission, shape, items, empty, step, answer_of, goal)
+        and is_met_alone(omission, shape, items, empty, step, answer_of, goal) {
+      expected is some(out) and out == [omission]
+    }
+  }
+}
+
+// Whether step 2 chose the first of these answers that meets the goal.
+spec fn is_first_alone<Answer: Copy + Owned>(
+  alone: Named<Answer>?,
+  singly: [Answer],
+  goal: fn(Answer, Answer) -> Bool,
+  overall: Answer,
+) -> Bool {
+  named = alone else return all_miss(singly, goal, overall)
+  named.out.size == 1
+    and named.out[0] < singly.size
+    and all_miss(singly[..named.out[0]], goal, overall)
+    and identical(named.without, singly[named.out[0]])
+    and meets(named.without, goal, overall)
+    and named.put_back.size == 1
+    and identical(named.put_back[0], overall)
+}
+
+spec fn all_miss<Answer>(
+  answers: [Answer],
+  goal: fn(Answer, Answer) -> Bool,
+  overall: Answer,
+) -> Bool {
+  every answer in answers { not meets(answer, goal, overall) }
+}
+
+spec fn meets<Answer>(answer: Answer, goal: fn(Answer, Answer) -> Bool, overall: Answer) -> Bool {
+  if ask(answer, goal, overall) returns _ { ask(answer, goal, overall) } else { false }
+}
+
+fn ask<Answer>(answer: Answer, goal: fn(Answer, Answer) -> Bool, overall: Answer) -> Bool {
+  goal(overall, answer)
+}
+
+// Step 2 can go by the answers that the other methods give.
+proof fn end_of_singles<Item, State: Copy, Answer: Copy + Owned>(
+  alone: Named<Answer>?,
+  singly: [Answer],
+  overall: Answer,
+  shape: Shape,
+  items: [Item],
+  empty: State,
+  step: fn(State, Item) -> State,
+  answer_of: fn(take State) -> Answer,
+  goal: fn(Answer, Answer) -> Bool,
+) {
+  require items.size <= 1 << 56, singly.size == shape.count(items.size)
+
+  was_right = is_first_alone(alone, singly, goal, overall)
+    and are_singles(singly, shape, items, empty, step, answer_of)
+    and is_answer(overall, folded(empty, items, step), answer_of)
+    and not is_met([], shape, items, empty, step, answer_of, goal)
+  claim if was_right {
+    if alone is none {
+      have_missed(singly.size, shape, items, empty, step, answer_of, goal)
+    } else {
+      is_outcome(alone, shape, items, empty, step, answer_of, goal)
+    }
+  }
+
+  end_early(shape, items, empty, step, answer_of, goal)
+  if was_right and alone is some(named) {
+    prove have_missed(named.out[0], shape, items, empty, step, answer_of, goal)
+    prove is_met_alone(named.out[0], shape, items, empty, step, answer_of, goal)
+  }
+}
+
+// What they name if they reach step 4.
+proof fn end_of_passes<Answer: Copy + Owned, Item, State: Copy>(
+  search: Search<Answer>,
+  shape: Shape,
+  items: [Item],
+  empty: State,
+  step: fn(State, Item) -> State,
+  answer_of: fn(take State) -> Answer,
+  goal: fn(Answer, Answer) -> Bool,
+) {
+  require search.passes.are_over(),
+    identical(search.passes.shape, shape),
+    search.passes.size == items.size
+
+  expected = steps.named(shape.count(items.size), shape, items, empty, step, answer_of, goal)
+  claim search.passes.current() == search.passes.out
+  claim if search.is_partway(shape, items, empty, step, answer_of, goal)
+      and have_missed(search.passes.count, shape, items, empty, step, answer_of, goal) {
+    if is_met(search.passes.out, shape, items, empty, step, answer_of, goal) {
+      expected is some(out) and out == search.passes.out
+    } else {
+      expected is none
+    }
+  }
+}
+
+spec fn marked<Item>(items: [Item], present: [Bool]) -> [Item] {
+  require items.size <= present.size
+
+  if items.size == 0 { return [] }
+  last = items.size - 1
+  before = marked(items[..last], present)
+  if present[last] { before + items[last..] } else { before }
+}
+
+proof fn marked_are_remaining<Item>(items: [Item], present: [Bool], shape: Shape, out: [Int]) {
+  require items.size <= present.size, are_marks(present, shape, out)
+  claim identical(marked(items, present), shape.remaining(items, out))
+
+  if items.size > 0 {
+    marked_are_remaining(items[..items.size - 1], present, shape, out)
+  }
+}
+
+// Whether the marks say which items are present while some omissions are out.
+spec fn are_marks(present: [Bool], shape: Shape, out: [Int]) -> Bool {
+  every at, is_present in present { is_present != shape.covers(out, at) }
+}
+
+// Whether the leaves have just the values that are present while some omissions are out.
+spec fn are_leaves<Value: Copy>(
+  leaves: [Value?],
+  values: [Value],
+  shape: Shape,
+  out: [Int],
+) -> Bool {
+  values.size <= leaves.size and every at, leaf in leaves {
+    if at < values.size and not shape.covers(out, at) {
+      leaf is some(value) and identical(value, values[at])
+    } else {
+      leaf is none
+    }
+  }
+}
+
+proof fn leaves_are_remaining<Value: Copy>(
+  leaves: [Value?],
+  values: [Value],
+  shape: Shape,
+  out: [Int],
+) {
+  require are_leaves(leaves, values, shape, out)
+  decreases leaves.size
+  claim identical(join_tree.values_in(leaves), shape.remaining(values, out))
+
+  last = leaves.size - 1
+  if last >= 0 {
+    leaves_are_remaining(leaves[..last], values[..min(last, values.size)], shape, out)
+  }
+}
