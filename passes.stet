@@ -58,9 +58,7 @@ fn hold(edit holders: [Size], shape: Shape, omissions: [Size]) {
   proved require shape.is_valid(holders.size), is_rising(omissions)
   claim have_held(holders, old holders, shape, omissions)
 
-  for done, omission in omissions {
-    invariant have_held(holders, old holders, shape, omissions[..done])
-
+  for omission in omissions {
     mark(edit holders, shape.positions(omission, holders.size), omission)
   }
 }

@@ -63,7 +63,6 @@ fn members_of(omitted: Sets, number: Size, size: Size) -> List<Size> {
   for slot in omitted.starts[number]..omitted.starts[number + 1] {
     spec seen = omitted.set(number)[..slot - omitted.starts[number]]
 
-    invariant is_rising(members) and members.last() == seen.last()
     invariant every other in 0..size { members.has(other) == seen.has(other) }
 
     at = omitted.member_in(slot, 0, size)

@@ -45,8 +45,6 @@ proof fn level_folds_like_root<Value: Copy>(
   if width > 1 {
     level_folds_like_root(nodes, width / 2, empty, join)
     children_fold_like_parents(nodes, width / 2, width, empty, join)
-  } else {
-    fold_one_more(nodes, 1, 1, empty, join)
   }
 }
 
@@ -69,9 +67,8 @@ proof fn children_fold_like_parents<Value: Copy>(
   last = to - 1
   if from <= last {
     children_fold_like_parents(nodes, from, last, empty, join)
-    fold_one_more(nodes, from, last, empty, join)
-    fold_one_more(nodes, 2 * from, 2 * last, empty, join)
-    fold_one_more(nodes, 2 * from, 2 * last + 1, empty, join)
+
+    // This is why the claim holds: two children can be joined first, and then onto the total.
     if nodes[2 * last] is some(first) and nodes[2 * last + 1] is some(second) {
       folding.associate(folded(empty, values_in(nodes[from..last]), join), first, second, join)
     }
@@ -80,18 +77,4 @@ proof fn children_fold_like_parents<Value: Copy>(
 
 spec fn onto<Value: Copy>(total: Value, node: Value?, join: fn(Value, Value) -> Value) -> Value {
   if node is some(value) { stepped(total, value, join) } else { total }
-}
-
-proof fn fold_one_more<Value: Copy>(
-  nodes: [Value?],
-  from: Int,
-  last: Int,
-  empty: Value,
-  join: fn(Value, Value) -> Value,
-) {
-  require 0 <= from <= last < nodes.size
-  claim identical(
-    folded(empty, values_in(nodes[from..last + 1]), join),
-    onto(folded(empty, values_in(nodes[from..last]), join), nodes[last], join),
-  )
 }

@@ -44,9 +44,6 @@ proof fn only_its_own_return(passes: Passes, returning: [Int]) {
 
   claim shape.are_returning(returning, passes.current(), passes.candidate(), passes.size)
 
-  prove passes.current() == passes.kept + [omission] + later
-  prove every other in passes.kept { other < omission }
-  prove every other in later { omission < other }
   prove every at in 0..passes.size {
     returning.has(at)
       == (shape.omits(omission, at)
@@ -58,19 +55,6 @@ proof fn only_its_own_return(passes: Passes, returning: [Int]) {
     } by {
       groups_are_apart(shape, passes.size, other, omission, at)
     }
-
-    prove every other in later {
-      shape is not :groups(_, _) or not (shape.omits(other, at) and shape.omits(omission, at))
-    } by {
-      groups_are_apart(shape, passes.size, omission, other, at)
-    }
-  }
-
-  prove every at in 0..passes.size {
-    shape.covers(passes.candidate(), at)
-        == (shape.covers(passes.kept, at) or shape.covers(later, at))
-      and shape.covers(passes.current(), at)
-        == (shape.omits(omission, at) or shape.covers(passes.candidate(), at))
   }
 }
 

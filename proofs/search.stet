@@ -77,26 +77,6 @@ proof fn take_step<Answer: Copy + Owned, Item, State: Copy>(
       and is_answer(answer, folded(empty, shape.remaining(items, candidate), step), answer_of) {
     after.is_partway(shape, items, empty, step, answer_of, goal)
   }
-
-  if follows {
-    prove steps.settled(
-      before.passes.out, before.passes.next, before.passes.kept, shape, items, empty, step,
-      answer_of, goal,
-    )
-        == steps.settled(
-          after.passes.out, after.passes.next, after.passes.kept, shape, items, empty, step,
-          answer_of, goal,
-        ) by {
-      unfold steps.settled(
-        before.passes.out, before.passes.next, before.passes.kept, shape, items, empty, step,
-        answer_of, goal,
-      ) 2
-    }
-
-    prove after.passes.current() == if is_put_back { candidate } else { before.passes.current() }
-    prove before.passes.kept.size < before.passes.next
-      or candidate == before.passes.out.without(before.passes.next)
-  }
 }
 
 // Whether the goal is missed in step 1, and by the first `count` omissions in step 2.
@@ -131,8 +111,6 @@ pub proof fn end_early<Item, State: Copy, Answer>(
   }
 
   claim names_first_alone(shape, items, empty, step, answer_of, goal)
-
-  shapes.everything_remains(shape, items)
 }
 
 // The prover can't yet follow an `every` that uses these functions if it's written in a claim.

@@ -7,18 +7,10 @@ proof fn only_sets_leave_items_uncovered(shape: Shape, size: Size) {
   claim shape is :sets(_)
     or every at in 0..size { shape.covers(range_list(0, shape.count(size)), at) }
 
-  match shape {
-    :windows(_) => {
-      prove every at in 0..size {
-        range_list(0, size)[at] == at and shape.covers(range_list(0, size), at)
-      }
+  if shape is :groups(members, _) {
+    prove every at in 0..size { shape.covers(range_list(0, members.count()), at) } by {
+      some_group_has(shape, members, members.count(), at)
     }
-    :groups(members, _) => {
-      prove every at in 0..size { shape.covers(range_list(0, members.count()), at) } by {
-        some_group_has(shape, members, members.count(), at)
-      }
-    }
-    :sets(_) => {}
   }
 }
 
@@ -38,12 +30,6 @@ pub proof fn remaining_by_set<Item>(shape: Shape, items: [Item], out: [Int], set
   if items.size > 0 { remaining_by_set(shape, items[..items.size - 1], out, set) }
 }
 
-pub proof fn everything_remains<Item>(shape: Shape, items: [Item]) {
-  claim identical(shape.remaining(items, []), items)
-
-  if items.size > 0 { everything_remains(shape, items[..items.size - 1]) }
-}
-
 pub proof fn remaining_by_positions<Item>(shape: Shape, items: [Item], out: [Int], present: [Int]) {
   require is_rising(present), positions.are_within(present, items.size)
   require every at in 0..items.size { present.has(at) != shape.covers(out, at) }
@@ -54,7 +40,6 @@ pub proof fn remaining_by_positions<Item>(shape: Shape, items: [Item], out: [Int
     if shape.covers(out, last) {
       remaining_by_positions(shape, items[..last], out, present)
     } else {
-      prove present.has(last) and present[present.size - 1] == last
       remaining_by_positions(shape, items[..last], out, present[..present.size - 1])
     }
   }

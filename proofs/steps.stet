@@ -30,7 +30,6 @@ proof fn settled_are_needed<Item, State: Copy, Answer>(
   if next < out.size {
     is_put_back = is_met(kept + out[next + 1..], shape, items, empty, step, answer_of, goal)
     still_out = if is_put_back { kept } else { kept + [out[next]] }
-    prove kept.size < next or kept + out[next + 1..] == out.without(next)
     settled_are_needed(out, next + 1, still_out, count, shape, items, empty, step, answer_of, goal)
   } else if kept.size < out.size {
     settled_are_needed(kept, 0, [], count, shape, items, empty, step, answer_of, goal)
