@@ -26,7 +26,4 @@ None.
 - If one of the caller's functions fails for any omission, the whole call fails with that failure.
   If several calls would fail, it may be any one of them.
 - The caller's functions are called one at a time, but different omissions' calls may be mixed.
-- A search's goal is shown just the answers that its steps try, in their order, and never the result
-  for some shared part of the items.
-- A search only makes the answer with every omission out if step 4 needs it, which is when nothing
-  was put back.
+- A search's goal is shown its answers in the order of the steps, and may see the same one again.

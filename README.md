@@ -1,7 +1,8 @@
 # allbut
 A Stet package that computes a combined result with each item, group or neighborhood left out in
 turn. It needs no subtraction, so it works for a maximum, an intersection or a product with a zero
-in it, and it shares work between the omissions instead of starting over for each.
+in it, and it shares work between the omissions instead of starting over for each. It can also
+search for omissions that only matter together, such as two suppliers that tie.
 
 Add it to your project with `stet add FOLDER local/allbut`, where FOLDER is this one.
 
@@ -88,6 +89,68 @@ while a plain tolerance lists none. This allows for rounding, and finds the item
 results.influential_by((a, b) => a.is_nan() != b.is_nan() or (a - b).abs() > 1e-9)
 ```
 
+## Find what has to go together
+If two suppliers share the worst score, neither is influential. A search names omissions that meet
+your goal when they're left out together, and that don't with any one of them put back.
+
+```stet
+import local/allbut
+
+fn main() {
+  batches = [("Birch", 90), ("Alder", 40), ("Cedar", 75), ("Alder", 55), ("Dale", 40)]
+  suppliers = allbut.each_group(batches, ((supplier, _)) => "{supplier}")
+  outcome = suppliers.search_combine_by(
+    ((_, score)) => score,
+    100,
+    min,
+    (overall, candidate) => candidate != overall,
+  )
+
+  if outcome is some(found) {
+    Console.print(found.labels.join(", "))  // Alder, Dale
+    Console.print("{found.overall} {found.without} {found.put_back}")  // 40 75 [40, 40]
+  } else {
+    Console.print("The search found nothing.")
+  }
+}
+```
+
+Each way of putting the rest together has a search, for which you declare the same. It also takes
+`goal(overall, candidate)`, which is given two answers. A fold's optional function comes last.
+
+| | |
+|-|-|
+| `search_combine(empty, join, goal)` | `search_fold_any_order(empty, add, goal)` |
+| `search_combine_by(value_of, empty, join, goal)` | `search_fold_in_order(empty, add, goal)` |
+
+While several omissions are out, an item is absent if any of them covers it. An item that no
+omission covers is always present. These steps define which omissions are named:
+1. If the overall answer meets the goal, the search succeeds and names none.
+2. Otherwise, if leaving out a single omission meets it, the first such omission is named alone.
+3. Otherwise start with every omission out. Go through those that are out, in the labels' order, and
+   put each back for good if the goal is met with it back. Repeat until a pass puts nothing back.
+4. If the goal is now met, those still out are named. If it isn't, the search returns `none`.
+
+| A success is a `Found`, with | |
+|-|-|
+| `overall` | The answer with nothing left out |
+| `labels` | The named omissions, in the labels' order |
+| `without` | The answer without them all |
+| `put_back` | For each label, the answer with just that one put back |
+
+The search has these limits:
+- **Earlier omissions are favored to stay,** since step 3 puts them back first. So where there's a
+  choice, it names later ones.
+- **A smaller set may exist.** Of 5, 5, 2, 2, 2, 2 and 2, "a sum of at most 10" names all the twos.
+- **It may miss a goal that isn't met with every omission out.** Of 1, 2, 4 and 8, "a sum of just 3"
+  finds nothing.
+
+The goal is shown just the answers that the steps try, and the one with every omission out only if
+nothing was put back. If any of your functions fails, the search fails with that failure. What's
+said above about overflow, growing states and floats holds here too, so give a goal on floats a
+tolerance. `search_fold_in_order` makes no answer that the goal isn't shown. The others may make
+every single omission's answer, even if the search ends before it gets to them.
+
 ## Costs
 Here there are n items and m omissions, the sets have k positions in all, and log2 is rounded up.
 Neighborhoods take no more calls than single items. For groups and sets, your function gets at most:
@@ -117,6 +180,28 @@ The folds need at most this many copies of the state. Those that you keep as ans
 An array in the state is also copied whenever the state is moved. So leave room on the stack for ten
 such states, and in `fold_any_order` for three more at each halving. A List needs no such room.
 
+### A search's costs
+A search makes at most m passes, each of which tries at most m answers. It makes at most two if
+leaving out more can never spoil the goal, as with "the minimum is at least 60". Its t calls of the
+goal are one for each of those tries, and at most m + 2 more.
+
+| Search | Calls of `join` or `add` in each pass | In its other steps |
+|-|-|-|
+| `search_combine` and `search_combine_by` | 2n log2 n + m | Those of `combine`, and n more |
+| `search_fold_any_order` | n | Those of `fold_any_order`, and 2n more |
+| `search_fold_in_order` | mn, since each try starts over | (m + 2) n |
+
+These bounds hold for any radius, groups or sets. A pass also reads each position of the sets that
+are out. A search that joins takes room for up to about 4n + m of your values.
+`search_combine_by` also keeps the n that it makes, with one call of `value_of` for each.
+
+| Copies of the state | Made | Held at once |
+|-|-|-|
+| `search_fold_in_order` | t + 2 | 1 |
+| `search_fold_any_order` | 2t + m + 2 | One more than `fold_any_order` |
+
+If the states are the answers, either one holds up to m + 3 more.
+
 ## Speed
 bench/load.stet times these jobs, from choosing the omissions to listing the influential ones. The
 times are from a shared x86-64 machine with AVX-512. Your functions are called one at a time, and
@@ -132,10 +217,17 @@ only `each_set` uses other cores, to sort its sets.
 | 2,000 goods added in any order to a table of 10,000 cells, without each one | 26 ms |
 | 20,000 flows added in order to a tank, without each one, or without each of 500 groups | 19 or 1 ms |
 
+test/large_search.stet times these searches for a higher minimum, here on a slower machine.
+
+| Search | Combined | Folded in any order |
+|-|-|-|
+| A million single items, of which 5,000 or 500,000 tie | 0.15 or 0.3 s | 30 or 40 ms |
+| Two million items in 5,000 mixed groups, of which 2 or 4,999 tie | 0.25 or 0.9 s | 70 or 90 ms |
+
 ## What's proved
 These hold for every list of Ints, with Ints as keys, states and answers, and for any functions of
 yours that always return and have no effects. The same code runs for other types. The claims are in
-allbut.stet and proved.stet.
+allbut.stet and proved.stet, and steps.stet has the search's steps.
 - Each of the four ways of choosing leaves out just the items that the first table says, with one
   omission for each of the labels that it gives. `each_set` fails exactly when a position is outside
   the items.
@@ -148,16 +240,23 @@ allbut.stet and proved.stet.
 - On the same conditions, leaving out the only item, or all the items, gives the empty value.
 - `influential` and `influential_by` list just the omissions that change the answer, in order, and
   `by_label` gives each label its own answer.
+- On the same conditions, each search names just the omissions that the four steps do, in order, and
+  finds nothing just when they do. Each answer that it gives equals folding the remaining items in
+  their original order. The answer without the named omissions meets the goal, and none with one put
+  back does.
 - The 15 guards that `stet add` reports can't fail, apart from one that needs sets with more than
-  2^56 positions in all. Every call that chooses omissions, computes results or lists influential
-  ones ends, and can't otherwise panic, unless its radius is negative or memory or stack runs out.
+  2^56 positions in all. Every call that chooses omissions, computes results, lists influential ones
+  or searches ends, and can't otherwise panic, unless its radius is negative or memory or stack runs
+  out.
 
 ## What's only tested
 - Other types, and functions of yours that can fail, can panic or have effects. That includes `+`
   and `*`, which can overflow. The tests compare the results with starting over for each omission,
   and see that a failure reaches you, and that `fold_in_order` fails just when a plain fold would.
 - The bounds on calls (test/calls.stet and tests/) and on copies of the state (tests/copies.tests).
-- `fold_any_order` with states that depend on the order while the answers don't, such as a Set.
+- Which answers a search's goal is shown, and so how many passes it makes, and that
+  `search_fold_in_order` fails just when following the steps by plain folds would.
+- Folding in any order with states that depend on the order while the answers don't, such as a Set.
 - That an omitted item stays out of its own result when the laws hold only roughly, as for floats.
 - Which set and position a `NoSuchItem` names, and that a negative radius panics.
 - The number of guards that `stet add` reports, and that your own `stet prove` doesn't have to

@@ -27,6 +27,14 @@ fn main() {
     Console.print("{omissions.combine_by(n => n / 2, 0, max).without}")
     Console.print("{omissions.fold_in_order(0, (edit sum, n) => sum += n).without}")
     Console.print("{omissions.fold_any_order(0, (edit sum, n) => sum += n).without}")
+    for outcome in [
+      omissions.search_combine(0, max, (a, b) => a != b),
+      omissions.search_combine_by(n => n / 2, 0, max, (a, b) => a != b),
+      omissions.search_fold_in_order(0, (edit sum, n) => sum += n, (a, b) => a != b),
+      omissions.search_fold_any_order(0, (edit sum, n) => sum += n, (a, b) => a != b),
+    ] {
+      if outcome is some(found) { Console.print("{found.labels}") }
+    }
   }
 }
 END

@@ -145,3 +145,66 @@ test "with no items, naming none differs from finding nothing" {
     == Found<Int, Int> { overall: 100, labels: [], without: 100, put_back: [] }
   expect omissions.search_combine(100, min, (overall, worst) => worst != overall) is none
 }
+
+test "a smaller set may exist, and a goal may be missed, as in README.md" {
+  twos = allbut.each_item([5, 5, 2, 2, 2, 2, 2])
+    .search_combine(0, (a, b) => a + b, (_, sum) => sum <= 10)
+  expect twos?.labels == [2, 3, 4, 5, 6].list()
+  expect allbut.each_item([1, 2, 4, 8]).search_combine(0, (a, b) => a + b, (_, sum) => sum == 3)
+    is none
+}
+
+test "each pass may put back just one omission" {
+  bits = List.filled_by(20, at => 1 << (19 - at))
+  var shown = 0
+
+  // Only the last few bits meet this goal, so each pass puts back the last that it tries.
+  found = allbut.each_item(bits).search_combine(
+    0,
+    (a, b) => a | b,
+    (_, mask) => {
+      shown += 1
+      mask < 1 << 18 and (mask & (mask + 1)) == 0
+    },
+  )
+
+  expect found?.labels == [0, 1].list()
+  expect shown == 1 + 20 + List.filled_by(19, pass => 20 - pass).sum()
+}
+
+test "a goal that leaving out more can't spoil takes two passes, and a value for each item" {
+  scores = List.filled_by(100, at => at % 10)
+  var values = 0, shown = 0
+  _ = allbut.each_item(scores)
+    .search_combine_by(
+      score => {
+        values += 1
+        score
+      },
+      100,
+      min,
+      (_, worst) => {
+        shown += 1
+        worst >= 3
+      },
+    )
+
+  expect values == 100 and shown == 1 + 100 + 100 + 30
+}
+
+test "a search in order adds just the items of the answers that it tries" {
+  var adds = 0, counted = 0
+  _ = allbut.each_neighborhood(List.filled(30, 1), 2).search_fold_in_order(
+    0,
+    (edit count, one) => {
+      adds += 1
+      count += one
+    },
+    (_, count) => {
+      counted += count
+      count <= 12
+    },
+  )
+
+  expect adds == counted
+}
