@@ -35,5 +35,4 @@
   If several calls would fail, it may be any one of them.
 - The caller's functions are called one at a time, but different omissions' calls may be mixed.
 - A search's goal is shown its answers in the order of the steps, and may see the same one again.
-- A search asks which omissions have to stay before it does anything else, in the labels' order. So
-  a test that fails makes it fail even if the overall answer meets the goal.
+- `must_stay` asks its test about every omission, in the labels' order, before any search begins.

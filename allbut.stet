@@ -26,11 +26,14 @@ import ./windows
 // Some items, and what to leave out of them in turn. Each omission has a label. It borrows the
 // items, and can be used for any number of computations. Those take it, so that the last one can
 // move the labels into its results. An earlier one copies the labels, and shares the shape.
+//
+// `stays` says of each omission whether it has to stay. It's empty until `must_stay` is called.
 pub type Omissions<Item, Label: Copy> {
   pub readonly items: [Item],
   pub readonly labels: List<Label>,
   shape: Shape,
-} where shape.fits(items.size, labels.size)
+  stays: List<Bool> = [],
+} where shape.fits(items.size, labels.size) and (stays.is_empty() or stays.size == labels.size)
   claim @shape.is_valid(@items.size)
 
 // `overall` is the answer with nothing left out, and `without[i]` is the answer for the omission
@@ -249,6 +252,28 @@ pub fn Omissions.fold_any_order<Item, Label: Copy, State: Copy, Answer: Copy + O
   Results { overall, labels: @labels, without }
 }
 
+// Says that the omissions whose labels pass a test have to stay, along with any that already do. A
+// search never leaves those out or names them. An item that one shares with another omission is
+// still absent while the other is out. The calls that give a result for each omission ignore this.
+pub fn Omissions.must_stay<Item, Label: Copy, E>(
+  take self,
+  has_to_stay: fn(Label) -> Bool fails E,
+) -> Omissions<Item, Label> fails E {
+  var stays = @staying()
+  for omission, label in @labels {
+    if has_to_stay(label) { stays[omission] = true }
+  }
+
+  Omissions { ..self, stays }
+}
+
+// Says of each omission whether it has to stay.
+fn Omissions.staying(self) -> List<Bool> {
+  claim result.size == @labels.size
+
+  if @stays.is_empty() { List.filled(@labels.size, false) } else { @stays }
+}
+
 // Searches for omissions that meet `goal(overall, candidate)` when they're left out together, and
 // that don't with any one of them put back. README.md gives the steps. The result has no labels if
 // the overall answer meets the goal, and is none if the search found nothing.
@@ -267,7 +292,7 @@ pub fn Omissions.search_combine<Item: Copy + Owned, Label: Copy, E>(
 
   proof remaining_singly(self, @items)
   Results { overall, without, .. } = @combine(empty, join)
-  named = try search.combine(@items, @shape, without, empty, join, goal, overall)
+  named = try search.combine(@items, @shape, @staying(), without, empty, join, goal, overall)
   @found(overall, named)
 }
 
@@ -288,7 +313,7 @@ pub fn Omissions.search_combine_by<Item, Label: Copy, Value: Copy + Owned, E>(
   of_values = Omissions { items: values, labels: @labels, shape: @shape }
   proof remaining_singly(of_values, values)
   Results { overall, without, .. } = of_values.combine(empty, join)
-  named = try search.combine(values, @shape, without, empty, join, goal, overall)
+  named = try search.combine(values, @shape, @staying(), without, empty, join, goal, overall)
   @found(overall, named)
 }
 
@@ -307,7 +332,7 @@ pub fn Omissions.search_fold_in_order<Item, Label: Copy, State: Copy, Answer: Co
   proof search.end_early(@shape, @items, empty, (a, b) => added(a, b, add), answer_of, goal)
   overall = answer_of(fold(@items, empty, add))
   if goal(overall, overall) { return @found(overall, search.no_omission(overall)) }
-  named = try search.fold_in_order(@items, @shape, empty, add, answer_of, goal, overall)
+  named = try search.fold_in_order(@items, @shape, @staying(), empty, add, answer_of, goal, overall)
   @found(overall, named)
 }
 
@@ -329,7 +354,17 @@ pub fn Omissions.search_fold_any_order<Item, Label: Copy, State: Copy, Answer: C
   overall = answer_of(fold(@items, empty, add))
   if goal(overall, overall) { return @found(overall, search.no_omission(overall)) }
   singly = @fold_any_order(empty, add, answer_of).without
-  named = try search.fold_any_order(@items, @shape, singly, empty, add, answer_of, goal, overall)
+  named = try search.fold_any_order(
+    @items,
+    @shape,
+    @staying(),
+    singly,
+    empty,
+    add,
+    answer_of,
+    goal,
+    overall,
+  )
   @found(overall, named)
 }
 

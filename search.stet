@@ -1,4 +1,5 @@
 // Searches for omissions that meet a goal when they're left out together, by README.md's steps.
+// `stays` says of each omission whether it has to stay.
 
 part proofs/search
 
@@ -33,10 +34,12 @@ fn one_omission<Answer: Copy + Owned>(
 // Step 2, given the answer without each single omission. It takes them, so that they aren't held
 // during the passes.
 fn first_alone<Answer: Copy + Owned, E>(
+  stays: [Bool],
   take singly: List<Answer>,
   goal: fn(Answer, Answer) -> Bool fails E,
   overall: Answer,
 ) -> Named<Answer>? fails E {
+  require singly.size == stays.size
   claim if succeeds and result is some(named) {
     named.out.all(omission => omission < (old singly).size)
   }
@@ -44,6 +47,7 @@ fn first_alone<Answer: Copy + Owned, E>(
   claim if succeeds { is_first_alone(result, old singly, goal, overall) }
 
   for omission, answer in singly {
+    if stays[omission] { continue }
     if goal(overall, answer) { return one_omission(omission, answer, overall) }
   }
 
@@ -67,7 +71,13 @@ fn Search.record(edit self, take answer: Answer, is_put_back: Bool) {
 }
 
 // Step 4 only needs the answer with every omission out if nothing was put back. So it's not made
-// otherwise, since there may be no such answer, as with a mean of no items.
+// otherwise, since there may be no such answer, as with a mean of no items. If the caller said that
+// they all have to stay, it's the overall answer, which has already missed the goal.
+fn Search.needs_all_out(self) -> Bool {
+  all_stay = @passes.count > 0 and @passes.out.is_empty()
+  @met is none and not all_stay
+}
+
 fn Search.record_all_out<Answer: Copy + Owned, E>(
   edit self,
   take answer: Answer,
@@ -90,13 +100,14 @@ fn Search.finish(take self) -> Named<Answer>? {
 internal fn combine<Value: Copy + Owned, E>(
   values: [Value],
   shape: Shape,
+  stays: [Bool],
   take singly: List<Value>,
   empty: Value,
   join: fn(Value, Value) -> Value fails E,
   goal: fn(Value, Value) -> Bool fails E,
   overall: Value,
 ) -> Named<Value>? fails E {
-  require singly.size == shape.count(values.size)
+  require singly.size == stays.size, stays.size == shape.count(values.size)
   proved require shape.is_valid(values.size)
   claim if succeeds and result is some(named) {
     named.out.all(omission => omission < shape.count(values.size))
@@ -111,13 +122,13 @@ internal fn combine<Value: Copy + Owned, E>(
 
   proof end_early(shape, values, empty, join, whole_state, goal)
   if goal(overall, overall) { return no_omission(overall) }
-  alone = first_alone(singly, goal, overall)
+  alone = first_alone(stays, singly, goal, overall)
   proof end_of_singles(alone, old singly, overall, shape, values, empty, join, whole_state, goal)
   if alone is not none { return alone }
 
   var tree = JoinTree<Value>.new(values.size)
-  tree.put(values, shape.uncovered(values.size), join)
-  var search = Search<Value> { passes: Passes.new(shape, values.size) }
+  tree.put(values, shape.uncovered(stays, values.size), join)
+  var search = Search<Value> { passes: Passes.new(shape, stays, values.size) }
   while not search.passes.are_over() {
     invariant identical(search.passes.shape, shape) and search.passes.size == values.size
     invariant tree.is_joined(join)
@@ -142,7 +153,7 @@ internal fn combine<Value: Copy + Owned, E>(
 
   proof end_of_passes(search, shape, values, empty, join, whole_state, goal)
   proof leaves_are_remaining(tree.leaves(), values, shape, search.passes.current())
-  if search.met is none {
+  if search.needs_all_out() {
     search.record_all_out(tree.total(empty, join), goal, overall)
   }
 
@@ -153,12 +164,14 @@ internal fn combine<Value: Copy + Owned, E>(
 internal fn fold_in_order<Item, State: Copy, Answer: Copy + Owned, E>(
   items: [Item],
   shape: Shape,
+  stays: [Bool],
   empty: State,
   add: fn(edit State, Item) fails E,
   answer_of: fn(take State) -> Answer fails E,
   goal: fn(Answer, Answer) -> Bool fails E,
   overall: Answer,
 ) -> Named<Answer>? fails E {
+  require stays.size == shape.count(items.size)
   proved require shape.is_valid(items.size)
   claim if succeeds and result is some(named) {
     named.out.all(omission => omission < shape.count(items.size))
@@ -178,6 +191,7 @@ internal fn fold_in_order<Item, State: Copy, Answer: Copy + Owned, E>(
       have_missed(omission, shape, items, empty, (a, b) => added(a, b, add), answer_of, goal)
     }
 
+    if stays[omission] { continue }
     omitted = shape.positions(omission, items.size)
     mark(edit present, omitted, false)
     proof marked_are_remaining(items, present, shape, [omission])
@@ -187,8 +201,8 @@ internal fn fold_in_order<Item, State: Copy, Answer: Copy + Owned, E>(
   }
 
   present.fill(false)
-  mark(edit present, shape.uncovered(items.size), true)
-  var search = Search<Answer> { passes: Passes.new(shape, items.size) }
+  mark(edit present, shape.uncovered(stays, items.size), true)
+  var search = Search<Answer> { passes: Passes.new(shape, stays, items.size) }
   while not search.passes.are_over() {
     invariant identical(search.passes.shape, shape) and search.passes.size == items.size
     invariant are_marks(present, shape, search.passes.current())
@@ -222,7 +236,7 @@ internal fn fold_in_order<Item, State: Copy, Answer: Copy + Owned, E>(
 
   proof end_of_passes(search, shape, items, empty, (a, b) => added(a, b, add), answer_of, goal)
   proof marked_are_remaining(items, present, shape, search.passes.current())
-  if search.met is none {
+  if search.needs_all_out() {
     search.record_all_out(answer_of(fold_present(items, present, empty, add)), goal, overall)
   }
 
@@ -233,6 +247,7 @@ internal fn fold_in_order<Item, State: Copy, Answer: Copy + Owned, E>(
 internal fn fold_any_order<Item, State: Copy, Answer: Copy + Owned, E>(
   items: [Item],
   shape: Shape,
+  stays: [Bool],
   take singly: List<Answer>,
   empty: State,
   add: fn(edit State, Item) fails E,
@@ -240,7 +255,7 @@ internal fn fold_any_order<Item, State: Copy, Answer: Copy + Owned, E>(
   goal: fn(Answer, Answer) -> Bool fails E,
   overall: Answer,
 ) -> Named<Answer>? fails E {
-  require singly.size == shape.count(items.size)
+  require singly.size == stays.size, stays.size == shape.count(items.size)
   proved require shape.is_valid(items.size)
   claim if succeeds and result is some(named) {
     named.out.all(omission => omission < shape.count(items.size))
@@ -254,7 +269,7 @@ internal fn fold_any_order<Item, State: Copy, Answer: Copy + Owned, E>(
     is_outcome(result, shape, items, empty, (a, b) => added(a, b, add), answer_of, goal)
   }
 
-  alone = first_alone(singly, goal, overall)
+  alone = first_alone(stays, singly, goal, overall)
   proof end_of_singles(
     alone,
     old singly,
@@ -268,7 +283,7 @@ internal fn fold_any_order<Item, State: Copy, Answer: Copy + Owned, E>(
   )
   if alone is not none { return alone }
 
-  uncovered = shape.uncovered(items.size)
+  uncovered = shape.uncovered(stays, items.size)
   proof shapes.remaining_by_positions(
     shape,
     items,
@@ -277,7 +292,7 @@ internal fn fold_any_order<Item, State: Copy, Answer: Copy + Owned, E>(
   )
   var state = copy empty
   add_picked(edit state, items, uncovered, add)
-  var search = Search<Answer> { passes: Passes.new(shape, items.size) }
+  var search = Search<Answer> { passes: Passes.new(shape, stays, items.size) }
   while not search.passes.are_over() {
     invariant identical(search.passes.shape, shape) and search.passes.size == items.size
     invariant if was_right {
@@ -322,7 +337,7 @@ internal fn fold_any_order<Item, State: Copy, Answer: Copy + Owned, E>(
   }
 
   proof end_of_passes(search, shape, items, empty, (a, b) => added(a, b, add), answer_of, goal)
-  if search.met is none { search.record_all_out(answer_of(state), goal, overall) }
+  if search.needs_all_out() { search.record_all_out(answer_of(state), goal, overall) }
   search.finish()
 }
 

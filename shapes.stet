@@ -72,23 +72,51 @@ fn members_of(omitted: Sets, number: Size, size: Size) -> List<Size> {
   members
 }
 
-// The positions that no omission leaves out, in order.
-internal fn Shape.uncovered(self, size: Size) -> List<Size> {
+// The positions, in order, that are present while every omission that may go is out.
+internal fn Shape.uncovered(self, stays: [Bool], size: Size) -> List<Size> {
+  require stays.size == @count(size)
   proved require @is_valid(size)
   claim result.all(at => at < size)
   claim is_rising(result)
-  claim every at in 0..size { result.has(at) != @covers(range_list(0, @count(size)), at) }
+  claim every at in 0..size { result.has(at) != @covers(may_go(stays), at) }
 
   proof only_sets_leave_items_uncovered(self, size)
-  :sets(omitted) = self else return []
-  var present = List.filled(size, true)
-  for number in 0..omitted.count() {
-    invariant every at in 0..size { present[at] != @covers(range_list(0, number), at) }
-
-    mark(edit present, members_of(omitted, number, size), false)
+  if self is not :sets(_) and not stays.has(true) { return [] }
+  present = match self {
+    :windows(radius) => outside_windows(radius, stays)
+    :groups(omitted, _) | :sets(omitted) => outside_sets(omitted, stays, size)
   }
 
   run_of(0, size).filter(at => present[at])
+}
+
+// Says of each item whether it's outside all the windows that may go. It visits an item just once,
+// however many of them overlap there.
+fn outside_windows(radius: Size, stays: [Bool]) -> List<Bool> {
+  claim result.size == stays.size
+
+  var present = List.filled(stays.size, true), end: Size = 0
+  for center, has_to_stay in stays {
+    if has_to_stay { continue }
+    start = max(center - radius, end)
+    end = min(center + radius + 1, stays.size)
+    for at in start..end { present[at] = false }
+  }
+
+  present
+}
+
+fn outside_sets(omitted: Sets, stays: [Bool], size: Size) -> List<Bool> {
+  require stays.size == omitted.count()
+  proved require omitted.are_valid(size)
+  claim result.size == size
+
+  var present = List.filled(size, true)
+  for number, has_to_stay in stays {
+    if not has_to_stay { mark(edit present, members_of(omitted, number, size), false) }
+  }
+
+  present
 }
 
 // Gives some positions the same mark.
@@ -116,6 +144,14 @@ pub spec fn Shape.omits(self, omission: Int, at: Int) -> Bool {
     :windows(radius) => omission - radius <= at <= omission + radius
     :groups(omitted, _) | :sets(omitted) => omitted.set(omission).has(at)
   }
+}
+
+// The omissions that don't have to stay, in order.
+pub spec fn may_go(stays: [Bool]) -> [Int] {
+  claim is_rising(result) and positions.are_within(result, stays.size)
+  claim every omission, has_to_stay in stays { result.has(omission) != has_to_stay }
+
+  range_list(0, stays.size).filter(omission => not stays[omission])
 }
 
 // Whether an item is absent while some omissions are out.
