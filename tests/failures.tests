@@ -141,13 +141,35 @@ test "a failure of any function, in any step of a search, reaches the caller" {
   }
 }
 
+test "the test of who has to stay is asked once for each label, and its failure reaches the caller" {
+  items = List.filled_by(41, at => 40 - at)
+  omissions = omissions_of(items, each(Kind.all))
+  var asked = List<Int>()
+  some_stay = omissions.must_stay(label => {
+    asked.push(label)
+    label % 3 == 0
+  })
+
+  for method in Method.all { _ = run_search(some_stay, method, -1, [0; 3]) }
+  expect asked == omissions.labels
+
+  for call in 1..=asked.size {
+    var calls = 0
+    expect omissions.must_stay(_ => count(edit calls, call) > 0) fails refusal
+      and refusal == Refused { call }
+  }
+}
+
 test "a search in order fails just when following its steps by plain folds would" (
   picks: [u8; 7],
   most: u8,
+  stays: [Bool; 7],
 ) {
   amounts = picks.map(pick => Int(pick % 13) - 4)
+  some_stay = each(false, true)
+  may_go = List.filled_by(amounts.size, at => at).filter(at => not (some_stay and stays[at]))
   var has_failed = false
-  expected = search_model.named(amounts.size, out => {
+  expected = search_model.named(may_go, out => {
     var balance = 3
     for at, amount in amounts {
       if not out.has(at) { post(edit balance, amount) }
@@ -159,7 +181,8 @@ test "a search in order fails just when following its steps by plain folds would
     none
   }
 
-  omissions = allbut.each_item(amounts)
+  var omissions = allbut.each_item(amounts)
+  if some_stay { omissions = omissions.must_stay(at => stays[at]) }
   if has_failed {
     expect omissions.search_fold_in_order(3, post, (_, n) => n <= most % 16) fails Overdrawn {}
   } else {

@@ -3,13 +3,13 @@
 
 // Returns the omissions that are named, or none if the search finds nothing. `meets` says whether
 // leaving out some omissions together meets the goal.
-pub fn named<E>(count: Size, meets: fn([Int]) -> Bool fails E) -> List<Int>? fails E {
+pub fn named<E>(may_go: [Int], meets: fn([Int]) -> Bool fails E) -> List<Int>? fails E {
   if meets([]) { return List<Int>() }
-  for omission in 0..count {
+  for omission in may_go {
     if meets([omission]) { return [omission].list() }
   }
 
-  var out = List.filled_by(count, omission => omission), is_met = false
+  var out = copy may_go, is_met = false
   loop {
     before = copy out
     for omission in before {

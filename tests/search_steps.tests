@@ -36,16 +36,33 @@ fn Goal.is_met(self, overall: [Int], answer: [Int]) -> Bool {
   overall.size - answer.size >= @absent and hash % @odds == 0
 }
 
+// Tries saying nothing, and then that none, a few, about half or all of them have to stay.
 fn compare(omissions: Omissions<Int, Int>, omits: fn(label: Int, at: Int) -> Bool) {
+  compare_staying(omissions, [], omits)
+  for eighths in [0, 1, 4, 8] {
+    staying = omissions.labels.filter(_ => Sim.below(8) < eighths)
+    compare_staying(omissions.must_stay(label => staying.has(label)), staying, omits)
+  }
+}
+
+fn compare_staying(
+  omissions: Omissions<Int, Int>,
+  staying: [Int],
+  omits: fn(label: Int, at: Int) -> Bool,
+) {
   (size, labels) = (omissions.items.size, omissions.labels)
   goal = Goal { absent: Sim.below(size + 1), odds: 1 + Sim.below(4), salt: Sim.below(1009) }
   overall = answer_without(omissions, [], omits)
   var tried = List<List<Int>>()
-  named = search_model.named(labels.size, out => {
+  may_go = List.filled_by(labels.size, at => at).filter(at => not staying.has(labels[at]))
+  named = search_model.named(may_go, out => {
     answer = answer_without(omissions, out, omits)
     tried.push(answer)
     goal.is_met(overall, answer)
   })
+
+  // If they all have to stay, step 4 doesn't ask about the overall answer again.
+  if may_go.is_empty() and not staying.is_empty() { tried.truncate(1) }
 
   expected = named.map(out => Found {
     overall,
