@@ -238,14 +238,18 @@ pub fn Omissions.fold_any_order<Item, Label: Copy, State: Copy, Answer: Copy + O
 
   proof remaining_by_shape(self, @items)
   (overall, without) = match @shape {
-    :windows(radius) => windows.fold_any_order(@items, radius, empty, add, answer_of)
+    :windows(radius) => {
+      (all, answers) =
+        windows.fold_any_order(@items, radius, empty, add, (_, state) => answer_of(state))
+      (answer_of(all), answers)
+    }
     :groups(members, _) => (
       answer_of(fold(@items, empty, add)),
-      grouped.fold_any_order(@items, members, empty, add, answer_of),
+      grouped.fold_any_order(@items, members, empty, add, (_, state) => answer_of(state)),
     )
     :sets(omitted) => (
       answer_of(fold(@items, empty, add)),
-      scattered.fold_any_order(@items, omitted, empty, add, answer_of),
+      scattered.fold_any_order(@items, omitted, empty, add, (_, state) => answer_of(state)),
     )
   }
 
@@ -353,19 +357,32 @@ pub fn Omissions.search_fold_any_order<Item, Label: Copy, State: Copy, Answer: C
   proof search.end_early(@shape, @items, empty, (a, b) => added(a, b, add), answer_of, goal)
   overall = answer_of(fold(@items, empty, add))
   if goal(overall, overall) { return @found(overall, search.no_omission(overall)) }
-  singly = @fold_any_order(empty, add, answer_of).without
-  named = try search.fold_any_order(
-    @items,
-    @shape,
-    @staying(),
-    singly,
-    empty,
-    add,
-    answer_of,
-    goal,
-    overall,
-  )
+
+  // There may be no answer without an omission that has to stay, as with a mean of no items.
+  stays = @staying()
+  singly = @fold_singly(empty, add, (omission, state) => {
+    if stays[omission] { none } else { some(answer_of(state)) }
+  })
+
+  named =
+    try search.fold_any_order(@items, @shape, stays, singly, empty, add, answer_of, goal, overall)
   @found(overall, named)
+}
+
+// The halving of `fold_any_order`, for a function that's told which omission it's answering.
+fn Omissions.fold_singly<Item, Label: Copy, State: Copy, Answer: Copy + Owned, E>(
+  self,
+  empty: State,
+  add: fn(edit State, Item) fails E,
+  answer_for: fn(Size, take State) -> Answer fails E,
+) -> List<Answer> fails E {
+  claim if succeeds { result.size == @labels.size }
+
+  match @shape {
+    :windows(radius) => windows.fold_any_order(@items, radius, empty, add, answer_for).1
+    :groups(members, _) => grouped.fold_any_order(@items, members, empty, add, answer_for)
+    :sets(omitted) => scattered.fold_any_order(@items, omitted, empty, add, answer_for)
+  }
 }
 
 fn Omissions.found<Item, Label: Copy, Answer: Copy + Owned>(

@@ -8,7 +8,7 @@ import ./folding {
 }
 import ./positions { picked, remaining, remaining_from, state_without }
 import ./rows { have_added }
-import ./scattered { are_answers, are_joins, have_chunk }
+import ./scattered { are_answers_for, are_joins, have_chunk }
 import ./sets { Sets }
 
 const block_size = 32
@@ -412,12 +412,12 @@ internal fn fold_any_order<Item, State: Copy, Answer: Copy + Owned, E>(
   members: Sets,
   empty: State,
   add: fn(edit State, Item) fails E,
-  answer_of: fn(take State) -> Answer fails E,
+  answer_for: fn(Size, take State) -> Answer fails E,
 ) -> List<Answer> fails E {
   proved require members.divide(items.size)
   claim if succeeds { result.size == members.count() }
   claim if succeeds and ignores_order(add) {
-    are_answers(result, items, members, empty, add, answer_of)
+    are_answers_for(result, items, members, empty, add, answer_for)
   }
 
   if members.count() == 0 { return [] }
@@ -439,7 +439,7 @@ internal fn fold_any_order<Item, State: Copy, Answer: Copy + Owned, E>(
 
     invariant are_ends(ends, without.size, members.count())
     invariant if ignores_order(add) {
-      are_answers(without, items, members, empty, add, answer_of)
+      are_answers_for(without, items, members, empty, add, answer_for)
         and are_waiting(states, ends, without.size, ends.size, [], items, members, empty, add)
     }
 
@@ -473,7 +473,7 @@ internal fn fold_any_order<Item, State: Copy, Answer: Copy + Owned, E>(
       end = middle
     }
 
-    without.push(answer_of(states.remove(states.size - 1)))
+    without.push(answer_for(without.size, states.remove(states.size - 1)))
     add_to_each(edit states[oldest..], items, members, first, first + 1, add)
   }
 

@@ -3,7 +3,8 @@
 part proofs/scattered
 
 import ./folding {
-  add_all, added, after_adding, always_returns, folded, ignores_order, is_answer, is_associative,
+  add_all, added, after_adding, always_returns, folded, ignores_order, is_answer, is_answer_for,
+  is_associative,
 }
 import ./positions { are_within, is_rising, remaining, remaining_from, state_without }
 import ./rows
@@ -501,12 +502,12 @@ internal fn fold_any_order<Item, State: Copy, Answer: Copy + Owned, E>(
   omitted: Sets,
   empty: State,
   add: fn(edit State, Item) fails E,
-  answer_of: fn(take State) -> Answer fails E,
+  answer_for: fn(Size, take State) -> Answer fails E,
 ) -> List<Answer> fails E {
   proved require omitted.are_valid(items.size)
   claim if succeeds { result.size == omitted.count() }
   claim if succeeds and ignores_order(add) {
-    are_answers(result, items, omitted, empty, add, answer_of)
+    are_answers_for(result, items, omitted, empty, add, answer_for)
   }
 
   if omitted.count() == 0 { return [] }
@@ -522,7 +523,7 @@ internal fn fold_any_order<Item, State: Copy, Answer: Copy + Owned, E>(
     everything,
     empty,
     add,
-    answer_of,
+    answer_for,
     empty,
   )
   without
@@ -540,7 +541,7 @@ fn halve<Item, State: Copy, Answer: Copy + Owned, E>(
   missing: [Int],
   take state: State,
   add: fn(edit State, Item) fails E,
-  answer_of: fn(take State) -> Answer fails E,
+  answer_for: fn(Size, take State) -> Answer fails E,
   empty: State,
 ) fails E {
   require count > 0, without.size + count <= omitted.count(), marks.size == items.size
@@ -551,22 +552,24 @@ fn halve<Item, State: Copy, Answer: Copy + Owned, E>(
   decreases count
   spec was_right = ignores_order(add)
     and identical(old state, state_without(missing, items, empty, add))
-    and are_answers(old without, items, omitted, empty, add, answer_of)
+    and are_answers_for(old without, items, omitted, empty, add, answer_for)
   claim if succeeds { without.size == old without.size + count }
-  claim if succeeds and was_right { are_answers(without, items, omitted, empty, add, answer_of) }
+  claim if succeeds and was_right {
+    are_answers_for(without, items, omitted, empty, add, answer_for)
+  }
 
   mark_omitted(edit marks, missing, omitted, without.size, without.size + count)
   marked = add_unmarked(edit state, items, missing, marks, add, empty)
   if count == 1 {
     proof positions.same_members(items, marked, omitted.set(without.size))
-    without.push(answer_of(state))
+    without.push(answer_for(without.size, state))
     return
   }
 
   half = count / 2
-  halve(edit without, edit marks, items, omitted, half, marked, state, add, answer_of, empty)
+  halve(edit without, edit marks, items, omitted, half, marked, state, add, answer_for, empty)
   rest = count - half
-  halve(edit without, edit marks, items, omitted, rest, marked, state, add, answer_of, empty)
+  halve(edit without, edit marks, items, omitted, rest, marked, state, add, answer_for, empty)
 }
 
 // Makes the mark of each missing item say whether one of the sets `from..to` leaves it out. Other
@@ -653,5 +656,24 @@ pub spec fn are_answers<Item, State: Copy, Answer>(
 ) -> Bool {
   every number, answer in answers {
     is_answer(answer, after_adding(empty, remaining(items, omitted.set(number)), add), answer_of)
+  }
+}
+
+// The same, for a function that's told which omission it's answering.
+pub spec fn are_answers_for<Item, State: Copy, Answer>(
+  answers: [Answer],
+  items: [Item],
+  omitted: Sets,
+  empty: State,
+  add: fn(edit State, Item),
+  answer_for: fn(Size, take State) -> Answer,
+) -> Bool {
+  every number, answer in answers {
+    is_answer_for(
+      answer,
+      number,
+      after_adding(empty, remaining(items, omitted.set(number)), add),
+      answer_for,
+    )
   }
 }

@@ -243,12 +243,13 @@ internal fn fold_in_order<Item, State: Copy, Answer: Copy + Owned, E>(
   search.finish()
 }
 
-// Steps 2 to 4. A try adds the items that come back to a copy of the state.
+// Steps 2 to 4, given the answer without each single omission that may go. A try adds the items
+// that come back to a copy of the state.
 internal fn fold_any_order<Item, State: Copy, Answer: Copy + Owned, E>(
   items: [Item],
   shape: Shape,
   stays: [Bool],
-  take singly: List<Answer>,
+  take singly: List<Answer?>,
   empty: State,
   add: fn(edit State, Item) fails E,
   answer_of: fn(take State) -> Answer fails E,
@@ -269,19 +270,10 @@ internal fn fold_any_order<Item, State: Copy, Answer: Copy + Owned, E>(
     is_outcome(result, shape, items, empty, (a, b) => added(a, b, add), answer_of, goal)
   }
 
-  alone = first_alone(stays, singly, goal, overall)
-  proof end_of_singles(
-    alone,
-    old singly,
-    overall,
-    shape,
-    items,
-    empty,
-    (a, b) => added(a, b, add),
-    answer_of,
-    goal,
-  )
-  if alone is not none { return alone }
+  for omission, single in take singly {
+    answer = single else continue
+    if goal(overall, answer) { return one_omission(omission, answer, overall) }
+  }
 
   uncovered = shape.uncovered(stays, items.size)
   proof shapes.remaining_by_positions(

@@ -3,7 +3,9 @@
 
 part proofs/windows
 
-import ./folding { add_all, added, after_adding, folded, ignores_order, is_answer, is_associative }
+import ./folding {
+  add_all, added, after_adding, folded, ignores_order, is_answer, is_answer_for, is_associative,
+}
 import ./rows
 
 // The items outside one window.
@@ -212,21 +214,19 @@ fn fold_rows<lanes, Item, State: Copy, Answer: Copy + Owned, E>(
   }
 }
 
-// Returns the overall answer, and the answer without each window, by repeated halving.
+// Returns the state with every item, and the answer without each window, by repeated halving.
 internal fn fold_any_order<Item, State: Copy, Answer: Copy + Owned, E>(
   items: [Item],
   radius: Size,
   empty: State,
   add: fn(edit State, Item) fails E,
-  answer_of: fn(take State) -> Answer fails E,
-) -> (Answer, List<Answer>) fails E {
+  answer_for: fn(Size, take State) -> Answer fails E,
+) -> (State, List<Answer>) fails E {
   claim if succeeds { result.1.size == items.size }
-  claim if succeeds {
-    is_answer(result.0, after_adding(empty, items, add), answer_of)
-  }
+  claim if succeeds { identical(result.0, after_adding(empty, items, add)) }
 
   claim if succeeds and ignores_order(add) {
-    are_answers(result.1, items, radius, empty, add, answer_of)
+    are_answers_for(result.1, items, radius, empty, add, answer_for)
   }
 
   // The rightmost half's state has just a prefix, so in the end it gives the overall answer too.
@@ -235,18 +235,20 @@ internal fn fold_any_order<Item, State: Copy, Answer: Copy + Owned, E>(
   while from < items.size {
     invariant without.size == from and from <= items.size
     invariant identical(prefix, after_adding(empty, items[..window_start(from, radius)], add))
-    invariant if ignores_order(add) { are_answers(without, items, radius, empty, add, answer_of) }
+    invariant if ignores_order(add) {
+      are_answers_for(without, items, radius, empty, add, answer_for)
+    }
 
     middle = max((from + items.size) / 2, from + 1)
     var left = copy prefix
     add_all(edit left, items[window_end(middle - 1, radius, items.size)..], add)
-    halve(edit without, items, radius, from, middle, left, add, answer_of, empty)
+    halve(edit without, items, radius, from, middle, left, add, answer_for, empty)
     add_all(edit prefix, items[window_start(from, radius)..window_start(middle, radius)], add)
     from = middle
   }
 
   add_all(edit prefix, items[window_start(from, radius)..], add)
-  (answer_of(prefix), without)
+  (prefix, without)
 }
 
 // Appends the answers for the windows whose centers are `from..to`. `state` has just the items that
@@ -260,7 +262,7 @@ fn halve<Item, State: Copy, Answer: Copy + Owned, E>(
   to: Size,
   take state: State,
   add: fn(edit State, Item) fails E,
-  answer_of: fn(take State) -> Answer fails E,
+  answer_for: fn(Size, take State) -> Answer fails E,
   empty: State,
 ) fails E {
   require from < to <= items.size
@@ -270,12 +272,14 @@ fn halve<Item, State: Copy, Answer: Copy + Owned, E>(
   spec was_right = ignores_order(add)
     and identical(old state, after_adding(empty, uncovered, add))
     and (old without).size == from
-    and are_answers(old without, items, radius, empty, add, answer_of)
+    and are_answers_for(old without, items, radius, empty, add, answer_for)
   claim if succeeds { without.size == (old without).size + to - from }
-  claim if succeeds and was_right { are_answers(without, items, radius, empty, add, answer_of) }
+  claim if succeeds and was_right {
+    are_answers_for(without, items, radius, empty, add, answer_for)
+  }
 
   if to - from == 1 {
-    without.push(answer_of(state))
+    without.push(answer_for(without.size, state))
     return
   }
 
@@ -287,12 +291,12 @@ fn halve<Item, State: Copy, Answer: Copy + Owned, E>(
   proof folding.add_later(empty, items[..start], items[left_end..end], items[end..], add)
   var left = copy state
   add_all(edit left, items[left_end..end], add)
-  halve(edit without, items, radius, from, middle, left, add, answer_of, empty)
+  halve(edit without, items, radius, from, middle, left, add, answer_for, empty)
 
   proof folding.add_later(empty, items[..start], items[start..right_start], items[end..], add)
   var right = state
   add_all(edit right, items[start..right_start], add)
-  halve(edit without, items, radius, middle, to, right, add, answer_of, empty)
+  halve(edit without, items, radius, middle, to, right, add, answer_for, empty)
 }
 
 fn window_start(center: Size, radius: Size) -> Size { max(center - radius, 0) }
@@ -312,5 +316,24 @@ pub spec fn are_answers<Item, State: Copy, Answer>(
 ) -> Bool {
   answers.size <= items.size and every center, answer in answers {
     is_answer(answer, after_adding(empty, remaining(items, center, radius), add), answer_of)
+  }
+}
+
+// The same, for a function that's told which omission it's answering.
+pub spec fn are_answers_for<Item, State: Copy, Answer>(
+  answers: [Answer],
+  items: [Item],
+  radius: Size,
+  empty: State,
+  add: fn(edit State, Item),
+  answer_for: fn(Size, take State) -> Answer,
+) -> Bool {
+  answers.size <= items.size and every center, answer in answers {
+    is_answer_for(
+      answer,
+      center,
+      after_adding(empty, remaining(items, center, radius), add),
+      answer_for,
+    )
   }
 }

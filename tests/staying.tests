@@ -122,3 +122,29 @@ test "an omission that has to stay still gets its own result" {
   expect omissions.fold_in_order(0, (edit high, n) => high = max(high, n)) == expected
   expect omissions.fold_any_order(0, (edit high, n) => high = max(high, n)) == expected
 }
+
+data NoHost {}
+
+// The host is guest 0, and there's no meeting without him.
+fn attendance(take present: List<Int>) -> Int {
+  if not present.has(0) { fail NoHost {} }
+  present.size
+}
+
+test "a fold makes no answer without an omission that has to stay" {
+  guests = [0, 1, 2]
+  for omissions in [
+    allbut.each_item(guests),
+    allbut.each_group(guests, guest => guest),
+    allbut.each_set(guests, [[0], [1], [2]]),
+  ] {
+    hosted = omissions.must_stay(guest => guest == 0)
+    expected = Found<Int, Int> { overall: 3, labels: [1, 2], without: 1, put_back: [2, 2] }
+    expect hosted.search_fold_in_order(List<Int>(), arrive, (_, n) => n == 1, attendance)
+      == expected
+    expect hosted.search_fold_any_order(List<Int>(), arrive, (_, n) => n == 1, attendance)
+      == expected
+  }
+}
+
+fn arrive(edit present: List<Int>, guest: Int) { present.push(guest) }
