@@ -359,13 +359,21 @@ pub fn Omissions.search_fold_any_order<Item, Label: Copy, State: Copy, Answer: C
   if goal(overall, overall) { return @found(overall, search.no_omission(overall)) }
 
   // There may be no answer without an omission that has to stay, as with a mean of no items.
-  stays = @staying()
   singly = @fold_singly(empty, add, (omission, state) => {
-    if stays[omission] { none } else { some(answer_of(state)) }
+    if omission < @stays.size and @stays[omission] { none } else { some(answer_of(state)) }
   })
 
-  named =
-    try search.fold_any_order(@items, @shape, stays, singly, empty, add, answer_of, goal, overall)
+  named = try search.fold_any_order(
+    @items,
+    @shape,
+    @staying(),
+    singly,
+    empty,
+    add,
+    answer_of,
+    goal,
+    overall,
+  )
   @found(overall, named)
 }
 

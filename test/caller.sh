@@ -29,6 +29,7 @@ fn main() {
     Console.print("{omissions.fold_any_order(0, (edit sum, n) => sum += n).without}")
     for outcome in [
       omissions.search_combine(0, max, (a, b) => a != b),
+      omissions.must_stay(label => label == 0).search_combine(0, max, (a, b) => a != b),
       omissions.search_combine_by(n => n / 2, 0, max, (a, b) => a != b),
       omissions.search_fold_in_order(0, (edit sum, n) => sum += n, (a, b) => a != b),
       omissions.search_fold_any_order(0, (edit sum, n) => sum += n, (a, b) => a != b),

@@ -63,12 +63,27 @@ fn Schedule.is_met(edit self) -> Bool {
 }
 
 fn check_search(name: Str, omissions: Omissions<Int, Int>) {
+  n = omissions.items.size
+  before = (count_joins(omissions) + n, count_adds(omissions) + 2 * n)
+  check_passes(name, omissions, omissions.labels.size, before)
+
+  may_go = omissions.labels.count(label => label % 3 == 1)
+  check_passes(
+    "{name}, {may_go} may go",
+    omissions.must_stay(label => label % 3 != 1),
+    may_go,
+    before,
+  )
+}
+
+// `before` has the bounds on joins and on adds outside the passes.
+fn check_passes(name: Str, omissions: Omissions<Int, Int>, may_go: Size, before: (Int, Int)) {
   (n, m) = (omissions.items.size, omissions.labels.size)
-  (joins_before, adds_before) = (count_joins(omissions) + n, count_adds(omissions) + 2 * n)
+  (joins_before, adds_before) = before
 
   // These put back nothing, just the last omission, or half of those that are out.
-  for period in [m + 1, m, 2] {
-    var calls = 0, goal = Schedule(m, period)
+  for period in [may_go + 1, max(may_go, 1), 2] {
+    var calls = 0, goal = Schedule(may_go, period)
     _ = omissions.search_combine(
       0,
       (a, _) => {
@@ -79,7 +94,7 @@ fn check_search(name: Str, omissions: Omissions<Int, Int>) {
     )
     check("search's joins, {name}", calls, joins_before + goal.passes * (2 * n * halvings(n) + m))
 
-    (calls, goal) = (0, Schedule(m, period))
+    (calls, goal) = (0, Schedule(may_go, period))
     _ = omissions.search_fold_any_order(0, (edit _, _) => calls += 1, (_, _) => goal.is_met())
     check("search's adds, {name}", calls, adds_before + goal.passes * n)
   }

@@ -67,6 +67,21 @@ fn try_neighborhoods(radius: Size, edit rng: random.Rng) {
   for at in [0, last] { batches[at].score = worst }
   without = lowest(batches, at => at <= 2 * radius or at >= last - radius)
   check("radius {radius}", allbut.each_neighborhood(batches, radius), [radius, last], without)
+
+  // If those two have to stay, the one before each is named.
+  omissions = allbut.each_neighborhood(batches, radius).must_stay(at => at == radius or at == last)
+  outside = lowest(batches, at => at < 2 * radius or at >= last - 1 - radius)
+  check("radius {radius}, and two have to stay", omissions, [radius - 1, last - 1], outside)
+}
+
+// The even positions have to stay, and the last item in each even `gap` has the worst score.
+fn try_half_staying(gap: Size, edit rng: random.Rng) {
+  var batches = draw(1_000_000, 1, edit rng)
+  tied = List.filled_by(batches.size / gap, k => k * gap + gap - 1)
+  for at in tied { batches[at].score = worst }
+  without = lowest(batches, at => batches[at].score == worst)
+  omissions = allbut.each_item(batches).must_stay(at => at % 2 == 0)
+  check("{tied.size} items tie, and half have to stay", omissions, tied, without)
 }
 
 fn try_groups(ties: Size, edit rng: random.Rng) {
@@ -77,7 +92,14 @@ fn try_groups(ties: Size, edit rng: random.Rng) {
 
   groups = allbut.each_group(batches, batch => batch.group)
   without = lowest(batches, at => batches[at].group < ties)
-  check("{ties} groups tie", groups, groups.labels.filter(group => group < ties), without)
+  tied = groups.labels.filter(group => group < ties)
+  check("{ties} groups tie", groups, tied, without)
+  check(
+    "{ties} groups tie, and no others may go",
+    groups.must_stay(key => key >= ties),
+    tied,
+    without,
+  )
 }
 
 fn main() {
@@ -85,4 +107,5 @@ fn main() {
   for gap in [500_000, 200, 2, 1] { try_items(gap, edit rng) }
   for radius in [1, 1000, 400_000] { try_neighborhoods(radius, edit rng) }
   for ties in [2, 2500, 4999, 5000] { try_groups(ties, edit rng) }
+  for gap in [200, 2] { try_half_staying(gap, edit rng) }
 }

@@ -170,10 +170,16 @@ fn each_goal(count: Size) -> Int {
   each(total, total - 1, total / 2, 0, -1)
 }
 
+// Each kind of omission, with none, half or all of them having to stay.
+fn each_search(items: [Int]) -> Omissions<Int, Int> {
+  (omissions, gap) = (omissions_of(items, each(Kind.all)), each(0, 2, 1))
+  if gap == 0 { omissions } else { omissions.must_stay(label => label % gap == 0) }
+}
+
 test "a search makes one copy for each try in order, and two in any order" {
   (count, method, keeps_states) = (each(0, 1, 7, 20), each(Method.all), each(false, true))
   (items, most) = (List.filled_by(count, at => at), each_goal(count))
-  omissions = omissions_of(items, each(Kind.all))
+  omissions = each_search(items)
   empty = State { bulk: List.filled(state_bytes, u8(1)) }
   var tries = 0
   bytes = sim.bytes_allocated(() => {
@@ -190,7 +196,7 @@ test "a search makes one copy for each try in order, and two in any order" {
 test "a search holds few copies at once, apart from those that are its answers" {
   (count, method) = (each(1, 7, 20), each(Method.all))
   (items, most) = (List.filled_by(count, at => at), each_goal(count))
-  omissions = omissions_of(items, each(Kind.all))
+  omissions = each_search(items)
   empty = State { bulk: List.filled(state_bytes, u8(1)) }
   held = if method is :in_order { 1 } else { halvings(count) + 3 }
   expect runs_in(held, () => { _ = search(omissions, method, empty, most) })
