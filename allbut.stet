@@ -19,7 +19,7 @@ import ./positions
 import ./scattered
 import ./search { Named }
 import ./sets
-import ./shapes { Shape }
+import ./shapes { Shape, is_staying }
 import ./steps
 import ./windows
 
@@ -33,7 +33,7 @@ pub type Omissions<Item, Label: Copy> {
   pub readonly labels: List<Label>,
   shape: Shape,
   stays: List<Bool> = [],
-} where shape.fits(items.size, labels.size) and (stays.is_empty() or stays.size == labels.size)
+} where shape.fits(items.size, labels.size)
   claim @shape.is_valid(@items.size)
 
 // `overall` is the answer with nothing left out, and `without[i]` is the answer for the omission
@@ -263,19 +263,8 @@ pub fn Omissions.must_stay<Item, Label: Copy, E>(
   take self,
   has_to_stay: fn(Label) -> Bool fails E,
 ) -> Omissions<Item, Label> fails E {
-  var stays = @staying()
-  for omission, label in @labels {
-    if has_to_stay(label) { stays[omission] = true }
-  }
-
+  stays = List.filled_by(@labels.size, at => has_to_stay(@labels[at]) or is_staying(@stays, at))
   Omissions { ..self, stays }
-}
-
-// Says of each omission whether it has to stay.
-fn Omissions.staying(self) -> List<Bool> {
-  claim result.size == @labels.size
-
-  if @stays.is_empty() { List.filled(@labels.size, false) } else { @stays }
 }
 
 // Searches for omissions that meet `goal(overall, candidate)` when they're left out together, and
@@ -296,7 +285,7 @@ pub fn Omissions.search_combine<Item: Copy + Owned, Label: Copy, E>(
 
   proof remaining_singly(self, @items)
   Results { overall, without, .. } = @combine(empty, join)
-  named = try search.combine(@items, @shape, @staying(), without, empty, join, goal, overall)
+  named = try search.combine(@items, @shape, @stays, without, empty, join, goal, overall)
   @found(overall, named)
 }
 
@@ -317,7 +306,7 @@ pub fn Omissions.search_combine_by<Item, Label: Copy, Value: Copy + Owned, E>(
   of_values = Omissions { items: values, labels: @labels, shape: @shape }
   proof remaining_singly(of_values, values)
   Results { overall, without, .. } = of_values.combine(empty, join)
-  named = try search.combine(values, @shape, @staying(), without, empty, join, goal, overall)
+  named = try search.combine(values, @shape, @stays, without, empty, join, goal, overall)
   @found(overall, named)
 }
 
@@ -336,7 +325,7 @@ pub fn Omissions.search_fold_in_order<Item, Label: Copy, State: Copy, Answer: Co
   proof search.end_early(@shape, @items, empty, (a, b) => added(a, b, add), answer_of, goal)
   overall = answer_of(fold(@items, empty, add))
   if goal(overall, overall) { return @found(overall, search.no_omission(overall)) }
-  named = try search.fold_in_order(@items, @shape, @staying(), empty, add, answer_of, goal, overall)
+  named = try search.fold_in_order(@items, @shape, @stays, empty, add, answer_of, goal, overall)
   @found(overall, named)
 }
 
@@ -359,21 +348,19 @@ pub fn Omissions.search_fold_any_order<Item, Label: Copy, State: Copy, Answer: C
   if goal(overall, overall) { return @found(overall, search.no_omission(overall)) }
 
   // There may be no answer without an omission that has to stay, as with a mean of no items.
-  singly = @fold_singly(empty, add, (omission, state) => {
-    if omission < @stays.size and @stays[omission] { none } else { some(answer_of(state)) }
-  })
+  // Skipping those takes a list of optionals, which is slower.
+  alone = if @stays.is_empty() {
+    search.first_alone(@stays, @fold_any_order(empty, add, answer_of).without, goal, overall)
+  } else {
+    singly = @fold_singly(empty, add, (omission, state) => {
+      if is_staying(@stays, omission) { none } else { some(answer_of(state)) }
+    })
 
-  named = try search.fold_any_order(
-    @items,
-    @shape,
-    @staying(),
-    singly,
-    empty,
-    add,
-    answer_of,
-    goal,
-    overall,
-  )
+    search.first_given(singly, goal, overall)
+  }
+
+  named = alone
+    else try search.fold_any_order(@items, @shape, @stays, empty, add, answer_of, goal, overall)
   @found(overall, named)
 }
 

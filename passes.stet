@@ -7,7 +7,7 @@
 part proofs/passes
 
 import ./positions { is_rising }
-import ./shapes { Shape, mark, may_go, run_of }
+import ./shapes { Shape, is_staying, mark, may_go, run_of }
 
 // `out` has the omissions that were out when this pass began. Those before `next` have been tried,
 // and `kept` has the ones among them that stay out.
@@ -35,14 +35,15 @@ pub type Passes {
 
 // Starts with every omission out, apart from those that have to stay.
 internal fn Passes.new(shape: Shape, stays: [Bool], size: Size) -> Passes {
-  require stays.size == shape.count(size)
   proved require shape.is_valid(size)
   claim result.size == size and result.count == shape.count(size)
-  claim identical(result.shape, shape) and result.out == may_go(stays) and result.next == 0
+  claim identical(result.shape, shape)
+    and result.out == may_go(stays, result.count)
+    and result.next == 0
 
   count = shape.count(size)
   var out = run_of(0, count)
-  out.retain(omission => not stays[omission])
+  if stays.has(true) { out.retain(omission => not is_staying(stays, omission)) }
   var holders = List<Size>()
   if shape is :sets(_) {
     holders.grow_to(size, 0)

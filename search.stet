@@ -1,5 +1,5 @@
 // Searches for omissions that meet a goal when they're left out together, by README.md's steps.
-// `stays` says of each omission whether it has to stay.
+// `stays` says which omissions have to stay, as `is_staying` reads it.
 
 part proofs/search
 
@@ -8,7 +8,7 @@ import ./folding { added, after_adding, folded, ignores_order, is_answer, is_ass
 import ./join_tree { JoinTree }
 import ./passes { Passes }
 import ./positions { picked }
-import ./shapes { Shape, mark }
+import ./shapes { Shape, is_staying, mark }
 import ./steps { is_met, is_met_alone }
 
 // The numbers of the omissions that a search names, the answer without them all, and the answer
@@ -33,13 +33,12 @@ fn one_omission<Answer: Copy + Owned>(
 
 // Step 2, given the answer without each single omission. It takes them, so that they aren't held
 // during the passes.
-fn first_alone<Answer: Copy + Owned, E>(
+internal fn first_alone<Answer: Copy + Owned, E>(
   stays: [Bool],
   take singly: List<Answer>,
   goal: fn(Answer, Answer) -> Bool fails E,
   overall: Answer,
 ) -> Named<Answer>? fails E {
-  require singly.size == stays.size
   claim if succeeds and result is some(named) {
     named.out.all(omission => omission < (old singly).size)
   }
@@ -47,7 +46,25 @@ fn first_alone<Answer: Copy + Owned, E>(
   claim if succeeds { is_first_alone(result, old singly, goal, overall) }
 
   for omission, answer in singly {
-    if stays[omission] { continue }
+    if is_staying(stays, omission) { continue }
+    if goal(overall, answer) { return one_omission(omission, answer, overall) }
+  }
+
+  none
+}
+
+// The same, given no answer for the omissions that have to stay.
+internal fn first_given<Answer: Copy + Owned, E>(
+  take singly: List<Answer?>,
+  goal: fn(Answer, Answer) -> Bool fails E,
+  overall: Answer,
+) -> Named<Answer>? fails E {
+  claim if succeeds and result is some(named) {
+    named.out.all(omission => omission < (old singly).size)
+  }
+
+  for omission, single in singly {
+    answer = single else continue
     if goal(overall, answer) { return one_omission(omission, answer, overall) }
   }
 
@@ -107,7 +124,7 @@ internal fn combine<Value: Copy + Owned, E>(
   goal: fn(Value, Value) -> Bool fails E,
   overall: Value,
 ) -> Named<Value>? fails E {
-  require singly.size == stays.size, stays.size == shape.count(values.size)
+  require singly.size == shape.count(values.size)
   proved require shape.is_valid(values.size)
   claim if succeeds and result is some(named) {
     named.out.all(omission => omission < shape.count(values.size))
@@ -171,7 +188,6 @@ internal fn fold_in_order<Item, State: Copy, Answer: Copy + Owned, E>(
   goal: fn(Answer, Answer) -> Bool fails E,
   overall: Answer,
 ) -> Named<Answer>? fails E {
-  require stays.size == shape.count(items.size)
   proved require shape.is_valid(items.size)
   claim if succeeds and result is some(named) {
     named.out.all(omission => omission < shape.count(items.size))
@@ -191,7 +207,7 @@ internal fn fold_in_order<Item, State: Copy, Answer: Copy + Owned, E>(
       have_missed(omission, shape, items, empty, (a, b) => added(a, b, add), answer_of, goal)
     }
 
-    if stays[omission] { continue }
+    if is_staying(stays, omission) { continue }
     omitted = shape.positions(omission, items.size)
     mark(edit present, omitted, false)
     proof marked_are_remaining(items, present, shape, [omission])
@@ -243,20 +259,17 @@ internal fn fold_in_order<Item, State: Copy, Answer: Copy + Owned, E>(
   search.finish()
 }
 
-// Steps 2 to 4, given the answer without each single omission that may go. A try adds the items
-// that come back to a copy of the state.
+// Steps 3 and 4. A try adds the items that come back to a copy of the state.
 internal fn fold_any_order<Item, State: Copy, Answer: Copy + Owned, E>(
   items: [Item],
   shape: Shape,
   stays: [Bool],
-  take singly: List<Answer?>,
   empty: State,
   add: fn(edit State, Item) fails E,
   answer_of: fn(take State) -> Answer fails E,
   goal: fn(Answer, Answer) -> Bool fails E,
   overall: Answer,
 ) -> Named<Answer>? fails E {
-  require singly.size == stays.size, stays.size == shape.count(items.size)
   proved require shape.is_valid(items.size)
   claim if succeeds and result is some(named) {
     named.out.all(omission => omission < shape.count(items.size))
@@ -264,15 +277,17 @@ internal fn fold_any_order<Item, State: Copy, Answer: Copy + Owned, E>(
 
   spec was_right = ignores_order(add)
     and is_answer(overall, after_adding(empty, items, add), answer_of)
-    and are_singles(old singly, shape, items, empty, (a, b) => added(a, b, add), answer_of)
-    and not is_met([], shape, items, empty, (a, b) => added(a, b, add), answer_of, goal)
+    and have_missed(
+      shape.count(items.size),
+      shape,
+      items,
+      empty,
+      (a, b) => added(a, b, add),
+      answer_of,
+      goal,
+    )
   claim if succeeds and was_right {
     is_outcome(result, shape, items, empty, (a, b) => added(a, b, add), answer_of, goal)
-  }
-
-  for omission, single in take singly {
-    answer = single else continue
-    if goal(overall, answer) { return one_omission(omission, answer, overall) }
   }
 
   uncovered = shape.uncovered(stays, items.size)

@@ -72,18 +72,22 @@ fn members_of(omitted: Sets, number: Size, size: Size) -> List<Size> {
   members
 }
 
+// Whether an omission has to stay. `stays` may be empty if none does, so that it takes no room.
+internal fn is_staying(stays: [Bool], omission: Int) -> Bool {
+  0 <= omission < stays.size and stays[omission]
+}
+
 // The positions, in order, that are present while every omission that may go is out.
 internal fn Shape.uncovered(self, stays: [Bool], size: Size) -> List<Size> {
-  require stays.size == @count(size)
   proved require @is_valid(size)
   claim result.all(at => at < size)
   claim is_rising(result)
-  claim every at in 0..size { result.has(at) != @covers(may_go(stays), at) }
+  claim every at in 0..size { result.has(at) != @covers(may_go(stays, @count(size)), at) }
 
   proof only_sets_leave_items_uncovered(self, size)
   if self is not :sets(_) and not stays.has(true) { return [] }
   present = match self {
-    :windows(radius) => outside_windows(radius, stays)
+    :windows(radius) => outside_windows(radius, stays, size)
     :groups(omitted, _) | :sets(omitted) => outside_sets(omitted, stays, size)
   }
 
@@ -92,14 +96,14 @@ internal fn Shape.uncovered(self, stays: [Bool], size: Size) -> List<Size> {
 
 // Says of each item whether it's outside all the windows that may go. It visits an item just once,
 // however many of them overlap there.
-fn outside_windows(radius: Size, stays: [Bool]) -> List<Bool> {
-  claim result.size == stays.size
+fn outside_windows(radius: Size, stays: [Bool], size: Size) -> List<Bool> {
+  claim result.size == size
 
-  var present = List.filled(stays.size, true), end: Size = 0
-  for center, has_to_stay in stays {
-    if has_to_stay { continue }
+  var present = List.filled(size, true), end: Size = 0
+  for center in 0..size {
+    if is_staying(stays, center) { continue }
     start = max(center - radius, end)
-    end = min(center + radius + 1, stays.size)
+    end = min(center + radius + 1, size)
     for at in start..end { present[at] = false }
   }
 
@@ -107,13 +111,13 @@ fn outside_windows(radius: Size, stays: [Bool]) -> List<Bool> {
 }
 
 fn outside_sets(omitted: Sets, stays: [Bool], size: Size) -> List<Bool> {
-  require stays.size == omitted.count()
   proved require omitted.are_valid(size)
   claim result.size == size
 
   var present = List.filled(size, true)
-  for number, has_to_stay in stays {
-    if not has_to_stay { mark(edit present, members_of(omitted, number, size), false) }
+  for number in 0..omitted.count() {
+    if is_staying(stays, number) { continue }
+    mark(edit present, members_of(omitted, number, size), false)
   }
 
   present
@@ -147,11 +151,11 @@ pub spec fn Shape.omits(self, omission: Int, at: Int) -> Bool {
 }
 
 // The omissions that don't have to stay, in order.
-pub spec fn may_go(stays: [Bool]) -> [Int] {
-  claim is_rising(result) and positions.are_within(result, stays.size)
-  claim every omission, has_to_stay in stays { result.has(omission) != has_to_stay }
+pub spec fn may_go(stays: [Bool], count: Size) -> [Int] {
+  claim is_rising(result) and positions.are_within(result, count)
+  claim every omission in 0..count { result.has(omission) != is_staying(stays, omission) }
 
-  range_list(0, stays.size).filter(omission => not stays[omission])
+  range_list(0, count).filter(omission => not is_staying(stays, omission))
 }
 
 // Whether an item is absent while some omissions are out.
