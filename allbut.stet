@@ -27,7 +27,7 @@ import ./windows
 // items, and can be used for any number of computations. Those take it, so that the last one can
 // move the labels into its results. An earlier one copies the labels, and shares the shape.
 //
-// `stays` says of each omission whether it has to stay. It's empty until `must_stay` is called.
+// `stays` says of each omission whether it has to stay. It's empty if none does.
 pub type Omissions<Item, Label: Copy> {
   pub readonly items: [Item],
   pub readonly labels: List<Label>,
@@ -65,6 +65,7 @@ NoSuchItem is Shown {
 // Leaves out one item at a time. The labels are the items' positions.
 pub fn each_item<Item>(items: [Item]) -> Omissions<Item, Int> {
   claim identical(result.items, items) and result.labels == range_list(0, items.size)
+  claim result.may_all_go()
   claim every omitted in 0..items.size {
     every at in 0..items.size { result.omits(omitted, at) == (at == omitted) }
   }
@@ -77,6 +78,7 @@ pub fn each_item<Item>(items: [Item]) -> Omissions<Item, Int> {
 pub fn each_neighborhood<Item>(items: [Item], radius: Int) -> Omissions<Item, Int> {
   require radius >= 0
   claim identical(result.items, items) and result.labels == range_list(0, items.size)
+  claim result.may_all_go()
   claim every center in 0..items.size {
     every at in 0..items.size {
       result.omits(center, at) == (center - radius <= at <= center + radius)
@@ -93,7 +95,7 @@ pub fn each_group<Item, Label: Key + Copy, E>(
   items: [Item],
   key_of: fn(Item) -> Label fails E,
 ) -> Omissions<Item, Label> fails E {
-  claim if succeeds { identical(result.items, items) }
+  claim if succeeds { identical(result.items, items) and result.may_all_go() }
   claim if succeeds { result.labels == groups.distinct(items.map(key_of)) }
   claim if succeeds {
     every item in items { result.labels.has(key_of(item)) }
@@ -126,7 +128,9 @@ pub fn each_set<Item>(items: [Item], omitted: [List<Int>]) -> Omissions<Item, In
   }
 
   claim if succeeds {
-    identical(result.items, items) and result.labels == range_list(0, omitted.size)
+    identical(result.items, items)
+      and result.labels == range_list(0, omitted.size)
+      and result.may_all_go()
   }
 
   claim if succeeds {
@@ -263,8 +267,15 @@ pub fn Omissions.must_stay<Item, Label: Copy, E>(
   take self,
   has_to_stay: fn(Label) -> Bool fails E,
 ) -> Omissions<Item, Label> fails E {
+  claim if succeeds { result.has_same_omissions(old self) }
+  claim if succeeds {
+    every omission, label in result.labels {
+      result.has_to_stay(omission) == (has_to_stay(label) or (old self).has_to_stay(omission))
+    }
+  }
+
   stays = List.filled_by(@labels.size, at => has_to_stay(@labels[at]) or is_staying(@stays, at))
-  Omissions { ..self, stays }
+  if stays.has(true) { Omissions { ..self, stays } } else { self }
 }
 
 // Searches for omissions that meet `goal(overall, candidate)` when they're left out together, and
@@ -322,7 +333,7 @@ pub fn Omissions.search_fold_in_order<Item, Label: Copy, State: Copy, Answer: Co
     @is_outcome(result, @items, empty, (state, item) => added(state, item, add), answer_of, goal)
   }
 
-  proof search.end_early(@shape, @items, empty, (a, b) => added(a, b, add), answer_of, goal)
+  proof search.end_early(@shape, @stays, @items, empty, (a, b) => added(a, b, add), answer_of, goal)
   overall = answer_of(fold(@items, empty, add))
   if goal(overall, overall) { return @found(overall, search.no_omission(overall)) }
   named = try search.fold_in_order(@items, @shape, @stays, empty, add, answer_of, goal, overall)
@@ -342,26 +353,82 @@ pub fn Omissions.search_fold_any_order<Item, Label: Copy, State: Copy, Answer: C
     @is_outcome(result, @items, empty, (state, item) => added(state, item, add), answer_of, goal)
   }
 
-  proof remaining_singly(self, @items)
-  proof search.end_early(@shape, @items, empty, (a, b) => added(a, b, add), answer_of, goal)
+  proof search.end_early(@shape, @stays, @items, empty, (a, b) => added(a, b, add), answer_of, goal)
   overall = answer_of(fold(@items, empty, add))
   if goal(overall, overall) { return @found(overall, search.no_omission(overall)) }
-
-  // There may be no answer without an omission that has to stay, as with a mean of no items.
-  // Skipping those takes a list of optionals, which is slower.
-  alone = if @stays.is_empty() {
-    search.first_alone(@stays, @fold_any_order(empty, add, answer_of).without, goal, overall)
-  } else {
-    singly = @fold_singly(empty, add, (omission, state) => {
-      if is_staying(@stays, omission) { none } else { some(answer_of(state)) }
-    })
-
-    search.first_given(singly, goal, overall)
-  }
-
+  alone = @first_in_any_order(empty, add, answer_of, goal, overall)
   named = alone
     else try search.fold_any_order(@items, @shape, @stays, empty, add, answer_of, goal, overall)
   @found(overall, named)
+}
+
+// A search's step 2. It makes no answer without an omission that has to stay, since there may be
+// none, as with a mean of no items. That takes a list of optionals, which is slower.
+fn Omissions.first_in_any_order<Item, Label: Copy, State: Copy, Answer: Copy + Owned, E>(
+  self,
+  empty: State,
+  add: fn(edit State, Item) fails E,
+  answer_of: fn(take State) -> Answer fails E,
+  goal: fn(Answer, Answer) -> Bool fails E,
+  overall: Answer,
+) -> Named<Answer>? fails E {
+  claim if succeeds and result is some(named) { named.out.all(omission => omission < @labels.size) }
+  spec was_right = ignores_order(add)
+    and is_answer(overall, folding.after_adding(empty, @items, add), answer_of)
+    and not steps.is_met([], @shape, @items, empty, (a, b) => added(a, b, add), answer_of, goal)
+  claim if succeeds and was_right {
+    search.is_step_two(
+      result,
+      @shape,
+      @stays,
+      @items,
+      empty,
+      (a, b) => added(a, b, add),
+      answer_of,
+      goal,
+    )
+  }
+
+  proof remaining_singly(self, @items)
+  if @stays.is_empty() {
+    singly = @fold_any_order(empty, add, answer_of).without
+    spec given = search.given(singly, @stays)
+    alone = search.first_alone(@stays, singly, goal, overall)
+    proof search.end_of_singles(
+      alone,
+      given,
+      overall,
+      @shape,
+      @stays,
+      @items,
+      empty,
+      (a, b) => added(a, b, add),
+      answer_of,
+      goal,
+    )
+    return alone
+  }
+
+  proof remaining_by_shape(self, @items)
+  singly = @fold_singly(empty, add, (omission, state) => {
+    if is_staying(@stays, omission) { none } else { some(answer_of(state)) }
+  })
+
+  spec given = singly
+  alone = search.first_given(singly, goal, overall)
+  proof search.end_of_singles(
+    alone,
+    given,
+    overall,
+    @shape,
+    @stays,
+    @items,
+    empty,
+    (a, b) => added(a, b, add),
+    answer_of,
+    goal,
+  )
+  alone
 }
 
 // The halving of `fold_any_order`, for a function that's told which omission it's answering.
@@ -441,6 +508,22 @@ pub spec fn Omissions.omits(self, omission: Int, at: Int) -> Bool {
   @shape.omits(omission, at)
 }
 
+// Whether `must_stay` has said that an omission has to stay.
+pub spec fn Omissions.has_to_stay(self, omission: Int) -> Bool {
+  shapes.has_to_stay(@stays, omission)
+}
+
+pub spec fn Omissions.may_all_go(self) -> Bool {
+  every omission in 0..@labels.size { not @has_to_stay(omission) }
+}
+
+// Whether two differ only in which omissions have to stay.
+pub spec fn Omissions.has_same_omissions(self, other: Omissions<Item, Label>) -> Bool {
+  identical(@items, other.items)
+    and identical(@labels, other.labels)
+    and identical(@shape, other.shape)
+}
+
 // What an omission keeps of a list that has a value for each item, in the original order.
 pub spec fn Omissions.remaining<Item, Label: Copy, Value>(
   self,
@@ -482,7 +565,7 @@ pub spec fn Omissions.is_outcome<Item, Label: Copy, Value, State: Copy, Answer: 
   answer_of: fn(take State) -> Answer,
   goal: fn(Answer, Answer) -> Bool,
 ) -> Bool {
-  expected = steps.named(@labels.size, @shape, values, empty, step, answer_of, goal)
+  expected = steps.named(@labels.size, @shape, @stays, values, empty, step, answer_of, goal)
   found = outcome else return expected is none
   expected is some(out)
     and positions.are_within(out, @labels.size)

@@ -15,6 +15,7 @@ pub port Unknown {
   convert(value: Int) pure -> Int
   key_of(item: Int) pure -> Int
   goal(overall: Int, candidate: Int) pure -> Bool
+  has_to_stay(label: Int) pure -> Bool
 }
 
 // The claims that a call never panics cover the guards that remain in the package's code. Halving
@@ -79,6 +80,13 @@ pub fn fold_any_order(omissions: Omissions<Int, Int>, empty: Int) -> Results<Int
   claim terminates
 
   omissions.fold_any_order(empty, add, Unknown.convert)
+}
+
+pub fn must_stay(omissions: Omissions<Int, Int>) -> Omissions<Int, Int> {
+  claim never panics
+  claim terminates
+
+  omissions.must_stay(Unknown.has_to_stay)
 }
 
 pub fn search_combine(omissions: Omissions<Int, Int>, empty: Int) -> Found<Int, Int>? {
@@ -283,6 +291,31 @@ pub fn just_what_has_to_go_is_named(
       and every answer in found.put_back { not Unknown.goal(found.overall, answer) }
   }
 
+  search(omissions, empty, method)
+}
+
+pub fn what_has_to_stay_is_never_named(
+  omissions: Omissions<Int, Int>,
+  empty: Int,
+  method: Method,
+) -> Found<Int, Int>? {
+  claim if is_lawful(method) and result is some(found) {
+    every label in found.labels { not Unknown.has_to_stay(label) }
+  }
+
+  search(must_stay(omissions), empty, method)
+}
+
+pub fn saying_that_none_has_to_stay_changes_nothing(
+  omissions: Omissions<Int, Int>,
+) -> Omissions<Int, Int> {
+  spec says_none = every label in omissions.labels { not Unknown.has_to_stay(label) }
+  claim if omissions.may_all_go() and says_none { identical(result, omissions) }
+
+  must_stay(omissions)
+}
+
+fn search(omissions: Omissions<Int, Int>, empty: Int, method: Method) -> Found<Int, Int>? {
   match method {
     :combine => search_combine(omissions, empty)
     :combine_by => search_combine_by(omissions, empty)

@@ -8,7 +8,7 @@ import ./folding { added, after_adding, folded, ignores_order, is_answer, is_ass
 import ./join_tree { JoinTree }
 import ./passes { Passes }
 import ./positions { picked }
-import ./shapes { Shape, is_staying, mark }
+import ./shapes { Shape, has_to_stay, is_staying, mark, may_go }
 import ./steps { is_met, is_met_alone }
 
 // The numbers of the omissions that a search names, the answer without them all, and the answer
@@ -43,7 +43,9 @@ internal fn first_alone<Answer: Copy + Owned, E>(
     named.out.all(omission => omission < (old singly).size)
   }
 
-  claim if succeeds { is_first_alone(result, old singly, goal, overall) }
+  claim if succeeds {
+    is_first_alone(result, given(old singly, stays), goal, overall)
+  }
 
   for omission, answer in singly {
     if is_staying(stays, omission) { continue }
@@ -62,6 +64,8 @@ internal fn first_given<Answer: Copy + Owned, E>(
   claim if succeeds and result is some(named) {
     named.out.all(omission => omission < (old singly).size)
   }
+
+  claim if succeeds { is_first_alone(result, old singly, goal, overall) }
 
   for omission, single in singly {
     answer = single else continue
@@ -134,13 +138,24 @@ internal fn combine<Value: Copy + Owned, E>(
     and identical(overall, folded(empty, values, join))
     and are_singles(old singly, shape, values, empty, join, whole_state)
   claim if succeeds and was_right {
-    is_outcome(result, shape, values, empty, join, whole_state, goal)
+    is_outcome(result, shape, stays, values, empty, join, whole_state, goal)
   }
 
-  proof end_early(shape, values, empty, join, whole_state, goal)
+  proof end_early(shape, stays, values, empty, join, whole_state, goal)
   if goal(overall, overall) { return no_omission(overall) }
   alone = first_alone(stays, singly, goal, overall)
-  proof end_of_singles(alone, old singly, overall, shape, values, empty, join, whole_state, goal)
+  proof end_of_singles(
+    alone,
+    given(old singly, stays),
+    overall,
+    shape,
+    stays,
+    values,
+    empty,
+    join,
+    whole_state,
+    goal,
+  )
   if alone is not none { return alone }
 
   var tree = JoinTree<Value>.new(values.size)
@@ -151,7 +166,7 @@ internal fn combine<Value: Copy + Owned, E>(
     invariant tree.is_joined(join)
       and are_leaves(tree.leaves(), values, shape, search.passes.current())
     invariant if was_right {
-      search.is_partway(shape, values, empty, join, whole_state, goal)
+      search.is_partway(shape, stays, values, empty, join, whole_state, goal)
     }
 
     decreases (search.passes.out.size, search.passes.out.size - search.passes.next)
@@ -165,10 +180,10 @@ internal fn combine<Value: Copy + Owned, E>(
     if not is_put_back { tree.remove(returning, join) }
     spec shown = answer
     search.record(answer, is_put_back)
-    proof take_step(before, search, shown, shape, values, empty, join, whole_state, goal)
+    proof take_step(before, search, shown, shape, stays, values, empty, join, whole_state, goal)
   }
 
-  proof end_of_passes(search, shape, values, empty, join, whole_state, goal)
+  proof end_of_passes(search, shape, stays, values, empty, join, whole_state, goal)
   proof leaves_are_remaining(tree.leaves(), values, shape, search.passes.current())
   if search.needs_all_out() {
     search.record_all_out(tree.total(empty, join), goal, overall)
@@ -196,15 +211,15 @@ internal fn fold_in_order<Item, State: Copy, Answer: Copy + Owned, E>(
   spec was_right = is_answer(overall, after_adding(empty, items, add), answer_of)
     and not is_met([], shape, items, empty, (a, b) => added(a, b, add), answer_of, goal)
   claim if succeeds and was_right {
-    is_outcome(result, shape, items, empty, (a, b) => added(a, b, add), answer_of, goal)
+    is_outcome(result, shape, stays, items, empty, (a, b) => added(a, b, add), answer_of, goal)
   }
 
-  proof end_early(shape, items, empty, (a, b) => added(a, b, add), answer_of, goal)
+  proof end_early(shape, stays, items, empty, (a, b) => added(a, b, add), answer_of, goal)
   var present = List.filled(items.size, true)
   for omission in 0..shape.count(items.size) {
     invariant every is_present in present { is_present }
     invariant if was_right {
-      have_missed(omission, shape, items, empty, (a, b) => added(a, b, add), answer_of, goal)
+      have_missed(omission, shape, stays, items, empty, (a, b) => added(a, b, add), answer_of, goal)
     }
 
     if is_staying(stays, omission) { continue }
@@ -223,7 +238,7 @@ internal fn fold_in_order<Item, State: Copy, Answer: Copy + Owned, E>(
     invariant identical(search.passes.shape, shape) and search.passes.size == items.size
     invariant are_marks(present, shape, search.passes.current())
     invariant if was_right {
-      search.is_partway(shape, items, empty, (a, b) => added(a, b, add), answer_of, goal)
+      search.is_partway(shape, stays, items, empty, (a, b) => added(a, b, add), answer_of, goal)
     }
 
     decreases (search.passes.out.size, search.passes.out.size - search.passes.next)
@@ -242,6 +257,7 @@ internal fn fold_in_order<Item, State: Copy, Answer: Copy + Owned, E>(
       search,
       shown,
       shape,
+      stays,
       items,
       empty,
       (a, b) => added(a, b, add),
@@ -250,7 +266,16 @@ internal fn fold_in_order<Item, State: Copy, Answer: Copy + Owned, E>(
     )
   }
 
-  proof end_of_passes(search, shape, items, empty, (a, b) => added(a, b, add), answer_of, goal)
+  proof end_of_passes(
+    search,
+    shape,
+    stays,
+    items,
+    empty,
+    (a, b) => added(a, b, add),
+    answer_of,
+    goal,
+  )
   proof marked_are_remaining(items, present, shape, search.passes.current())
   if search.needs_all_out() {
     search.record_all_out(answer_of(fold_present(items, present, empty, add)), goal, overall)
@@ -280,6 +305,7 @@ internal fn fold_any_order<Item, State: Copy, Answer: Copy + Owned, E>(
     and have_missed(
       shape.count(items.size),
       shape,
+      stays,
       items,
       empty,
       (a, b) => added(a, b, add),
@@ -287,14 +313,14 @@ internal fn fold_any_order<Item, State: Copy, Answer: Copy + Owned, E>(
       goal,
     )
   claim if succeeds and was_right {
-    is_outcome(result, shape, items, empty, (a, b) => added(a, b, add), answer_of, goal)
+    is_outcome(result, shape, stays, items, empty, (a, b) => added(a, b, add), answer_of, goal)
   }
 
   uncovered = shape.uncovered(stays, items.size)
   proof shapes.remaining_by_positions(
     shape,
     items,
-    range_list(0, shape.count(items.size)),
+    may_go(stays, shape.count(items.size)),
     uncovered,
   )
   var state = copy empty
@@ -307,7 +333,7 @@ internal fn fold_any_order<Item, State: Copy, Answer: Copy + Owned, E>(
     }
 
     invariant if was_right {
-      search.is_partway(shape, items, empty, (a, b) => added(a, b, add), answer_of, goal)
+      search.is_partway(shape, stays, items, empty, (a, b) => added(a, b, add), answer_of, goal)
     }
 
     decreases (search.passes.out.size, search.passes.out.size - search.passes.next)
@@ -335,6 +361,7 @@ internal fn fold_any_order<Item, State: Copy, Answer: Copy + Owned, E>(
       search,
       shown,
       shape,
+      stays,
       items,
       empty,
       (a, b) => added(a, b, add),
@@ -343,7 +370,16 @@ internal fn fold_any_order<Item, State: Copy, Answer: Copy + Owned, E>(
     )
   }
 
-  proof end_of_passes(search, shape, items, empty, (a, b) => added(a, b, add), answer_of, goal)
+  proof end_of_passes(
+    search,
+    shape,
+    stays,
+    items,
+    empty,
+    (a, b) => added(a, b, add),
+    answer_of,
+    goal,
+  )
   if search.needs_all_out() { search.record_all_out(answer_of(state), goal, overall) }
   search.finish()
 }
@@ -393,6 +429,7 @@ fn add_picked<Item, State: Copy, E>(
 pub spec fn is_outcome<Item, State: Copy, Answer: Copy + Owned>(
   outcome: Named<Answer>?,
   shape: Shape,
+  stays: [Bool],
   items: [Item],
   empty: State,
   step: fn(State, Item) -> State,
@@ -401,7 +438,7 @@ pub spec fn is_outcome<Item, State: Copy, Answer: Copy + Owned>(
 ) -> Bool {
   require items.size <= 1 << 56
 
-  expected = steps.named(shape.count(items.size), shape, items, empty, step, answer_of, goal)
+  expected = steps.named(shape.count(items.size), shape, stays, items, empty, step, answer_of, goal)
   named = outcome else return expected is none
   expected is some(out)
     and named.out == out

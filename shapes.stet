@@ -88,7 +88,7 @@ internal fn Shape.uncovered(self, stays: [Bool], size: Size) -> List<Size> {
   if self is not :sets(_) and not stays.has(true) { return [] }
   present = match self {
     :windows(radius) => outside_windows(radius, stays, size)
-    :groups(omitted, _) | :sets(omitted) => outside_sets(omitted, stays, size)
+    :groups(_, _) | :sets(_) => @outside_sets(stays, size)
   }
 
   run_of(0, size).filter(at => present[at])
@@ -98,9 +98,19 @@ internal fn Shape.uncovered(self, stays: [Bool], size: Size) -> List<Size> {
 // however many of them overlap there.
 fn outside_windows(radius: Size, stays: [Bool], size: Size) -> List<Bool> {
   claim result.size == size
+  claim every at in 0..size {
+    result[at] != Shape.windows(radius).can_lose(stays, size, at)
+  }
 
   var present = List.filled(size, true), end: Size = 0
   for center in 0..size {
+    invariant every at in 0..size {
+      present[at] != Shape.windows(radius).can_lose(stays, center, at)
+    }
+
+    invariant end <= min(center + radius, size)
+    invariant every at in 0..end { at < center - radius or not present[at] }
+
     if is_staying(stays, center) { continue }
     start = max(center - radius, end)
     end = min(center + radius + 1, size)
@@ -110,14 +120,17 @@ fn outside_windows(radius: Size, stays: [Bool], size: Size) -> List<Bool> {
   present
 }
 
-fn outside_sets(omitted: Sets, stays: [Bool], size: Size) -> List<Bool> {
-  proved require omitted.are_valid(size)
+fn Shape.outside_sets(self, stays: [Bool], size: Size) -> List<Bool> {
+  proved require @is_valid(size)
   claim result.size == size
+  claim every at in 0..size { result[at] != @can_lose(stays, @count(size), at) }
 
   var present = List.filled(size, true)
-  for number in 0..omitted.count() {
+  for number in 0..@count(size) {
+    invariant every at in 0..size { present[at] != @can_lose(stays, number, at) }
+
     if is_staying(stays, number) { continue }
-    mark(edit present, members_of(omitted, number, size), false)
+    mark(edit present, @positions(number, size), false)
   }
 
   present
@@ -150,17 +163,24 @@ pub spec fn Shape.omits(self, omission: Int, at: Int) -> Bool {
   }
 }
 
+pub spec fn has_to_stay(stays: [Bool], omission: Int) -> Bool { stays.get(omission) == true }
+
 // The omissions that don't have to stay, in order.
 pub spec fn may_go(stays: [Bool], count: Size) -> [Int] {
   claim is_rising(result) and positions.are_within(result, count)
-  claim every omission in 0..count { result.has(omission) != is_staying(stays, omission) }
+  claim every omission in 0..count { result.has(omission) != has_to_stay(stays, omission) }
 
-  range_list(0, count).filter(omission => not is_staying(stays, omission))
+  range_list(0, count).filter(omission => not has_to_stay(stays, omission))
 }
 
 // Whether an item is absent while some omissions are out.
 pub spec fn Shape.covers(self, out: [Int], at: Int) -> Bool {
   any omission in out { @omits(omission, at) }
+}
+
+// Whether one of the first `count` omissions covers an item, and may go.
+spec fn Shape.can_lose(self, stays: [Bool], count: Int, at: Int) -> Bool {
+  any omission in 0..count { not has_to_stay(stays, omission) and @omits(omission, at) }
 }
 
 // The items that are present while some omissions are out, in their original order.

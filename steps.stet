@@ -5,12 +5,13 @@ part proofs/steps
 
 import ./folding { folded, is_answer }
 import ./positions { are_within, is_rising }
-import ./shapes { Shape }
+import ./shapes { Shape, has_to_stay, may_go }
 
 // The omissions that the steps name, or none if they find nothing. There are `count` in all.
 pub spec fn named<Item, State: Copy, Answer>(
   count: Size,
   shape: Shape,
+  stays: [Bool],
   items: [Item],
   empty: State,
   step: fn(State, Item) -> State,
@@ -19,16 +20,21 @@ pub spec fn named<Item, State: Copy, Answer>(
 ) -> [Int]? {
   claim if result is some(out) { is_rising(out) and are_within(out, count) }
   claim if result is some(out) {
+    every omission in out { not has_to_stay(stays, omission) }
+  }
+
+  claim if result is some(out) {
     is_met(out, shape, items, empty, step, answer_of, goal)
       and are_needed(out, out.size, shape, items, empty, step, answer_of, goal)
   }
 
   proof settled_are_needed(
-    range_list(0, count),
+    may_go(stays, count),
     0,
     [],
     count,
     shape,
+    stays,
     items,
     empty,
     step,
@@ -37,16 +43,17 @@ pub spec fn named<Item, State: Copy, Answer>(
   )
 
   if is_met([], shape, items, empty, step, answer_of, goal) { return [] }
-  first = first_alone(count, shape, items, empty, step, answer_of, goal)
+  first = first_alone(count, shape, stays, items, empty, step, answer_of, goal)
   if first < count { return [first] }
-  out = settled(range_list(0, count), 0, [], shape, items, empty, step, answer_of, goal)
+  out = settled(may_go(stays, count), 0, [], shape, items, empty, step, answer_of, goal)
   if is_met(out, shape, items, empty, step, answer_of, goal) { out } else { none }
 }
 
-// Step 2: the first of `count` omissions that meets the goal alone, or `count` if none does.
+// Step 2: the first of `count` omissions that may go and meets the goal alone, or else `count`.
 pub spec fn first_alone<Item, State: Copy, Answer>(
   count: Int,
   shape: Shape,
+  stays: [Bool],
   items: [Item],
   empty: State,
   step: fn(State, Item) -> State,
@@ -55,12 +62,12 @@ pub spec fn first_alone<Item, State: Copy, Answer>(
 ) -> Int {
   require count >= 0
   claim 0 <= result <= count
-  claim result == count or is_met_alone(result, shape, items, empty, step, answer_of, goal)
-  claim miss_alone(result, shape, items, empty, step, answer_of, goal)
+  claim result == count or is_met_alone(result, shape, stays, items, empty, step, answer_of, goal)
+  claim miss_alone(result, shape, stays, items, empty, step, answer_of, goal)
 
   if count == 0 { return 0 }
-  first = first_alone(count - 1, shape, items, empty, step, answer_of, goal)
-  if is_met_alone(first, shape, items, empty, step, answer_of, goal) { first } else { count }
+  first = first_alone(count - 1, shape, stays, items, empty, step, answer_of, goal)
+  if is_met_alone(first, shape, stays, items, empty, step, answer_of, goal) { first } else { count }
 }
 
 // Step 3: the omissions that are still out at its end. This pass began with `out`, has tried those
@@ -110,10 +117,12 @@ pub spec fn is_met<Item, State: Copy, Answer>(
   }
 }
 
+// Whether an omission may go, and meets the goal alone.
 // This has a name of its own, so that the prover can match it inside an `every`.
 pub spec fn is_met_alone<Item, State: Copy, Answer>(
   omission: Int,
   shape: Shape,
+  stays: [Bool],
   items: [Item],
   empty: State,
   step: fn(State, Item) -> State,
@@ -122,13 +131,15 @@ pub spec fn is_met_alone<Item, State: Copy, Answer>(
 ) -> Bool {
   opaque
 
-  is_met([omission], shape, items, empty, step, answer_of, goal)
+  not has_to_stay(stays, omission)
+    and is_met([omission], shape, items, empty, step, answer_of, goal)
 }
 
-// Whether none of the first `count` omissions meets the goal alone.
+// Whether none of the first `count` omissions may go and meets the goal alone.
 pub spec fn miss_alone<Item, State: Copy, Answer>(
   count: Int,
   shape: Shape,
+  stays: [Bool],
   items: [Item],
   empty: State,
   step: fn(State, Item) -> State,
@@ -136,7 +147,7 @@ pub spec fn miss_alone<Item, State: Copy, Answer>(
   goal: fn(Answer, Answer) -> Bool,
 ) -> Bool {
   every omission in 0..count {
-    not is_met_alone(omission, shape, items, empty, step, answer_of, goal)
+    not is_met_alone(omission, shape, stays, items, empty, step, answer_of, goal)
   }
 }
 

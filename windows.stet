@@ -240,6 +240,12 @@ internal fn fold_any_order<Item, State: Copy, Answer: Copy + Owned, E>(
     }
 
     middle = max((from + items.size) / 2, from + 1)
+    proof folding.add_in_parts(
+      empty,
+      items[..window_start(from, radius)],
+      items[window_end(middle - 1, radius, items.size)..],
+      add,
+    )
     var left = copy prefix
     add_all(edit left, items[window_end(middle - 1, radius, items.size)..], add)
     halve(edit without, items, radius, from, middle, left, add, answer_for, empty)

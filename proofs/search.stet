@@ -6,6 +6,7 @@ part of search
 spec fn Search.is_partway<Answer: Copy + Owned, Item, State: Copy>(
   self,
   shape: Shape,
+  stays: [Bool],
   items: [Item],
   empty: State,
   step: fn(State, Item) -> State,
@@ -15,7 +16,7 @@ spec fn Search.is_partway<Answer: Copy + Owned, Item, State: Copy>(
   current = @passes.current()
   steps.settled(@passes.out, @passes.next, @passes.kept, shape, items, empty, step, answer_of, goal)
       == steps.settled(
-        range_list(0, @passes.count),
+        may_go(stays, @passes.count),
         0,
         [],
         shape,
@@ -63,6 +64,7 @@ proof fn take_step<Answer: Copy + Owned, Item, State: Copy>(
   after: Search<Answer>,
   answer: Answer,
   shape: Shape,
+  stays: [Bool],
   items: [Item],
   empty: State,
   step: fn(State, Item) -> State,
@@ -73,9 +75,9 @@ proof fn take_step<Answer: Copy + Owned, Item, State: Copy>(
   is_put_back = is_met(candidate, shape, items, empty, step, answer_of, goal)
   follows = after.follows(before, answer, is_put_back)
   claim if follows
-      and before.is_partway(shape, items, empty, step, answer_of, goal)
+      and before.is_partway(shape, stays, items, empty, step, answer_of, goal)
       and is_answer(answer, folded(empty, shape.remaining(items, candidate), step), answer_of) {
-    after.is_partway(shape, items, empty, step, answer_of, goal)
+    after.is_partway(shape, stays, items, empty, step, answer_of, goal)
   }
 }
 
@@ -83,6 +85,7 @@ proof fn take_step<Answer: Copy + Owned, Item, State: Copy>(
 spec fn have_missed<Item, State: Copy, Answer>(
   count: Int,
   shape: Shape,
+  stays: [Bool],
   items: [Item],
   empty: State,
   step: fn(State, Item) -> State,
@@ -90,12 +93,13 @@ spec fn have_missed<Item, State: Copy, Answer>(
   goal: fn(Answer, Answer) -> Bool,
 ) -> Bool {
   not is_met([], shape, items, empty, step, answer_of, goal)
-    and steps.miss_alone(count, shape, items, empty, step, answer_of, goal)
+    and steps.miss_alone(count, shape, stays, items, empty, step, answer_of, goal)
 }
 
 // What the steps name if they end at step 1 or 2.
 pub proof fn end_early<Item, State: Copy, Answer>(
   shape: Shape,
+  stays: [Bool],
   items: [Item],
   empty: State,
   step: fn(State, Item) -> State,
@@ -104,18 +108,19 @@ pub proof fn end_early<Item, State: Copy, Answer>(
 ) {
   require items.size <= 1 << 56
 
-  expected = steps.named(shape.count(items.size), shape, items, empty, step, answer_of, goal)
+  expected = steps.named(shape.count(items.size), shape, stays, items, empty, step, answer_of, goal)
   claim identical(shape.remaining(items, []), items)
   claim if is_met([], shape, items, empty, step, answer_of, goal) {
     expected is some(out) and out.size == 0
   }
 
-  claim names_first_alone(shape, items, empty, step, answer_of, goal)
+  claim names_first_alone(shape, stays, items, empty, step, answer_of, goal)
 }
 
 // The prover can't yet follow an `every` that uses these functions if it's written in a claim.
 pub spec fn names_first_alone<Item, State: Copy, Answer>(
   shape: Shape,
+  stays: [Bool],
   items: [Item],
   empty: State,
   step: fn(State, Item) -> State,
@@ -124,10 +129,10 @@ pub spec fn names_first_alone<Item, State: Copy, Answer>(
 ) -> Bool {
   require items.size <= 1 << 56
 
-  expected = steps.named(shape.count(items.size), shape, items, empty, step, answer_of, goal)
+  expected = steps.named(shape.count(items.size), shape, stays, items, empty, step, answer_of, goal)
   every omission in 0..shape.count(items.size) {
-    if have_missed(omission, shape, items, empty, step, answer_of, goal)
-        and is_met_alone(omission, shape, items, empty, step, answer_of, goal) {
+    if have_missed(omission, shape, stays, items, empty, step, answer_of, goal)
+        and is_met_alone(omission, shape, stays, items, empty, step, answer_of, goal) {
       expected is some(out) and out == [omission]
     }
   }
@@ -136,7 +141,7 @@ pub spec fn names_first_alone<Item, State: Copy, Answer>(
 // Whether step 2 chose the first of these answers that meets the goal.
 spec fn is_first_alone<Answer: Copy + Owned>(
   alone: Named<Answer>?,
-  singly: [Answer],
+  singly: [Answer?],
   goal: fn(Answer, Answer) -> Bool,
   overall: Answer,
 ) -> Bool {
@@ -144,18 +149,38 @@ spec fn is_first_alone<Answer: Copy + Owned>(
   named.out.size == 1
     and named.out[0] < singly.size
     and all_miss(singly[..named.out[0]], goal, overall)
-    and identical(named.without, singly[named.out[0]])
+    and singly[named.out[0]] is some(answer)
+    and identical(named.without, answer)
     and meets(named.without, goal, overall)
     and named.put_back.size == 1
     and identical(named.put_back[0], overall)
 }
 
 spec fn all_miss<Answer>(
-  answers: [Answer],
+  singly: [Answer?],
   goal: fn(Answer, Answer) -> Bool,
   overall: Answer,
 ) -> Bool {
-  every answer in answers { not meets(answer, goal, overall) }
+  every single in singly {
+    not (single is some(answer) and meets(answer, goal, overall))
+  }
+}
+
+// The answers, but with none for the omissions that have to stay.
+pub spec fn given<Answer: Copy>(answers: [Answer], stays: [Bool]) -> [Answer?] {
+  claim result.size == answers.size
+  claim every omission, single in result {
+    if single is some(answer) {
+      not has_to_stay(stays, omission) and identical(answer, answers[omission])
+    } else {
+      has_to_stay(stays, omission)
+    }
+  }
+
+  if answers.size == 0 { return [] }
+  last = answers.size - 1
+  single: Answer? = if has_to_stay(stays, last) { none } else { some(answers[last]) }
+  given(answers[..last], stays) + [single]
 }
 
 spec fn meets<Answer>(answer: Answer, goal: fn(Answer, Answer) -> Bool, overall: Answer) -> Bool {
@@ -166,12 +191,53 @@ fn ask<Answer>(answer: Answer, goal: fn(Answer, Answer) -> Bool, overall: Answer
   goal(overall, answer)
 }
 
-// Step 2 can go by the answers that the other methods give.
-proof fn end_of_singles<Item, State: Copy, Answer: Copy + Owned>(
+// Whether these are the answers without each single omission that may go.
+pub spec fn are_given<Item, State: Copy, Answer>(
+  singly: [Answer?],
+  shape: Shape,
+  stays: [Bool],
+  items: [Item],
+  empty: State,
+  step: fn(State, Item) -> State,
+  answer_of: fn(take State) -> Answer,
+) -> Bool {
+  every omission, single in singly {
+    if single is some(answer) {
+      not has_to_stay(stays, omission)
+        and is_answer(answer, folded(empty, shape.remaining(items, [omission]), step), answer_of)
+    } else {
+      has_to_stay(stays, omission)
+    }
+  }
+}
+
+// Whether step 2 gave what the steps name, or rightly left that to step 3.
+pub spec fn is_step_two<Item, State: Copy, Answer: Copy + Owned>(
   alone: Named<Answer>?,
-  singly: [Answer],
+  shape: Shape,
+  stays: [Bool],
+  items: [Item],
+  empty: State,
+  step: fn(State, Item) -> State,
+  answer_of: fn(take State) -> Answer,
+  goal: fn(Answer, Answer) -> Bool,
+) -> Bool {
+  require items.size <= 1 << 56
+
+  if alone is none {
+    have_missed(shape.count(items.size), shape, stays, items, empty, step, answer_of, goal)
+  } else {
+    is_outcome(alone, shape, stays, items, empty, step, answer_of, goal)
+  }
+}
+
+// Step 2 can go by the answers that the other methods give.
+pub proof fn end_of_singles<Item, State: Copy, Answer: Copy + Owned>(
+  alone: Named<Answer>?,
+  singly: [Answer?],
   overall: Answer,
   shape: Shape,
+  stays: [Bool],
   items: [Item],
   empty: State,
   step: fn(State, Item) -> State,
@@ -181,21 +247,17 @@ proof fn end_of_singles<Item, State: Copy, Answer: Copy + Owned>(
   require items.size <= 1 << 56, singly.size == shape.count(items.size)
 
   was_right = is_first_alone(alone, singly, goal, overall)
-    and are_singles(singly, shape, items, empty, step, answer_of)
+    and are_given(singly, shape, stays, items, empty, step, answer_of)
     and is_answer(overall, folded(empty, items, step), answer_of)
     and not is_met([], shape, items, empty, step, answer_of, goal)
   claim if was_right {
-    if alone is none {
-      have_missed(singly.size, shape, items, empty, step, answer_of, goal)
-    } else {
-      is_outcome(alone, shape, items, empty, step, answer_of, goal)
-    }
+    is_step_two(alone, shape, stays, items, empty, step, answer_of, goal)
   }
 
-  end_early(shape, items, empty, step, answer_of, goal)
+  end_early(shape, stays, items, empty, step, answer_of, goal)
   if was_right and alone is some(named) {
-    prove have_missed(named.out[0], shape, items, empty, step, answer_of, goal)
-    prove is_met_alone(named.out[0], shape, items, empty, step, answer_of, goal)
+    prove have_missed(named.out[0], shape, stays, items, empty, step, answer_of, goal)
+    prove is_met_alone(named.out[0], shape, stays, items, empty, step, answer_of, goal)
   }
 }
 
@@ -203,6 +265,7 @@ proof fn end_of_singles<Item, State: Copy, Answer: Copy + Owned>(
 proof fn end_of_passes<Answer: Copy + Owned, Item, State: Copy>(
   search: Search<Answer>,
   shape: Shape,
+  stays: [Bool],
   items: [Item],
   empty: State,
   step: fn(State, Item) -> State,
@@ -213,10 +276,10 @@ proof fn end_of_passes<Answer: Copy + Owned, Item, State: Copy>(
     identical(search.passes.shape, shape),
     search.passes.size == items.size
 
-  expected = steps.named(shape.count(items.size), shape, items, empty, step, answer_of, goal)
+  expected = steps.named(shape.count(items.size), shape, stays, items, empty, step, answer_of, goal)
   claim search.passes.current() == search.passes.out
-  claim if search.is_partway(shape, items, empty, step, answer_of, goal)
-      and have_missed(search.passes.count, shape, items, empty, step, answer_of, goal) {
+  claim if search.is_partway(shape, stays, items, empty, step, answer_of, goal)
+      and have_missed(search.passes.count, shape, stays, items, empty, step, answer_of, goal) {
     if is_met(search.passes.out, shape, items, empty, step, answer_of, goal) {
       expected is some(out) and out == search.passes.out
     } else {

@@ -9,6 +9,7 @@ proof fn settled_are_needed<Item, State: Copy, Answer>(
   kept: [Int],
   count: Int,
   shape: Shape,
+  stays: [Bool],
   items: [Item],
   empty: State,
   step: fn(State, Item) -> State,
@@ -18,11 +19,13 @@ proof fn settled_are_needed<Item, State: Copy, Answer>(
   require kept.size <= next <= out.size,
     is_rising(kept + out[next..]),
     are_within(kept + out[next..], count)
+  require every omission in kept + out[next..] { not has_to_stay(stays, omission) }
   require kept.size < next
     or (kept == out[..next] and are_needed(out, next, shape, items, empty, step, answer_of, goal))
   decreases (out.size, out.size - next)
 
   last = settled(out, next, kept, shape, items, empty, step, answer_of, goal)
+  claim every omission in last { not has_to_stay(stays, omission) }
   claim is_rising(last)
     and are_within(last, count)
     and are_needed(last, last.size, shape, items, empty, step, answer_of, goal)
@@ -30,8 +33,20 @@ proof fn settled_are_needed<Item, State: Copy, Answer>(
   if next < out.size {
     is_put_back = is_met(kept + out[next + 1..], shape, items, empty, step, answer_of, goal)
     still_out = if is_put_back { kept } else { kept + [out[next]] }
-    settled_are_needed(out, next + 1, still_out, count, shape, items, empty, step, answer_of, goal)
+    settled_are_needed(
+      out,
+      next + 1,
+      still_out,
+      count,
+      shape,
+      stays,
+      items,
+      empty,
+      step,
+      answer_of,
+      goal,
+    )
   } else if kept.size < out.size {
-    settled_are_needed(kept, 0, [], count, shape, items, empty, step, answer_of, goal)
+    settled_are_needed(kept, 0, [], count, shape, stays, items, empty, step, answer_of, goal)
   }
 }
