@@ -124,11 +124,13 @@ Each way of putting the rest together has a search, for which you declare the sa
 | `search_combine_by(value_of, empty, join, goal)` | `search_fold_in_order(empty, add, goal)` |
 
 While several omissions are out, an item is absent if any of them covers it. An item that no
-omission covers is always present. These steps define which omissions are named:
+omission covers is always present. An omission *may go* unless you've said that it has to stay.
+These steps define which omissions are named:
 1. If the overall answer meets the goal, the search succeeds and names none.
-2. Otherwise, if leaving out a single omission meets it, the first such omission is named alone.
-3. Otherwise start with every omission out. Go through those that are out, in the labels' order, and
-   put each back for good if the goal is met with it back. Repeat until a pass puts nothing back.
+2. Otherwise, if leaving out a single omission that may go meets it, the first such is named alone.
+3. Otherwise start with all those that may go out. Go through those that are out, in the labels'
+   order, and put each back for good if the goal is met with it back. Repeat until a pass puts
+   nothing back.
 4. If the goal is now met, those still out are named. If it isn't, the search returns `none`.
 
 | A success is a `Found`, with | |
@@ -138,18 +140,48 @@ omission covers is always present. These steps define which omissions are named:
 | `without` | The answer without them all |
 | `put_back` | For each label, the answer with just that one put back |
 
-The search has these limits:
+### Say who has to stay
+To keep a search from naming a meeting's host or a supplier under contract, call `must_stay` first,
+with a test on the label. It works for all four kinds of omission, and all four searches.
+
+```stet
+import local/allbut
+
+fn main() {
+  expenses = [("rent", 9), ("travel", 5), ("snacks", 2), ("ads", 4)]
+  outcome = allbut
+    .each_group(expenses, ((name, _)) => "{name}")
+    .must_stay(name => name == "rent")
+    .search_combine_by(((_, cost)) => cost, 0, (a, b) => a + b, (_, total) => total <= 12)
+
+  if outcome is some(found) {
+    Console.print(found.labels.join(", "))  // travel, ads
+    Console.print("{found.overall} {found.without} {found.put_back}")  // 20 11 [16, 15]
+  }
+}
+```
+
+`must_stay` asks your test once for each omission, and fails if the test does. Calling it again adds
+to those that have to stay. It changes neither the labels nor the overall answer, and the calls that
+give one result for each omission ignore it.
+
+### A search's limits
 - **Earlier omissions are favored to stay,** since step 3 puts them back first. So where there's a
   choice, it names later ones.
 - **A smaller set may exist.** Of 5, 5, 2, 2, 2, 2 and 2, "a sum of at most 10" names all the twos.
-- **It may miss a goal that isn't met with every omission out.** Of 1, 2, 4 and 8, "a sum of just 3"
-  finds nothing.
+- **It may miss a goal that isn't met without all those that may go.** Of 1, 2, 4 and 8, "a sum of
+  just 3" finds nothing. If none may go, it finds nothing unless the overall answer meets the goal.
+- **An omission that has to stay can lose an item that it shares.** Neighborhoods and sets can
+  overlap, and all of one that's out is absent. Of 5, 3 and 1, with the sets [0], which has to stay,
+  and [0, 1], "a sum of at most 6" names the second, with the answer 1. To keep an item in every
+  answer, say that each omission that covers it has to stay. Single items and groups share nothing.
 
-The goal is shown just the answers that the steps try, and the one with every omission out only if
+The goal is shown just the answers that the steps try, and the one that step 3 starts from only if
 nothing was put back. If any of your functions fails, the search fails with that failure. What's
 said above about overflow, growing states and floats holds here too, so give a goal on floats a
 tolerance. `search_fold_in_order` makes no answer that the goal isn't shown. The others may make
-every single omission's answer, even if the search ends before it gets to them.
+the answer without each single omission that may go, even if the search ends before it gets to them.
+The two that join also make it for those that have to stay, and then ignore it.
 
 ## Costs
 Here there are n items and m omissions, the sets have k positions in all, and log2 is rounded up.
@@ -191,8 +223,8 @@ goal are one for each of those tries, and at most m + 2 more.
 | `search_fold_any_order` | n | Those of `fold_any_order`, and 2n more |
 | `search_fold_in_order` | mn, since each try starts over | (m + 2) n |
 
-These bounds hold for any radius, groups or sets. A pass also reads each position of the sets that
-are out. A search that joins takes room for up to about 4n + m of your values.
+These bounds hold for any radius, groups or sets, whoever has to stay. A pass also reads each
+position of the sets that are out. A search that joins takes room for up to about 4n + m of your values.
 `search_combine_by` also keeps the n that it makes, with one call of `value_of` for each.
 
 | Copies of the state | Made | Held at once |
@@ -222,6 +254,7 @@ test/large_search.stet times these searches for a higher minimum, here on a slow
 | Search | Combined | Folded in any order |
 |-|-|-|
 | A million single items, of which 5,000 or 500,000 tie | 0.15 or 0.3 s | 30 or 40 ms |
+| The same, when half of them have to stay | 50 or 70 ms | 20 ms |
 | Two million items in 5,000 mixed groups, of which 2 or 4,999 tie | 0.25 or 0.9 s | 70 or 90 ms |
 
 ## What's proved
@@ -244,10 +277,13 @@ allbut.stet and proved.stet, and steps.stet has the search's steps.
   finds nothing just when they do. Each answer that it gives equals folding the remaining items in
   their original order. The answer without the named omissions meets the goal, and none with one put
   back does.
-- The 15 guards that `stet add` reports can't fail, apart from one that needs sets with more than
-  2^56 positions in all. Every call that chooses omissions, computes results, lists influential ones
-  or searches ends, and can't otherwise panic, unless its radius is negative or memory or stack runs
-  out.
+- `must_stay` marks just the omissions that pass your test, besides any that were marked before, and
+  changes nothing else. If none is marked, it returns the very omissions that it was given. On the
+  same conditions, no search names a label that passes the test.
+ `stet add` reports can't fail, apart from one that needs sets with more than
+  2^56 positions in all. Every call that chooses omissions, says who has to stay, computes results,
+  lists influential ones or searches ends, and can't otherwise panic, unless its radius is negative
+  or memory or stack runs out.
 
 ## What's only tested
 - Other types, and functions of yours that can fail, can panic or have effects. That includes `+`
@@ -256,6 +292,8 @@ allbut.stet and proved.stet, and steps.stet has the search's steps.
 - The bounds on calls (test/calls.stet and tests/) and on copies of the state (tests/copies.tests).
 - Which answers a search's goal is shown, and so how many passes it makes, and that
   `search_fold_in_order` fails just when following the steps by plain folds would.
+- That `must_stay` asks your test once for each omission, and that the searches that fold make no
+  answer without one that has to stay.
 - Folding in any order with states that depend on the order while the answers don't, such as a Set.
 - That an omitted item stays out of its own result when the laws hold only roughly, as for floats.
 - Which set and position a `NoSuchItem` names, and that a negative radius panics.
