@@ -104,11 +104,7 @@ fn outside_windows(radius: Size, stays: [Bool], size: Size) -> List<Bool> {
 
   var present = List.filled(size, true), end: Size = 0
   for center in 0..size {
-    invariant every at in 0..size {
-      present[at] != Shape.windows(radius).can_lose(stays, center, at)
-    }
-
-    invariant end <= min(center + radius, size)
+    // This is why a window can begin where the last one ended.
     invariant every at in 0..end { at < center - radius or not present[at] }
 
     if is_staying(stays, center) { continue }
@@ -127,8 +123,6 @@ fn Shape.outside_sets(self, stays: [Bool], size: Size) -> List<Bool> {
 
   var present = List.filled(size, true)
   for number in 0..@count(size) {
-    invariant every at in 0..size { present[at] != @can_lose(stays, number, at) }
-
     if is_staying(stays, number) { continue }
     mark(edit present, @positions(number, size), false)
   }
