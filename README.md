@@ -128,9 +128,9 @@ omission covers is always present. An omission *may go* unless you've said that 
 These steps define which omissions are named:
 1. If the overall answer meets the goal, the search succeeds and names none.
 2. Otherwise, if leaving out a single omission that may go meets it, the first such is named alone.
-3. Otherwise start with all those that may go out. Go through those that are out, in the labels'
-   order, and put each back for good if the goal is met with it back. Repeat until a pass puts
-   nothing back.
+3. Otherwise start by leaving out all those that may go. Go through those that are out, in the
+   labels' order, and put each back for good if the goal is met with it back. Repeat until a pass
+   puts nothing back.
 4. If the goal is now met, those still out are named. If it isn't, the search returns `none`.
 
 | A success is a `Found`, with | |
@@ -224,8 +224,8 @@ goal are one for each of those tries, and at most m + 2 more.
 | `search_fold_in_order` | mn, since each try starts over | (m + 2) n |
 
 These bounds hold for any radius, groups or sets, whoever has to stay. A pass also reads each
-position of the sets that are out. A search that joins takes room for up to about 4n + m of your values.
-`search_combine_by` also keeps the n that it makes, with one call of `value_of` for each.
+position of the sets that are out. A search that joins takes room for up to about 4n + m of your
+values. `search_combine_by` also keeps the n that it makes, with one call of `value_of` for each.
 
 | Copies of the state | Made | Held at once |
 |-|-|-|
@@ -280,7 +280,7 @@ allbut.stet and proved.stet, and steps.stet has the search's steps.
 - `must_stay` marks just the omissions that pass your test, besides any that were marked before, and
   changes nothing else. If none is marked, it returns the very omissions that it was given. On the
   same conditions, no search names a label that passes the test.
- `stet add` reports can't fail, apart from one that needs sets with more than
+- The 15 guards that `stet add` reports can't fail, apart from one that needs sets with more than
   2^56 positions in all. Every call that chooses omissions, says who has to stay, computes results,
   lists influential ones or searches ends, and can't otherwise panic, unless its radius is negative
   or memory or stack runs out.
