@@ -258,37 +258,48 @@ test/large_search.stet times these searches for a higher minimum, here on a slow
 | Two million items in 5,000 mixed groups, of which 2 or 4,999 tie | 0.25 or 0.9 s | 70 or 90 ms |
 
 ## What's proved
-These hold for every list of Ints, with Ints as keys, states and answers, and for any functions of
-yours that always return and have no effects. The same code runs for other types. The claims are in
-allbut.stet and proved.stet, and steps.stet has the search's steps.
-- Each of the four ways of choosing leaves out just the items that the first table says, with one
-  omission for each of the labels that it gives. `each_set` fails exactly when a position is outside
-  the items.
-- Each of the four methods gives one result for each omission, under its label. It equals folding
-  the remaining items in their original order, and the overall answer equals folding them all. For
-  `combine` and `combine_by`, that's if `join` is associative. For `fold_any_order`, it's if adding
-  two items in either order gives the very same state. `fold_in_order` needs nothing.
-- On the same conditions, replacing an item, or any items of a neighborhood or a set, doesn't change
-  the result without it. Nor does replacing a group's items with others that have its key.
-- On the same conditions, leaving out the only item, or all the items, gives the empty value.
-- `influential` and `influential_by` list just the omissions that change the answer, in order, and
-  `by_label` gives each label its own answer.
-- On the same conditions, each search names just the omissions that the four steps do, in order, and
-  finds nothing just when they do. Each answer that it gives equals folding the remaining items in
-  their original order. The answer without the named omissions meets the goal, and none with one put
-  back does.
-- `must_stay` marks just the omissions that pass your test, besides any that were marked before, and
-  changes nothing else. If none is marked, it returns the very omissions that it was given. On the
-  same conditions, no search names a label that passes the test.
-- The 15 guards that `stet add` reports can't fail, apart from one that needs sets with more than
-  2^56 positions in all. Every call that chooses omissions, says who has to stay, computes results,
-  lists influential ones or searches ends, and can't otherwise panic, unless its radius is negative
-  or memory or stack runs out.
+The proofs cover every list of Ints, with Ints as keys, states and answers, and any functions of
+yours that always return and have no effects. **That leaves out a plain `+` or `*`,** which can
+overflow.
+
+The rules about results and searches also need what you declare to be true. `join` has to be
+associative. For a fold in any order, adding two items in either order has to give the very same
+state. A fold in order needs nothing.
+
+Choosing what to leave out:
+- Each call leaves out just the items that the first table says, and gives the labels that it says.
+- `each_set` fails exactly when a position is outside the items.
+
+Results:
+- There's one result for each omission, under its label. It equals folding the remaining items in
+  their original order, and the overall answer equals folding them all.
+- Changing the items that an omission leaves out doesn't change its result. A group's items have to
+  keep their key.
+- Leaving out the only item, or all the items, gives the empty value.
+- `influential` and `influential_by` list just the omissions that change the answer, in order.
+- `by_label` gives each label its own answer.
+
+Searches:
+- A search names just the omissions that the four steps do, in order, and finds nothing just when
+  they do. The steps can still miss a set that meets your goal, or a smaller one.
+- The answer without the named omissions meets the goal, and with any one put back it doesn't.
+- Each answer that a search gives equals folding the remaining items in their original order.
+- An omission that has to stay is never named. It can still lose an item that it shares with a
+  neighborhood or a set that's out.
+- `must_stay` adds just the omissions that pass your test to those that have to stay, and changes
+  nothing else. So if none passes, you get what you would without it.
+
+Ending and panics:
+- Every call that chooses omissions, says who has to stay, computes results, lists influential ones
+  or searches ends. It only panics if its radius is negative, if memory or stack runs out, or if its
+  sets have more than 2^56 positions in all. That covers the 15 guards that `stet add` reports.
+
+The claims are in allbut.stet and proved.stet, and steps.stet has the search's steps.
 
 ## What's only tested
-- Other types, and functions of yours that can fail, can panic or have effects. That includes `+`
-  and `*`, which can overflow. The tests compare the results with starting over for each omission,
-  and see that a failure reaches you, and that `fold_in_order` fails just when a plain fold would.
+- Other types, which run the same code, and functions of yours that can fail, can panic or have
+  effects. The tests compare the results with starting over for each omission, and see that a
+  failure reaches you, and that `fold_in_order` fails just when a plain fold would.
 - The bounds on calls (test/calls.stet and tests/) and on copies of the state (tests/copies.tests).
 - Which answers a search's goal is shown, and so how many passes it makes, and that
   `search_fold_in_order` fails just when following the steps by plain folds would.
