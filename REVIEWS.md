@@ -51,3 +51,64 @@ README.md or NOTES.md allows each of these. I saw each one, and the worst comes 
    80,000. It's the state in README.md's first example, which callers will copy.
 7. **A program under `must not panic` can't be released,** even if it only calls
    `each_item([3, 9, 4]).combine(0, max)`.
+
+## 2027-01-08, at e59219d
+A second review, of what the first didn't try. **I found one bug, in memory use,** and no wrong
+answer. The first review's seven limits still stand, since the code hasn't changed.
+
+### The bug: intersecting by groups or sets takes gigabytes if the empty value is large
+**Input.** A catalog has 100,000 ids, and 2,000 rules each allow a few of them. Which rules narrow
+the choice? The empty value of an intersection is the whole catalog, a Set of about 3 MB.
+
+```stet fragment
+data Rule { team: Int, allows: Set<Int> }
+
+catalog = Set.of(List.filled_by(100_000, id => id))
+rules = List.filled_by(2000, at => Rule {
+  team: at % 2,
+  allows: Set.of(List.filled_by(if at == 5 { 9 } else { 10 }, id => id)),
+})
+
+results = omissions.combine_by(rule => copy rule.allows, catalog, (a, b) => a.intersection(b))
+```
+
+**The right answer** has 9 ids overall, and 10 without rule 5 or its team. It should take
+milliseconds and a few megabytes however the omissions are chosen, as it does for `each_item`. No
+rule, join or answer has more than ten ids, and SPEC.md names this use: "which constraint alone
+narrows a range". README.md warns of states and results that grow, but these only shrink, and it
+says nothing of the memory that `combine` takes.
+
+**What the program did,** in a `stet build`, with its task limited to 12 GiB:
+
+| `omissions` | Peak memory | Time | Outcome |
+|-|-|-|-|
+| `each_item(rules)` | 11 MiB | 8 ms | Right |
+| `each_group(rules, rule => rule.team)`, two groups | 2.6 GiB | 3.3 s | Right |
+| `each_set(rules, [[5]])`, a single set | 5.6 GiB | 5.8 s | Right |
+| `each_set` with [0], [1] and so on, the same omissions as `each_item` | Over 12 GiB | 12 s | **Out of memory** |
+
+Starting over for each of the two teams takes 9 MiB and 6 ms, and `fold_in_order` on them takes
+12 MiB and 8 ms. `search_combine_by` on them takes 2.6 GiB too. With 20,000 ids and the 2,000 sets,
+plain `combine` takes 3.5 GiB and 3.2 s, where starting over for every set takes 3 MiB and 0.8 s.
+
+### For the owner to decide
+**Large values take much memory in groups, even if there are few groups.** Summing a table of
+100,000 Ints for each of 2,000 items, in two groups, takes 840 MiB in `combine_by`, for three
+answers of under 1 MiB each. `fold_any_order` gives the same totals in 6 MiB. Here every value is
+large, so an owner could accept it, but README.md's costs don't tell a caller to choose the fold.
+
+### What else I tried
+All of it was from separate programs that added the package, and all of it was fine.
+- 8,640 lists of results and their influential labels against plain folds, on up to 2,049 items,
+  with Bools, narrow and 128-bit integers, floats, empty records, optionals, three-byte arrays, Texts
+  and Sets as values. On up to 257 items, three kinds of search also agreed with each other.
+- JavaScript and WebAssembly builds, with 2,880 such lists each, the largest radius, and 70,000
+  groups or sets.
+- 18,000 lists of omissions against README.md's bounds on calls outside a search, with lopsided
+  groups, and sets whose positions were 1 to 70 apart.
+- 4,564 calls with a function that was set to fail on its nth call. Each failure arrived, and that
+  function was never called after it. Another 90,000 such calls with Texts stayed within 4 MiB.
+- Functions that sleep, a `join` that calls the package again, two functions with different types of
+  failure, and four tasks that search the same omissions.
+- Searches of 200,000 items with sets that are nested, all alike, nearly all empty, or one position
+  five million times, with none or half having to stay. Each took under 0.1 s.
