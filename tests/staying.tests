@@ -91,22 +91,31 @@ test "if none may go, regrouping floats doesn't give the goal a second chance" {
     is none
 }
 
-// See the open question in NOTES.md.
-test "all of a named set is left out, even an item that it shares with one that has to stay" {
-  sets = allbut.each_set([5, 3, 1], [[0], [0, 1]]).must_stay(set => set == 0)
-  expect sets.search_combine(0, (a, b) => a + b, (_, sum) => sum <= 6)
-    == Found { overall: 9, labels: [1], without: 1, put_back: [9] }
-  expect sets.search_combine(0, (a, b) => a + b, (_, sum) => sum == 6) is none
+test "a neighborhood that has to stay keeps its readings" {
+  readings = allbut.each_neighborhood([3, 4, 50, 5, 2], 1).must_stay(at => at == 2)
+  expect readings.search_combine(0, max, (_, highest) => highest <= 10) is none
 }
 
-test "a reading always counts if every neighborhood that covers it has to stay" {
-  readings = allbut.each_neighborhood([3, 4, 50, 5, 2], 1)
-  expect readings.must_stay(at => at == 1).search_combine(0, max, (_, highest) => highest <= 10)
-    == Found { overall: 50, labels: [2], without: 3, put_back: [50] }
-  expect readings
-      .must_stay(center => (center - 2).abs() <= 1)
-      .search_combine(0, max, (_, highest) => highest <= 10)
-    is none
+test "a set is held back if it shares an item with one that has to stay" {
+  sets = allbut.each_set([5, 3, 4], [[0], [0, 1], [2]]).must_stay(set => set == 0)
+  expect sets.search_combine(0, (a, b) => a + b, (_, sum) => sum <= 8)
+    == Found { overall: 12, labels: [2], without: 8, put_back: [12] }
+  expect sets.combine(0, (a, b) => a + b).without == [7, 4, 8]
+}
+
+test "the steps run over the neighborhoods that aren't held back" {
+  readings = allbut.each_neighborhood([3, 30, 4, 5, 2, 40, 6, 1, 7], 1).must_stay(at => at == 8)
+  expect readings.search_combine(0, max, (_, highest) => highest <= 10)
+    == Found { overall: 40, labels: [2, 5], without: 7, put_back: [30, 40] }
+}
+
+test "a set that's only held back holds back no other, even after a second test" {
+  sets = allbut.each_set([5, 3, 4, 2], [[0], [0, 1], [1, 2], [3], []])
+    .must_stay(set => set == 0)
+    .must_stay(set => set == 4)
+
+  expect sets.search_combine(0, (a, b) => a + b, (_, sum) => sum <= 5)
+    == Found { overall: 14, labels: [2, 3], without: 5, put_back: [12, 7] }
 }
 
 test "a second test adds to those that have to stay" {
