@@ -306,6 +306,28 @@ pub fn what_has_to_stay_is_never_named(
   search(must_stay(omissions), empty, method)
 }
 
+// Each label that a search gives names an omission that leaves out no item of one that has to stay.
+// So those items count in all its answers, which leave out only what it names.
+pub fn what_has_to_stay_keeps_its_items(
+  omissions: Omissions<Int, Int>,
+  staying: Size,
+  at: Size,
+  empty: Int,
+  method: Method,
+) -> Found<Int, Int>? {
+  require staying < omissions.labels.size, at < omissions.items.size
+  spec has_to_count = omissions.has_to_stay(staying) and omissions.omits(staying, at)
+  claim if is_lawful(method) and has_to_count and result is some(found) {
+    every label in found.labels {
+      any named in 0..omissions.labels.size {
+        omissions.labels[named] == label and not omissions.omits(named, at)
+      }
+    }
+  }
+
+  search(omissions, empty, method)
+}
+
 pub fn saying_that_none_has_to_stay_changes_nothing(
   omissions: Omissions<Int, Int>,
 ) -> Omissions<Int, Int> {

@@ -23,6 +23,17 @@ pub fn named<E>(may_go: [Int], meets: fn([Int]) -> Bool fails E) -> List<Int>? f
   if is_met or meets(out) { out } else { none }
 }
 
+// The labels of the omissions that may go, if the caller has said that `staying` have to stay.
+pub fn may_go(
+  labels: [Int],
+  staying: [Int],
+  size: Size,
+  omits: fn(label: Int, at: Int) -> Bool,
+) -> List<Int> {
+  theirs = List.filled_by(size, at => at).filter(at => staying.any(label => omits(label, at)))
+  labels.filter(label => not staying.has(label) and not theirs.any(at => omits(label, at)))
+}
+
 // The positions of the items that are present while some omissions are out.
 pub fn present(size: Size, out: [Int], omits: fn(omission: Int, at: Int) -> Bool) -> List<Int> {
   List.filled_by(size, at => at).filter(at => not out.any(omission => omits(omission, at)))

@@ -36,12 +36,22 @@ fn Goal.is_met(self, overall: [Int], answer: [Int]) -> Bool {
   overall.size - answer.size >= @absent and hash % @odds == 0
 }
 
-// Tries saying nothing, and then that none, a few, about half or all of them have to stay.
+// Tries saying nothing, and then that none, a few, about half or all of them have to stay. Last, it
+// says so of one at a time, since a few neighborhoods can hold back all the others.
 fn compare(omissions: Omissions<Int, Int>, omits: fn(label: Int, at: Int) -> Bool) {
   compare_staying(omissions, [], omits)
   for eighths in [0, 1, 4, 8] {
     staying = omissions.labels.filter(_ => Sim.below(8) < eighths)
     compare_staying(omissions.must_stay(label => staying.has(label)), staying, omits)
+  }
+
+  if omissions.labels.is_empty() { return }
+  var told = copy omissions, so_far = List<Int>()
+  for _ in 0..3 {
+    chosen = sim.one_of(omissions.labels)
+    told = told.must_stay(label => label == chosen)
+    so_far.push(chosen)
+    compare_staying(told, so_far, omits)
   }
 }
 
@@ -54,14 +64,15 @@ fn compare_staying(
   goal = Goal { absent: Sim.below(size + 1), odds: 1 + Sim.below(4), salt: Sim.below(1009) }
   overall = answer_without(omissions, [], omits)
   var tried = List<List<Int>>()
-  may_go = List.filled_by(labels.size, at => at).filter(at => not staying.has(labels[at]))
+  free = search_model.may_go(labels, staying, size, omits)
+  may_go = List.filled_by(labels.size, at => at).filter(at => free.has(labels[at]))
   named = search_model.named(may_go, out => {
     answer = answer_without(omissions, out, omits)
     tried.push(answer)
     goal.is_met(overall, answer)
   })
 
-  // If they all have to stay, step 4 doesn't ask about the overall answer again.
+  // If none may go, step 4 doesn't ask about the overall answer again.
   if may_go.is_empty() and not staying.is_empty() { tried.truncate(1) }
 
   expected = named.map(out => Found {
@@ -71,10 +82,12 @@ fn compare_staying(
     put_back: out.map(back => answer_without(omissions, out.filter(other => other != back), omits)),
   })
 
+  have_to_count = omissions.items.filter(at => staying.any(label => omits(label, at)))
   for method in Method.all {
     var shown = List<List<Int>>()
     found = search(omissions, method, (first, answer) => {
       expect first == overall
+      expect have_to_count.all(at => answer.has(at))
       shown.push(answer)
       goal.is_met(first, answer)
     })
