@@ -1,13 +1,7 @@
 # Notes
 
 ## Open questions
-- What becomes of an item that's shared by an omission that has to stay and one that's out, as it
-  can be with neighborhoods and sets? "Some have to stay" says that the first one's items count in
-  every answer. But a search would then name the second without leaving all of it out, against rules
-  3, 8 and 9. Take the items 5, 3 and 1, with the sets [0], which has to stay, and [0, 1]. "A sum of
-  just 6" would name the second set, though leaving it out gives 1. So the rules are kept, and the
-  shared item is absent. The alternatives are to reword them, or never to name an omission that
-  overlaps one that has to stay, which a caller can already ask for in his test.
+None.
 
 ## Rules that must always hold
 1. Each result is what I'd get by folding the remaining items in their original order.
@@ -24,6 +18,8 @@
 10. A search ends, and shares its work within README.md's bounds.
 11. An omission that I've said has to stay is never named.
 12. If I say that none has to stay, I get just what I get by saying nothing.
+13. The items of an omission that I've said has to stay count in every answer that a search tries or
+    gives.
 
 ## Other rules
 - The empty value starts each fold and is counted once, so it needn't be neutral.

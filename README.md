@@ -124,8 +124,8 @@ Each way of putting the rest together has a search, for which you declare the sa
 | `search_combine_by(value_of, empty, join, goal)` | `search_fold_in_order(empty, add, goal)` |
 
 While several omissions are out, an item is absent if any of them covers it. An item that no
-omission covers is always present. An omission *may go* unless you've said that it has to stay.
-These steps define which omissions are named:
+omission covers is always present. An omission *may go* unless you've said that it has to stay, or
+it shares an item with one that you have. These steps define which omissions are named:
 1. If the overall answer meets the goal, the search succeeds and names none.
 2. Otherwise, if leaving out a single omission that may go meets it, the first such is named alone.
 3. Otherwise start by leaving out all those that may go. Go through those that are out, in the
@@ -161,6 +161,10 @@ fn main() {
 }
 ```
 
+The items of an omission that has to stay count in every answer that a search tries or gives. So a
+neighborhood or a set that shares one of them is *held back*, and isn't left out either. That
+spreads no further: one that's only held back holds back no other.
+
 `must_stay` asks your test once for each omission, and fails if the test does. Calling it again adds
 to those that have to stay. It changes neither the labels nor the overall answer, and the calls that
 give one result for each omission ignore it.
@@ -171,17 +175,13 @@ give one result for each omission ignore it.
 - **A smaller set may exist.** Of 5, 5, 2, 2, 2, 2 and 2, "a sum of at most 10" names all the twos.
 - **It may miss a goal that isn't met without all those that may go.** Of 1, 2, 4 and 8, "a sum of
   just 3" finds nothing. If none may go, it finds nothing unless the overall answer meets the goal.
-- **An omission that has to stay can lose an item that it shares.** Neighborhoods and sets can
-  overlap, and all of one that's out is absent. Of 5, 3 and 1, with the sets [0], which has to stay,
-  and [0, 1], "a sum of at most 6" names the second, with the answer 1. To keep an item in every
-  answer, say that each omission that covers it has to stay. Single items and groups share nothing.
 
 The goal is shown just the answers that the steps try, and the one that step 3 starts from only if
 nothing was put back. If any of your functions fails, the search fails with that failure. What's
 said above about overflow, growing states and floats holds here too, so give a goal on floats a
 tolerance. `search_fold_in_order` makes no answer that the goal isn't shown. The others may make
 the answer without each single omission that may go, even if the search ends before it gets to them.
-The two that join also make it for those that have to stay, and then ignore it.
+The two that join also make it for those that may not go, and then ignore it.
 
 ## Costs
 Here there are n items and m omissions, the sets have k positions in all, and log2 is rounded up.
@@ -284,8 +284,7 @@ Searches:
   they do. The steps can still miss a set that meets your goal, or a smaller one.
 - The answer without the named omissions meets the goal, and with any one put back it doesn't.
 - Each answer that a search gives equals folding the remaining items in their original order.
-- An omission that has to stay is never named. It can still lose an item that it shares with a
-  neighborhood or a set that's out.
+- An omission that has to stay is never named, and its items count in each answer that's given.
 - `must_stay` adds just the omissions that pass your test to those that have to stay, and changes
   nothing else. So if none passes, you get what you would without it.
 
@@ -304,7 +303,7 @@ The claims are in allbut.stet and proved.stet, and steps.stet has the search's s
 - Which answers a search's goal is shown, and so how many passes it makes, and that
   `search_fold_in_order` fails just when following the steps by plain folds would.
 - That `must_stay` asks your test once for each omission, and that the searches that fold make no
-  answer without one that has to stay.
+  answer without one that may not go.
 - Folding in any order with states that depend on the order while the answers don't, such as a Set.
 - That an omitted item stays out of its own result when the laws hold only roughly, as for floats.
 - Which set and position a `NoSuchItem` names, and that a negative radius panics.

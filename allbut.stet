@@ -27,7 +27,8 @@ import ./windows
 // items, and can be used for any number of computations. Those take it, so that the last one can
 // move the labels into its results. An earlier one copies the labels, and shares the shape.
 //
-// `stays` says of each omission whether it has to stay. It's empty if none does.
+// `stays` says of each omission whether the caller has said that it has to stay. It's empty if he
+// hasn't of any. Each search works out which others are held back, so that never spreads.
 pub type Omissions<Item, Label: Copy> {
   pub readonly items: [Item],
   pub readonly labels: List<Label>,
@@ -261,8 +262,8 @@ pub fn Omissions.fold_any_order<Item, Label: Copy, State: Copy, Answer: Copy + O
 }
 
 // Says that the omissions whose labels pass a test have to stay, along with any that already do. A
-// search never leaves those out or names them. An item that one shares with another omission is
-// still absent while the other is out. The calls that give a result for each omission ignore this.
+// search never leaves out or names those, or any that shares an item with one of them, so their
+// items count in all its answers. The calls that give a result for each omission ignore this.
 pub fn Omissions.must_stay<Item, Label: Copy, E>(
   take self,
   has_to_stay: fn(Label) -> Bool fails E,
@@ -296,7 +297,8 @@ pub fn Omissions.search_combine<Item: Copy + Owned, Label: Copy, E>(
 
   proof remaining_singly(self, @items)
   Results { overall, without, .. } = @combine(empty, join)
-  named = try search.combine(@items, @shape, @stays, without, empty, join, goal, overall)
+  held = @shape.hold_back(@stays, @items.size)
+  named = try search.combine(@items, @shape, held, without, empty, join, goal, overall)
   @found(overall, named)
 }
 
@@ -317,7 +319,8 @@ pub fn Omissions.search_combine_by<Item, Label: Copy, Value: Copy + Owned, E>(
   of_values = Omissions { items: values, labels: @labels, shape: @shape }
   proof remaining_singly(of_values, values)
   Results { overall, without, .. } = of_values.combine(empty, join)
-  named = try search.combine(values, @shape, @stays, without, empty, join, goal, overall)
+  held = @shape.hold_back(@stays, @items.size)
+  named = try search.combine(values, @shape, held, without, empty, join, goal, overall)
   @found(overall, named)
 }
 
@@ -333,10 +336,11 @@ pub fn Omissions.search_fold_in_order<Item, Label: Copy, State: Copy, Answer: Co
     @is_outcome(result, @items, empty, (state, item) => added(state, item, add), answer_of, goal)
   }
 
-  proof search.end_early(@shape, @stays, @items, empty, (a, b) => added(a, b, add), answer_of, goal)
+  held = @shape.hold_back(@stays, @items.size)
+  proof search.end_early(@shape, held, @items, empty, (a, b) => added(a, b, add), answer_of, goal)
   overall = answer_of(fold(@items, empty, add))
   if goal(overall, overall) { return @found(overall, search.no_omission(overall)) }
-  named = try search.fold_in_order(@items, @shape, @stays, empty, add, answer_of, goal, overall)
+  named = try search.fold_in_order(@items, @shape, held, empty, add, answer_of, goal, overall)
   @found(overall, named)
 }
 
@@ -353,19 +357,21 @@ pub fn Omissions.search_fold_any_order<Item, Label: Copy, State: Copy, Answer: C
     @is_outcome(result, @items, empty, (state, item) => added(state, item, add), answer_of, goal)
   }
 
-  proof search.end_early(@shape, @stays, @items, empty, (a, b) => added(a, b, add), answer_of, goal)
+  held = @shape.hold_back(@stays, @items.size)
+  proof search.end_early(@shape, held, @items, empty, (a, b) => added(a, b, add), answer_of, goal)
   overall = answer_of(fold(@items, empty, add))
   if goal(overall, overall) { return @found(overall, search.no_omission(overall)) }
-  alone = @first_in_any_order(empty, add, answer_of, goal, overall)
-  named = alone
-    else try search.fold_any_order(@items, @shape, @stays, empty, add, answer_of, goal, overall)
+  alone = @first_in_any_order(held, empty, add, answer_of, goal, overall)
+  named =
+    alone else try search.fold_any_order(@items, @shape, held, empty, add, answer_of, goal, overall)
   @found(overall, named)
 }
 
-// A search's step 2. It makes no answer without an omission that has to stay, since there may be
-// none, as with a mean of no items. That takes a list of optionals, which is slower.
+// A search's step 2. It makes no answer without an omission that's held, since there may be none,
+// as with a mean of no items. That takes a list of optionals, which is slower.
 fn Omissions.first_in_any_order<Item, Label: Copy, State: Copy, Answer: Copy + Owned, E>(
   self,
+  held: [Bool],
   empty: State,
   add: fn(edit State, Item) fails E,
   answer_of: fn(take State) -> Answer fails E,
@@ -380,7 +386,7 @@ fn Omissions.first_in_any_order<Item, Label: Copy, State: Copy, Answer: Copy + O
     search.is_step_two(
       result,
       @shape,
-      @stays,
+      held,
       @items,
       empty,
       (a, b) => added(a, b, add),
@@ -390,16 +396,16 @@ fn Omissions.first_in_any_order<Item, Label: Copy, State: Copy, Answer: Copy + O
   }
 
   proof remaining_singly(self, @items)
-  if @stays.is_empty() {
+  if held.is_empty() {
     singly = @fold_any_order(empty, add, answer_of).without
-    spec given = search.given(singly, @stays)
-    alone = search.first_alone(@stays, singly, goal, overall)
+    spec given = search.given(singly, held)
+    alone = search.first_alone(held, singly, goal, overall)
     proof search.end_of_singles(
       alone,
       given,
       overall,
       @shape,
-      @stays,
+      held,
       @items,
       empty,
       (a, b) => added(a, b, add),
@@ -411,7 +417,7 @@ fn Omissions.first_in_any_order<Item, Label: Copy, State: Copy, Answer: Copy + O
 
   proof remaining_by_shape(self, @items)
   singly = @fold_singly(empty, add, (omission, state) => {
-    if is_staying(@stays, omission) { none } else { some(answer_of(state)) }
+    if is_staying(held, omission) { none } else { some(answer_of(state)) }
   })
 
   spec given = singly
@@ -421,7 +427,7 @@ fn Omissions.first_in_any_order<Item, Label: Copy, State: Copy, Answer: Copy + O
     given,
     overall,
     @shape,
-    @stays,
+    held,
     @items,
     empty,
     (a, b) => added(a, b, add),
@@ -565,7 +571,8 @@ pub spec fn Omissions.is_outcome<Item, Label: Copy, Value, State: Copy, Answer: 
   answer_of: fn(take State) -> Answer,
   goal: fn(Answer, Answer) -> Bool,
 ) -> Bool {
-  expected = steps.named(@labels.size, @shape, @stays, values, empty, step, answer_of, goal)
+  held = @shape.held(@stays, @items.size)
+  expected = steps.named(@labels.size, @shape, held, values, empty, step, answer_of, goal)
   found = outcome else return expected is none
   expected is some(out)
     and positions.are_within(out, @labels.size)

@@ -1,5 +1,5 @@
 // Searches for omissions that meet a goal when they're left out together, by README.md's steps.
-// `stays` says which omissions have to stay, as `is_staying` reads it.
+// `stays` comes from `Shape.hold_back`, so here an omission that's held back has to stay too.
 
 part proofs/search
 

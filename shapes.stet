@@ -77,6 +77,67 @@ internal fn is_staying(stays: [Bool], omission: Int) -> Bool {
   0 <= omission < stays.size and stays[omission]
 }
 
+// Says which omissions a search can't leave out: those that the caller has said have to stay, and
+// those that share an item with one of them.
+internal fn Shape.hold_back(self, stays: [Bool], size: Size) -> List<Bool> {
+  proved require @is_valid(size)
+  claim result == @held(stays, size)
+
+  if stays.is_empty() { return [] }
+  held = match self {
+    :windows(radius) if radius > 0 => held_windows(radius, stays, size)
+    :sets(_) => @held_sets(stays, size)
+    :windows(_) | :groups(_, _) => {
+      proof nothing_is_shared(self, stays, size)
+      List.filled_by(@count(size), omission => is_staying(stays, omission))
+    }
+  }
+
+  prove @are_held(held, stays, size)
+  held
+}
+
+// Two windows share an item if either would cover the other's center at twice the radius.
+fn held_windows(radius: Size, stays: [Bool], size: Size) -> List<Bool> {
+  claim Shape.windows(radius).are_held(result, stays, size)
+
+  swapped = others(stays, size)
+  are_clear = outside_windows(min(2 * radius, size), swapped, size)
+  prove every center in 0..size {
+    are_clear[center] != Shape.windows(radius).is_held(stays, size, center)
+  } by {
+    windows_meet_halfway(radius, stays, swapped, size, center)
+  }
+
+  are_clear.map(is_clear => not is_clear)
+}
+
+fn Shape.held_sets(self, stays: [Bool], size: Size) -> List<Bool> {
+  proved require @is_valid(size)
+  claim @are_held(result, stays, size)
+
+  are_free = @outside_sets(others(stays, @count(size)), size)
+  prove every at in 0..size { are_free[at] != @has_to_count(stays, size, at) }
+  var held = List<Bool>()
+  for set in 0..@count(size) {
+    invariant held.size == set
+    invariant every done, is_held in held { is_held == @is_held(stays, size, done) }
+
+    held.push(is_staying(stays, set) or @positions(set, size).any(at => not are_free[at]))
+  }
+
+  held
+}
+
+// Swaps the omissions that have to stay with those that don't.
+fn others(stays: [Bool], count: Size) -> List<Bool> {
+  claim every omission in 0..count {
+    has_to_stay(result, omission) != has_to_stay(stays, omission)
+  }
+
+  List.filled_by(count, omission => not is_staying(stays, omission))
+}
+
 // The positions, in order, that are present while every omission that may go is out.
 internal fn Shape.uncovered(self, stays: [Bool], size: Size) -> List<Size> {
   proved require @is_valid(size)
@@ -158,6 +219,27 @@ pub spec fn Shape.omits(self, omission: Int, at: Int) -> Bool {
 }
 
 pub spec fn has_to_stay(stays: [Bool], omission: Int) -> Bool { stays.get(omission) == true }
+
+// Whether an omission that has to stay covers an item.
+pub spec fn Shape.has_to_count(self, stays: [Bool], size: Size, at: Int) -> Bool {
+  any omission in 0..@count(size) { has_to_stay(stays, omission) and @omits(omission, at) }
+}
+
+// Whether an omission has to stay, or shares an item with one that does.
+pub spec fn Shape.is_held(self, stays: [Bool], size: Size, omission: Int) -> Bool {
+  has_to_stay(stays, omission)
+    or any at in 0..size { @omits(omission, at) and @has_to_count(stays, size, at) }
+}
+
+// The same, for each omission. Like `stays`, it's empty if the caller has said nothing.
+pub spec fn Shape.held(self, stays: [Bool], size: Size) -> [Bool] {
+  claim every omission in 0..@count(size) {
+    has_to_stay(result, omission) == @is_held(stays, size, omission)
+  }
+
+  if stays.size == 0 { return [] }
+  range_list(0, @count(size)).map(omission => @is_held(stays, size, omission))
+}
 
 // The omissions that don't have to stay, in order.
 pub spec fn may_go(stays: [Bool], count: Size) -> [Int] {

@@ -53,14 +53,7 @@ proof fn only_its_own_return(passes: Passes, returning: [Int]) {
     prove every other in passes.kept {
       shape is not :groups(_, _) or not (shape.omits(other, at) and shape.omits(omission, at))
     } by {
-      groups_are_apart(shape, passes.size, other, omission, at)
+      shapes.groups_are_apart(shape, passes.size, other, omission, at)
     }
   }
-}
-
-proof fn groups_are_apart(shape: Shape, size: Size, first: Int, second: Int, at: Int) {
-  require shape.is_valid(size), first < second
-  claim if shape is :groups(_, _) { not (shape.omits(first, at) and shape.omits(second, at)) }
-
-  if shape is :groups(members, _) { positions.once_means_no_repeats(members.slots(), size) }
 }

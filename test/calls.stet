@@ -67,13 +67,31 @@ fn check_search(name: Str, omissions: Omissions<Int, Int>) {
   before = (count_joins(omissions) + n, count_adds(omissions) + 2 * n)
   check_passes(name, omissions, omissions.labels.size, before)
 
-  may_go = omissions.labels.count(label => label % 3 == 1)
-  check_passes(
-    "{name}, {may_go} may go",
-    omissions.must_stay(label => label % 3 != 1),
-    may_go,
-    before,
+  most_stay = omissions.must_stay(label => label % 3 != 1)
+  may_go = count_may_go(most_stay)
+  check_passes("{name}, {may_go} may go", most_stay, may_go, before)
+
+  // If they overlap, that holds back nearly all the rest.
+  if may_go < omissions.labels.count(label => label % 3 == 1) {
+    few_stay = omissions.must_stay(label => label % 50 == 0)
+    others = count_may_go(few_stay)
+    check_passes("{name}, {others} may go", few_stay, others, before)
+  }
+}
+
+// A goal that's never met is asked in step 1, twice for each that may go, and perhaps in step 4.
+fn count_may_go(omissions: Omissions<Int, Int>) -> Size {
+  var asked = 0
+  _ = omissions.search_fold_any_order(
+    0,
+    (edit _, _) => {},
+    (_, _) => {
+      asked += 1
+      false
+    },
   )
+
+  (asked - 1) / 2
 }
 
 // `before` has the bounds on joins and on adds outside the passes.

@@ -9,6 +9,17 @@ data WrongAnswer { name: Text }
 
 // `tied` has the labels that the search should name.
 fn check(name: Str, omissions: Omissions<Batch, Int>, tied: [Int], without: Int) {
+  expected = Found<Int, Int> {
+    overall: worst,
+    labels: tied,
+    without,
+    put_back: tied.map(_ => worst),
+  }
+
+  check_outcome(name, omissions, expected)
+}
+
+fn check_outcome(name: Str, omissions: Omissions<Batch, Int>, expected: Found<Int, Int>?) {
   start = Clock.monotonic()
   combined = omissions.search_combine_by(batch => batch.score, best, min, (a, b) => a != b)
   between = Clock.monotonic()
@@ -18,14 +29,6 @@ fn check(name: Str, omissions: Omissions<Batch, Int>, tied: [Int], without: Int)
     (a, b) => a != b,
   )
   Console.print("{name}: combined in {between - start}, folded in {Clock.monotonic() - between}")
-
-  expected = Found<Int, Int> {
-    overall: worst,
-    labels: tied,
-    without,
-    put_back: tied.map(_ => worst),
-  }
-
   if combined != expected or folded != expected { fail WrongAnswer { name } }
 }
 
@@ -68,10 +71,33 @@ fn try_neighborhoods(radius: Size, edit rng: random.Rng) {
   without = lowest(batches, at => at <= 2 * radius or at >= last - radius)
   check("radius {radius}", allbut.each_neighborhood(batches, radius), [radius, last], without)
 
-  // If those two have to stay, the one before each is named.
+  // If those two have to stay, so do both ends.
   omissions = allbut.each_neighborhood(batches, radius).must_stay(at => at == radius or at == last)
-  outside = lowest(batches, at => at < 2 * radius or at >= last - 1 - radius)
-  check("radius {radius}, and two have to stay", omissions, [radius - 1, last - 1], outside)
+  check_outcome("radius {radius}, and two have to stay", omissions, none)
+}
+
+// The neighborhoods from `first` on have to stay, and hold back the 400,000 before them.
+fn try_holding_back(first: Size) {
+  readings = List.filled_by(1_000_000, at => if at == 0 { 50 } else { 1 })
+  start = Clock.monotonic()
+  wide = allbut.each_neighborhood(readings, 200_000).must_stay(at => at >= first)
+  combined = wide.search_combine(0, max, (_, high) => high <= 10)
+  folded =
+    wide.search_fold_any_order(0, (edit high, n) => high = max(high, n), (_, high) => high <= 10)
+  name = "neighborhoods from {first} on have to stay"
+  Console.print("{name}: combined and folded in {Clock.monotonic() - start}")
+
+  named = Found<Int, Int> { overall: 50, labels: [0], without: 1, put_back: [50] }
+  expected = if first > 400_000 { some(named) } else { none }
+  if combined != expected or folded != expected { fail WrongAnswer { name } }
+}
+
+// The sets all share the last item, so any one of them holds back all the others.
+fn try_star(edit rng: random.Rng) {
+  var batches = draw(1_000_000, 1, edit rng)
+  batches[0].score = worst
+  star = List.filled_by(batches.size, at => [at, batches.size - 1].list())
+  check_outcome("a star", allbut.each_set(batches, star).must_stay(at => at >= 500_000), none)
 }
 
 // The even positions have to stay, and the last item in each even `gap` has the worst score.
@@ -108,4 +134,6 @@ fn main() {
   for radius in [1, 1000, 400_000] { try_neighborhoods(radius, edit rng) }
   for ties in [2, 2500, 4999, 5000] { try_groups(ties, edit rng) }
   for gap in [200, 2] { try_half_staying(gap, edit rng) }
+  for first in [500_000, 400_001, 400_000, 200_000] { try_holding_back(first) }
+  try_star(edit rng)
 }

@@ -146,6 +146,7 @@ test "a fold makes no answer without an omission that has to stay" {
     allbut.each_item(guests),
     allbut.each_group(guests, guest => guest),
     allbut.each_set(guests, [[0], [1], [2]]),
+    allbut.each_set(guests, [[0], [1], [2], [0, 1]]),
   ] {
     hosted = omissions.must_stay(guest => guest == 0)
     expected = Found<Int, Int> { overall: 3, labels: [1, 2], without: 1, put_back: [2, 2] }
