@@ -1,0 +1,112 @@
+// Holds the calls that join to README.md's bounds on the values that they hold at once. Some values
+// here have such a bulk that the memory which a call uses counts them.
+import allbut { Omissions }
+import sim
+import tasks
+
+data Value { bulk: List<u8> = [], count: Int }
+type Method = combine | combine_by | search_combine | search_combine_by
+
+// Runs a method, and returns the number of answers that it showed the goal with no item in them.
+fn run(
+  omissions: Omissions<Value, Int>,
+  method: Method,
+  empty: Value,
+  join: fn(Value, Value) -> Value,
+  most: Int,
+) -> Int {
+  var bare = 0
+  match method {
+    :combine => _ = omissions.combine(empty, join)
+    :combine_by => _ = omissions.combine_by(value => copy value, empty, join)
+    :search_combine =>
+      _ = omissions.search_combine(empty, join, (_, a) => is_low(edit bare, a, most))
+    :search_combine_by => _ = omissions.search_combine_by(
+      value => copy value,
+      empty,
+      join,
+      (_, a) => is_low(edit bare, a, most),
+    )
+  }
+
+  bare
+}
+
+fn is_low(edit bare: Int, answer: Value, most: Int) -> Bool {
+  if answer.count == 0 { bare += 1 }
+  answer.count <= most
+}
+
+fn runs_in(bytes: Int, work: concurrent fn()) -> Bool {
+  limits = tasks.Limits { memory: bytes }
+  tasks.isolated(limits, work) catch tasks.StopReport { reason: :memory, .. } { return false }
+  true
+}
+
+fn groups_by_position(items: [Value], key_of: fn(Int) -> Int) -> Omissions<Value, Int> {
+  from items
+
+  var at = -1
+  allbut.each_group(items, _ => {
+    at += 1
+    key_of(at)
+  })
+}
+
+const empty_bytes = 1 << 21
+
+// Like an intersection, this is small even if one side is large.
+fn shrink(a: Value, b: Value) -> Value { Value { count: a.count + b.count } }
+
+fn holds_few_empties(omissions: Omissions<Value, Int>) {
+  (small, large) = (Value { count: 0 }, Value { bulk: List.filled(empty_bytes, u8(1)), count: 0 })
+  bare_singly = omissions.combine(small, shrink).without.count(answer => answer.count == 0)
+  most = Sim.below(omissions.items.size + 2) - 1
+  for method in Method.all {
+    copies = 2 + max(bare_singly, run(omissions, method, small, shrink, most))
+    expect runs_in(copies * empty_bytes + empty_bytes / 2, () => {
+      _ = run(omissions, method, large, shrink, most)
+    })
+  }
+}
+
+type Count = Int where 0 <= it <= 40
+
+// Groups and sets go through a long list in chunks, of 1,024 items or more.
+fn draw_items() -> List<Value> {
+  List.filled(1 + Sim.below(100) + sim.one_of([0, 1000, 2000]), Value { count: 1 })
+}
+
+test "neighborhoods hold few copies of the empty value" (size: Count, radius: Count) {
+  holds_few_empties(allbut.each_neighborhood(List.filled(size, Value { count: 1 }), radius / 2))
+}
+
+type Spread = at_random | in_turn | in_runs | at_the_end
+
+test "groups hold few copies of the empty value" (others: Count, spread: Spread) {
+  (items, count) = (draw_items(), others + 1)
+  holds_few_empties(groups_by_position(items, at => match spread {
+    :at_random => Sim.below(count)
+    :in_turn => at % count
+    :in_runs => at * count / items.size
+    :at_the_end => max(at, items.size - count)
+  }))
+}
+
+test "the most groups that 16 bits can number, and more, hold few copies of the empty value" {
+  items = List.filled(each(65_535, 65_537), Value { count: 1 })
+  groups = groups_by_position(items, at => at)
+  large = Value { bulk: List.filled(32 << 20, u8(1)), count: 0 }
+  expect runs_in(80 << 20, () => { _ = groups.combine(large, shrink) })
+}
+
+// A set that begins with a long run has nothing joined until a later chunk.
+test "sets hold few copies of the empty value" (count: Count, starts_with_run: Bool) {
+  items = draw_items()
+  sets = List.filled_by(count, _ => {
+    run_size = if starts_with_run { max(items.size - Sim.below(100), 0) } else { 0 }
+    List.filled_by(run_size, at => at) + List.filled_by(Sim.below(4), _ => Sim.below(items.size))
+  })
+
+  holds_few_empties(allbut.each_set(items, sets))
+}
