@@ -30,30 +30,39 @@ internal fn combine<Value: Copy + Owned, E>(
     }
   }
 
-  // The first windows reach past the start of the list, so nothing comes before them.
+  // Only the windows before this one have a suffix. Each prefix is kept just once, since all the
+  // windows that reach the start of the list have the empty value as theirs, and it may be large.
+  ending = max(values.size - radius - 1, 0)
   var prefix = copy empty, without = List<Value>()
   without.reserve_exact(values.size)
-  without.grow_by(min(radius, values.size), empty)
-  others = values.size - without.size
-  for at, value in values[..others] {
+  for at, value in values[..ending] {
     invariant identical(prefix, folded(empty, values[..at], join))
-    invariant without.size == min(at + radius, values.size)
-    invariant every center, before in without {
-      identical(before, folded(empty, values[..max(center - radius, 0)], join))
-    }
+    invariant without.size == at
+    invariant every end, before in without { identical(before, folded(empty, values[..end], join)) }
 
     next = join(prefix, value)
     without.push(prefix)
     prefix = next
   }
 
-  for at in others..values.size {
+  spec prefixes = without
+  for center in ending..values.size {
+    invariant without.size == center and identical(without[..ending], prefixes)
+    invariant every done in ending..center {
+      identical(without[done], folded(empty, values[..max(done - radius, 0)], join))
+    }
+
+    start = window_start(center, radius)
+    without.push(if start < ending { without[start] } else { prefix })
+  }
+
+  for at in ending..values.size {
     invariant identical(prefix, folded(empty, values[..at], join))
 
     prefix = join(prefix, values[at])
   }
 
-  join_suffixes(edit without, values, radius, join)
+  join_suffixes(edit without[..ending], values, radius, join)
   prove every center, value in without {
     if is_associative(join) {
       identical(value, folded(empty, remaining(values, center, radius), join))
@@ -70,44 +79,46 @@ internal fn combine<Value: Copy + Owned, E>(
   (prefix, without)
 }
 
-// Joins the values after each window onto its prefix. A suffix starts from the last value and not
-// from the empty one, which is already in the prefix.
+// Makes the answer of each window that has a suffix. Until then, `without[center]` is the prefix
+// that ends at that center, which no earlier window needs. A suffix starts from the last value and
+// not from the empty one, which is already in the prefix.
 fn join_suffixes<Value: Copy + Owned, E>(
   edit without: [Value],
   values: [Value],
   radius: Size,
   join: fn(Value, Value) -> Value fails E,
 ) fails E {
-  require without.size == values.size
+  require without.size == max(values.size - radius - 1, 0)
   claim if succeeds and is_associative(join) {
     every center, value in without {
       identical(
         value,
-        folded((old without)[center], values[min(center + radius + 1, values.size)..], join),
+        folded((old without)[max(center - radius, 0)], values[center + radius + 1..], join),
       )
     }
   }
 
-  if values.size <= radius + 1 { return }
+  if without.is_empty() { return }
   var suffix = copy values[values.size - 1]
-  for center in reverse 0..values.size - radius - 1 {
+  for center in reverse 0..without.size {
     invariant identical(without[..center], (old without)[..center])
     invariant if is_associative(join) and center > 0 {
       identical(suffix, folded(values[center + radius], values[center + radius + 1..], join))
     }
 
     invariant if is_associative(join) {
-      every done in center..values.size {
+      every done in center..without.size {
         identical(
           without[done],
-          folded((old without)[done], values[min(done + radius + 1, values.size)..], join),
+          folded((old without)[max(done - radius, 0)], values[done + radius + 1..], join),
         )
       }
     }
 
-    proof folding.regroup(without[center], values[center + radius + 1..], join)
+    start = window_start(center, radius)
+    proof folding.regroup(without[start], values[center + radius + 1..], join)
     proof folding.regroup(values[center + radius], values[center + radius + 1..], join)
-    without[center] = join(without[center], suffix)
+    without[center] = join(without[start], suffix)
     if center > 0 { suffix = join(values[center + radius], suffix) }
   }
 }
