@@ -46,12 +46,10 @@ inline fn Runs.row_start(self, level: Int) -> Size {
   if 0 <= start and start + @blocks <= @spans.size { start } else { never }
 }
 
-// Makes these the tables of `values`, in the memory that they already have. New entries start
-// as `filler`, which is never joined.
+// Makes these the tables of `values`, in the memory that they already have.
 internal fn Runs.rebuild<Value: Copy + Owned, E>(
   edit self,
   values: [Value],
-  filler: Value,
   join: fn(Value, Value) -> Value fails E,
 ) fails E {
   claim if succeeds { @fit(values.size) }
@@ -60,8 +58,7 @@ internal fn Runs.rebuild<Value: Copy + Owned, E>(
   blocks = values.size.ceil_div(block_size)
   levels = u64(blocks).bit_width()
   @blocks = blocks
-  @edges.grow_to(values.size, Edges { head: filler, tail: filler })
-  @spans.grow_to(spans_size(blocks), filler)
+  @make_room(values, spans_size(blocks))
   for block in 0..blocks {
     invariant are_edges(@edges, values[..min(block * block_size, values.size)], join)
     invariant are_totals(@spans[..block], values, join)
@@ -80,6 +77,17 @@ internal fn Runs.rebuild<Value: Copy + Owned, E>(
       join_spans(edit rest[..blocks], below[..blocks], level, join, values)
     })
   }
+}
+
+// A new entry is replaced before it's read. Until then it has one of the values, which are taken in
+// turn, since any one of them could be too large to copy many times.
+fn Runs.make_room(edit self, values: [Value], spans: Int) {
+  claim @blocks == old @blocks and @edges.size >= values.size
+  claim values.is_empty() or @spans.size >= spans
+
+  if values.is_empty() { return }
+  for at in @edges.size..values.size { @edges.push(Edges { head: values[at], tail: values[at] }) }
+  for entry in @spans.size..spans { @spans.push(values[entry % values.size]) }
 }
 
 inline fn join_edges<Value: Copy + Owned, E>(
@@ -219,43 +227,48 @@ inline fn level_between(first: Size, last: Size) -> Int {
   u64(first ^ last).bit_width() - 1
 }
 
-// Joins `values[from..to]` onto `total`, where `values` are those that the tables were built from.
+// Joins `values[from..to]` onto a total, where `values` are those that the tables were built from.
 // It only uses joins that lie wholly inside that run, so no value outside it has any influence.
 internal inline fn Runs.join_onto<Value: Copy + Owned, E>(
   self,
-  edit total: Value,
+  edit total: Value?,
   values: [Value],
   from: Size,
   to: Size,
+  empty: Value,
   join: fn(Value, Value) -> Value fails E,
 ) fails E {
   require @fit(values.size), to <= values.size
   spec was_right = is_associative(join) and @are_of(values, join)
   claim if succeeds and was_right {
-    identical(total, folded(old total, values[min(from, to)..to], join))
+    identical(total else empty, folded((old total) else empty, values[min(from, to)..to], join))
   }
 
   // These are the blocks strictly between those that hold the run's two ends.
   (first, last) = ((from >> block_bits) + 1, ((to - 1) >> block_bits) - 1)
   if first < last {
     level = level_between(first, last)
-    proof four_parts(self, total, values, from, to, level, join)
+    proof four_parts(self, total else empty, values, from, to, level, join)
     row = @row_start(level)
     before = join(@edges[from].tail, @spans[row + first])
-    total = join(total, join(before, join(@spans[row + last], @edges[to - 1].head)))
+    total = join(total else empty, join(before, join(@spans[row + last], @edges[to - 1].head)))
   } else if first == last {
-    proof three_parts(self, total, values, from, to, join)
-    total = join(join(total, @edges[from].tail), join(@spans[first], @edges[to - 1].head))
+    proof three_parts(self, total else empty, values, from, to, join)
+    total =
+      join(join(total else empty, @edges[from].tail), join(@spans[first], @edges[to - 1].head))
   } else if first == last + 1 {
-    proof two_parts(self, total, values, from, to, join)
-    total = join(total, join(@edges[from].tail, @edges[to - 1].head))
+    proof two_parts(self, total else empty, values, from, to, join)
+    total = join(total else empty, join(@edges[from].tail, @edges[to - 1].head))
   } else {
     for at in from..to {
       invariant if was_right {
-        identical(total, folded(old total, values[min(from, to)..min(at, to)], join))
+        identical(
+          total else empty,
+          folded((old total) else empty, values[min(from, to)..min(at, to)], join),
+        )
       }
 
-      total = join(total, values[at])
+      total = join(total else empty, values[at])
     }
   }
 }

@@ -10,6 +10,7 @@ import ./positions { are_within, is_rising, remaining, remaining_from, state_wit
 import ./rows
 import ./runs { Runs }
 import ./sets { Sets }
+import ./totals
 
 // Returns the join of all the values, and the join without each set.
 internal fn combine<Value: Copy + Owned, E>(
@@ -24,12 +25,10 @@ internal fn combine<Value: Copy + Owned, E>(
     are_joins(result.0, result.1, values, omitted, empty, join)
   }
 
-  var sweep = Sweep.new(omitted.count(), empty)
+  var sweep = Sweep<Value>.new(omitted.count())
   while sweep.done < values.size {
     invariant sweep.done <= values.size and sweep.without.size == omitted.count()
-    invariant if is_associative(join) {
-      are_joins(sweep.overall, sweep.without, values[..sweep.done], omitted, empty, join)
-    }
+    invariant if is_associative(join) { sweep.is_of(values[..sweep.done], omitted, empty, join) }
 
     decreases values.size - sweep.done
 
@@ -38,7 +37,7 @@ internal fn combine<Value: Copy + Owned, E>(
     sweep.join_chunk(chunk, omitted, empty, join)
   }
 
-  (sweep.overall, sweep.without)
+  (sweep.overall else empty, totals.finish(sweep.without, empty))
 }
 
 // Like `combine`, but only one chunk's values are made at a time.
@@ -56,19 +55,12 @@ internal fn combine_by<Item, Value: Copy + Owned, E>(
       and are_joins(result.0, result.1, items.map(value_of), omitted, empty, join)
   }
 
-  var sweep = Sweep.new(omitted.count(), empty)
+  var sweep = Sweep<Value>.new(omitted.count())
   while sweep.done < items.size {
     invariant sweep.done <= items.size and sweep.without.size == omitted.count()
     invariant always_returns(value_of, items[..sweep.done])
     invariant if is_associative(join) {
-      are_joins(
-        sweep.overall,
-        sweep.without,
-        items[..sweep.done].map(value_of),
-        omitted,
-        empty,
-        join,
-      )
+      sweep.is_of(items[..sweep.done].map(value_of), omitted, empty, join)
     }
 
     decreases items.size - sweep.done
@@ -78,23 +70,23 @@ internal fn combine_by<Item, Value: Copy + Owned, E>(
     sweep.join_chunk(chunk, omitted, empty, join)
   }
 
-  (sweep.overall, sweep.without)
+  (sweep.overall else empty, totals.finish(sweep.without, empty))
 }
 
 // Each chunk costs an extra run for each set, so it has many items for each. But it doesn't grow
 // with the list, or the tables of values such as Texts could be far larger than the results.
 inline fn chunk_size(omitted: Sets) -> Int { max(16 * omitted.count(), 1024) }
 
-// The results for the first `done` items.
+// The totals for the first `done` items.
 type Sweep<Value: Copy + Owned> {
   done: Size,
-  overall: Value,
-  without: List<Value>,
+  overall: Value?,
+  without: List<Value?>,
   tables: Runs<Value>,
 }
 
-fn Sweep.new(count: Size, empty: Value) -> Sweep<Value> {
-  Sweep { done: 0, overall: empty, without: List.filled(count, empty), tables: Runs.new() }
+fn Sweep.new(count: Size) -> Sweep<Value> {
+  Sweep { done: 0, overall: none, without: List<Value?>.filled(count, none), tables: Runs.new() }
 }
 
 fn Sweep.join_chunk<Value: Copy + Owned, E>(
@@ -111,44 +103,46 @@ fn Sweep.join_chunk<Value: Copy + Owned, E>(
   }
 
   claim if succeeds and is_associative(join) {
-    identical(@overall, folded(old @overall, values, join))
-      and have_chunk(@without, old @without, values, old @done, omitted, join)
+    identical(@overall else empty, folded((old @overall) else empty, values, join))
+      and totals.have_chunk(@without, old @without, values, old @done, omitted, empty, join)
   }
 
-  @tables.rebuild(values, empty, join)
-  @tables.join_onto(edit @overall, values, 0, values.size, join)
-  join_gaps(edit @without, omitted, @done, values, @tables, join)
+  @tables.rebuild(values, join)
+  @tables.join_onto(edit @overall, values, 0, values.size, empty, join)
+  join_gaps(edit @without, omitted, @done, values, @tables, empty, join)
   @done += values.size
 }
 
 // Joins onto each set's total the runs that it leaves of one chunk, which begins at `start`.
 simd fn join_gaps<Value: Copy + Owned, E>(
-  edit without: [Value],
+  edit without: [Value?],
   omitted: Sets,
   start: Size,
   values: [Value],
   tables: Runs<Value>,
+  empty: Value,
   join: fn(Value, Value) -> Value fails E,
 ) fails E {
   require without.size == omitted.count(), tables.fit(values.size), start + values.size <= 1 << 56
   proved require omitted.are_in_order()
   spec was_right = is_associative(join) and tables.are_of(values, join)
   claim if succeeds and was_right {
-    have_chunk(without, old without, values, start, omitted, join)
+    totals.have_chunk(without, old without, values, start, omitted, empty, join)
   }
 
   for number in 0..without.size {
-    join_gaps_of(edit without[number], omitted, number, start, values, tables, join)
+    join_gaps_of(edit without[number], omitted, number, start, values, tables, empty, join)
   }
 }
 
 inline fn join_gaps_of<Value: Copy + Owned, E>(
-  edit total: Value,
+  edit total: Value?,
   omitted: Sets,
   number: Size,
   start: Size,
   values: [Value],
   tables: Runs<Value>,
+  empty: Value,
   join: fn(Value, Value) -> Value fails E,
 ) fails E {
   require number < omitted.count(), tables.fit(values.size), start + values.size <= 1 << 56
@@ -156,17 +150,20 @@ inline fn join_gaps_of<Value: Copy + Owned, E>(
   spec was_right = is_associative(join) and tables.are_of(values, join)
   spec set = omitted.set(number)
   claim if succeeds and was_right {
-    identical(total, folded(old total, remaining_from(values, set, start), join))
+    identical(
+      total else empty,
+      folded((old total) else empty, remaining_from(values, set, start), join),
+    )
   }
 
   var from: Size = 0
   (first, end) = (omitted.slot_from(number, start), omitted.slot_from(number, start + values.size))
-  spec before = total
+  spec before = total else empty
   for slot in first..end {
     invariant first <= slot <= end
       and from == if slot == first { 0 } else { omitted.slots()[slot - 1] - start + 1 }
     invariant if was_right {
-      identical(total, folded(before, remaining_from(values[..from], set, start), join))
+      identical(total else empty, folded(before, remaining_from(values[..from], set, start), join))
     }
 
     at = omitted.member_in(slot, start, start + values.size)
@@ -180,7 +177,7 @@ inline fn join_gaps_of<Value: Copy + Owned, E>(
       at - start,
       join,
     )
-    tables.join_onto(edit total, values, from, at - start, join)
+    tables.join_onto(edit total, values, from, at - start, empty, join)
     from = at - start + 1
   }
 
@@ -194,7 +191,7 @@ inline fn join_gaps_of<Value: Copy + Owned, E>(
     values.size,
     join,
   )
-  tables.join_onto(edit total, values, from, values.size, join)
+  tables.join_onto(edit total, values, from, values.size, empty, join)
 }
 
 // Returns the answer without each set, adding the items in order. The sets are visited in the order

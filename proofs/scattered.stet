@@ -19,6 +19,17 @@ pub spec fn have_chunk<Value: Copy>(
   }
 }
 
+spec fn Sweep.is_of(
+  self,
+  values: [Value],
+  omitted: Sets,
+  empty: Value,
+  join: fn(Value, Value) -> Value,
+) -> Bool {
+  identical(@overall else empty, folded(empty, values, join))
+    and totals.are_of(@without, values, omitted, empty, join)
+}
+
 pub proof fn fold_by_chunks<Value: Copy>(
   empty: Value,
   done: [Value],
