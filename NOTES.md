@@ -20,6 +20,8 @@ None.
 12. If I say that none has to stay, I get just what I get by saying nothing.
 13. The items of an omission that I've said has to stay count in every answer that a search tries or
     gives.
+14. When joining, only a few copies of my empty value are held at once, whatever the items and
+    omissions, apart from answers for which no item remains.
 
 ## Other rules
 - The empty value starts each fold and is counted once, so it needn't be neutral.

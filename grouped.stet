@@ -6,10 +6,11 @@ part proofs/grouped
 import ./folding {
   after_adding, always_returns, folded, gives, ignores_order, is_associative, is_join, stepped,
 }
-import ./positions { picked, remaining, remaining_from, state_without }
+import ./positions { picked, remaining_from, state_without }
 import ./rows { have_added }
-import ./scattered { are_answers_for, are_joins, have_chunk }
+import ./scattered { are_answers_for, are_joins }
 import ./sets { Sets }
+import ./totals { have_chunk }
 
 const block_size = 32
 const max_chunk_size = 512 * block_size
@@ -41,9 +42,9 @@ internal fn combine<Item, Value: Copy + Owned, E>(
 
   // The overall answer is that of an extra group with no items.
   var sweep = Sweep {
-    totals: List.filled(count + 1, empty),
+    totals: List<Value?>.filled(count + 1, none),
     nexts: List.filled(count + 1, u16(0)),
-    tails: List.filled(min(chunk_size, items.size), empty),
+    tails: [],
     middles: [],
   }
 
@@ -52,16 +53,11 @@ internal fn combine<Item, Value: Copy + Owned, E>(
     invariant start <= items.size
       and sweep.totals.size == count + 1
       and sweep.nexts.size == count + 1
-    invariant sweep.tails.size == min(chunk_size, items.size) and sweep.middles.is_empty()
+    invariant sweep.middles.is_empty()
     invariant every next in sweep.nexts { next == 0 }
     invariant always_returns(value_of, items[..start])
     invariant if is_associative(join) {
-      every group, total in sweep.totals {
-        identical(
-          total,
-          folded(empty, remaining(items[..start].map(value_of), members.set(group)), join),
-        )
-      }
+      totals.are_of(sweep.totals, items[..start].map(value_of), members, empty, join)
     }
 
     decreases items.size - start
@@ -79,7 +75,7 @@ internal fn combine<Item, Value: Copy + Owned, E>(
   }
 
   proof positions.run_remains(items.map(value_of), [], 0, 0, items.size)
-  var without = take sweep.totals
+  var without = totals.finish(take sweep.totals, empty)
   overall = without.remove(count)
   (overall, without)
 }
@@ -89,9 +85,9 @@ internal fn combine<Item, Value: Copy + Owned, E>(
 // the pivot to the current block, and a head within the current block. No part is ever empty, so
 // joining them takes no branches. Positions here count from the start of the chunk.
 type Sweep<Value: Copy + Owned> {
-  totals: List<Value>,  // For each group, the join of what it keeps before its position in `nexts`.
+  totals: List<Value?>,  // Each has what its group keeps before its position in `nexts`.
   nexts: List<u16>,
-  tails: List<Value>,    // One for each position.
+  tails: List<Value>,    // One for each position that's been reached.
   middles: List<Value>,  // One for each earlier block.
 } where nexts.size == totals.size
 
@@ -107,45 +103,54 @@ simd fn Sweep.join_chunk<Value: Copy + Owned, Item, E>(
   members: Sets,
   offset: Size,
 ) fails E {
-  require 0 < numbers.size <= min(items.size, max_chunk_size),
-    numbers.size <= @tails.size,
-    @middles.is_empty()
+  require 0 < numbers.size <= min(items.size, max_chunk_size), @middles.is_empty()
   require numbers.all(number => number < @totals.size)
-  spec unread = Chunk<Value> { start: offset, values: [], totals: old @totals, members }
-  spec was_right = unread.is_lawful(numbers, join) and every next in old @nexts { next == 0 }
-  claim if succeeds { @has_sizes_of(old self) and @middles.is_empty() }
+  spec unread = Chunk<Value> { start: offset, values: [], totals: old @totals, members, empty }
+  spec was_right = unread.is_lawful(numbers, empty, join) and every next in old @nexts { next == 0 }
+  claim if succeeds { @totals.size == old @totals.size and @middles.is_empty() }
   claim if succeeds {
     every next in @nexts { next == 0 }
   }
 
   claim if succeeds { always_returns(value_of, items[..numbers.size]) }
   claim if succeeds and was_right {
-    have_chunk(@totals, old @totals, items[..numbers.size].map(value_of), offset, members, join)
+    have_chunk(
+      @totals,
+      old @totals,
+      items[..numbers.size].map(value_of),
+      offset,
+      members,
+      empty,
+      join,
+    )
   }
 
   size = numbers.size
-  spec var chunk = Chunk<Value> { start: offset, values: [], totals: @totals, members }
-  var values = List.filled(min(block_size, size), empty)
+  spec var chunk = Chunk<Value> { start: offset, values: [], totals: @totals, members, empty }
+  var block = List<Value>()
   @nexts[numbers[0]] = 1
   for number in 0..size.ceil_div(block_size) {
     spec done = min(number * block_size, size)
 
+    invariant done <= @tails.size
     invariant identical(chunk.values, items[..done].map(value_of))
     invariant if was_right { @has_blocks(done, numbers, chunk, join) }
 
     start = number * block_size
     end = min(start + block_size, size)
-    edit block = values[..end - start]
+    block.clear()
     for k, item in items[start..end] {
       items.prefetch(start + k + 2 * block_size)
-      block[k] = value_of(item)
+      block.push(value_of(item))
     }
 
+    // The first chunk makes room for the tails, which replace these values.
+    if @tails.size < end { @tails.extend(block) }
     spec chunk = Chunk { ..chunk, values: chunk.values + block }
-    @join_block(block, u16(start), numbers, join, proof_only(chunk))
+    @join_block(block, u16(start), numbers, empty, join, proof_only(chunk))
   }
 
-  @finish_chunk(numbers, join, proof_only(chunk))
+  @finish_chunk(numbers, empty, join, proof_only(chunk))
 }
 
 inline fn Sweep.join_block<Value: Copy + Owned, E>(
@@ -153,14 +158,17 @@ inline fn Sweep.join_block<Value: Copy + Owned, E>(
   block: [Value],
   start: u16,
   numbers: [u16],
+  empty: Value,
   join: fn(Value, Value) -> Value fails E,
   chunk: ProofOnly<Chunk<Value>>,
 ) fails E {
   require 0 < block.size,
     block.size == min(block_size, numbers.size - start),
     numbers.size <= max_chunk_size
-  proved require @fits(numbers), @middles.size * block_size == start
-  spec was_right = chunk.is_lawful(numbers, join)
+  proved require @fits(numbers),
+    @middles.size * block_size == start,
+    start + block.size <= @tails.size
+  spec was_right = chunk.is_lawful(numbers, empty, join)
     and chunk.ends_with(block, start)
     and (old self).has_blocks(start, numbers, chunk, join)
   claim if succeeds {
@@ -172,10 +180,10 @@ inline fn Sweep.join_block<Value: Copy + Owned, E>(
   pivot = block.size - 1
   join_tails(edit @tails[start..start + pivot], block[..pivot], join)
   prove if was_right { are_tails(@tails, chunk.values, join) }
-  whole = @join_ending_runs(block, start, numbers, join, chunk)
+  whole = @join_ending_runs(block, start, numbers, empty, join, chunk)
   extend_middles(edit @middles, whole, block[pivot], join, proof_only(chunk.values))
   if pivot > 0 {
-    @take_pivot(block[pivot], start + pivot, numbers, join, chunk)
+    @take_pivot(block[pivot], start + pivot, numbers, empty, join, chunk)
   }
 }
 
@@ -209,6 +217,7 @@ inline fn Sweep.join_ending_runs<Value: Copy + Owned, E>(
   block: [Value],
   start: u16,
   numbers: [u16],
+  empty: Value,
   join: fn(Value, Value) -> Value fails E,
   chunk: ProofOnly<Chunk<Value>>,
 ) -> Value fails E {
@@ -217,7 +226,7 @@ inline fn Sweep.join_ending_runs<Value: Copy + Owned, E>(
     numbers.size <= max_chunk_size
   require @nexts.size == @totals.size, start <= @tails.size, @middles.size * block_size == start
   proved require @fits(numbers)
-  spec was_right = chunk.is_lawful(numbers, join)
+  spec was_right = chunk.is_lawful(numbers, empty, join)
     and chunk.ends_with(block, start)
     and (old self).has_blocks(start, numbers, chunk, join)
   claim if succeeds {
@@ -242,10 +251,10 @@ inline fn Sweep.join_ending_runs<Value: Copy + Owned, E>(
 
     edit total = @totals[number]
     from = replace(edit @nexts[number], start + u16(k) + 2)
-    spec before = total
+    spec before = total else empty
     if from < start {
       proof folding.join_three(
-        total,
+        before,
         @tails[from],
         @middles[from / block_size],
         head,
@@ -256,19 +265,19 @@ inline fn Sweep.join_ending_runs<Value: Copy + Owned, E>(
         start + k + 1,
         join,
       )
-      total = join(join(total, @tails[from]), join(@middles[from / block_size], head))
+      total = join(join(total else empty, @tails[from]), join(@middles[from / block_size], head))
     } else {
       for kept in Int(from - start)..k + 1 {
         invariant if was_right {
-          identical(total, folded(before, chunk.values[from..start + kept], join))
+          identical(total else empty, folded(before, chunk.values[from..start + kept], join))
         }
 
-        total = join(total, block[kept])
+        total = join(total else empty, block[kept])
       }
     }
 
     prove if was_right {
-      identical(total, folded(before, chunk.values[from..start + k + 1], join))
+      identical(total else empty, folded(before, chunk.values[from..start + k + 1], join))
     }
 
     if k + 1 < block.size { head = join(head, block[k + 1]) }
@@ -321,12 +330,13 @@ inline fn Sweep.take_pivot<Value: Copy + Owned, E>(
   value: Value,
   pivot: Size,
   numbers: [u16],
+  empty: Value,
   join: fn(Value, Value) -> Value fails E,
   chunk: ProofOnly<Chunk<Value>>,
 ) fails E {
   require 0 < pivot < numbers.size <= max_chunk_size
   proved require @fits(numbers)
-  spec was_right = chunk.is_lawful(numbers, join)
+  spec was_right = chunk.is_lawful(numbers, empty, join)
     and chunk.ends_with([value], pivot)
     and pivot == pivot_of(pivot, numbers.size)
     and chunk.are_totals(
@@ -347,7 +357,7 @@ inline fn Sweep.take_pivot<Value: Copy + Owned, E>(
 
   number = numbers[pivot - 1]
   if @nexts[number] == pivot {
-    @totals[number] = join(@totals[number], value)
+    @totals[number] = join(@totals[number] else empty, value)
     @nexts[number] += 1
   }
 }
@@ -356,19 +366,22 @@ inline fn Sweep.take_pivot<Value: Copy + Owned, E>(
 inline fn Sweep.finish_chunk<Value: Copy + Owned, E>(
   edit self,
   numbers: [u16],
+  empty: Value,
   join: fn(Value, Value) -> Value fails E,
   chunk: ProofOnly<Chunk<Value>>,
 ) fails E {
-  proved require @fits(numbers), @middles.size == numbers.size.ceil_div(block_size)
-  spec was_right =
-    chunk.is_lawful(numbers, join) and (old self).has_blocks(numbers.size, numbers, chunk, join)
+  proved require @fits(numbers),
+    @middles.size == numbers.size.ceil_div(block_size),
+    numbers.size <= @tails.size
+  spec was_right = chunk.is_lawful(numbers, empty, join)
+    and (old self).has_blocks(numbers.size, numbers, chunk, join)
   claim if succeeds { @has_sizes_of(old self) and @middles.is_empty() }
   claim if succeeds {
     every next in @nexts { next == 0 }
   }
 
   claim if succeeds and was_right {
-    have_chunk(@totals, chunk.totals, chunk.values, chunk.start, chunk.members, join)
+    have_chunk(@totals, chunk.totals, chunk.values, chunk.start, chunk.members, empty, join)
   }
 
   size = numbers.size
@@ -381,6 +394,7 @@ inline fn Sweep.finish_chunk<Value: Copy + Owned, E>(
         chunk.values,
         chunk.start,
         chunk.members,
+        empty,
         join,
       )
     }
@@ -392,11 +406,11 @@ inline fn Sweep.finish_chunk<Value: Copy + Owned, E>(
     edit total = @totals[number]
     from = replace(edit @nexts[number], 0)
     proof if was_right and from < size {
-      last_run(total, @tails, @middles, chunk.values, from, join)
+      last_run(total else empty, @tails, @middles, chunk.values, from, join)
     }
 
-    if from < size - 1 { total = join(total, @tails[from]) }
-    if from < size { total = join(total, @middles[from / block_size]) }
+    if from < size - 1 { total = join(total else empty, @tails[from]) }
+    if from < size { total = join(total else empty, @middles[from / block_size]) }
   }
 
   @middles.clear()

@@ -3,19 +3,18 @@
 part of grouped
 
 // The chunk that a sweep is in: where it starts, its values up to the end of the current block,
-// and the groups' totals before it.
+// and the groups' totals before it, with the empty value that they start from.
 spec data Chunk<Value: Copy + Owned> {
   start: Int,
   values: List<Value>,
-  totals: List<Value>,
+  totals: List<Value?>,
   members: Sets,
+  empty: Value,
 }
 
-// Whether the sweep has room for a chunk whose items are in these groups.
+// Whether the sweep has a total for each of these groups.
 spec fn Sweep.fits(self, numbers: [u16]) -> Bool {
-  @nexts.size == @totals.size
-    and numbers.size <= @tails.size
-    and every number in numbers { number < @totals.size }
+  @nexts.size == @totals.size and every number in numbers { number < @totals.size }
 }
 
 spec fn Sweep.has_sizes_of(self, other: Sweep<Value>) -> Bool {
@@ -24,11 +23,19 @@ spec fn Sweep.has_sizes_of(self, other: Sweep<Value>) -> Bool {
     and @tails.size == other.tails.size
 }
 
-// Whether `join` is associative, and `numbers` has the group of each of the chunk's values.
-spec fn Chunk.is_lawful(self, numbers: [u16], join: fn(Value, Value) -> Value) -> Bool {
-  is_associative(join) and @values.size <= numbers.size and every group in 0..@totals.size {
-    every at, number in numbers { @members.set(group).has(@start + at) == (number == group) }
-  }
+// Whether `join` is associative, `empty` is the chunk's, and `numbers` has its values' groups.
+spec fn Chunk.is_lawful(
+  self,
+  numbers: [u16],
+  empty: Value,
+  join: fn(Value, Value) -> Value,
+) -> Bool {
+  is_associative(join)
+    and identical(@empty, empty)
+    and @values.size <= numbers.size
+    and every group in 0..@totals.size {
+      every at, number in numbers { @members.set(group).has(@start + at) == (number == group) }
+    }
 }
 
 spec fn Chunk.ends_with(self, block: [Value], start: Int) -> Bool {
@@ -79,7 +86,7 @@ spec fn are_middles<Value: Copy>(
 // group's item.
 spec fn Chunk.are_totals(
   self,
-  totals: [Value],
+  totals: [Value?],
   nexts: [u16],
   numbers: [u16],
   done: Int,
@@ -96,7 +103,7 @@ spec fn Chunk.are_totals(
         and (next % block_size != block_size - 1
           or next == numbers.size
           or (done <= next and numbers[next - 1] == group))
-        and identical(totals[group], @total_at(group, next, join))
+        and identical(totals[group] else @empty, @total_at(group, next, join))
     }
 }
 
@@ -105,7 +112,7 @@ spec fn Chunk.total_at(self, group: Int, at: Int, join: fn(Value, Value) -> Valu
   require 0 <= group < @totals.size, 0 <= at
 
   folded(
-    @totals[group],
+    @totals[group] else @empty,
     remaining_from(@values[..min(at, @values.size)], @members.set(group), @start),
     join,
   )
@@ -114,7 +121,7 @@ spec fn Chunk.total_at(self, group: Int, at: Int, join: fn(Value, Value) -> Valu
 // Joining on a group's run brings its total past its item at `seen`, or to the end of the chunk.
 proof fn catch_up<Value: Copy + Owned>(
   chunk: Chunk<Value>,
-  totals: [Value],
+  totals: [Value?],
   nexts: [u16],
   numbers: [u16],
   done: Int,
@@ -122,14 +129,15 @@ proof fn catch_up<Value: Copy + Owned>(
   group: Int,
   join: fn(Value, Value) -> Value,
 ) {
-  require chunk.is_lawful(numbers, join), chunk.are_totals(totals, nexts, numbers, done, seen, join)
+  require chunk.is_lawful(numbers, chunk.empty, join),
+    chunk.are_totals(totals, nexts, numbers, done, seen, join)
   require 0 <= group < totals.size,
     0 <= seen <= chunk.values.size,
     seen == numbers.size or numbers[seen] == group
 
   from = nexts[group]
   claim identical(
-    folded(totals[group], chunk.values[from..seen], join),
+    folded(totals[group] else chunk.empty, chunk.values[from..seen], join),
     chunk.total_at(group, min(seen + 1, numbers.size), join),
   )
 
@@ -138,7 +146,15 @@ proof fn catch_up<Value: Copy + Owned>(
     if chunk.start <= at < chunk.start + seen { numbers[at - chunk.start] == group }
   }
 
-  positions.fold_run(chunk.totals[group], chunk.values, set, chunk.start, from, seen, join)
+  positions.fold_run(
+    chunk.totals[group] else chunk.empty,
+    chunk.values,
+    set,
+    chunk.start,
+    from,
+    seen,
+    join,
+  )
 }
 
 // A run to the end of the chunk is a tail and a middle, or only a middle if it's just the last

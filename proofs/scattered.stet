@@ -2,23 +2,6 @@
 
 part of scattered
 
-// Whether each set's total has gone on with what it leaves of a chunk that begins at `start`.
-pub spec fn have_chunk<Value: Copy>(
-  totals: [Value],
-  before: [Value],
-  chunk: [Value],
-  start: Int,
-  omitted: Sets,
-  join: fn(Value, Value) -> Value,
-) -> Bool {
-  totals.size == before.size and every number, total in totals {
-    identical(
-      total,
-      folded(before[number], remaining_from(chunk, omitted.set(number), start), join),
-    )
-  }
-}
-
 spec fn Sweep.is_of(
   self,
   values: [Value],
