@@ -294,6 +294,19 @@ pub fn just_what_has_to_go_is_named(
   search(omissions, empty, method)
 }
 
+// This assumes no law, so it holds even if regrouping or reordering changes the answer.
+pub fn naming_none_gives_the_overall_answer(
+  omissions: Omissions<Int, Int>,
+  empty: Int,
+  method: Method,
+) -> Found<Int, Int>? {
+  claim if result is some(found) and found.labels.is_empty() {
+    Unknown.goal(found.overall, found.overall) and found.without == found.overall
+  }
+
+  search(omissions, empty, method)
+}
+
 pub fn what_has_to_stay_is_never_named(
   omissions: Omissions<Int, Int>,
   empty: Int,
