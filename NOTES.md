@@ -22,6 +22,8 @@ None.
     gives.
 14. When joining, only a few copies of my empty value are held at once, whatever the items and
     omissions, apart from answers for which no item remains.
+15. A search names none only if the overall answer meets my goal, and then it gives that very
+    answer.
 
 ## Other rules
 - The empty value starts each fold and is counted once, so it needn't be neutral.

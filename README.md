@@ -133,6 +133,9 @@ it shares an item with one that you have. These steps define which omissions are
    puts nothing back.
 4. If the goal is now met, those still out are named. If it isn't, the search returns `none`.
 
+Whenever no item is absent, as when only empty sets are out, the answer is the overall answer
+itself. So rounding can't make the same items miss the goal in step 1 and meet it later.
+
 | A success is a `Found`, with | |
 |-|-|
 | `overall` | The answer with nothing left out |
@@ -284,6 +287,8 @@ Searches:
   they do. The steps can still miss a set that meets your goal, or a smaller one.
 - The answer without the named omissions meets the goal, and with any one put back it doesn't.
 - Each answer that a search gives equals folding the remaining items in their original order.
+- A search names none only if the overall answer meets the goal, and then it gives that very answer.
+  This holds even if what you declare is untrue.
 - An omission that has to stay is never named, and its items count in each answer that's given.
 - `must_stay` adds just the omissions that pass your test to those that have to stay, and changes
   nothing else. So if none passes, you get what you would without it.
@@ -302,6 +307,8 @@ The claims are in allbut.stet and proved.stet, and steps.stet has the search's s
 - The bounds on calls (test/calls.stet and tests/) and on copies of the state (tests/copies.tests).
 - Which answers a search's goal is shown, and so how many passes it makes, and that
   `search_fold_in_order` fails just when following the steps by plain folds would.
+- That the answers which a search only tries keep the items that have to stay, and that each one
+  with no item absent is the overall answer itself.
 - That `must_stay` asks your test once for each omission, and that the searches that fold make no
   answer without one that may not go.
 - Folding in any order with states that depend on the order while the answers don't, such as a Set.

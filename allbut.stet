@@ -291,6 +291,7 @@ pub fn Omissions.search_combine<Item: Copy + Owned, Label: Copy, E>(
   join: fn(Item, Item) -> Item fails E,
   goal: fn(Item, Item) -> Bool fails E,
 ) -> Found<Label, Item>? fails E {
+  claim if succeeds { is_overall_if_none_named(result, goal) }
   claim if succeeds and is_associative(join) {
     @is_outcome(result, @items, empty, join, whole_state, goal)
   }
@@ -311,6 +312,7 @@ pub fn Omissions.search_combine_by<Item, Label: Copy, Value: Copy + Owned, E>(
   join: fn(Value, Value) -> Value fails E,
   goal: fn(Value, Value) -> Bool fails E,
 ) -> Found<Label, Value>? fails E {
+  claim if succeeds { is_overall_if_none_named(result, goal) }
   claim if succeeds and is_associative(join) {
     @is_outcome(result, @items.map(value_of), empty, join, whole_state, goal)
   }
@@ -332,6 +334,7 @@ pub fn Omissions.search_fold_in_order<Item, Label: Copy, State: Copy, Answer: Co
   goal: fn(Answer, Answer) -> Bool fails E,
   answer_of: fn(take State) -> Answer fails E = whole_state,
 ) -> Found<Label, Answer>? fails E {
+  claim if succeeds { is_overall_if_none_named(result, goal) }
   claim if succeeds {
     @is_outcome(result, @items, empty, (state, item) => added(state, item, add), answer_of, goal)
   }
@@ -353,6 +356,7 @@ pub fn Omissions.search_fold_any_order<Item, Label: Copy, State: Copy, Answer: C
   goal: fn(Answer, Answer) -> Bool fails E,
   answer_of: fn(take State) -> Answer fails E = whole_state,
 ) -> Found<Label, Answer>? fails E {
+  claim if succeeds { is_overall_if_none_named(result, goal) }
   claim if succeeds and ignores_order(add) {
     @is_outcome(result, @items, empty, (state, item) => added(state, item, add), answer_of, goal)
   }
@@ -378,7 +382,10 @@ fn Omissions.first_in_any_order<Item, Label: Copy, State: Copy, Answer: Copy + O
   goal: fn(Answer, Answer) -> Bool fails E,
   overall: Answer,
 ) -> Named<Answer>? fails E {
-  claim if succeeds and result is some(named) { named.out.all(omission => omission < @labels.size) }
+  claim if succeeds and result is some(named) {
+    named.out.size == 1 and named.out.all(omission => omission < @labels.size)
+  }
+
   spec was_right = ignores_order(add)
     and is_answer(overall, folding.after_adding(empty, @items, add), answer_of)
     and not steps.is_met([], @shape, @items, empty, (a, b) => added(a, b, add), answer_of, goal)
@@ -399,7 +406,7 @@ fn Omissions.first_in_any_order<Item, Label: Copy, State: Copy, Answer: Copy + O
   if held.is_empty() {
     singly = @fold_any_order(empty, add, answer_of).without
     spec given = search.given(singly, held)
-    alone = search.first_alone(held, singly, goal, overall)
+    alone = search.first_alone(@shape, @items.size, held, singly, goal, overall)
     proof search.end_of_singles(
       alone,
       given,
@@ -421,7 +428,7 @@ fn Omissions.first_in_any_order<Item, Label: Copy, State: Copy, Answer: Copy + O
   })
 
   spec given = singly
-  alone = search.first_given(singly, goal, overall)
+  alone = search.first_given(@shape, @items.size, singly, goal, overall)
   proof search.end_of_singles(
     alone,
     given,
@@ -581,4 +588,15 @@ pub spec fn Omissions.is_outcome<Item, Label: Copy, Value, State: Copy, Answer: 
     and steps.are_answers(
       found.without, found.put_back, out, @shape, values, empty, step, answer_of,
     )
+}
+
+// Whether a search that names none gives the overall answer itself, and that meets the goal.
+pub spec fn is_overall_if_none_named<Label: Copy, Answer: Copy + Owned>(
+  outcome: Found<Label, Answer>?,
+  goal: fn(Answer, Answer) -> Bool,
+) -> Bool {
+  found = outcome else return true
+  found.labels.size > 0
+    or (identical(found.without, found.overall)
+      and search.meets(found.overall, goal, found.overall))
 }

@@ -14,6 +14,9 @@ import ./shapes { Shape, is_staying, mark, may_go, run_of }
 //
 // Only sets need `holders`. For each item, it has a set in `kept` that covers it, or else the last
 // one in `out` that does.
+//
+// Some can be out while no item is, if they're empty sets. All those in `out` from `empty_from` on
+// are, and `are_kept_empty` says whether all those in `kept` are.
 pub type Passes {
   pub readonly shape: Shape,
   pub readonly size: Size,
@@ -22,6 +25,8 @@ pub type Passes {
   pub readonly next: Size,
   pub readonly kept: List<Size>,
   holders: List<Size>,
+  empty_from: Size,
+  are_kept_empty: Bool,
 }
   where count == shape.count(size)
     and out.all(omission => omission < count)
@@ -32,6 +37,8 @@ pub type Passes {
   claim @kept.size < @next or @kept == @out[..@next]
   claim @next < @out.size or @kept.size == @next
   claim are_holders(@holders, @shape, @kept, @out[@next..])
+  claim is_empty_from(@empty_from, @shape, @out)
+    and @are_kept_empty == @shape.all_omit_nothing(@kept)
 
 // Starts with every omission out, apart from those that have to stay.
 internal fn Passes.new(shape: Shape, stays: [Bool], size: Size) -> Passes {
@@ -44,13 +51,28 @@ internal fn Passes.new(shape: Shape, stays: [Bool], size: Size) -> Passes {
   count = shape.count(size)
   var out = run_of(0, count)
   if stays.has(true) { out.retain(omission => not is_staying(stays, omission)) }
+  proof filter_gives_may_go(stays, count)
   var holders = List<Size>()
   if shape is :sets(_) {
     holders.grow_to(size, 0)
     hold(edit holders, shape, out)
   }
 
-  Passes { shape, size, count, out, next: 0, kept: [], holders }
+  empty_from = start_of_empty_sets(shape, out, size)
+  Passes { shape, size, count, out, next: 0, kept: [], holders, empty_from, are_kept_empty: true }
+}
+
+// Where the empty sets at the end of some omissions begin.
+fn start_of_empty_sets(shape: Shape, omissions: [Size], size: Size) -> Size {
+  require omissions.all(omission => omission < shape.count(size))
+  proved require shape.is_valid(size)
+  claim is_empty_from(result, shape, omissions)
+
+  for at, omission in reverse omissions {
+    if not shape.is_empty_set(omission, size) { return at + 1 }
+  }
+
+  0
 }
 
 // Makes the last of these omissions that covers an item its holder.
@@ -66,6 +88,20 @@ fn hold(edit holders: [Size], shape: Shape, omissions: [Size]) {
 
 // Whether a whole pass has put nothing back.
 internal fn Passes.are_over(self) -> Bool { @next == @out.size }
+
+// Whether no item is absent now.
+internal fn Passes.have_all_items(self) -> Bool {
+  claim result == @shape.all_omit_nothing(@current())
+
+  @are_kept_empty and @empty_from <= @next
+}
+
+// The same, with the next omission put back.
+internal fn Passes.would_have_all_items(self) -> Bool {
+  claim result == @shape.all_omit_nothing(@candidate())
+
+  @are_kept_empty and @empty_from <= @next + 1
+}
 
 // The positions, in order, that the next omission covers and no other that's out does.
 internal fn Passes.returning(self) -> List<Size> {
@@ -129,11 +165,13 @@ internal fn Passes.advance(edit self, is_put_back: Bool) {
   @next += 1
   if not is_put_back {
     @kept.push(omission)
+    if not @shape.is_empty_set(omission, @size) { @are_kept_empty = false }
     if @shape is :sets(_) { hold(edit @holders, @shape, [omission]) }
   }
 
   if @next == @out.size and @kept.size < @out.size {
     (@out, @next, @kept) = (@kept, 0, [])
+    (@empty_from, @are_kept_empty) = (start_of_empty_sets(@shape, @out, @size), true)
     if @shape is :sets(_) { hold(edit @holders, @shape, @out) }
   }
 }

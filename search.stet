@@ -1,5 +1,8 @@
 // Searches for omissions that meet a goal when they're left out together, by README.md's steps.
 // `stays` comes from `Shape.hold_back`, so here an omission that's held back has to stay too.
+//
+// The answer with no item absent is always `overall`. It's never made again, since floats could
+// then round differently, and meet a goal that the overall answer missed.
 
 part proofs/search
 
@@ -34,21 +37,26 @@ fn one_omission<Answer: Copy + Owned>(
 // Step 2, given the answer without each single omission. It takes them, so that they aren't held
 // during the passes.
 internal fn first_alone<Answer: Copy + Owned, E>(
+  shape: Shape,
+  size: Size,
   stays: [Bool],
   take singly: List<Answer>,
   goal: fn(Answer, Answer) -> Bool fails E,
   overall: Answer,
 ) -> Named<Answer>? fails E {
+  require singly.size == shape.count(size)
+  proved require shape.is_valid(size)
   claim if succeeds and result is some(named) {
-    named.out.all(omission => omission < (old singly).size)
+    named.out.size == 1 and named.out.all(omission => omission < (old singly).size)
   }
 
-  claim if succeeds {
+  claim if succeeds and agree_with_overall(given(old singly, stays), shape, overall) {
     is_first_alone(result, given(old singly, stays), goal, overall)
   }
 
-  for omission, answer in singly {
+  for omission, made in singly {
     if is_staying(stays, omission) { continue }
+    answer = if shape.is_empty_set(omission, size) { overall } else { made }
     if goal(overall, answer) { return one_omission(omission, answer, overall) }
   }
 
@@ -57,18 +65,25 @@ internal fn first_alone<Answer: Copy + Owned, E>(
 
 // The same, given no answer for the omissions that have to stay.
 internal fn first_given<Answer: Copy + Owned, E>(
+  shape: Shape,
+  size: Size,
   take singly: List<Answer?>,
   goal: fn(Answer, Answer) -> Bool fails E,
   overall: Answer,
 ) -> Named<Answer>? fails E {
+  require singly.size == shape.count(size)
+  proved require shape.is_valid(size)
   claim if succeeds and result is some(named) {
-    named.out.all(omission => omission < (old singly).size)
+    named.out.size == 1 and named.out.all(omission => omission < (old singly).size)
   }
 
-  claim if succeeds { is_first_alone(result, old singly, goal, overall) }
+  claim if succeeds and agree_with_overall(old singly, shape, overall) {
+    is_first_alone(result, old singly, goal, overall)
+  }
 
   for omission, single in singly {
-    answer = single else continue
+    made = single else continue
+    answer = if shape.is_empty_set(omission, size) { overall } else { made }
     if goal(overall, answer) { return one_omission(omission, answer, overall) }
   }
 
@@ -92,8 +107,8 @@ fn Search.record(edit self, take answer: Answer, is_put_back: Bool) {
 }
 
 // Step 4 only needs the answer with every omission out if nothing was put back. So it's not made
-// otherwise, since there may be no such answer, as with a mean of no items. If the caller said that
-// they all have to stay, it's the overall answer, which has already missed the goal.
+// otherwise, since there may be no such answer, as with a mean of no items. If they all have to
+// stay, it's the overall answer, which has already missed the goal.
 fn Search.needs_all_out(self) -> Bool {
   all_stay = @passes.count > 0 and @passes.out.is_empty()
   @met is none and not all_stay
@@ -134,6 +149,7 @@ internal fn combine<Value: Copy + Owned, E>(
     named.out.all(omission => omission < shape.count(values.size))
   }
 
+  claim if succeeds { is_overall_if_none_named(result, goal, overall) }
   spec was_right = is_associative(join)
     and identical(overall, folded(empty, values, join))
     and are_singles(old singly, shape, values, empty, join, whole_state)
@@ -143,7 +159,7 @@ internal fn combine<Value: Copy + Owned, E>(
 
   proof end_early(shape, stays, values, empty, join, whole_state, goal)
   if goal(overall, overall) { return no_omission(overall) }
-  alone = first_alone(stays, singly, goal, overall)
+  alone = first_alone(shape, values.size, stays, singly, goal, overall)
   proof end_of_singles(
     alone,
     given(old singly, stays),
@@ -162,6 +178,7 @@ internal fn combine<Value: Copy + Owned, E>(
   tree.put(values, shape.uncovered(stays, values.size), join)
   var search = Search<Value> { passes: Passes.new(shape, stays, values.size) }
   while not search.passes.are_over() {
+    invariant search.has_overall_if_none_out(goal, overall)
     invariant identical(search.passes.shape, shape) and search.passes.size == values.size
     invariant tree.is_joined(join)
       and are_leaves(tree.leaves(), values, shape, search.passes.current())
@@ -173,9 +190,17 @@ internal fn combine<Value: Copy + Owned, E>(
 
     spec before = search
     returning = search.passes.returning()
+    spec leaves = tree.leaves()
     tree.put(values, returning, join)
+    proof leaves_follow(leaves, tree.leaves(), values, returning, search.passes)
     proof leaves_are_remaining(tree.leaves(), values, shape, search.passes.candidate())
-    answer = tree.total(empty, join)
+    proof shapes.all_remain(shape, values, search.passes.candidate())
+    answer = if search.passes.would_have_all_items() {
+      copy overall
+    } else {
+      tree.total(empty, join)
+    }
+
     is_put_back = goal(overall, answer)
     if not is_put_back { tree.remove(returning, join) }
     spec shown = answer
@@ -186,7 +211,9 @@ internal fn combine<Value: Copy + Owned, E>(
   proof end_of_passes(search, shape, stays, values, empty, join, whole_state, goal)
   proof leaves_are_remaining(tree.leaves(), values, shape, search.passes.current())
   if search.needs_all_out() {
-    search.record_all_out(tree.total(empty, join), goal, overall)
+    proof shapes.all_remain(shape, values, search.passes.current())
+    answer = if search.passes.have_all_items() { copy overall } else { tree.total(empty, join) }
+    search.record_all_out(answer, goal, overall)
   }
 
   search.finish()
@@ -208,6 +235,7 @@ internal fn fold_in_order<Item, State: Copy, Answer: Copy + Owned, E>(
     named.out.all(omission => omission < shape.count(items.size))
   }
 
+  claim if succeeds { is_overall_if_none_named(result, goal, overall) }
   spec was_right = is_answer(overall, after_adding(empty, items, add), answer_of)
     and not is_met([], shape, items, empty, (a, b) => added(a, b, add), answer_of, goal)
   claim if succeeds and was_right {
@@ -226,7 +254,13 @@ internal fn fold_in_order<Item, State: Copy, Answer: Copy + Owned, E>(
     omitted = shape.positions(omission, items.size)
     mark(edit present, omitted, false)
     proof marked_are_remaining(items, present, shape, [omission])
-    answer = answer_of(fold_present(items, present, empty, add))
+    proof shapes.all_remain(shape, items, [omission])
+    answer = if shape.is_empty_set(omission, items.size) {
+      copy overall
+    } else {
+      answer_of(fold_present(items, present, empty, add))
+    }
+
     if goal(overall, answer) { return one_omission(omission, answer, overall) }
     mark(edit present, omitted, true)
   }
@@ -235,6 +269,7 @@ internal fn fold_in_order<Item, State: Copy, Answer: Copy + Owned, E>(
   mark(edit present, shape.uncovered(stays, items.size), true)
   var search = Search<Answer> { passes: Passes.new(shape, stays, items.size) }
   while not search.passes.are_over() {
+    invariant search.has_overall_if_none_out(goal, overall)
     invariant identical(search.passes.shape, shape) and search.passes.size == items.size
     invariant are_marks(present, shape, search.passes.current())
     invariant if was_right {
@@ -247,7 +282,13 @@ internal fn fold_in_order<Item, State: Copy, Answer: Copy + Owned, E>(
     returning = search.passes.returning()
     mark(edit present, returning, true)
     proof marked_are_remaining(items, present, shape, search.passes.candidate())
-    answer = answer_of(fold_present(items, present, empty, add))
+    proof shapes.all_remain(shape, items, search.passes.candidate())
+    answer = if search.passes.would_have_all_items() {
+      copy overall
+    } else {
+      answer_of(fold_present(items, present, empty, add))
+    }
+
     is_put_back = goal(overall, answer)
     if not is_put_back { mark(edit present, returning, false) }
     spec shown = answer
@@ -278,7 +319,14 @@ internal fn fold_in_order<Item, State: Copy, Answer: Copy + Owned, E>(
   )
   proof marked_are_remaining(items, present, shape, search.passes.current())
   if search.needs_all_out() {
-    search.record_all_out(answer_of(fold_present(items, present, empty, add)), goal, overall)
+    proof shapes.all_remain(shape, items, search.passes.current())
+    answer = if search.passes.have_all_items() {
+      copy overall
+    } else {
+      answer_of(fold_present(items, present, empty, add))
+    }
+
+    search.record_all_out(answer, goal, overall)
   }
 
   search.finish()
@@ -300,6 +348,7 @@ internal fn fold_any_order<Item, State: Copy, Answer: Copy + Owned, E>(
     named.out.all(omission => omission < shape.count(items.size))
   }
 
+  claim if succeeds { is_overall_if_none_named(result, goal, overall) }
   spec was_right = ignores_order(add)
     and is_answer(overall, after_adding(empty, items, add), answer_of)
     and have_missed(
@@ -327,6 +376,7 @@ internal fn fold_any_order<Item, State: Copy, Answer: Copy + Owned, E>(
   add_picked(edit state, items, uncovered, add)
   var search = Search<Answer> { passes: Passes.new(shape, stays, items.size) }
   while not search.passes.are_over() {
+    invariant search.has_overall_if_none_out(goal, overall)
     invariant identical(search.passes.shape, shape) and search.passes.size == items.size
     invariant if was_right {
       identical(state, after_adding(empty, shape.remaining(items, search.passes.current()), add))
@@ -351,7 +401,8 @@ internal fn fold_any_order<Item, State: Copy, Answer: Copy + Owned, E>(
     )
     var candidate = copy state
     add_picked(edit candidate, items, returning, add)
-    answer = answer_of(candidate)
+    proof shapes.all_remain(shape, items, search.passes.candidate())
+    answer = if search.passes.would_have_all_items() { copy overall } else { answer_of(candidate) }
     is_put_back = goal(overall, answer)
     if is_put_back { state = candidate }
     spec shown = answer
@@ -380,7 +431,12 @@ internal fn fold_any_order<Item, State: Copy, Answer: Copy + Owned, E>(
     answer_of,
     goal,
   )
-  if search.needs_all_out() { search.record_all_out(answer_of(state), goal, overall) }
+  if search.needs_all_out() {
+    proof shapes.all_remain(shape, items, search.passes.current())
+    answer = if search.passes.have_all_items() { copy overall } else { answer_of(state) }
+    search.record_all_out(answer, goal, overall)
+  }
+
   search.finish()
 }
 

@@ -30,6 +30,15 @@ internal fn Shape.count(self, size: Size) -> Size {
   }
 }
 
+// Whether an omission is a set with no positions. Any other leaves out an item.
+internal fn Shape.is_empty_set(self, omission: Size, size: Size) -> Bool {
+  require omission < @count(size)
+  proved require @is_valid(size)
+  claim result == @omits_nothing(omission)
+
+  self is :sets(omitted) and omitted.starts[omission] == omitted.starts[omission + 1]
+}
+
 // The positions that an omission leaves out of `size` items, in order and without repeats.
 internal fn Shape.positions(self, omission: Size, size: Size) -> List<Size> {
   require omission < @count(size)
@@ -216,6 +225,16 @@ pub spec fn Shape.omits(self, omission: Int, at: Int) -> Bool {
     :windows(radius) => omission - radius <= at <= omission + radius
     :groups(omitted, _) | :sets(omitted) => omitted.set(omission).has(at)
   }
+}
+
+pub spec fn Shape.omits_nothing(self, omission: Int) -> Bool {
+  self is :sets(omitted) and omitted.set(omission).size == 0
+}
+
+pub spec fn Shape.all_omit_nothing(self, omissions: [Int]) -> Bool {
+  opaque
+
+  every omission in omissions { @omits_nothing(omission) }
 }
 
 pub spec fn has_to_stay(stays: [Bool], omission: Int) -> Bool { stays.get(omission) == true }

@@ -23,6 +23,24 @@ spec fn have_held(holders: [Int], before: [Int], shape: Shape, omissions: [Int])
   }
 }
 
+spec fn is_empty_from(start: Size, shape: Shape, omissions: [Int]) -> Bool {
+  opaque
+
+  start <= omissions.size
+    and (start == 0 or not shape.omits_nothing(omissions[start - 1]))
+    and shape.all_omit_nothing(omissions[start..])
+}
+
+proof fn filter_gives_may_go(stays: [Bool], count: Size) {
+  require stays.size <= 1 << 56
+
+  all = range_list(0, count)
+  claim may_go(stays, count) == all.filter(omission => not is_staying(stays, omission))
+  claim stays.has(true) or may_go(stays, count) == all
+
+  if count > 0 { filter_gives_may_go(stays, count - 1) }
+}
+
 // Each shape's way of finding what returns gives the items that only the next omission covers.
 proof fn only_its_own_return(passes: Passes, returning: [Int]) {
   require passes.next < passes.out.size

@@ -42,6 +42,28 @@ spec fn Search.is_partway<Answer: Copy + Owned, Item, State: Copy>(
     })
 }
 
+// Whether the answer that's kept is the overall one, and meets the goal, if no omission is out.
+spec fn Search.has_overall_if_none_out(
+  self,
+  goal: fn(Answer, Answer) -> Bool,
+  overall: Answer,
+) -> Bool {
+  if @met is some(answer) and @passes.current().size == 0 {
+    identical(answer, overall) and meets(overall, goal, overall)
+  } else {
+    true
+  }
+}
+
+pub spec fn is_overall_if_none_named<Answer: Copy + Owned>(
+  outcome: Named<Answer>?,
+  goal: fn(Answer, Answer) -> Bool,
+  overall: Answer,
+) -> Bool {
+  named = outcome else return true
+  named.out.size > 0 or (identical(named.without, overall) and meets(overall, goal, overall))
+}
+
 // Whether this is the search after a try that gave `answer`.
 spec fn Search.follows(self, before: Search<Answer>, answer: Answer, is_put_back: Bool) -> Bool {
   @passes.follow(before.passes, is_put_back)
@@ -156,6 +178,15 @@ spec fn is_first_alone<Answer: Copy + Owned>(
     and identical(named.put_back[0], overall)
 }
 
+// Whether the answers without the empty sets are the overall one already, as they are by the laws.
+spec fn agree_with_overall<Answer>(singly: [Answer?], shape: Shape, overall: Answer) -> Bool {
+  opaque
+
+  every omission, single in singly {
+    if single is some(answer) and shape.omits_nothing(omission) { identical(answer, overall) }
+  }
+}
+
 spec fn all_miss<Answer>(
   singly: [Answer?],
   goal: fn(Answer, Answer) -> Bool,
@@ -183,7 +214,11 @@ pub spec fn given<Answer: Copy>(answers: [Answer], stays: [Bool]) -> [Answer?] {
   given(answers[..last], stays) + [single]
 }
 
-spec fn meets<Answer>(answer: Answer, goal: fn(Answer, Answer) -> Bool, overall: Answer) -> Bool {
+pub spec fn meets<Answer>(
+  answer: Answer,
+  goal: fn(Answer, Answer) -> Bool,
+  overall: Answer,
+) -> Bool {
   if ask(answer, goal, overall) returns _ { ask(answer, goal, overall) } else { false }
 }
 
@@ -246,15 +281,24 @@ pub proof fn end_of_singles<Item, State: Copy, Answer: Copy + Owned>(
 ) {
   require items.size <= 1 << 56, singly.size == shape.count(items.size)
 
-  was_right = is_first_alone(alone, singly, goal, overall)
-    and are_given(singly, shape, stays, items, empty, step, answer_of)
+  are_lawful = are_given(singly, shape, stays, items, empty, step, answer_of)
     and is_answer(overall, folded(empty, items, step), answer_of)
+  was_right = are_lawful
+    and (not agree_with_overall(singly, shape, overall)
+      or is_first_alone(alone, singly, goal, overall))
     and not is_met([], shape, items, empty, step, answer_of, goal)
   claim if was_right {
     is_step_two(alone, shape, stays, items, empty, step, answer_of, goal)
   }
 
   end_early(shape, stays, items, empty, step, answer_of, goal)
+  prove every omission in 0..singly.size {
+    if shape.omits_nothing(omission) { identical(shape.remaining(items, [omission]), items) }
+  } by {
+    shapes.all_remain(shape, items, [omission])
+  }
+
+  prove if are_lawful { agree_with_overall(singly, shape, overall) }
   if was_right and alone is some(named) {
     prove have_missed(named.out[0], shape, stays, items, empty, step, answer_of, goal)
     prove is_met_alone(named.out[0], shape, stays, items, empty, step, answer_of, goal)
@@ -325,6 +369,27 @@ spec fn are_leaves<Value: Copy>(
       leaf is none
     }
   }
+}
+
+// Putting the values that come back into the leaves gives those of the next try.
+proof fn leaves_follow<Value: Copy>(
+  before: [Value?],
+  after: [Value?],
+  values: [Value],
+  returning: [Int],
+  passes: Passes,
+) {
+  require passes.shape.are_returning(returning, passes.current(), passes.candidate(), values.size)
+  require are_leaves(before, values, passes.shape, passes.current()), after.size == before.size
+  require every at, leaf in after {
+    if returning.has(at) {
+      leaf is some(value) and identical(value, values[at])
+    } else {
+      identical(leaf, before[at])
+    }
+  }
+
+  claim are_leaves(after, values, passes.shape, passes.candidate())
 }
 
 proof fn leaves_are_remaining<Value: Copy>(

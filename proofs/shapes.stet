@@ -22,6 +22,12 @@ proof fn some_group_has(shape: Shape, members: Sets, count: Int, at: Int) {
   if count > 0 { some_group_has(shape, members, count - 1, at) }
 }
 
+pub proof fn all_remain<Item>(shape: Shape, items: [Item], out: [Int]) {
+  claim if shape.all_omit_nothing(out) { identical(shape.remaining(items, out), items) }
+
+  if items.size > 0 { all_remain(shape, items[..items.size - 1], out) }
+}
+
 // Ties `remaining` to the definition for one set of positions.
 pub proof fn remaining_by_set<Item>(shape: Shape, items: [Item], out: [Int], set: [Int]) {
   require every at in 0..items.size { shape.covers(out, at) == set.has(at) }

@@ -10,13 +10,15 @@ const limits = tasks.Limits { memory: 100 << 20, cpu: :total(1s) }
 
 data WrongAnswer { name: Text }
 
-fn ids(count: Size) -> Set<Int> { Set.of(List.filled_by(count, id => id)) }
+data Rule { number: Int = 0, allows: Set<Int> }
 
-fn intersect(a: Set<Int>, b: Set<Int>) -> Set<Int> { a.intersection(b) }
+fn ids(count: Size) -> Rule { Rule { allows: Set.of(List.filled_by(count, id => id)) } }
 
-fn has_ten(_overall: Set<Int>, allowed: Set<Int>) -> Bool { allowed.size >= 10 }
+fn intersect(a: Rule, b: Rule) -> Rule { Rule { allows: a.allows.intersection(b.allows) } }
 
-fn check(name: Str, rules: Omissions<Set<Int>, Int>, covers_strict: fn(Int) -> Bool) {
+fn has_ten(_overall: Rule, rest: Rule) -> Bool { rest.allows.size >= 10 }
+
+fn check(name: Str, rules: Omissions<Rule, Int>, covers_strict: fn(Int) -> Bool) {
   Console.print(name)
   catalog = ids(100_000)
   without = rules.labels.map(label => ids(if covers_strict(label) { 10 } else { 9 }))
@@ -41,16 +43,12 @@ fn check(name: Str, rules: Omissions<Set<Int>, Int>, covers_strict: fn(Int) -> B
 }
 
 fn main() {
-  rules = List.filled_by(2000, at => ids(if at == strict { 9 } else { 10 }))
+  rules =
+    List.filled_by(2000, number => Rule { ..ids(if number == strict { 9 } else { 10 }), number })
   check("single items", allbut.each_item(rules), at => at == strict)
   check("neighborhoods", allbut.each_neighborhood(rules, 500), at => at <= strict + 500)
   for count in [2, rules.size] {
-    var at = -1
-    in_turn = allbut.each_group(rules, _ => {
-      at += 1
-      at % count
-    })
-
+    in_turn = allbut.each_group(rules, rule => rule.number % count)
     check("{count} groups", in_turn, key => key == strict % count)
   }
 
