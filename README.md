@@ -205,6 +205,25 @@ or less. On 200,000 items, 16 groups taken in turn need 2.5 million joins, 500 n
 65,535 need 4.3 million. 200,000 sets of ten need 9.3 million if their positions are random, and
 18.8 million if they're 16 apart.
 
+Joining holds at most this many of your values at once, counting the answers. It goes through groups
+and sets in chunks of c items, or n if that's fewer.
+
+| | `combine` | `combine_by` | c |
+|-|-|-|-|
+| Single items and neighborhoods | n + 3 | 2n + 3 | |
+| Fewer than 65,536 groups | m + 1.04c + 40 | The same | 64√m, or 1,024 if that's more |
+| More groups, and sets | m + 3c + 5 | m + 4c + 5 | 16m, or 1,024 if that's more |
+
+At most two of them are copies of your empty value, apart from answers for which no item remains. So
+it can be large, as a whole catalog is for an intersection. An array takes its room even after it's
+moved, so leave room for twenty more arrays on the stack, and for m more with groups and sets.
+
+**Choose `fold_any_order` if each value is large and the order doesn't matter,** above all with few
+groups or sets, or if you need only a small part of each answer. Joining a table of 100,000 numbers
+for each of 2,000 items, in two groups, holds about 1,100 tables and takes 840 MiB. Folding them in
+any order takes 5 MiB. If the order matters, `fold_in_order` saves memory too, but its time grows
+with the number of omissions.
+
 The folds need at most this many copies of the state. Those that you keep as answers stay held too.
 
 | | Made | Held at once |
@@ -227,8 +246,13 @@ goal are one for each of those tries, and at most m + 2 more.
 | `search_fold_in_order` | mn, since each try starts over | (m + 2) n |
 
 These bounds hold for any radius, groups or sets, whoever has to stay. A pass also reads each
-position of the sets that are out. A search that joins takes room for up to about 4n + m of your
-values. `search_combine_by` also keeps the n that it makes, with one call of `value_of` for each.
+position of the sets that are out. Finding who's held back reads each item and position a few times.
+
+A search that joins holds as many of your values as `combine` does, or 2n + m + log2 n + 5 if that's
+more. Arrays then take room for up to about 4n + m. `search_combine_by` also keeps the n values that
+it makes, with one call of `value_of` for each. An answer for which no item remains is a copy of
+your empty value here too, even if it's only tried. With overlapping omissions, a pass can hold m of
+those if the empty value misses the goal.
 
 | Copies of the state | Made | Held at once |
 |-|-|-|
@@ -304,7 +328,8 @@ The claims are in allbut.stet and proved.stet, and steps.stet has the search's s
 - Other types, which run the same code, and functions of yours that can fail, can panic or have
   effects. The tests compare the results with starting over for each omission, and see that a
   failure reaches you, and that `fold_in_order` fails just when a plain fold would.
-- The bounds on calls (test/calls.stet and tests/) and on copies of the state (tests/copies.tests).
+- The bounds on calls (test/calls.stet and tests/), on copies of the state (tests/copies.tests), and
+  on the values and copies of the empty value that joining holds (tests/held_values.tests).
 - Which answers a search's goal is shown, and so how many passes it makes, and that
   `search_fold_in_order` fails just when following the steps by plain folds would.
 - That the answers which a search only tries keep the items that have to stay, and that each one

@@ -48,6 +48,7 @@ internal fn combine<Item, Value: Copy + Owned, E>(
     middles: [],
   }
 
+  sweep.tails.reserve_exact(min(chunk_size, items.size))
   var start: Size = 0
   while start < items.size {
     invariant start <= items.size
@@ -128,11 +129,13 @@ simd fn Sweep.join_chunk<Value: Copy + Owned, Item, E>(
   size = numbers.size
   spec var chunk = Chunk<Value> { start: offset, values: [], totals: @totals, members, empty }
   var block = List<Value>()
+  block.reserve_exact(min(block_size, size))
   @nexts[numbers[0]] = 1
   for number in 0..size.ceil_div(block_size) {
     spec done = min(number * block_size, size)
 
-    invariant done <= @tails.size
+    // This spells `done` out, so that a caller's check can use it to remove a guard.
+    invariant min(number * block_size, size) <= @tails.size
     invariant identical(chunk.values, items[..done].map(value_of))
     invariant if was_right { @has_blocks(done, numbers, chunk, join) }
 

@@ -86,6 +86,8 @@ fn Runs.make_room(edit self, values: [Value], spans: Int) {
   claim values.is_empty() or @spans.size >= spans
 
   if values.is_empty() { return }
+  @edges.reserve_exact(max(values.size, @edges.size) - @edges.size)
+  @spans.reserve_exact(max(spans, @spans.size) - @spans.size)
   for at in @edges.size..values.size { @edges.push(Edges { head: values[at], tail: values[at] }) }
   for entry in @spans.size..spans { @spans.push(values[entry % values.size]) }
 }

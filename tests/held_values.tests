@@ -110,3 +110,79 @@ test "sets hold few copies of the empty value" (count: Count, starts_with_run: B
 
   holds_few_empties(allbut.each_set(items, sets))
 }
+
+const value_bytes = 1 << 15
+
+fn keep_large(a: Value, b: Value) -> Value { Value { bulk: a.bulk, count: a.count + b.count } }
+
+// `plain` and `by_value` are the bounds for `combine` and `combine_by`.
+fn holds_at_most(omissions: Omissions<Value, Int>, plain: Int, by_value: Int) {
+  (n, m) = (omissions.items.size, omissions.labels.size)
+  searching = max(plain, 2 * n + m + u64(n - 1).bit_width() + 5)
+  method = each(Method.all)
+  bound = match method {
+    :combine => plain
+    :combine_by => by_value
+    :search_combine => searching
+    :search_combine_by => searching + n
+  }
+
+  // The rest is for the lists that the values are in, and for positions.
+  room = bound * value_bytes + value_bytes / 2 + 256 * (n + m)
+  empty = Value { ..omissions.items[0], count: 0 }
+  expect runs_in(room, () => { _ = run(omissions, method, empty, keep_large, n / 3) })
+}
+
+fn each_large_list() -> List<Value> {
+  List.filled(each(1, 7, 70, 1100), Value { bulk: List.filled(value_bytes, u8(1)), count: 1 })
+}
+
+test "single items and neighborhoods hold about one value for each item" {
+  items = each_large_list()
+  omissions = allbut.each_neighborhood(items, each(0, 3, 500))
+  holds_at_most(omissions, items.size + 3, 2 * items.size + 3)
+}
+
+test "groups hold about one value for each item of a chunk" {
+  (items, count) = (each_large_list(), each(2, 300))
+  groups = groups_by_position(items, at => at % count)
+  m = groups.labels.size
+  chunk = min(items.size, max((64 * 64 * m).isqrt(), 1024))
+  bound = m + chunk * 104 / 100 + 40
+  holds_at_most(groups, bound, bound)
+}
+
+test "sets hold a few values for each item of a chunk" {
+  (items, m) = (each_large_list(), each(1, 100))
+  sets = allbut.each_set(items, List.filled_by(m, set => [set * 7 % items.size].list()))
+  chunk = min(items.size, max(16 * m, 1024))
+  holds_at_most(sets, m + 3 * chunk + 5, m + 4 * chunk + 5)
+}
+
+test "a longer list holds no more values, for the same few groups or sets" {
+  items = List.filled_by(6000, at => at)
+  (omissions, bound) = if each(true, false) {
+    (allbut.each_group(items, at => at % 2), 2 + 1024 * 104 / 100 + 40)
+  } else {
+    (allbut.each_set(items, [[5]]), 1 + 4 * 1024 + 5)
+  }
+
+  large = Value { bulk: List.filled(value_bytes, u8(1)), count: 0 }
+  expect runs_in(bound * value_bytes, () => {
+    _ = omissions.combine_by(_ => copy large, large, keep_large)
+  })
+}
+
+test "arrays need room for one more for each group or set, and twenty on the stack" {
+  items = List.filled_by(70, at => [u8(at); 1 << 18])
+  (n, m) = (items.size, each(2, 70))
+  (omissions, bound) = match each(0..3) {
+    0 => (allbut.each_neighborhood(items, m), n + 3)
+    1 => (allbut.each_group(items, item => Int(item[0]) % m), 2 * m + n * 104 / 100 + 40)
+    else => (allbut.each_set(items, List.filled_by(m, at => [at].list())), 2 * m + 3 * n + 5)
+  }
+
+  expect runs_in((bound + 20) << 18, () => {
+    _ = omissions.combine(items[0], (a, b) => if a[0] > b[0] { a } else { b })
+  })
+}
