@@ -178,6 +178,12 @@ give one result for each omission ignore it.
 - **A smaller set may exist.** Of 5, 5, 2, 2, 2, 2 and 2, "a sum of at most 10" names all the twos.
 - **It may miss a goal that isn't met without all those that may go.** Of 1, 2, 4 and 8, "a sum of
   just 3" finds nothing. If none may go, it finds nothing unless the overall answer meets the goal.
+- **A goal can take quadratic time if leaving out more can spoil it.** That includes a goal with
+  two sides, such as a range or an exact value, and a goal on a mean. Each pass may then put back
+  just one omission. Take 10,000 credits of 1, then 10,000 debits of 1, then two entries of 1,000.
+  "A sum between -1 and 1" rightly names the last two, but takes 50 million tries, or 10 seconds by
+  joining, and doubling the list about quadruples that. With the credits and debits in turn, it
+  takes milliseconds. A goal that leaving out more can never spoil takes at most two passes.
 
 The goal is shown just the answers that the steps try, and the one that step 3 starts from only if
 nothing was put back. If any of your functions fails, the search fails with that failure. What's

@@ -172,6 +172,31 @@ test "each pass may put back just one omission" {
   expect shown == 1 + 20 + List.filled_by(19, pass => 20 - pass).sum()
 }
 
+// Searches for a balanced sum, and returns the number of tries.
+fn tries_to_balance(entries: [Int]) -> Int {
+  with_strays = entries + [1000, 1000]
+  var tries = 0
+  found = allbut.each_item(with_strays).search_combine(
+    0,
+    (a, b) => a + b,
+    (_, sum) => {
+      tries += 1
+      sum.abs() <= 1
+    },
+  )
+
+  expect found?.labels == [entries.size, entries.size + 1].list()
+  tries
+}
+
+test "a goal with two sides takes quadratic time on sorted entries, as in README.md" {
+  half = each(100, 200)
+  expect tries_to_balance(List.filled(half, 1) + List.filled(half, -1))
+    == half * (half + 1) / 2 + 4 * half + 7
+  expect tries_to_balance(List.filled_by(2 * half, at => if at % 2 == 0 { 1 } else { -1 }))
+    == 4 * half + 7
+}
+
 test "a goal that leaving out more can't spoil takes two passes, and a value for each item" {
   scores = List.filled_by(100, at => at % 10)
   var values = 0, shown = 0
