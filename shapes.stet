@@ -93,7 +93,7 @@ internal fn Shape.hold_back(self, stays: [Bool], size: Size) -> List<Bool> {
   claim result == @held(stays, size)
 
   if stays.is_empty() { return [] }
-  held = match self {
+  match self {
     :windows(radius) if radius > 0 => held_windows(radius, stays, size)
     :sets(_) => @held_sets(stays, size)
     :windows(_) | :groups(_, _) => {
@@ -101,9 +101,6 @@ internal fn Shape.hold_back(self, stays: [Bool], size: Size) -> List<Bool> {
       List.filled_by(@count(size), omission => is_staying(stays, omission))
     }
   }
-
-  prove @are_held(held, stays, size)
-  held
 }
 
 // Two windows share an item if either would cover the other's center at twice the radius.
@@ -126,7 +123,6 @@ fn Shape.held_sets(self, stays: [Bool], size: Size) -> List<Bool> {
   claim @are_held(result, stays, size)
 
   are_free = @outside_sets(others(stays, @count(size)), size)
-  prove every at in 0..size { are_free[at] != @has_to_count(stays, size, at) }
   var held = List<Bool>()
   for set in 0..@count(size) {
     invariant held.size == set
