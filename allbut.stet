@@ -578,6 +578,11 @@ pub spec fn Omissions.is_outcome<Item, Label: Copy, Value, State: Copy, Answer: 
   answer_of: fn(take State) -> Answer,
   goal: fn(Answer, Answer) -> Bool,
 ) -> Bool {
+  claim if result and outcome is some(given) {
+    search.meets(given.without, goal, given.overall)
+      and every answer in given.put_back { not search.meets(answer, goal, given.overall) }
+  }
+
   held = @shape.held(@stays, @items.size)
   expected = steps.named(@labels.size, @shape, held, values, empty, step, answer_of, goal)
   found = outcome else return expected is none

@@ -289,8 +289,6 @@ pub fn just_what_has_to_go_is_named(
     Unknown.goal(found.overall, found.without)
       and found.put_back.size == found.labels.size
       and every answer in found.put_back { not Unknown.goal(found.overall, answer) }
-  } by {
-    cases method
   }
 
   search(omissions, empty, method)
