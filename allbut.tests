@@ -1,4 +1,4 @@
-// The other tests are in tests/.
+// A quick check of the module by itself. AGENTS.md says where the other tests are.
 
 // What's done to a light switch. Doing one thing after another is associative, and order matters.
 type Touch = leave | flip | turn_on | turn_off

@@ -2,17 +2,9 @@
 // results with starting over.
 import allbut { Omissions }
 import random
+import /tests/affine { Step, compose, start }
 
 data WrongAnswer { name: Text, label: Int? }
-
-// The function x => scale * x + shift.
-data Step { scale: u64, shift: u64 }
-
-fn compose(first: Step, second: Step) -> Step {
-  Step { scale: first.scale *% second.scale, shift: first.shift *% second.scale +% second.shift }
-}
-
-const start = Step { scale: 3, shift: 7 }
 
 fn start_over(items: [Step], is_omitted: fn(Int) -> Bool) -> Step {
   var composed = start

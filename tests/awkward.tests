@@ -1,7 +1,6 @@
 // Items that would defeat subtraction, or a careless use of the other items.
 import allbut { Omissions }
-
-type Kind = item | neighborhood | group | set
+import ./helpers { Kind, TooLarge }
 
 // Omissions of each kind in which the label `at` leaves out at least the NaN at that position.
 fn around_nan(items: [F64], at: Int, kind: Kind) -> Omissions<F64, Int> {
@@ -40,8 +39,6 @@ test "the items needn't be copyable" {
   expect omissions.combine_by(voucher => voucher.cents, 0, max).without == [20, 5]
   expect omissions.fold_any_order(0, (edit sum, voucher) => sum += voucher.cents).without == [20, 5]
 }
-
-data TooLarge {}
 
 fn multiply(a: Int, b: Int) -> Int { a.checked_mul(b) else fail TooLarge {} }
 

@@ -1,9 +1,7 @@
 import allbut { Omissions }
 import sim
+import ./helpers { Kind, Method, Overdrawn, omissions_of, post }
 import ./search_model
-
-type Kind = item | neighborhood | group | set
-type Method = combine | combine_by | fold_in_order | fold_any_order
 
 data Refused { call: Int }
 
@@ -26,32 +24,15 @@ fn count(edit calls: Int, failing: Int?) -> Int {
   0
 }
 
-fn omissions_of(items: [Int], kind: Kind) -> Omissions<Int, Int> {
-  match kind {
-    :item => allbut.each_item(items)
-    :neighborhood => allbut.each_neighborhood(items, 2)
-    :group => allbut.each_group(items, n => n % 39)
-    :set => allbut.each_set(items, items[..39].map(n => [n, n / 2].list()))
-  }
-}
-
 test "a failure reaches the caller early or late, from any method, for any kind of omission" {
   items = List.filled_by(103, at => at)
-  omissions = omissions_of(items, each(Kind.all))
+  omissions = omissions_of(items, each(Kind.all), radius: 2, count: 39)
   method = each(Method.all)
   calls = run(omissions, method, none)
   for part in 0..=50 {
     call = 1 + (calls - 1) * part / 50
     expect run(omissions, method, call) fails refusal and refusal == Refused { call }
   }
-}
-
-// A balance can't be overdrawn, so whether a fold fails depends on the items and their order.
-data Overdrawn {}
-
-fn post(edit balance: Int, amount: Int) {
-  if balance + amount < 0 { fail Overdrawn {} }
-  balance += amount
 }
 
 // The least that a plain fold has to start with.
@@ -128,7 +109,8 @@ fn run_search(omissions: Omissions<Int, Int>, method: Method, most: Int, failing
 
 test "a failure of any function, in any step of a search, reaches the caller" {
   items = List.filled_by(41, at => at)
-  (omissions, method, most) = (omissions_of(items, each(Kind.all)), each(Method.all), each(-1, 30))
+  (omissions, method, most) =
+    (omissions_of(items, each(Kind.all), radius: 2, count: 39), each(Method.all), each(-1, 30))
   for function, calls in run_search(omissions, method, most, [0; 3]) {
     if calls == 0 { continue }
     for part in 0..=20 {
@@ -143,7 +125,7 @@ test "a failure of any function, in any step of a search, reaches the caller" {
 
 test "the test of who has to stay is asked once for each label, and its failure reaches the caller" {
   items = List.filled_by(41, at => 40 - at)
-  omissions = omissions_of(items, each(Kind.all))
+  omissions = omissions_of(items, each(Kind.all), radius: 2, count: 39)
   var asked = List<Int>()
   some_stay = omissions.must_stay(label => {
     asked.push(label)

@@ -1,4 +1,5 @@
 import allbut
+import ./helpers { Overdrawn, post }
 import ./model
 
 fn append(edit text: Text, item: Text) { text.add(item) }
@@ -59,13 +60,6 @@ test "prefixes are shared, whatever order the omissions come in" {
 
   // That's one pass for the overall answer, one for the prefixes, and each item's suffix.
   expect adds <= 100 + 100 + 100 * 99 / 2
-}
-
-data Overdrawn {}
-
-fn post(edit balance: Int, amount: Int) {
-  if balance + amount < 0 { fail Overdrawn {} }
-  balance += amount
 }
 
 test "a failure in one omission fails the whole call" {

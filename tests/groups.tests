@@ -1,7 +1,6 @@
 import allbut
+import ./helpers { Batch }
 import ./model
-
-data Batch { supplier: Text, score: Int }
 
 test "the supplier that drags down the worst score is found by name" {
   batches = [

@@ -2,45 +2,29 @@
 // here have such a bulk that the memory which a call uses counts them.
 import allbut { Omissions }
 import sim
-import tasks
+import ./helpers { UpperLimit, runs_in }
 
 data Value { bulk: List<u8> = [], count: Int }
-type Method = combine | combine_by | search_combine | search_combine_by
+type JoiningCall = combine | combine_by | search_combine | search_combine_by
 
-// Runs a method, and returns the number of answers that it showed the goal with no item in them.
+// Makes a call, and returns the number of answers that it showed the goal with no item in them.
 fn run(
   omissions: Omissions<Value, Int>,
-  method: Method,
+  call: JoiningCall,
   empty: Value,
   join: fn(Value, Value) -> Value,
   most: Int,
 ) -> Int {
-  var bare = 0
-  match method {
+  var goal = UpperLimit { most }
+  match call {
     :combine => _ = omissions.combine(empty, join)
     :combine_by => _ = omissions.combine_by(value => copy value, empty, join)
-    :search_combine =>
-      _ = omissions.search_combine(empty, join, (_, a) => is_low(edit bare, a, most))
-    :search_combine_by => _ = omissions.search_combine_by(
-      value => copy value,
-      empty,
-      join,
-      (_, a) => is_low(edit bare, a, most),
-    )
+    :search_combine => _ = omissions.search_combine(empty, join, (_, a) => goal.is_met(a.count))
+    :search_combine_by => _ =
+      omissions.search_combine_by(value => copy value, empty, join, (_, a) => goal.is_met(a.count))
   }
 
-  bare
-}
-
-fn is_low(edit bare: Int, answer: Value, most: Int) -> Bool {
-  if answer.count == 0 { bare += 1 }
-  answer.count <= most
-}
-
-fn runs_in(bytes: Int, work: concurrent fn()) -> Bool {
-  limits = tasks.Limits { memory: bytes }
-  tasks.isolated(limits, work) catch tasks.StopReport { reason: :memory, .. } { return false }
-  true
+  goal.zeros
 }
 
 fn groups_by_position(items: [Value], key_of: fn(Int) -> Int) -> Omissions<Value, Int> {
@@ -62,10 +46,10 @@ fn holds_few_empties(omissions: Omissions<Value, Int>) {
   (small, large) = (Value { count: 0 }, Value { bulk: List.filled(empty_bytes, u8(1)), count: 0 })
   bare_singly = omissions.combine(small, shrink).without.count(answer => answer.count == 0)
   most = Sim.below(omissions.items.size + 2) - 1
-  for method in Method.all {
-    copies = 2 + max(bare_singly, run(omissions, method, small, shrink, most))
+  for call in JoiningCall.all {
+    copies = 2 + max(bare_singly, run(omissions, call, small, shrink, most))
     expect runs_in(copies * empty_bytes + empty_bytes / 2, () => {
-      _ = run(omissions, method, large, shrink, most)
+      _ = run(omissions, call, large, shrink, most)
     })
   }
 }
@@ -119,8 +103,8 @@ fn keep_large(a: Value, b: Value) -> Value { Value { bulk: a.bulk, count: a.coun
 fn holds_at_most(omissions: Omissions<Value, Int>, plain: Int, by_value: Int) {
   (n, m) = (omissions.items.size, omissions.labels.size)
   searching = max(plain, 2 * n + m + u64(n - 1).bit_width() + 5)
-  method = each(Method.all)
-  bound = match method {
+  call = each(JoiningCall.all)
+  bound = match call {
     :combine => plain
     :combine_by => by_value
     :search_combine => searching
@@ -130,7 +114,7 @@ fn holds_at_most(omissions: Omissions<Value, Int>, plain: Int, by_value: Int) {
   // The rest is for the lists that the values are in, and for positions.
   room = bound * value_bytes + value_bytes / 2 + 256 * (n + m)
   empty = Value { ..omissions.items[0], count: 0 }
-  expect runs_in(room, () => { _ = run(omissions, method, empty, keep_large, n / 3) })
+  expect runs_in(room, () => { _ = run(omissions, call, empty, keep_large, n / 3) })
 }
 
 fn each_large_list() -> List<Value> {

@@ -1,4 +1,5 @@
 import allbut
+import ./helpers { TooLarge }
 import ./model
 
 test "a product needs no division, so a zero is no trouble" {
@@ -48,8 +49,6 @@ test "combining takes at most three joins for each item" {
 
   expect joins <= 3000
 }
-
-data TooLarge {}
 
 fn checked_sum(a: Int, b: Int) -> Int { a.checked_add(b) else fail TooLarge {} }
 

@@ -2,13 +2,7 @@
 // package to work in blocks and rows.
 import allbut { Omissions }
 import sim
-
-// The function x => scale * x + shift. Composing these is associative, and depends on their order.
-data Step { scale: u64, shift: u64 }
-
-fn compose(first: Step, second: Step) -> Step {
-  Step { scale: first.scale *% second.scale, shift: first.shift *% second.scale +% second.shift }
-}
+import ./affine { Step, compose, start }
 
 fn steps(count: Size) -> List<Step> {
   List.filled_by(count, at => {
@@ -16,8 +10,6 @@ fn steps(count: Size) -> List<Step> {
     Step { scale: noise | 1, shift: u64(at) }
   })
 }
-
-const start = Step { scale: 3, shift: 7 }
 
 // Returns the remaining steps composed in order, and the sum of their scales.
 fn start_over(items: [Step], is_omitted: fn(Int) -> Bool) -> (Step, u64) {

@@ -2,6 +2,7 @@
 // items together in another way would give another.
 import allbut { Found, Omissions }
 import sim
+import ./helpers { Kind, Method }
 
 test "regrouping eight tenths doesn't make them 0.8" {
   tenths = List.filled(8, 0.1)
@@ -23,8 +24,6 @@ test "reordering three floats doesn't make them 0.6" {
   expect omissions.fold_any_order(0.0, add_float).overall == 0.6000000000000001
   expect omissions.search_fold_any_order(0.0, add_float, (_, sum) => 0.55 <= sum <= 0.6) is none
 }
-
-type Method = combine | combine_by | fold_in_order | fold_any_order
 
 // Each answer that's made has a new stamp, so the overall answer can't be made again.
 data Answer { count: Int, stamp: Int = 0 }
@@ -57,7 +56,6 @@ fn search(
   }
 }
 
-type Kind = item | neighborhood | group | set
 type Count = Int where 0 <= it <= 8
 
 // Many of the sets are empty, so that some can be out while no item is.

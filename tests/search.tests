@@ -1,5 +1,6 @@
 // Worked examples of the search.
 import allbut { Found }
+import ./helpers { Hours, tied_batches }
 
 test "flows that have to go together are found in order" {
   flows = allbut.each_item([8, -5, 6, 7, -4, 9])
@@ -65,12 +66,8 @@ test "the mean of no scores isn't asked for, if the steps don't need it" {
     == Found<Int, Int> { overall: 75, labels: [], without: 75, put_back: [] }
 }
 
-data Batch { supplier: Text, score: Int }
-
 test "two suppliers that tie are named together, though neither is influential" {
-  batches = [("Birch", 90), ("Alder", 40), ("Cedar", 75), ("Alder", 55), ("Dale", 40)].map(
-    ((supplier, score)) => Batch { supplier, score }
-  )
+  batches = tied_batches()
   suppliers = allbut.each_group(batches, batch => batch.supplier)
   expect suppliers.combine_by(batch => batch.score, 100, min).influential().is_empty()
   expect suppliers.search_combine_by(
@@ -80,8 +77,6 @@ test "two suppliers that tie are named together, though neither is influential" 
     (overall, worst) => worst != overall,
   ) == Found<Text, Int> { overall: 40, labels: ["Alder", "Dale"], without: 75, put_back: [40, 40] }
 }
-
-type Hours = (Int, Int)
 
 fn find_time(guests: [Hours], length: Int) -> Found<Int, Hours>? {
   allbut.each_item(guests).search_combine(

@@ -1,12 +1,9 @@
 // Worked examples of searches in which some omissions have to stay.
 import allbut { Found }
-
-data Batch { supplier: Text, score: Int }
+import ./helpers { Hours, tied_batches }
 
 fn raise_worst(under_contract: Str) -> Found<Text, Int>? {
-  batches = [("Birch", 90), ("Alder", 40), ("Cedar", 75), ("Alder", 55), ("Dale", 40)].map(
-    ((supplier, score)) => Batch { supplier, score }
-  )
+  batches = tied_batches()
   allbut
     .each_group(batches, batch => batch.supplier)
     .must_stay(supplier => supplier == under_contract)
@@ -18,8 +15,6 @@ test "suppliers that tie are only named if they may both go" {
     == Found<Text, Int> { overall: 40, labels: ["Alder", "Dale"], without: 75, put_back: [40, 40] }
   expect raise_worst("Dale") is none
 }
-
-type Hours = (Int, Int)
 
 fn intersect(a: Hours, b: Hours) -> Hours { (max(a.0, b.0), min(a.1, b.1)) }
 
