@@ -1,28 +1,26 @@
-// Compares each search with the model. The items are their own positions, and an answer lists
+// Compares each search with the model. Each item lists just its own position, and an answer lists
 // those that were used, after the empty value's -1.
 import allbut { Found, Omissions }
 import sim
+import ./helpers { Method }
 import ./search_model
-
-// `search_combine_by` passes its values to `search_combine`, so it stands for both.
-type Method = combine_by | fold_in_order | fold_any_order
 
 const empty: List<Int> = [-1]
 
+fn items_of(size: Size) -> List<List<Int>> { List.filled_by(size, at => [at].list()) }
+
+fn add(edit used: List<Int>, item: List<Int>) { used.extend(item) }
+
 fn search(
-  omissions: Omissions<Int, Int>,
+  omissions: Omissions<List<Int>, Int>,
   method: Method,
   goal: fn(List<Int>, List<Int>) -> Bool,
 ) -> Found<Int, List<Int>>? {
   match method {
-    :combine_by => omissions.search_combine_by(at => [at].list(), empty, (a, b) => a + b, goal)
-    :fold_in_order => omissions.search_fold_in_order(empty, (edit used, at) => used.push(at), goal)
-    :fold_any_order => omissions.search_fold_any_order(
-      empty,
-      (edit used, at) => used.push(at),
-      goal,
-      used => used.sorted(),
-    )
+    :combine => omissions.search_combine(empty, (a, b) => a + b, goal)
+    :combine_by => omissions.search_combine_by(item => copy item, empty, (a, b) => a + b, goal)
+    :fold_in_order => omissions.search_fold_in_order(empty, add, goal)
+    :fold_any_order => omissions.search_fold_any_order(empty, add, goal, used => used.sorted())
   }
 }
 
@@ -38,7 +36,7 @@ fn Goal.is_met(self, overall: [Int], answer: [Int]) -> Bool {
 
 // Tries saying nothing, and then that none, a few, about half or all of them have to stay. Last, it
 // says so of one at a time, since a few neighborhoods can hold back all the others.
-fn compare(omissions: Omissions<Int, Int>, omits: fn(label: Int, at: Int) -> Bool) {
+fn compare(omissions: Omissions<List<Int>, Int>, omits: fn(label: Int, at: Int) -> Bool) {
   compare_staying(omissions, [], omits)
   for eighths in [0, 1, 4, 8] {
     staying = omissions.labels.filter(_ => Sim.below(8) < eighths)
@@ -56,7 +54,7 @@ fn compare(omissions: Omissions<Int, Int>, omits: fn(label: Int, at: Int) -> Boo
 }
 
 fn compare_staying(
-  omissions: Omissions<Int, Int>,
+  omissions: Omissions<List<Int>, Int>,
   staying: [Int],
   omits: fn(label: Int, at: Int) -> Bool,
 ) {
@@ -82,7 +80,8 @@ fn compare_staying(
     put_back: out.map(back => answer_without(omissions, out.filter(other => other != back), omits)),
   })
 
-  have_to_count = omissions.items.filter(at => staying.any(label => omits(label, at)))
+  have_to_count =
+    List.filled_by(size, at => at).filter(at => staying.any(label => omits(label, at)))
   for method in Method.all {
     var shown = List<List<Int>>()
     found = search(omissions, method, (first, answer) => {
@@ -98,7 +97,7 @@ fn compare_staying(
 }
 
 fn answer_without(
-  omissions: Omissions<Int, Int>,
+  omissions: Omissions<List<Int>, Int>,
   out: [Int],
   omits: fn(label: Int, at: Int) -> Bool,
 ) -> List<Int> {
@@ -110,22 +109,22 @@ fn answer_without(
 type Count = Int where 0 <= it <= 40
 
 test "a search of single items follows the steps" (size: Count) {
-  compare(allbut.each_item(List.filled_by(size, at => at)), (label, at) => at == label)
+  compare(allbut.each_item(items_of(size)), (label, at) => at == label)
 }
 
 test "a search of neighborhoods follows the steps" (size: Count) {
-  (items, radius) = (List.filled_by(size, at => at), each(1, 2, 7, Int.max_value()))
+  (items, radius) = (items_of(size), each(1, 2, 7, Int.max_value()))
   compare(allbut.each_neighborhood(items, radius), (center, at) => (at - center).abs() <= radius)
 }
 
 test "a search of groups follows the steps" (size: Count, count: Count) {
-  items = List.filled_by(size, at => at)
+  items = items_of(size)
   keys = items.map(_ => 100 + Sim.below(count + 1))
-  compare(allbut.each_group(items, at => keys[at]), (key, at) => keys[at] == key)
+  compare(allbut.each_group(items, item => keys[item[0]]), (key, at) => keys[at] == key)
 }
 
 test "a search of sets follows the steps" (size: Count, count: Count) {
-  items = List.filled_by(size, at => at)
+  items = items_of(size)
   sets =
     List.filled_by(count, _ => List.filled_by(Sim.below(min(size, 6) + 1), _ => Sim.below(size)))
   compare(allbut.each_set(items, sets), (number, at) => sets[number].has(at))
