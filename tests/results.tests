@@ -38,3 +38,13 @@ test "a long list's influential items are found, whether they're few, many or in
   expect allbut.each_item(numbers).combine(0, (a, b) => a + b).influential()
     == List.filled_by(size, at => at).filter(at => numbers[at] != 0)
 }
+
+data TooLow { result: Int }
+
+test "a failure of the test for a change reaches the caller" {
+  results = allbut.each_item([3, 9, 4]).combine(0, max)
+  expect results.influential_by((overall, without) => {
+    if without < 5 { fail TooLow { result: without } }
+    without != overall
+  }) fails TooLow { result: 4 }
+}
