@@ -87,29 +87,6 @@ fn ask<State: Copy, Answer>(state: State, answer_of: fn(take State) -> Answer) -
   answer_of(state)
 }
 
-// The same, for a function that's also given the omission's number.
-pub spec fn is_answer_for<State: Copy, Answer>(
-  answer: Answer,
-  omission: Int,
-  state: State,
-  answer_for: fn(Size, take State) -> Answer,
-) -> Bool {
-  number = Size.of(omission) else return false
-  if ask_for(number, state, answer_for) returns _ {
-    identical(answer, ask_for(number, state, answer_for))
-  } else {
-    false
-  }
-}
-
-fn ask_for<State: Copy, Answer>(
-  omission: Size,
-  state: State,
-  answer_for: fn(Size, take State) -> Answer,
-) -> Answer {
-  answer_for(omission, state)
-}
-
 // Whether a function returns this value for this item. It's false if that call would panic.
 pub spec fn gives<Item, Value>(value_of: fn(Item) -> Value, item: Item, value: Value) -> Bool {
   if apply(value_of, item) returns _ { identical(value, apply(value_of, item)) } else { false }

@@ -8,9 +8,8 @@ import ./folding {
 }
 import ./positions { picked, remaining_from, state_without }
 import ./rows { have_added }
-import ./scattered { are_answers_for, are_joins }
-import ./sets { Sets }
-import ./totals { have_chunk }
+import ./sets { Sets, are_answers }
+import ./totals { are_joins, have_chunk }
 
 const block_size = 32
 const max_chunk_size = 512 * block_size
@@ -65,7 +64,7 @@ internal fn combine<Item, Value: Copy + Owned, E>(
 
     end = min(start + chunk_size, items.size)
     sweep.join_chunk(items[start..], numbers[start..end], value_of, empty, join, members, start)
-    proof scattered.fold_by_chunks(
+    proof totals.fold_by_chunks(
       empty,
       items[..start].map(value_of),
       items[start..end].map(value_of),
@@ -434,7 +433,7 @@ internal fn fold_any_order<Item, State: Copy, Answer: Copy + Owned, E>(
   proved require members.divide(items.size)
   claim if succeeds { result.size == members.count() }
   claim if succeeds and ignores_order(add) {
-    are_answers_for(result, items, members, empty, add, answer_for)
+    are_answers(result, items, members, empty, add, answer_for)
   }
 
   if members.count() == 0 { return [] }
@@ -456,7 +455,7 @@ internal fn fold_any_order<Item, State: Copy, Answer: Copy + Owned, E>(
 
     invariant are_ends(ends, without.size, members.count())
     invariant if ignores_order(add) {
-      are_answers_for(without, items, members, empty, add, answer_for)
+      are_answers(without, items, members, empty, add, answer_for)
         and are_waiting(states, ends, without.size, ends.size, [], items, members, empty, add)
     }
 

@@ -3,14 +3,13 @@
 part proofs/scattered
 
 import ./folding {
-  add_all, added, after_adding, always_returns, folded, ignores_order, is_answer, is_answer_for,
-  is_associative,
+  add_all, added, after_adding, always_returns, folded, ignores_order, is_answer, is_associative,
 }
 import ./positions { are_within, is_rising, remaining, remaining_from, state_without }
 import ./rows
 import ./runs { Runs }
-import ./sets { Sets }
-import ./totals
+import ./sets { Sets, are_answers }
+import ./totals { are_joins }
 
 // Returns the join of all the values, and the join without each set.
 internal fn combine<Value: Copy + Owned, E>(
@@ -33,7 +32,7 @@ internal fn combine<Value: Copy + Owned, E>(
     decreases values.size - sweep.done
 
     chunk = values[sweep.done..].first_items(chunk_size(omitted))
-    proof fold_by_chunks(empty, values[..sweep.done], chunk, omitted, join)
+    proof totals.fold_by_chunks(empty, values[..sweep.done], chunk, omitted, join)
     sweep.join_chunk(chunk, omitted, empty, join)
   }
 
@@ -66,7 +65,7 @@ internal fn combine_by<Item, Value: Copy + Owned, E>(
     decreases items.size - sweep.done
 
     chunk = items[sweep.done..].first_items(chunk_size(omitted)).map(value_of)
-    proof fold_by_chunks(empty, items[..sweep.done].map(value_of), chunk, omitted, join)
+    proof totals.fold_by_chunks(empty, items[..sweep.done].map(value_of), chunk, omitted, join)
     sweep.join_chunk(chunk, omitted, empty, join)
   }
 
@@ -207,7 +206,9 @@ internal fn fold_in_order<Item, State: Copy, Answer: Copy + Owned, E>(
   proved require omitted.are_valid(items.size)
   spec has_overall = is_answer(overall, after_adding(empty, items, add), answer_of)
   claim if succeeds { result.size == omitted.count() }
-  claim if succeeds and has_overall { are_answers(result, items, omitted, empty, add, answer_of) }
+  claim if succeeds and has_overall {
+    are_answers(result, items, omitted, empty, add, (_, made) => answer_of(made))
+  }
 
   // An empty set starts nowhere, so it keeps the overall answer.
   proof positions.run_remains(items, [], 0, 0, items.size)
@@ -504,7 +505,7 @@ internal fn fold_any_order<Item, State: Copy, Answer: Copy + Owned, E>(
   proved require omitted.are_valid(items.size)
   claim if succeeds { result.size == omitted.count() }
   claim if succeeds and ignores_order(add) {
-    are_answers_for(result, items, omitted, empty, add, answer_for)
+    are_answers(result, items, omitted, empty, add, answer_for)
   }
 
   if omitted.count() == 0 { return [] }
@@ -549,11 +550,9 @@ fn halve<Item, State: Copy, Answer: Copy + Owned, E>(
   decreases count
   spec was_right = ignores_order(add)
     and identical(old state, state_without(missing, items, empty, add))
-    and are_answers_for(old without, items, omitted, empty, add, answer_for)
+    and are_answers(old without, items, omitted, empty, add, answer_for)
   claim if succeeds { without.size == old without.size + count }
-  claim if succeeds and was_right {
-    are_answers_for(without, items, omitted, empty, add, answer_for)
-  }
+  claim if succeeds and was_right { are_answers(without, items, omitted, empty, add, answer_for) }
 
   mark_omitted(edit marks, missing, omitted, without.size, without.size + count)
   marked = add_unmarked(edit state, items, missing, marks, add, empty)
@@ -624,53 +623,4 @@ inline fn add_unmarked<State: Copy, Item, E>(
   }
 
   marked
-}
-
-// Whether these are the join of all the values, and the join without each set.
-pub spec fn are_joins<Value: Copy>(
-  overall: Value,
-  without: [Value],
-  values: [Value],
-  omitted: Sets,
-  empty: Value,
-  join: fn(Value, Value) -> Value,
-) -> Bool {
-  identical(overall, folded(empty, values, join))
-    and without.size == omitted.count()
-    and every number, value in without {
-      identical(value, folded(empty, remaining(values, omitted.set(number)), join))
-    }
-}
-
-// Whether these are the right answers for the first sets.
-pub spec fn are_answers<Item, State: Copy, Answer>(
-  answers: [Answer],
-  items: [Item],
-  omitted: Sets,
-  empty: State,
-  add: fn(edit State, Item),
-  answer_of: fn(take State) -> Answer,
-) -> Bool {
-  every number, answer in answers {
-    is_answer(answer, after_adding(empty, remaining(items, omitted.set(number)), add), answer_of)
-  }
-}
-
-// The same, for a function that's told which omission it's answering.
-pub spec fn are_answers_for<Item, State: Copy, Answer>(
-  answers: [Answer],
-  items: [Item],
-  omitted: Sets,
-  empty: State,
-  add: fn(edit State, Item),
-  answer_for: fn(Size, take State) -> Answer,
-) -> Bool {
-  every number, answer in answers {
-    is_answer_for(
-      answer,
-      number,
-      after_adding(empty, remaining(items, omitted.set(number)), add),
-      answer_for,
-    )
-  }
 }

@@ -4,6 +4,7 @@
 part proofs/sets
 
 import parallel
+import ./folding
 import ./positions { are_within, has_each_once, is_ascending, is_sorting }
 
 // The sets' members lie end to end in one list, each in a slot. A set has the slots from its own
@@ -389,5 +390,20 @@ pub spec fn Sets.slots(self) -> [Int] {
   match @members {
     :narrow(members) => members
     :wide(members) => members
+  }
+}
+
+// Whether these are the answers that plain folds give without each of the first sets.
+pub spec fn are_answers<Item, State: Copy, Answer>(
+  answers: [Answer],
+  items: [Item],
+  omitted: Sets,
+  empty: State,
+  add: fn(edit State, Item),
+  answer_for: fn(Size, take State) -> Answer,
+) -> Bool {
+  answers.size <= omitted.count() and every number, answer in answers {
+    state = positions.state_without(omitted.set(number), items, empty, add)
+    folding.is_answer(answer, state, made => answer_for(number, made))
   }
 }

@@ -1,3 +1,5 @@
+// What the joining of groups shares with the joining of sets.
+//
 // A total is the join so far for one group or set. It's none until something is joined onto it, and
 // is read as `total else empty`, since the empty value may be too large to copy for each of them.
 
@@ -43,6 +45,52 @@ pub spec fn have_chunk<Value: Copy>(
     identical(
       total else empty,
       folded(before[number] else empty, remaining_from(chunk, omitted.set(number), start), join),
+    )
+  }
+}
+
+// Whether these are the join of all the values, and the join without each set.
+pub spec fn are_joins<Value: Copy>(
+  overall: Value,
+  without: [Value],
+  values: [Value],
+  omitted: Sets,
+  empty: Value,
+  join: fn(Value, Value) -> Value,
+) -> Bool {
+  identical(overall, folded(empty, values, join))
+    and without.size == omitted.count()
+    and every number, value in without {
+      identical(value, folded(empty, remaining(values, omitted.set(number)), join))
+    }
+}
+
+// A total can go on from one chunk to the next.
+pub proof fn fold_by_chunks<Value: Copy>(
+  empty: Value,
+  done: [Value],
+  chunk: [Value],
+  omitted: Sets,
+  join: fn(Value, Value) -> Value,
+) {
+  claim identical(folded(empty, done + chunk, join), folded(folded(empty, done, join), chunk, join))
+  claim every number in 0..omitted.count() + 1 {
+    set = omitted.set(number)
+    identical(
+      folded(empty, remaining(done + chunk, set), join),
+      folded(
+        folded(empty, remaining(done, set), join),
+        remaining_from(chunk, set, done.size),
+        join,
+      ),
+    )
+  } by {
+    positions.remains_in_parts(done, chunk, omitted.set(number))
+    folding.fold_in_parts(
+      empty,
+      remaining(done, omitted.set(number)),
+      remaining_from(chunk, omitted.set(number), done.size),
+      join,
     )
   }
 }

@@ -3,9 +3,7 @@
 
 part proofs/windows
 
-import ./folding {
-  add_all, added, after_adding, folded, ignores_order, is_answer, is_answer_for, is_associative,
-}
+import ./folding { add_all, added, after_adding, folded, ignores_order, is_answer, is_associative }
 import ./rows
 
 // The items outside one window.
@@ -133,7 +131,9 @@ internal fn fold_in_order<Item, State: Copy, Answer: Copy + Owned, E>(
   answer_of: fn(take State) -> Answer fails E,
 ) -> List<Answer> fails E {
   claim if succeeds { result.size == items.size }
-  claim if succeeds { are_answers(result, items, radius, empty, add, answer_of) }
+  claim if succeeds {
+    are_answers(result, items, radius, empty, add, (_, made) => answer_of(made))
+  }
 
   var prefix = copy empty, without = List<Answer>()
   without.reserve_exact(items.size)
@@ -218,7 +218,9 @@ fn fold_rows<lanes, Item, State: Copy, Answer: Copy + Owned, E>(
     proof finish_row(started, row, first, items, together, radius, empty, add)
     for lane, state in take row {
       invariant without.size == first + lane
-      invariant if was_right { are_answers(without, items, radius, empty, add, answer_of) }
+      invariant if was_right {
+        are_answers(without, items, radius, empty, add, (_, made) => answer_of(made))
+      }
 
       without.push(answer_of(state))
     }
@@ -237,7 +239,7 @@ internal fn fold_any_order<Item, State: Copy, Answer: Copy + Owned, E>(
   claim if succeeds { identical(result.0, after_adding(empty, items, add)) }
 
   claim if succeeds and ignores_order(add) {
-    are_answers_for(result.1, items, radius, empty, add, answer_for)
+    are_answers(result.1, items, radius, empty, add, answer_for)
   }
 
   // The rightmost half's state has just a prefix, so in the end it gives the overall answer too.
@@ -246,9 +248,7 @@ internal fn fold_any_order<Item, State: Copy, Answer: Copy + Owned, E>(
   while from < items.size {
     invariant without.size == from and from <= items.size
     invariant identical(prefix, after_adding(empty, items[..window_start(from, radius)], add))
-    invariant if ignores_order(add) {
-      are_answers_for(without, items, radius, empty, add, answer_for)
-    }
+    invariant if ignores_order(add) { are_answers(without, items, radius, empty, add, answer_for) }
 
     middle = max((from + items.size) / 2, from + 1)
     proof folding.add_in_parts(
@@ -289,11 +289,9 @@ fn halve<Item, State: Copy, Answer: Copy + Owned, E>(
   spec was_right = ignores_order(add)
     and identical(old state, after_adding(empty, uncovered, add))
     and (old without).size == from
-    and are_answers_for(old without, items, radius, empty, add, answer_for)
+    and are_answers(old without, items, radius, empty, add, answer_for)
   claim if succeeds { without.size == (old without).size + to - from }
-  claim if succeeds and was_right {
-    are_answers_for(without, items, radius, empty, add, answer_for)
-  }
+  claim if succeeds and was_right { are_answers(without, items, radius, empty, add, answer_for) }
 
   if to - from == 1 {
     without.push(answer_for(without.size, state))
@@ -329,28 +327,10 @@ pub spec fn are_answers<Item, State: Copy, Answer>(
   radius: Size,
   empty: State,
   add: fn(edit State, Item),
-  answer_of: fn(take State) -> Answer,
-) -> Bool {
-  answers.size <= items.size and every center, answer in answers {
-    is_answer(answer, after_adding(empty, remaining(items, center, radius), add), answer_of)
-  }
-}
-
-// The same, for a function that's told which omission it's answering.
-pub spec fn are_answers_for<Item, State: Copy, Answer>(
-  answers: [Answer],
-  items: [Item],
-  radius: Size,
-  empty: State,
-  add: fn(edit State, Item),
   answer_for: fn(Size, take State) -> Answer,
 ) -> Bool {
-  answers.size <= items.size and every center, answer in answers {
-    is_answer_for(
-      answer,
-      center,
-      after_adding(empty, remaining(items, center, radius), add),
-      answer_for,
-    )
+  answers.size <= min(items.size, 1 << 56) and every center, answer in answers {
+    state = after_adding(empty, remaining(items, center, radius), add)
+    is_answer(answer, state, made => answer_for(center, made))
   }
 }

@@ -13,35 +13,6 @@ spec fn Sweep.is_of(
     and totals.are_of(@without, values, omitted, empty, join)
 }
 
-pub proof fn fold_by_chunks<Value: Copy>(
-  empty: Value,
-  done: [Value],
-  chunk: [Value],
-  omitted: Sets,
-  join: fn(Value, Value) -> Value,
-) {
-  claim identical(folded(empty, done + chunk, join), folded(folded(empty, done, join), chunk, join))
-  claim every number in 0..omitted.count() + 1 {
-    set = omitted.set(number)
-    identical(
-      folded(empty, remaining(done + chunk, set), join),
-      folded(
-        folded(empty, remaining(done, set), join),
-        remaining_from(chunk, set, done.size),
-        join,
-      ),
-    )
-  } by {
-    positions.remains_in_parts(done, chunk, omitted.set(number))
-    folding.fold_in_parts(
-      empty,
-      remaining(done, omitted.set(number)),
-      remaining_from(chunk, omitted.set(number), done.size),
-      join,
-    )
-  }
-}
-
 // Whether each entry is a set's first position and its number, in order of position.
 spec fn is_by_start(order: [(Size, Size)], omitted: Sets) -> Bool {
   (every entry in order { omitted.set(entry.1).first() == entry.0 })

@@ -12,7 +12,7 @@ spec fn is_partway<Item, State: Copy, Answer>(
   add: fn(edit State, Item),
   answer_of: fn(take State) -> Answer,
 ) -> Bool {
-  are_answers(answers, items, radius, empty, add, answer_of)
+  are_answers(answers, items, radius, empty, add, (_, made) => answer_of(made))
     and identical(prefix, after_adding(empty, items[..max(answers.size - radius, 0)], add))
 }
 
