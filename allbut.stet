@@ -16,7 +16,9 @@ import ./folding { added, fold, folded, ignores_order, is_answer, is_associative
 import ./grouped
 import ./groups { Groups }
 import ./positions
-import ./scattered
+import ./fold_sets
+import ./halve_sets
+import ./join_sets
 import ./search { Named }
 import ./sets
 import ./shapes { Shape, is_staying }
@@ -171,7 +173,7 @@ pub fn Omissions.combine<Item: Copy + Owned, Label: Copy, E>(
     :groups(members, some(numbers)) => {
       grouped.combine(@items, members, numbers, item => item, empty, join)
     }
-    :groups(omitted, _) | :sets(omitted) => scattered.combine(@items, omitted, empty, join)
+    :groups(omitted, _) | :sets(omitted) => join_sets.combine(@items, omitted, empty, join)
   }
 
   Results { overall, labels: @labels, without }
@@ -195,7 +197,7 @@ pub fn Omissions.combine_by<Item, Label: Copy, Value: Copy + Owned, E>(
       grouped.combine(@items, members, numbers, value_of, empty, join)
     }
     :groups(omitted, _) | :sets(omitted) =>
-      scattered.combine_by(@items, omitted, value_of, empty, join)
+      join_sets.combine_by(@items, omitted, value_of, empty, join)
   }
 
   Results { overall, labels: @labels, without }
@@ -220,7 +222,7 @@ pub fn Omissions.fold_in_order<Item, Label: Copy, State: Copy, Answer: Copy + Ow
   without = match @shape {
     :windows(radius) => windows.fold_in_order(@items, radius, empty, add, answer_of)
     :groups(omitted, _) | :sets(omitted) =>
-      scattered.fold_in_order(@items, omitted, empty, add, answer_of, overall)
+      fold_sets.fold_in_order(@items, omitted, empty, add, answer_of, overall)
   }
 
   Results { overall, labels: @labels, without }
@@ -254,7 +256,7 @@ pub fn Omissions.fold_any_order<Item, Label: Copy, State: Copy, Answer: Copy + O
     )
     :sets(omitted) => (
       answer_of(fold(@items, empty, add)),
-      scattered.fold_any_order(@items, omitted, empty, add, (_, state) => answer_of(state)),
+      halve_sets.fold_any_order(@items, omitted, empty, add, (_, state) => answer_of(state)),
     )
   }
 
@@ -456,7 +458,7 @@ fn Omissions.fold_singly<Item, Label: Copy, State: Copy, Answer: Copy + Owned, E
   match @shape {
     :windows(radius) => windows.fold_any_order(@items, radius, empty, add, answer_for).1
     :groups(members, _) => grouped.fold_any_order(@items, members, empty, add, answer_for)
-    :sets(omitted) => scattered.fold_any_order(@items, omitted, empty, add, answer_for)
+    :sets(omitted) => halve_sets.fold_any_order(@items, omitted, empty, add, answer_for)
   }
 }
 

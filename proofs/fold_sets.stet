@@ -1,17 +1,6 @@
-// Lemmas for scattered.stet, and the definitions that only its helpers' proofs use.
+// Lemmas for fold_sets.stet, and the definitions that only its helpers' proofs use.
 
-part of scattered
-
-spec fn Sweep.is_of(
-  self,
-  values: [Value],
-  omitted: Sets,
-  empty: Value,
-  join: fn(Value, Value) -> Value,
-) -> Bool {
-  identical(@overall else empty, folded(empty, values, join))
-    and totals.are_of(@without, values, omitted, empty, join)
-}
+part of fold_sets
 
 // Whether each entry is a set's first position and its number, in order of position.
 spec fn is_by_start(order: [(Size, Size)], omitted: Sets) -> Bool {
@@ -154,13 +143,4 @@ proof fn lane_gets_the_rest<Item>(items: [Item], set: [Int], skips: [u32], start
   }
 
   if items.size <= set[0] { positions.run_remains(items, set, 0, 0, items.size) }
-}
-
-// Whether `kept` has just those of the positions that are marked, still in order.
-spec fn are_marked(kept: [Int], given: [Int], marks: [Bool]) -> Bool {
-  is_rising(kept)
-    and (every at in kept { given.has(at) and marks.get(at) == true })
-    and every at in given {
-      if marks.get(at) == true { kept.has(at) }
-    }
 }
