@@ -13,7 +13,8 @@ part proofs/allbut
 
 import ./changes
 import ./folding { added, fold, folded, ignores_order, is_answer, is_associative }
-import ./grouped
+import ./halve_groups
+import ./join_groups
 import ./groups { Groups }
 import ./positions
 import ./fold_sets
@@ -171,7 +172,7 @@ pub fn Omissions.combine<Item: Copy + Owned, Label: Copy, E>(
   (overall, without) = match @shape {
     :windows(radius) => windows.combine(@items, radius, empty, join)
     :groups(members, some(numbers)) => {
-      grouped.combine(@items, members, numbers, item => item, empty, join)
+      join_groups.combine(@items, members, numbers, item => item, empty, join)
     }
     :groups(omitted, _) | :sets(omitted) => join_sets.combine(@items, omitted, empty, join)
   }
@@ -194,7 +195,7 @@ pub fn Omissions.combine_by<Item, Label: Copy, Value: Copy + Owned, E>(
   (overall, without) = match @shape {
     :windows(radius) => windows.combine(@items.map(value_of), radius, empty, join)
     :groups(members, some(numbers)) => {
-      grouped.combine(@items, members, numbers, value_of, empty, join)
+      join_groups.combine(@items, members, numbers, value_of, empty, join)
     }
     :groups(omitted, _) | :sets(omitted) =>
       join_sets.combine_by(@items, omitted, value_of, empty, join)
@@ -252,7 +253,7 @@ pub fn Omissions.fold_any_order<Item, Label: Copy, State: Copy, Answer: Copy + O
     }
     :groups(members, _) => (
       answer_of(fold(@items, empty, add)),
-      grouped.fold_any_order(@items, members, empty, add, (_, state) => answer_of(state)),
+      halve_groups.fold_any_order(@items, members, empty, add, (_, state) => answer_of(state)),
     )
     :sets(omitted) => (
       answer_of(fold(@items, empty, add)),
@@ -457,7 +458,7 @@ fn Omissions.fold_singly<Item, Label: Copy, State: Copy, Answer: Copy + Owned, E
 
   match @shape {
     :windows(radius) => windows.fold_any_order(@items, radius, empty, add, answer_for).1
-    :groups(members, _) => grouped.fold_any_order(@items, members, empty, add, answer_for)
+    :groups(members, _) => halve_groups.fold_any_order(@items, members, empty, add, answer_for)
     :sets(omitted) => halve_sets.fold_any_order(@items, omitted, empty, add, answer_for)
   }
 }
