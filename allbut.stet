@@ -174,7 +174,8 @@ pub fn Omissions.combine<Item: Copy + Owned, Label: Copy, E>(
     :groups(members, some(numbers)) => {
       join_groups.combine(@items, members, numbers, item => item, empty, join)
     }
-    :groups(omitted, _) | :sets(omitted) => join_sets.combine(@items, omitted, empty, join)
+    :groups(omitted, _) | :sets(omitted) =>
+      join_sets.combine(@items, omitted, item => item, @items, empty, join)
   }
 
   Results { overall, labels: @labels, without }
@@ -198,7 +199,7 @@ pub fn Omissions.combine_by<Item, Label: Copy, Value: Copy + Owned, E>(
       join_groups.combine(@items, members, numbers, value_of, empty, join)
     }
     :groups(omitted, _) | :sets(omitted) =>
-      join_sets.combine_by(@items, omitted, value_of, empty, join)
+      join_sets.combine(@items, omitted, value_of, none, empty, join)
   }
 
   Results { overall, labels: @labels, without }

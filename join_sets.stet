@@ -7,45 +7,21 @@ import ./runs { Runs }
 import ./sets { Sets }
 import ./totals { are_joins }
 
-// Returns the join of all the values, and the join without each set.
-internal fn combine<Value: Copy + Owned, E>(
-  values: [Value],
-  omitted: Sets,
-  empty: Value,
-  join: fn(Value, Value) -> Value fails E,
-) -> (Value, List<Value>) fails E {
-  proved require omitted.are_valid(values.size)
-  claim if succeeds { result.1.size == omitted.count() }
-  claim if succeeds and is_associative(join) {
-    are_joins(result.0, result.1, values, omitted, empty, join)
-  }
-
-  var sweep = SetSweep<Value>.new(omitted.count())
-  while sweep.done < values.size {
-    invariant sweep.done <= values.size and sweep.without.size == omitted.count()
-    invariant if is_associative(join) { sweep.is_of(values[..sweep.done], omitted, empty, join) }
-
-    decreases values.size - sweep.done
-
-    chunk = values[sweep.done..].first_items(chunk_size(omitted))
-    proof totals.fold_by_chunks(empty, values[..sweep.done], chunk, omitted, join)
-    sweep.join_chunk(chunk, omitted, empty, join)
-  }
-
-  (sweep.overall else empty, totals.finish(sweep.without, empty))
-}
-
-// Like `combine`, but only one chunk's values are made at a time.
-internal fn combine_by<Item, Value: Copy + Owned, E>(
+// Returns the join of all the items' values, and the join without each set. It makes one chunk's
+// values at a time, unless they're all `ready` in a list, from which it borrows them.
+internal fn combine<Item, Value: Copy + Owned, E>(
   items: [Item],
   omitted: Sets,
   value_of: fn(Item) -> Value fails E,
+  ready: [Value]?,
   empty: Value,
   join: fn(Value, Value) -> Value fails E,
 ) -> (Value, List<Value>) fails E {
+  require (ready?.size else items.size) == items.size
   proved require omitted.are_valid(items.size)
+  spec was_right = is_associative(join) and are_ready(ready, items, value_of)
   claim if succeeds { result.1.size == omitted.count() }
-  claim if succeeds and is_associative(join) {
+  claim if succeeds and was_right {
     always_returns(value_of, items)
       and are_joins(result.0, result.1, items.map(value_of), omitted, empty, join)
   }
@@ -53,16 +29,24 @@ internal fn combine_by<Item, Value: Copy + Owned, E>(
   var sweep = SetSweep<Value>.new(omitted.count())
   while sweep.done < items.size {
     invariant sweep.done <= items.size and sweep.without.size == omitted.count()
-    invariant always_returns(value_of, items[..sweep.done])
-    invariant if is_associative(join) {
-      sweep.is_of(items[..sweep.done].map(value_of), omitted, empty, join)
+    invariant if was_right {
+      always_returns(value_of, items[..sweep.done])
+        and sweep.is_of(items[..sweep.done].map(value_of), omitted, empty, join)
     }
 
     decreases items.size - sweep.done
 
-    chunk = items[sweep.done..].first_items(chunk_size(omitted)).map(value_of)
-    proof totals.fold_by_chunks(empty, items[..sweep.done].map(value_of), chunk, omitted, join)
-    sweep.join_chunk(chunk, omitted, empty, join)
+    (from, to) = (sweep.done, min(sweep.done + chunk_size(omitted), items.size))
+    if ready is some(values) {
+      sweep.join_chunk(values[from..to], omitted, empty, join)
+    } else {
+      sweep.join_chunk(items[from..to].map(value_of), omitted, empty, join)
+    }
+
+    proof if was_right {
+      (done, chunk) = (items[..from].map(value_of), items[from..to].map(value_of))
+      totals.fold_by_chunks(empty, done, chunk, omitted, join)
+    }
   }
 
   (sweep.overall else empty, totals.finish(sweep.without, empty))
@@ -198,4 +182,14 @@ spec fn SetSweep.is_of(
 ) -> Bool {
   identical(@overall else empty, folded(empty, values, join))
     and totals.are_of(@without, values, omitted, empty, join)
+}
+
+// Whether the values that are ready, if any, are the ones that `value_of` would make.
+spec fn are_ready<Item, Value>(
+  ready: [Value]?,
+  items: [Item],
+  value_of: fn(Item) -> Value,
+) -> Bool {
+  values = ready else return true
+  always_returns(value_of, items) and identical(values, items.map(value_of))
 }
