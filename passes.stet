@@ -12,7 +12,7 @@ import ./shapes { Shape, is_staying, mark, may_go, run_of }
 // `out` has the omissions that were out when this pass began. Those before `next` have been tried,
 // and `kept` has the ones among them that stay out.
 //
-// Only sets need `holders`. For each item, it has a set in `kept` that covers it, or else the last
+// Only sets need `owners`. For each item, it has a set in `kept` that covers it, or else the last
 // one in `out` that does.
 //
 // Some can be out while no item is, if they're empty sets. All those in `out` from `empty_from` on
@@ -24,7 +24,7 @@ pub type Passes {
   pub readonly out: List<Size>,
   pub readonly next: Size,
   pub readonly kept: List<Size>,
-  holders: List<Size>,
+  owners: List<Size>,
   empty_from: Size,
   are_kept_empty: Bool,
 }
@@ -32,11 +32,11 @@ pub type Passes {
     and out.all(omission => omission < count)
     and kept.all(omission => omission < count)
     and kept.size <= next <= out.size
-    and (shape is not :sets(_) or holders.size == size)
+    and (shape is not :sets(_) or owners.size == size)
   claim @shape.is_valid(@size) and is_rising(@kept + @out[@next..])
   claim @kept.size < @next or @kept == @out[..@next]
   claim @next < @out.size or @kept.size == @next
-  claim are_holders(@holders, @shape, @kept, @out[@next..])
+  claim are_owners(@owners, @shape, @kept, @out[@next..])
   claim is_empty_from(@empty_from, @shape, @out)
     and @are_kept_empty == @shape.all_omit_nothing(@kept)
 
@@ -52,14 +52,14 @@ internal fn Passes.new(shape: Shape, stays: [Bool], size: Size) -> Passes {
   var out = run_of(0, count)
   if stays.has(true) { out.retain(omission => not is_staying(stays, omission)) }
   proof filter_gives_may_go(stays, count)
-  var holders = List<Size>()
+  var owners = List<Size>()
   if shape is :sets(_) {
-    holders.grow_to(size, 0)
-    hold(edit holders, shape, out)
+    owners.grow_to(size, 0)
+    assign_owners(edit owners, shape, out)
   }
 
   empty_from = start_of_empty_sets(shape, out, size)
-  Passes { shape, size, count, out, next: 0, kept: [], holders, empty_from, are_kept_empty: true }
+  Passes { shape, size, count, out, next: 0, kept: [], owners, empty_from, are_kept_empty: true }
 }
 
 // Where the empty sets at the end of some omissions begin.
@@ -75,14 +75,14 @@ fn start_of_empty_sets(shape: Shape, omissions: [Size], size: Size) -> Size {
   0
 }
 
-// Makes the last of these omissions that covers an item its holder.
-fn hold(edit holders: [Size], shape: Shape, omissions: [Size]) {
-  require omissions.all(omission => omission < shape.count(holders.size))
-  proved require shape.is_valid(holders.size), is_rising(omissions)
-  claim have_held(holders, old holders, shape, omissions)
+// Makes the last of these omissions that covers an item its owner.
+fn assign_owners(edit owners: [Size], shape: Shape, omissions: [Size]) {
+  require omissions.all(omission => omission < shape.count(owners.size))
+  proved require shape.is_valid(owners.size), is_rising(omissions)
+  claim are_assigned(owners, old owners, shape, omissions)
 
   for omission in omissions {
-    mark(edit holders, shape.positions(omission, holders.size), omission)
+    mark(edit owners, shape.positions(omission, owners.size), omission)
   }
 }
 
@@ -113,7 +113,7 @@ internal fn Passes.returning(self) -> List<Size> {
   returning = match @shape {
     :windows(radius) => window_between(@kept, omission, @out[@next + 1..], radius, @size)
     :groups(_, _) => @shape.positions(omission, @size)
-    :sets(_) => held_by(omission, @shape.positions(omission, @size), @holders)
+    :sets(_) => owned_by(omission, @shape.positions(omission, @size), @owners)
   }
 
   proof only_its_own_return(self, returning)
@@ -144,14 +144,14 @@ fn window_between(
   run_of(from, to)
 }
 
-fn held_by(omission: Size, members: [Size], holders: [Size]) -> List<Size> {
-  require members.all(at => at < holders.size)
+fn owned_by(omission: Size, members: [Size], owners: [Size]) -> List<Size> {
+  require members.all(at => at < owners.size)
   proved require is_rising(members)
-  claim result.all(at => at < holders.size)
+  claim result.all(at => at < owners.size)
   claim is_rising(result)
-  claim every at, holder in holders { result.has(at) == (members.has(at) and holder == omission) }
+  claim every at, owner in owners { result.has(at) == (members.has(at) and owner == omission) }
 
-  members.filter(at => holders[at] == omission)
+  members.filter(at => owners[at] == omission)
 }
 
 // Puts the next omission back for good, or keeps it out, and moves on.
@@ -166,13 +166,13 @@ internal fn Passes.advance(edit self, is_put_back: Bool) {
   if not is_put_back {
     @kept.push(omission)
     if not @shape.is_empty_set(omission, @size) { @are_kept_empty = false }
-    if @shape is :sets(_) { hold(edit @holders, @shape, [omission]) }
+    if @shape is :sets(_) { assign_owners(edit @owners, @shape, [omission]) }
   }
 
   if @next == @out.size and @kept.size < @out.size {
     (@out, @next, @kept) = (@kept, 0, [])
     (@empty_from, @are_kept_empty) = (start_of_empty_sets(@shape, @out, @size), true)
-    if @shape is :sets(_) { hold(edit @holders, @shape, @out) }
+    if @shape is :sets(_) { assign_owners(edit @owners, @shape, @out) }
   }
 }
 

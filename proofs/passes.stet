@@ -1,25 +1,25 @@
-// What the holders in passes.stet mean, and the lemmas about which items come back.
+// What the owners in passes.stet mean, and the lemmas about which items come back.
 
 part of passes
 
-spec fn are_holders(holders: [Int], shape: Shape, kept: [Int], waiting: [Int]) -> Bool {
-  shape is not :sets(_) or every at, holder in holders {
-    if shape.covers(kept, at) { kept.has(holder) } else { is_last(holder, shape, waiting, at) }
+spec fn are_owners(owners: [Int], shape: Shape, kept: [Int], waiting: [Int]) -> Bool {
+  shape is not :sets(_) or every at, owner in owners {
+    if shape.covers(kept, at) { kept.has(owner) } else { is_last(owner, shape, waiting, at) }
   }
 }
 
-// Whether `holder` is the last of the omissions that covers a position, if any of them does.
-spec fn is_last(holder: Int, shape: Shape, omissions: [Int], at: Int) -> Bool {
+// Whether `owner` is the last of the omissions that covers a position, if any of them does.
+spec fn is_last(owner: Int, shape: Shape, omissions: [Int], at: Int) -> Bool {
   every omission in omissions {
     if shape.omits(omission, at) {
-      omission <= holder and omissions.has(holder) and shape.omits(holder, at)
+      omission <= owner and omissions.has(owner) and shape.omits(owner, at)
     }
   }
 }
 
-spec fn have_held(holders: [Int], before: [Int], shape: Shape, omissions: [Int]) -> Bool {
-  holders.size == before.size and every at, holder in holders {
-    is_last(holder, shape, omissions, at) and (shape.covers(omissions, at) or holder == before[at])
+spec fn are_assigned(owners: [Int], before: [Int], shape: Shape, omissions: [Int]) -> Bool {
+  owners.size == before.size and every at, owner in owners {
+    is_last(owner, shape, omissions, at) and (shape.covers(omissions, at) or owner == before[at])
   }
 }
 
@@ -56,7 +56,7 @@ proof fn only_its_own_return(passes: Passes, returning: [Int]) {
         :windows(radius) => (every other in passes.kept { other + radius < at })
           and every other in later { at < other - radius }
         :groups(_, _) => true
-        :sets(_) => passes.holders[at] == omission
+        :sets(_) => passes.owners[at] == omission
       })
   }
 
