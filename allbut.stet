@@ -22,7 +22,8 @@ import ./halve_sets
 import ./join_sets
 import ./search { Named }
 import ./sets
-import ./shapes { Shape, is_staying }
+import ./shapes { Shape }
+import ./staying { MayGo, is_staying }
 import ./steps
 import ./windows
 
@@ -302,8 +303,8 @@ pub fn Omissions.search_combine<Item: Copy + Owned, Label: Copy, E>(
 
   proof remaining_singly(self, @items)
   Results { overall, without, .. } = @combine(empty, join)
-  held = @shape.hold_back(@stays, @items.size)
-  named = try search.combine(@items, @shape, held, without, empty, join, goal, overall)
+  may_go = MayGo.new(@shape, @stays, @items.size)
+  named = try search.combine(@items, @shape, may_go, without, empty, join, goal, overall)
   @found(overall, named)
 }
 
@@ -325,8 +326,8 @@ pub fn Omissions.search_combine_by<Item, Label: Copy, Value: Copy + Owned, E>(
   of_values = Omissions { items: values, labels: @labels, shape: @shape }
   proof remaining_singly(of_values, values)
   Results { overall, without, .. } = of_values.combine(empty, join)
-  held = @shape.hold_back(@stays, @items.size)
-  named = try search.combine(values, @shape, held, without, empty, join, goal, overall)
+  may_go = MayGo.new(@shape, @stays, @items.size)
+  named = try search.combine(values, @shape, may_go, without, empty, join, goal, overall)
   @found(overall, named)
 }
 
@@ -343,11 +344,19 @@ pub fn Omissions.search_fold_in_order<Item, Label: Copy, State: Copy, Answer: Co
     @is_outcome(result, @items, empty, (state, item) => added(state, item, add), answer_of, goal)
   }
 
-  held = @shape.hold_back(@stays, @items.size)
-  proof search.end_early(@shape, held, @items, empty, (a, b) => added(a, b, add), answer_of, goal)
+  may_go = MayGo.new(@shape, @stays, @items.size)
+  proof search.end_early(
+    @shape,
+    may_go.flags,
+    @items,
+    empty,
+    (a, b) => added(a, b, add),
+    answer_of,
+    goal,
+  )
   overall = answer_of(fold(@items, empty, add))
   if goal(overall, overall) { return @found(overall, search.no_omission(overall)) }
-  named = try search.fold_in_order(@items, @shape, held, empty, add, answer_of, goal, overall)
+  named = try search.fold_in_order(@items, @shape, may_go, empty, add, answer_of, goal, overall)
   @found(overall, named)
 }
 
@@ -365,21 +374,29 @@ pub fn Omissions.search_fold_any_order<Item, Label: Copy, State: Copy, Answer: C
     @is_outcome(result, @items, empty, (state, item) => added(state, item, add), answer_of, goal)
   }
 
-  held = @shape.hold_back(@stays, @items.size)
-  proof search.end_early(@shape, held, @items, empty, (a, b) => added(a, b, add), answer_of, goal)
+  may_go = MayGo.new(@shape, @stays, @items.size)
+  proof search.end_early(
+    @shape,
+    may_go.flags,
+    @items,
+    empty,
+    (a, b) => added(a, b, add),
+    answer_of,
+    goal,
+  )
   overall = answer_of(fold(@items, empty, add))
   if goal(overall, overall) { return @found(overall, search.no_omission(overall)) }
-  alone = @first_in_any_order(held, empty, add, answer_of, goal, overall)
-  named =
-    alone else try search.fold_any_order(@items, @shape, held, empty, add, answer_of, goal, overall)
+  alone = @first_in_any_order(may_go, empty, add, answer_of, goal, overall)
+  named = alone
+    else try search.fold_any_order(@items, @shape, may_go, empty, add, answer_of, goal, overall)
   @found(overall, named)
 }
 
-// A search's step 2. It makes no answer without an omission that's held, since there may be none,
-// as with a mean of no items. That takes a list of optionals, which is slower.
+// A search's step 2. It makes no answer without an omission that may not go, since there may be
+// none, as with a mean of no items. That takes a list of optionals, which is slower.
 fn Omissions.first_in_any_order<Item, Label: Copy, State: Copy, Answer: Copy + Owned, E>(
   self,
-  held: [Bool],
+  may_go: MayGo,
   empty: State,
   add: fn(edit State, Item) fails E,
   answer_of: fn(take State) -> Answer fails E,
@@ -397,7 +414,7 @@ fn Omissions.first_in_any_order<Item, Label: Copy, State: Copy, Answer: Copy + O
     search.is_step_two(
       result,
       @shape,
-      held,
+      may_go.flags,
       @items,
       empty,
       (a, b) => added(a, b, add),
@@ -407,16 +424,16 @@ fn Omissions.first_in_any_order<Item, Label: Copy, State: Copy, Answer: Copy + O
   }
 
   proof remaining_singly(self, @items)
-  if held.is_empty() {
+  if @stays.is_empty() {
     singly = @fold_any_order(empty, add, answer_of).without
-    spec given = search.given(singly, held)
-    alone = search.first_alone(@shape, @items.size, held, singly, goal, overall)
+    spec given = search.given(singly, may_go.flags)
+    alone = search.first_alone(@shape, @items.size, may_go, singly, goal, overall)
     proof search.end_of_singles(
       alone,
       given,
       overall,
       @shape,
-      held,
+      may_go.flags,
       @items,
       empty,
       (a, b) => added(a, b, add),
@@ -428,7 +445,7 @@ fn Omissions.first_in_any_order<Item, Label: Copy, State: Copy, Answer: Copy + O
 
   proof remaining_by_shape(self, @items)
   singly = @fold_singly(empty, add, (omission, state) => {
-    if is_staying(held, omission) { none } else { some(answer_of(state)) }
+    if may_go.has(omission) { some(answer_of(state)) } else { none }
   })
 
   spec given = singly
@@ -438,7 +455,7 @@ fn Omissions.first_in_any_order<Item, Label: Copy, State: Copy, Answer: Copy + O
     given,
     overall,
     @shape,
-    held,
+    may_go.flags,
     @items,
     empty,
     (a, b) => added(a, b, add),
@@ -527,7 +544,7 @@ pub spec fn Omissions.omits(self, omission: Int, at: Int) -> Bool {
 
 // Whether `must_stay` has said that an omission has to stay.
 pub spec fn Omissions.has_to_stay(self, omission: Int) -> Bool {
-  shapes.has_to_stay(@stays, omission)
+  staying.has_to_stay(@stays, omission)
 }
 
 pub spec fn Omissions.may_all_go(self) -> Bool {
@@ -587,8 +604,8 @@ pub spec fn Omissions.is_outcome<Item, Label: Copy, Value, State: Copy, Answer: 
       and every answer in given.put_back { not search.meets(answer, goal, given.overall) }
   }
 
-  held = @shape.held(@stays, @items.size)
-  expected = steps.named(@labels.size, @shape, held, values, empty, step, answer_of, goal)
+  may_go = staying.which_may_go(@shape, @stays, @items.size)
+  expected = steps.named(@labels.size, @shape, may_go, values, empty, step, answer_of, goal)
   found = outcome else return expected is none
   expected is some(out)
     and positions.are_within(out, @labels.size)

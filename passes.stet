@@ -7,7 +7,8 @@
 part proofs/passes
 
 import ./positions { is_rising }
-import ./shapes { Shape, is_staying, mark, may_go, run_of }
+import ./shapes { Shape, mark, numbers_of, run_of }
+import ./staying { MayGo }
 
 // `out` has the omissions that were out when this pass began. Those before `next` have been tried,
 // and `kept` has the ones among them that stay out.
@@ -40,18 +41,18 @@ pub type Passes {
   claim is_empty_from(@empty_from, @shape, @out)
     and @are_kept_empty == @shape.all_omit_nothing(@kept)
 
-// Starts with every omission out, apart from those that have to stay.
-internal fn Passes.new(shape: Shape, stays: [Bool], size: Size) -> Passes {
-  proved require shape.is_valid(size)
+// Starts with every omission out that may go.
+internal fn Passes.new(shape: Shape, may_go: MayGo, size: Size) -> Passes {
+  proved require shape.is_valid(size), may_go.flags.size == shape.count(size)
   claim result.size == size and result.count == shape.count(size)
   claim identical(result.shape, shape)
-    and result.out == may_go(stays, result.count)
+    and result.out == numbers_of(may_go.flags)
     and result.next == 0
 
   count = shape.count(size)
   var out = run_of(0, count)
-  if stays.has(true) { out.retain(omission => not is_staying(stays, omission)) }
-  proof filter_gives_may_go(stays, count)
+  if may_go.flags.has(false) { out.retain(omission => may_go.has(omission)) }
+  proof filter_gives_may_go(may_go, count)
   var owners = List<Size>()
   if shape is :sets(_) {
     owners.grow_to(size, 0)

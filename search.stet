@@ -1,5 +1,4 @@
 // Searches for omissions that meet a goal when they're left out together, by README.md's steps.
-// `stays` comes from `Shape.hold_back`, so here an omission that's held back has to stay too.
 //
 // The answer with no item absent is always `overall`. It's never made again, since floats could
 // then round differently, and meet a goal that the overall answer missed.
@@ -11,7 +10,8 @@ import ./folding { added, after_adding, folded, ignores_order, is_answer, is_ass
 import ./join_tree { JoinTree }
 import ./passes { Passes }
 import ./positions { picked }
-import ./shapes { Shape, has_to_stay, is_staying, mark, may_go }
+import ./shapes { Shape, mark, numbers_of }
+import ./staying { MayGo }
 import ./steps { is_met, is_met_alone }
 
 // The numbers of the omissions that a search names, the answer without them all, and the answer
@@ -39,7 +39,7 @@ fn one_omission<Answer: Copy + Owned>(
 internal fn first_alone<Answer: Copy + Owned, E>(
   shape: Shape,
   size: Size,
-  stays: [Bool],
+  may_go: MayGo,
   take singly: List<Answer>,
   goal: fn(Answer, Answer) -> Bool fails E,
   overall: Answer,
@@ -50,12 +50,12 @@ internal fn first_alone<Answer: Copy + Owned, E>(
     named.out.size == 1 and named.out.all(omission => omission < (old singly).size)
   }
 
-  claim if succeeds and agree_with_overall(given(old singly, stays), shape, overall) {
-    is_first_alone(result, given(old singly, stays), goal, overall)
+  claim if succeeds and agree_with_overall(given(old singly, may_go.flags), shape, overall) {
+    is_first_alone(result, given(old singly, may_go.flags), goal, overall)
   }
 
   for omission, made in singly {
-    if is_staying(stays, omission) { continue }
+    if not may_go.has(omission) { continue }
     answer = if shape.is_empty_set(omission, size) { overall } else { made }
     if goal(overall, answer) { return one_omission(omission, answer, overall) }
   }
@@ -136,7 +136,7 @@ fn Search.finish(take self) -> Named<Answer>? {
 internal fn combine<Value: Copy + Owned, E>(
   values: [Value],
   shape: Shape,
-  stays: [Bool],
+  may_go: MayGo,
   take singly: List<Value>,
   empty: Value,
   join: fn(Value, Value) -> Value fails E,
@@ -144,7 +144,7 @@ internal fn combine<Value: Copy + Owned, E>(
   overall: Value,
 ) -> Named<Value>? fails E {
   require singly.size == shape.count(values.size)
-  proved require shape.is_valid(values.size)
+  proved require shape.is_valid(values.size), may_go.flags.size == shape.count(values.size)
   claim if succeeds and result is some(named) {
     named.out.all(omission => omission < shape.count(values.size))
   }
@@ -154,18 +154,18 @@ internal fn combine<Value: Copy + Owned, E>(
     and identical(overall, folded(empty, values, join))
     and are_singles(old singly, shape, values, empty, join, whole_state)
   claim if succeeds and was_right {
-    is_outcome(result, shape, stays, values, empty, join, whole_state, goal)
+    is_outcome(result, shape, may_go.flags, values, empty, join, whole_state, goal)
   }
 
-  proof end_early(shape, stays, values, empty, join, whole_state, goal)
+  proof end_early(shape, may_go.flags, values, empty, join, whole_state, goal)
   if goal(overall, overall) { return no_omission(overall) }
-  alone = first_alone(shape, values.size, stays, singly, goal, overall)
+  alone = first_alone(shape, values.size, may_go, singly, goal, overall)
   proof end_of_singles(
     alone,
-    given(old singly, stays),
+    given(old singly, may_go.flags),
     overall,
     shape,
-    stays,
+    may_go.flags,
     values,
     empty,
     join,
@@ -175,15 +175,15 @@ internal fn combine<Value: Copy + Owned, E>(
   if alone is not none { return alone }
 
   var tree = JoinTree<Value>.new(values.size)
-  tree.put(values, shape.uncovered(stays, values.size), join)
-  var search = Search<Value> { passes: Passes.new(shape, stays, values.size) }
+  tree.put(values, shape.uncovered(may_go.flags, values.size), join)
+  var search = Search<Value> { passes: Passes.new(shape, may_go, values.size) }
   while not search.passes.are_over() {
     invariant search.has_overall_if_none_out(goal, overall)
     invariant identical(search.passes.shape, shape) and search.passes.size == values.size
     invariant tree.is_joined(join)
       and are_leaves(tree.leaves(), values, shape, search.passes.current())
     invariant if was_right {
-      search.is_partway(shape, stays, values, empty, join, whole_state, goal)
+      search.is_partway(shape, may_go.flags, values, empty, join, whole_state, goal)
     }
 
     decreases (search.passes.out.size, search.passes.out.size - search.passes.next)
@@ -205,10 +205,12 @@ internal fn combine<Value: Copy + Owned, E>(
     if not is_put_back { tree.remove(returning, join) }
     spec shown = answer
     search.record(answer, is_put_back)
-    proof take_step(before, search, shown, shape, stays, values, empty, join, whole_state, goal)
+    proof take_step(
+      before, search, shown, shape, may_go.flags, values, empty, join, whole_state, goal,
+    )
   }
 
-  proof end_of_passes(search, shape, stays, values, empty, join, whole_state, goal)
+  proof end_of_passes(search, shape, may_go.flags, values, empty, join, whole_state, goal)
   proof leaves_are_remaining(tree.leaves(), values, shape, search.passes.current())
   if search.needs_all_out() {
     proof shapes.all_remain(shape, values, search.passes.current())
@@ -223,14 +225,14 @@ internal fn combine<Value: Copy + Owned, E>(
 internal fn fold_in_order<Item, State: Copy, Answer: Copy + Owned, E>(
   items: [Item],
   shape: Shape,
-  stays: [Bool],
+  may_go: MayGo,
   empty: State,
   add: fn(edit State, Item) fails E,
   answer_of: fn(take State) -> Answer fails E,
   goal: fn(Answer, Answer) -> Bool fails E,
   overall: Answer,
 ) -> Named<Answer>? fails E {
-  proved require shape.is_valid(items.size)
+  proved require shape.is_valid(items.size), may_go.flags.size == shape.count(items.size)
   claim if succeeds and result is some(named) {
     named.out.all(omission => omission < shape.count(items.size))
   }
@@ -239,18 +241,36 @@ internal fn fold_in_order<Item, State: Copy, Answer: Copy + Owned, E>(
   spec was_right = is_answer(overall, after_adding(empty, items, add), answer_of)
     and not is_met([], shape, items, empty, (a, b) => added(a, b, add), answer_of, goal)
   claim if succeeds and was_right {
-    is_outcome(result, shape, stays, items, empty, (a, b) => added(a, b, add), answer_of, goal)
+    is_outcome(
+      result,
+      shape,
+      may_go.flags,
+      items,
+      empty,
+      (a, b) => added(a, b, add),
+      answer_of,
+      goal,
+    )
   }
 
-  proof end_early(shape, stays, items, empty, (a, b) => added(a, b, add), answer_of, goal)
+  proof end_early(shape, may_go.flags, items, empty, (a, b) => added(a, b, add), answer_of, goal)
   var present = List.filled(items.size, true)
   for omission in 0..shape.count(items.size) {
     invariant every is_present in present { is_present }
     invariant if was_right {
-      have_missed(omission, shape, stays, items, empty, (a, b) => added(a, b, add), answer_of, goal)
+      have_missed(
+        omission,
+        shape,
+        may_go.flags,
+        items,
+        empty,
+        (a, b) => added(a, b, add),
+        answer_of,
+        goal,
+      )
     }
 
-    if is_staying(stays, omission) { continue }
+    if not may_go.has(omission) { continue }
     omitted = shape.positions(omission, items.size)
     mark(edit present, omitted, false)
     proof marked_are_remaining(items, present, shape, [omission])
@@ -266,14 +286,22 @@ internal fn fold_in_order<Item, State: Copy, Answer: Copy + Owned, E>(
   }
 
   present.fill(false)
-  mark(edit present, shape.uncovered(stays, items.size), true)
-  var search = Search<Answer> { passes: Passes.new(shape, stays, items.size) }
+  mark(edit present, shape.uncovered(may_go.flags, items.size), true)
+  var search = Search<Answer> { passes: Passes.new(shape, may_go, items.size) }
   while not search.passes.are_over() {
     invariant search.has_overall_if_none_out(goal, overall)
     invariant identical(search.passes.shape, shape) and search.passes.size == items.size
     invariant are_marks(present, shape, search.passes.current())
     invariant if was_right {
-      search.is_partway(shape, stays, items, empty, (a, b) => added(a, b, add), answer_of, goal)
+      search.is_partway(
+        shape,
+        may_go.flags,
+        items,
+        empty,
+        (a, b) => added(a, b, add),
+        answer_of,
+        goal,
+      )
     }
 
     decreases (search.passes.out.size, search.passes.out.size - search.passes.next)
@@ -298,7 +326,7 @@ internal fn fold_in_order<Item, State: Copy, Answer: Copy + Owned, E>(
       search,
       shown,
       shape,
-      stays,
+      may_go.flags,
       items,
       empty,
       (a, b) => added(a, b, add),
@@ -310,7 +338,7 @@ internal fn fold_in_order<Item, State: Copy, Answer: Copy + Owned, E>(
   proof end_of_passes(
     search,
     shape,
-    stays,
+    may_go.flags,
     items,
     empty,
     (a, b) => added(a, b, add),
@@ -336,14 +364,14 @@ internal fn fold_in_order<Item, State: Copy, Answer: Copy + Owned, E>(
 internal fn fold_any_order<Item, State: Copy, Answer: Copy + Owned, E>(
   items: [Item],
   shape: Shape,
-  stays: [Bool],
+  may_go: MayGo,
   empty: State,
   add: fn(edit State, Item) fails E,
   answer_of: fn(take State) -> Answer fails E,
   goal: fn(Answer, Answer) -> Bool fails E,
   overall: Answer,
 ) -> Named<Answer>? fails E {
-  proved require shape.is_valid(items.size)
+  proved require shape.is_valid(items.size), may_go.flags.size == shape.count(items.size)
   claim if succeeds and result is some(named) {
     named.out.all(omission => omission < shape.count(items.size))
   }
@@ -354,7 +382,7 @@ internal fn fold_any_order<Item, State: Copy, Answer: Copy + Owned, E>(
     and have_missed(
       shape.count(items.size),
       shape,
-      stays,
+      may_go.flags,
       items,
       empty,
       (a, b) => added(a, b, add),
@@ -362,19 +390,23 @@ internal fn fold_any_order<Item, State: Copy, Answer: Copy + Owned, E>(
       goal,
     )
   claim if succeeds and was_right {
-    is_outcome(result, shape, stays, items, empty, (a, b) => added(a, b, add), answer_of, goal)
+    is_outcome(
+      result,
+      shape,
+      may_go.flags,
+      items,
+      empty,
+      (a, b) => added(a, b, add),
+      answer_of,
+      goal,
+    )
   }
 
-  uncovered = shape.uncovered(stays, items.size)
-  proof shapes.remaining_by_positions(
-    shape,
-    items,
-    may_go(stays, shape.count(items.size)),
-    uncovered,
-  )
+  uncovered = shape.uncovered(may_go.flags, items.size)
+  proof shapes.remaining_by_positions(shape, items, numbers_of(may_go.flags), uncovered)
   var state = copy empty
   add_picked(edit state, items, uncovered, add)
-  var search = Search<Answer> { passes: Passes.new(shape, stays, items.size) }
+  var search = Search<Answer> { passes: Passes.new(shape, may_go, items.size) }
   while not search.passes.are_over() {
     invariant search.has_overall_if_none_out(goal, overall)
     invariant identical(search.passes.shape, shape) and search.passes.size == items.size
@@ -383,7 +415,15 @@ internal fn fold_any_order<Item, State: Copy, Answer: Copy + Owned, E>(
     }
 
     invariant if was_right {
-      search.is_partway(shape, stays, items, empty, (a, b) => added(a, b, add), answer_of, goal)
+      search.is_partway(
+        shape,
+        may_go.flags,
+        items,
+        empty,
+        (a, b) => added(a, b, add),
+        answer_of,
+        goal,
+      )
     }
 
     decreases (search.passes.out.size, search.passes.out.size - search.passes.next)
@@ -412,7 +452,7 @@ internal fn fold_any_order<Item, State: Copy, Answer: Copy + Owned, E>(
       search,
       shown,
       shape,
-      stays,
+      may_go.flags,
       items,
       empty,
       (a, b) => added(a, b, add),
@@ -424,7 +464,7 @@ internal fn fold_any_order<Item, State: Copy, Answer: Copy + Owned, E>(
   proof end_of_passes(
     search,
     shape,
-    stays,
+    may_go.flags,
     items,
     empty,
     (a, b) => added(a, b, add),
@@ -485,7 +525,7 @@ fn add_picked<Item, State: Copy, E>(
 pub spec fn is_outcome<Item, State: Copy, Answer: Copy + Owned>(
   outcome: Named<Answer>?,
   shape: Shape,
-  stays: [Bool],
+  may_go: [Bool],
   items: [Item],
   empty: State,
   step: fn(State, Item) -> State,
@@ -494,7 +534,8 @@ pub spec fn is_outcome<Item, State: Copy, Answer: Copy + Owned>(
 ) -> Bool {
   require items.size <= 1 << 56
 
-  expected = steps.named(shape.count(items.size), shape, stays, items, empty, step, answer_of, goal)
+  expected =
+    steps.named(shape.count(items.size), shape, may_go, items, empty, step, answer_of, goal)
   named = outcome else return expected is none
   expected is some(out)
     and named.out == out

@@ -81,119 +81,53 @@ fn members_of(omitted: Sets, number: Size, size: Size) -> List<Size> {
   members
 }
 
-// Whether an omission has to stay. `stays` may be empty if none does, so that it takes no room.
-internal fn is_staying(stays: [Bool], omission: Int) -> Bool {
-  0 <= omission < stays.size and stays[omission]
-}
-
-// Says which omissions a search can't leave out: those that the caller has said have to stay, and
-// those that share an item with one of them.
-internal fn Shape.hold_back(self, stays: [Bool], size: Size) -> List<Bool> {
+// Says of each item whether any of the chosen omissions covers it.
+internal fn Shape.covered_by(self, chosen: [Bool], size: Size) -> List<Bool> {
   proved require @is_valid(size)
-  claim result == @held(stays, size)
+  claim result.size == size
+  claim every at in 0..size { result[at] == @chosen_cover(chosen, @count(size), at) }
 
-  if stays.is_empty() { return [] }
-  match self {
-    :windows(radius) if radius > 0 => held_windows(radius, stays, size)
-    :sets(_) => @held_sets(stays, size)
-    :windows(_) | :groups(_, _) => {
-      proof nothing_is_shared(self, stays, size)
-      List.filled_by(@count(size), omission => is_staying(stays, omission))
-    }
-  }
-}
-
-// Two windows share an item if either would cover the other's center at twice the radius.
-fn held_windows(radius: Size, stays: [Bool], size: Size) -> List<Bool> {
-  claim Shape.windows(radius).are_held(result, stays, size)
-
-  swapped = others(stays, size)
-  are_clear = outside_windows(min(2 * radius, size), swapped, size)
-  prove every center in 0..size {
-    are_clear[center] != Shape.windows(radius).is_held(stays, size, center)
-  } by {
-    windows_meet_halfway(radius, stays, swapped, size, center)
+  if self is :windows(radius) { return covered_by_windows(radius, chosen, size) }
+  var are_covered = List.filled(size, false)
+  for omission in 0..@count(size) {
+    if chosen.get(omission) == true { mark(edit are_covered, @positions(omission, size), true) }
   }
 
-  are_clear.map(is_clear => not is_clear)
+  are_covered
 }
 
-fn Shape.held_sets(self, stays: [Bool], size: Size) -> List<Bool> {
-  proved require @is_valid(size)
-  claim @are_held(result, stays, size)
-
-  are_free = @outside_sets(others(stays, @count(size)), size)
-  var held = List<Bool>()
-  for set in 0..@count(size) {
-    invariant held.size == set
-    invariant every done, is_held in held { is_held == @is_held(stays, size, done) }
-
-    held.push(is_staying(stays, set) or @positions(set, size).any(at => not are_free[at]))
-  }
-
-  held
-}
-
-// Swaps the omissions that have to stay with those that don't.
-fn others(stays: [Bool], count: Size) -> List<Bool> {
-  claim every omission in 0..count {
-    has_to_stay(result, omission) != has_to_stay(stays, omission)
-  }
-
-  List.filled_by(count, omission => not is_staying(stays, omission))
-}
-
-// The positions, in order, that are present while every omission that may go is out.
-internal fn Shape.uncovered(self, stays: [Bool], size: Size) -> List<Size> {
-  proved require @is_valid(size)
-  claim result.all(at => at < size)
-  claim is_rising(result)
-  claim every at in 0..size { result.has(at) != @covers(may_go(stays, @count(size)), at) }
-
-  proof only_sets_leave_items_uncovered(self, size)
-  if self is not :sets(_) and not stays.has(true) { return [] }
-  present = match self {
-    :windows(radius) => outside_windows(radius, stays, size)
-    :groups(_, _) | :sets(_) => @outside_sets(stays, size)
-  }
-
-  run_of(0, size).filter(at => present[at])
-}
-
-// Says of each item whether it's outside all the windows that may go. It visits an item just once,
-// however many of them overlap there.
-fn outside_windows(radius: Size, stays: [Bool], size: Size) -> List<Bool> {
+// This visits an item just once, however many windows overlap there.
+fn covered_by_windows(radius: Size, chosen: [Bool], size: Size) -> List<Bool> {
   claim result.size == size
   claim every at in 0..size {
-    result[at] != Shape.windows(radius).can_lose(stays, size, at)
+    result[at] == Shape.windows(radius).chosen_cover(chosen, size, at)
   }
 
-  var present = List.filled(size, true), end: Size = 0
+  var are_covered = List.filled(size, false), end: Size = 0
   for center in 0..size {
     // This is why a window can begin where the last one ended.
-    invariant every at in 0..end { at < center - radius or not present[at] }
+    invariant every at in 0..end { at < center - radius or are_covered[at] }
 
-    if is_staying(stays, center) { continue }
+    if chosen.get(center) != true { continue }
     start = max(center - radius, end)
     end = min(center + radius + 1, size)
-    for at in start..end { present[at] = false }
+    for at in start..end { are_covered[at] = true }
   }
 
-  present
+  are_covered
 }
 
-fn Shape.outside_sets(self, stays: [Bool], size: Size) -> List<Bool> {
-  proved require @is_valid(size)
-  claim result.size == size
-  claim every at in 0..size { result[at] != @can_lose(stays, @count(size), at) }
+// The positions, in order, that none of the chosen omissions covers.
+internal fn Shape.uncovered(self, chosen: [Bool], size: Size) -> List<Size> {
+  proved require @is_valid(size), chosen.size == @count(size)
+  claim result.all(at => at < size)
+  claim is_rising(result)
+  claim every at in 0..size { result.has(at) != @covers(numbers_of(chosen), at) }
 
-  var present = List.filled(size, true)
-  for number in 0..@count(size) {
-    if is_staying(stays, number) { continue }
-    mark(edit present, @positions(number, size), false)
-  }
-
-  present
+  proof only_sets_leave_items_uncovered(self, size)
+  if self is not :sets(_) and not chosen.has(false) { return [] }
+  are_covered = @covered_by(chosen, size)
+  run_of(0, size).filter(at => not are_covered[at])
 }
 
 // Gives some positions the same mark.
@@ -233,35 +167,12 @@ pub spec fn Shape.all_omit_nothing(self, omissions: [Int]) -> Bool {
   every omission in omissions { @omits_nothing(omission) }
 }
 
-pub spec fn has_to_stay(stays: [Bool], omission: Int) -> Bool { stays.get(omission) == true }
+// The numbers of the chosen omissions, in order.
+pub spec fn numbers_of(chosen: [Bool]) -> [Int] {
+  claim is_rising(result) and positions.are_within(result, chosen.size)
+  claim every omission, is_chosen in chosen { result.has(omission) == is_chosen }
 
-// Whether an omission that has to stay covers an item.
-pub spec fn Shape.has_to_count(self, stays: [Bool], size: Size, at: Int) -> Bool {
-  any omission in 0..@count(size) { has_to_stay(stays, omission) and @omits(omission, at) }
-}
-
-// Whether an omission has to stay, or shares an item with one that does.
-pub spec fn Shape.is_held(self, stays: [Bool], size: Size, omission: Int) -> Bool {
-  has_to_stay(stays, omission)
-    or any at in 0..size { @omits(omission, at) and @has_to_count(stays, size, at) }
-}
-
-// The same, for each omission. Like `stays`, it's empty if the caller has said nothing.
-pub spec fn Shape.held(self, stays: [Bool], size: Size) -> [Bool] {
-  claim every omission in 0..@count(size) {
-    has_to_stay(result, omission) == @is_held(stays, size, omission)
-  }
-
-  if stays.size == 0 { return [] }
-  range_list(0, @count(size)).map(omission => @is_held(stays, size, omission))
-}
-
-// The omissions that don't have to stay, in order.
-pub spec fn may_go(stays: [Bool], count: Size) -> [Int] {
-  claim is_rising(result) and positions.are_within(result, count)
-  claim every omission in 0..count { result.has(omission) != has_to_stay(stays, omission) }
-
-  range_list(0, count).filter(omission => not has_to_stay(stays, omission))
+  range_list(0, chosen.size).filter(omission => chosen.get(omission) == true)
 }
 
 // Whether an item is absent while some omissions are out.
@@ -269,9 +180,9 @@ pub spec fn Shape.covers(self, out: [Int], at: Int) -> Bool {
   any omission in out { @omits(omission, at) }
 }
 
-// Whether one of the first `count` omissions covers an item, and may go.
-spec fn Shape.can_lose(self, stays: [Bool], count: Int, at: Int) -> Bool {
-  any omission in 0..count { not has_to_stay(stays, omission) and @omits(omission, at) }
+// Whether one of the first `count` omissions is chosen, and covers an item.
+pub spec fn Shape.chosen_cover(self, chosen: [Bool], count: Int, at: Int) -> Bool {
+  any omission in 0..count { chosen.get(omission) == true and @omits(omission, at) }
 }
 
 // The items that are present while some omissions are out, in their original order.

@@ -5,13 +5,13 @@ part proofs/steps
 
 import ./folding { folded, is_answer }
 import ./positions { are_within, is_rising }
-import ./shapes { Shape, has_to_stay, may_go }
+import ./shapes { Shape, numbers_of }
 
 // The omissions that the steps name, or none if they find nothing. There are `count` in all.
 pub spec fn named<Item, State: Copy, Answer>(
   count: Size,
   shape: Shape,
-  stays: [Bool],
+  may_go: [Bool],
   items: [Item],
   empty: State,
   step: fn(State, Item) -> State,
@@ -20,7 +20,7 @@ pub spec fn named<Item, State: Copy, Answer>(
 ) -> [Int]? {
   claim if result is some(out) { is_rising(out) and are_within(out, count) }
   claim if result is some(out) {
-    every omission in out { not has_to_stay(stays, omission) }
+    every omission in out { may_go.get(omission) == true }
   }
 
   claim if result is some(out) {
@@ -29,12 +29,12 @@ pub spec fn named<Item, State: Copy, Answer>(
   }
 
   proof settled_are_needed(
-    may_go(stays, count),
+    numbers_of(may_go),
     0,
     [],
     count,
     shape,
-    stays,
+    may_go,
     items,
     empty,
     step,
@@ -43,9 +43,9 @@ pub spec fn named<Item, State: Copy, Answer>(
   )
 
   if is_met([], shape, items, empty, step, answer_of, goal) { return [] }
-  first = first_alone(count, shape, stays, items, empty, step, answer_of, goal)
+  first = first_alone(count, shape, may_go, items, empty, step, answer_of, goal)
   if first < count { return [first] }
-  out = settled(may_go(stays, count), 0, [], shape, items, empty, step, answer_of, goal)
+  out = settled(numbers_of(may_go), 0, [], shape, items, empty, step, answer_of, goal)
   if is_met(out, shape, items, empty, step, answer_of, goal) { out } else { none }
 }
 
@@ -53,7 +53,7 @@ pub spec fn named<Item, State: Copy, Answer>(
 pub spec fn first_alone<Item, State: Copy, Answer>(
   count: Int,
   shape: Shape,
-  stays: [Bool],
+  may_go: [Bool],
   items: [Item],
   empty: State,
   step: fn(State, Item) -> State,
@@ -62,12 +62,16 @@ pub spec fn first_alone<Item, State: Copy, Answer>(
 ) -> Int {
   require count >= 0
   claim 0 <= result <= count
-  claim result == count or is_met_alone(result, shape, stays, items, empty, step, answer_of, goal)
-  claim miss_alone(result, shape, stays, items, empty, step, answer_of, goal)
+  claim result == count or is_met_alone(result, shape, may_go, items, empty, step, answer_of, goal)
+  claim miss_alone(result, shape, may_go, items, empty, step, answer_of, goal)
 
   if count == 0 { return 0 }
-  first = first_alone(count - 1, shape, stays, items, empty, step, answer_of, goal)
-  if is_met_alone(first, shape, stays, items, empty, step, answer_of, goal) { first } else { count }
+  first = first_alone(count - 1, shape, may_go, items, empty, step, answer_of, goal)
+  if is_met_alone(first, shape, may_go, items, empty, step, answer_of, goal) {
+    first
+  } else {
+    count
+  }
 }
 
 // Step 3: the omissions that are still out at its end. This pass began with `out`, has tried those
@@ -122,7 +126,7 @@ pub spec fn is_met<Item, State: Copy, Answer>(
 pub spec fn is_met_alone<Item, State: Copy, Answer>(
   omission: Int,
   shape: Shape,
-  stays: [Bool],
+  may_go: [Bool],
   items: [Item],
   empty: State,
   step: fn(State, Item) -> State,
@@ -131,15 +135,14 @@ pub spec fn is_met_alone<Item, State: Copy, Answer>(
 ) -> Bool {
   opaque
 
-  not has_to_stay(stays, omission)
-    and is_met([omission], shape, items, empty, step, answer_of, goal)
+  may_go.get(omission) == true and is_met([omission], shape, items, empty, step, answer_of, goal)
 }
 
 // Whether none of the first `count` omissions may go and meets the goal alone.
 pub spec fn miss_alone<Item, State: Copy, Answer>(
   count: Int,
   shape: Shape,
-  stays: [Bool],
+  may_go: [Bool],
   items: [Item],
   empty: State,
   step: fn(State, Item) -> State,
@@ -147,7 +150,7 @@ pub spec fn miss_alone<Item, State: Copy, Answer>(
   goal: fn(Answer, Answer) -> Bool,
 ) -> Bool {
   every omission in 0..count {
-    not is_met_alone(omission, shape, stays, items, empty, step, answer_of, goal)
+    not is_met_alone(omission, shape, may_go, items, empty, step, answer_of, goal)
   }
 }
 

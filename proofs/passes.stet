@@ -31,14 +31,15 @@ spec fn is_empty_from(start: Size, shape: Shape, omissions: [Int]) -> Bool {
     and shape.all_omit_nothing(omissions[start..])
 }
 
-proof fn filter_gives_may_go(stays: [Bool], count: Size) {
-  require stays.size <= 1 << 56
+proof fn filter_gives_may_go(may_go: MayGo, count: Size) {
+  require count <= may_go.flags.size
 
   all = range_list(0, count)
-  claim may_go(stays, count) == all.filter(omission => not is_staying(stays, omission))
-  claim stays.has(true) or may_go(stays, count) == all
+  numbers = all.filter(omission => may_go.flags.get(omission) == true)
+  claim numbers == all.filter(omission => may_go.has(omission))
+  claim may_go.flags.has(false) or numbers == all
 
-  if count > 0 { filter_gives_may_go(stays, count - 1) }
+  if count > 0 { filter_gives_may_go(may_go, count - 1) }
 }
 
 // Each shape's way of finding what returns gives the items that only the next omission covers.

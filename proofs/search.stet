@@ -6,7 +6,7 @@ part of search
 spec fn Search.is_partway<Answer: Copy + Owned, Item, State: Copy>(
   self,
   shape: Shape,
-  stays: [Bool],
+  may_go: [Bool],
   items: [Item],
   empty: State,
   step: fn(State, Item) -> State,
@@ -15,17 +15,7 @@ spec fn Search.is_partway<Answer: Copy + Owned, Item, State: Copy>(
 ) -> Bool {
   current = @passes.current()
   steps.settled(@passes.out, @passes.next, @passes.kept, shape, items, empty, step, answer_of, goal)
-      == steps.settled(
-        may_go(stays, @passes.count),
-        0,
-        [],
-        shape,
-        items,
-        empty,
-        step,
-        answer_of,
-        goal,
-      )
+      == steps.settled(numbers_of(may_go), 0, [], shape, items, empty, step, answer_of, goal)
     and (if @met is some(answer) {
       is_met(current, shape, items, empty, step, answer_of, goal)
         and is_answer(answer, folded(empty, shape.remaining(items, current), step), answer_of)
@@ -86,7 +76,7 @@ proof fn take_step<Answer: Copy + Owned, Item, State: Copy>(
   after: Search<Answer>,
   answer: Answer,
   shape: Shape,
-  stays: [Bool],
+  may_go: [Bool],
   items: [Item],
   empty: State,
   step: fn(State, Item) -> State,
@@ -97,9 +87,9 @@ proof fn take_step<Answer: Copy + Owned, Item, State: Copy>(
   is_put_back = is_met(candidate, shape, items, empty, step, answer_of, goal)
   follows = after.follows(before, answer, is_put_back)
   claim if follows
-      and before.is_partway(shape, stays, items, empty, step, answer_of, goal)
+      and before.is_partway(shape, may_go, items, empty, step, answer_of, goal)
       and is_answer(answer, folded(empty, shape.remaining(items, candidate), step), answer_of) {
-    after.is_partway(shape, stays, items, empty, step, answer_of, goal)
+    after.is_partway(shape, may_go, items, empty, step, answer_of, goal)
   }
 }
 
@@ -107,7 +97,7 @@ proof fn take_step<Answer: Copy + Owned, Item, State: Copy>(
 spec fn have_missed<Item, State: Copy, Answer>(
   count: Int,
   shape: Shape,
-  stays: [Bool],
+  may_go: [Bool],
   items: [Item],
   empty: State,
   step: fn(State, Item) -> State,
@@ -115,13 +105,13 @@ spec fn have_missed<Item, State: Copy, Answer>(
   goal: fn(Answer, Answer) -> Bool,
 ) -> Bool {
   not is_met([], shape, items, empty, step, answer_of, goal)
-    and steps.miss_alone(count, shape, stays, items, empty, step, answer_of, goal)
+    and steps.miss_alone(count, shape, may_go, items, empty, step, answer_of, goal)
 }
 
 // What the steps name if they end at step 1 or 2.
 pub proof fn end_early<Item, State: Copy, Answer>(
   shape: Shape,
-  stays: [Bool],
+  may_go: [Bool],
   items: [Item],
   empty: State,
   step: fn(State, Item) -> State,
@@ -130,19 +120,20 @@ pub proof fn end_early<Item, State: Copy, Answer>(
 ) {
   require items.size <= 1 << 56
 
-  expected = steps.named(shape.count(items.size), shape, stays, items, empty, step, answer_of, goal)
+  expected =
+    steps.named(shape.count(items.size), shape, may_go, items, empty, step, answer_of, goal)
   claim identical(shape.remaining(items, []), items)
   claim if is_met([], shape, items, empty, step, answer_of, goal) {
     expected is some(out) and out.size == 0
   }
 
-  claim names_first_alone(shape, stays, items, empty, step, answer_of, goal)
+  claim names_first_alone(shape, may_go, items, empty, step, answer_of, goal)
 }
 
 // The prover can't yet follow an `every` that uses these functions if it's written in a claim.
 pub spec fn names_first_alone<Item, State: Copy, Answer>(
   shape: Shape,
-  stays: [Bool],
+  may_go: [Bool],
   items: [Item],
   empty: State,
   step: fn(State, Item) -> State,
@@ -151,10 +142,11 @@ pub spec fn names_first_alone<Item, State: Copy, Answer>(
 ) -> Bool {
   require items.size <= 1 << 56
 
-  expected = steps.named(shape.count(items.size), shape, stays, items, empty, step, answer_of, goal)
+  expected =
+    steps.named(shape.count(items.size), shape, may_go, items, empty, step, answer_of, goal)
   every omission in 0..shape.count(items.size) {
-    if have_missed(omission, shape, stays, items, empty, step, answer_of, goal)
-        and is_met_alone(omission, shape, stays, items, empty, step, answer_of, goal) {
+    if have_missed(omission, shape, may_go, items, empty, step, answer_of, goal)
+        and is_met_alone(omission, shape, may_go, items, empty, step, answer_of, goal) {
       expected is some(out) and out == [omission]
     }
   }
@@ -198,20 +190,20 @@ spec fn all_miss<Answer>(
 }
 
 // The answers, but with none for the omissions that have to stay.
-pub spec fn given<Answer: Copy>(answers: [Answer], stays: [Bool]) -> [Answer?] {
+pub spec fn given<Answer: Copy>(answers: [Answer], may_go: [Bool]) -> [Answer?] {
   claim result.size == answers.size
   claim every omission, single in result {
     if single is some(answer) {
-      not has_to_stay(stays, omission) and identical(answer, answers[omission])
+      may_go.get(omission) == true and identical(answer, answers[omission])
     } else {
-      has_to_stay(stays, omission)
+      may_go.get(omission) != true
     }
   }
 
   if answers.size == 0 { return [] }
   last = answers.size - 1
-  single: Answer? = if has_to_stay(stays, last) { none } else { some(answers[last]) }
-  given(answers[..last], stays) + [single]
+  single: Answer? = if may_go.get(last) != true { none } else { some(answers[last]) }
+  given(answers[..last], may_go) + [single]
 }
 
 pub spec fn meets<Answer>(
@@ -230,7 +222,7 @@ fn ask<Answer>(answer: Answer, goal: fn(Answer, Answer) -> Bool, overall: Answer
 pub spec fn are_given<Item, State: Copy, Answer>(
   singly: [Answer?],
   shape: Shape,
-  stays: [Bool],
+  may_go: [Bool],
   items: [Item],
   empty: State,
   step: fn(State, Item) -> State,
@@ -238,10 +230,10 @@ pub spec fn are_given<Item, State: Copy, Answer>(
 ) -> Bool {
   every omission, single in singly {
     if single is some(answer) {
-      not has_to_stay(stays, omission)
+      may_go.get(omission) == true
         and is_answer(answer, folded(empty, shape.remaining(items, [omission]), step), answer_of)
     } else {
-      has_to_stay(stays, omission)
+      may_go.get(omission) != true
     }
   }
 }
@@ -250,7 +242,7 @@ pub spec fn are_given<Item, State: Copy, Answer>(
 pub spec fn is_step_two<Item, State: Copy, Answer: Copy + Owned>(
   alone: Named<Answer>?,
   shape: Shape,
-  stays: [Bool],
+  may_go: [Bool],
   items: [Item],
   empty: State,
   step: fn(State, Item) -> State,
@@ -260,9 +252,9 @@ pub spec fn is_step_two<Item, State: Copy, Answer: Copy + Owned>(
   require items.size <= 1 << 56
 
   if alone is none {
-    have_missed(shape.count(items.size), shape, stays, items, empty, step, answer_of, goal)
+    have_missed(shape.count(items.size), shape, may_go, items, empty, step, answer_of, goal)
   } else {
-    is_outcome(alone, shape, stays, items, empty, step, answer_of, goal)
+    is_outcome(alone, shape, may_go, items, empty, step, answer_of, goal)
   }
 }
 
@@ -272,7 +264,7 @@ pub proof fn end_of_singles<Item, State: Copy, Answer: Copy + Owned>(
   singly: [Answer?],
   overall: Answer,
   shape: Shape,
-  stays: [Bool],
+  may_go: [Bool],
   items: [Item],
   empty: State,
   step: fn(State, Item) -> State,
@@ -281,17 +273,17 @@ pub proof fn end_of_singles<Item, State: Copy, Answer: Copy + Owned>(
 ) {
   require items.size <= 1 << 56, singly.size == shape.count(items.size)
 
-  are_lawful = are_given(singly, shape, stays, items, empty, step, answer_of)
+  are_lawful = are_given(singly, shape, may_go, items, empty, step, answer_of)
     and is_answer(overall, folded(empty, items, step), answer_of)
   was_right = are_lawful
     and (not agree_with_overall(singly, shape, overall)
       or is_first_alone(alone, singly, goal, overall))
     and not is_met([], shape, items, empty, step, answer_of, goal)
   claim if was_right {
-    is_step_two(alone, shape, stays, items, empty, step, answer_of, goal)
+    is_step_two(alone, shape, may_go, items, empty, step, answer_of, goal)
   }
 
-  end_early(shape, stays, items, empty, step, answer_of, goal)
+  end_early(shape, may_go, items, empty, step, answer_of, goal)
   prove every omission in 0..singly.size {
     if shape.omits_nothing(omission) { identical(shape.remaining(items, [omission]), items) }
   } by {
@@ -300,8 +292,8 @@ pub proof fn end_of_singles<Item, State: Copy, Answer: Copy + Owned>(
 
   prove if are_lawful { agree_with_overall(singly, shape, overall) }
   if was_right and alone is some(named) {
-    prove have_missed(named.out[0], shape, stays, items, empty, step, answer_of, goal)
-    prove is_met_alone(named.out[0], shape, stays, items, empty, step, answer_of, goal)
+    prove have_missed(named.out[0], shape, may_go, items, empty, step, answer_of, goal)
+    prove is_met_alone(named.out[0], shape, may_go, items, empty, step, answer_of, goal)
   }
 }
 
@@ -309,7 +301,7 @@ pub proof fn end_of_singles<Item, State: Copy, Answer: Copy + Owned>(
 proof fn end_of_passes<Answer: Copy + Owned, Item, State: Copy>(
   search: Search<Answer>,
   shape: Shape,
-  stays: [Bool],
+  may_go: [Bool],
   items: [Item],
   empty: State,
   step: fn(State, Item) -> State,
@@ -320,10 +312,11 @@ proof fn end_of_passes<Answer: Copy + Owned, Item, State: Copy>(
     identical(search.passes.shape, shape),
     search.passes.size == items.size
 
-  expected = steps.named(shape.count(items.size), shape, stays, items, empty, step, answer_of, goal)
+  expected =
+    steps.named(shape.count(items.size), shape, may_go, items, empty, step, answer_of, goal)
   claim search.passes.current() == search.passes.out
-  claim if search.is_partway(shape, stays, items, empty, step, answer_of, goal)
-      and have_missed(search.passes.count, shape, stays, items, empty, step, answer_of, goal) {
+  claim if search.is_partway(shape, may_go, items, empty, step, answer_of, goal)
+      and have_missed(search.passes.count, shape, may_go, items, empty, step, answer_of, goal) {
     if is_met(search.passes.out, shape, items, empty, step, answer_of, goal) {
       expected is some(out) and out == search.passes.out
     } else {

@@ -101,50 +101,3 @@ pub proof fn groups_are_apart(shape: Shape, size: Size, first: Int, second: Int,
 
   if shape is :groups(members, _) { positions.once_means_no_repeats(members.slots(), size) }
 }
-
-spec fn Shape.are_held(self, held: [Bool], stays: [Bool], size: Size) -> Bool {
-  held.size == @count(size)
-    and every omission, is_held in held { is_held == @is_held(stays, size, omission) }
-}
-
-proof fn nothing_is_shared(shape: Shape, stays: [Bool], size: Size) {
-  require shape.is_valid(size), shape is :windows(0) | :groups(_, _)
-  claim every omission in 0..shape.count(size) {
-    shape.is_held(stays, size, omission) == has_to_stay(stays, omission)
-  } by {
-    prove every at in 0..size {
-      every other in 0..shape.count(size) {
-        other == omission or not (shape.omits(omission, at) and shape.omits(other, at))
-      }
-    } by {
-      if other != omission {
-        groups_are_apart(shape, size, min(omission, other), max(omission, other), at)
-      }
-    }
-  }
-}
-
-proof fn windows_meet_halfway(
-  radius: Size,
-  stays: [Bool],
-  swapped: [Bool],
-  size: Size,
-  center: Int,
-) {
-  require 0 <= center < size
-  require every other in 0..size { has_to_stay(swapped, other) != has_to_stay(stays, other) }
-
-  (shape, wider) = (Shape.windows(radius), Shape.windows(min(2 * radius, size)))
-  claim shape.is_held(stays, size, center) == wider.can_lose(swapped, size, center)
-
-  prove every other in 0..size {
-    if has_to_stay(stays, other) and wider.omits(other, center) {
-      shape.is_held(stays, size, center)
-    }
-  } by {
-    halfway = (center + other) / 2
-    prove if has_to_stay(stays, other) and wider.omits(other, center) {
-      shape.omits(center, halfway) and shape.has_to_count(stays, size, halfway)
-    }
-  }
-}

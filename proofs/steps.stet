@@ -9,7 +9,7 @@ proof fn settled_are_needed<Item, State: Copy, Answer>(
   kept: [Int],
   count: Int,
   shape: Shape,
-  stays: [Bool],
+  may_go: [Bool],
   items: [Item],
   empty: State,
   step: fn(State, Item) -> State,
@@ -19,13 +19,13 @@ proof fn settled_are_needed<Item, State: Copy, Answer>(
   require kept.size <= next <= out.size,
     is_rising(kept + out[next..]),
     are_within(kept + out[next..], count)
-  require every omission in kept + out[next..] { not has_to_stay(stays, omission) }
+  require every omission in kept + out[next..] { may_go.get(omission) == true }
   require kept.size < next
     or (kept == out[..next] and are_needed(out, next, shape, items, empty, step, answer_of, goal))
   decreases (out.size, out.size - next)
 
   last = settled(out, next, kept, shape, items, empty, step, answer_of, goal)
-  claim every omission in last { not has_to_stay(stays, omission) }
+  claim every omission in last { may_go.get(omission) == true }
   claim is_rising(last)
     and are_within(last, count)
     and are_needed(last, last.size, shape, items, empty, step, answer_of, goal)
@@ -39,7 +39,7 @@ proof fn settled_are_needed<Item, State: Copy, Answer>(
       still_out,
       count,
       shape,
-      stays,
+      may_go,
       items,
       empty,
       step,
@@ -47,6 +47,6 @@ proof fn settled_are_needed<Item, State: Copy, Answer>(
       goal,
     )
   } else if kept.size < out.size {
-    settled_are_needed(kept, 0, [], count, shape, stays, items, empty, step, answer_of, goal)
+    settled_are_needed(kept, 0, [], count, shape, may_go, items, empty, step, answer_of, goal)
   }
 }
