@@ -345,15 +345,8 @@ pub fn Omissions.search_fold_in_order<Item, Label: Copy, State: Copy, Answer: Co
   }
 
   may_go = MayGo.new(@shape, @stays, @items.size)
-  proof search.end_early(
-    @shape,
-    may_go.flags,
-    @items,
-    empty,
-    (a, b) => added(a, b, add),
-    answer_of,
-    goal,
-  )
+  spec problem = steps.Problem { items: @items, shape: @shape, may_go: may_go.flags, empty }
+  proof search.end_early(problem, (a, b) => added(a, b, add), answer_of, goal)
   overall = answer_of(fold(@items, empty, add))
   if goal(overall, overall) { return @found(overall, search.no_omission(overall)) }
   named = try search.fold_in_order(@items, @shape, may_go, empty, add, answer_of, goal, overall)
@@ -375,15 +368,8 @@ pub fn Omissions.search_fold_any_order<Item, Label: Copy, State: Copy, Answer: C
   }
 
   may_go = MayGo.new(@shape, @stays, @items.size)
-  proof search.end_early(
-    @shape,
-    may_go.flags,
-    @items,
-    empty,
-    (a, b) => added(a, b, add),
-    answer_of,
-    goal,
-  )
+  spec problem = steps.Problem { items: @items, shape: @shape, may_go: may_go.flags, empty }
+  proof search.end_early(problem, (a, b) => added(a, b, add), answer_of, goal)
   overall = answer_of(fold(@items, empty, add))
   if goal(overall, overall) { return @found(overall, search.no_omission(overall)) }
   alone = @first_in_any_order(may_go, empty, add, answer_of, goal, overall)
@@ -407,20 +393,12 @@ fn Omissions.first_in_any_order<Item, Label: Copy, State: Copy, Answer: Copy + O
     named.out.size == 1 and named.out.all(omission => omission < @labels.size)
   }
 
+  spec problem = steps.Problem { items: @items, shape: @shape, may_go: may_go.flags, empty }
   spec was_right = ignores_order(add)
     and is_answer(overall, folding.after_adding(empty, @items, add), answer_of)
-    and not steps.is_met([], @shape, @items, empty, (a, b) => added(a, b, add), answer_of, goal)
+    and not steps.is_met([], problem, (a, b) => added(a, b, add), answer_of, goal)
   claim if succeeds and was_right {
-    search.is_step_two(
-      result,
-      @shape,
-      may_go.flags,
-      @items,
-      empty,
-      (a, b) => added(a, b, add),
-      answer_of,
-      goal,
-    )
+    search.is_step_two(result, problem, (a, b) => added(a, b, add), answer_of, goal)
   }
 
   proof remaining_singly(self, @items)
@@ -432,10 +410,7 @@ fn Omissions.first_in_any_order<Item, Label: Copy, State: Copy, Answer: Copy + O
       alone,
       given,
       overall,
-      @shape,
-      may_go.flags,
-      @items,
-      empty,
+      problem,
       (a, b) => added(a, b, add),
       answer_of,
       goal,
@@ -454,10 +429,7 @@ fn Omissions.first_in_any_order<Item, Label: Copy, State: Copy, Answer: Copy + O
     alone,
     given,
     overall,
-    @shape,
-    may_go.flags,
-    @items,
-    empty,
+    problem,
     (a, b) => added(a, b, add),
     answer_of,
     goal,
@@ -605,15 +577,14 @@ pub spec fn Omissions.is_outcome<Item, Label: Copy, Value, State: Copy, Answer: 
   }
 
   may_go = staying.which_may_go(@shape, @stays, @items.size)
-  expected = steps.named(@labels.size, @shape, may_go, values, empty, step, answer_of, goal)
+  problem = steps.Problem { items: values, shape: @shape, may_go, empty }
+  expected = steps.named(problem, step, answer_of, goal)
   found = outcome else return expected is none
   expected is some(out)
     and positions.are_within(out, @labels.size)
     and identical(found.labels, positions.picked(@labels, out))
     and is_answer(found.overall, folded(empty, values, step), answer_of)
-    and steps.are_answers(
-      found.without, found.put_back, out, @shape, values, empty, step, answer_of,
-    )
+    and steps.are_answers(found.without, found.put_back, out, problem, step, answer_of)
 }
 
 // Whether a search that names none gives the overall answer itself, and that meets the goal.

@@ -12,7 +12,7 @@ import ./passes { Passes }
 import ./positions { picked }
 import ./shapes { Shape, mark, numbers_of }
 import ./staying { MayGo }
-import ./steps { is_met, is_met_alone }
+import ./steps { Problem, is_met, is_met_alone }
 
 // The numbers of the omissions that a search names, the answer without them all, and the answer
 // with each one put back.
@@ -150,24 +150,20 @@ internal fn combine<Value: Copy + Owned, E>(
   }
 
   claim if succeeds { is_overall_if_none_named(result, goal, overall) }
+  spec problem = Problem { items: values, shape, may_go: may_go.flags, empty }
   spec was_right = is_associative(join)
     and identical(overall, folded(empty, values, join))
-    and are_singles(old singly, shape, values, empty, join, whole_state)
-  claim if succeeds and was_right {
-    is_outcome(result, shape, may_go.flags, values, empty, join, whole_state, goal)
-  }
+    and are_singles(old singly, problem, join, whole_state)
+  claim if succeeds and was_right { is_outcome(result, problem, join, whole_state, goal) }
 
-  proof end_early(shape, may_go.flags, values, empty, join, whole_state, goal)
+  proof end_early(problem, join, whole_state, goal)
   if goal(overall, overall) { return no_omission(overall) }
   alone = first_alone(shape, values.size, may_go, singly, goal, overall)
   proof end_of_singles(
     alone,
     given(old singly, may_go.flags),
     overall,
-    shape,
-    may_go.flags,
-    values,
-    empty,
+    problem,
     join,
     whole_state,
     goal,
@@ -182,9 +178,7 @@ internal fn combine<Value: Copy + Owned, E>(
     invariant identical(search.passes.shape, shape) and search.passes.size == values.size
     invariant tree.is_joined(join)
       and are_leaves(tree.leaves(), values, shape, search.passes.current())
-    invariant if was_right {
-      search.is_partway(shape, may_go.flags, values, empty, join, whole_state, goal)
-    }
+    invariant if was_right { search.is_partway(problem, join, whole_state, goal) }
 
     decreases (search.passes.out.size, search.passes.out.size - search.passes.next)
 
@@ -205,12 +199,10 @@ internal fn combine<Value: Copy + Owned, E>(
     if not is_put_back { tree.remove(returning, join) }
     spec shown = answer
     search.record(answer, is_put_back)
-    proof take_step(
-      before, search, shown, shape, may_go.flags, values, empty, join, whole_state, goal,
-    )
+    proof take_step(before, search, shown, problem, join, whole_state, goal)
   }
 
-  proof end_of_passes(search, shape, may_go.flags, values, empty, join, whole_state, goal)
+  proof end_of_passes(search, problem, join, whole_state, goal)
   proof leaves_are_remaining(tree.leaves(), values, shape, search.passes.current())
   if search.needs_all_out() {
     proof shapes.all_remain(shape, values, search.passes.current())
@@ -238,36 +230,19 @@ internal fn fold_in_order<Item, State: Copy, Answer: Copy + Owned, E>(
   }
 
   claim if succeeds { is_overall_if_none_named(result, goal, overall) }
+  spec problem = Problem { items, shape, may_go: may_go.flags, empty }
   spec was_right = is_answer(overall, after_adding(empty, items, add), answer_of)
-    and not is_met([], shape, items, empty, (a, b) => added(a, b, add), answer_of, goal)
+    and not is_met([], problem, (a, b) => added(a, b, add), answer_of, goal)
   claim if succeeds and was_right {
-    is_outcome(
-      result,
-      shape,
-      may_go.flags,
-      items,
-      empty,
-      (a, b) => added(a, b, add),
-      answer_of,
-      goal,
-    )
+    is_outcome(result, problem, (a, b) => added(a, b, add), answer_of, goal)
   }
 
-  proof end_early(shape, may_go.flags, items, empty, (a, b) => added(a, b, add), answer_of, goal)
+  proof end_early(problem, (a, b) => added(a, b, add), answer_of, goal)
   var present = List.filled(items.size, true)
   for omission in 0..shape.count(items.size) {
     invariant every is_present in present { is_present }
     invariant if was_right {
-      have_missed(
-        omission,
-        shape,
-        may_go.flags,
-        items,
-        empty,
-        (a, b) => added(a, b, add),
-        answer_of,
-        goal,
-      )
+      have_missed(omission, problem, (a, b) => added(a, b, add), answer_of, goal)
     }
 
     if not may_go.has(omission) { continue }
@@ -293,15 +268,7 @@ internal fn fold_in_order<Item, State: Copy, Answer: Copy + Owned, E>(
     invariant identical(search.passes.shape, shape) and search.passes.size == items.size
     invariant are_marks(present, shape, search.passes.current())
     invariant if was_right {
-      search.is_partway(
-        shape,
-        may_go.flags,
-        items,
-        empty,
-        (a, b) => added(a, b, add),
-        answer_of,
-        goal,
-      )
+      search.is_partway(problem, (a, b) => added(a, b, add), answer_of, goal)
     }
 
     decreases (search.passes.out.size, search.passes.out.size - search.passes.next)
@@ -321,30 +288,10 @@ internal fn fold_in_order<Item, State: Copy, Answer: Copy + Owned, E>(
     if not is_put_back { mark(edit present, returning, false) }
     spec shown = answer
     search.record(answer, is_put_back)
-    proof take_step(
-      before,
-      search,
-      shown,
-      shape,
-      may_go.flags,
-      items,
-      empty,
-      (a, b) => added(a, b, add),
-      answer_of,
-      goal,
-    )
+    proof take_step(before, search, shown, problem, (a, b) => added(a, b, add), answer_of, goal)
   }
 
-  proof end_of_passes(
-    search,
-    shape,
-    may_go.flags,
-    items,
-    empty,
-    (a, b) => added(a, b, add),
-    answer_of,
-    goal,
-  )
+  proof end_of_passes(search, problem, (a, b) => added(a, b, add), answer_of, goal)
   proof marked_are_remaining(items, present, shape, search.passes.current())
   if search.needs_all_out() {
     proof shapes.all_remain(shape, items, search.passes.current())
@@ -377,29 +324,12 @@ internal fn fold_any_order<Item, State: Copy, Answer: Copy + Owned, E>(
   }
 
   claim if succeeds { is_overall_if_none_named(result, goal, overall) }
+  spec problem = Problem { items, shape, may_go: may_go.flags, empty }
   spec was_right = ignores_order(add)
     and is_answer(overall, after_adding(empty, items, add), answer_of)
-    and have_missed(
-      shape.count(items.size),
-      shape,
-      may_go.flags,
-      items,
-      empty,
-      (a, b) => added(a, b, add),
-      answer_of,
-      goal,
-    )
+    and have_missed(shape.count(items.size), problem, (a, b) => added(a, b, add), answer_of, goal)
   claim if succeeds and was_right {
-    is_outcome(
-      result,
-      shape,
-      may_go.flags,
-      items,
-      empty,
-      (a, b) => added(a, b, add),
-      answer_of,
-      goal,
-    )
+    is_outcome(result, problem, (a, b) => added(a, b, add), answer_of, goal)
   }
 
   uncovered = shape.uncovered(may_go.flags, items.size)
@@ -415,15 +345,7 @@ internal fn fold_any_order<Item, State: Copy, Answer: Copy + Owned, E>(
     }
 
     invariant if was_right {
-      search.is_partway(
-        shape,
-        may_go.flags,
-        items,
-        empty,
-        (a, b) => added(a, b, add),
-        answer_of,
-        goal,
-      )
+      search.is_partway(problem, (a, b) => added(a, b, add), answer_of, goal)
     }
 
     decreases (search.passes.out.size, search.passes.out.size - search.passes.next)
@@ -447,30 +369,10 @@ internal fn fold_any_order<Item, State: Copy, Answer: Copy + Owned, E>(
     if is_put_back { state = candidate }
     spec shown = answer
     search.record(answer, is_put_back)
-    proof take_step(
-      before,
-      search,
-      shown,
-      shape,
-      may_go.flags,
-      items,
-      empty,
-      (a, b) => added(a, b, add),
-      answer_of,
-      goal,
-    )
+    proof take_step(before, search, shown, problem, (a, b) => added(a, b, add), answer_of, goal)
   }
 
-  proof end_of_passes(
-    search,
-    shape,
-    may_go.flags,
-    items,
-    empty,
-    (a, b) => added(a, b, add),
-    answer_of,
-    goal,
-  )
+  proof end_of_passes(search, problem, (a, b) => added(a, b, add), answer_of, goal)
   if search.needs_all_out() {
     proof shapes.all_remain(shape, items, search.passes.current())
     answer = if search.passes.have_all_items() { copy overall } else { answer_of(state) }
@@ -524,34 +426,26 @@ fn add_picked<Item, State: Copy, E>(
 // Whether a search gave just what the steps name, with the answers that plain folds would.
 pub spec fn is_outcome<Item, State: Copy, Answer: Copy + Owned>(
   outcome: Named<Answer>?,
-  shape: Shape,
-  may_go: [Bool],
-  items: [Item],
-  empty: State,
+  problem: Problem<Item, State>,
   step: fn(State, Item) -> State,
   answer_of: fn(take State) -> Answer,
   goal: fn(Answer, Answer) -> Bool,
 ) -> Bool {
-  require items.size <= 1 << 56
-
-  expected =
-    steps.named(shape.count(items.size), shape, may_go, items, empty, step, answer_of, goal)
+  expected = steps.named(problem, step, answer_of, goal)
   named = outcome else return expected is none
   expected is some(out)
     and named.out == out
-    and steps.are_answers(named.without, named.put_back, out, shape, items, empty, step, answer_of)
+    and steps.are_answers(named.without, named.put_back, out, problem, step, answer_of)
 }
 
 // Whether these are the answers without each single omission.
 pub spec fn are_singles<Item, State: Copy, Answer>(
   answers: [Answer],
-  shape: Shape,
-  items: [Item],
-  empty: State,
+  problem: Problem<Item, State>,
   step: fn(State, Item) -> State,
   answer_of: fn(take State) -> Answer,
 ) -> Bool {
   every omission, answer in answers {
-    is_answer(answer, folded(empty, shape.remaining(items, [omission]), step), answer_of)
+    is_answer(answer, problem.state_without([omission], step), answer_of)
   }
 }

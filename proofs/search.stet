@@ -5,30 +5,23 @@ part of search
 // Whether a search is on its way to what the steps name, with the right answers so far.
 spec fn Search.is_partway<Answer: Copy + Owned, Item, State: Copy>(
   self,
-  shape: Shape,
-  may_go: [Bool],
-  items: [Item],
-  empty: State,
+  problem: Problem<Item, State>,
   step: fn(State, Item) -> State,
   answer_of: fn(take State) -> Answer,
   goal: fn(Answer, Answer) -> Bool,
 ) -> Bool {
   current = @passes.current()
-  steps.settled(@passes.out, @passes.next, @passes.kept, shape, items, empty, step, answer_of, goal)
-      == steps.settled(numbers_of(may_go), 0, [], shape, items, empty, step, answer_of, goal)
+  steps.settled(@passes.out, @passes.next, @passes.kept, problem, step, answer_of, goal)
+      == steps.settled(numbers_of(problem.may_go), 0, [], problem, step, answer_of, goal)
     and (if @met is some(answer) {
-      is_met(current, shape, items, empty, step, answer_of, goal)
-        and is_answer(answer, folded(empty, shape.remaining(items, current), step), answer_of)
+      is_met(current, problem, step, answer_of, goal)
+        and is_answer(answer, problem.state_without(current, step), answer_of)
     } else {
       true
     })
     and @missed.size == @passes.kept.size
     and (@missed.size < @passes.next or every k, answer in @missed {
-      is_answer(
-        answer,
-        folded(empty, shape.remaining(items, @passes.out.without(k)), step),
-        answer_of,
-      )
+      is_answer(answer, problem.state_without(@passes.out.without(k), step), answer_of)
     })
 }
 
@@ -75,78 +68,58 @@ proof fn take_step<Answer: Copy + Owned, Item, State: Copy>(
   before: Search<Answer>,
   after: Search<Answer>,
   answer: Answer,
-  shape: Shape,
-  may_go: [Bool],
-  items: [Item],
-  empty: State,
+  problem: Problem<Item, State>,
   step: fn(State, Item) -> State,
   answer_of: fn(take State) -> Answer,
   goal: fn(Answer, Answer) -> Bool,
 ) {
   candidate = before.passes.candidate()
-  is_put_back = is_met(candidate, shape, items, empty, step, answer_of, goal)
+  is_put_back = is_met(candidate, problem, step, answer_of, goal)
   follows = after.follows(before, answer, is_put_back)
   claim if follows
-      and before.is_partway(shape, may_go, items, empty, step, answer_of, goal)
-      and is_answer(answer, folded(empty, shape.remaining(items, candidate), step), answer_of) {
-    after.is_partway(shape, may_go, items, empty, step, answer_of, goal)
+      and before.is_partway(problem, step, answer_of, goal)
+      and is_answer(answer, problem.state_without(candidate, step), answer_of) {
+    after.is_partway(problem, step, answer_of, goal)
   }
 }
 
 // Whether the goal is missed in step 1, and by the first `count` omissions in step 2.
 spec fn have_missed<Item, State: Copy, Answer>(
   count: Int,
-  shape: Shape,
-  may_go: [Bool],
-  items: [Item],
-  empty: State,
+  problem: Problem<Item, State>,
   step: fn(State, Item) -> State,
   answer_of: fn(take State) -> Answer,
   goal: fn(Answer, Answer) -> Bool,
 ) -> Bool {
-  not is_met([], shape, items, empty, step, answer_of, goal)
-    and steps.miss_alone(count, shape, may_go, items, empty, step, answer_of, goal)
+  not is_met([], problem, step, answer_of, goal)
+    and steps.miss_alone(count, problem, step, answer_of, goal)
 }
 
 // What the steps name if they end at step 1 or 2.
 pub proof fn end_early<Item, State: Copy, Answer>(
-  shape: Shape,
-  may_go: [Bool],
-  items: [Item],
-  empty: State,
+  problem: Problem<Item, State>,
   step: fn(State, Item) -> State,
   answer_of: fn(take State) -> Answer,
   goal: fn(Answer, Answer) -> Bool,
 ) {
-  require items.size <= 1 << 56
+  expected = steps.named(problem, step, answer_of, goal)
+  claim identical(problem.shape.remaining(problem.items, []), problem.items)
+  claim if is_met([], problem, step, answer_of, goal) { expected is some(out) and out.size == 0 }
 
-  expected =
-    steps.named(shape.count(items.size), shape, may_go, items, empty, step, answer_of, goal)
-  claim identical(shape.remaining(items, []), items)
-  claim if is_met([], shape, items, empty, step, answer_of, goal) {
-    expected is some(out) and out.size == 0
-  }
-
-  claim names_first_alone(shape, may_go, items, empty, step, answer_of, goal)
+  claim names_first_alone(problem, step, answer_of, goal)
 }
 
 // The prover can't yet follow an `every` that uses these functions if it's written in a claim.
 pub spec fn names_first_alone<Item, State: Copy, Answer>(
-  shape: Shape,
-  may_go: [Bool],
-  items: [Item],
-  empty: State,
+  problem: Problem<Item, State>,
   step: fn(State, Item) -> State,
   answer_of: fn(take State) -> Answer,
   goal: fn(Answer, Answer) -> Bool,
 ) -> Bool {
-  require items.size <= 1 << 56
-
-  expected =
-    steps.named(shape.count(items.size), shape, may_go, items, empty, step, answer_of, goal)
-  every omission in 0..shape.count(items.size) {
-    if have_missed(omission, shape, may_go, items, empty, step, answer_of, goal)
-        and is_met_alone(omission, shape, may_go, items, empty, step, answer_of, goal) {
+  expected = steps.named(problem, step, answer_of, goal)
+  every omission in 0..problem.may_go.size {
+    if have_missed(omission, problem, step, answer_of, goal)
+        and is_met_alone(omission, problem, step, answer_of, goal) {
       expected is some(out) and out == [omission]
     }
   }
@@ -221,19 +194,16 @@ fn ask<Answer>(answer: Answer, goal: fn(Answer, Answer) -> Bool, overall: Answer
 // Whether these are the answers without each single omission that may go.
 pub spec fn are_given<Item, State: Copy, Answer>(
   singly: [Answer?],
-  shape: Shape,
-  may_go: [Bool],
-  items: [Item],
-  empty: State,
+  problem: Problem<Item, State>,
   step: fn(State, Item) -> State,
   answer_of: fn(take State) -> Answer,
 ) -> Bool {
   every omission, single in singly {
     if single is some(answer) {
-      may_go.get(omission) == true
-        and is_answer(answer, folded(empty, shape.remaining(items, [omission]), step), answer_of)
+      problem.may_go.get(omission) == true
+        and is_answer(answer, problem.state_without([omission], step), answer_of)
     } else {
-      may_go.get(omission) != true
+      problem.may_go.get(omission) != true
     }
   }
 }
@@ -241,20 +211,15 @@ pub spec fn are_given<Item, State: Copy, Answer>(
 // Whether step 2 gave what the steps name, or rightly left that to step 3.
 pub spec fn is_step_two<Item, State: Copy, Answer: Copy + Owned>(
   alone: Named<Answer>?,
-  shape: Shape,
-  may_go: [Bool],
-  items: [Item],
-  empty: State,
+  problem: Problem<Item, State>,
   step: fn(State, Item) -> State,
   answer_of: fn(take State) -> Answer,
   goal: fn(Answer, Answer) -> Bool,
 ) -> Bool {
-  require items.size <= 1 << 56
-
   if alone is none {
-    have_missed(shape.count(items.size), shape, may_go, items, empty, step, answer_of, goal)
+    have_missed(problem.may_go.size, problem, step, answer_of, goal)
   } else {
-    is_outcome(alone, shape, may_go, items, empty, step, answer_of, goal)
+    is_outcome(alone, problem, step, answer_of, goal)
   }
 }
 
@@ -263,61 +228,54 @@ pub proof fn end_of_singles<Item, State: Copy, Answer: Copy + Owned>(
   alone: Named<Answer>?,
   singly: [Answer?],
   overall: Answer,
-  shape: Shape,
-  may_go: [Bool],
-  items: [Item],
-  empty: State,
+  problem: Problem<Item, State>,
   step: fn(State, Item) -> State,
   answer_of: fn(take State) -> Answer,
   goal: fn(Answer, Answer) -> Bool,
 ) {
-  require items.size <= 1 << 56, singly.size == shape.count(items.size)
+  require singly.size == problem.may_go.size
 
-  are_lawful = are_given(singly, shape, may_go, items, empty, step, answer_of)
-    and is_answer(overall, folded(empty, items, step), answer_of)
+  are_lawful = are_given(singly, problem, step, answer_of)
+    and is_answer(overall, problem.state_with_all(step), answer_of)
   was_right = are_lawful
-    and (not agree_with_overall(singly, shape, overall)
+    and (not agree_with_overall(singly, problem.shape, overall)
       or is_first_alone(alone, singly, goal, overall))
-    and not is_met([], shape, items, empty, step, answer_of, goal)
-  claim if was_right {
-    is_step_two(alone, shape, may_go, items, empty, step, answer_of, goal)
-  }
+    and not is_met([], problem, step, answer_of, goal)
+  claim if was_right { is_step_two(alone, problem, step, answer_of, goal) }
 
-  end_early(shape, may_go, items, empty, step, answer_of, goal)
+  end_early(problem, step, answer_of, goal)
   prove every omission in 0..singly.size {
-    if shape.omits_nothing(omission) { identical(shape.remaining(items, [omission]), items) }
+    if problem.shape.omits_nothing(omission) {
+      identical(problem.shape.remaining(problem.items, [omission]), problem.items)
+    }
   } by {
-    shapes.all_remain(shape, items, [omission])
+    shapes.all_remain(problem.shape, problem.items, [omission])
   }
 
-  prove if are_lawful { agree_with_overall(singly, shape, overall) }
+  prove if are_lawful { agree_with_overall(singly, problem.shape, overall) }
   if was_right and alone is some(named) {
-    prove have_missed(named.out[0], shape, may_go, items, empty, step, answer_of, goal)
-    prove is_met_alone(named.out[0], shape, may_go, items, empty, step, answer_of, goal)
+    prove have_missed(named.out[0], problem, step, answer_of, goal)
+    prove is_met_alone(named.out[0], problem, step, answer_of, goal)
   }
 }
 
 // What they name if they reach step 4.
 proof fn end_of_passes<Answer: Copy + Owned, Item, State: Copy>(
   search: Search<Answer>,
-  shape: Shape,
-  may_go: [Bool],
-  items: [Item],
-  empty: State,
+  problem: Problem<Item, State>,
   step: fn(State, Item) -> State,
   answer_of: fn(take State) -> Answer,
   goal: fn(Answer, Answer) -> Bool,
 ) {
   require search.passes.are_over(),
-    identical(search.passes.shape, shape),
-    search.passes.size == items.size
+    identical(search.passes.shape, problem.shape),
+    search.passes.size == problem.items.size
 
-  expected =
-    steps.named(shape.count(items.size), shape, may_go, items, empty, step, answer_of, goal)
+  expected = steps.named(problem, step, answer_of, goal)
   claim search.passes.current() == search.passes.out
-  claim if search.is_partway(shape, may_go, items, empty, step, answer_of, goal)
-      and have_missed(search.passes.count, shape, may_go, items, empty, step, answer_of, goal) {
-    if is_met(search.passes.out, shape, items, empty, step, answer_of, goal) {
+  claim if search.is_partway(problem, step, answer_of, goal)
+      and have_missed(search.passes.count, problem, step, answer_of, goal) {
+    if is_met(search.passes.out, problem, step, answer_of, goal) {
       expected is some(out) and out == search.passes.out
     } else {
       expected is none
