@@ -20,7 +20,8 @@ import ./positions
 import ./fold_sets
 import ./halve_sets
 import ./join_sets
-import ./search { Named }
+import ./search
+import ./tries { Named, meets }
 import ./sets
 import ./shapes { Shape }
 import ./staying { MayGo, is_staying }
@@ -572,8 +573,8 @@ pub spec fn Omissions.is_outcome<Item, Label: Copy, Value, State: Copy, Answer: 
   goal: fn(Answer, Answer) -> Bool,
 ) -> Bool {
   claim if result and outcome is some(given) {
-    search.meets(given.without, goal, given.overall)
-      and every answer in given.put_back { not search.meets(answer, goal, given.overall) }
+    meets(given.without, goal, given.overall)
+      and every answer in given.put_back { not meets(answer, goal, given.overall) }
   }
 
   may_go = staying.which_may_go(@shape, @stays, @items.size)
@@ -594,6 +595,5 @@ pub spec fn is_overall_if_none_named<Label: Copy, Answer: Copy + Owned>(
 ) -> Bool {
   found = outcome else return true
   found.labels.size > 0
-    or (identical(found.without, found.overall)
-      and search.meets(found.overall, goal, found.overall))
+    or (identical(found.without, found.overall) and meets(found.overall, goal, found.overall))
 }

@@ -9,14 +9,11 @@ import ./allbut { whole_state }
 import ./folding { added, after_adding, folded, ignores_order, is_answer, is_associative }
 import ./join_tree { JoinTree }
 import ./passes { Passes }
+import ./tries { Named, Tries, answer_from, is_named, is_overall_if_none_named, meets }
 import ./positions { picked }
 import ./shapes { Shape, mark, numbers_of }
 import ./staying { MayGo }
 import ./steps { Problem, is_met, is_met_alone }
-
-// The numbers of the omissions that a search names, the answer without them all, and the answer
-// with each one put back.
-pub data Named<Answer: Copy + Owned> { out: List<Size>, without: Answer, put_back: List<Answer> }
 
 // What step 1 names.
 internal fn no_omission<Answer: Copy + Owned>(overall: Answer) -> Named<Answer> {
@@ -90,47 +87,6 @@ internal fn first_given<Answer: Copy + Owned, E>(
   none
 }
 
-// Step 3, partway through. `met` is the latest answer that met the goal, and `missed` has those
-// that didn't in this pass. So once a pass puts nothing back, they're the search's results.
-type Search<Answer: Copy + Owned> { passes: Passes, met: Answer? = none, missed: List<Answer> = [] }
-
-// Records the answer with the next omission put back, and moves on.
-fn Search.record(edit self, take answer: Answer, is_put_back: Bool) {
-  require not @passes.are_over()
-  claim @passes.out.size < old @passes.out.size
-    or (@passes.out.size == old @passes.out.size and @passes.next > old @passes.next)
-  claim @follows(old self, old answer, is_put_back)
-
-  if is_put_back { @met = answer } else { @missed.push(answer) }
-  @passes.advance(is_put_back)
-  if @passes.next == 0 { @missed.clear() }
-}
-
-// Step 4 only needs the answer with every omission out if nothing was put back. So it's not made
-// otherwise, since there may be no such answer, as with a mean of no items. If they all have to
-// stay, it's the overall answer, which has already missed the goal.
-fn Search.needs_all_out(self) -> Bool {
-  all_stay = @passes.count > 0 and @passes.out.is_empty()
-  @met is none and not all_stay
-}
-
-fn Search.record_all_out<Answer: Copy + Owned, E>(
-  edit self,
-  take answer: Answer,
-  goal: fn(Answer, Answer) -> Bool fails E,
-  overall: Answer,
-) fails E {
-  if goal(overall, answer) { @met = answer }
-}
-
-fn Search.finish(take self) -> Named<Answer>? {
-  claim if result is some(named) {
-    named.out.all(omission => omission < (old self).passes.count)
-  }
-
-  Named { out: @passes.out, without: try @met, put_back: @missed }
-}
-
 // All four steps, given the answer without each single omission. A try puts the values that come
 // back into a tree, and takes them out again if it misses the goal.
 internal fn combine<Value: Copy + Owned, E>(
@@ -172,45 +128,25 @@ internal fn combine<Value: Copy + Owned, E>(
 
   var tree = JoinTree<Value>.new(values.size)
   tree.put(values, shape.uncovered(may_go.flags, values.size), join)
-  var search = Search<Value> { passes: Passes.new(shape, may_go, values.size) }
-  while not search.passes.are_over() {
-    invariant search.has_overall_if_none_out(goal, overall)
-    invariant identical(search.passes.shape, shape) and search.passes.size == values.size
+  var tries = Tries<Value>.new(shape, may_go, values.size)
+  while not tries.passes.are_over() {
+    invariant tries.have_overall_if_none_out(goal, overall)
+    invariant identical(tries.passes.shape, shape) and tries.passes.size == values.size
     invariant tree.is_joined(join)
-      and are_leaves(tree.leaves(), values, shape, search.passes.current())
-    invariant if was_right { search.is_partway(problem, join, whole_state, goal) }
+      and are_leaves(tree.leaves(), values, shape, tries.passes.current())
+    invariant if was_right { tries.are_partway(problem, join, whole_state, goal) }
+    decreases (tries.passes.out.size, tries.passes.out.size - tries.passes.next)
 
-    decreases (search.passes.out.size, search.passes.out.size - search.passes.next)
-
-    spec before = search
-    returning = search.passes.returning()
+    returning = tries.passes.returning()
     spec leaves = tree.leaves()
     tree.put(values, returning, join)
-    proof leaves_follow(leaves, tree.leaves(), values, returning, search.passes)
-    proof leaves_are_remaining(tree.leaves(), values, shape, search.passes.candidate())
-    proof shapes.all_remain(shape, values, search.passes.candidate())
-    answer = if search.passes.would_have_all_items() {
-      copy overall
-    } else {
-      tree.total(empty, join)
-    }
-
-    is_put_back = goal(overall, answer)
+    proof leaves_follow(leaves, tree.leaves(), values, returning, tries.passes)
+    is_put_back = tries.try_next(() => tree.total(empty, join), goal, overall)
     if not is_put_back { tree.remove(returning, join) }
-    spec shown = answer
-    search.record(answer, is_put_back)
-    proof take_step(before, search, shown, problem, join, whole_state, goal)
   }
 
-  proof end_of_passes(search, problem, join, whole_state, goal)
-  proof leaves_are_remaining(tree.leaves(), values, shape, search.passes.current())
-  if search.needs_all_out() {
-    proof shapes.all_remain(shape, values, search.passes.current())
-    answer = if search.passes.have_all_items() { copy overall } else { tree.total(empty, join) }
-    search.record_all_out(answer, goal, overall)
-  }
-
-  search.finish()
+  proof leaves_are_remaining(tree.leaves(), values, shape, tries.passes.current())
+  tries.finish(tree, last => last.total(empty, join), goal, overall)
 }
 
 // Steps 2 to 4. Each try starts over, so this makes no fold that the steps don't ask for.
@@ -262,49 +198,24 @@ internal fn fold_in_order<Item, State: Copy, Answer: Copy + Owned, E>(
 
   present.fill(false)
   mark(edit present, shape.uncovered(may_go.flags, items.size), true)
-  var search = Search<Answer> { passes: Passes.new(shape, may_go, items.size) }
-  while not search.passes.are_over() {
-    invariant search.has_overall_if_none_out(goal, overall)
-    invariant identical(search.passes.shape, shape) and search.passes.size == items.size
-    invariant are_marks(present, shape, search.passes.current())
-    invariant if was_right {
-      search.is_partway(problem, (a, b) => added(a, b, add), answer_of, goal)
-    }
+  var tries = Tries<Answer>.new(shape, may_go, items.size)
+  while not tries.passes.are_over() {
+    invariant tries.have_overall_if_none_out(goal, overall)
+    invariant identical(tries.passes.shape, shape) and tries.passes.size == items.size
+    invariant are_marks(present, shape, tries.passes.current())
+    invariant if was_right { tries.are_partway_adding(problem, add, answer_of, goal) }
+    decreases (tries.passes.out.size, tries.passes.out.size - tries.passes.next)
 
-    decreases (search.passes.out.size, search.passes.out.size - search.passes.next)
-
-    spec before = search
-    returning = search.passes.returning()
+    returning = tries.passes.returning()
     mark(edit present, returning, true)
-    proof marked_are_remaining(items, present, shape, search.passes.candidate())
-    proof shapes.all_remain(shape, items, search.passes.candidate())
-    answer = if search.passes.would_have_all_items() {
-      copy overall
-    } else {
-      answer_of(fold_present(items, present, empty, add))
-    }
-
-    is_put_back = goal(overall, answer)
+    proof marked_are_remaining(items, present, shape, tries.passes.candidate())
+    is_put_back =
+      tries.try_next(() => answer_of(fold_present(items, present, empty, add)), goal, overall)
     if not is_put_back { mark(edit present, returning, false) }
-    spec shown = answer
-    search.record(answer, is_put_back)
-    proof take_step(before, search, shown, problem, (a, b) => added(a, b, add), answer_of, goal)
   }
 
-  proof end_of_passes(search, problem, (a, b) => added(a, b, add), answer_of, goal)
-  proof marked_are_remaining(items, present, shape, search.passes.current())
-  if search.needs_all_out() {
-    proof shapes.all_remain(shape, items, search.passes.current())
-    answer = if search.passes.have_all_items() {
-      copy overall
-    } else {
-      answer_of(fold_present(items, present, empty, add))
-    }
-
-    search.record_all_out(answer, goal, overall)
-  }
-
-  search.finish()
+  proof marked_are_remaining(items, present, shape, tries.passes.current())
+  tries.finish(present, last => answer_of(fold_present(items, last, empty, add)), goal, overall)
 }
 
 // Steps 3 and 4. A try adds the items that come back to a copy of the state.
@@ -336,50 +247,34 @@ internal fn fold_any_order<Item, State: Copy, Answer: Copy + Owned, E>(
   proof shapes.remaining_by_positions(shape, items, numbers_of(may_go.flags), uncovered)
   var state = copy empty
   add_picked(edit state, items, uncovered, add)
-  var search = Search<Answer> { passes: Passes.new(shape, may_go, items.size) }
-  while not search.passes.are_over() {
-    invariant search.has_overall_if_none_out(goal, overall)
-    invariant identical(search.passes.shape, shape) and search.passes.size == items.size
+  var tries = Tries<Answer>.new(shape, may_go, items.size)
+  while not tries.passes.are_over() {
+    invariant tries.have_overall_if_none_out(goal, overall)
+    invariant identical(tries.passes.shape, shape) and tries.passes.size == items.size
     invariant if was_right {
-      identical(state, after_adding(empty, shape.remaining(items, search.passes.current()), add))
+      identical(state, after_adding(empty, shape.remaining(items, tries.passes.current()), add))
     }
 
-    invariant if was_right {
-      search.is_partway(problem, (a, b) => added(a, b, add), answer_of, goal)
-    }
+    invariant if was_right { tries.are_partway_adding(problem, add, answer_of, goal) }
+    decreases (tries.passes.out.size, tries.passes.out.size - tries.passes.next)
 
-    decreases (search.passes.out.size, search.passes.out.size - search.passes.next)
-
-    spec before = search
-    returning = search.passes.returning()
+    returning = tries.passes.returning()
     proof shapes.add_returning(
       shape,
       returning,
-      search.passes.current(),
-      search.passes.candidate(),
+      tries.passes.current(),
+      tries.passes.candidate(),
       items,
       empty,
       add,
     )
     var candidate = copy state
     add_picked(edit candidate, items, returning, add)
-    proof shapes.all_remain(shape, items, search.passes.candidate())
-    answer = if search.passes.would_have_all_items() { copy overall } else { answer_of(candidate) }
-    is_put_back = goal(overall, answer)
+    is_put_back = tries.try_next(() => answer_of(candidate), goal, overall)
     if is_put_back { state = candidate }
-    spec shown = answer
-    search.record(answer, is_put_back)
-    proof take_step(before, search, shown, problem, (a, b) => added(a, b, add), answer_of, goal)
   }
 
-  proof end_of_passes(search, problem, (a, b) => added(a, b, add), answer_of, goal)
-  if search.needs_all_out() {
-    proof shapes.all_remain(shape, items, search.passes.current())
-    answer = if search.passes.have_all_items() { copy overall } else { answer_of(state) }
-    search.record_all_out(answer, goal, overall)
-  }
-
-  search.finish()
+  tries.finish(state, answer_of, goal, overall)
 }
 
 fn fold_present<Item, State: Copy, E>(
@@ -431,11 +326,7 @@ pub spec fn is_outcome<Item, State: Copy, Answer: Copy + Owned>(
   answer_of: fn(take State) -> Answer,
   goal: fn(Answer, Answer) -> Bool,
 ) -> Bool {
-  expected = steps.named(problem, step, answer_of, goal)
-  named = outcome else return expected is none
-  expected is some(out)
-    and named.out == out
-    and steps.are_answers(named.without, named.put_back, out, problem, step, answer_of)
+  is_named(outcome, steps.named(problem, step, answer_of, goal), problem, step, answer_of)
 }
 
 // Whether these are the answers without each single omission.

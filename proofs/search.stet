@@ -2,87 +2,6 @@
 
 part of search
 
-// Whether a search is on its way to what the steps name, with the right answers so far.
-spec fn Search.is_partway<Answer: Copy + Owned, Item, State: Copy>(
-  self,
-  problem: Problem<Item, State>,
-  step: fn(State, Item) -> State,
-  answer_of: fn(take State) -> Answer,
-  goal: fn(Answer, Answer) -> Bool,
-) -> Bool {
-  current = @passes.current()
-  steps.settled(@passes.out, @passes.next, @passes.kept, problem, step, answer_of, goal)
-      == steps.settled(numbers_of(problem.may_go), 0, [], problem, step, answer_of, goal)
-    and (if @met is some(answer) {
-      is_met(current, problem, step, answer_of, goal)
-        and is_answer(answer, problem.state_without(current, step), answer_of)
-    } else {
-      true
-    })
-    and @missed.size == @passes.kept.size
-    and (@missed.size < @passes.next or every k, answer in @missed {
-      is_answer(answer, problem.state_without(@passes.out.without(k), step), answer_of)
-    })
-}
-
-// Whether the answer that's kept is the overall one, and meets the goal, if no omission is out.
-spec fn Search.has_overall_if_none_out(
-  self,
-  goal: fn(Answer, Answer) -> Bool,
-  overall: Answer,
-) -> Bool {
-  if @met is some(answer) and @passes.current().size == 0 {
-    identical(answer, overall) and meets(overall, goal, overall)
-  } else {
-    true
-  }
-}
-
-pub spec fn is_overall_if_none_named<Answer: Copy + Owned>(
-  outcome: Named<Answer>?,
-  goal: fn(Answer, Answer) -> Bool,
-  overall: Answer,
-) -> Bool {
-  named = outcome else return true
-  named.out.size > 0 or (identical(named.without, overall) and meets(overall, goal, overall))
-}
-
-// Whether this is the search after a try that gave `answer`.
-spec fn Search.follows(self, before: Search<Answer>, answer: Answer, is_put_back: Bool) -> Bool {
-  @passes.follow(before.passes, is_put_back)
-    and (if is_put_back {
-      @met is some(met) and identical(met, answer)
-    } else {
-      identical(@met, before.met)
-    })
-    and if @passes.next == 0 {
-      @missed.size == 0
-    } else if is_put_back {
-      identical(@missed, before.missed)
-    } else {
-      identical(@missed, before.missed + [answer])
-    }
-}
-
-proof fn take_step<Answer: Copy + Owned, Item, State: Copy>(
-  before: Search<Answer>,
-  after: Search<Answer>,
-  answer: Answer,
-  problem: Problem<Item, State>,
-  step: fn(State, Item) -> State,
-  answer_of: fn(take State) -> Answer,
-  goal: fn(Answer, Answer) -> Bool,
-) {
-  candidate = before.passes.candidate()
-  is_put_back = is_met(candidate, problem, step, answer_of, goal)
-  follows = after.follows(before, answer, is_put_back)
-  claim if follows
-      and before.is_partway(problem, step, answer_of, goal)
-      and is_answer(answer, problem.state_without(candidate, step), answer_of) {
-    after.is_partway(problem, step, answer_of, goal)
-  }
-}
-
 // Whether the goal is missed in step 1, and by the first `count` omissions in step 2.
 spec fn have_missed<Item, State: Copy, Answer>(
   count: Int,
@@ -179,18 +98,6 @@ pub spec fn given<Answer: Copy>(answers: [Answer], may_go: [Bool]) -> [Answer?] 
   given(answers[..last], may_go) + [single]
 }
 
-pub spec fn meets<Answer>(
-  answer: Answer,
-  goal: fn(Answer, Answer) -> Bool,
-  overall: Answer,
-) -> Bool {
-  if ask(answer, goal, overall) returns _ { ask(answer, goal, overall) } else { false }
-}
-
-fn ask<Answer>(answer: Answer, goal: fn(Answer, Answer) -> Bool, overall: Answer) -> Bool {
-  goal(overall, answer)
-}
-
 // Whether these are the answers without each single omission that may go.
 pub spec fn are_given<Item, State: Copy, Answer>(
   singly: [Answer?],
@@ -259,30 +166,6 @@ pub proof fn end_of_singles<Item, State: Copy, Answer: Copy + Owned>(
   }
 }
 
-// What they name if they reach step 4.
-proof fn end_of_passes<Answer: Copy + Owned, Item, State: Copy>(
-  search: Search<Answer>,
-  problem: Problem<Item, State>,
-  step: fn(State, Item) -> State,
-  answer_of: fn(take State) -> Answer,
-  goal: fn(Answer, Answer) -> Bool,
-) {
-  require search.passes.are_over(),
-    identical(search.passes.shape, problem.shape),
-    search.passes.size == problem.items.size
-
-  expected = steps.named(problem, step, answer_of, goal)
-  claim search.passes.current() == search.passes.out
-  claim if search.is_partway(problem, step, answer_of, goal)
-      and have_missed(search.passes.count, problem, step, answer_of, goal) {
-    if is_met(search.passes.out, problem, step, answer_of, goal) {
-      expected is some(out) and out == search.passes.out
-    } else {
-      expected is none
-    }
-  }
-}
-
 spec fn marked<Item>(items: [Item], present: [Bool]) -> [Item] {
   require items.size <= present.size
 
@@ -341,6 +224,9 @@ proof fn leaves_follow<Value: Copy>(
   }
 
   claim are_leaves(after, values, passes.shape, passes.candidate())
+  claim identical(join_tree.values_in(after), passes.shape.remaining(values, passes.candidate()))
+
+  leaves_are_remaining(after, values, passes.shape, passes.candidate())
 }
 
 proof fn leaves_are_remaining<Value: Copy>(

@@ -1,0 +1,125 @@
+// Shows a search's goal the answers that the steps try, and keeps those that it has to give. This
+// is the part of a search that's the same however the answers are made.
+
+part proofs/tries
+
+import ./folding { added, is_answer }
+import ./passes { Passes }
+import ./shapes { Shape, numbers_of }
+import ./staying { MayGo }
+import ./steps { Problem, is_met }
+
+// The numbers of the omissions that a search names, the answer without them all, and the answer
+// with each one put back.
+pub data Named<Answer: Copy + Owned> { out: List<Size>, without: Answer, put_back: List<Answer> }
+
+// Makes the answer for a try from `source`, unless no item is absent. Then it's `overall` itself,
+// since floats could round differently a second time, and meet a goal that they missed in step 1.
+internal inline fn answer_from<Source, Answer: Copy + Owned, E>(
+  take source: Source,
+  make: fn(take Source) -> Answer fails E,
+  has_all_items: Bool,
+  overall: Answer,
+) -> Answer fails E {
+  if has_all_items { overall } else { make(source) }
+}
+
+// Steps 3 and 4, partway through. `met` is the latest answer that met the goal, and `missed` has
+// those that didn't in this pass. So once a pass puts nothing back, they're the search's results.
+pub type Tries<Answer: Copy + Owned> {
+  pub readonly passes: Passes,
+  met: Answer? = none,
+  missed: List<Answer> = [],
+}
+
+internal fn Tries.new(shape: Shape, may_go: MayGo, size: Size) -> Tries<Answer> {
+  proved require shape.is_valid(size), may_go.flags.size == shape.count(size)
+
+  Tries { passes: Passes.new(shape, may_go, size) }
+}
+
+// One try of step 3. `make` gives the answer with the next omission put back. Returns whether that
+// met the goal, in which case it's back for good.
+internal inline fn Tries.try_next<Answer: Copy + Owned, E>(
+  edit self,
+  make: fn() -> Answer fails E,
+  goal: fn(Answer, Answer) -> Bool fails E,
+  overall: Answer,
+) -> Bool fails E {
+  require not @passes.are_over()
+
+  answer = answer_from((), _ => make(), @passes.would_have_all_items(), overall)
+  is_put_back = goal(overall, answer)
+  @record(answer, is_put_back)
+  is_put_back
+}
+
+fn Tries.record(edit self, take answer: Answer, is_put_back: Bool) {
+  require not @passes.are_over()
+  claim @passes.out.size < old @passes.out.size
+    or (@passes.out.size == old @passes.out.size and @passes.next > old @passes.next)
+  claim @follow(old self, old answer, is_put_back)
+
+  if is_put_back { @met = answer } else { @missed.push(answer) }
+  @passes.advance(is_put_back)
+  if @passes.next == 0 { @missed.clear() }
+}
+
+// Step 4. `make` turns `present` into the answer without those that are still out. It's only called
+// if nothing was put back, since there may be no such answer, as with a mean of no items.
+internal inline fn Tries.finish<Answer: Copy + Owned, Present, E>(
+  take self,
+  take present: Present,
+  make: fn(take Present) -> Answer fails E,
+  goal: fn(Answer, Answer) -> Bool fails E,
+  overall: Answer,
+) -> Named<Answer>? fails E {
+  if @met is none and not @is_ruled_out() {
+    answer = answer_from(present, make, @passes.have_all_items(), overall)
+    if goal(overall, answer) { @met = answer }
+  }
+
+  Named { out: @passes.out, without: try @met, put_back: @missed }
+}
+
+// Whether `must_stay` has ruled out every omission. Step 4 then doesn't show the goal the overall
+// answer again. If there are no omissions, none was ruled out, so it does. Only a goal that records
+// its calls can tell the difference.
+fn Tries.is_ruled_out(self) -> Bool { @passes.count > 0 and @passes.out.is_empty() }
+
+// The claims are written in terms of these definitions, which are never compiled.
+
+// Whether an outcome has just what the steps name, with the answers that plain folds would give.
+pub spec fn is_named<Item, State: Copy, Answer: Copy + Owned>(
+  outcome: Named<Answer>?,
+  expected: [Int]?,
+  problem: Problem<Item, State>,
+  step: fn(State, Item) -> State,
+  answer_of: fn(take State) -> Answer,
+) -> Bool {
+  named = outcome else return expected is none
+  expected is some(out)
+    and named.out == out
+    and steps.are_answers(named.without, named.put_back, out, problem, step, answer_of)
+}
+
+pub spec fn is_overall_if_none_named<Answer: Copy + Owned>(
+  outcome: Named<Answer>?,
+  goal: fn(Answer, Answer) -> Bool,
+  overall: Answer,
+) -> Bool {
+  named = outcome else return true
+  named.out.size > 0 or (identical(named.without, overall) and meets(overall, goal, overall))
+}
+
+pub spec fn meets<Answer>(
+  answer: Answer,
+  goal: fn(Answer, Answer) -> Bool,
+  overall: Answer,
+) -> Bool {
+  if ask(answer, goal, overall) returns _ { ask(answer, goal, overall) } else { false }
+}
+
+fn ask<Answer>(answer: Answer, goal: fn(Answer, Answer) -> Bool, overall: Answer) -> Bool {
+  goal(overall, answer)
+}
