@@ -13,19 +13,15 @@ part proofs/allbut
 
 import ./changes
 import ./folding { added, fold, folded, ignores_order, is_answer, is_associative }
-import ./halve_groups
-import ./join_groups
 import ./groups { Groups }
+import ./methods
 import ./positions
-import ./fold_sets
-import ./halve_sets
-import ./join_sets
 import ./search
-import ./tries { Named, meets }
 import ./sets
 import ./shapes { Shape }
 import ./staying { MayGo, is_staying }
 import ./steps
+import ./tries { Named, meets }
 import ./windows
 
 // Some items, and what to leave out of them in turn. Each omission has a label. It borrows the
@@ -171,15 +167,7 @@ pub fn Omissions.combine<Item: Copy + Owned, Label: Copy, E>(
   }
 
   proof remaining_by_shape(self, @items)
-  (overall, without) = match @shape {
-    :windows(radius) => windows.combine(@items, radius, empty, join)
-    :groups(members, some(numbers)) => {
-      join_groups.combine(@items, members, numbers, item => item, empty, join)
-    }
-    :groups(omitted, _) | :sets(omitted) =>
-      join_sets.combine(@items, omitted, item => item, @items, empty, join)
-  }
-
+  (overall, without) = methods.combine(@items, @shape, empty, join)
   Results { overall, labels: @labels, without }
 }
 
@@ -195,15 +183,7 @@ pub fn Omissions.combine_by<Item, Label: Copy, Value: Copy + Owned, E>(
   }
 
   proof remaining_by_shape(self, @items.map(value_of))
-  (overall, without) = match @shape {
-    :windows(radius) => windows.combine(@items.map(value_of), radius, empty, join)
-    :groups(members, some(numbers)) => {
-      join_groups.combine(@items, members, numbers, value_of, empty, join)
-    }
-    :groups(omitted, _) | :sets(omitted) =>
-      join_sets.combine(@items, omitted, value_of, none, empty, join)
-  }
-
+  (overall, without) = methods.combine_by(@items, @shape, value_of, empty, join)
   Results { overall, labels: @labels, without }
 }
 
@@ -222,13 +202,7 @@ pub fn Omissions.fold_in_order<Item, Label: Copy, State: Copy, Answer: Copy + Ow
   }
 
   proof remaining_by_shape(self, @items)
-  overall = answer_of(fold(@items, empty, add))
-  without = match @shape {
-    :windows(radius) => windows.fold_in_order(@items, radius, empty, add, answer_of)
-    :groups(omitted, _) | :sets(omitted) =>
-      fold_sets.fold_in_order(@items, omitted, empty, add, answer_of, overall)
-  }
-
+  (overall, without) = methods.fold_in_order(@items, @shape, empty, add, answer_of)
   Results { overall, labels: @labels, without }
 }
 
@@ -248,22 +222,7 @@ pub fn Omissions.fold_any_order<Item, Label: Copy, State: Copy, Answer: Copy + O
   }
 
   proof remaining_by_shape(self, @items)
-  (overall, without) = match @shape {
-    :windows(radius) => {
-      (all, answers) =
-        windows.fold_any_order(@items, radius, empty, add, (_, state) => answer_of(state))
-      (answer_of(all), answers)
-    }
-    :groups(members, _) => (
-      answer_of(fold(@items, empty, add)),
-      halve_groups.fold_any_order(@items, members, empty, add, (_, state) => answer_of(state)),
-    )
-    :sets(omitted) => (
-      answer_of(fold(@items, empty, add)),
-      halve_sets.fold_any_order(@items, omitted, empty, add, (_, state) => answer_of(state)),
-    )
-  }
-
+  (overall, without) = methods.fold_any_order(@items, @shape, empty, add, answer_of)
   Results { overall, labels: @labels, without }
 }
 
@@ -420,7 +379,7 @@ fn Omissions.first_in_any_order<Item, Label: Copy, State: Copy, Answer: Copy + O
   }
 
   proof remaining_by_shape(self, @items)
-  singly = @fold_singly(empty, add, (omission, state) => {
+  singly = methods.halve(@items, @shape, empty, add, (omission, state) => {
     if may_go.has(omission) { some(answer_of(state)) } else { none }
   })
 
@@ -436,22 +395,6 @@ fn Omissions.first_in_any_order<Item, Label: Copy, State: Copy, Answer: Copy + O
     goal,
   )
   alone
-}
-
-// The halving of `fold_any_order`, for a function that's told which omission it's answering.
-fn Omissions.fold_singly<Item, Label: Copy, State: Copy, Answer: Copy + Owned, E>(
-  self,
-  empty: State,
-  add: fn(edit State, Item) fails E,
-  answer_for: fn(Size, take State) -> Answer fails E,
-) -> List<Answer> fails E {
-  claim if succeeds { result.size == @labels.size }
-
-  match @shape {
-    :windows(radius) => windows.fold_any_order(@items, radius, empty, add, answer_for).1
-    :groups(members, _) => halve_groups.fold_any_order(@items, members, empty, add, answer_for)
-    :sets(omitted) => halve_sets.fold_any_order(@items, omitted, empty, add, answer_for)
-  }
 }
 
 fn Omissions.found<Item, Label: Copy, Answer: Copy + Owned>(
