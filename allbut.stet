@@ -12,14 +12,14 @@ pub module
 part proofs/allbut
 
 import ./changes
-import ./folding { added, fold, folded, ignores_order, is_answer, is_associative }
+import ./folding { added, folded, ignores_order, is_answer, is_associative }
 import ./groups { Groups }
 import ./methods
 import ./positions
 import ./search
 import ./sets
 import ./shapes { Shape }
-import ./staying { MayGo, is_staying }
+import ./staying { is_staying }
 import ./steps
 import ./tries { Named, meets }
 import ./windows
@@ -261,11 +261,8 @@ pub fn Omissions.search_combine<Item: Copy + Owned, Label: Copy, E>(
     @is_outcome(result, @items, empty, join, whole_state, goal)
   }
 
-  proof remaining_singly(self, @items)
-  Results { overall, without, .. } = @combine(empty, join)
-  may_go = MayGo.new(@shape, @stays, @items.size)
-  named = try search.combine(@items, @shape, may_go, without, empty, join, goal, overall)
-  @found(overall, named)
+  (overall, named) = search.combine(@items, @shape, @stays, empty, join, goal)
+  @found(overall, try named)
 }
 
 // The same search, with answers that are made as in `combine_by`. It calls `value_of` once for each
@@ -283,12 +280,8 @@ pub fn Omissions.search_combine_by<Item, Label: Copy, Value: Copy + Owned, E>(
   }
 
   values = @items.map(value_of)
-  of_values = Omissions { items: values, labels: @labels, shape: @shape }
-  proof remaining_singly(of_values, values)
-  Results { overall, without, .. } = of_values.combine(empty, join)
-  may_go = MayGo.new(@shape, @stays, @items.size)
-  named = try search.combine(values, @shape, may_go, without, empty, join, goal, overall)
-  @found(overall, named)
+  (overall, named) = search.combine(values, @shape, @stays, empty, join, goal)
+  @found(overall, try named)
 }
 
 // The same search, with answers that are made as in `fold_in_order`. Each try starts over.
@@ -304,13 +297,8 @@ pub fn Omissions.search_fold_in_order<Item, Label: Copy, State: Copy, Answer: Co
     @is_outcome(result, @items, empty, (state, item) => added(state, item, add), answer_of, goal)
   }
 
-  may_go = MayGo.new(@shape, @stays, @items.size)
-  spec problem = steps.Problem { items: @items, shape: @shape, may_go: may_go.flags, empty }
-  proof search.end_early(problem, (a, b) => added(a, b, add), answer_of, goal)
-  overall = answer_of(fold(@items, empty, add))
-  if goal(overall, overall) { return @found(overall, search.no_omission(overall)) }
-  named = try search.fold_in_order(@items, @shape, may_go, empty, add, answer_of, goal, overall)
-  @found(overall, named)
+  (overall, named) = search.fold_in_order(@items, @shape, @stays, empty, add, answer_of, goal)
+  @found(overall, try named)
 }
 
 // The same search, with answers that are made as in `fold_any_order`. A pass adds each item at most
@@ -327,76 +315,11 @@ pub fn Omissions.search_fold_any_order<Item, Label: Copy, State: Copy, Answer: C
     @is_outcome(result, @items, empty, (state, item) => added(state, item, add), answer_of, goal)
   }
 
-  may_go = MayGo.new(@shape, @stays, @items.size)
-  spec problem = steps.Problem { items: @items, shape: @shape, may_go: may_go.flags, empty }
-  proof search.end_early(problem, (a, b) => added(a, b, add), answer_of, goal)
-  overall = answer_of(fold(@items, empty, add))
-  if goal(overall, overall) { return @found(overall, search.no_omission(overall)) }
-  alone = @first_in_any_order(may_go, empty, add, answer_of, goal, overall)
-  named = alone
-    else try search.fold_any_order(@items, @shape, may_go, empty, add, answer_of, goal, overall)
-  @found(overall, named)
+  (overall, named) = search.fold_any_order(@items, @shape, @stays, empty, add, answer_of, goal)
+  @found(overall, try named)
 }
 
-// A search's step 2. It makes no answer without an omission that may not go, since there may be
-// none, as with a mean of no items. That takes a list of optionals, which is slower.
-fn Omissions.first_in_any_order<Item, Label: Copy, State: Copy, Answer: Copy + Owned, E>(
-  self,
-  may_go: MayGo,
-  empty: State,
-  add: fn(edit State, Item) fails E,
-  answer_of: fn(take State) -> Answer fails E,
-  goal: fn(Answer, Answer) -> Bool fails E,
-  overall: Answer,
-) -> Named<Answer>? fails E {
-  claim if succeeds and result is some(named) {
-    named.out.size == 1 and named.out.all(omission => omission < @labels.size)
-  }
-
-  spec problem = steps.Problem { items: @items, shape: @shape, may_go: may_go.flags, empty }
-  spec was_right = ignores_order(add)
-    and is_answer(overall, folding.after_adding(empty, @items, add), answer_of)
-    and not steps.is_met([], problem, (a, b) => added(a, b, add), answer_of, goal)
-  claim if succeeds and was_right {
-    search.is_step_two(result, problem, (a, b) => added(a, b, add), answer_of, goal)
-  }
-
-  proof remaining_singly(self, @items)
-  if @stays.is_empty() {
-    singly = @fold_any_order(empty, add, answer_of).without
-    spec given = search.given(singly, may_go.flags)
-    alone = search.first_alone(@shape, @items.size, may_go, singly, goal, overall)
-    proof search.end_of_singles(
-      alone,
-      given,
-      overall,
-      problem,
-      (a, b) => added(a, b, add),
-      answer_of,
-      goal,
-    )
-    return alone
-  }
-
-  proof remaining_by_shape(self, @items)
-  singly = methods.halve(@items, @shape, empty, add, (omission, state) => {
-    if may_go.has(omission) { some(answer_of(state)) } else { none }
-  })
-
-  spec given = singly
-  alone = search.first_given(@shape, @items.size, singly, goal, overall)
-  proof search.end_of_singles(
-    alone,
-    given,
-    overall,
-    problem,
-    (a, b) => added(a, b, add),
-    answer_of,
-    goal,
-  )
-  alone
-}
-
+// Puts the labels on what a search named.
 fn Omissions.found<Item, Label: Copy, Answer: Copy + Owned>(
   self,
   take overall: Answer,
@@ -520,8 +443,7 @@ pub spec fn Omissions.is_outcome<Item, Label: Copy, Value, State: Copy, Answer: 
       and every answer in given.put_back { not meets(answer, goal, given.overall) }
   }
 
-  may_go = staying.which_may_go(@shape, @stays, @items.size)
-  problem = steps.Problem { items: values, shape: @shape, may_go, empty }
+  problem = steps.problem_of(values, @shape, @stays, empty)
   expected = steps.named(problem, step, answer_of, goal)
   found = outcome else return expected is none
   expected is some(out)

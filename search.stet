@@ -1,105 +1,180 @@
 // Searches for omissions that meet a goal when they're left out together, by README.md's steps.
 //
-// The answer with no item absent is always `overall`. It's never made again, since floats could
-// then round differently, and meet a goal that the overall answer missed.
+// Each search takes all four, and returns the overall answer and what it named. Step 2 is a
+// function called `first_alone`, and steps 3 and 4 are one called `passes`. This module makes the
+// answers, and tries.stet has what the searches share.
 
 part proofs/search
 
 import ./allbut { whole_state }
-import ./folding { added, after_adding, folded, ignores_order, is_answer, is_associative }
+import ./folding { added, after_adding, fold, folded, ignores_order, is_answer, is_associative }
 import ./join_tree { JoinTree }
+import ./methods
 import ./passes { Passes }
-import ./tries { Named, Tries, answer_from, is_named, is_overall_if_none_named, meets }
 import ./positions { picked }
 import ./shapes { Shape, mark, numbers_of }
 import ./staying { MayGo }
-import ./steps { Problem, is_met, is_met_alone }
+import ./steps { Problem }
+import ./tries { Named, Tries, answer_from, first_alone, is_first_alone, is_overall_if_none_named }
 
-// What step 1 names.
-internal fn no_omission<Answer: Copy + Owned>(overall: Answer) -> Named<Answer> {
-  claim result.out.is_empty()
-
-  Named { out: [], without: overall, put_back: [] }
-}
-
-// What step 2 names.
-fn one_omission<Answer: Copy + Owned>(
-  omission: Size,
-  take without: Answer,
-  overall: Answer,
-) -> Named<Answer> {
-  Named { out: [omission], without, put_back: [overall] }
-}
-
-// Step 2, given the answer without each single omission. It takes them, so that they aren't held
-// during the passes.
-internal fn first_alone<Answer: Copy + Owned, E>(
-  shape: Shape,
-  size: Size,
-  may_go: MayGo,
-  take singly: List<Answer>,
-  goal: fn(Answer, Answer) -> Bool fails E,
-  overall: Answer,
-) -> Named<Answer>? fails E {
-  require singly.size == shape.count(size)
-  proved require shape.is_valid(size)
-  claim if succeeds and result is some(named) {
-    named.out.size == 1 and named.out.all(omission => omission < (old singly).size)
-  }
-
-  claim if succeeds and agree_with_overall(given(old singly, may_go.flags), shape, overall) {
-    is_first_alone(result, given(old singly, may_go.flags), goal, overall)
-  }
-
-  for omission, made in singly {
-    if not may_go.has(omission) { continue }
-    answer = if shape.is_empty_set(omission, size) { overall } else { made }
-    if goal(overall, answer) { return one_omission(omission, answer, overall) }
-  }
-
-  none
-}
-
-// The same, given no answer for the omissions that have to stay.
-internal fn first_given<Answer: Copy + Owned, E>(
-  shape: Shape,
-  size: Size,
-  take singly: List<Answer?>,
-  goal: fn(Answer, Answer) -> Bool fails E,
-  overall: Answer,
-) -> Named<Answer>? fails E {
-  require singly.size == shape.count(size)
-  proved require shape.is_valid(size)
-  claim if succeeds and result is some(named) {
-    named.out.size == 1 and named.out.all(omission => omission < (old singly).size)
-  }
-
-  claim if succeeds and agree_with_overall(old singly, shape, overall) {
-    is_first_alone(result, old singly, goal, overall)
-  }
-
-  for omission, single in singly {
-    made = single else continue
-    answer = if shape.is_empty_set(omission, size) { overall } else { made }
-    if goal(overall, answer) { return one_omission(omission, answer, overall) }
-  }
-
-  none
-}
-
-// All four steps, given the answer without each single omission. A try puts the values that come
-// back into a tree, and takes them out again if it misses the goal.
 internal fn combine<Value: Copy + Owned, E>(
   values: [Value],
   shape: Shape,
+  stays: [Bool],
+  empty: Value,
+  join: fn(Value, Value) -> Value fails E,
+  goal: fn(Value, Value) -> Bool fails E,
+) -> (Value, Named<Value>?) fails E {
+  require shape.fits(values.size, shape.count(values.size))
+  proved require shape.is_valid(values.size)
+  claim if succeeds and result.1 is some(named) {
+    named.out.all(omission => omission < shape.count(values.size))
+  }
+
+  claim if succeeds { is_overall_if_none_named(result.1, goal, result.0) }
+  spec problem = steps.problem_of(values, shape, stays, empty)
+  claim if succeeds and is_associative(join) {
+    identical(result.0, folded(empty, values, join))
+      and is_outcome(result.1, :all, problem, join, whole_state, goal)
+  }
+
+  proof shapes.remaining_singly(shape, values)
+  (overall, singly) = methods.combine(values, shape, empty, join)
+  if goal(overall, overall) { return (overall, Named.no_omission(overall)) }
+  may_go = MayGo.new(shape, stays, values.size)
+  spec given = singly.map(answer => some(answer))
+  alone = first_alone(singly, answer => answer, shape, may_go, values.size, goal, overall)
+  proof is_step_two(alone, given, overall, problem, join, whole_state, goal)
+  named = alone else passes_by_joining(values, shape, may_go, empty, join, goal, overall)
+  (overall, named)
+}
+
+// Each try starts over, so this makes no fold that the steps don't ask for.
+internal fn fold_in_order<Item, State: Copy, Answer: Copy + Owned, E>(
+  items: [Item],
+  shape: Shape,
+  stays: [Bool],
+  empty: State,
+  add: fn(edit State, Item) fails E,
+  answer_of: fn(take State) -> Answer fails E,
+  goal: fn(Answer, Answer) -> Bool fails E,
+) -> (Answer, Named<Answer>?) fails E {
+  proved require shape.is_valid(items.size)
+  claim if succeeds and result.1 is some(named) {
+    named.out.all(omission => omission < shape.count(items.size))
+  }
+
+  claim if succeeds { is_overall_if_none_named(result.1, goal, result.0) }
+  spec problem = steps.problem_of(items, shape, stays, empty)
+  claim if succeeds {
+    is_answer(result.0, after_adding(empty, items, add), answer_of)
+      and is_outcome_adding(result.1, :all, problem, add, answer_of, goal)
+  }
+
+  overall = answer_of(fold(items, empty, add))
+  if goal(overall, overall) { return (overall, Named.no_omission(overall)) }
+  may_go = MayGo.new(shape, stays, items.size)
+  alone = first_alone_in_order(items, shape, may_go, empty, add, answer_of, goal, overall)
+  named = alone else passes_in_order(items, shape, may_go, empty, add, answer_of, goal, overall)
+  (overall, named)
+}
+
+// This makes no answer without an omission that may not go, since there may be none, as with a mean
+// of no items.
+internal fn fold_any_order<Item, State: Copy, Answer: Copy + Owned, E>(
+  items: [Item],
+  shape: Shape,
+  stays: [Bool],
+  empty: State,
+  add: fn(edit State, Item) fails E,
+  answer_of: fn(take State) -> Answer fails E,
+  goal: fn(Answer, Answer) -> Bool fails E,
+) -> (Answer, Named<Answer>?) fails E {
+  proved require shape.is_valid(items.size)
+  claim if succeeds and result.1 is some(named) {
+    named.out.all(omission => omission < shape.count(items.size))
+  }
+
+  claim if succeeds { is_overall_if_none_named(result.1, goal, result.0) }
+  spec problem = steps.problem_of(items, shape, stays, empty)
+  claim if succeeds and ignores_order(add) {
+    is_answer(result.0, after_adding(empty, items, add), answer_of)
+      and is_outcome_adding(result.1, :all, problem, add, answer_of, goal)
+  }
+
+  overall = answer_of(fold(items, empty, add))
+  if goal(overall, overall) { return (overall, Named.no_omission(overall)) }
+  may_go = MayGo.new(shape, stays, items.size)
+  proof shapes.remaining_singly(shape, items)
+  singly = methods.halve(items, shape, empty, add, (omission, state) => {
+    if may_go.has(omission) { some(answer_of(state)) } else { none }
+  })
+
+  spec given = singly
+  alone = first_alone(singly, answer => answer, shape, may_go, items.size, goal, overall)
+  proof is_step_two(alone, given, overall, problem, (a, b) => added(a, b, add), answer_of, goal)
+  named = alone else passes_in_any_order(items, shape, may_go, empty, add, answer_of, goal, overall)
+  (overall, named)
+}
+
+// Step 2 can't use `first_alone` here, since it mustn't make an answer until the goal is to see it.
+fn first_alone_in_order<Item, State: Copy, Answer: Copy + Owned, E>(
+  items: [Item],
+  shape: Shape,
   may_go: MayGo,
-  take singly: List<Value>,
+  empty: State,
+  add: fn(edit State, Item) fails E,
+  answer_of: fn(take State) -> Answer fails E,
+  goal: fn(Answer, Answer) -> Bool fails E,
+  overall: Answer,
+) -> Named<Answer>? fails E {
+  proved require shape.is_valid(items.size), may_go.flags.size == shape.count(items.size)
+  claim if succeeds and result is some(named) {
+    named.out.all(omission => omission < shape.count(items.size))
+  }
+
+  claim if succeeds { is_overall_if_none_named(result, goal, overall) }
+  spec problem = Problem { items, shape, may_go: may_go.flags, empty }
+  spec was_right = is_answer(overall, after_adding(empty, items, add), answer_of)
+  claim if succeeds and was_right {
+    is_outcome_adding(result, :alone, problem, add, answer_of, goal)
+  }
+
+  var present = List.filled(items.size, true)
+  for omission in 0..shape.count(items.size) {
+    invariant every is_present in present { is_present }
+    invariant if was_right {
+      steps.miss_alone(omission, problem, (a, b) => added(a, b, add), answer_of, goal)
+    }
+
+    if not may_go.has(omission) { continue }
+    omitted = shape.positions(omission, items.size)
+    mark(edit present, omitted, false)
+    proof marked_are_remaining(items, present, shape, [omission])
+    answer = answer_from(
+      present[..],
+      marks => answer_of(fold_present(items, marks, empty, add)),
+      shape.is_empty_set(omission, items.size),
+      overall,
+    )
+
+    if goal(overall, answer) { return Named.one_omission(omission, answer, overall) }
+    mark(edit present, omitted, true)
+  }
+
+  none
+}
+
+// A try puts the values that come back into a tree, and takes them out again if it misses the goal.
+fn passes_by_joining<Value: Copy + Owned, E>(
+  values: [Value],
+  shape: Shape,
+  may_go: MayGo,
   empty: Value,
   join: fn(Value, Value) -> Value fails E,
   goal: fn(Value, Value) -> Bool fails E,
   overall: Value,
 ) -> Named<Value>? fails E {
-  require singly.size == shape.count(values.size)
   proved require shape.is_valid(values.size), may_go.flags.size == shape.count(values.size)
   claim if succeeds and result is some(named) {
     named.out.all(omission => omission < shape.count(values.size))
@@ -107,24 +182,10 @@ internal fn combine<Value: Copy + Owned, E>(
 
   claim if succeeds { is_overall_if_none_named(result, goal, overall) }
   spec problem = Problem { items: values, shape, may_go: may_go.flags, empty }
-  spec was_right = is_associative(join)
-    and identical(overall, folded(empty, values, join))
-    and are_singles(old singly, problem, join, whole_state)
-  claim if succeeds and was_right { is_outcome(result, problem, join, whole_state, goal) }
-
-  proof end_early(problem, join, whole_state, goal)
-  if goal(overall, overall) { return no_omission(overall) }
-  alone = first_alone(shape, values.size, may_go, singly, goal, overall)
-  proof end_of_singles(
-    alone,
-    given(old singly, may_go.flags),
-    overall,
-    problem,
-    join,
-    whole_state,
-    goal,
-  )
-  if alone is not none { return alone }
+  spec was_right = is_associative(join) and identical(overall, folded(empty, values, join))
+  claim if succeeds and was_right {
+    is_outcome(result, :passes, problem, join, whole_state, goal)
+  }
 
   var tree = JoinTree<Value>.new(values.size)
   tree.put(values, shape.uncovered(may_go.flags, values.size), join)
@@ -149,8 +210,8 @@ internal fn combine<Value: Copy + Owned, E>(
   tries.finish(tree, last => last.total(empty, join), goal, overall)
 }
 
-// Steps 2 to 4. Each try starts over, so this makes no fold that the steps don't ask for.
-internal fn fold_in_order<Item, State: Copy, Answer: Copy + Owned, E>(
+// A try marks the items that come back as present, and folds all those that are.
+fn passes_in_order<Item, State: Copy, Answer: Copy + Owned, E>(
   items: [Item],
   shape: Shape,
   may_go: MayGo,
@@ -168,35 +229,11 @@ internal fn fold_in_order<Item, State: Copy, Answer: Copy + Owned, E>(
   claim if succeeds { is_overall_if_none_named(result, goal, overall) }
   spec problem = Problem { items, shape, may_go: may_go.flags, empty }
   spec was_right = is_answer(overall, after_adding(empty, items, add), answer_of)
-    and not is_met([], problem, (a, b) => added(a, b, add), answer_of, goal)
   claim if succeeds and was_right {
-    is_outcome(result, problem, (a, b) => added(a, b, add), answer_of, goal)
+    is_outcome_adding(result, :passes, problem, add, answer_of, goal)
   }
 
-  proof end_early(problem, (a, b) => added(a, b, add), answer_of, goal)
-  var present = List.filled(items.size, true)
-  for omission in 0..shape.count(items.size) {
-    invariant every is_present in present { is_present }
-    invariant if was_right {
-      have_missed(omission, problem, (a, b) => added(a, b, add), answer_of, goal)
-    }
-
-    if not may_go.has(omission) { continue }
-    omitted = shape.positions(omission, items.size)
-    mark(edit present, omitted, false)
-    proof marked_are_remaining(items, present, shape, [omission])
-    proof shapes.all_remain(shape, items, [omission])
-    answer = if shape.is_empty_set(omission, items.size) {
-      copy overall
-    } else {
-      answer_of(fold_present(items, present, empty, add))
-    }
-
-    if goal(overall, answer) { return one_omission(omission, answer, overall) }
-    mark(edit present, omitted, true)
-  }
-
-  present.fill(false)
+  var present = List.filled(items.size, false)
   mark(edit present, shape.uncovered(may_go.flags, items.size), true)
   var tries = Tries<Answer>.new(shape, may_go, items.size)
   while not tries.passes.are_over() {
@@ -218,8 +255,8 @@ internal fn fold_in_order<Item, State: Copy, Answer: Copy + Owned, E>(
   tries.finish(present, last => answer_of(fold_present(items, last, empty, add)), goal, overall)
 }
 
-// Steps 3 and 4. A try adds the items that come back to a copy of the state.
-internal fn fold_any_order<Item, State: Copy, Answer: Copy + Owned, E>(
+// A try adds the items that come back to a copy of the state.
+fn passes_in_any_order<Item, State: Copy, Answer: Copy + Owned, E>(
   items: [Item],
   shape: Shape,
   may_go: MayGo,
@@ -236,11 +273,10 @@ internal fn fold_any_order<Item, State: Copy, Answer: Copy + Owned, E>(
 
   claim if succeeds { is_overall_if_none_named(result, goal, overall) }
   spec problem = Problem { items, shape, may_go: may_go.flags, empty }
-  spec was_right = ignores_order(add)
-    and is_answer(overall, after_adding(empty, items, add), answer_of)
-    and have_missed(shape.count(items.size), problem, (a, b) => added(a, b, add), answer_of, goal)
+  spec was_right =
+    ignores_order(add) and is_answer(overall, after_adding(empty, items, add), answer_of)
   claim if succeeds and was_right {
-    is_outcome(result, problem, (a, b) => added(a, b, add), answer_of, goal)
+    is_outcome_adding(result, :passes, problem, add, answer_of, goal)
   }
 
   uncovered = shape.uncovered(may_go.flags, items.size)
@@ -318,25 +354,38 @@ fn add_picked<Item, State: Copy, E>(
 
 // The claims are written in terms of these definitions, which are never compiled.
 
-// Whether a search gave just what the steps name, with the answers that plain folds would.
+// All four steps, just step 2, or steps 3 and 4.
+pub type Stage = all | alone | passes
+
+// Whether an outcome has just what some steps name, with the answers that plain folds would give.
 pub spec fn is_outcome<Item, State: Copy, Answer: Copy + Owned>(
   outcome: Named<Answer>?,
+  stage: Stage,
   problem: Problem<Item, State>,
   step: fn(State, Item) -> State,
   answer_of: fn(take State) -> Answer,
   goal: fn(Answer, Answer) -> Bool,
 ) -> Bool {
-  is_named(outcome, steps.named(problem, step, answer_of, goal), problem, step, answer_of)
+  expected = match stage {
+    :all => steps.named(problem, step, answer_of, goal)
+    :alone => steps.named_alone(problem, step, answer_of, goal)
+    :passes => steps.named_by_passes(problem, step, answer_of, goal)
+  }
+
+  named = outcome else return expected is none
+  expected is some(out)
+    and named.out == out
+    and steps.are_answers(named.without, named.put_back, out, problem, step, answer_of)
 }
 
-// Whether these are the answers without each single omission.
-pub spec fn are_singles<Item, State: Copy, Answer>(
-  answers: [Answer],
+// `is_outcome`, for a step that edits its state.
+pub spec fn is_outcome_adding<Item, State: Copy, Answer: Copy + Owned>(
+  outcome: Named<Answer>?,
+  stage: Stage,
   problem: Problem<Item, State>,
-  step: fn(State, Item) -> State,
+  add: fn(edit State, Item),
   answer_of: fn(take State) -> Answer,
+  goal: fn(Answer, Answer) -> Bool,
 ) -> Bool {
-  every omission, answer in answers {
-    is_answer(answer, problem.state_without([omission], step), answer_of)
-  }
+  is_outcome(outcome, stage, problem, (state, item) => added(state, item, add), answer_of, goal)
 }

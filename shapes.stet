@@ -6,6 +6,7 @@ import ./folding { after_adding, ignores_order }
 import ./groups
 import ./positions { is_rising, picked }
 import ./sets { Sets }
+import ./windows
 
 // Groups are sets that divide the items among them. `numbers` is described in groups.stet.
 pub type Shape =

@@ -6,6 +6,7 @@ part proofs/steps
 import ./folding { folded, is_answer }
 import ./positions { are_within, is_rising }
 import ./shapes { Shape, numbers_of }
+import ./staying { which_may_go }
 
 // All that a search is given, apart from the caller's functions, which a record can't hold.
 // `may_go` has a flag for each omission.
@@ -14,6 +15,15 @@ pub spec data Problem<Item, State: Copy> {
   shape: Shape,
   may_go: List<Bool>,
   empty: State,
+}
+
+pub spec fn problem_of<Item, State: Copy>(
+  items: [Item],
+  shape: Shape,
+  stays: [Bool],
+  empty: State,
+) -> Problem<Item, State> {
+  Problem { items, shape, may_go: which_may_go(shape, stays, items.size), empty }
 }
 
 pub spec fn Problem.state_with_all(self, step: fn(State, Item) -> State) -> State {

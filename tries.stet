@@ -13,6 +13,22 @@ import ./steps { Problem, is_met }
 // with each one put back.
 pub data Named<Answer: Copy + Owned> { out: List<Size>, without: Answer, put_back: List<Answer> }
 
+// What step 1 names.
+internal fn Named.no_omission(overall: Answer) -> Named<Answer> {
+  claim result.out.is_empty()
+
+  Named { out: [], without: overall, put_back: [] }
+}
+
+// What step 2 names.
+internal fn Named.one_omission(
+  omission: Size,
+  take without: Answer,
+  overall: Answer,
+) -> Named<Answer> {
+  Named { out: [omission], without, put_back: [overall] }
+}
+
 // Makes the answer for a try from `source`, unless no item is absent. Then it's `overall` itself,
 // since floats could round differently a second time, and meet a goal that they missed in step 1.
 internal inline fn answer_from<Source, Answer: Copy + Owned, E>(
@@ -22,6 +38,41 @@ internal inline fn answer_from<Source, Answer: Copy + Owned, E>(
   overall: Answer,
 ) -> Answer fails E {
   if has_all_items { overall } else { make(source) }
+}
+
+// Step 2. `singly` has an entry for each omission, in which `answer_in` finds the answer without
+// it. That's a function so that joining needn't turn its list into one of optionals, which is
+// slower. The list is taken, so that it's freed before the passes.
+internal fn first_alone<Single, Answer: Copy + Owned, E>(
+  take singly: List<Single>,
+  answer_in: fn(Single) -> read Answer?,
+  shape: Shape,
+  may_go: MayGo,
+  size: Size,
+  goal: fn(Answer, Answer) -> Bool fails E,
+  overall: Answer,
+) -> Named<Answer>? fails E {
+  require singly.size == shape.count(size)
+  proved require shape.is_valid(size)
+  claim if succeeds and result is some(named) {
+    named.out.size == 1 and named.out.all(omission => omission < (old singly).size)
+  }
+
+  spec given = (old singly).map(single => copy answer_in(single))
+  claim if succeeds {
+    is_first_alone(result, given, shape, may_go.flags, goal, overall)
+  }
+
+  for omission, single in singly {
+    if not may_go.has(omission) { continue }
+    made = answer_in(single) else continue
+
+    // This is the rule of `answer_from`, which would copy each answer.
+    answer = if shape.is_empty_set(omission, size) { overall } else { made }
+    if goal(overall, answer) { return Named.one_omission(omission, answer, overall) }
+  }
+
+  none
 }
 
 // Steps 3 and 4, partway through. `met` is the latest answer that met the goal, and `missed` has
@@ -89,18 +140,39 @@ fn Tries.is_ruled_out(self) -> Bool { @passes.count > 0 and @passes.out.is_empty
 
 // The claims are written in terms of these definitions, which are never compiled.
 
-// Whether an outcome has just what the steps name, with the answers that plain folds would give.
-pub spec fn is_named<Item, State: Copy, Answer: Copy + Owned>(
-  outcome: Named<Answer>?,
-  expected: [Int]?,
-  problem: Problem<Item, State>,
-  step: fn(State, Item) -> State,
-  answer_of: fn(take State) -> Answer,
+// Whether step 2 chose the first of these answers that meets the goal.
+pub spec fn is_first_alone<Answer: Copy + Owned>(
+  alone: Named<Answer>?,
+  singly: [Answer?],
+  shape: Shape,
+  may_go: [Bool],
+  goal: fn(Answer, Answer) -> Bool,
+  overall: Answer,
 ) -> Bool {
-  named = outcome else return expected is none
-  expected is some(out)
-    and named.out == out
-    and steps.are_answers(named.without, named.put_back, out, problem, step, answer_of)
+  named = alone else return all_miss(singly, shape, may_go, goal, overall)
+  named.out.size == 1
+    and named.out[0] < singly.size
+    and all_miss(singly[..named.out[0]], shape, may_go, goal, overall)
+    and may_go.get(named.out[0]) == true
+    and singly[named.out[0]] is some(made)
+    and identical(named.without, if shape.omits_nothing(named.out[0]) { overall } else { made })
+    and meets(named.without, goal, overall)
+    and named.put_back.size == 1
+    and identical(named.put_back[0], overall)
+}
+
+spec fn all_miss<Answer>(
+  singly: [Answer?],
+  shape: Shape,
+  may_go: [Bool],
+  goal: fn(Answer, Answer) -> Bool,
+  overall: Answer,
+) -> Bool {
+  every omission, single in singly {
+    if may_go.get(omission) == true and single is some(made) {
+      not meets(if shape.omits_nothing(omission) { overall } else { made }, goal, overall)
+    }
+  }
 }
 
 pub spec fn is_overall_if_none_named<Answer: Copy + Owned>(

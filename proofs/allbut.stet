@@ -13,30 +13,13 @@ proof fn remaining_by_shape<Item, Label: Copy, Value>(
       :windows(radius) => windows.remaining(values, omission, radius)
       :groups(omitted, _) | :sets(omitted) => positions.remaining(values, omitted.set(omission))
     })
-  } by {
-    remaining_of_prefix(omissions, values, omission)
   }
+
+  remaining_of_one(omissions, values)
+  shapes.remaining_singly(omissions.shape, values)
 }
 
-proof fn remaining_of_prefix<Item, Label: Copy, Value>(
-  omissions: Omissions<Item, Label>,
-  values: [Value],
-  omission: Int,
-) {
-  require 0 <= omission < omissions.labels.size
-  claim identical(omissions.remaining(values, omission), match omissions.shape {
-    :windows(radius) => values[..min(max(omission - radius, 0), values.size)]
-      + values[min(omission + radius + 1, values.size)..]
-    :groups(omitted, _) | :sets(omitted) => positions.remaining(values, omitted.set(omission))
-  })
-
-  if values.size > 0 {
-    remaining_of_prefix(omissions, values[..values.size - 1], omission)
-  }
-}
-
-// Ties `remaining` to the definition for several omissions, which the search uses.
-proof fn remaining_singly<Item, Label: Copy, Value>(
+proof fn remaining_of_one<Item, Label: Copy, Value>(
   omissions: Omissions<Item, Label>,
   values: [Value],
 ) {
@@ -44,5 +27,5 @@ proof fn remaining_singly<Item, Label: Copy, Value>(
     identical(omissions.remaining(values, omission), omissions.shape.remaining(values, [omission]))
   }
 
-  if values.size > 0 { remaining_singly(omissions, values[..values.size - 1]) }
+  if values.size > 0 { remaining_of_one(omissions, values[..values.size - 1]) }
 }

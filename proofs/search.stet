@@ -1,137 +1,9 @@
-// What holds between a search's tries, and lemmas about the items that are present.
+// Lemmas about step 2, and about the items that are present.
 
 part of search
 
-// Whether the goal is missed in step 1, and by the first `count` omissions in step 2.
-spec fn have_missed<Item, State: Copy, Answer>(
-  count: Int,
-  problem: Problem<Item, State>,
-  step: fn(State, Item) -> State,
-  answer_of: fn(take State) -> Answer,
-  goal: fn(Answer, Answer) -> Bool,
-) -> Bool {
-  not is_met([], problem, step, answer_of, goal)
-    and steps.miss_alone(count, problem, step, answer_of, goal)
-}
-
-// What the steps name if they end at step 1 or 2.
-pub proof fn end_early<Item, State: Copy, Answer>(
-  problem: Problem<Item, State>,
-  step: fn(State, Item) -> State,
-  answer_of: fn(take State) -> Answer,
-  goal: fn(Answer, Answer) -> Bool,
-) {
-  expected = steps.named(problem, step, answer_of, goal)
-  claim identical(problem.shape.remaining(problem.items, []), problem.items)
-  claim if is_met([], problem, step, answer_of, goal) { expected is some(out) and out.size == 0 }
-
-  claim names_first_alone(problem, step, answer_of, goal)
-}
-
-// The prover can't yet follow an `every` that uses these functions if it's written in a claim.
-pub spec fn names_first_alone<Item, State: Copy, Answer>(
-  problem: Problem<Item, State>,
-  step: fn(State, Item) -> State,
-  answer_of: fn(take State) -> Answer,
-  goal: fn(Answer, Answer) -> Bool,
-) -> Bool {
-  expected = steps.named(problem, step, answer_of, goal)
-  every omission in 0..problem.may_go.size {
-    if have_missed(omission, problem, step, answer_of, goal)
-        and is_met_alone(omission, problem, step, answer_of, goal) {
-      expected is some(out) and out == [omission]
-    }
-  }
-}
-
-// Whether step 2 chose the first of these answers that meets the goal.
-spec fn is_first_alone<Answer: Copy + Owned>(
-  alone: Named<Answer>?,
-  singly: [Answer?],
-  goal: fn(Answer, Answer) -> Bool,
-  overall: Answer,
-) -> Bool {
-  named = alone else return all_miss(singly, goal, overall)
-  named.out.size == 1
-    and named.out[0] < singly.size
-    and all_miss(singly[..named.out[0]], goal, overall)
-    and singly[named.out[0]] is some(answer)
-    and identical(named.without, answer)
-    and meets(named.without, goal, overall)
-    and named.put_back.size == 1
-    and identical(named.put_back[0], overall)
-}
-
-// Whether the answers without the empty sets are the overall one already, as they are by the laws.
-spec fn agree_with_overall<Answer>(singly: [Answer?], shape: Shape, overall: Answer) -> Bool {
-  opaque
-
-  every omission, single in singly {
-    if single is some(answer) and shape.omits_nothing(omission) { identical(answer, overall) }
-  }
-}
-
-spec fn all_miss<Answer>(
-  singly: [Answer?],
-  goal: fn(Answer, Answer) -> Bool,
-  overall: Answer,
-) -> Bool {
-  every single in singly {
-    not (single is some(answer) and meets(answer, goal, overall))
-  }
-}
-
-// The answers, but with none for the omissions that have to stay.
-pub spec fn given<Answer: Copy>(answers: [Answer], may_go: [Bool]) -> [Answer?] {
-  claim result.size == answers.size
-  claim every omission, single in result {
-    if single is some(answer) {
-      may_go.get(omission) == true and identical(answer, answers[omission])
-    } else {
-      may_go.get(omission) != true
-    }
-  }
-
-  if answers.size == 0 { return [] }
-  last = answers.size - 1
-  single: Answer? = if may_go.get(last) != true { none } else { some(answers[last]) }
-  given(answers[..last], may_go) + [single]
-}
-
-// Whether these are the answers without each single omission that may go.
-pub spec fn are_given<Item, State: Copy, Answer>(
-  singly: [Answer?],
-  problem: Problem<Item, State>,
-  step: fn(State, Item) -> State,
-  answer_of: fn(take State) -> Answer,
-) -> Bool {
-  every omission, single in singly {
-    if single is some(answer) {
-      problem.may_go.get(omission) == true
-        and is_answer(answer, problem.state_without([omission], step), answer_of)
-    } else {
-      problem.may_go.get(omission) != true
-    }
-  }
-}
-
-// Whether step 2 gave what the steps name, or rightly left that to step 3.
-pub spec fn is_step_two<Item, State: Copy, Answer: Copy + Owned>(
-  alone: Named<Answer>?,
-  problem: Problem<Item, State>,
-  step: fn(State, Item) -> State,
-  answer_of: fn(take State) -> Answer,
-  goal: fn(Answer, Answer) -> Bool,
-) -> Bool {
-  if alone is none {
-    have_missed(problem.may_go.size, problem, step, answer_of, goal)
-  } else {
-    is_outcome(alone, problem, step, answer_of, goal)
-  }
-}
-
-// Step 2 can go by the answers that the other methods give.
-pub proof fn end_of_singles<Item, State: Copy, Answer: Copy + Owned>(
+// Step 2 can go by the answers that the methods give without each single omission.
+proof fn is_step_two<Item, State: Copy, Answer: Copy + Owned>(
   alone: Named<Answer>?,
   singly: [Answer?],
   overall: Answer,
@@ -142,27 +14,36 @@ pub proof fn end_of_singles<Item, State: Copy, Answer: Copy + Owned>(
 ) {
   require singly.size == problem.may_go.size
 
-  are_lawful = are_given(singly, problem, step, answer_of)
+  was_right = are_given(singly, problem, step, answer_of)
     and is_answer(overall, problem.state_with_all(step), answer_of)
-  was_right = are_lawful
-    and (not agree_with_overall(singly, problem.shape, overall)
-      or is_first_alone(alone, singly, goal, overall))
-    and not is_met([], problem, step, answer_of, goal)
-  claim if was_right { is_step_two(alone, problem, step, answer_of, goal) }
+    and is_first_alone(alone, singly, problem.shape, problem.may_go, goal, overall)
+  claim if was_right { is_outcome(alone, :alone, problem, step, answer_of, goal) }
 
-  end_early(problem, step, answer_of, goal)
-  prove every omission in 0..singly.size {
-    if problem.shape.omits_nothing(omission) {
-      identical(problem.shape.remaining(problem.items, [omission]), problem.items)
+  if was_right {
+    end = if alone is some(named) { named.out[0] } else { singly.size }
+    prove every omission in 0..end {
+      not steps.is_met_alone(omission, problem, step, answer_of, goal)
+    } by {
+      shapes.all_remain(problem.shape, problem.items, [omission])
     }
-  } by {
-    shapes.all_remain(problem.shape, problem.items, [omission])
-  }
 
-  prove if are_lawful { agree_with_overall(singly, problem.shape, overall) }
-  if was_right and alone is some(named) {
-    prove have_missed(named.out[0], problem, step, answer_of, goal)
-    prove is_met_alone(named.out[0], problem, step, answer_of, goal)
+    shapes.all_remain(problem.shape, problem.items, [end])
+    prove alone is none or steps.is_met_alone(end, problem, step, answer_of, goal)
+  }
+}
+
+// Whether these include the answer without each single omission that may go.
+spec fn are_given<Item, State: Copy, Answer>(
+  singly: [Answer?],
+  problem: Problem<Item, State>,
+  step: fn(State, Item) -> State,
+  answer_of: fn(take State) -> Answer,
+) -> Bool {
+  every omission, single in singly {
+    if problem.may_go.get(omission) == true {
+      single is some(answer)
+        and is_answer(answer, problem.state_without([omission], step), answer_of)
+    }
   }
 }
 

@@ -102,3 +102,29 @@ pub proof fn groups_are_apart(shape: Shape, size: Size, first: Int, second: Int,
 
   if shape is :groups(members, _) { positions.once_means_no_repeats(members.slots(), size) }
 }
+
+// Ties `remaining` to the definitions that each shape's own module uses.
+pub proof fn remaining_singly<Item>(shape: Shape, items: [Item]) {
+  require items.size <= 1 << 56
+  claim every omission in 0..shape.count(items.size) {
+    identical(shape.remaining(items, [omission]), match shape {
+      :windows(radius) => windows.remaining(items, omission, radius)
+      :groups(omitted, _) | :sets(omitted) => positions.remaining(items, omitted.set(omission))
+    })
+  } by {
+    remaining_of_prefix(shape, items, omission)
+  }
+}
+
+proof fn remaining_of_prefix<Item>(shape: Shape, items: [Item], omission: Int) {
+  require omission >= 0
+  claim identical(shape.remaining(items, [omission]), match shape {
+    :windows(radius) => items[..min(max(omission - radius, 0), items.size)]
+      + items[min(omission + radius + 1, items.size)..]
+    :groups(omitted, _) | :sets(omitted) => positions.remaining(items, omitted.set(omission))
+  })
+
+  if items.size > 0 {
+    remaining_of_prefix(shape, items[..items.size - 1], omission)
+  }
+}
