@@ -29,7 +29,7 @@ import ./windows
 // move the labels into its results. An earlier one copies the labels, and shares the shape.
 //
 // `stays` says of each omission whether the caller has said that it has to stay. It's empty if he
-// hasn't of any. Each search works out which others are held back, so that never spreads.
+// hasn't of any. Those that are held back aren't recorded, so that they never hold back others.
 pub type Omissions<Item, Label: Copy> {
   pub readonly items: [Item],
   pub readonly labels: List<Label>,
@@ -166,7 +166,7 @@ pub fn Omissions.combine<Item: Copy + Owned, Label: Copy, E>(
     @are_folds(result, @items, empty, join, whole_state)
   }
 
-  proof remaining_by_shape(self, @items)
+  proof remaining_of_one(self, @items)
   (overall, without) = methods.combine(@items, @shape, empty, join)
   Results { overall, labels: @labels, without }
 }
@@ -441,6 +441,15 @@ pub spec fn Omissions.is_outcome<Item, Label: Copy, Value, State: Copy, Answer: 
   claim if result and outcome is some(given) {
     meets(given.without, goal, given.overall)
       and every answer in given.put_back { not meets(answer, goal, given.overall) }
+  }
+
+  claim if result and outcome is some(given) and values.size == @items.size {
+    every label in given.labels {
+      any omission in 0..@labels.size {
+        identical(@labels[omission], label)
+          and staying.may_go(@shape, @stays, @items.size, omission)
+      }
+    }
   }
 
   problem = steps.problem_of(values, @shape, @stays, empty)

@@ -1,8 +1,8 @@
 // The four ways to put the rest together. Each hands a shape to the module that suits it, and
-// returns the overall answer and the answer without each omission. Their claims are in allbut.stet.
+// returns the overall answer and the answer without each omission.
 
 import ./fold_sets
-import ./folding { fold }
+import ./folding { fold, folded, is_associative }
 import ./halve_groups
 import ./halve_sets
 import ./join_groups
@@ -19,7 +19,13 @@ internal fn combine<Value: Copy + Owned, E>(
   require shape.fits(items.size, shape.count(items.size))
   proved require shape.is_valid(items.size)
   claim if succeeds { result.1.size == shape.count(items.size) }
+  claim if succeeds and is_associative(join) {
+    identical(result.0, folded(empty, items, join)) and every omission, value in result.1 {
+      identical(value, folded(empty, shape.remaining(items, [omission]), join))
+    }
+  }
 
+  proof shapes.remaining_singly(shape, items)
   match shape {
     :windows(radius) => windows.combine(items, radius, empty, join)
     :groups(members, some(numbers)) => {

@@ -51,7 +51,7 @@ internal fn Passes.new(shape: Shape, may_go: MayGo, size: Size) -> Passes {
 
   count = shape.count(size)
   var out = run_of(0, count)
-  if may_go.flags.has(false) { out.retain(omission => may_go.has(omission)) }
+  if not may_go.has_all() { out.retain(omission => may_go.has(omission)) }
   proof filter_gives_may_go(may_go, count)
   var owners = List<Size>()
   if shape is :sets(_) {

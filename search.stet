@@ -1,8 +1,8 @@
 // Searches for omissions that meet a goal when they're left out together, by README.md's steps.
 //
-// Each search takes all four, and returns the overall answer and what it named. Step 2 is a
-// function called `first_alone`, and steps 3 and 4 are one called `passes`. This module makes the
-// answers, and tries.stet has what the searches share.
+// `combine`, `fold_in_order` and `fold_any_order` each take all four steps, and return the overall
+// answer and what they named. Their helpers are called `first_alone…` for step 2, and `passes…` for
+// steps 3 and 4. Those differ in how they make an answer, and what they share is in tries.stet.
 
 part proofs/search
 
@@ -15,7 +15,10 @@ import ./positions { picked }
 import ./shapes { Shape, mark, numbers_of }
 import ./staying { MayGo }
 import ./steps { Problem }
-import ./tries { Named, Tries, answer_from, first_alone, is_first_alone, is_overall_if_none_named }
+import ./tries {
+  Named, Tries, answer_from, end_of_passes, first_alone, is_first_alone, is_overall_if_none_named,
+  meets, take_step,
+}
 
 internal fn combine<Value: Copy + Owned, E>(
   values: [Value],
@@ -38,7 +41,6 @@ internal fn combine<Value: Copy + Owned, E>(
       and is_outcome(result.1, :all, problem, join, whole_state, goal)
   }
 
-  proof shapes.remaining_singly(shape, values)
   (overall, singly) = methods.combine(values, shape, empty, join)
   if goal(overall, overall) { return (overall, Named.no_omission(overall)) }
   may_go = MayGo.new(shape, stays, values.size)
@@ -79,8 +81,6 @@ internal fn fold_in_order<Item, State: Copy, Answer: Copy + Owned, E>(
   (overall, named)
 }
 
-// This makes no answer without an omission that may not go, since there may be none, as with a mean
-// of no items.
 internal fn fold_any_order<Item, State: Copy, Answer: Copy + Owned, E>(
   items: [Item],
   shape: Shape,
@@ -105,14 +105,7 @@ internal fn fold_any_order<Item, State: Copy, Answer: Copy + Owned, E>(
   overall = answer_of(fold(items, empty, add))
   if goal(overall, overall) { return (overall, Named.no_omission(overall)) }
   may_go = MayGo.new(shape, stays, items.size)
-  proof shapes.remaining_singly(shape, items)
-  singly = methods.halve(items, shape, empty, add, (omission, state) => {
-    if may_go.has(omission) { some(answer_of(state)) } else { none }
-  })
-
-  spec given = singly
-  alone = first_alone(singly, answer => answer, shape, may_go, items.size, goal, overall)
-  proof is_step_two(alone, given, overall, problem, (a, b) => added(a, b, add), answer_of, goal)
+  alone = first_alone_in_any_order(items, shape, may_go, empty, add, answer_of, goal, overall)
   named = alone else passes_in_any_order(items, shape, may_go, empty, add, answer_of, goal, overall)
   (overall, named)
 }
@@ -165,6 +158,51 @@ fn first_alone_in_order<Item, State: Copy, Answer: Copy + Owned, E>(
   none
 }
 
+// This makes no answer without an omission that may not go, since there may be none, as with a mean
+// of no items. That takes a list of optionals, which is about a fifth slower, so it uses a plain
+// list if they all may go.
+fn first_alone_in_any_order<Item, State: Copy, Answer: Copy + Owned, E>(
+  items: [Item],
+  shape: Shape,
+  may_go: MayGo,
+  empty: State,
+  add: fn(edit State, Item) fails E,
+  answer_of: fn(take State) -> Answer fails E,
+  goal: fn(Answer, Answer) -> Bool fails E,
+  overall: Answer,
+) -> Named<Answer>? fails E {
+  proved require shape.is_valid(items.size), may_go.flags.size == shape.count(items.size)
+  claim if succeeds and result is some(named) {
+    named.out.all(omission => omission < shape.count(items.size))
+  }
+
+  claim if succeeds { is_overall_if_none_named(result, goal, overall) }
+  spec problem = Problem { items, shape, may_go: may_go.flags, empty }
+  spec was_right =
+    ignores_order(add) and is_answer(overall, after_adding(empty, items, add), answer_of)
+  claim if succeeds and was_right {
+    is_outcome_adding(result, :alone, problem, add, answer_of, goal)
+  }
+
+  proof shapes.remaining_singly(shape, items)
+  spec var given = List<Answer?>()
+  alone = if may_go.has_all() {
+    singly = methods.halve(items, shape, empty, add, (_, state) => answer_of(state))
+    spec given = singly.map(answer => some(answer))
+    first_alone(singly, answer => answer, shape, may_go, items.size, goal, overall)
+  } else {
+    singly = methods.halve(items, shape, empty, add, (omission, state) => {
+      if may_go.has(omission) { some(answer_of(state)) } else { none }
+    })
+
+    spec given = singly
+    first_alone(singly, answer => answer, shape, may_go, items.size, goal, overall)
+  }
+
+  proof is_step_two(alone, given, overall, problem, (a, b) => added(a, b, add), answer_of, goal)
+  alone
+}
+
 // A try puts the values that come back into a tree, and takes them out again if it misses the goal.
 fn passes_by_joining<Value: Copy + Owned, E>(
   values: [Value],
@@ -182,7 +220,9 @@ fn passes_by_joining<Value: Copy + Owned, E>(
 
   claim if succeeds { is_overall_if_none_named(result, goal, overall) }
   spec problem = Problem { items: values, shape, may_go: may_go.flags, empty }
-  spec was_right = is_associative(join) and identical(overall, folded(empty, values, join))
+  spec was_right = is_associative(join)
+    and identical(overall, folded(empty, values, join))
+    and not meets(overall, goal, overall)
   claim if succeeds and was_right {
     is_outcome(result, :passes, problem, join, whole_state, goal)
   }
@@ -198,15 +238,18 @@ fn passes_by_joining<Value: Copy + Owned, E>(
     invariant if was_right { tries.are_partway(problem, join, whole_state, goal) }
     decreases (tries.passes.out.size, tries.passes.out.size - tries.passes.next)
 
+    spec before = tries
     returning = tries.passes.returning()
     spec leaves = tree.leaves()
     tree.put(values, returning, join)
     proof leaves_follow(leaves, tree.leaves(), values, returning, tries.passes)
     is_put_back = tries.try_next(() => tree.total(empty, join), goal, overall)
     if not is_put_back { tree.remove(returning, join) }
+    proof take_step(before, tries, problem, join, whole_state, goal)
   }
 
   proof leaves_are_remaining(tree.leaves(), values, shape, tries.passes.current())
+  proof end_of_passes(tries, problem, join, whole_state, goal)
   tries.finish(tree, last => last.total(empty, join), goal, overall)
 }
 
@@ -229,6 +272,7 @@ fn passes_in_order<Item, State: Copy, Answer: Copy + Owned, E>(
   claim if succeeds { is_overall_if_none_named(result, goal, overall) }
   spec problem = Problem { items, shape, may_go: may_go.flags, empty }
   spec was_right = is_answer(overall, after_adding(empty, items, add), answer_of)
+    and not meets(overall, goal, overall)
   claim if succeeds and was_right {
     is_outcome_adding(result, :passes, problem, add, answer_of, goal)
   }
@@ -243,15 +287,18 @@ fn passes_in_order<Item, State: Copy, Answer: Copy + Owned, E>(
     invariant if was_right { tries.are_partway_adding(problem, add, answer_of, goal) }
     decreases (tries.passes.out.size, tries.passes.out.size - tries.passes.next)
 
+    spec before = tries
     returning = tries.passes.returning()
     mark(edit present, returning, true)
     proof marked_are_remaining(items, present, shape, tries.passes.candidate())
     is_put_back =
       tries.try_next(() => answer_of(fold_present(items, present, empty, add)), goal, overall)
     if not is_put_back { mark(edit present, returning, false) }
+    proof take_step(before, tries, problem, (a, b) => added(a, b, add), answer_of, goal)
   }
 
   proof marked_are_remaining(items, present, shape, tries.passes.current())
+  proof end_of_passes(tries, problem, (a, b) => added(a, b, add), answer_of, goal)
   tries.finish(present, last => answer_of(fold_present(items, last, empty, add)), goal, overall)
 }
 
@@ -273,8 +320,9 @@ fn passes_in_any_order<Item, State: Copy, Answer: Copy + Owned, E>(
 
   claim if succeeds { is_overall_if_none_named(result, goal, overall) }
   spec problem = Problem { items, shape, may_go: may_go.flags, empty }
-  spec was_right =
-    ignores_order(add) and is_answer(overall, after_adding(empty, items, add), answer_of)
+  spec was_right = ignores_order(add)
+    and is_answer(overall, after_adding(empty, items, add), answer_of)
+    and not meets(overall, goal, overall)
   claim if succeeds and was_right {
     is_outcome_adding(result, :passes, problem, add, answer_of, goal)
   }
@@ -294,22 +342,17 @@ fn passes_in_any_order<Item, State: Copy, Answer: Copy + Owned, E>(
     invariant if was_right { tries.are_partway_adding(problem, add, answer_of, goal) }
     decreases (tries.passes.out.size, tries.passes.out.size - tries.passes.next)
 
+    spec before = tries
     returning = tries.passes.returning()
-    proof shapes.add_returning(
-      shape,
-      returning,
-      tries.passes.current(),
-      tries.passes.candidate(),
-      items,
-      empty,
-      add,
-    )
     var candidate = copy state
     add_picked(edit candidate, items, returning, add)
+    proof state_follows(state, candidate, items, returning, tries.passes, empty, add)
     is_put_back = tries.try_next(() => answer_of(candidate), goal, overall)
     if is_put_back { state = candidate }
+    proof take_step(before, tries, problem, (a, b) => added(a, b, add), answer_of, goal)
   }
 
+  proof end_of_passes(tries, problem, (a, b) => added(a, b, add), answer_of, goal)
   tries.finish(state, answer_of, goal, overall)
 }
 
@@ -355,7 +398,7 @@ fn add_picked<Item, State: Copy, E>(
 // The claims are written in terms of these definitions, which are never compiled.
 
 // All four steps, just step 2, or steps 3 and 4.
-pub type Stage = all | alone | passes
+pub spec type Stage = all | alone | passes
 
 // Whether an outcome has just what some steps name, with the answers that plain folds would give.
 pub spec fn is_outcome<Item, State: Copy, Answer: Copy + Owned>(

@@ -34,6 +34,8 @@ internal fn MayGo.new(shape: Shape, stays: [Bool], size: Size) -> MayGo {
 
 internal fn MayGo.has(self, omission: Int) -> Bool { @flags.get(omission) == true }
 
+internal fn MayGo.has_all(self) -> Bool { not @flags.has(false) }
+
 // Two windows share an item if either would cover the other's center at twice the radius.
 fn windows_that_may_go(radius: Size, stays: [Bool], size: Size) -> List<Bool> {
   claim are_flags(result, :windows(radius), stays, size)

@@ -31,6 +31,10 @@ pub spec fn Problem.state_with_all(self, step: fn(State, Item) -> State) -> Stat
 }
 
 pub spec fn Problem.state_without(self, out: [Int], step: fn(State, Item) -> State) -> State {
+  claim if @shape.all_omit_nothing(out) { identical(result, @state_with_all(step)) }
+
+  proof shapes.all_remain(@shape, @items, out)
+
   folded(@empty, @shape.remaining(@items, out), step)
 }
 

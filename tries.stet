@@ -81,10 +81,16 @@ pub type Tries<Answer: Copy + Owned> {
   pub readonly passes: Passes,
   met: Answer? = none,
   missed: List<Answer> = [],
+  shown: ProofOnly<Answer?> = proof_only(none),  // The latest answer that the goal was shown.
 }
 
 internal fn Tries.new(shape: Shape, may_go: MayGo, size: Size) -> Tries<Answer> {
   proved require shape.is_valid(size), may_go.flags.size == shape.count(size)
+  claim result.passes.size == size and result.passes.count == shape.count(size)
+  claim identical(result.passes.shape, shape)
+    and result.passes.out == numbers_of(may_go.flags)
+    and result.passes.next == 0
+  claim result.met is none and result.missed.is_empty()
 
   Tries { passes: Passes.new(shape, may_go, size) }
 }
@@ -110,7 +116,9 @@ fn Tries.record(edit self, take answer: Answer, is_put_back: Bool) {
   claim @passes.out.size < old @passes.out.size
     or (@passes.out.size == old @passes.out.size and @passes.next > old @passes.next)
   claim @follow(old self, old answer, is_put_back)
+  claim @shown is some(shown) and identical(shown, old answer)
 
+  @shown = proof_only(some(answer))
   if is_put_back { @met = answer } else { @missed.push(answer) }
   @passes.advance(is_put_back)
   if @passes.next == 0 { @missed.clear() }
@@ -128,6 +136,14 @@ internal inline fn Tries.finish<Answer: Copy + Owned, Present, E>(
   if @met is none and not @is_ruled_out() {
     answer = answer_from(present, make, @passes.have_all_items(), overall)
     if goal(overall, answer) { @met = answer }
+  }
+
+  @named()
+}
+
+fn Tries.named(take self) -> Named<Answer>? {
+  claim if result is some(named) {
+    named.out.all(omission => omission < (old self).passes.count)
   }
 
   Named { out: @passes.out, without: try @met, put_back: @missed }

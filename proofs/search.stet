@@ -19,16 +19,9 @@ proof fn is_step_two<Item, State: Copy, Answer: Copy + Owned>(
     and is_first_alone(alone, singly, problem.shape, problem.may_go, goal, overall)
   claim if was_right { is_outcome(alone, :alone, problem, step, answer_of, goal) }
 
-  if was_right {
-    end = if alone is some(named) { named.out[0] } else { singly.size }
-    prove every omission in 0..end {
-      not steps.is_met_alone(omission, problem, step, answer_of, goal)
-    } by {
-      shapes.all_remain(problem.shape, problem.items, [omission])
-    }
-
-    shapes.all_remain(problem.shape, problem.items, [end])
-    prove alone is none or steps.is_met_alone(end, problem, step, answer_of, goal)
+  if was_right and alone is some(named) {
+    prove steps.miss_alone(named.out[0], problem, step, answer_of, goal)
+    prove steps.is_met_alone(named.out[0], problem, step, answer_of, goal)
   }
 }
 
@@ -124,4 +117,27 @@ proof fn leaves_are_remaining<Value: Copy>(
   if last >= 0 {
     leaves_are_remaining(leaves[..last], values[..min(last, values.size)], shape, out)
   }
+}
+
+// If order doesn't matter, adding the items that come back gives the state of the next try.
+proof fn state_follows<Item, State: Copy>(
+  before: State,
+  after: State,
+  items: [Item],
+  returning: [Int],
+  passes: Passes,
+  empty: State,
+  add: fn(edit State, Item),
+) {
+  (shape, current, candidate) = (passes.shape, passes.current(), passes.candidate())
+
+  require shape.are_returning(returning, current, candidate, items.size)
+
+  claim if ignores_order(add)
+      and identical(before, after_adding(empty, shape.remaining(items, current), add))
+      and identical(after, after_adding(before, picked(items, returning), add)) {
+    identical(after, after_adding(empty, shape.remaining(items, candidate), add))
+  }
+
+  shapes.add_returning(shape, returning, current, candidate, items, empty, add)
 }

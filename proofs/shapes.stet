@@ -23,7 +23,6 @@ proof fn some_group_has(shape: Shape, members: Sets, count: Int, at: Int) {
 }
 
 pub proof fn all_remain<Item>(shape: Shape, items: [Item], out: [Int]) {
-  about shape.remaining(items, out)
   claim if shape.all_omit_nothing(out) { identical(shape.remaining(items, out), items) }
 
   if items.size > 0 { all_remain(shape, items[..items.size - 1], out) }
