@@ -25,6 +25,6 @@
   If several calls would fail, it may be any one of them.
 - Calls of the caller's functions for different omissions may be mixed.
 - A search's goal is shown its answers in the order of the steps, and may see the same one again. If
-  there are no omissions, step 4 shows it the overall answer again. If there are some and none may go,
-  it doesn't.
+  there are no omissions, step 4 shows it the overall answer again. If there are some and none may
+  go, it doesn't.
 - `must_stay` asks its test in the labels' order, before any search begins.
