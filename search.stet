@@ -228,7 +228,7 @@ fn passes_by_joining<Value: Copy + Owned, E>(
   }
 
   var tree = JoinTree<Value>.new(values.size)
-  tree.put(values, shape.uncovered(may_go.flags, values.size), join)
+  tree.put(values, may_go.uncovered(shape, values.size), join)
   var tries = Tries<Value>.new(shape, may_go, values.size)
   while not tries.passes.are_over() {
     invariant tries.have_overall_if_none_out(goal, overall)
@@ -278,7 +278,7 @@ fn passes_in_order<Item, State: Copy, Answer: Copy + Owned, E>(
   }
 
   var present = List.filled(items.size, false)
-  mark(edit present, shape.uncovered(may_go.flags, items.size), true)
+  mark(edit present, may_go.uncovered(shape, items.size), true)
   var tries = Tries<Answer>.new(shape, may_go, items.size)
   while not tries.passes.are_over() {
     invariant tries.have_overall_if_none_out(goal, overall)
@@ -327,7 +327,7 @@ fn passes_in_any_order<Item, State: Copy, Answer: Copy + Owned, E>(
     is_outcome_adding(result, :passes, problem, add, answer_of, goal)
   }
 
-  uncovered = shape.uncovered(may_go.flags, items.size)
+  uncovered = may_go.uncovered(shape, items.size)
   proof shapes.remaining_by_positions(shape, items, numbers_of(may_go.flags), uncovered)
   var state = copy empty
   add_picked(edit state, items, uncovered, add)

@@ -118,19 +118,6 @@ fn covered_by_windows(radius: Size, chosen: [Bool], size: Size) -> List<Bool> {
   are_covered
 }
 
-// The positions, in order, that none of the chosen omissions covers.
-internal fn Shape.uncovered(self, chosen: [Bool], size: Size) -> List<Size> {
-  proved require @is_valid(size), chosen.size == @count(size)
-  claim result.all(at => at < size)
-  claim is_rising(result)
-  claim every at in 0..size { result.has(at) != @covers(numbers_of(chosen), at) }
-
-  proof only_sets_leave_items_uncovered(self, size)
-  if self is not :sets(_) and not chosen.has(false) { return [] }
-  are_covered = @covered_by(chosen, size)
-  run_of(0, size).filter(at => not are_covered[at])
-}
-
 // Gives some positions the same mark.
 internal fn mark<Mark: Plain>(edit marks: [Mark], changed: [Size], new: Mark) {
   require changed.all(at => at < marks.size)

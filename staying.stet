@@ -4,7 +4,8 @@
 
 part proofs/staying
 
-import ./shapes { Shape }
+import ./positions { is_rising }
+import ./shapes { Shape, numbers_of }
 
 // Whether an omission has to stay. `stays` may be empty if none does, so that it takes no room.
 internal fn is_staying(stays: [Bool], omission: Int) -> Bool {
@@ -12,14 +13,19 @@ internal fn is_staying(stays: [Bool], omission: Int) -> Bool {
 }
 
 // Says of each omission whether it may go. It's a type of its own, so that `stays` can't be passed
-// in its place.
-pub type MayGo { pub readonly flags: List<Bool> }
+// in its place. The flags are only `listed` if some omission has to stay, which saves time
+// otherwise.
+pub type MayGo { pub readonly flags: ProofOnly<List<Bool>>, listed: List<Bool>? }
+  claim if @listed is some(listed) { listed == @flags } else { not @flags.has(false) }
 
 internal fn MayGo.new(shape: Shape, stays: [Bool], size: Size) -> MayGo {
   proved require shape.is_valid(size)
   claim result.flags == which_may_go(shape, stays, size)
 
-  if stays.is_empty() { return MayGo { flags: List.filled(shape.count(size), true) } }
+  if stays.is_empty() {
+    return MayGo { flags: proof_only(which_may_go(shape, stays, size)), listed: none }
+  }
+
   flags = match shape {
     :windows(radius) if radius > 0 => windows_that_may_go(radius, stays, size)
     :sets(_) => sets_that_may_go(shape, stays, size)
@@ -29,12 +35,34 @@ internal fn MayGo.new(shape: Shape, stays: [Bool], size: Size) -> MayGo {
     }
   }
 
-  MayGo { flags }
+  MayGo { flags: proof_only(flags), listed: flags }
 }
 
-internal fn MayGo.has(self, omission: Int) -> Bool { @flags.get(omission) == true }
+internal fn MayGo.has(self, omission: Int) -> Bool {
+  claim if 0 <= omission < @flags.size { result == @flags[omission] }
 
-internal fn MayGo.has_all(self) -> Bool { not @flags.has(false) }
+  listed = @listed else return true
+  listed.get(omission) == true
+}
+
+internal fn MayGo.has_all(self) -> Bool { @listed is none }
+
+// The positions, in order, that are present while every omission that may go is out.
+internal fn MayGo.uncovered(self, shape: Shape, size: Size) -> List<Size> {
+  proved require shape.is_valid(size), @flags.size == shape.count(size)
+  claim result.all(at => at < size)
+  claim is_rising(result)
+  claim every at in 0..size { result.has(at) != shape.covers(numbers_of(@flags), at) }
+
+  proof shapes.only_sets_leave_items_uncovered(shape, size)
+  are_covered = match @listed {
+    some(listed) => shape.covered_by(listed, size)
+    none if shape is :sets(_) => shape.covered_by(List.filled(shape.count(size), true), size)
+    none => return []
+  }
+
+  shapes.run_of(0, size).filter(at => not are_covered[at])
+}
 
 // Two windows share an item if either would cover the other's center at twice the radius.
 fn windows_that_may_go(radius: Size, stays: [Bool], size: Size) -> List<Bool> {

@@ -53,7 +53,7 @@ internal fn first_alone<Single, Answer: Copy + Owned, E>(
   overall: Answer,
 ) -> Named<Answer>? fails E {
   require singly.size == shape.count(size)
-  proved require shape.is_valid(size)
+  proved require shape.is_valid(size), may_go.flags.size == shape.count(size)
   claim if succeeds and result is some(named) {
     named.out.size == 1 and named.out.all(omission => omission < (old singly).size)
   }

@@ -3,7 +3,7 @@
 
 part proofs/windows
 
-import ./folding { add_all, added, after_adding, folded, ignores_order, is_answer, is_associative }
+import ./folding { add_all, after_adding, folded, ignores_order, is_answer, is_associative }
 import ./rows
 
 // The items outside one window.

@@ -2,7 +2,7 @@
 
 part of shapes
 
-proof fn only_sets_leave_items_uncovered(shape: Shape, size: Size) {
+pub proof fn only_sets_leave_items_uncovered(shape: Shape, size: Size) {
   require shape.is_valid(size)
   claim shape is :sets(_)
     or every at in 0..size { shape.covers(range_list(0, shape.count(size)), at) }
