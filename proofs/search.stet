@@ -18,11 +18,6 @@ proof fn is_step_two<Item, State: Copy, Answer: Copy + Owned>(
     and is_answer(overall, problem.state_with_all(step), answer_of)
     and is_first_alone(alone, singly, problem.shape, problem.may_go, goal, overall)
   claim if was_right { is_outcome(alone, :alone, problem, step, answer_of, goal) }
-
-  if was_right and alone is some(named) {
-    prove steps.miss_alone(named.out[0], problem, step, answer_of, goal)
-    prove steps.is_met_alone(named.out[0], problem, step, answer_of, goal)
-  }
 }
 
 // Whether these include the answer without each single omission that may go.
